@@ -1,0 +1,51 @@
+# Notes
+
+## Open questions
+The brief leaves these open. Each says what the app does for now.
+
+- **What if no run has room?** The comparison waits, whole, and is placed as soon as a run has room for it.
+- **Which run is the earliest?** The one with the earliest start date. Of two that start on one day, it's the one that was opened first.
+- **Does a run close on its start date?** No. It's marked as overdue, and takes orders until a manager locks it.
+- **Can a lock be undone, or a comparison be canceled after it?** No, since the tubes may already be in production.
+- **How many is "several designs"?** One or more, with at least one reference.
+
+## Rules that must always hold
+
+### Who may see and do what
+| Person | Sees | Does |
+|-|-|-|
+| A visitor, or someone who has joined and hasn't been let in | Nothing of the lab's | Looks after their own account |
+| A scientist | The catalog, every run's tube list and who needs each tube, the waiting list, and their own comparisons | Orders comparisons, and renames or cancels their own |
+| A lab manager | All that, every comparison's title and notes, and the list of people | All that, and keeps the catalog, opens, locks and completes runs, cancels anyone's comparison, and lets scientists in |
+| An admin | The same | All that, and gives out roles |
+
+- Only a lab manager changes the catalog, or opens, reschedules, locks, completes or deletes a run.
+- Nobody orders in someone else's name.
+- Only its scientist or a lab manager can cancel a comparison, or read its title and notes.
+
+### Tubes
+- A comparison is never split across runs: all of its designs and references have a tube in the one run that it's in.
+- Each distinct design takes exactly one tube in a run, however many comparisons need it.
+- A run's number of tubes is fixed when it's opened, and it never holds more.
+- No tube is made that nobody needs.
+- When one scientist cancels, any tube that another comparison still needs stays in place, under the same number.
+
+### Placing
+- A comparison goes in the earliest open run with room, and a design that's already in that run counts as free.
+- Nobody is left waiting while an open run has room for their comparison.
+- What was ordered never changes, and a comparison that has been placed never moves to another run.
+
+### Runs and the catalog
+- A run goes from open to locked to complete, and never back.
+- Once a run is locked, its tube list never changes.
+- No two designs have the same code name, even in different capitals.
+- Only designs in the catalog can be ordered, and one that has been ordered is never removed from it.
+
+## Other rules
+- When room appears, the waiting comparisons are tried oldest first. One that doesn't fit doesn't hold up a later one that does.
+- A new design takes the empty tube with the lowest number.
+- A run has from 2 to 384 tubes. Its start date can't be set to a day that has ended in every time zone.
+- An empty run can be deleted, and can't be locked. Its number isn't used again.
+- A code name is what's written on a tube, so it can't be edited. To mend a typo, remove the design and add it again.
+- The catalog says whether a design is a candidate or a reference, and it can only be ordered as that. A manager can change which it is, and earlier orders stay as they were.
+- A retired design can't be ordered. Comparisons that already have it, even waiting ones, go ahead.
