@@ -1,0 +1,15 @@
+// A protein in the lab's catalog. Its key is its code name.
+import unicode
+import server/store
+import /share/designs { Kind, Label, Notes }
+
+pub data Design { kind: Kind, target: Label, format: Label, notes: Notes, is_retired: Bool = false }
+
+pub data DesignIndexes { name_key: store.Index<Text> }
+
+// On a tube's label, "AB-1" and "ab-1" would be taken for the same design.
+pub DesignIndexes is store.Indexes<Text, Design> {
+  fn add_keys(edit self, code: Text, _design: Design) {
+    @name_key.add_unique(unicode.name_key(code))
+  }
+}
