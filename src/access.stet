@@ -1,7 +1,7 @@
 // Who may see and do what. Queries get their rows from these functions, and don't test the user
 // themselves. An export that's only for lab managers takes `Staff`.
 import calls
-import server/backend { User }
+import server/backend { Staff, User }
 import ./lab/design { Design }
 import ./roles { Role }
 import ./state { State }
@@ -17,6 +17,12 @@ pub fn member(user: User) -> Member {
   Member { id: user.id, is_manager: user.role >= Role.manager.rank() }
 }
 
+pub fn manager(staff: Staff) -> Member { Member { id: staff.id, is_manager: true } }
+
 // ## What the whole lab shares
 
 pub fn catalog(db: State, _: Member) -> List<(Text, Design)> { db.designs.all().to_list() }
+
+pub fn design(db: State, _: Member, code: Str) -> Design {
+  db.designs.get(code) else fail calls.not_found("{code} isn't in the catalog.")
+}

@@ -52,7 +52,7 @@ fn set_up_users(name: Str) -> Customer {
   Customer {
     people: [user],
     staff: [copy admin, copy clerk],  // They may see every user's data.
-    staff_only: ["/_calls/people/*", "/_calls/catalog/add"],
+    staff_only: ["/_calls/people/*", "/_calls/catalog/* except /_calls/catalog/list"],
     refused: [
       (signed_out, "/_calls/account/me"),
       (joined("new-{name}"), only_for_the_lab),

@@ -1,5 +1,5 @@
 // The lab's catalog of designs, which managers keep and scientists order from.
-import calls
+import calls { Edit, Seen }
 import fields
 import unicode
 import server/backend { Staff, User }
@@ -18,12 +18,17 @@ fn details_of(design: Design) -> Details {
   Details { kind: design.kind, target: design.target, format: design.format, notes: design.notes }
 }
 
+fn entry_of(code: Str, design: Design) -> Entry {
+  Entry { code, details: details_of(design), is_retired: design.is_retired }
+}
+
+fn design_of(details: Details, is_retired: Bool) -> Design {
+  Details { kind, target, format, notes } = details
+  Design { kind, target: unicode.trim(target), format: unicode.trim(format), notes, is_retired }
+}
+
 export query list(user: User, db: State) -> List<Entry> {
-  access.catalog(db, access.member(user)).map(((code, design)) => Entry {
-    code,
-    details: details_of(design),
-    is_retired: design.is_retired,
-  })
+  access.catalog(db, access.member(user)).map(((code, design)) => entry_of(code, design))
 }
 
 // Designs come in families, so this adds several that share their details: all of them, or none.
@@ -32,12 +37,29 @@ export mutation add(_: Staff, edit db: State, codes: List<CodeName>, details: De
     fail calls.invalid("Enter at least one code name.", field: "codes")
   }
 
-  Details { kind, target, format, notes } = details
   for code in codes {
     if db.designs.find(it => it.name_key, unicode.name_key(code)) is some((taken, _)) {
       fail calls.invalid("The code name {taken} is taken.", field: "codes")
     }
 
-    db.designs.insert(code, Design { kind, target, format, notes })
+    db.designs.insert(code, design_of(details, is_retired: false))
   }
+}
+
+export mutation update(staff: Staff, edit db: State, code: Text, change: Edit<Details>) -> Details {
+  saved = access.design(db, access.manager(staff), code)
+  changed = design_of(change.over(details_of(saved)), saved.is_retired)
+  db.designs.put(code, changed)
+  details_of(changed)
+}
+
+export mutation set_retired(staff: Staff, edit db: State, code: Text, is_retired: Bool) {
+  saved = access.design(db, access.manager(staff), code)
+  db.designs.put(code, Design { ..saved, is_retired })
+}
+
+export mutation remove(staff: Staff, edit db: State, seen: Seen<Entry>) {
+  code = seen.value.code
+  seen.check_unchanged(entry_of(code, access.design(db, access.manager(staff), code)))
+  db.designs.remove(code)
 }

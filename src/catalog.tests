@@ -1,7 +1,7 @@
 import test_tabs { css }
 import server/scenarios { anonymous }
 import ./account { joined, signed_in }
-import ./main { play }
+import ./main { play, rows }
 import ./people { invited }
 
 with scenarios
@@ -27,5 +27,56 @@ test "a code name is taken in any capitals, and then none of its family is added
     expect manager.send(Server.catalog.add(["AB-2", "ab-1"], details)) fails e
       and e.message == "The code name AB-1 is taken."
     expect manager.send(Server.catalog.list()).map(entry => entry.code) == ["AB-1"]
+  })
+}
+
+test "a manager pastes in a family, then edits, retires and removes designs" with test_tabs {
+  play(() => {
+    tab = signed_in("admin").open_tab("/catalog")
+    tab.click("Add designs")
+    tab.click("Add to catalog")
+    expect tab.is_visible("Enter at least one code name.")
+    tab.type("Code names", "AB-1, AB-2, AB-3,")
+    tab.type("Target antigen", " HER2 ")
+    tab.click("Add to catalog")
+
+    tab.click("Actions for AB-1")
+    tab.click("Edit")
+    tab.type("Kind of design", "reference")
+    tab.type("Protein format", "Fab")
+    tab.click("Save")
+    tab.click("Actions for AB-2")
+    tab.click("Retire")
+    tab.click("Actions for AB-3")
+    tab.click("Remove")
+    tab.click("Remove design")
+    expect rows(tab) == ["AB-1 | Reference | HER2 | Fab", "AB-2 Retired | Candidate | HER2"]
+    expect tab.is_visible("0 candidates and 1 reference can be ordered.")
+  })
+}
+
+test "a scientist is offered no way to change the catalog, and is refused one" with test_tabs {
+  play(() => {
+    (details, (ann, _)) = (Details { kind: :candidate }, invited("ann"))
+    signed_in("admin").send(Server.catalog.add(["AB-1"], details))
+    tab = ann.open_tab("/catalog")
+    expect not tab.is_visible("Add designs") and not tab.is_visible("Actions for AB-1")
+
+    seen = Seen.of(copy ann.send(Server.catalog.list())[0])
+    expect ann.send(Server.catalog.remove(seen)) fails e and e.kind is :forbidden
+    expect ann.send(Server.catalog.set_retired("AB-1", true)) fails e and e.kind is :forbidden
+    expect ann.send(Server.catalog.update("AB-1", Edit.of(details, details))) fails e
+      and e.kind is :forbidden
+  })
+}
+
+test "an edit from an old screen doesn't undo another manager's" {
+  play(() => {
+    (manager, first) = (signed_in("admin"), Details { kind: :candidate })
+    manager.send(Server.catalog.add(["AB-1"], first))
+    _ = manager.send(Server.catalog.update("AB-1", Edit.of(first, Details { kind: :reference })))
+    late = Edit.of(first, Details { kind: :candidate, target: "EGFR" })
+    expect manager.send(Server.catalog.update("AB-1", late)) fails e
+      and e.code == "changed_elsewhere"
   })
 }

@@ -1,4 +1,5 @@
 // Scenes run the real main on a simulated network, disk and clock.
+import test_tabs { BrowserTab, css }
 import server/scenarios
 import ./account { joined, signed_in }  // so that stet eval has them
 
@@ -13,4 +14,11 @@ pub fn play(scene: fn()) {
   ]
 
   scenarios.run(main, settings: settings, scene)
+}
+
+// Each row of the screen's table, with "|" between the cells that aren't blank.
+pub fn rows(tab: BrowserTab) -> List<Text> {
+  List.filled_by(tab.count(css("tbody tr")), i => {
+    tab.texts(css("tbody tr:nth-child({i + 1}) td")).filter(cell => not cell.is_blank()).join(" | ")
+  })
 }

@@ -1,19 +1,90 @@
-// The lab's catalog.
+// The lab's catalog. Everyone can search it, and managers can change it.
+import calls
+import icons { Icon }
 import extra/data_table { DataTable }
-import ../../src/catalog
+import widgets/dialog
+import widgets/menus
+import ../../share/designs { Kind }
+import ../../src/account
+import ../../src/catalog { Entry }
+import ./design_forms { DesignEditor, NewDesigns }
 import ./layout { Shell }
+import ./parts { KindBadge, kind_options }
 
 view CatalogScreen() at "/catalog" in Shell {
+  live me = await Server.account.me()
   live entries = await Server.catalog.list()
-  live columns = [
-    data_table.column("code", "Code name"),
-    data_table.column("details.kind", "Kind", filter: true),
-    data_table.column("details.target", "Target", filter: true),
-    data_table.column("details.format", "Format"),
-  ]
-  live table = data_table.table(@entries, entry => entry.code, @columns, default_sort: "code")
+  live table =
+    data_table.table(@entries, entry => entry.code, columns(@me.is_manager), default_sort: "code")
+  var is_adding = false
+  var edited_code: Text? = none
 
   <title>"Catalog"</title>
-  <h1>"Catalog"</h1>
-  <DataTable table={@table} label="Designs" empty="The catalog is empty."/>
+  <header>
+    <hgroup>
+      <h1>"Catalog"</h1>
+      <p>"{on_offer(@entries, :candidate)} and {on_offer(@entries, :reference)} can be ordered."</p>
+    </hgroup>
+    if @me.is_manager {
+      <button class="primary" on.click={@is_adding = true}>
+        <Icon name={icons.plus}/>"Add designs"
+      </button>
+    }
+  </header>
+  <DataTable table={@table} label="Designs" empty="A lab manager hasn't listed any designs yet.">
+    view cell(entry, field) {
+      match field {
+        "code" => {
+          <span class="code" class.muted={entry.is_retired}>{entry.code}</span>
+          if entry.is_retired { " " <span class="badge">"Retired"</span> }
+        }
+        "details.kind" => <KindBadge kind={entry.details.kind}/>
+        "actions" => <DesignMenu entry={entry} on.edit={@edited_code = entry.code}/>
+        else => "{@table.cell_text(entry, field)}"
+      }
+    }
+  </DataTable>
+  if @is_adding { <NewDesigns on.close={@is_adding = false}/> }
+  if @entries.first_where(it => it.code == @edited_code) is some(entry) {
+    <DesignEditor entry={entry} on.close={@edited_code = none}/>
+  }
+}
+
+fn columns(is_manager: Bool) -> List<data_table.Column> {
+  var shown: List<data_table.Column> = [
+    data_table.column("code", "Code name"),
+    data_table.column("details.kind", "Kind", options: kind_options()),
+    data_table.column("details.target", "Target", filter: true),
+    data_table.column("details.format", "Format"),
+    data_table.column("details.notes", "Notes", sortable: false, cell_class: "wrap"),
+  ]
+
+  if is_manager { shown.push(data_table.actions_column("Actions")) }
+  shown
+}
+
+fn on_offer(entries: [Entry], kind: Kind) -> Text {
+  count = entries.count(entry => entry.details.kind == kind and not entry.is_retired)
+  count.with_noun(kind.name, "{kind.name}s")
+}
+
+view DesignMenu(entry: Entry, on.edit) {
+  live decision = calls.deciding_on(entry)
+
+  action remove() {
+    skip if running
+
+    if await dialog.confirm("Remove {entry.code}?", accept: "Remove design", is_destructive: true) {
+      await Server.catalog.remove(@decision.seen)
+    }
+  }
+
+  <menus.Menu class="ghost icon small" aria-label="Actions for {entry.code}">
+    view label() { <Icon name={icons.ellipsis}/> }
+    <menus.MenuItem on.click={on.edit()}>"Edit"</menus.MenuItem>
+    <menus.MenuItem on.click={await Server.catalog.set_retired(entry.code, not entry.is_retired)}>
+      if entry.is_retired { "Bring back" } else { "Retire" }
+    </menus.MenuItem>
+    <menus.MenuItem on.click={remove()}>"Remove"</menus.MenuItem>
+  </menus.Menu>
 }

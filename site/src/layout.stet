@@ -62,6 +62,21 @@ view NavLink(section: Str, children: view()) {
   </a>
 }
 
+// A dialog with a heading, for a short form.
+pub view FormDialog(title: Str, on.close, children: view()) {
+  <dialog.Dialog class="form-dialog" aria-label={title} on.close={on.close()}>
+    <h2>{title}</h2>
+    children()
+  </dialog.Dialog>
+}
+
+pub view FormButtons(save: Str, on.cancel) {
+  <footer>
+    <button type="button" on.click={on.cancel()}>"Cancel"</button>
+    <button class="primary">{save}</button>
+  </footer>
+}
+
 // An input and its label. If what's typed is refused, Stet puts the reason after the label, inside
 // the div.
 pub view Field(label: Str, ...input) {<div><label>{label} <input .../></label></div>}

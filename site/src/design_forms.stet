@@ -1,0 +1,72 @@
+// The dialogs in which a manager adds designs and edits one.
+import editing { Draft }
+import widgets/combobox
+import widgets/toasts
+import ../../share/designs { Kind }
+import ../../src/catalog { Details, Entry }
+import ./layout { Field, FormButtons, FormDialog }
+
+pub view NewDesigns(on.close) {
+  var codes: List<combobox.Option> = []
+  var draft = Draft.of(Details { kind: :candidate })
+
+  <FormDialog title="Add designs" on.close={on.close()}>
+    <form
+      edits={edit @draft}
+      key={1}
+      on.submit={
+        await Server.catalog.add(form)
+        toasts.show("Added {@codes.size.with_noun("design", "designs")}.", kind: :success)
+        on.close()
+      }
+    >
+      <fieldset name="codes" class="picker">
+        <label for="codes">"Code names"</label>
+        <combobox.MultiSelect
+          id="codes"
+          name="codes"
+          allows_custom={true}
+          options={[]}
+          chosen={@codes}
+          on.change={@codes = value}
+          autofocus
+        />
+        <small>"Press Enter after each one, or paste a column from a spreadsheet."</small>
+      </fieldset>
+      <DetailFields details={edit @draft}/>
+      <FormButtons save="Add to catalog" on.cancel={on.close()}/>
+    </form>
+  </FormDialog>
+}
+
+pub view DesignEditor(entry: Entry, on.close) {
+  var draft = Draft.of(entry.details)
+
+  <FormDialog title="Edit {entry.code}" on.close={on.close()}>
+    <form
+      edits={edit @draft}
+      key={entry.code}
+      on.submit={
+        await Server.catalog.update(entry.code, form)
+        on.close()
+      }
+    >
+      <DetailFields details={edit @draft}/>
+      <FormButtons save="Save" on.cancel={on.close()}/>
+    </form>
+  </FormDialog>
+}
+
+view DetailFields(edit details: Draft<Details>) {
+  <label>
+    "Kind of design"
+    <select value={edit @details.kind}>
+      for kind in Kind.all { <option value={kind.name}>{kind.label}</option> }
+    </select>
+  </label>
+  <div class="pair">
+    <Field label="Target antigen" value={edit @details.target} placeholder="HER2"/>
+    <Field label="Protein format" value={edit @details.format} placeholder="IgG1"/>
+  </div>
+  <label>"Notes" <textarea rows="2" value={edit @details.notes}></textarea></label>
+}
