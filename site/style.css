@@ -17,6 +17,15 @@
 
 .account { display: flex; align-items: center; gap: 0.5rem; color: inherit; text-decoration: none }
 
+/* Cards that are links */
+.cards { display: grid; grid-template-columns: repeat(auto-fill, minmax(min(19rem, 100%), 1fr)); gap: 1rem; margin: 0; padding: 0; list-style: none }
+.cards:empty { display: none }
+.cards > .card { position: relative; display: flex; flex-direction: column; gap: 0.5rem; margin: 0; overflow-wrap: anywhere }
+.cards > .card:hover { border-color: var(--primary) }
+.cards .foot { margin-top: auto; padding-top: 0.25rem }
+.card-link { color: inherit; text-decoration: none }
+.card-link::after { content: ""; position: absolute; inset: 0 }
+
 /* Forms */
 .form-dialog { width: 32rem }
 .form-dialog > h2 { margin-bottom: 1rem }

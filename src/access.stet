@@ -2,7 +2,9 @@
 // themselves. An export that's only for lab managers takes `Staff`.
 import calls
 import server/backend { Staff, User }
+import /share/terms { Stage }
 import ./lab/design { Design }
+import ./lab/run { Run }
 import ./roles { Role }
 import ./state { State }
 
@@ -25,4 +27,16 @@ pub fn catalog(db: State, _: Member) -> List<(Text, Design)> { db.designs.all().
 
 pub fn design(db: State, _: Member, code: Str) -> Design {
   db.designs.get(code) else fail calls.not_found("{code} isn't in the catalog.")
+}
+
+// The earliest comes first.
+pub fn runs(db: State, _: Member, stage: Stage) -> List<(Int, Run)> {
+  db.runs
+    .all_with_key(it => it.stage, stage.name)
+    .to_list()
+    .sorted_by(((number, run)) => (run.starts, number))
+}
+
+pub fn run(db: State, _: Member, number: Int) -> Run {
+  db.runs.get(number) else fail calls.not_found("There's no run {number}.")
 }

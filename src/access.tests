@@ -13,6 +13,7 @@ test "each route keeps users apart" with scenarios {
     :shared("/_calls/account/join"),
     :shared("/_calls/reset/*"),
     :shared("/_calls/catalog/list"),
+    :shared("/_calls/runs/*"),
   ])
 }
 
@@ -52,7 +53,11 @@ fn set_up_users(name: Str) -> Customer {
   Customer {
     people: [user],
     staff: [copy admin, copy clerk],  // They may see every user's data.
-    staff_only: ["/_calls/people/*", "/_calls/catalog/* except /_calls/catalog/list"],
+    staff_only: [
+      "/_calls/people/*",
+      "/_calls/production/*",
+      "/_calls/catalog/* except /_calls/catalog/list",
+    ],
     refused: [
       (signed_out, "/_calls/account/me"),
       (joined("new-{name}"), only_for_the_lab),

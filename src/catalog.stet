@@ -3,7 +3,7 @@ import calls { Edit, Seen }
 import fields
 import unicode
 import server/backend { Staff, User }
-import /share/designs { CodeName, Kind, Label, Notes }
+import /share/terms { CodeName, Kind, Label, Notes }
 import ./access
 import ./lab/design { Design }
 import ./state { State }

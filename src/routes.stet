@@ -5,7 +5,9 @@ import ./account
 import ./account_mail
 import ./catalog
 import ./people
+import ./production
 import ./reset
+import ./runs
 import ./state { database }
 
 // To keep one user from filling the server, add `calls_per_tenant` (`stet doc OVERLOAD`).
@@ -20,7 +22,9 @@ pub fn add(edit router: backend.Router) {
   account.add_routes(edit router)
   catalog.add_routes(edit router)
   people.add_routes(edit router)
+  production.add_routes(edit router)
   reset.add_routes(edit router)
+  runs.add_routes(edit router)
   backend.add_sign_out(edit router, database)
   router.background(() => account_mail.send_codes(database))
   router.background(() => account_mail.send_links(database))

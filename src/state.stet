@@ -1,19 +1,25 @@
-// What the server saves, and the rules that it follows. Rows are held in memory, and each change is
-// synced to a log on disk before the reply is sent.
+// What the server saves. Rows are held in memory, and each change is synced to a log on disk before
+// the reply is sent.
+part rules
+
 import server/members
-import server/saved_state
+import server/saved_state { Tx }
 import server/store
 import ./lab/design { Design, DesignIndexes }
+import ./lab/run { Run, RunIndexes }
 import ./roles { Role }
 
 // A form shows the message that follows each `where`.
 pub type UserName = Text
   where not it.is_blank() and it.char_count() <= 100, "Enter a name of up to 100 characters."
 
+// Queries read these tables through access.stet.
 pub type State {
   // By user id. Show these to others, and not email addresses.
   pub names: store.Table<Text, UserName> = store.Table(),
   pub designs: store.Table<Text, Design, store.InMemory, DesignIndexes> = store.Table(),
+  pub runs: store.Table<Int, Run, store.InMemory, RunIndexes> = store.Table(),
+  pub last_run: Int = 0,
 }
 
 pub State is store.Tables
@@ -36,18 +42,15 @@ pub State is saved_state.Stored {
   keeps_jobs = true
   staff_role = Role.manager.rank()  // The lowest rank for an export that takes `Staff`.
 
-  // This runs after every change. If a rule is broken, nothing is saved. Those that have a
-  // `proved require` are also proved for every mutation, including any that's added later.
-  fn rules(before: State, after: State, edit tx: saved_state.Tx) {
-    // A new table won't compile until it's listed here.
-    State { names, designs } = after
-    is_manager = tx.role >= Role.manager.rank()
+  fn rules(before: State, after: State, edit tx: Tx) {
+    // A new table won't compile until it's listed here. Give it its rules in rules.stet.
+    State { names, designs: _, runs: _, last_run: _ } = after
 
-    only_own_name = names.all_changes(before.names, (id, _, _) => is_manager or id == tx.user_id)
+    only_own_name =
+      names.all_changes(before.names, (id, _, _) => is_manager(tx) or id == tx.user_id)
     tx.guard_rule("only a manager can set someone else's name", only_own_name)
 
-    managers_catalog = designs.all_changes(before.designs, (_, _, _) => is_manager)
-    kept_managers_catalog = tx.keeps_rule("only a manager changes the catalog", managers_catalog)
-    proved require kept_managers_catalog
+    catalog_rules(before, after, edit tx)
+    run_rules(before, after, edit tx)
   }
 }

@@ -8,6 +8,8 @@ import ./catalog_screen
 import ./home_screen
 import ./people_screen
 import ./reset_screens
+import ./run_screen
+import ./runs_screen
 import ./sign_in { SignInForm }
 
 // The page's settings, which an ordinary app leaves as they are.

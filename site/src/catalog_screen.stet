@@ -4,7 +4,7 @@ import icons { Icon }
 import extra/data_table { DataTable }
 import widgets/dialog
 import widgets/menus
-import ../../share/designs { Kind }
+import ../../share/terms { Kind }
 import ../../src/account
 import ../../src/catalog { Entry }
 import ./design_forms { DesignEditor, NewDesigns }

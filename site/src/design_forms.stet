@@ -2,7 +2,7 @@
 import editing { Draft }
 import widgets/combobox
 import widgets/toasts
-import ../../share/designs { Kind }
+import ../../share/terms { Kind }
 import ../../src/catalog { Details, Entry }
 import ./layout { Field, FormButtons, FormDialog }
 

@@ -38,6 +38,7 @@ pub view Shell(children: view()) in Layout {
       <a class="brand" href="/"><Icon name={icons.test_tubes}/>"Tube Rack"</a>
       <nav>
         if @me.is_let_in {
+          <NavLink section="runs"><Icon name={icons.grid_3x3}/>"Runs"</NavLink>
           <NavLink section="catalog"><Icon name={icons.dna}/>"Catalog"</NavLink>
         }
         if @me.is_manager {

@@ -1,9 +1,33 @@
 // Small pieces that several screens draw.
+import locale
+import time
 import extra/data_table { FilterOption }
-import ../../share/designs { Kind }
+import ../../share/terms { Kind, Stage }
+import ../../src/runs { Plan }
 
 pub view KindBadge(kind: Kind) { <span class="kind {kind.name}">{kind.label}</span> }
 
 pub fn kind_options() -> List<FilterOption> {
   Kind.all.map(kind => FilterOption { value: kind.name, label: kind.label })
+}
+
+pub fn tubes(count: Int) -> Text { count.with_noun("tube", "tubes") }
+
+pub fn plan_text(plan: Plan) -> Text {
+  start = "Start date {locale.date(plan.starts)}"
+  if plan.label.is_blank() { start } else { "{start} · {plan.label}" }
+}
+
+// An open run whose day has passed still takes orders, but someone should see to it.
+pub view StageBadge(stage: Stage, starts: time.Date) {
+  var today = locale.local_date(Clock.now())
+
+  match stage {
+    :open if @today is some(day) and starts < day => <span class="badge danger">
+      "Open, overdue"
+    </span>
+    :open => <span class="badge primary">{stage.label}</span>
+    :locked => <span class="badge warning">{stage.label}</span>
+    :complete => <span class="badge success">{stage.label}</span>
+  }
 }

@@ -1,7 +1,7 @@
 // A protein in the lab's catalog. Its key is its code name.
 import unicode
 import server/store
-import /share/designs { Kind, Label, Notes }
+import /share/terms { Kind, Label, Notes }
 
 pub data Design { kind: Kind, target: Label, format: Label, notes: Notes, is_retired: Bool = false }
 

@@ -63,6 +63,7 @@ pub fn Rack.new(capacity: Size) -> Rack {
 }
 
 pub fn Rack.has(self, design: Str) -> Bool { @slots.any(slot => holds(slot, design)) }
+pub fn Rack.is_empty(self) -> Bool { @slots.all(slot => slot is none) }
 pub fn Rack.empty_count(self) -> Int { @slots.count(slot => slot is none) }
 pub fn Rack.filled_count(self) -> Int { @slots.size - @empty_count() }
 

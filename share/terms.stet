@@ -1,4 +1,4 @@
-// The words that the server and the page both use for a design.
+// The words that the server and the page both use for designs and runs.
 import unicode
 
 // A form shows the message that follows each `where`.
@@ -13,4 +13,14 @@ pub type Notes = Text where it.char_count() <= 2_000, "Keep the notes to 2,000 c
 pub table Kind | label: Str {
   candidate    | "Candidate"
   reference    | "Reference"
+}
+
+pub const max_tubes = 384
+
+pub type Capacity = Int where 2 <= it <= max_tubes, "A run has from 2 to 384 tubes."
+
+pub table Stage | label: Str {
+  open          | "Open"
+  locked        | "Locked"
+  complete      | "Complete"
 }

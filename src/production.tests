@@ -1,0 +1,78 @@
+import test_tabs { css }
+import server/scenarios { TestClient, wait }
+import ./account { signed_in }
+import ./main { play }
+import ./people { invited }
+
+with scenarios
+
+// A scene starts on March 1, 2027.
+pub fn march(day: Int) -> Plan {
+  Plan { starts: time.Date.of(2027, 3, day) else panic("no such day") }
+}
+
+pub fn open_run(manager: TestClient, tubes: Capacity, day: Int) -> Int {
+  manager.send(Server.production.open(tubes, march(day)))
+}
+
+test "a manager opens runs, which are listed by date, and moves one and deletes it" with test_tabs {
+  play(() => {
+    manager = signed_in("admin")
+    _ = open_run(manager, 8, day: 10)
+    tab = manager.open_tab("/runs")
+    tab.click("Open a run")
+    tab.type("Start date", "2027-03-05")
+    tab.type("Number of tubes", "1")
+    tab.click("Open run")
+    expect tab.is_visible("A run has from 2 to 384 tubes.")
+    tab.type("Number of tubes", "12")
+    tab.click("Open run")
+    expect tab.texts(css("#open h3")) == ["Run 2", "Run 1"]
+
+    tab.click("Run 2")
+    tab.click("Edit")
+    tab.type("Start date", "2027-03-10")
+    tab.type("Label (optional)", "CHO")
+    tab.click("Save")
+    expect tab.is_visible("Start date Mar 10, 2027 · CHO")
+    tab.click("Runs")
+    expect tab.texts(css("#open h3")) == ["Run 1", "Run 2"]
+
+    tab.click("Run 2")
+    tab.click("Delete")
+    tab.click("Delete run")
+    expect tab.texts(css("#open h3")) == ["Run 1"]
+    expect open_run(manager, 8, day: 10) == 3
+  })
+}
+
+test "a run can't be set to a day that has passed, and is overdue once its own has" with test_tabs {
+  play(() => {
+    _ = open_run(signed_in("admin"), 8, day: 2)
+    wait(52h)
+    manager = signed_in("admin")
+    expect open_run(manager, 8, day: 2) fails e and e.message == "That day has passed."
+    expect manager.send(Server.production.replan(1, Edit.of(march(2), march(1)))) fails e
+      and e.message == "That day has passed."
+
+    _ = manager.send(Server.production.replan(1, Edit.of(march(2), Plan {
+      ..march(2),
+      label: "Late",
+    })))
+
+    _ = open_run(manager, 8, day: 3)
+    expect manager.open_tab("/runs").texts(css("#open .badge")) == ["Open, overdue", "Open"]
+  })
+}
+
+test "a scientist is offered no way to manage a run, and is refused one" with test_tabs {
+  play(() => {
+    (_, (ann, _)) = (open_run(signed_in("admin"), 8, day: 2), invited("ann"))
+    expect not ann.open_tab("/runs").is_visible("Open a run")
+    expect not ann.open_tab("/runs/1").is_visible("Edit")
+    expect open_run(ann, 8, day: 2) fails e and e.kind is :forbidden
+    expect ann.send(Server.production.delete(1)) fails e and e.kind is :forbidden
+    expect ann.send(Server.production.replan(1, Edit.of(march(2), march(3)))) fails e
+      and e.kind is :forbidden
+  })
+}

@@ -1,0 +1,68 @@
+// The production runs, as the whole lab sees them. production.stet has what managers do to them.
+import time
+import server/backend { User }
+import /share/terms { Kind, Label, Stage }
+import ./access { Member }
+import ./lab/rack { Rack }
+import ./lab/run { Run }
+import ./state { State }
+
+pub data Plan { starts: time.Date, label: Label = "" }
+
+// `needed_by` has comparisons' numbers.
+pub data Tube {
+  key number: Int,
+  design: Text,
+  kind: Kind,
+  target: Text,
+  format: Text,
+  needed_by: List<Int>,
+}
+
+// `tubes` leaves out the empty ones.
+pub data Summary { key number: Int, plan: Plan, stage: Stage, capacity: Int, tubes: List<Tube> }
+
+pub data Board { open: List<Summary> }
+
+pub fn plan_of(run: Run) -> Plan { Plan { starts: run.starts, label: run.label } }
+
+pub fn tubes_of(db: State, member: Member, rack: Rack) -> List<Tube> {
+  var tubes = List<Tube>()
+  for position, slot in rack.slots {
+    tube = slot else continue
+    design = access.design(db, member, tube.design)
+    tubes.push(Tube {
+      number: position + 1,
+      design: tube.design,
+      kind: design.kind,
+      target: design.target,
+      format: design.format,
+      needed_by: tube.needed_by,
+    })
+  }
+
+  tubes
+}
+
+pub fn summary_of(db: State, member: Member, number: Int, run: Run) -> Summary {
+  Summary {
+    number,
+    plan: plan_of(run),
+    stage: run.stage,
+    capacity: run.rack.slots.size,
+    tubes: tubes_of(db, member, run.rack),
+  }
+}
+
+fn summaries(db: State, member: Member, stage: Stage) -> List<Summary> {
+  access.runs(db, member, stage).map(((number, run)) => summary_of(db, member, number, run))
+}
+
+export query board(user: User, db: State) -> Board {
+  Board { open: summaries(db, access.member(user), :open) }
+}
+
+export query one(user: User, db: State, number: Int) -> Summary {
+  member = access.member(user)
+  summary_of(db, member, number, access.run(db, member, number))
+}
