@@ -42,15 +42,25 @@ pub State is saved_state.Stored {
   keeps_jobs = true
   staff_role = Role.manager.rank()  // The lowest rank for an export that takes `Staff`.
 
+  // Every change has to pass these, or nothing is saved. Those with a `proved require` are also
+  // proved for every mutation, including any that's added later. rules.stet spells each one out.
   fn rules(before: State, after: State, edit tx: Tx) {
-    // A new table won't compile until it's listed here. Give it its rules in rules.stet.
-    State { names, designs: _, runs: _, last_run: _ } = after
+    // A new table won't compile until it's listed here, which is the time to give it its rules.
+    State { names: _, designs: _, runs: _, last_run: _ } = after
 
-    only_own_name =
-      names.all_changes(before.names, (id, _, _) => is_manager(tx) or id == tx.user_id)
-    tx.guard_rule("only a manager can set someone else's name", only_own_name)
+    tx.guard_rule("only a manager can set someone else's name", sets_own_name(before, after, tx))
 
-    catalog_rules(before, after, edit tx)
-    run_rules(before, after, edit tx)
+    kept_catalog =
+      tx.keeps_rule("only a manager changes the catalog", may_change_catalog(before, after, tx))
+    proved require kept_catalog
+
+    kept_plans = tx.keeps_rule(
+      "only a manager opens, plans, locks or deletes a run",
+      may_change_runs(before, after, tx),
+    )
+    proved require kept_plans
+
+    kept_sizes = tx.keeps_rule("a run's number of tubes is fixed", keeps_run_sizes(before, after))
+    proved require kept_sizes
   }
 }
