@@ -1,10 +1,13 @@
-// The words that the server and the page both use for designs and runs.
+// The words that the server and the page both use for designs, runs and comparisons.
 import unicode
 
 // A form shows the message that follows each `where`.
 pub type CodeName = Text
   where 1 <= it.char_count() <= 40 and unicode.trim(it) == it and it.lines().size == 1,
     "A code name has 1 to 40 characters, with no space at either end."
+
+pub type Title = Text
+  where not it.is_blank() and it.char_count() <= 120, "Give it a title of up to 120 characters."
 
 pub type Label = Text where it.char_count() <= 60, "Keep this to 60 characters."
 pub type Notes = Text where it.char_count() <= 2_000, "Keep the notes to 2,000 characters."

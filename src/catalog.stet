@@ -60,6 +60,11 @@ export mutation set_retired(staff: Staff, edit db: State, code: Text, is_retired
 
 export mutation remove(staff: Staff, edit db: State, seen: Seen<Entry>) {
   code = seen.value.code
-  seen.check_unchanged(entry_of(code, access.design(db, access.manager(staff), code)))
+  manager = access.manager(staff)
+  seen.check_unchanged(entry_of(code, access.design(db, manager, code)))
+  if access.times_ordered(db, manager, code) > 0 {
+    fail calls.invalid("{code} has been ordered, so it stays on record. Retire it instead.")
+  }
+
   db.designs.remove(code)
 }

@@ -7,6 +7,7 @@ import ./access
 import ./lab/rack { Rack }
 import ./lab/run { Run }
 import ./runs { Plan }
+import ./schedule
 import ./state { State }
 
 // The server doesn't know the lab's time zone, so it goes by the last one in which a day ends.
@@ -20,11 +21,12 @@ fn check_open(number: Int, run: Run) {
   }
 }
 
-// Returns the new run's number.
+// Returns the new run's number. Waiting comparisons move in at once, if they fit.
 export mutation open(_: Staff, edit db: State, edit tx: Tx, capacity: Capacity, plan: Plan) -> Int {
   check_not_past(plan.starts, tx.now)
   db.last_run += 1
   db.runs.insert(db.last_run, Run { starts: plan.starts, label: plan.label, rack: Rack(capacity) })
+  schedule.place_waiting(edit db)
   db.last_run
 }
 

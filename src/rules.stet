@@ -21,11 +21,98 @@ fn may_change_runs(before: State, after: State, tx: Tx) -> Bool {
   })
 }
 
-// ## How a run may change
+fn orders_for_self(before: State, after: State, tx: Tx) -> Bool {
+  after.comparisons.all_new_values(
+    before.comparisons,
+    comparison => comparison.scientist_id,
+    id => id == tx.user_id and tx.role >= Role.scientist.rank(),
+  )
+}
+
+// ## How runs and comparisons may change
 
 fn keeps_run_sizes(before: State, after: State) -> Bool {
   after.runs.all_changes(before.runs, (_, old_run, new_run) => {
     (some(was), some(now)) = (old_run, new_run) else return true
     now.rack.slots.size == was.rack.slots.size
   })
+}
+
+fn keeps_orders(before: State, after: State) -> Bool {
+  after.comparisons.all_changes(before.comparisons, (_, old_order, new_order) => {
+    was = old_order else return true
+    now = new_order else return false
+    Comparison { ..was, place: now.place } == now
+      and (was.place is :waiting or (was.place is :in_run(_) and now.place is :canceled(_, _)))
+  })
+}
+
+fn places_earliest(before: State, after: State) -> Bool {
+  after.comparisons.all_changes(before.comparisons, (_, _, changed) => {
+    comparison = changed else return true
+    :in_run(number) = comparison.place else return true
+    run = after.runs.get(number) else return false
+    after.open_runs().all(((other_number, other)) => {
+      (other.starts, other_number) >= (run.starts, number) or not other.takes(comparison.designs)
+    })
+  })
+}
+
+// ## How the rows agree
+// Each of these can be broken from two tables, so it looks at the changes to both.
+
+fn State.is_whole(self, number: Int, comparison: Comparison) -> Bool {
+  :in_run(run_number) = comparison.place else return true
+  run = @runs.get(run_number) else return false
+  comparison.designs.all(design => has_tube_for(run.rack.slots, number, design))
+}
+
+fn comparisons_are_whole(before: State, after: State) -> Bool {
+  after.comparisons.all_changes(before.comparisons, (number, _, changed) => {
+    after.is_whole(number, changed else return true)
+  })
+    and after.runs.all_changes(before.runs, (run_number, _, _) => {
+      placed = after.comparisons.all_with_key(it => it.run, run_number).to_list()
+      placed.all(((number, comparison)) => after.is_whole(number, comparison))
+    })
+}
+
+fn State.needs_every_tube(self, run_number: Int) -> Bool {
+  run = @runs.get(run_number) else return true
+  placed = @comparisons.all_with_key(it => it.run, run_number).to_map()
+  run.rack.slots.all(slot => {
+    tube = slot else return true
+    tube.needed_by.all(number => placed.get(number) is some(it) and it.designs.has(tube.design))
+  })
+}
+
+fn tubes_are_needed(before: State, after: State) -> Bool {
+  after.runs.all_changes(before.runs, (number, _, _) => after.needs_every_tube(number))
+    and after.comparisons.all_old_rows(before.comparisons, was => {
+      :in_run(number) = was.place else return true
+      after.needs_every_tube(number)
+    })
+}
+
+fn nobody_waits_needlessly(before: State, after: State) -> Bool {
+  after.comparisons.all_changes(before.comparisons, (_, _, changed) => {
+    comparison = changed else return true
+    comparison.place is not :waiting
+      or not after.open_runs().any(((_, run)) => run.takes(comparison.designs))
+  })
+    and after.runs.all_changes(before.runs, (_, _, changed) => {
+      run = changed else return true
+      not after.comparisons.all_by(it => it.waiting).values().any(it => run.takes(it.designs))
+    })
+}
+
+fn orders_are_in_catalog(before: State, after: State) -> Bool {
+  after.comparisons.all_new_values(
+    before.comparisons,
+    comparison => comparison.designs,
+    codes => codes.all(code => after.designs.has(code)),
+  )
+    and after.designs.all_changes(before.designs, (code, _, changed) => {
+      changed is not none or after.comparisons.count_by(it => it.design, code) == 0
+    })
 }

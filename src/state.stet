@@ -3,9 +3,12 @@
 part rules
 
 import server/members
+import server/private_rows { Private }
 import server/saved_state { Tx }
 import server/store
+import ./lab/comparison { Comparison, ComparisonIndexes, Purpose }
 import ./lab/design { Design, DesignIndexes }
+import ./lab/rack { has_tube_for }
 import ./lab/run { Run, RunIndexes }
 import ./roles { Role }
 
@@ -19,7 +22,14 @@ pub type State {
   pub names: store.Table<Text, UserName> = store.Table(),
   pub designs: store.Table<Text, Design, store.InMemory, DesignIndexes> = store.Table(),
   pub runs: store.Table<Int, Run, store.InMemory, RunIndexes> = store.Table(),
+  pub comparisons: store.Table<Int, Comparison, store.InMemory, ComparisonIndexes> = store.Table(),
+  pub purposes: store.Table<Int, Private<Purpose>> = store.Table(),  // by comparison
   pub last_run: Int = 0,
+  pub last_comparison: Int = 0,
+}
+
+pub fn State.open_runs(self) -> List<(Int, Run)> {
+  @runs.all_with_key(it => it.stage, "open").to_list()
 }
 
 pub State is store.Tables
@@ -46,7 +56,15 @@ pub State is saved_state.Stored {
   // proved for every mutation, including any that's added later. rules.stet spells each one out.
   fn rules(before: State, after: State, edit tx: Tx) {
     // A new table won't compile until it's listed here, which is the time to give it its rules.
-    State { names: _, designs: _, runs: _, last_run: _ } = after
+    State {
+      names: _,
+      designs: _,
+      runs: _,
+      comparisons: _,
+      purposes: _,
+      last_run: _,
+      last_comparison: _,
+    } = after
 
     tx.guard_rule("only a manager can set someone else's name", sets_own_name(before, after, tx))
 
@@ -62,5 +80,23 @@ pub State is saved_state.Stored {
 
     kept_sizes = tx.keeps_rule("a run's number of tubes is fixed", keeps_run_sizes(before, after))
     proved require kept_sizes
+
+    kept_names =
+      tx.keeps_rule("nobody orders in someone else's name", orders_for_self(before, after, tx))
+    proved require kept_names
+
+    kept_orders =
+      tx.keeps_rule("an order never changes, or moves to another run", keeps_orders(before, after))
+    proved require kept_orders
+
+    tx.guard_rule("a comparison goes in the earliest run with room", places_earliest(before, after))
+  }
+
+  // These hold of all the rows. They're tested after every change, and when a new release starts.
+  fn invariants(before: State, after: State, edit checks: saved_state.Checks) {
+    checks.guard_rule("a comparison is never split", comparisons_are_whole(before, after))
+    checks.guard_rule("no tube is made that nobody needs", tubes_are_needed(before, after))
+    checks.guard_rule("nobody waits while a run has room", nobody_waits_needlessly(before, after))
+    checks.guard_rule("what was ordered is in the catalog", orders_are_in_catalog(before, after))
   }
 }

@@ -6,11 +6,26 @@ import ./lab/rack { Rack }
 
 const a_design = Design { kind: :candidate, target: "", format: "", notes: "" }
 
+fn comparison_of(scientist_id: Str, designs: rack.Designs, place: comparison.Place) -> Comparison {
+  Comparison { scientist_id, designs, references: ["R"], ordered_at: Moment.epoch(), place }
+}
+
+// Run 1 is full, with Ann's comparison 1 and Bo's comparison 2, which share R. Run 2 is empty.
 fn starting_state() -> State {
   var lab = State {}
-  lab.designs.insert("A", a_design)
-  lab.runs.insert(1, Run { starts: time.date(Moment.epoch()), label: "", rack: Rack(4) })
+  for code in ["A", "B", "C", "D", "R"] { lab.designs.insert(code, a_design) }
+  for number in 1..=2 {
+    lab.runs.insert(number, Run { starts: time.date(Moment.epoch()), label: "", rack: Rack(3) })
+  }
+
+  book(edit lab, 1, "ann", ["A", "R"], run: 1)
+  book(edit lab, 2, "bo", ["B", "R"], run: 1)
   lab
+}
+
+fn book(edit lab: State, number: Int, scientist_id: Str, designs: rack.Designs, run: Int) {
+  lab.comparisons.put(number, comparison_of(scientist_id, designs, :in_run(run)))
+  edit_run(edit lab, run, it => if it.rack.has_room_for(designs) { it.rack.book(number, designs) })
 }
 
 // Returns the name of the rule that this edit breaks, if it breaks one.
@@ -45,10 +60,70 @@ test "only a manager opens, plans, locks or deletes a run" {
     is none
   expect broken_rule("ann", :scientist, lab => edit_run(edit lab, 1, it => { it.label = "CHO" }))
     == rule
-  expect broken_rule("ann", :scientist, lab => lab.runs.remove(1)) == rule
+  expect broken_rule("ann", :scientist, lab => lab.runs.remove(2)) == rule
 }
 
 test "a run's number of tubes is fixed" {
-  expect broken_rule("meg", :manager, lab => edit_run(edit lab, 1, it => { it.rack = Rack(5) }))
+  expect broken_rule("meg", :manager, lab => edit_run(edit lab, 2, it => { it.rack = Rack(5) }))
     == "a run's number of tubes is fixed"
+}
+
+test "nobody orders in someone else's name, or before they're let in" {
+  rule = "nobody orders in someone else's name"
+  expect broken_rule("ann", :scientist, lab => book(edit lab, 3, "ann", ["C", "R"], run: 2)) is none
+  expect broken_rule("meg", :manager, lab => book(edit lab, 3, "ann", ["C", "R"], run: 2)) == rule
+  expect broken_rule("mal", :newcomer, lab => book(edit lab, 3, "mal", ["C", "R"], run: 2)) == rule
+}
+
+test "an order never changes, or moves to another run" {
+  changed = each(
+    comparison_of("ann", ["B", "R"], :in_run(1)),
+    comparison_of("ann", ["A", "R"], :in_run(2)),
+    comparison_of("ann", ["A", "R"], :waiting),
+  )
+  expect broken_rule("ann", :scientist, lab => lab.comparisons.put(1, changed))
+    == "an order never changes, or moves to another run"
+}
+
+test "a comparison goes in the earliest run with room" {
+  expect broken_rule("ann", :scientist, lab => book(edit lab, 3, "ann", ["B", "R"], run: 2))
+    == "a comparison goes in the earliest run with room"
+}
+
+fn passes(rule: fn(State, State) -> Bool, make_edit: fn(edit State)) -> Bool {
+  var after = starting_state()
+  make_edit(edit after)
+  rule(starting_state(), after)
+}
+
+test "a comparison is never split" {
+  expect not passes(comparisons_are_whole, lab => book(edit lab, 3, "ann", ["C", "R"], run: 1))
+  expect not passes(comparisons_are_whole, lab => edit_run(edit lab, 1, it => it.rack.release(2)))
+  expect not passes(comparisons_are_whole, lab => lab.runs.remove(1))
+}
+
+test "no tube is made that nobody needs" {
+  spare = Rack { slots: [rack.Tube { design: "C", needed_by: [1] }, none, none] }
+  expect not passes(tubes_are_needed, lab => edit_run(edit lab, 2, it => { it.rack = spare }))
+  gone = comparison_of("ann", ["A", "R"], :canceled(by: "ann", at: Moment.epoch()))
+  expect not passes(tubes_are_needed, lab => lab.comparisons.put(1, gone))
+}
+
+test "nobody waits while a run has room" {
+  (small, large) =
+    (comparison_of("bo", ["C", "R"], :waiting), comparison_of("bo", ["A", "B", "C", "R"], :waiting))
+  expect not passes(nobody_waits_needlessly, lab => lab.comparisons.put(3, small))
+  expect passes(nobody_waits_needlessly, lab => lab.comparisons.put(3, large))
+
+  var before = starting_state()
+  before.comparisons.put(3, large)
+  var after = copy before
+  after.runs.put(3, Run { starts: time.date(Moment.epoch()), label: "", rack: Rack(4) })
+  expect not nobody_waits_needlessly(before, after)
+}
+
+test "what was ordered is in the catalog" {
+  expect passes(orders_are_in_catalog, lab => lab.designs.remove("D"))
+  expect not passes(orders_are_in_catalog, lab => lab.designs.remove("A"))
+  expect not passes(orders_are_in_catalog, lab => book(edit lab, 3, "ann", ["Z", "R"], run: 2))
 }

@@ -23,9 +23,9 @@ pub data Tube { design: Text, needed_by: List<Int> } where not needed_by.is_empt
 // A tube's number is its position in `slots`, plus one. An empty tube is none.
 pub data Rack { slots: List<Tube?> } where has_no_design_twice(slots)
 
-fn holds(slot: Tube?, design: Str) -> Bool { slot is some(tube) and tube.design == design }
+pub fn holds(slot: Tube?, design: Str) -> Bool { slot is some(tube) and tube.design == design }
 
-fn serves(slot: Tube?, comparison: Int) -> Bool {
+pub fn serves(slot: Tube?, comparison: Int) -> Bool {
   slot is some(tube) and tube.needed_by.has(comparison)
 }
 
@@ -78,8 +78,8 @@ pub fn Rack.has_room_for(self, designs: Designs) -> Bool {
 
 // ## Booking and releasing
 
-spec fn has_tube_for(slots: [Tube?], comparison: Int, design: Str) -> Bool {
-  any slot in slots { holds(slot, design) and serves(slot, comparison) }
+pub fn has_tube_for(slots: [Tube?], comparison: Int, design: Str) -> Bool {
+  slots.any(slot => holds(slot, design) and serves(slot, comparison))
 }
 
 // Every tube is still in its place, for everyone who needed it.

@@ -2,7 +2,7 @@
 import time
 import server/store
 import /share/terms { Label, Stage }
-import ./rack { Rack }
+import ./rack { Designs, Rack }
 
 pub data Run {
   starts: time.Date,
@@ -12,6 +12,8 @@ pub data Run {
   locked_at: Moment? = none,
   completed_at: Moment? = none,
 }
+
+pub fn Run.takes(self, designs: Designs) -> Bool { @stage is :open and @rack.has_room_for(designs) }
 
 pub data RunIndexes { stage: store.Index<Text> }
 

@@ -1,0 +1,35 @@
+// What a scientist orders. Its key is its number, and they're numbered in the order they come.
+import server/store
+import /share/terms { Notes, Title }
+import ./rack { Designs }
+
+// A comparison has one place, so it can't be in two runs.
+pub type Place = waiting | in_run(Int) | canceled(by: Text, at: Moment)
+
+// `designs` has all that's to be made, including the references.
+pub data Comparison {
+  scientist_id: Text,
+  designs: Designs,
+  references: List<Text>,
+  ordered_at: Moment,
+  place: Place = :waiting,
+}
+
+// What a comparison is for. It's saved apart, since the rest of the lab may not read it.
+pub data Purpose { title: Title, notes: Notes = "" }
+
+pub data ComparisonIndexes {
+  scientist: store.Index<Text>,
+  run: store.Index<Int>,
+  waiting: store.Index<Int>,
+  design: store.Index<Text>,
+}
+
+pub ComparisonIndexes is store.Indexes<Int, Comparison> {
+  fn add_keys(edit self, number: Int, comparison: Comparison) {
+    @scientist.add(comparison.scientist_id)
+    if comparison.place is :in_run(run) { @run.add(run) }
+    if comparison.place is :waiting { @waiting.add(number) }
+    for design in comparison.designs { @design.add(design) }
+  }
+}

@@ -1,0 +1,68 @@
+// Ordering a comparison.
+import calls
+import server/backend { Tx }
+import server/private_rows { Private }
+import /share/terms { Kind, Notes, Title, max_tubes }
+import ./access { Member }
+import ./lab/comparison { Comparison, Purpose }
+import ./lab/rack { Designs }
+import ./schedule
+import ./state { State }
+
+pub data Description { title: Title, notes: Notes = "" }
+pub data Choice { candidates: List<Text>, references: List<Text> }
+
+fn check_on_offer(db: State, member: Member, codes: [Text], kind: Kind, field: Str) {
+  for code in codes {
+    design = access.design(db, member, code) catch missing {
+      fail calls.invalid(missing.message, field: field)
+    }
+
+    if design.is_retired { fail calls.invalid("{code} has been retired.", field: field) }
+    if design.kind != kind {
+      fail calls.invalid("{code} is listed as a {design.kind.name}.", field: field)
+    }
+  }
+}
+
+// Returns all the designs that were chosen, or says why they can't be ordered.
+fn designs_of(db: State, member: Member, choice: Choice) -> Designs {
+  codes = choice.candidates + choice.references
+  if codes.size > max_tubes {
+    fail calls.invalid("No run has more than {max_tubes} tubes.", field: "candidates")
+  }
+
+  check_on_offer(db, member, choice.candidates, :candidate, "candidates")
+  check_on_offer(db, member, choice.references, :reference, "references")
+  Designs.of(codes) else fail calls.invalid("A design is listed twice.")
+}
+
+// Returns the new comparison's number.
+export mutation place(edit db: State, edit tx: Tx, about: Description, choice: Choice) -> Int {
+  scientist = access.acting_member(tx)
+  designs = designs_of(db, scientist, choice)
+  if choice.candidates.is_empty() {
+    fail calls.invalid("Choose at least one design to test.", field: "candidates")
+  }
+
+  if choice.references.is_empty() {
+    fail calls.invalid("Choose at least one reference to measure against.", field: "references")
+  }
+
+  db.last_comparison += 1
+  number = db.last_comparison
+  db.comparisons.insert(number, Comparison {
+    scientist_id: scientist.id,
+    designs,
+    references: choice.references,
+    ordered_at: tx.now,
+  })
+
+  db.purposes.insert(number, Private(scientist.id, Purpose {
+    title: about.title,
+    notes: about.notes,
+  }))
+
+  schedule.try_to_place(edit db, number)
+  number
+}

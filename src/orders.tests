@@ -1,0 +1,113 @@
+import calls { Seen }
+import server/scenarios { TestClient, anonymous }
+import ./account { joined, signed_in }
+import ./catalog { Details }
+import ./main { play }
+import ./people { invited }
+import ./production { open_run }
+import ./runs
+
+with scenarios
+
+// Lists the candidates A to H and the references R1 and R2. Returns the manager and two scientists.
+pub fn stocked_lab() -> (TestClient, TestClient, TestClient) {
+  manager = signed_in("admin")
+  candidate = Details { kind: :candidate, target: "HER2", format: "Fab" }
+  manager.send(Server.catalog.add(["A", "B", "C", "D", "E", "F", "G", "H"], candidate))
+  manager.send(Server.catalog.add(["R1", "R2"], Details { kind: :reference }))
+  (manager, invited("ann").0, invited("bo").0)
+}
+
+// Reads code names such as "A B R1".
+pub fn choice_of(codes: Str) -> Choice {
+  all = codes.words().list().map(code => Text(code))
+  Choice {
+    candidates: all.filter(code => not code.starts_with("R")),
+    references: all.filter(code => code.starts_with("R")),
+  }
+}
+
+pub fn order(scientist: TestClient, codes: Str, title: Str = "Binding") -> Int {
+  scientist.send(Server.orders.place(Description { title }, choice_of(codes)))
+}
+
+// A run's tubes in order, with "-" for an empty one.
+pub fn tubes_in(member: TestClient, number: Int) -> Text {
+  run = member.send(Server.runs.one(number))
+  List
+    .filled_by(
+      run.capacity,
+      i => Text(run.tubes.first_where(it => it.number == i + 1)?.design else "-"),
+    )
+    .join(" ")
+}
+
+test "a comparison goes whole in the earliest run with room, where shared designs are free" {
+  play(() => {
+    (manager, ann, bo) = stocked_lab()
+    (late, early) = (open_run(manager, 5, day: 20), open_run(manager, 5, day: 10))
+    _ = order(ann, "A B R1")
+    _ = order(bo, "C D R2")    // Two tubes are left in the early run, and this needs three.
+    _ = order(bo, "B E F R1")  // This has four designs, and needs only two.
+    _ = order(ann, "A F R1")   // The early run is full, and has all of these.
+    expect tubes_in(ann, early) == "A B R1 E F"
+    expect tubes_in(ann, late) == "C D R2 - -"
+  })
+}
+
+test "an earlier run is chosen even if a later one would need fewer new tubes" {
+  play(() => {
+    (manager, ann, bo) = stocked_lab()
+    late = open_run(manager, 4, day: 20)
+    _ = order(ann, "A R1")
+    (early, same_day) = (open_run(manager, 4, day: 10), open_run(manager, 4, day: 10))
+    _ = order(bo, "A R1")
+    expect [late, early, same_day].map(run => tubes_in(ann, run))
+      == ["A R1 - -", "A R1 - -", "- - - -"]
+  })
+}
+
+test "waiting comparisons move into a new run oldest first, past one that doesn't fit" {
+  play(() => {
+    (manager, ann, bo) = stocked_lab()
+    for codes in ["A B C D R1", "E F R1", "G H R1", "G R1"] { _ = order(ann, codes) }
+    expect tubes_in(bo, open_run(manager, 4, day: 10)) == "E F R1 G"
+    expect tubes_in(bo, open_run(manager, 8, day: 20)) == "A B C D R1 G H -"
+  })
+}
+
+test "each mistake in an order is explained, and takes no tube" {
+  play(() => {
+    (manager, ann, _) = stocked_lab()
+    run = open_run(manager, 8, day: 10)
+    manager.send(Server.catalog.set_retired("H", true))
+    (codes, reason) = each(
+      ("R1", "Choose at least one design to test."),
+      ("A B", "Choose at least one reference to measure against."),
+      ("A A R1", "A design is listed twice."),
+      ("A Z R1", "Z isn't in the catalog."),
+      ("A H R1", "H has been retired."),
+    )
+    expect order(ann, codes) fails e and e.message == reason
+
+    swapped = Choice { candidates: ["R1"], references: ["A"] }
+    expect ann.send(Server.orders.place(Description { title: "Swapped" }, swapped)) fails e
+      and e.message == "R1 is listed as a reference."
+    expect order(ann, "A ".repeat(385)) fails e and e.message == "No run has more than 384 tubes."
+    expect order(joined("mal"), "A R1") fails e and e.kind is :forbidden
+    expect order(anonymous(), "A R1") fails e and e.kind is :signed_out
+    expect tubes_in(ann, run) == "- - - - - - - -"
+  })
+}
+
+test "what a comparison relies on can't be removed" {
+  play(() => {
+    (manager, ann, _) = stocked_lab()
+    (run, _) = (open_run(manager, 2, day: 10), order(ann, "A R1"))
+    expect manager.send(Server.production.delete(run)) fails e
+      and e.message == "Run 1 has comparisons in it, so it can't be deleted."
+    seen = Seen.of(copy manager.send(Server.catalog.list())[0])
+    expect manager.send(Server.catalog.remove(seen)) fails e
+      and e.message == "A has been ordered, so it stays on record. Retire it instead."
+  })
+}

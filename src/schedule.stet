@@ -1,0 +1,36 @@
+// Which run each comparison goes in.
+import ./lab/rack { Designs }
+import ./lab/run { Run }
+import ./state { State }
+
+// Runs are filled by start date, and those of one day in the order that they were opened.
+pub fn earliest_with_room(runs: [(Int, Run)], designs: Designs) -> (Int, Run)? {
+  claim (result is none) == runs.all(((_, run)) => not run.takes(designs))
+  claim if result is some((number, chosen)) {
+    runs.has((number, chosen)) and chosen.takes(designs) and every (other_number, other) in runs {
+      if other.takes(designs) {
+        chosen.starts < other.starts or (chosen.starts == other.starts and number <= other_number)
+      }
+    }
+  }
+
+  runs.filter(((_, run)) => run.takes(designs)).min_by(((number, run)) => (run.starts, number))
+}
+
+// Puts a waiting comparison, whole, in the earliest run with room. If there's none, it waits on.
+pub fn try_to_place(edit db: State, number: Int) {
+  var comparison = db.comparisons.get(number) else return
+  if comparison.place is not :waiting { return }
+
+  (run_number, chosen) = earliest_with_room(db.open_runs(), comparison.designs) else return
+  var run = copy chosen
+  run.rack.book(number, comparison.designs)
+  comparison.place = :in_run(run_number)
+  db.runs.put(run_number, run)
+  db.comparisons.put(number, comparison)
+}
+
+// Every change that makes room ends with this, so that no new order can get there first.
+pub fn place_waiting(edit db: State) {
+  for number in db.comparisons.all_by(it => it.waiting).keys() { try_to_place(edit db, number) }
+}
