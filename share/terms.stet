@@ -27,3 +27,19 @@ pub table Stage | label: Str {
   locked        | "Locked"
   complete      | "Complete"
 }
+
+// Where a comparison stands.
+pub table Status | label: Str {
+  waiting        | "Waiting for room"
+  scheduled      | "Scheduled"
+  in_production  | "In production"
+  ready          | "Ready"
+  canceled       | "Canceled"
+}
+
+// The status of the comparisons in a run that's at this stage.
+pub table Stage.status(self) -> Status {
+  :open     => :scheduled
+  :locked   => :in_production
+  :complete => :ready
+}

@@ -2,7 +2,9 @@
 // themselves. An export that's only for lab managers takes `Staff`.
 import calls
 import server/backend { Staff, Tx, User }
+import server/private_rows
 import /share/terms { Stage }
+import ./lab/comparison { Comparison, Purpose }
 import ./lab/design { Design }
 import ./lab/run { Run }
 import ./roles { Role }
@@ -12,6 +14,11 @@ import ./state { State }
 pub check Member { pub readonly id: Text, pub readonly is_manager: Bool }
 
 fn let_in(id: Str, rank: Int) -> Member {
+  claim succeeds == (rank >= Role.scientist.rank())
+  claim if succeeds {
+    result.id == id and result.is_manager == (rank >= Role.manager.rank())
+  }
+
   if rank < Role.scientist.rank() { fail calls.forbidden("A lab manager hasn't let you in yet.") }
 
   Member { id, is_manager: rank >= Role.manager.rank() }
@@ -47,4 +54,37 @@ pub fn runs(db: State, _: Member, stage: Stage) -> List<(Int, Run)> {
 
 pub fn run(db: State, _: Member, number: Int) -> Run {
   db.runs.get(number) else fail calls.not_found("There's no run {number}.")
+}
+
+// This doesn't copy the run's tubes, so it suits a long list.
+pub fn stage_of(db: State, _: Member, number: Int) -> Stage {
+  db.runs.read(number, run => run.stage) else fail calls.not_found("There's no run {number}.")
+}
+
+// ## What's only for a comparison's scientist and the managers
+
+pub fn comparison(db: State, member: Member, number: Int) -> Comparison {
+  saved = db.comparisons.get(number) else fail calls.not_found("There's no comparison {number}.")
+  if saved.scientist_id != member.id and not member.is_manager {
+    fail calls.forbidden("That's someone else's comparison.")
+  }
+
+  saved
+}
+
+pub fn check_is_scientist_of(db: State, member: Member, number: Int) {
+  if comparison(db, member, number).scientist_id != member.id {
+    fail calls.forbidden("Only the scientist who ordered it can change its title or notes.")
+  }
+}
+
+// Returns none if the member may not read it. No other function can look inside a saved purpose.
+pub fn purpose(db: State, member: Member, number: Int) -> Purpose? {
+  claim if result is not none {
+    member.is_manager or db.purposes.row(number)?.owner == member.id
+  }
+
+  stored = try db.purposes.get(number)
+  reader = private_rows.read_as(if member.is_manager { stored.owner } else { member.id })
+  copy try stored.read(reader)
 }

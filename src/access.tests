@@ -1,9 +1,14 @@
+import calls { Edit }
 import server/access_test { Customer }
 import server/scenarios { anonymous }
 import server/two_worlds
 import ./account { joined, signed_in }
+import ./catalog { Details }
+import ./comparisons { Description }
 import ./main { play }
+import ./orders { choice_of, order, stocked_lab }
 import ./people { invited }
+import ./production { open_run }
 
 // This fails if a user can see or change what's another's, or use what's only for managers. It
 // finds each export by itself. What the whole lab shares is listed here.
@@ -14,22 +19,46 @@ test "each route keeps users apart" with scenarios {
     :shared("/_calls/reset/*"),
     :shared("/_calls/catalog/list"),
     :shared("/_calls/runs/*"),
+    :shared_input("/_calls/orders/*", "candidates"),
+    :shared_input("/_calls/orders/*", "references"),
   ])
 }
 
 // The test above lets a `:shared` route send anything. This one plays a scene twice, changing only
-// a secret, and fails if any route then sends an outsider something different. Copy it for each
-// thing that your app hides, such as a private title or a bid.
+// a secret, and fails if any route then sends an outsider something different.
 test "only a manager can tell what a scientist's email address is" with scenarios {
   set_time_limit(5m)
   two_worlds.run(play, worlds => {
-    (admin, (bo, _)) = (signed_in("admin"), invited("bo"))
+    (admin, _, bo) = stocked_lab()
     _ = worlds.secretly_either(
       owner: admin,
       outsiders: [bo, anonymous()],
-      () => admin.post_call(Server.people.invite("Ann", "ann@example.com", :scientist)),
-      () => admin.post_call(Server.people.invite("Ann", "amy@example.com", :scientist)),
+      () => admin.post_call(Server.people.invite("Cy", "cy@example.com", :scientist)),
+      () => admin.post_call(Server.people.invite("Cy", "cyrus@example.com", :scientist)),
     )
+    _ = order(bo, "A R1")
+  })
+}
+
+test "another scientist can't tell what a comparison's title or notes are" with scenarios {
+  set_time_limit(5m)
+  two_worlds.run(play, worlds => {
+    (manager, ann, bo) = stocked_lab()
+    _ = open_run(manager, 4, day: 10)
+
+    // The first of these is placed, and the second waits.
+    for choice in [choice_of("A R1"), choice_of("B C D E R1")] {
+      _ = worlds.secretly_either(
+        owner: ann,
+        outsiders: [bo, anonymous()],
+        () => ann.post_call(Server.orders.place(Description { title: "Binding" }, choice)),
+        () => ann.post_call(
+          Server.orders.place(Description { title: "Heat", notes: "Patent" }, choice)
+        ),
+      )
+    }
+
+    _ = order(bo, "A R1")
   })
 }
 
@@ -50,6 +79,21 @@ fn set_up_users(name: Str) -> Customer {
   expect signed_out.post("/_calls/sign_out", "").status() == 204
   ((clerk, _), (leaver, leaver_id)) =
     (invited("clerk-{name}", :manager), invited("left-{name}", :manager))
+  newcomer = joined("new-{name}")
+
+  // The catalog and the runs belong to the whole lab, so nobody's name is put in those.
+  codes = "C{name.size} D{name.size} R{name.size} RR{name.size}"
+  admin.send(Server.catalog.add(["C{name.size}", "D{name.size}"], Details { kind: :candidate }))
+  admin.send(Server.catalog.add(["R{name.size}", "RR{name.size}"], Details { kind: :reference }))
+  _ = open_run(admin, 8, day: 10)
+  about = Description { title: "{name}'s title" }
+  number = order(user, codes, title: about.title)
+  _ = user.send(Server.orders.describe(number, Edit.of(about, Description {
+    ..about,
+    notes: "{name}'s notes",
+  })))
+
+  _ = order(leaver, codes, title: "left-{name}'s title")
   Customer {
     people: [user],
     staff: [copy admin, copy clerk],  // They may see every user's data.
@@ -60,7 +104,7 @@ fn set_up_users(name: Str) -> Customer {
     ],
     refused: [
       (signed_out, "/_calls/account/me"),
-      (joined("new-{name}"), only_for_the_lab),
+      (newcomer, only_for_the_lab),
       (clerk, only_for_admins),
     ],
     leavers: [(leaver, admin.new_call(Server.people.set_disabled(leaver_id, true)))],

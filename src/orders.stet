@@ -1,15 +1,15 @@
-// Ordering a comparison.
-import calls
+// Ordering a comparison, describing it and canceling it.
+import calls { Edit, Seen }
 import server/backend { Tx }
 import server/private_rows { Private }
-import /share/terms { Kind, Notes, Title, max_tubes }
+import /share/terms { Kind, max_tubes }
 import ./access { Member }
+import ./comparisons { Description, Standing }
 import ./lab/comparison { Comparison, Purpose }
 import ./lab/rack { Designs }
 import ./schedule
 import ./state { State }
 
-pub data Description { title: Title, notes: Notes = "" }
 pub data Choice { candidates: List<Text>, references: List<Text> }
 
 fn check_on_offer(db: State, member: Member, codes: [Text], kind: Kind, field: Str) {
@@ -37,6 +37,10 @@ fn designs_of(db: State, member: Member, choice: Choice) -> Designs {
   Designs.of(codes) else fail calls.invalid("A design is listed twice.")
 }
 
+fn private_purpose(scientist: Member, about: Description) -> Private<Purpose> {
+  Private(scientist.id, Purpose { title: about.title, notes: about.notes })
+}
+
 // Returns the new comparison's number.
 export mutation place(edit db: State, edit tx: Tx, about: Description, choice: Choice) -> Int {
   scientist = access.acting_member(tx)
@@ -58,11 +62,39 @@ export mutation place(edit db: State, edit tx: Tx, about: Description, choice: C
     ordered_at: tx.now,
   })
 
-  db.purposes.insert(number, Private(scientist.id, Purpose {
-    title: about.title,
-    notes: about.notes,
-  }))
-
+  db.purposes.insert(number, private_purpose(scientist, about))
   schedule.try_to_place(edit db, number)
   number
+}
+
+export mutation describe(
+  edit db: State,
+  edit tx: Tx,
+  number: Int,
+  change: Edit<Description>,
+) -> Description {
+  scientist = access.acting_member(tx)
+  access.check_is_scientist_of(db, scientist, number)
+  about = change.over(comparisons.description_of(db, scientist, number))
+  db.purposes.put(number, private_purpose(scientist, about))
+  about
+}
+
+export mutation cancel(edit db: State, edit tx: Tx, seen: Seen<Standing>) {
+  (member, number) = (access.acting_member(tx), seen.value.number)
+  comparison = access.comparison(db, member, number)
+  standing = comparisons.standing_of(db, member, number, comparison)
+  if standing.status is :canceled { fail calls.invalid("That has already been canceled.") }
+  if standing.status is :in_production | :ready {
+    fail calls.invalid("Its run has been locked, so it's too late to cancel.")
+  }
+
+  seen.check_unchanged(standing)
+  if standing.run is some(run) { _ = db.runs.update(run, it => it.rack.release(number)) }
+  db.comparisons.put(number, Comparison {
+    ..comparison,
+    place: :canceled(by: member.id, at: tx.now),
+  })
+
+  schedule.place_waiting(edit db)
 }

@@ -1,4 +1,3 @@
-import calls { Seen }
 import server/scenarios { TestClient, anonymous }
 import ./account { joined, signed_in }
 import ./catalog { Details }
@@ -109,5 +108,61 @@ test "what a comparison relies on can't be removed" {
     seen = Seen.of(copy manager.send(Server.catalog.list())[0])
     expect manager.send(Server.catalog.remove(seen)) fails e
       and e.message == "A has been ordered, so it stays on record. Retire it instead."
+  })
+}
+
+// ## Canceling
+
+pub fn standing(member: TestClient, number: Int) -> Standing {
+  copy member.send(Server.comparisons.one(number)).standing
+}
+
+pub fn cancel_as(member: TestClient, number: Int) {
+  member.send(Server.orders.cancel(Seen.of(standing(member, number))))
+}
+
+test "a cancellation leaves the tubes that others need in place, and empties the rest" {
+  play(() => {
+    (manager, ann, bo) = stocked_lab()
+    run = open_run(manager, 6, day: 10)
+    (first, second) = (order(ann, "A B R1"), order(bo, "B C R1"))
+    cancel_as(ann, first)
+    expect tubes_in(bo, run) == "- B R1 C - -"
+    expect cancel_as(ann, first) fails e and e.message == "That has already been canceled."
+
+    cancel_as(manager, second)
+    expect tubes_in(bo, run) == "- - - - - -"
+    expect bo.send(Server.comparisons.one(second)).cancellation?.by == "Admin"
+  })
+}
+
+test "the room that a cancellation makes goes to someone waiting, and nobody else moves" {
+  play(() => {
+    (manager, ann, bo) = stocked_lab()
+    (early, late) = (open_run(manager, 3, day: 10), open_run(manager, 2, day: 20))
+    (first, _) = (order(ann, "A B R1"), order(bo, "C R2"))
+    (dropped, waiting) = (order(bo, "D R1"), order(bo, "E R1"))
+    as_it_was = standing(bo, waiting)
+    cancel_as(bo, dropped)
+    cancel_as(ann, first)
+    expect tubes_in(bo, early) == "E R1 -" and tubes_in(bo, late) == "C R2"
+
+    // Bo may only have wanted to cancel because of the wait.
+    expect bo.send(Server.orders.cancel(Seen.of(as_it_was))) fails e
+      and e.code == "changed_elsewhere"
+  })
+}
+
+test "a scientist can't read, cancel or describe another's comparison" {
+  play(() => {
+    (manager, ann, bo) = stocked_lab()
+    number = order(ann, "A R1")
+    expect standing(bo, number) fails e and e.message == "That's someone else's comparison."
+    expect bo.send(Server.orders.cancel(Seen.of(standing(ann, number)))) fails e
+      and e.kind is :forbidden
+
+    change = Edit.of(Description { title: "Binding" }, Description { title: "Mine" })
+    expect each(bo, manager).send(Server.orders.describe(number, change)) fails e
+      and e.kind is :forbidden
   })
 }

@@ -29,12 +29,48 @@ fn orders_for_self(before: State, after: State, tx: Tx) -> Bool {
   )
 }
 
+fn may_cancel(before: State, after: State, tx: Tx) -> Bool {
+  after.comparisons.all_changes(before.comparisons, (_, _, changed) => {
+    comparison = changed else return true
+    :canceled(by, _) = comparison.place else return true
+    by == tx.user_id and (by == comparison.scientist_id or is_manager(tx))
+  })
+}
+
+fn describes_own(before: State, after: State, tx: Tx) -> Bool {
+  after.purposes.all_changes(before.purposes, (number, _, purpose) => {
+    purpose?.owner == tx.user_id and after.comparisons.get(number)?.scientist_id == tx.user_id
+  })
+}
+
 // ## How runs and comparisons may change
 
 fn keeps_run_sizes(before: State, after: State) -> Bool {
   after.runs.all_changes(before.runs, (_, old_run, new_run) => {
     (some(was), some(now)) = (old_run, new_run) else return true
     now.rack.slots.size == was.rack.slots.size
+  })
+}
+
+pub fn State.is_canceled(self, number: Int) -> Bool {
+  @comparisons.get(number)?.place is some(:canceled(_, _))
+}
+
+// Whether each comparison that needed this tube still has it, or has been canceled.
+fn State.keeps_tube(self, was: Tube?, now: Tube?) -> Bool {
+  tube = was else return true
+  tube.needed_by.all(
+    number => @is_canceled(number) or (holds(now, tube.design) and serves(now, number))
+  )
+}
+
+fn keeps_needed_tubes(before: State, after: State) -> Bool {
+  after.runs.all_changes(before.runs, (_, old_run, new_run) => {
+    was = old_run else return true
+    now = new_run else return was.rack.is_empty()
+    now.rack.slots.size == was.rack.slots.size and every i in 0..was.rack.slots.size {
+      after.keeps_tube(was.rack.slots[i], now.rack.slots[i])
+    }
   })
 }
 

@@ -1,5 +1,5 @@
 // Which run each comparison goes in.
-import ./lab/rack { Designs }
+import ./lab/rack { Designs, keeps_tubes }
 import ./lab/run { Run }
 import ./state { State }
 
@@ -17,8 +17,19 @@ pub fn earliest_with_room(runs: [(Int, Run)], designs: Designs) -> (Int, Run)? {
   runs.filter(((_, run)) => run.takes(designs)).min_by(((number, run)) => (run.starts, number))
 }
 
+// Placing a comparison takes no tube from anyone.
+spec fn only_adds_tubes(before: State, after: State) -> Bool {
+  every number: Int {
+    if before.runs.row(number) is some(was) {
+      after.runs.row(number) is some(now) and keeps_tubes(was.rack.slots, now.rack.slots)
+    }
+  }
+}
+
 // Puts a waiting comparison, whole, in the earliest run with room. If there's none, it waits on.
 pub fn try_to_place(edit db: State, number: Int) {
+  claim only_adds_tubes(old db, db)
+
   var comparison = db.comparisons.get(number) else return
   if comparison.place is not :waiting { return }
 
@@ -32,5 +43,10 @@ pub fn try_to_place(edit db: State, number: Int) {
 
 // Every change that makes room ends with this, so that no new order can get there first.
 pub fn place_waiting(edit db: State) {
+  claim only_adds_tubes(old db, db)
+  claim every number: Int {
+    if (old db).is_canceled(number) { db.is_canceled(number) }
+  }
+
   for number in db.comparisons.all_by(it => it.waiting).keys() { try_to_place(edit db, number) }
 }

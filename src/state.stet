@@ -8,7 +8,7 @@ import server/saved_state { Tx }
 import server/store
 import ./lab/comparison { Comparison, ComparisonIndexes, Purpose }
 import ./lab/design { Design, DesignIndexes }
-import ./lab/rack { has_tube_for }
+import ./lab/rack { Tube, has_tube_for, holds, serves }
 import ./lab/run { Run, RunIndexes }
 import ./roles { Role }
 
@@ -84,6 +84,18 @@ pub State is saved_state.Stored {
     kept_names =
       tx.keeps_rule("nobody orders in someone else's name", orders_for_self(before, after, tx))
     proved require kept_names
+
+    kept_cancels = tx.keeps_rule(
+      "only its scientist or a manager cancels a comparison",
+      may_cancel(before, after, tx),
+    )
+    proved require kept_cancels
+
+    tx.guard_rule("only its scientist describes a comparison", describes_own(before, after, tx))
+
+    kept_tubes =
+      tx.keeps_rule("a tube that's still needed stays in place", keeps_needed_tubes(before, after))
+    proved require kept_tubes
 
     kept_orders =
       tx.keeps_rule("an order never changes, or moves to another run", keeps_orders(before, after))

@@ -103,7 +103,7 @@ test "a comparison is never split" {
 }
 
 test "no tube is made that nobody needs" {
-  spare = Rack { slots: [rack.Tube { design: "C", needed_by: [1] }, none, none] }
+  spare = Rack { slots: [Tube { design: "C", needed_by: [1] }, none, none] }
   expect not passes(tubes_are_needed, lab => edit_run(edit lab, 2, it => { it.rack = spare }))
   gone = comparison_of("ann", ["A", "R"], :canceled(by: "ann", at: Moment.epoch()))
   expect not passes(tubes_are_needed, lab => lab.comparisons.put(1, gone))
@@ -126,4 +126,34 @@ test "what was ordered is in the catalog" {
   expect passes(orders_are_in_catalog, lab => lab.designs.remove("D"))
   expect not passes(orders_are_in_catalog, lab => lab.designs.remove("A"))
   expect not passes(orders_are_in_catalog, lab => book(edit lab, 3, "ann", ["Z", "R"], run: 2))
+}
+
+fn cancel(edit lab: State, number: Int, by: Str) {
+  expect lab.comparisons.update(number, it => { it.place = :canceled(by: by, at: Moment.epoch()) })
+  edit_run(edit lab, 1, it => it.rack.release(number))
+}
+
+test "only its scientist or a manager cancels a comparison" {
+  expect broken_rule("ann", :scientist, lab => cancel(edit lab, 1, by: "ann")) is none
+  expect broken_rule("meg", :manager, lab => cancel(edit lab, 1, by: "meg")) is none
+  named = each("ann", "bo")
+  expect broken_rule("bo", :scientist, lab => cancel(edit lab, 1, by: named))
+    == "only its scientist or a manager cancels a comparison"
+}
+
+test "only its scientist describes a comparison" {
+  purpose = Private(each("ann", "meg"), Purpose { title: "Binding" })
+  expect broken_rule("meg", :manager, lab => lab.purposes.put(1, purpose))
+    == "only its scientist describes a comparison"
+}
+
+test "a tube that's still needed stays in place" {
+  (b, r) = (Tube { design: "B", needed_by: [2] }, Tube { design: "R", needed_by: [2] })
+  wrong = each(Rack { slots: [none, none, b] }, Rack { slots: [r, none, b] })
+  broken = broken_rule("ann", :scientist, lab => {
+    cancel(edit lab, 1, by: "ann")
+    edit_run(edit lab, 1, it => { it.rack = wrong })
+  })
+
+  expect broken == "a tube that's still needed stays in place"
 }

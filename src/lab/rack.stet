@@ -83,7 +83,7 @@ pub fn has_tube_for(slots: [Tube?], comparison: Int, design: Str) -> Bool {
 }
 
 // Every tube is still in its place, for everyone who needed it.
-spec fn keeps_tubes(before: [Tube?], after: [Tube?]) -> Bool {
+pub spec fn keeps_tubes(before: [Tube?], after: [Tube?]) -> Bool {
   after.size == before.size and every i, slot in before {
     if slot is some(tube) {
       holds(after[i], tube.design) and every other in tube.needed_by { serves(after[i], other) }

@@ -1,0 +1,67 @@
+// A comparison, as its scientist and the managers see it. orders.stet has what they do to one.
+import server/backend { User }
+import /share/terms { Kind, Notes, Status, Title }
+import ./access { Member }
+import ./account
+import ./lab/comparison { Comparison }
+import ./state { State }
+
+pub data Description { title: Title, notes: Notes = "" }
+
+// What someone goes by when they decide to cancel.
+pub data Standing { key number: Int, status: Status, run: Int? }
+
+pub data Sample { key code: Text, kind: Kind, target: Text, format: Text }
+pub data Cancellation { by: Text, at: Moment }
+
+pub data Detail {
+  standing: Standing,
+  about: Description,
+  scientist: Text,
+  ordered_at: Moment,
+  samples: List<Sample>,
+  cancellation: Cancellation?,
+  is_mine: Bool,
+  may_cancel: Bool,
+}
+
+pub fn standing_of(db: State, member: Member, number: Int, comparison: Comparison) -> Standing {
+  match comparison.place {
+    :waiting => Standing { number, status: :waiting, run: none }
+    :canceled(_, _) => Standing { number, status: :canceled, run: none }
+    :in_run(run) => Standing { number, status: access.stage_of(db, member, run).status(), run }
+  }
+}
+
+pub fn description_of(db: State, member: Member, number: Int) -> Description {
+  purpose = access.purpose(db, member, number) else panic("the caller has checked who is asking")
+  Description { title: purpose.title, notes: purpose.notes }
+}
+
+// A sample's kind is the one that it was ordered as, whatever the catalog says now.
+fn samples_of(db: State, member: Member, comparison: Comparison) -> List<Sample> {
+  comparison.designs.map(code => {
+    design = access.design(db, member, code)
+    kind: Kind = if comparison.references.has(code) { :reference } else { :candidate }
+    Sample { code, kind, target: design.target, format: design.format }
+  })
+}
+
+export query one(user: User, db: State, number: Int) -> Detail {
+  member = access.member(user)
+  comparison = access.comparison(db, member, number)
+  standing = standing_of(db, member, number, comparison)
+  Detail {
+    standing,
+    about: description_of(db, member, number),
+    scientist: account.name_of(db, comparison.scientist_id),
+    ordered_at: comparison.ordered_at,
+    samples: samples_of(db, member, comparison),
+    cancellation: match comparison.place {
+      :canceled(by, at) => Cancellation { by: account.name_of(db, by), at }
+      else => none
+    },
+    is_mine: comparison.scientist_id == member.id,
+    may_cancel: standing.status is :waiting | :scheduled,
+  }
+}
