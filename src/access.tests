@@ -8,7 +8,7 @@ import ./comparisons { Description }
 import ./main { play }
 import ./orders { choice_of, order, stocked_lab }
 import ./people { invited }
-import ./production { open_run }
+import ./production { lock_run, open_run }
 
 // This fails if a user can see or change what's another's, or use what's only for managers. It
 // finds each export by itself. What the whole lab shares is listed here.
@@ -37,6 +37,7 @@ test "only a manager can tell what a scientist's email address is" with scenario
       () => admin.post_call(Server.people.invite("Cy", "cyrus@example.com", :scientist)),
     )
     _ = order(bo, "A R1")
+    expect lock_run(bo, open_run(admin, 4, day: 10)) fails _
   })
 }
 

@@ -1,12 +1,12 @@
 // What lab managers do to production runs.
-import calls { Edit }
+import calls { Edit, Seen }
 import time
 import server/backend { Staff, Tx }
 import /share/terms { Capacity }
 import ./access
 import ./lab/rack { Rack }
 import ./lab/run { Run }
-import ./runs { Plan }
+import ./runs { Plan, Summary }
 import ./schedule
 import ./state { State }
 
@@ -47,9 +47,32 @@ export mutation replan(
 
 export mutation delete(staff: Staff, edit db: State, number: Int) {
   saved = access.run(db, access.manager(staff), number)
+  check_open(number, saved)
   if not saved.rack.is_empty() {
     fail calls.invalid("Run {number} has comparisons in it, so it can't be deleted.")
   }
 
   db.runs.remove(number)
+}
+
+// `seen` has the whole tube list, so a manager never locks in an order that they haven't seen.
+export mutation lock(staff: Staff, edit db: State, edit tx: Tx, seen: Seen<Summary>) {
+  (manager, number) = (access.manager(staff), seen.value.number)
+  saved = access.run(db, manager, number)
+  check_open(number, saved)
+  if saved.rack.is_empty() {
+    fail calls.invalid("Run {number} is empty, so there's nothing to lock.")
+  }
+
+  seen.check_unchanged(runs.summary_of(db, manager, number, saved))
+  db.runs.put(number, Run { ..saved, stage: :locked, locked_at: tx.now })
+}
+
+export mutation complete(staff: Staff, edit db: State, edit tx: Tx, number: Int) {
+  saved = access.run(db, access.manager(staff), number)
+  match saved.stage {
+    :open => fail calls.invalid("Lock run {number} before you mark it complete.")
+    :locked => db.runs.put(number, Run { ..saved, stage: :complete, completed_at: tx.now })
+    :complete => fail calls.invalid("Run {number} is already complete.")
+  }
 }

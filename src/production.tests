@@ -2,6 +2,7 @@ import test_tabs { css }
 import server/scenarios { TestClient, wait }
 import ./account { signed_in }
 import ./main { play }
+import ./orders { cancel_as, order, standing, stocked_lab, tubes_in }
 import ./people { invited }
 
 with scenarios
@@ -13,6 +14,10 @@ pub fn march(day: Int) -> Plan {
 
 pub fn open_run(manager: TestClient, tubes: Capacity, day: Int) -> Int {
   manager.send(Server.production.open(tubes, march(day)))
+}
+
+pub fn lock_run(manager: TestClient, number: Int) {
+  manager.send(Server.production.lock(Seen.of(manager.send(Server.runs.one(number)))))
 }
 
 test "a manager opens runs, which are listed by date, and moves one and deletes it" with test_tabs {
@@ -71,8 +76,55 @@ test "a scientist is offered no way to manage a run, and is refused one" with te
     expect not ann.open_tab("/runs").is_visible("Open a run")
     expect not ann.open_tab("/runs/1").is_visible("Edit")
     expect open_run(ann, 8, day: 2) fails e and e.kind is :forbidden
+    expect lock_run(ann, 1) fails e and e.kind is :forbidden
+    expect ann.send(Server.production.complete(1)) fails e and e.kind is :forbidden
     expect ann.send(Server.production.delete(1)) fails e and e.kind is :forbidden
     expect ann.send(Server.production.replan(1, Edit.of(march(2), march(3)))) fails e
       and e.kind is :forbidden
+  })
+}
+
+// ## Locking and completing
+
+test "a locked run takes no order, even one that it has every tube for, and loses none" {
+  play(() => {
+    (manager, ann, bo) = stocked_lab()
+    (run, first) = (open_run(manager, 4, day: 10), order(ann, "A R1"))
+    lock_run(manager, run)
+    expect standing(bo, order(bo, "A R1")).status is :waiting
+    expect cancel_as(each(ann, manager), first) fails e
+      and e.message == "Its run has been locked, so it's too late to cancel."
+    expect manager.send(Server.production.replan(run, Edit.of(march(10), march(11)))) fails e
+      and e.message == "Run 1 is already locked."
+    expect tubes_in(ann, run) == "A R1 - -" and standing(ann, first).status is :in_production
+  })
+}
+
+test "a run is locked once it has tubes, and then completed, each just once" {
+  play(() => {
+    (manager, ann, _) = stocked_lab()
+    run = open_run(manager, 4, day: 10)
+    completing = Server.production.complete(run)
+    expect lock_run(manager, run) fails e
+      and e.message == "Run 1 is empty, so there's nothing to lock."
+    first = order(ann, "A R1")
+    expect manager.send(completing) fails e
+      and e.message == "Lock run 1 before you mark it complete."
+
+    lock_run(manager, run)
+    manager.send(completing)
+    expect standing(ann, first).status is :ready
+    expect manager.send(completing) fails e and e.message == "Run 1 is already complete."
+    expect lock_run(manager, run) fails e and e.message == "Run 1 is already complete."
+  })
+}
+
+test "a run isn't locked if its tube list has changed since the manager saw it" {
+  play(() => {
+    (manager, ann, bo) = stocked_lab()
+    (run, _) = (open_run(manager, 4, day: 10), order(ann, "A R1"))
+    seen = Seen.of(manager.send(Server.runs.one(run)))
+    _ = order(bo, each("B R1", "A R1"))
+    expect manager.send(Server.production.lock(seen)) fails e and e.code == "changed_elsewhere"
   })
 }

@@ -52,6 +52,23 @@ fn keeps_run_sizes(before: State, after: State) -> Bool {
   })
 }
 
+fn stages_advance(before: State, after: State) -> Bool {
+  after.runs.all_changes(before.runs, (_, old_run, new_run) => {
+    match (old_run?.stage, new_run?.stage) {
+      (none, some(:open)) | (some(:open), none) => true
+      (some(:open), some(:locked)) | (some(:locked), some(:complete)) => true
+      (was, now) => was == now
+    }
+  })
+}
+
+fn keeps_locked_runs(before: State, after: State) -> Bool {
+  after.runs.all_changes(before.runs, (_, old_run, new_run) => {
+    was = old_run else return true
+    was.stage is :open or new_run?.rack == was.rack
+  })
+}
+
 pub fn State.is_canceled(self, number: Int) -> Bool {
   @comparisons.get(number)?.place is some(:canceled(_, _))
 }

@@ -20,7 +20,15 @@ pub data Tube {
 }
 
 // `tubes` leaves out the empty ones.
-pub data Summary { key number: Int, plan: Plan, stage: Stage, capacity: Int, tubes: List<Tube> }
+pub data Summary {
+  key number: Int,
+  plan: Plan,
+  stage: Stage,
+  capacity: Int,
+  tubes: List<Tube>,
+  locked_at: Moment?,
+  completed_at: Moment?,
+}
 
 pub data Board { open: List<Summary> }
 
@@ -51,6 +59,8 @@ pub fn summary_of(db: State, member: Member, number: Int, run: Run) -> Summary {
     stage: run.stage,
     capacity: run.rack.slots.size,
     tubes: tubes_of(db, member, run.rack),
+    locked_at: run.locked_at,
+    completed_at: run.completed_at,
   }
 }
 

@@ -17,11 +17,14 @@ pub fn earliest_with_room(runs: [(Int, Run)], designs: Designs) -> (Int, Run)? {
   runs.filter(((_, run)) => run.takes(designs)).min_by(((number, run)) => (run.starts, number))
 }
 
-// Placing a comparison takes no tube from anyone.
+// Placing a comparison takes no tube from anyone, and only changes the tubes of an open run.
 spec fn only_adds_tubes(before: State, after: State) -> Bool {
   every number: Int {
     if before.runs.row(number) is some(was) {
-      after.runs.row(number) is some(now) and keeps_tubes(was.rack.slots, now.rack.slots)
+      after.runs.row(number) is some(now)
+        and keeps_tubes(was.rack.slots, now.rack.slots)
+        and now == Run { ..was, rack: now.rack }
+        and (was.stage is :open or now == was)
     }
   }
 }

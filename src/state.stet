@@ -29,6 +29,11 @@ pub type State {
 }
 
 pub fn State.open_runs(self) -> List<(Int, Run)> {
+  claim every (number, run) in result { @runs.row(number) == run }
+  claim every number: Int {
+    if @runs.row(number) is some(run) and run.stage is :open { result.has((number, run)) }
+  }
+
   @runs.all_with_key(it => it.stage, "open").to_list()
 }
 
@@ -80,6 +85,14 @@ pub State is saved_state.Stored {
 
     kept_sizes = tx.keeps_rule("a run's number of tubes is fixed", keeps_run_sizes(before, after))
     proved require kept_sizes
+
+    kept_stages =
+      tx.keeps_rule("a run goes from open to locked to complete", stages_advance(before, after))
+    proved require kept_stages
+
+    kept_locks =
+      tx.keeps_rule("a locked run's tube list never changes", keeps_locked_runs(before, after))
+    proved require kept_locks
 
     kept_names =
       tx.keeps_rule("nobody orders in someone else's name", orders_for_self(before, after, tx))

@@ -2,6 +2,7 @@
 // rule were weakened or removed.
 
 import time
+import /share/terms { Stage }
 import ./lab/rack { Rack }
 
 const a_design = Design { kind: :candidate, target: "", format: "", notes: "" }
@@ -28,9 +29,10 @@ fn book(edit lab: State, number: Int, scientist_id: Str, designs: rack.Designs, 
   edit_run(edit lab, run, it => if it.rack.has_room_for(designs) { it.rack.book(number, designs) })
 }
 
-// Returns the name of the rule that this edit breaks, if it breaks one.
-fn broken_rule(user_id: Str, role: Role, make_edit: fn(edit State)) -> Text? {
-  before = starting_state()
+// Returns the name of the rule that this edit breaks, if it breaks one. `stage` is run 1's.
+fn broken_rule(user_id: Str, role: Role, stage: Stage = :open, make_edit: fn(edit State)) -> Text? {
+  var before = starting_state()
+  edit_run(edit before, 1, it => { it.stage = stage })
   var after = copy before, tx = saved_state.fake_tx(user_id, Moment.epoch(), role.rank())
   make_edit(edit after)
   saved_state.run_rules(before, after, edit tx)
@@ -156,4 +158,18 @@ test "a tube that's still needed stays in place" {
   })
 
   expect broken == "a tube that's still needed stays in place"
+}
+
+test "a run goes from open to locked to complete" {
+  (from, to) = (each(Stage.all), each(Stage.all))
+  broken = broken_rule("meg", :manager, from, lab => edit_run(edit lab, 1, it => { it.stage = to }))
+  expect (broken is none) == (Int(to) == Int(from) or Int(to) == Int(from) + 1)
+}
+
+test "a locked run's tube list never changes" {
+  stage = each(Stage.locked, Stage.complete)
+  rule = "a locked run's tube list never changes"
+  expect broken_rule("ann", :scientist, stage, lab => cancel(edit lab, 1, by: "ann")) == rule
+  expect broken_rule("ann", :scientist, stage, lab => book(edit lab, 3, "ann", ["B", "R"], run: 1))
+    == rule
 }
