@@ -61,6 +61,10 @@ pub fn stage_of(db: State, _: Member, number: Int) -> Stage {
   db.runs.read(number, run => run.stage) else fail calls.not_found("There's no run {number}.")
 }
 
+pub fn placed_in(db: State, _: Member, run_number: Int) -> List<(Int, Comparison)> {
+  db.comparisons.all_with_key(it => it.run, run_number).to_list()
+}
+
 // ## What's only for a comparison's scientist and the managers
 
 pub fn comparison(db: State, member: Member, number: Int) -> Comparison {

@@ -1,9 +1,9 @@
-import calls { Edit }
+import calls { Edit, Seen }
 import server/access_test { Customer }
 import server/scenarios { anonymous }
 import server/two_worlds
 import ./account { joined, signed_in }
-import ./catalog { Details }
+import ./catalog { Details, Entry }
 import ./comparisons { Description }
 import ./main { play }
 import ./orders { choice_of, order, stocked_lab }
@@ -86,6 +86,9 @@ fn set_up_users(name: Str) -> Customer {
   codes = "C{name.size} D{name.size} R{name.size} RR{name.size}"
   admin.send(Server.catalog.add(["C{name.size}", "D{name.size}"], Details { kind: :candidate }))
   admin.send(Server.catalog.add(["R{name.size}", "RR{name.size}"], Details { kind: :reference }))
+  typo = Entry { code: "Typo", details: Details { kind: :candidate }, is_retired: false }
+  admin.send(Server.catalog.add(["Typo"], typo.details))
+  admin.send(Server.catalog.remove(Seen.of(typo)))
   _ = open_run(admin, 8, day: 10)
   about = Description { title: "{name}'s title" }
   number = order(user, codes, title: about.title)

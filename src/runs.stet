@@ -1,8 +1,11 @@
 // The production runs, as the whole lab sees them. production.stet has what managers do to them.
+import fields
 import time
 import server/backend { User }
 import /share/terms { Kind, Label, Stage }
 import ./access { Member }
+import ./account
+import ./lab/comparison { Comparison }
 import ./lab/rack { Rack }
 import ./lab/run { Run }
 import ./state { State }
@@ -19,6 +22,8 @@ pub data Tube {
   needed_by: List<Int>,
 }
 
+pub Tube is fields.Fields
+
 // `tubes` leaves out the empty ones.
 pub data Summary {
   key number: Int,
@@ -29,6 +34,9 @@ pub data Summary {
   locked_at: Moment?,
   completed_at: Moment?,
 }
+
+// A comparison as the lab sees it. It has a title only for those who may open it.
+pub data Order { key number: Int, scientist: Text, title: Text?, designs: List<Text> }
 
 pub data Board { open: List<Summary> }
 
@@ -75,4 +83,19 @@ export query board(user: User, db: State) -> Board {
 export query one(user: User, db: State, number: Int) -> Summary {
   member = access.member(user)
   summary_of(db, member, number, access.run(db, member, number))
+}
+
+fn order_of(db: State, member: Member, number: Int, comparison: Comparison) -> Order {
+  Order {
+    number,
+    scientist: account.name_of(db, comparison.scientist_id),
+    title: access.purpose(db, member, number).map(purpose => Text(purpose.title)),
+    designs: comparison.designs,
+  }
+}
+
+export query orders_in(user: User, db: State, number: Int) -> List<Order> {
+  member = access.member(user)
+  access.placed_in(db, member, number)
+    .map(((it, comparison)) => order_of(db, member, it, comparison))
 }

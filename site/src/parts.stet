@@ -3,7 +3,7 @@ import locale
 import time
 import extra/data_table { FilterOption }
 import ../../share/terms { Kind, Stage }
-import ../../src/runs { Plan }
+import ../../src/runs { Order, Plan, Summary }
 
 pub view KindBadge(kind: Kind) { <span class="kind {kind.name}">{kind.label}</span> }
 
@@ -12,6 +12,22 @@ pub fn kind_options() -> List<FilterOption> {
 }
 
 pub fn tubes(count: Int) -> Text { count.with_noun("tube", "tubes") }
+
+// Without sharing, each comparison would have had a tube of its own for each design.
+pub fn tubes_saved(run: Summary) -> Int { run.tubes.sum(tube => tube.needed_by.size - 1) }
+
+pub view OrderRow(order: Order, ...li) {
+  <li ...>
+    <div>
+      if order.title is some(title) {
+        <a href="/comparisons/{order.number}">{title}</a>
+      } else {
+        "Comparison #{order.number}"
+      }
+      <small>"#{order.number} · {order.scientist} · {order.designs.size} designs"</small>
+    </div>
+  </li>
+}
 
 pub fn plan_text(plan: Plan) -> Text {
   start = "Start date {locale.date(plan.starts)}"

@@ -1,17 +1,19 @@
-// One run, with what a manager can do to it.
-import icons { Icon }
-import router
-import widgets/dialog
+// One run: its rack, its comparisons and its tube list.
+import locale
+import extra/data_table
+import ../../share/terms { max_tubes }
 import ../../src/account
-import ../../src/production
-import ../../src/runs { Summary }
+import ../../src/runs { Order, Summary }
 import ./layout { Shell }
-import ./parts { StageBadge }
-import ./run_forms { PlanEditor }
+import ./parts { KindBadge, StageBadge }
+import ./rack_view { RackLegend, RackView }
+import ./run_buttons { ManagerButtons }
 
 view RunScreen(number: Int) at "/runs/{number}" in Shell {
   live me = await Server.account.me()
   live run = await Server.runs.one(number)
+  live orders = await Server.runs.orders_in(number)
+  var pointed_at: Int? = none
 
   <title>"Run {number}"</title>
   <header>
@@ -20,33 +22,73 @@ view RunScreen(number: Int) at "/runs/{number}" in Shell {
         <h1>"Run {number}"</h1>
         <StageBadge stage={@run.stage} starts={@run.plan.starts}/>
       </div>
-      <p>{parts.plan_text(@run.plan)}</p>
+      <p>
+        {parts.plan_text(@run.plan)}
+        if @run.locked_at is some(at) { " · Locked " <time>{locale.moment_date(at)}</time> }
+        if @run.completed_at is some(at) { " · Completed " <time>{locale.moment_date(at)}</time> }
+      </p>
     </hgroup>
-    if @me.is_manager { <ManagerButtons run={@run}/> }
+    <div class="row screen-only">
+      if @me.is_manager { <ManagerButtons run={@run}/> }
+    </div>
   </header>
+  <dl class="stats">
+    <div><dt>"Tubes taken"</dt><dd>"{@run.tubes.size} of {@run.capacity}"</dd></div>
+    <div><dt>"Comparisons"</dt><dd>"{@orders.size}"</dd></div>
+    <div><dt>"Tubes saved by sharing"</dt><dd>"{parts.tubes_saved(@run)}"</dd></div>
+  </dl>
+  <div class="columns">
+    <section class="stack">
+      <h2>"Rack"</h2>
+      <RackView run={@run} focus={@pointed_at}/>
+      <RackLegend/>
+    </section>
+    <section id="orders">
+      <h2>"Comparisons"</h2>
+      if @orders.is_empty() { <p class="empty">"Nothing has been placed in this run."</p> }
+      <ul class="list" on.mouseleave={@pointed_at = none}>
+        for order in @orders {
+          <parts.OrderRow order={order} on.mouseenter={@pointed_at = order.number}/>
+        }
+      </ul>
+    </section>
+  </div>
+  if not @run.tubes.is_empty() { <TubeList run={@run} orders={@orders}/> }
 }
 
-view ManagerButtons(run: Summary) {
-  var is_editing = false
+view TubeList(run: Summary, orders: List<Order>) {
+  live columns = [
+    data_table.column("number", "Tube", width: 80),
+    data_table.column("design", "Design"),
+    data_table.column("kind", "Kind"),
+    data_table.column("target", "Target"),
+    data_table.column("format", "Format"),
+    data_table.column("needed", "Needed by", cell_class: "wrap", has_data: false),
+  ]
 
-  action delete() {
-    skip if running
+  // One page holds the largest run, so that a printout has every tube.
+  var query = data_table.Query { page_size: max_tubes }
+  live table = data_table.table(
+    run.tubes,
+    tube => "{tube.number}",
+    @columns,
+    @query,
+    default_sort: "number",
+    on.query: @query = value,
+  )
+  live scientists = Map.of(orders, order => (order.number, copy order.scientist))
 
-    if await dialog.confirm(
-      "Delete run {run.number}?",
-      accept: "Delete run",
-      is_destructive: true,
-    ) {
-      await Server.production.delete(run.number)
-      router.replace("/runs")
-    }
-  }
-
-  if run.stage is :open {
-    <button class="ghost" on.click={@is_editing = true}><Icon name={icons.pencil}/>"Edit"</button>
-    if run.tubes.is_empty() {
-      <button class="ghost" on.click={delete()}><Icon name={icons.trash}/>"Delete"</button>
-    }
-  }
-  if @is_editing { <PlanEditor run={run} on.close={@is_editing = false}/> }
+  <section>
+    <h2>"Tube list"</h2>
+    <data_table.Table table={@table} label="Tube list">
+      view cell(tube, field) {
+        match field {
+          "design" => <span class="code">{tube.design}</span>
+          "kind" => <KindBadge kind={tube.kind}/>
+          "needed" => "{tube.needed_by.map(it => "#{it} {@scientists.get(it) else ""}").join(", ")}"
+          else => "{@table.cell_text(tube, field)}"
+        }
+      }
+    </data_table.Table>
+  </section>
 }

@@ -1,0 +1,36 @@
+.rack {
+  display: grid;
+  grid-template-columns: repeat(12, minmax(0, 1fr));
+  gap: 0.4rem;
+  padding: 0.75rem;
+  border-radius: var(--radius);
+  background: var(--muted);
+  font-size: 0.75rem;
+  print-color-adjust: exact;
+}
+.rack.small-rack { gap: 0.25rem; padding: 0.5rem }
+.rack.dense { grid-template-columns: repeat(24, minmax(0, 1fr)); gap: 2px; font-size: 0 }
+
+.well {
+  display: grid;
+  place-items: center;
+  aspect-ratio: 1;
+  border-radius: 50%;
+  background: var(--kind, var(--muted-foreground));
+  color: var(--background);
+  font-weight: 600;
+  font-variant-numeric: tabular-nums;
+  line-height: 1;
+  transition: opacity 150ms;
+}
+.well.vacant { background: var(--background); box-shadow: inset 0 0 0 1px var(--border); color: var(--muted-foreground); font-weight: 400 }
+.well.shared { outline: 1.5px solid var(--background); outline-offset: -3.5px }
+.well.faded { opacity: 0.22 }
+
+.legend { display: flex; flex-wrap: wrap; gap: 0.25rem 1rem; margin: 0; padding: 0; list-style: none; color: var(--muted-foreground); font-size: 0.8125rem }
+.legend li { display: flex; align-items: center; gap: 0.375rem; margin: 0 }
+.legend .well { width: 0.875rem; print-color-adjust: exact }
+
+@media (max-width: 40rem) {
+  .rack { gap: 0.2rem; padding: 0.5rem; font-size: 0.625rem }
+}

@@ -1,0 +1,58 @@
+import test_tabs { css }
+import server/scenarios { becomes_true }
+import ./main { play, rows }
+import ./orders { cancel_as, order, stocked_lab }
+import ./production { open_run }
+
+with scenarios, test_tabs
+
+test "a run's screen shows its figures, rack, comparisons and tube list" {
+  play(() => {
+    (manager, ann, bo) = stocked_lab()
+    _ = open_run(manager, 6, day: 10)
+    dropped = order(ann, "A R1")
+    (_, _, _) =
+      (order(ann, "B C R1", "Affinity"), order(bo, "C R1 R2", "Heat"), order(bo, "B R1", "Yield"))
+    cancel_as(ann, dropped)
+
+    tab = ann.open_tab("/runs/1")
+    expect tab.texts(css(".stats dd")) == ["4 of 6", "3", "4"]
+    expect rows(tab) == [
+      "2 | R1 | Reference | #2 ann, #3 bo, #4 bo",
+      "3 | B | Candidate | HER2 | Fab | #2 ann, #4 bo",
+      "4 | C | Candidate | HER2 | Fab | #2 ann, #3 bo",
+      "5 | R2 | Reference | #3 bo",
+    ]
+    expect tab.texts(css(".rack .vacant")) == ["1", "6"]
+    expect tab.texts(css(".rack .reference")) == ["2", "5"]
+    expect tab.texts(css(".rack .shared")) == ["2", "3", "4"]
+    tab.hover("Affinity")
+    expect tab.texts(css(".rack .faded")) == ["5"]
+
+    expect tab.texts(css("#orders small"))
+      == ["#2 · ann · 3 designs", "#3 · bo · 3 designs", "#4 · bo · 2 designs"]
+    expect tab.texts(css("#orders a")) == ["Affinity"] and not tab.is_visible("Lock run")
+    expect manager.open_tab("/runs/1").texts(css("#orders a")) == ["Affinity", "Heat", "Yield"]
+  })
+}
+
+test "a manager locks a run, is stopped by an order that has just come, and completes it" {
+  play(() => {
+    (manager, ann, bo) = stocked_lab()
+    (_, _) = (open_run(manager, 6, day: 10), order(ann, "A R1"))
+    tab = manager.open_tab("/runs/1")
+    tab.click("Lock run")
+    expect tab.has_text(css("dialog"), "It has 2 tubes to make, with 4 left empty.")
+    _ = order(bo, "B R1")
+    expect becomes_true(15s, () => tab.has_text(css(".stats"), "3 of 6"))
+    tab.click("Lock tube list")
+    expect tab.has_text(css("body"), "has changed since") and tab.is_visible("Open")
+
+    tab.click("Lock run")
+    tab.click("Lock tube list")
+    expect tab.is_visible("Locked") and not tab.is_visible("Edit")
+    tab.click("Mark complete")
+    tab.click("It's complete")
+    expect tab.is_visible("Complete") and not tab.is_visible("Mark complete")
+  })
+}
