@@ -65,6 +65,10 @@ pub fn placed_in(db: State, _: Member, run_number: Int) -> List<(Int, Comparison
   db.comparisons.all_with_key(it => it.run, run_number).to_list()
 }
 
+pub fn waiting(db: State, _: Member) -> List<(Int, Comparison)> {
+  db.comparisons.all_by(it => it.waiting).to_list()
+}
+
 // ## What's only for a comparison's scientist and the managers
 
 pub fn comparison(db: State, member: Member, number: Int) -> Comparison {

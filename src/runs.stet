@@ -31,6 +31,7 @@ pub data Summary {
   stage: Stage,
   capacity: Int,
   tubes: List<Tube>,
+  tubes_saved: Int,
   locked_at: Moment?,
   completed_at: Moment?,
 }
@@ -38,7 +39,16 @@ pub data Summary {
 // A comparison as the lab sees it. It has a title only for those who may open it.
 pub data Order { key number: Int, scientist: Text, title: Text?, designs: List<Text> }
 
-pub data Board { open: List<Summary> }
+pub data PastRun {
+  key number: Int,
+  label: Text,
+  starts: time.Date,
+  completed_at: Moment?,
+  tubes_made: Int,
+  tubes_saved: Int,
+}
+
+pub PastRun is fields.Fields
 
 pub fn plan_of(run: Run) -> Plan { Plan { starts: run.starts, label: run.label } }
 
@@ -67,17 +77,28 @@ pub fn summary_of(db: State, member: Member, number: Int, run: Run) -> Summary {
     stage: run.stage,
     capacity: run.rack.slots.size,
     tubes: tubes_of(db, member, run.rack),
+    tubes_saved: run.rack.tubes_saved(),
     locked_at: run.locked_at,
     completed_at: run.completed_at,
   }
 }
 
-fn summaries(db: State, member: Member, stage: Stage) -> List<Summary> {
-  access.runs(db, member, stage).map(((number, run)) => summary_of(db, member, number, run))
+// The runs that are open and then those that are locked, each with the earliest first.
+export query unfinished(user: User, db: State) -> List<Summary> {
+  member = access.member(user)
+  found = access.runs(db, member, :open) + access.runs(db, member, :locked)
+  found.map(((number, run)) => summary_of(db, member, number, run))
 }
 
-export query board(user: User, db: State) -> Board {
-  Board { open: summaries(db, access.member(user), :open) }
+export query past(user: User, db: State) -> List<PastRun> {
+  access.runs(db, access.member(user), :complete).map(((number, run)) => PastRun {
+    number,
+    label: run.label,
+    starts: run.starts,
+    completed_at: run.completed_at,
+    tubes_made: run.rack.filled_count(),
+    tubes_saved: run.rack.tubes_saved(),
+  })
 }
 
 export query one(user: User, db: State, number: Int) -> Summary {
@@ -98,4 +119,10 @@ export query orders_in(user: User, db: State, number: Int) -> List<Order> {
   member = access.member(user)
   access.placed_in(db, member, number)
     .map(((it, comparison)) => order_of(db, member, it, comparison))
+}
+
+// The comparisons that no run has room for, oldest first.
+export query waiting(user: User, db: State) -> List<Order> {
+  member = access.member(user)
+  access.waiting(db, member).map(((number, comparison)) => order_of(db, member, number, comparison))
 }

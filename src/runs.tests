@@ -2,7 +2,7 @@ import test_tabs { css }
 import server/scenarios { becomes_true }
 import ./main { play, rows }
 import ./orders { cancel_as, order, stocked_lab }
-import ./production { open_run }
+import ./production { lock_run, open_run }
 
 with scenarios, test_tabs
 
@@ -54,5 +54,35 @@ test "a manager locks a run, is stopped by an order that has just come, and comp
     tab.click("Mark complete")
     tab.click("It's complete")
     expect tab.is_visible("Complete") and not tab.is_visible("Mark complete")
+  })
+}
+
+test "the runs screen sorts runs by their stage, and shows who is waiting" {
+  play(() => {
+    (manager, ann, bo) = stocked_lab()
+    for codes in ["A B R1", "C R1"] {
+      run = open_run(manager, 4, day: 10)
+      (_, _) = (order(ann, codes), order(bo, "C R1"))
+      lock_run(manager, run)
+    }
+
+    manager.send(Server.production.complete(1))
+    (_, _) = (open_run(manager, 3, day: 12), order(ann, "A R1"))
+    (_, _) = (order(ann, "B C D R1", "Affinity"), order(bo, "C D E R1", "Heat"))
+
+    tab = manager.open_tab("/runs")
+    expect tab.texts(css("#open .foot")) == ["2 of 3 tubes"]
+    expect tab.texts(css("#locked h3")) == ["Run 2"]
+    expect tab.texts(css("#locked .foot")) == ["2 of 4 tubes · 2 saved by sharing"]
+    expect rows(tab) == ["Run 1 | Mar 10, 2027 | Mar 1, 2027 | 4 | 1"]
+    expect tab.texts(css("#waiting a")) == ["Affinity", "Heat"]
+    expect tab.is_visible("A new run of 5 tubes would take all that's waiting.")
+
+    tab.click("Open a run")
+    tab.type("Start date", "2027-03-20")
+    tab.type("Number of tubes", "5")
+    tab.click("Open run")
+    expect tab.texts(css("#open .foot")) == ["2 of 3 tubes", "5 of 5 tubes · 3 saved by sharing"]
+    expect tab.count(css("#waiting")) == 0
   })
 }

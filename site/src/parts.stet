@@ -3,7 +3,7 @@ import locale
 import time
 import extra/data_table { FilterOption }
 import ../../share/terms { Kind, Stage }
-import ../../src/runs { Order, Plan, Summary }
+import ../../src/runs { Order, Plan }
 
 pub view KindBadge(kind: Kind) { <span class="kind {kind.name}">{kind.label}</span> }
 
@@ -12,9 +12,6 @@ pub fn kind_options() -> List<FilterOption> {
 }
 
 pub fn tubes(count: Int) -> Text { count.with_noun("tube", "tubes") }
-
-// Without sharing, each comparison would have had a tube of its own for each design.
-pub fn tubes_saved(run: Summary) -> Int { run.tubes.sum(tube => tube.needed_by.size - 1) }
 
 pub view OrderRow(order: Order, ...li) {
   <li ...>

@@ -5,7 +5,7 @@ import ../../src/production
 import ../../src/runs { Summary }
 import ./layout { Field, FormButtons, FormDialog }
 
-pub view NewRun(on.close) {
+pub view NewRun(suggested_tubes: Int, on.close) {
   <FormDialog title="Open a run" on.close={on.close()}>
     <form
       on.submit={
@@ -16,7 +16,13 @@ pub view NewRun(on.close) {
     >
       <div class="pair">
         <Field label="Start date" name="starts" type="date" required autofocus/>
-        <Field label="Number of tubes" name="capacity" inputmode="numeric" value="24" required/>
+        <Field
+          label="Number of tubes"
+          name="capacity"
+          inputmode="numeric"
+          value="{suggested_tubes}"
+          required
+        />
       </div>
       <Field label="Label (optional)" name="label" placeholder="HEK293, 4 mL"/>
       <p class="muted">"The number of tubes can't be changed later."</p>

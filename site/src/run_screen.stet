@@ -35,7 +35,7 @@ view RunScreen(number: Int) at "/runs/{number}" in Shell {
   <dl class="stats">
     <div><dt>"Tubes taken"</dt><dd>"{@run.tubes.size} of {@run.capacity}"</dd></div>
     <div><dt>"Comparisons"</dt><dd>"{@orders.size}"</dd></div>
-    <div><dt>"Tubes saved by sharing"</dt><dd>"{parts.tubes_saved(@run)}"</dd></div>
+    <div><dt>"Tubes saved by sharing"</dt><dd>"{@run.tubes_saved}"</dd></div>
   </dl>
   <div class="columns">
     <section class="stack">

@@ -67,6 +67,11 @@ pub fn Rack.is_empty(self) -> Bool { @slots.all(slot => slot is none) }
 pub fn Rack.empty_count(self) -> Int { @slots.count(slot => slot is none) }
 pub fn Rack.filled_count(self) -> Int { @slots.size - @empty_count() }
 
+// Without sharing, each comparison would have had a tube of its own for each design.
+pub fn Rack.tubes_saved(self) -> Int {
+  @slots.sum(slot => if slot is some(tube) { tube.needed_by.size - 1 } else { 0 })
+}
+
 // A design that's already here is free.
 pub fn Rack.new_tubes_for(self, designs: Designs) -> Int {
   designs.count(design => not @has(design))
