@@ -1,6 +1,7 @@
 // Who may see and do what. Queries get their rows from these functions, and don't test the user
 // themselves. An export that's only for lab managers takes `Staff`.
 import calls
+import time
 import server/backend { Staff, Tx, User }
 import server/private_rows
 import /share/terms { Stage }
@@ -56,9 +57,17 @@ pub fn run(db: State, _: Member, number: Int) -> Run {
   db.runs.get(number) else fail calls.not_found("There's no run {number}.")
 }
 
-// This doesn't copy the run's tubes, so it suits a long list.
+// These two don't copy the run's tubes, so they suit a long list.
 pub fn stage_of(db: State, _: Member, number: Int) -> Stage {
   db.runs.read(number, run => run.stage) else fail calls.not_found("There's no run {number}.")
+}
+
+pub fn start_of(db: State, _: Member, number: Int) -> time.Date {
+  db.runs.read(number, run => run.starts) else fail calls.not_found("There's no run {number}.")
+}
+
+pub fn run_holding(db: State, _: Member, comparison_number: Int) -> Int? {
+  if db.comparisons.get(comparison_number)?.place is some(:in_run(number)) { number } else { none }
 }
 
 pub fn placed_in(db: State, _: Member, run_number: Int) -> List<(Int, Comparison)> {
@@ -78,6 +87,11 @@ pub fn comparison(db: State, member: Member, number: Int) -> Comparison {
   }
 
   saved
+}
+
+// The newest comes first.
+pub fn own_comparisons(db: State, member: Member) -> List<(Int, Comparison)> {
+  db.comparisons.all_with_key(it => it.scientist, member.id).reversed().to_list()
 }
 
 pub fn check_is_scientist_of(db: State, member: Member, number: Int) {

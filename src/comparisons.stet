@@ -1,4 +1,6 @@
 // A comparison, as its scientist and the managers see it. orders.stet has what they do to one.
+import fields
+import time
 import server/backend { User }
 import /share/terms { Kind, Notes, Status, Title }
 import ./access { Member }
@@ -11,7 +13,7 @@ pub data Description { title: Title, notes: Notes = "" }
 // What someone goes by when they decide to cancel.
 pub data Standing { key number: Int, status: Status, run: Int? }
 
-pub data Sample { key code: Text, kind: Kind, target: Text, format: Text }
+pub data Sample { key code: Text, kind: Kind, target: Text }
 pub data Cancellation { by: Text, at: Moment }
 
 pub data Detail {
@@ -24,6 +26,20 @@ pub data Detail {
   is_mine: Bool,
   may_cancel: Bool,
 }
+
+pub data Listed {
+  key number: Int,
+  title: Text,
+  status: Status,
+  run: Int?,
+  starts: time.Date?,
+  candidates: List<Text>,
+  references: List<Text>,
+  ordered_at: Moment,
+}
+
+pub Sample is fields.Fields
+pub Listed is fields.Fields
 
 pub fn standing_of(db: State, member: Member, number: Int, comparison: Comparison) -> Standing {
   match comparison.place {
@@ -43,7 +59,7 @@ fn samples_of(db: State, member: Member, comparison: Comparison) -> List<Sample>
   comparison.designs.map(code => {
     design = access.design(db, member, code)
     kind: Kind = if comparison.references.has(code) { :reference } else { :candidate }
-    Sample { code, kind, target: design.target, format: design.format }
+    Sample { code, kind, target: design.target }
   })
 }
 
@@ -64,4 +80,22 @@ export query one(user: User, db: State, number: Int) -> Detail {
     is_mine: comparison.scientist_id == member.id,
     may_cancel: standing.status is :waiting | :scheduled,
   }
+}
+
+// The newest comes first.
+export query mine(user: User, db: State) -> List<Listed> {
+  member = access.member(user)
+  access.own_comparisons(db, member).map(((number, comparison)) => {
+    Standing { status, run, .. } = standing_of(db, member, number, comparison)
+    Listed {
+      number,
+      title: description_of(db, member, number).title,
+      status,
+      run,
+      starts: run.map(it => access.start_of(db, member, it)),
+      candidates: comparison.candidates(),
+      references: comparison.references,
+      ordered_at: comparison.ordered_at,
+    }
+  })
 }

@@ -106,6 +106,13 @@ export query one(user: User, db: State, number: Int) -> Summary {
   summary_of(db, member, number, access.run(db, member, number))
 }
 
+// The run that a comparison is in, if it's in one.
+export query holding(user: User, db: State, comparison: Int) -> Summary? {
+  member = access.member(user)
+  number = try access.run_holding(db, member, comparison)
+  summary_of(db, member, number, access.run(db, member, number))
+}
+
 fn order_of(db: State, member: Member, number: Int, comparison: Comparison) -> Order {
   Order {
     number,

@@ -1,9 +1,98 @@
-// The first screen.
-import ../../src/account
+// The first screen has the comparisons that this person has ordered.
+import icons { Icon }
+import locale
+import extra/data_table { DataTable }
+import ../../share/terms { Status }
+import ../../src/comparisons { Listed }
 import ./layout { Shell }
+import ./parts { StatusBadge }
 
 view HomeScreen() at "/" in Shell {
-  live me = await Server.account.me()
+  live mine = await Server.comparisons.mine()
+  live under_way = @mine.filter(it => it.status is not :ready | :canceled)
+  live finished = @mine.filter(it => it.status is :ready | :canceled)
 
-  <h1>"Welcome, {@me.name}"</h1>
+  <title>"Your comparisons"</title>
+  <header>
+    <hgroup>
+      <h1>"Your comparisons"</h1>
+      <p>"Each is made in one run, so your designs and their references share a batch."</p>
+    </hgroup>
+  </header>
+  if @under_way.is_empty() {
+    <div class="empty">
+      <Icon name={icons.test_tubes}/>
+      <p>"You have nothing on order."</p>
+    </div>
+  }
+  <ul class="cards">
+    for comparison in @under_way { <ComparisonCard comparison={comparison}/> }
+  </ul>
+  if not @finished.is_empty() { <Finished finished={@finished}/> }
+}
+
+view ComparisonCard(comparison: Listed) {
+  <li class="card">
+    <div class="row">
+      <StatusBadge status={comparison.status}/>
+      <small class="muted end">"#{comparison.number}"</small>
+    </div>
+    <h3><a class="card-link" href="/comparisons/{comparison.number}">{comparison.title}</a></h3>
+    <Codes codes={comparison.candidates} kind="candidate"/>
+    <Codes codes={comparison.references} kind="reference"/>
+    <p class="foot muted">
+      if comparison.run is some(run) and comparison.starts is some(day) {
+        "Run {run} · Start date {locale.date(day)}"
+      } else {
+        "No open run has room for it yet"
+      }
+    </p>
+  </li>
+}
+
+const codes_on_a_card = 6
+
+view Codes(codes: List<Text>, kind: Literal) {
+  <p class="codes {kind}">
+    for i, code in codes if i < codes_on_a_card key i { <span class="code">{code}</span> }
+    if codes.size > codes_on_a_card {
+      <small class="muted">"+{codes.size - codes_on_a_card} more"</small>
+    }
+  </p>
+}
+
+view Finished(finished: List<Listed>) {
+  live columns = [
+    data_table.column("title", "Comparison", cell_class: "wrap", also_shows: ["number"]),
+    data_table.column("status", "Status", options: status_options()),
+    data_table.column("run", "Run"),
+    data_table.column("candidates", "Designs", sortable: false, width: 320),
+    data_table.column("ordered_at", "Ordered"),
+  ]
+  live table =
+    data_table.table(finished, it => "{it.number}", @columns, default_sort: "-ordered_at")
+
+  <section>
+    <h2>"Finished"</h2>
+    <DataTable table={@table} label="Finished comparisons">
+      view cell(comparison, field) {
+        match field {
+          "title" => <a class="row-link" href="/comparisons/{comparison.number}">
+            {comparison.title}
+          </a>
+          "status" => <StatusBadge status={comparison.status}/>
+          "candidates" => <span class="code">{comparison.candidates.join(", ")}</span>
+          "ordered_at" => <time>{locale.moment_date(comparison.ordered_at)}</time>
+          else => "{@table.cell_text(comparison, field)}"
+        }
+      }
+    </DataTable>
+  </section>
+}
+
+fn status_options() -> List<data_table.FilterOption> {
+  [Status.ready, Status.canceled].map(it => data_table.FilterOption {
+    value: it.name,
+    label: it.label,
+  })
 }

@@ -40,6 +40,12 @@ pub view Shell(children: view()) in Layout {
       <a class="brand" href="/"><Icon name={icons.test_tubes}/>"Tube Rack"</a>
       <nav>
         if @me.is_let_in {
+          <a
+            href="/"
+            aria-current={if router.segments().first() is none | some("comparisons") { "page" }}
+          >
+            <Icon name={icons.flask_conical}/>"Comparisons"
+          </a>
           <NavLink section="runs"><Icon name={icons.grid_3x3}/>"Runs"</NavLink>
           <NavLink section="catalog"><Icon name={icons.dna}/>"Catalog"</NavLink>
         }

@@ -2,7 +2,7 @@
 import locale
 import time
 import extra/data_table { FilterOption }
-import ../../share/terms { Kind, Stage }
+import ../../share/terms { Kind, Stage, Status }
 import ../../src/runs { Order, Plan }
 
 pub view KindBadge(kind: Kind) { <span class="kind {kind.name}">{kind.label}</span> }
@@ -44,3 +44,13 @@ pub view StageBadge(stage: Stage, starts: time.Date) {
     :complete => <span class="badge success">{stage.label}</span>
   }
 }
+
+table tone(status: Status) -> Literal {
+  :waiting       => "danger"
+  :scheduled     => "primary"
+  :in_production => "warning"
+  :ready         => "success"
+  :canceled      => "muted"
+}
+
+pub view StatusBadge(status: Status) { <span class="badge {tone(status)}">{status.label}</span> }

@@ -15,6 +15,8 @@ pub data Comparison {
   place: Place = :waiting,
 }
 
+pub fn Comparison.candidates(self) -> List<Text> { @designs.filter(it => not @references.has(it)) }
+
 // What a comparison is for. It's saved apart, since the rest of the lab may not read it.
 pub data Purpose { title: Title, notes: Notes = "" }
 

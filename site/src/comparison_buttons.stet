@@ -1,0 +1,69 @@
+// What can be done to a comparison once it's ordered.
+import calls
+import editing { Draft }
+import icons { Icon }
+import widgets/dialog
+import ../../src/comparisons { Detail }
+import ../../src/orders
+import ../../src/runs { Summary }
+import ./layout { Field, FormButtons, FormDialog }
+import ./parts { tubes }
+
+pub view ComparisonButtons(comparison: Detail, run: Summary?) {
+  live decision = calls.deciding_on(comparison.standing)
+  var is_editing = false
+
+  action cancel() {
+    skip if running
+
+    is_sure = await dialog.confirm(
+      "Cancel this comparison?",
+      detail: effect_of_canceling(comparison.standing.number, run),
+      accept: "Yes, cancel it",
+      decline: "Keep it",
+      is_destructive: true,
+    )
+    if is_sure { await Server.orders.cancel(@decision.seen) }
+  }
+
+  if comparison.is_mine {
+    <button class="ghost" on.click={@is_editing = true}><Icon name={icons.pencil}/>"Edit"</button>
+  }
+  if comparison.may_cancel {
+    <button on.click={cancel()}><Icon name={icons.x}/>"Cancel comparison"</button>
+  }
+  if @is_editing {
+    <DescriptionEditor comparison={comparison} on.close={@is_editing = false}/>
+  }
+}
+
+fn effect_of_canceling(number: Int, placed_in: Summary?) -> Text {
+  run = placed_in else return "It will lose its place on the waiting list."
+  own = run.tubes.filter(tube => tube.needed_by.has(number))
+  shared = own.count(tube => tube.needed_by.size > 1)
+  freed = "This frees {tubes(own.size - shared)} in run {run.number}."
+  if shared == 0 {
+    freed
+  } else {
+    "{freed} {tubes(shared)} that others need will stay in place."
+  }
+}
+
+view DescriptionEditor(comparison: Detail, on.close) {
+  var draft = Draft.of(comparison.about)
+
+  <FormDialog title="Edit the title and notes" on.close={on.close()}>
+    <form
+      edits={edit @draft}
+      key={comparison.standing.number}
+      on.submit={
+        await Server.orders.describe(comparison.standing.number, form)
+        on.close()
+      }
+    >
+      <Field label="Title" value={edit @draft.title} required/>
+      <label>"Notes" <textarea rows="3" value={edit @draft.notes}></textarea></label>
+      <FormButtons save="Save" on.cancel={on.close()}/>
+    </form>
+  </FormDialog>
+}

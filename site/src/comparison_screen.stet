@@ -1,0 +1,105 @@
+// One comparison: where it stands, and which tubes are its.
+import locale
+import extra/data_table
+import ../../share/terms { max_tubes }
+import ../../src/comparisons { Detail, Sample }
+import ../../src/runs { Summary }
+import ./comparison_buttons { ComparisonButtons }
+import ./layout { Shell }
+import ./parts { KindBadge, StatusBadge }
+import ./rack_view { RackLegend, RackView }
+
+view ComparisonScreen(number: Int) at "/comparisons/{number}" in Shell {
+  live comparison = await Server.comparisons.one(number)
+  live run = await Server.runs.holding(number)
+
+  <title>{@comparison.about.title}</title>
+  <header>
+    <hgroup>
+      <div class="row">
+        <h1>{@comparison.about.title}</h1>
+        <StatusBadge status={@comparison.standing.status}/>
+      </div>
+      <p>"Comparison #{number}, ordered by {@comparison.scientist}"</p>
+    </hgroup>
+    <div class="row screen-only"><ComparisonButtons comparison={@comparison} run={@run}/></div>
+  </header>
+  if @comparison.cancellation is some(canceled) {
+    <p class="alert">
+      <span>
+        "{canceled.by} canceled this on " <time>{locale.moment_date(canceled.at)}</time> "."
+      </span>
+    </p>
+  } else {
+    <Progress comparison={@comparison} run={@run}/>
+  }
+  if not @comparison.about.notes.is_blank() { <p class="notes">{@comparison.about.notes}</p> }
+  <div class="columns">
+    <Samples samples={@comparison.samples} run={@run}/>
+    if @run is some(placed) {
+      <section class="stack">
+        <h2>"Its tubes in " <a href="/runs/{placed.number}">"run {placed.number}"</a></h2>
+        <RackView run={placed} focus={number}/>
+        <RackLegend/>
+      </section>
+    }
+  </div>
+}
+
+view Progress(comparison: Detail, run: Summary?) {
+  <ol class="steps">
+    <Step label="Ordered" at={comparison.ordered_at}/>
+    if run is some(placed) {
+      <li class="done">
+        "Placed in run {placed.number}"
+        <small>"Start date {locale.date(placed.plan.starts)}"</small>
+      </li>
+    } else {
+      <li>"Placed in a run" <small>"As soon as one has room"</small></li>
+    }
+    <Step label="In production" at={run?.locked_at}/>
+    <Step label="Ready" at={run?.completed_at}/>
+  </ol>
+}
+
+view Step(label: Str, at: Moment?) {
+  <li class.done={at is not none}>
+    {label}
+    <small>
+      if at is some(moment) { <time>{locale.moment_date(moment)}</time> } else { "Not yet" }
+    </small>
+  </li>
+}
+
+view Samples(samples: List<Sample>, run: Summary?) {
+  live tubes = Map.of(run?.tubes else [], tube => (copy tube.design, copy tube))
+  live columns = [
+    data_table.column("code", "Design"),
+    data_table.column("kind", "Kind"),
+    data_table.column("target", "Target"),
+    data_table.column("tube", "Tube", hidden: run is none, has_data: false),
+  ]
+  var query = data_table.Query { page_size: max_tubes }
+  live table = data_table.table(samples, it => it.code, @columns, @query, on.query: @query = value)
+
+  <section>
+    <h2>"Designs and references"</h2>
+    <data_table.Table table={@table} label="Designs and references">
+      view cell(sample, field) {
+        match field {
+          "code" => <span class="code">{sample.code}</span>
+          "kind" => <KindBadge kind={sample.kind}/>
+          "tube" => if @tubes.get(sample.code) is some(tube) {
+            "{tube.number}"
+            if tube.needed_by.size > 1 {
+              <span class="muted">
+                " · shared with {(tube.needed_by.size - 1).with_noun("other", "others")}"
+              </span>
+            }
+          }
+          else => "{@table.cell_text(sample, field)}"
+        }
+      }
+    </data_table.Table>
+  </section>
+}
