@@ -43,6 +43,13 @@ h1 { overflow-wrap: anywhere }
 .picker { display: grid; gap: 0.375rem; min-width: 0; margin: 0; padding: 0; border: 0 }
 .picker > small { color: var(--muted-foreground) }
 
+.picker .chip .code { color: var(--kind) }
+.picker .chip .unknown { color: var(--destructive); text-decoration: line-through }
+
+/* Ordering */
+form.order { display: grid; grid-template-columns: minmax(0, 3fr) minmax(0, 2fr); align-items: start; gap: 2rem; max-width: none }
+@media (max-width: 52rem) { form.order { grid-template-columns: minmax(0, 1fr) } }
+
 /* Signing in */
 .sign-in { width: 100%; max-width: 24rem; margin-inline: auto }
 .signed-out { visibility: hidden }

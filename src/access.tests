@@ -19,6 +19,7 @@ test "each route keeps users apart" with scenarios {
     :shared("/_calls/reset/*"),
     :shared("/_calls/catalog/list"),
     :shared("/_calls/runs/*"),
+    :shared("/_calls/orders/forecast"),
     :shared_input("/_calls/orders/*", "candidates"),
     :shared_input("/_calls/orders/*", "references"),
   ])
@@ -97,6 +98,7 @@ fn set_up_users(name: Str) -> Customer {
     notes: "{name}'s notes",
   })))
 
+  _ = user.send(Server.orders.starting_point(number))
   _ = order(leaver, codes, title: "left-{name}'s title")
   Customer {
     people: [user],

@@ -1,4 +1,5 @@
-import server/scenarios { TestClient, anonymous }
+import test_tabs { BrowserTab, css }
+import server/scenarios { TestClient, anonymous, wait }
 import ./account { joined, signed_in }
 import ./catalog { Details }
 import ./main { play }
@@ -164,5 +165,78 @@ test "a scientist can't read, cancel or describe another's comparison" {
     change = Edit.of(Description { title: "Binding" }, Description { title: "Mine" })
     expect each(bo, manager).send(Server.orders.describe(number, change)) fails e
       and e.kind is :forbidden
+  })
+}
+
+// ## Through the page
+
+fn fill_in(tab: BrowserTab, candidates: Str, references: Str) {
+  tab.type("Title", "Affinity")
+  tab.type("Designs to test", "{candidates},")
+  tab.type("References", "{references},")
+}
+
+test "the order form shows where a comparison would go and why, and it goes there" with test_tabs {
+  play(() => {
+    (manager, ann, bo) = stocked_lab()
+    (_, _, _) =
+      (open_run(manager, 4, day: 10), open_run(manager, 6, day: 20), open_run(manager, 9, day: 30))
+    (_, _) = (order(bo, "A B R1"), order(bo, "C D R1"))
+    tab = ann.open_tab("/")
+    tab.click("Order a comparison")
+    fill_in(tab, "c, D, E", "R1")
+    expect tab.has_text(css(".forecast"), "Run 2 · Start date Mar 20, 2027")
+    expect tab.texts(css(".forecast dd")) == ["1", "3"]
+    expect tab.is_visible("Already in this run: C, D, R1")
+    expect tab.texts(css(".too-full")) == ["Run 1 has 1 tube left, and this needs 3 there."]
+
+    tab.click("Place order")
+    expect tab.address() == "/comparisons/3" and tubes_in(ann, 2) == "C D R1 E - -"
+    tab.click("Order again")
+    expect tab.value("Title") == "Affinity"
+      and tab.texts(css(".chip .code")) == ["C", "D", "E", "R1"]
+    expect tab.texts(css(".forecast dd")) == ["0", "4"]
+  })
+}
+
+test "the pickers offer what can be ordered, and say what's already in a run" with test_tabs {
+  play(() => {
+    (manager, ann, bo) = stocked_lab()
+    manager.send(Server.catalog.add(["R10", "AR3", "R3"], Details { kind: :reference }))
+    manager.send(Server.catalog.set_retired("R2", true))
+    (_, _) = (open_run(manager, 4, day: 10), order(bo, "A R1"))
+    tab = ann.open_tab("/order")
+    tab.type("References", "r")
+    expect tab.texts(css("[role=option] .code")) == ["AR3", "R1", "R3", "R10"]
+    expect tab.texts(css("[role=option] .badge")) == ["Already in run 1"]
+    tab.type("References", "r3")
+    tab.press("enter")
+    expect tab.texts(css(".chip .code")) == ["R3"]
+  })
+}
+
+test "the order form warns of a wait, and of a design that's retired meanwhile" with test_tabs {
+  play(() => {
+    (manager, ann, _) = stocked_lab()
+    tab = ann.open_tab("/order")
+    fill_in(tab, "A", "R1")
+    expect tab.has_text(css(".forecast"), "No open run has room for all of it.")
+
+    manager.send(Server.catalog.set_retired("A", true))
+    tab.click("Place order")
+    expect tab.texts(css(".field-error")) == ["A has been retired."]
+    expect tab.value("Title") == "Affinity" and ann.send(Server.comparisons.mine()).is_empty()
+  })
+}
+
+test "a comparison is ordered once, whatever the network does" with test_tabs {
+  play(() => {
+    (_, ann, _) = stocked_lab()
+    tab = ann.open_tab("/order")
+    fill_in(tab, "A", "R1")
+    tab.set_network(each(:lost_request(1), :lost_reply(1), :repeat(5s)))
+    tab.click("Place order")
+    wait(45s)
+    expect ann.send(Server.comparisons.mine()).size == 1 and tab.address() == "/comparisons/1"
   })
 }

@@ -7,6 +7,7 @@ import ./account_screen
 import ./catalog_screen
 import ./comparison_screen
 import ./home_screen
+import ./order_screen
 import ./people_screen
 import ./reset_screens
 import ./run_screen

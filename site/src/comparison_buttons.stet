@@ -29,6 +29,9 @@ pub view ComparisonButtons(comparison: Detail, run: Summary?) {
   if comparison.is_mine {
     <button class="ghost" on.click={@is_editing = true}><Icon name={icons.pencil}/>"Edit"</button>
   }
+  <a class="button ghost" href="/order?like={comparison.standing.number}">
+    <Icon name={icons.repeat}/>"Order again"
+  </a>
   if comparison.may_cancel {
     <button on.click={cancel()}><Icon name={icons.x}/>"Cancel comparison"</button>
   }

@@ -18,6 +18,7 @@ view HomeScreen() at "/" in Shell {
       <h1>"Your comparisons"</h1>
       <p>"Each is made in one run, so your designs and their references share a batch."</p>
     </hgroup>
+    <a class="button primary" href="/order"><Icon name={icons.plus}/>"Order a comparison"</a>
   </header>
   if @under_way.is_empty() {
     <div class="empty">

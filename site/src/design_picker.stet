@@ -1,0 +1,75 @@
+// A field for choosing designs of one kind, by searching the catalog or by pasting code names.
+import locale
+import text_search
+import widgets/combobox { Option }
+import ../../share/terms { Kind }
+import ../../src/catalog { Entry }
+import ../../src/runs { Summary }
+
+const most_offered = 50
+
+pub view DesignPicker(
+  name: HtmlName,
+  label: Str,
+  kind: Kind,
+  edit chosen: List<Text>,
+  entries: List<Entry>,
+  unfinished: List<Summary>,
+) {
+  var search = ""
+  live on_offer = Map.of(
+    entries.filter(it => it.details.kind == kind and not it.is_retired),
+    it => (copy it.code, copy it),
+  )
+  live offered = matching(@on_offer.values().filter(it => not @chosen.has(it.code)), @search)
+
+  <fieldset name={name} class="picker {kind.name}">
+    <label for={name}>{label}</label>
+    <combobox.MultiSelect
+      id={name}
+      name={name}
+      allows_custom={true}
+      placeholder="Search, or paste code names"
+      chosen={@chosen.map(option)}
+      options={@offered.map(option)}
+      on.search={@search = value}
+      on.change={@chosen = Set.of(value.map(it => as_listed(it.value, entries))).keys()}
+    >
+      view chip(picked) {
+        <span class="code" class.unknown={not @on_offer.has(picked.value)}>{picked.label}</span>
+      }
+      view row(found) {
+        <span class="code">{found.label}</span>
+        if @on_offer.get(found.value) is some(entry) {
+          <small class="muted">"{entry.details.target} {entry.details.format}"</small>
+        }
+        if open_run_with(found.value, unfinished) is some(number) {
+          <span class="badge success end">"Already in run {number}"</span>
+        }
+      }
+    </combobox.MultiSelect>
+  </fieldset>
+}
+
+fn option(code: Text) -> Option { Option { value: code, label: code } }
+
+// A code name that's typed in full comes first, so that Enter picks it and not a longer one.
+fn matching(entries: [Entry], search: Str) -> List<Text> {
+  found = entries.filter(it => text_search.contains("{it.code} {it.details.target}", search.trim()))
+  var codes = found.map(it => copy it.code)
+  locale.sort_by(edit codes, code => copy code)
+  codes.sort_by(code => not text_search.equals_no_case(code, search.trim()))
+  codes.truncate(most_offered)
+  codes
+}
+
+// A pasted code name may be in other capitals than the catalog's.
+fn as_listed(typed: Str, entries: [Entry]) -> Text {
+  entries.first_where(it => text_search.equals_no_case(it.code, typed))?.code else typed
+}
+
+fn open_run_with(code: Str, unfinished: [Summary]) -> Int? {
+  unfinished.first_where(
+    run => run.stage is :open and run.tubes.any(it => it.design == code)
+  )?.number
+}

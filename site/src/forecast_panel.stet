@@ -1,0 +1,32 @@
+// Says which run an order would go in just now, and why no earlier one.
+import ../../src/orders { Forecast }
+import ./parts { tubes }
+import ./rack_view { RackView }
+
+pub view ForecastPanel(forecast: Forecast) {
+  <div class="stack forecast" role="status">
+    if forecast.run is some(run) {
+      <p>
+        <strong>"Run {run.number}"</strong>
+        <span class="muted">" · {parts.plan_text(run.plan)}"</span>
+      </p>
+      <RackView run={run} focus={forecast.number} is_small={true}/>
+      <dl class="stats">
+        <div><dt>"New tubes"</dt><dd>"{forecast.design_count - forecast.shared.size}"</dd></div>
+        <div><dt>"Shared, so free"</dt><dd>"{forecast.shared.size}"</dd></div>
+      </dl>
+      if not forecast.shared.is_empty() {
+        <p>"Already in this run: " <span class="code">{forecast.shared.join(", ")}</span></p>
+      }
+    } else {
+      <p class="alert warning">
+        "No open run has room for all of it. If you order now, it will wait, and be placed as soon as one has."
+      </p>
+    }
+    for passed in forecast.too_full {
+      <p class="muted too-full">
+        "Run {passed.number} has {tubes(passed.empty_tubes)} left, and this needs {passed.new_tubes} there."
+      </p>
+    }
+  </div>
+}
