@@ -26,6 +26,8 @@ view OrderScreen(like: Int? = none) at "/order" in Shell {
       <p>"Choose the designs to test, and the references to measure them against."</p>
     </hgroup>
   </header>
+
+  // allow(unchecked-edit): An earlier title is only a suggestion, and this adds a new comparison.
   <form
     class="order"
     on.submit={

@@ -7,6 +7,7 @@ import ./layout { Field, FormButtons, FormDialog }
 
 pub view NewRun(suggested_tubes: Int, on.close) {
   <FormDialog title="Open a run" on.close={on.close()}>
+    // allow(unchecked-edit): The number of tubes is only a suggestion, and this adds a new run.
     <form
       on.submit={
         number = await Server.production.open(form)
