@@ -51,7 +51,13 @@ form.order { display: grid; grid-template-columns: minmax(0, 3fr) minmax(0, 2fr)
 @media (max-width: 52rem) { form.order { grid-template-columns: minmax(0, 1fr) } }
 
 /* Signing in */
+.welcome { display: grid; grid-template-columns: repeat(auto-fit, minmax(min(20rem, 100%), 1fr)); align-content: center; align-items: center; gap: 2rem 4rem; max-width: 62rem; min-height: 100dvh; margin-inline: auto; padding: 1.5rem }
+.welcome h1 { font-size: 2.25rem; line-height: 1.15 }
+.wordmark { display: flex; align-items: center; gap: 0.5rem; color: var(--primary-text); font-size: 1.125rem; font-weight: 700 }
+.notice { margin: 3rem auto; max-width: 36rem }
+.notice h1 { font-size: 1.25rem }
 .sign-in { width: 100%; max-width: 24rem; margin-inline: auto }
+.sign-in-details { max-width: 28rem }
 .signed-out { visibility: hidden }
 .sign-in-again { width: 26rem; border: 0; background: none; box-shadow: none }
 .sign-in-again[open] { display: grid; gap: 1rem }

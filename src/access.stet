@@ -20,7 +20,9 @@ fn let_in(id: Str, rank: Int) -> Member {
     result.id == id and result.is_manager == (rank >= Role.manager.rank())
   }
 
-  if rank < Role.scientist.rank() { fail calls.forbidden("A lab manager hasn't let you in yet.") }
+  if rank < Role.scientist.rank() {
+    fail calls.forbidden("A lab manager hasn't let you in yet.").with_code("not_let_in")
+  }
 
   Member { id, is_manager: rank >= Role.manager.rank() }
 }

@@ -67,7 +67,7 @@ test "another scientist can't tell what a comparison's title or notes are" with 
 // List what a lower role may use after `except`, so that a route that's added later is refused too.
 const only_for_admins = """
   /_calls/people/* except /_calls/people/list /_calls/people/invite /_calls/people/withdraw
-  /_calls/people/set_disabled
+  /_calls/people/set_disabled /_calls/people/let_in
   """
 
 const only_for_the_lab = """

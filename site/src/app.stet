@@ -1,6 +1,7 @@
 // The page. Each screen is a view with an address. To add one, write it in a file of its own and
 // import that file here.
 import calls { CallError }
+import icons { Icon }
 import site
 import ./layout { Layout }
 import ./account_screen
@@ -12,9 +13,8 @@ import ./people_screen
 import ./reset_screens
 import ./run_screen
 import ./runs_screen
-import ./sign_in { SignInForm }
+import ./sign_in { Welcome }
 
-// The page's settings, which an ordinary app leaves as they are.
 const config = site.Config {}
 
 // This takes a screen's place if there's no such address, or if a query that the screen awaits is
@@ -22,11 +22,17 @@ const config = site.Config {}
 view ErrorPage(error: CallError) at else in Layout {
   // If a session has just ended, the layout is already offering a sign-in.
   if error.kind is :signed_out and not Server.session_ended {
-    <SignInForm/>
+    <Welcome/>
+  } else if error.code == "not_let_in" {
+    <div class="empty notice">
+      <Icon name={icons.hourglass}/>
+      <h1>"You've joined"</h1>
+      <p>"Ask a lab manager to let you in. This page will open as soon as they have."</p>
+    </div>
   } else {
-    <main class="flow narrow">
+    <div class="empty notice">
       <h1>{error.message}</h1>
-      <a href="/">"Go to the first screen"</a>
-    </main>
+      <a href="/">"Go to your comparisons"</a>
+    </div>
   }
 }

@@ -47,3 +47,18 @@ pub view RackLegend() {
     <li><span class="well vacant"></span>"Empty"</li>
   </ul>
 }
+
+// A made-up rack, for the sign-in screen.
+pub view Illustration() {
+  <div class="rack" aria-hidden="true">
+    for i in 0..36 {
+      if i >= 27 {
+        <span class="well vacant"></span>
+      } else if i % 7 >= 5 {
+        <span class="well reference shared"></span>
+      } else {
+        <span class="well candidate"></span>
+      }
+    }
+  </div>
+}
