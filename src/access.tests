@@ -104,6 +104,7 @@ fn set_up_users(name: Str) -> Customer {
     people: [user],
     staff: [copy admin, copy clerk],  // They may see every user's data.
     staff_only: [
+      "/sheets/*",
       "/_calls/people/*",
       "/_calls/production/*",
       "/_calls/catalog/* except /_calls/catalog/list",

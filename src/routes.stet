@@ -11,6 +11,7 @@ import ./production
 import ./reset
 import ./runs
 import ./state { database }
+import ./tube_sheet
 
 // To keep one user from filling the server, add `calls_per_tenant` (`stet doc OVERLOAD`).
 pub fn config() -> http.Config {
@@ -29,6 +30,7 @@ pub fn add(edit router: backend.Router) {
   production.add_routes(edit router)
   reset.add_routes(edit router)
   runs.add_routes(edit router)
+  tube_sheet.add_route(edit router)
   backend.add_sign_out(edit router, database)
   router.background(() => account_mail.send_codes(database))
   router.background(() => account_mail.send_links(database))

@@ -50,6 +50,14 @@ pub view ManagerButtons(run: Summary) {
     }
   }
 
+  if not run.tubes.is_empty() {
+    <button class="ghost wide-only" on.click={Window.print()}>
+      <Icon name={icons.printer}/>"Print"
+    </button>
+    <a class="button ghost" href="/sheets/runs/{run.number}" download="">
+      <Icon name={icons.download}/>"CSV"
+    </a>
+  }
   if run.stage is :open {
     <button class="ghost" on.click={@is_editing = true}><Icon name={icons.pencil}/>"Edit"</button>
     if run.tubes.is_empty() {
