@@ -39,6 +39,7 @@ test "only a manager can tell what a scientist's email address is" with scenario
     )
     _ = order(bo, "A R1")
     expect lock_run(bo, open_run(admin, 4, day: 10)) fails _
+    expect bo.send(Server.catalog.remove(Seen.of(copy bo.send(Server.catalog.list())[1]))) fails _
   })
 }
 
@@ -87,7 +88,13 @@ fn set_up_users(name: Str) -> Customer {
   codes = "C{name.size} D{name.size} R{name.size} RR{name.size}"
   admin.send(Server.catalog.add(["C{name.size}", "D{name.size}"], Details { kind: :candidate }))
   admin.send(Server.catalog.add(["R{name.size}", "RR{name.size}"], Details { kind: :reference }))
-  typo = Entry { code: "Typo", details: Details { kind: :candidate }, is_retired: false }
+  typo = Entry {
+    code: "Typo",
+    details: Details { kind: :candidate },
+    is_retired: false,
+    times_ordered: 0,
+  }
+
   admin.send(Server.catalog.add(["Typo"], typo.details))
   admin.send(Server.catalog.remove(Seen.of(typo)))
   _ = open_run(admin, 8, day: 10)

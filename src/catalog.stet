@@ -4,12 +4,12 @@ import fields
 import unicode
 import server/backend { Staff, User }
 import /share/terms { CodeName, Kind, Label, Notes }
-import ./access
+import ./access { Member }
 import ./lab/design { Design }
 import ./state { State }
 
 pub data Details { kind: Kind, target: Label = "", format: Label = "", notes: Notes = "" }
-pub data Entry { key code: Text, details: Details, is_retired: Bool }
+pub data Entry { key code: Text, details: Details, is_retired: Bool, times_ordered: Int }
 
 pub Details is fields.Fields
 pub Entry is fields.Fields
@@ -18,8 +18,9 @@ fn details_of(design: Design) -> Details {
   Details { kind: design.kind, target: design.target, format: design.format, notes: design.notes }
 }
 
-fn entry_of(code: Str, design: Design) -> Entry {
-  Entry { code, details: details_of(design), is_retired: design.is_retired }
+fn entry_of(db: State, member: Member, code: Str, design: Design) -> Entry {
+  times_ordered = access.times_ordered(db, member, code)
+  Entry { code, details: details_of(design), is_retired: design.is_retired, times_ordered }
 }
 
 fn design_of(details: Details, is_retired: Bool) -> Design {
@@ -28,7 +29,8 @@ fn design_of(details: Details, is_retired: Bool) -> Design {
 }
 
 export query list(user: User, db: State) -> List<Entry> {
-  access.catalog(db, access.member(user)).map(((code, design)) => entry_of(code, design))
+  member = access.member(user)
+  access.catalog(db, member).map(((code, design)) => entry_of(db, member, code, design))
 }
 
 // Designs come in families, so this adds several that share their details: all of them, or none.
@@ -61,10 +63,11 @@ export mutation set_retired(staff: Staff, edit db: State, code: Text, is_retired
 export mutation remove(staff: Staff, edit db: State, seen: Seen<Entry>) {
   code = seen.value.code
   manager = access.manager(staff)
-  seen.check_unchanged(entry_of(code, access.design(db, manager, code)))
-  if access.times_ordered(db, manager, code) > 0 {
+  entry = entry_of(db, manager, code, access.design(db, manager, code))
+  if entry.times_ordered > 0 {
     fail calls.invalid("{code} has been ordered, so it stays on record. Retire it instead.")
   }
 
+  seen.check_unchanged(entry)
   db.designs.remove(code)
 }

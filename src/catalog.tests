@@ -2,6 +2,7 @@ import test_tabs { css }
 import server/scenarios { anonymous }
 import ./account { joined, signed_in }
 import ./main { play, rows }
+import ./orders { order, stocked_lab }
 import ./people { invited }
 
 with scenarios
@@ -13,7 +14,7 @@ test "a manager lists designs, which scientists see and outsiders don't" with te
     expect ann.send(adding) fails e and e.kind is :forbidden
     signed_in("admin").send(adding)
 
-    expect ann.open_tab("/catalog").texts(css("tbody td:first-child")) == ["AB-9", "AB-10"]
+    expect ann.open_tab("/catalog").texts(css("tbody .code")) == ["AB-9", "AB-10"]
     expect anonymous().send(Server.catalog.list()) fails e and e.kind is :signed_out
     expect joined("mal").send(Server.catalog.list()) fails e
       and e.message == "A lab manager hasn't let you in yet."
@@ -50,7 +51,7 @@ test "a manager pastes in a family, then edits, retires and removes designs" wit
     tab.click("Actions for AB-3")
     tab.click("Remove")
     tab.click("Remove design")
-    expect rows(tab) == ["AB-1 | Reference | HER2 | Fab", "AB-2 Retired | Candidate | HER2"]
+    expect rows(tab) == ["AB-1 | Reference | HER2 | Fab | 0", "AB-2 Retired | Candidate | HER2 | 0"]
     expect tab.is_visible("0 candidates and 1 reference can be ordered.")
   })
 }
@@ -78,5 +79,19 @@ test "an edit from an old screen doesn't undo another manager's" {
     late = Edit.of(first, Details { kind: :candidate, target: "EGFR" })
     expect manager.send(Server.catalog.update("AB-1", late)) fails e
       and e.code == "changed_elsewhere"
+  })
+}
+
+test "designs that are ticked in the catalog start an order, each as its kind" with test_tabs {
+  play(() => {
+    (manager, ann, _) = stocked_lab()
+    manager.send(Server.catalog.add(["A&B #2+"], Details { kind: :candidate }))
+    (_, _) = (order(ann, "A R1"), order(ann, "C R1"))
+    tab = ann.open_tab("/catalog")
+    expect rows(tab).has("R1 | Reference | 2") and rows(tab).has("B | Candidate | HER2 | Fab | 0")
+    for code in ["R2", "A&B #2+", "C"] { tab.click("Select {code}") }
+    tab.click("Compare these 3")
+    expect tab.texts(css(".candidate .chip .code")) == ["A&B #2+", "C"]
+    expect tab.texts(css(".reference .chip .code")) == ["R2"]
   })
 }

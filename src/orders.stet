@@ -42,10 +42,25 @@ fn designs_of(db: State, member: Member, choice: Choice) -> Designs {
 
 pub data StartingPoint { title: Text = "", choice: Choice = Choice {} }
 
-// What the order form starts with, which is nothing unless it's to be `like` an earlier comparison.
-export query starting_point(user: User, db: State, like: Int?) -> StartingPoint {
+fn sorted_by_kind(db: State, member: Member, lines: Str) -> Choice {
+  codes = Set.of(lines.lines().map(line => Text(line)))
+  var choice = Choice {}
+  for (code, design) in access.catalog(db, member) {
+    if not codes.has(code) { continue }
+    match design.kind {
+      :candidate => choice.candidates.push(code)
+      :reference => choice.references.push(code)
+    }
+  }
+
+  choice
+}
+
+// What the order form starts with: an earlier comparison that it's to be `like`, or else the code
+// names that are the lines of `ticked`.
+export query starting_point(user: User, db: State, like: Int?, ticked: Text = "") -> StartingPoint {
   member = access.member(user)
-  number = like else return StartingPoint {}
+  number = like else return StartingPoint { choice: sorted_by_kind(db, member, ticked) }
   earlier = access.comparison(db, member, number)
   StartingPoint {
     title: comparisons.description_of(db, member, number).title,

@@ -1,6 +1,7 @@
 // The lab's catalog. Everyone can search it, and managers can change it.
 import calls
 import icons { Icon }
+import router
 import extra/data_table { DataTable }
 import widgets/dialog
 import widgets/menus
@@ -14,8 +15,13 @@ import ./parts { KindBadge, kind_options }
 view CatalogScreen() at "/catalog" in Shell {
   live me = await Server.account.me()
   live entries = await Server.catalog.list()
-  live table =
-    data_table.table(@entries, entry => entry.code, columns(@me.is_manager), default_sort: "code")
+  live table = data_table.table(
+    @entries,
+    entry => entry.code,
+    columns(@me.is_manager),
+    default_sort: "code",
+    selectable: true,
+  )
   var is_adding = false
   var edited_code: Text? = none
 
@@ -32,6 +38,13 @@ view CatalogScreen() at "/catalog" in Shell {
     }
   </header>
   <DataTable table={@table} label="Designs" empty="A lab manager hasn't listed any designs yet.">
+    view buttons() {
+      if not @table.selected.is_empty() {
+        <button on.click={start_order(@table.rows_when_selected())}>
+          <Icon name={icons.flask_conical}/>"Compare these {@table.selected.size}"
+        </button>
+      }
+    }
     view cell(entry, field) {
       match field {
         "code" => {
@@ -56,11 +69,17 @@ fn columns(is_manager: Bool) -> List<data_table.Column> {
     data_table.column("details.kind", "Kind", options: kind_options()),
     data_table.column("details.target", "Target", filter: true),
     data_table.column("details.format", "Format"),
+    data_table.column("times_ordered", "Orders", searchable: false),
     data_table.column("details.notes", "Notes", sortable: false, cell_class: "wrap"),
   ]
 
   if is_manager { shown.push(data_table.actions_column("Actions")) }
   shown
+}
+
+fn start_order(ticked: [Entry]) {
+  codes = ticked.map(entry => copy entry.code).join("\n")
+  router.push("/order?designs={codes}")
 }
 
 fn on_offer(entries: [Entry], kind: Kind) -> Text {
@@ -85,6 +104,8 @@ view DesignMenu(entry: Entry, on.edit) {
     <menus.MenuItem on.click={await Server.catalog.set_retired(entry.code, not entry.is_retired)}>
       if entry.is_retired { "Bring back" } else { "Retire" }
     </menus.MenuItem>
-    <menus.MenuItem on.click={remove()}>"Remove"</menus.MenuItem>
+    if entry.times_ordered == 0 {
+      <menus.MenuItem on.click={remove()}>"Remove"</menus.MenuItem>
+    }
   </menus.Menu>
 }

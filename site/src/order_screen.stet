@@ -9,11 +9,12 @@ import ./design_picker { DesignPicker }
 import ./forecast_panel { ForecastPanel }
 import ./layout { Field, Shell }
 
-// `like` is an earlier comparison to start from.
-view OrderScreen(like: Int? = none) at "/order" in Shell {
+// `like` is an earlier comparison to start from. `designs` has the code names that were ticked in
+// the catalog, one to a line.
+view OrderScreen(like: Int? = none, designs: Text = "") at "/order" in Shell {
   live entries = await Server.catalog.list()
   live unfinished = await Server.runs.unfinished()
-  live start = await Server.orders.starting_point(like)
+  live start = await Server.orders.starting_point(like, designs)
   var candidates = @start.choice.candidates
   var references = @start.choice.references
   live latest = Server.orders.forecast(Choice { candidates: @candidates, references: @references })
