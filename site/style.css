@@ -26,6 +26,9 @@
 .card-link { color: inherit; text-decoration: none }
 .card-link::after { content: ""; position: absolute; inset: 0 }
 
+.chores { display: grid; gap: 0.5rem; padding: 0; list-style: none }
+.chores > li { display: flex; flex-wrap: wrap; justify-content: space-between; gap: 0.25rem 1rem; max-width: none; margin: 0 }
+
 /* A comparison */
 .codes { display: flex; flex-wrap: wrap; align-items: center; gap: 0.25rem }
 .codes > .code { padding: 0.05rem 0.4rem; border-radius: 0.3rem; background: color-mix(in oklab, var(--kind) 11%, transparent); color: var(--kind); font-size: 0.8125rem }

@@ -4,6 +4,7 @@ import server/http
 import ./account
 import ./account_mail
 import ./catalog
+import ./chores
 import ./comparisons
 import ./orders
 import ./people
@@ -24,6 +25,7 @@ pub fn config() -> http.Config {
 pub fn add(edit router: backend.Router) {
   account.add_routes(edit router)
   catalog.add_routes(edit router)
+  chores.add_routes(edit router)
   comparisons.add_routes(edit router)
   orders.add_routes(edit router)
   people.add_routes(edit router)

@@ -3,12 +3,14 @@ import icons { Icon }
 import locale
 import extra/data_table { DataTable }
 import ../../share/terms { Status }
+import ../../src/chores { Chores }
 import ../../src/comparisons { Listed }
 import ./layout { Shell }
 import ./parts { StatusBadge }
 
 view HomeScreen() at "/" in Shell {
   live mine = await Server.comparisons.mine()
+  live to_do = await Server.chores.list()
   live under_way = @mine.filter(it => it.status is not :ready | :canceled)
   live finished = @mine.filter(it => it.status is :ready | :canceled)
 
@@ -20,6 +22,7 @@ view HomeScreen() at "/" in Shell {
     </hgroup>
     <a class="button primary" href="/order"><Icon name={icons.plus}/>"Order a comparison"</a>
   </header>
+  if @to_do != (Chores {}) { <ChoreList to_do={@to_do}/> }
   if @under_way.is_empty() {
     <div class="empty">
       <Icon name={icons.test_tubes}/>
@@ -30,6 +33,35 @@ view HomeScreen() at "/" in Shell {
     for comparison in @under_way { <ComparisonCard comparison={comparison}/> }
   </ul>
   if not @finished.is_empty() { <Finished finished={@finished}/> }
+}
+
+view ChoreList(to_do: Chores) {
+  <ul class="chores" aria-label="For lab managers">
+    if to_do.needs_designs {
+      <li class="alert primary">
+        <span>"Nobody can order until the catalog has a candidate and a reference."</span>
+        <a href="/catalog">"Go to the catalog"</a>
+      </li>
+    }
+    if to_do.waiting_comparisons > 0 {
+      <li class="alert warning">
+        <span>
+          "{to_do.waiting_comparisons.with_noun("comparison is", "comparisons are")} waiting for room."
+        </span>
+        <a href="/runs">"Go to the runs"</a>
+      </li>
+    } else if to_do.needs_run {
+      <li class="alert primary">
+        <span>"No run is open."</span><a href="/runs">"Go to the runs"</a>
+      </li>
+    }
+    if to_do.newcomers > 0 {
+      <li class="alert primary">
+        <span>"{to_do.newcomers.with_noun("person is", "people are")} waiting to be let in."</span>
+        <a href="/people">"See who"</a>
+      </li>
+    }
+  </ul>
 }
 
 view ComparisonCard(comparison: Listed) {

@@ -1,0 +1,24 @@
+import test_tabs { css }
+import server/scenarios
+import ./account { joined, signed_in }
+import ./main { play }
+import ./orders { order, stocked_lab }
+import ./production { open_run }
+
+with scenarios, test_tabs
+
+test "a manager's first screen says what needs doing, until it's done" {
+  play(() => {
+    tab = signed_in("admin").open_tab("/")
+    expect tab.texts(css(".chores span"))
+      == ["Nobody can order until the catalog has a candidate and a reference.", "No run is open."]
+
+    (manager, ann, _) = stocked_lab()
+    (_, _) = (open_run(manager, 2, day: 10), joined("cy"))
+    for codes in ["A R1", "B R1", "C R1"] { _ = order(ann, codes) }
+    tab.reload()
+    expect tab.texts(css(".chores span"))
+      == ["2 comparisons are waiting for room.", "1 person is waiting to be let in."]
+    expect ann.send(Server.chores.list()) == Chores {}
+  })
+}
