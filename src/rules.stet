@@ -114,7 +114,7 @@ fn places_earliest(before: State, after: State) -> Bool {
 // ## How the rows agree
 // Each of these can be broken from two tables, so it looks at the changes to both.
 
-fn State.is_whole(self, number: Int, comparison: Comparison) -> Bool {
+pub fn State.is_whole(self, number: Int, comparison: Comparison) -> Bool {
   :in_run(run_number) = comparison.place else return true
   run = @runs.get(run_number) else return false
   comparison.designs.all(design => has_tube_for(run.rack.slots, number, design))

@@ -1,4 +1,5 @@
 // Which run each comparison goes in.
+import ./lab/comparison { Comparison }
 import ./lab/rack { Designs, keeps_tubes }
 import ./lab/run { Run }
 import ./state { State }
@@ -29,9 +30,27 @@ spec fn only_adds_tubes(before: State, after: State) -> Bool {
   }
 }
 
+spec fn is_earliest(db: State, chosen: Int, designs: Designs) -> Bool {
+  db.runs.row(chosen) is some(run) and run.takes(designs) and every number: Int {
+    if db.runs.row(number) is some(other) and other.takes(designs) {
+      run.starts < other.starts or (run.starts == other.starts and chosen <= number)
+    }
+  }
+}
+
 // Puts a waiting comparison, whole, in the earliest run with room. If there's none, it waits on.
 pub fn try_to_place(edit db: State, number: Int) {
   claim only_adds_tubes(old db, db)
+  claim if (old db).comparisons.row(number) is some(was) and was.place is :waiting {
+    match db.comparisons.row(number)?.place {
+      some(:in_run(chosen)) => db.is_whole(number, Comparison { ..was, place: :in_run(chosen) })
+        and is_earliest(old db, chosen, was.designs)
+      some(:waiting) => every other: Int {
+        if (old db).runs.row(other) is some(run) { not run.takes(was.designs) }
+      }
+      else => false
+    }
+  }
 
   var comparison = db.comparisons.get(number) else return
   if comparison.place is not :waiting { return }
