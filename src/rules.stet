@@ -120,14 +120,17 @@ pub fn State.is_whole(self, number: Int, comparison: Comparison) -> Bool {
   comparison.designs.all(design => has_tube_for(run.rack.slots, number, design))
 }
 
-fn comparisons_are_whole(before: State, after: State) -> Bool {
+fn places_whole(before: State, after: State) -> Bool {
   after.comparisons.all_changes(before.comparisons, (number, _, changed) => {
     after.is_whole(number, changed else return true)
   })
-    and after.runs.all_changes(before.runs, (run_number, _, _) => {
-      placed = after.comparisons.all_with_key(it => it.run, run_number).to_list()
-      placed.all(((number, comparison)) => after.is_whole(number, comparison))
-    })
+}
+
+fn comparisons_are_whole(before: State, after: State) -> Bool {
+  places_whole(before, after) and after.runs.all_changes(before.runs, (run_number, _, _) => {
+    placed = after.comparisons.all_with_key(it => it.run, run_number).to_list()
+    placed.all(((number, comparison)) => after.is_whole(number, comparison))
+  })
 }
 
 fn State.needs_every_tube(self, run_number: Int) -> Bool {

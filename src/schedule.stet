@@ -30,6 +30,14 @@ spec fn only_adds_tubes(before: State, after: State) -> Bool {
   }
 }
 
+spec fn places_only_whole(before: State, after: State) -> Bool {
+  every number: Int {
+    if after.comparisons.row(number) is some(now) {
+      before.comparisons.row(number) == now or after.is_whole(number, now)
+    }
+  }
+}
+
 spec fn is_earliest(db: State, chosen: Int, designs: Designs) -> Bool {
   db.runs.row(chosen) is some(run) and run.takes(designs) and every number: Int {
     if db.runs.row(number) is some(other) and other.takes(designs) {
@@ -41,6 +49,11 @@ spec fn is_earliest(db: State, chosen: Int, designs: Designs) -> Bool {
 // Puts a waiting comparison, whole, in the earliest run with room. If there's none, it waits on.
 pub fn try_to_place(edit db: State, number: Int) {
   claim only_adds_tubes(old db, db)
+  claim places_only_whole(old db, db)
+  claim every other: Int, comparison: Comparison {
+    if (old db).is_whole(other, comparison) { db.is_whole(other, comparison) }
+  }
+
   claim if (old db).comparisons.row(number) is some(was) and was.place is :waiting {
     match db.comparisons.row(number)?.place {
       some(:in_run(chosen)) => db.is_whole(number, Comparison { ..was, place: :in_run(chosen) })
@@ -66,9 +79,14 @@ pub fn try_to_place(edit db: State, number: Int) {
 // Every change that makes room ends with this, so that no new order can get there first.
 pub fn place_waiting(edit db: State) {
   claim only_adds_tubes(old db, db)
+  claim places_only_whole(old db, db)
   claim every number: Int {
     if (old db).is_canceled(number) { db.is_canceled(number) }
   }
 
-  for number in db.comparisons.all_by(it => it.waiting).keys() { try_to_place(edit db, number) }
+  for number in db.comparisons.all_by(it => it.waiting).keys() {
+    invariant places_only_whole(old db, db)
+
+    try_to_place(edit db, number)
+  }
 }

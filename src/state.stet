@@ -114,6 +114,9 @@ pub State is saved_state.Stored {
       tx.keeps_rule("an order never changes, or moves to another run", keeps_orders(before, after))
     proved require kept_orders
 
+    kept_whole = tx.keeps_rule("a comparison is placed whole", places_whole(before, after))
+    proved require kept_whole
+
     tx.guard_rule("a comparison goes in the earliest run with room", places_earliest(before, after))
   }
 

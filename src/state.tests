@@ -87,6 +87,15 @@ test "an order never changes, or moves to another run" {
     == "an order never changes, or moves to another run"
 }
 
+test "a comparison is placed whole" {
+  broken = broken_rule("ann", :scientist, lab => {
+    book(edit lab, 3, "ann", ["C", "R"], run: 2)
+    lab.comparisons.put(3, comparison_of("ann", ["C", "D", "R"], :in_run(2)))
+  })
+
+  expect broken == "a comparison is placed whole"
+}
+
 test "a comparison goes in the earliest run with room" {
   expect broken_rule("ann", :scientist, lab => book(edit lab, 3, "ann", ["B", "R"], run: 2))
     == "a comparison goes in the earliest run with room"

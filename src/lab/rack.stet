@@ -78,6 +78,10 @@ pub fn Rack.new_tubes_for(self, designs: Designs) -> Int {
 }
 
 pub fn Rack.has_room_for(self, designs: Designs) -> Bool {
+  // There's room exactly when the designs that are here and those that aren't come to few enough.
+  spec missing = designs.count(design => every slot in @slots { slot?.design != design })
+  claim result == (@slots.count(slot => slot is not none) + missing <= @slots.size)
+
   @new_tubes_for(designs) <= @empty_count()
 }
 
