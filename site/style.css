@@ -5,7 +5,7 @@
 /* A tube is colored by what it holds, and the two colors differ for color-blind eyes too. */
 :root {
   --candidate: light-dark(#3557c9, #8da6ff);
-  --reference: light-dark(#b45f06, #f5b45a);
+  --reference: light-dark(#a35200, #f5b45a);
   --font-code: ui-monospace, "SF Mono", "Cascadia Mono", Menlo, monospace;
 }
 .candidate { --kind: var(--candidate) }
@@ -20,19 +20,24 @@
 /* Cards that are links */
 .cards { display: grid; grid-template-columns: repeat(auto-fill, minmax(min(19rem, 100%), 1fr)); gap: 1rem; margin: 0; padding: 0; list-style: none }
 .cards:empty { display: none }
-.cards > .card { position: relative; display: flex; flex-direction: column; gap: 0.5rem; margin: 0; overflow-wrap: anywhere }
+.cards > .card { position: relative; display: flex; flex-direction: column; gap: 0.625rem; margin: 0; overflow-wrap: anywhere }
 .cards > .card:hover { border-color: var(--primary) }
-.cards .foot { margin-top: auto; padding-top: 0.25rem }
+.cards > .card > * { margin: 0 }
+.card-top { display: flex; align-items: start; justify-content: space-between; gap: 0.75rem }
+.card-top h3 { margin: 0; font-size: 1rem }
+.card-top .badge { flex: none }
+.cards > .card > .foot { margin-top: auto; padding-top: 0.25rem }
 .card-link { color: inherit; text-decoration: none }
 .card-link::after { content: ""; position: absolute; inset: 0 }
 
+.alert.full { max-width: none }
 .chores { display: grid; gap: 0.5rem; padding: 0; list-style: none }
 .chores > li { display: flex; flex-wrap: wrap; justify-content: space-between; gap: 0.25rem 1rem; max-width: none; margin: 0 }
 
 /* A comparison */
 .codes { display: flex; flex-wrap: wrap; align-items: center; gap: 0.25rem }
 .codes > .code { padding: 0.05rem 0.4rem; border-radius: 0.3rem; background: color-mix(in oklab, var(--kind) 11%, transparent); color: var(--kind); font-size: 0.8125rem }
-.notes { max-width: 48rem; white-space: pre-wrap; overflow-wrap: anywhere }
+.notes { margin: 0; max-width: 48rem; white-space: pre-wrap; overflow-wrap: anywhere }
 h1 { overflow-wrap: anywhere }
 .steps { display: grid; grid-template-columns: repeat(auto-fit, minmax(9rem, 1fr)); gap: 1rem 0.5rem; padding: 0; list-style: none }
 .steps > li { display: grid; align-content: start; margin: 0; padding-top: 0.5rem; border-top: 4px solid var(--border); color: var(--muted-foreground); font-weight: 500 }
@@ -52,6 +57,7 @@ h1 { overflow-wrap: anywhere }
 /* Ordering */
 form.order { display: grid; grid-template-columns: minmax(0, 3fr) minmax(0, 2fr); align-items: start; gap: 2rem; max-width: none }
 @media (max-width: 52rem) { form.order { grid-template-columns: minmax(0, 1fr) } }
+.order aside > button { width: 100% }
 
 /* Signing in */
 .welcome { display: grid; grid-template-columns: repeat(auto-fit, minmax(min(20rem, 100%), 1fr)); align-content: center; align-items: center; gap: 2rem 4rem; max-width: 62rem; min-height: 100dvh; margin-inline: auto; padding: 1.5rem }

@@ -23,14 +23,15 @@ test "a scientist's first screen has their own comparisons, and where each stand
     _ = order(ann, "A B C D E F G H R1", "Large")
 
     tab.reload()
-    expect tab.texts(css(".card h3")) == ["Large", "Placed", "Being made"]
-    expect tab.texts(css(".card .badge")) == ["Waiting for room", "Scheduled", "In production"]
-    expect tab.texts(css(".card .foot")) == [
-      "No open run has room for it yet",
-      "Run 3 · Start date Mar 20, 2027",
-      "Run 2 · Start date Mar 11, 2027",
+    expect tab.texts(css("#under-way h3")) == ["Large", "Placed", "Being made"]
+    expect tab.texts(css("#under-way .badge")) == ["Waiting for room", "Scheduled", "In production"]
+    expect tab.texts(css("#under-way .foot")) == [
+      "#6 · No open run has room for it yet",
+      "#4 · Run 3 · Start date Mar 20, 2027",
+      "#2 · Run 2 · Start date Mar 11, 2027",
     ]
-    expect tab.texts(css(".codes.reference")) == ["R1", "R2", "R1"] and tab.is_visible("+2 more")
+    expect tab.texts(css(".codes.reference")) == ["R1", "R2", "R1"] and tab.is_visible("+3 more")
+    expect tab.texts(css("#open h3")) == ["Run 3"]
     expect rows(tab)
       == ["Dropped | Canceled | C | Mar 1, 2027", "Made | Ready | 1 | A, B | Mar 1, 2027"]
   })

@@ -187,7 +187,7 @@ test "the order form shows where a comparison would go and why, and it goes ther
     fill_in(tab, "c, D, E", "R1")
     expect tab.has_text(css(".forecast"), "Run 2 · Start date Mar 20, 2027")
     expect tab.texts(css(".forecast dd")) == ["1", "3"]
-    expect tab.is_visible("Already in this run: C, D, R1")
+    expect tab.texts(css(".already .code")) == ["C", "D", "R1"]
     expect tab.texts(css(".too-full")) == ["Run 1 has 1 tube left, and this needs 3 there."]
 
     tab.click("Place order")

@@ -69,7 +69,7 @@ fn columns(is_manager: Bool) -> List<data_table.Column> {
     data_table.column("details.kind", "Kind", options: kind_options()),
     data_table.column("details.target", "Target", filter: true),
     data_table.column("details.format", "Format"),
-    data_table.column("times_ordered", "Orders", searchable: false),
+    data_table.column("times_ordered", "Orders", cell_class: "wide-only", searchable: false),
     data_table.column("details.notes", "Notes", sortable: false, cell_class: "wrap"),
   ]
 

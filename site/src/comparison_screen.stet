@@ -33,7 +33,11 @@ view ComparisonScreen(number: Int) at "/comparisons/{number}" in Shell {
   } else {
     <Progress comparison={@comparison} run={@run}/>
   }
-  if not @comparison.about.notes.is_blank() { <p class="notes">{@comparison.about.notes}</p> }
+  if not @comparison.about.notes.is_blank() {
+    <div class="card">
+      <small class="muted">"Notes"</small><p class="notes">{@comparison.about.notes}</p>
+    </div>
+  }
   <div class="columns">
     <Samples samples={@comparison.samples} run={@run}/>
     if @run is some(placed) {
@@ -76,7 +80,7 @@ view Samples(samples: List<Sample>, run: Summary?) {
   live columns = [
     data_table.column("code", "Design"),
     data_table.column("kind", "Kind"),
-    data_table.column("target", "Target"),
+    data_table.column("target", "Target", cell_class: "wide-only"),
     data_table.column("tube", "Tube", hidden: run is none, has_data: false),
   ]
   var query = data_table.Query { page_size: max_tubes }

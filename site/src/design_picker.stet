@@ -29,7 +29,7 @@ pub view DesignPicker(
       id={name}
       name={name}
       allows_custom={true}
-      placeholder="Search, or paste code names"
+      placeholder={if @chosen.is_empty() { "Search the catalog, or paste code names" }}
       chosen={@chosen.map(option)}
       options={@offered.map(option)}
       on.search={@search = value}

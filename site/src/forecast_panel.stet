@@ -16,7 +16,12 @@ pub view ForecastPanel(forecast: Forecast) {
         <div><dt>"Shared, so free"</dt><dd>"{forecast.shared.size}"</dd></div>
       </dl>
       if not forecast.shared.is_empty() {
-        <p>"Already in this run: " <span class="code">{forecast.shared.join(", ")}</span></p>
+        <p class="codes already">
+          <span class="muted">"Already in this run:"</span>
+          for tube in run.tubes if forecast.shared.has(tube.design) {
+            <span class="code {tube.kind.name}">{tube.design}</span>
+          }
+        </p>
       }
     } else {
       <p class="alert warning">

@@ -5,12 +5,16 @@ import extra/data_table { DataTable }
 import ../../share/terms { Status }
 import ../../src/chores { Chores }
 import ../../src/comparisons { Listed }
+import ../../src/runs
 import ./layout { Shell }
-import ./parts { StatusBadge }
+import ./parts { Codes, StatusBadge }
+import ./run_cards { RunCards }
 
 view HomeScreen() at "/" in Shell {
   live mine = await Server.comparisons.mine()
   live to_do = await Server.chores.list()
+  live unfinished = await Server.runs.unfinished()
+  live open_runs = @unfinished.filter(run => run.stage is :open)
   live under_way = @mine.filter(it => it.status is not :ready | :canceled)
   live finished = @mine.filter(it => it.status is :ready | :canceled)
 
@@ -29,9 +33,12 @@ view HomeScreen() at "/" in Shell {
       <p>"You have nothing on order."</p>
     </div>
   }
-  <ul class="cards">
+  <ul id="under-way" class="cards">
     for comparison in @under_way { <ComparisonCard comparison={comparison}/> }
   </ul>
+  if not @open_runs.is_empty() {
+    <section id="open"><h2>"Runs taking orders"</h2><RunCards listed={@open_runs}/></section>
+  }
   if not @finished.is_empty() { <Finished finished={@finished}/> }
 }
 
@@ -66,14 +73,14 @@ view ChoreList(to_do: Chores) {
 
 view ComparisonCard(comparison: Listed) {
   <li class="card">
-    <div class="row">
+    <div class="card-top">
+      <h3><a class="card-link" href="/comparisons/{comparison.number}">{comparison.title}</a></h3>
       <StatusBadge status={comparison.status}/>
-      <small class="muted end">"#{comparison.number}"</small>
     </div>
-    <h3><a class="card-link" href="/comparisons/{comparison.number}">{comparison.title}</a></h3>
-    <Codes codes={comparison.candidates} kind="candidate"/>
-    <Codes codes={comparison.references} kind="reference"/>
+    <Codes codes={comparison.candidates} kind={:candidate}/>
+    <Codes codes={comparison.references} kind={:reference}/>
     <p class="foot muted">
+      "#{comparison.number} · "
       if comparison.run is some(run) and comparison.starts is some(day) {
         "Run {run} · Start date {locale.date(day)}"
       } else {
@@ -81,17 +88,6 @@ view ComparisonCard(comparison: Listed) {
       }
     </p>
   </li>
-}
-
-const codes_on_a_card = 6
-
-view Codes(codes: List<Text>, kind: Literal) {
-  <p class="codes {kind}">
-    for i, code in codes if i < codes_on_a_card key i { <span class="code">{code}</span> }
-    if codes.size > codes_on_a_card {
-      <small class="muted">"+{codes.size - codes_on_a_card} more"</small>
-    }
-  </p>
 }
 
 view Finished(finished: List<Listed>) {

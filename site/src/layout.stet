@@ -42,7 +42,9 @@ pub view Shell(children: view()) in Layout {
         if @me.is_let_in {
           <a
             href="/"
-            aria-current={if router.segments().first() is none | some("comparisons") { "page" }}
+            aria-current={
+              if router.segments().first() is none | some("comparisons" | "order") { "page" }
+            }
           >
             <Icon name={icons.flask_conical}/>"Comparisons"
           </a>

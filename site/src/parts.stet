@@ -7,6 +7,17 @@ import ../../src/runs { Order, Plan }
 
 pub view KindBadge(kind: Kind) { <span class="kind {kind.name}">{kind.label}</span> }
 
+const most_codes_shown = 5
+
+pub view Codes(codes: List<Text>, kind: Kind) {
+  <p class="codes {kind.name}">
+    for i, code in codes if i < most_codes_shown key i { <span class="code">{code}</span> }
+    if codes.size > most_codes_shown {
+      <small class="muted">"+{codes.size - most_codes_shown} more"</small>
+    }
+  </p>
+}
+
 pub fn kind_options() -> List<FilterOption> {
   Kind.all.map(kind => FilterOption { value: kind.name, label: kind.label })
 }
@@ -19,7 +30,7 @@ pub view OrderRow(order: Order, ...li) {
       if order.title is some(title) {
         <a href="/comparisons/{order.number}">{title}</a>
       } else {
-        "Comparison #{order.number}"
+        "{order.scientist}'s comparison"
       }
       <small>"#{order.number} · {order.scientist} · {order.designs.size} designs"</small>
     </div>

@@ -16,16 +16,16 @@
   place-items: center;
   aspect-ratio: 1;
   border-radius: 50%;
-  background: var(--kind, var(--muted-foreground));
+  --fill: var(--kind, var(--muted-foreground));
+  background: var(--fill);
   color: var(--background);
   font-weight: 600;
   font-variant-numeric: tabular-nums;
   line-height: 1;
-  transition: opacity 150ms;
 }
-.well.vacant { background: var(--background); box-shadow: inset 0 0 0 1px var(--border); color: var(--muted-foreground); font-weight: 400 }
-.well.shared { outline: 1.5px solid var(--background); outline-offset: -3.5px }
-.well.faded { opacity: 0.22 }
+.well.vacant { background: var(--background); box-shadow: inset 0 0 0 1px color-mix(in oklab, var(--muted-foreground) 40%, transparent); color: var(--muted-foreground); font-weight: 400 }
+.well.shared { background: radial-gradient(closest-side, var(--fill) 66%, var(--background) 69% 81%, var(--fill) 84%) }
+.well.faded { --fill: color-mix(in oklab, var(--kind) 22%, var(--muted)); color: var(--muted-foreground); font-weight: 400 }
 
 .legend { display: flex; flex-wrap: wrap; gap: 0.25rem 1rem; margin: 0; padding: 0; list-style: none; color: var(--muted-foreground); font-size: 0.8125rem }
 .legend li { display: flex; align-items: center; gap: 0.375rem; margin: 0 }

@@ -59,10 +59,10 @@ view RunScreen(number: Int) at "/runs/{number}" in Shell {
 view TubeList(run: Summary, orders: List<Order>) {
   live columns = [
     data_table.column("number", "Tube", width: 80),
-    data_table.column("design", "Design"),
+    data_table.column("design", "Design", cell_class: "card-top"),
     data_table.column("kind", "Kind"),
-    data_table.column("target", "Target"),
-    data_table.column("format", "Format"),
+    data_table.column("target", "Target", cell_class: "wide-only"),
+    data_table.column("format", "Format", cell_class: "wide-only"),
     data_table.column("needed", "Needed by", cell_class: "wrap", has_data: false),
   ]
 

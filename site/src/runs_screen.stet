@@ -4,10 +4,11 @@ import locale
 import extra/data_table
 import ../../share/terms { max_tubes }
 import ../../src/account
-import ../../src/runs { Order, PastRun, Summary }
+import ../../src/runs { Order, PastRun }
 import ./layout { Shell }
-import ./parts { OrderRow, StageBadge }
-import ./rack_view { RackLegend, RackView }
+import ./parts { OrderRow }
+import ./rack_view { RackLegend }
+import ./run_cards { RunCards }
 import ./run_forms { NewRun }
 
 const usual_tubes = 24
@@ -60,7 +61,7 @@ view WaitingList(orders: List<Order>) {
 
   <section id="waiting">
     <h2>"Waiting for room"</h2>
-    <p class="alert warning">
+    <p class="alert warning full">
       if @needed <= max_tubes {
         "A new run of {@needed} tubes would take all that's waiting."
       } else {
@@ -71,27 +72,6 @@ view WaitingList(orders: List<Order>) {
       for order in orders { <OrderRow order={order}/> }
     </ul>
   </section>
-}
-
-view RunCards(listed: List<Summary>) {
-  <ul class="cards">
-    for run in listed {
-      <li class="card">
-        <div class="row">
-          <h3><a class="card-link" href="/runs/{run.number}">"Run {run.number}"</a></h3>
-          <span class="end"><StageBadge stage={run.stage} starts={run.plan.starts}/></span>
-        </div>
-        <p class="muted">{parts.plan_text(run.plan)}</p>
-        <RackView run={run} is_small={true}/>
-        <p class="foot">
-          <strong>"{run.tubes.size} of {run.capacity} tubes"</strong>
-          if run.tubes_saved > 0 {
-            <span class="muted">" · {run.tubes_saved} saved by sharing"</span>
-          }
-        </p>
-      </li>
-    }
-  </ul>
 }
 
 view PastRuns(past: List<PastRun>) {
