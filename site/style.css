@@ -23,9 +23,9 @@
 .cards > .card { position: relative; display: flex; flex-direction: column; gap: 0.625rem; margin: 0; overflow-wrap: anywhere }
 .cards > .card:hover { border-color: var(--primary) }
 .cards > .card > * { margin: 0 }
-.card-top { display: flex; align-items: start; justify-content: space-between; gap: 0.75rem }
-.card-top h3 { margin: 0; font-size: 1rem }
-.card-top .badge { flex: none }
+.card-head { display: flex; align-items: start; justify-content: space-between; gap: 0.75rem }
+.card-head h3 { margin: 0; font-size: 1rem }
+.card-head .badge { flex: none }
 .cards > .card > .foot { margin-top: auto; padding-top: 0.25rem }
 .card-link { color: inherit; text-decoration: none }
 .card-link::after { content: ""; position: absolute; inset: 0 }

@@ -37,7 +37,7 @@ view CatalogScreen() at "/catalog" in Shell {
       </button>
     }
   </header>
-  <DataTable table={@table} label="Designs" empty="A lab manager hasn't listed any designs yet.">
+  <DataTable table={@table} label="Designs" empty="No designs have been listed yet.">
     view buttons() {
       if not @table.selected.is_empty() {
         <button on.click={start_order(@table.rows_when_selected())}>

@@ -48,6 +48,9 @@ pub view DesignPicker(
         }
       }
     </combobox.MultiSelect>
+    if @on_offer.is_empty() {
+      <small>"The catalog has no {kind.name}s to order. A lab manager can add some."</small>
+    }
   </fieldset>
 }
 

@@ -73,7 +73,7 @@ view ChoreList(to_do: Chores) {
 
 view ComparisonCard(comparison: Listed) {
   <li class="card">
-    <div class="card-top">
+    <div class="card-head">
       <h3><a class="card-link" href="/comparisons/{comparison.number}">{comparison.title}</a></h3>
       <StatusBadge status={comparison.status}/>
     </div>

@@ -55,7 +55,7 @@ pub view Shell(children: view()) in Layout {
           <NavLink section="people"><Icon name={icons.users}/>"People"</NavLink>
         }
       </nav>
-      <div class="row">
+      <div class="row screen-only">
         <a class="account" href="/account" aria-label="Your account">
           <Avatar name={@me.name}/>
           <span class="wide-only">{@me.name}</span>

@@ -7,7 +7,7 @@ pub view RunCards(listed: List<Summary>) {
   <ul class="cards">
     for run in listed {
       <li class="card">
-        <div class="card-top">
+        <div class="card-head">
           <h3><a class="card-link" href="/runs/{run.number}">"Run {run.number}"</a></h3>
           <StageBadge stage={run.stage} starts={run.plan.starts}/>
         </div>
