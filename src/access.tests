@@ -9,6 +9,7 @@ import ./main { play }
 import ./orders { choice_of, order, stocked_lab }
 import ./people { invited }
 import ./production { lock_run, open_run }
+import ./order_form
 
 // This fails if a user can see or change what's another's, or use what's only for managers. It
 // finds each export by itself. What the whole lab shares is listed here.
@@ -19,7 +20,7 @@ test "each route keeps users apart" with scenarios {
     :shared("/_calls/reset/*"),
     :shared("/_calls/catalog/list"),
     :shared("/_calls/runs/*"),
-    :shared("/_calls/orders/forecast"),
+    :shared("/_calls/order_form/forecast"),
     :shared_input("/_calls/orders/*", "candidates"),
     :shared_input("/_calls/orders/*", "references"),
   ])
@@ -105,7 +106,7 @@ fn set_up_users(name: Str) -> Customer {
     notes: "{name}'s notes",
   })))
 
-  _ = user.send(Server.orders.starting_point(number))
+  _ = user.send(Server.order_form.starting_point(number))
   _ = order(leaver, codes, title: "left-{name}'s title")
   Customer {
     people: [user],

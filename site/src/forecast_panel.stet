@@ -1,5 +1,5 @@
 // Says which run an order would go in just now, and why no earlier one.
-import ../../src/orders { Forecast }
+import ../../src/order_form { Forecast }
 import ./parts { tubes }
 import ./rack_view { RackView }
 

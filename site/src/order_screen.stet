@@ -3,6 +3,7 @@ import calls
 import router
 import widgets/toasts
 import ../../src/catalog
+import ../../src/order_form
 import ../../src/orders { Choice }
 import ../../src/runs
 import ./design_picker { DesignPicker }
@@ -14,10 +15,11 @@ import ./layout { Field, Shell }
 view OrderScreen(like: Int? = none, designs: Text = "") at "/order" in Shell {
   live entries = await Server.catalog.list()
   live unfinished = await Server.runs.unfinished()
-  live start = await Server.orders.starting_point(like, designs)
+  live start = await Server.order_form.starting_point(like, designs)
   var candidates = @start.choice.candidates
   var references = @start.choice.references
-  live latest = Server.orders.forecast(Choice { candidates: @candidates, references: @references })
+  live latest =
+    Server.order_form.forecast(Choice { candidates: @candidates, references: @references })
   live forecast = calls.keep_previous(@latest)
 
   <title>"Order a comparison"</title>
