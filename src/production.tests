@@ -70,6 +70,16 @@ test "a run can't be set to a day that has passed, and is overdue once its own h
   })
 }
 
+test "a run can be opened for a day that has ended in UTC, until it has ended everywhere" {
+  play(() => {
+    manager = signed_in("admin")
+    opening = Server.production.open(8, Plan { starts: time.Date.of(2027, 2, 28) else never })
+    expect manager.send(opening) == 1
+    wait(3h)
+    expect manager.send(opening) fails e and e.message == "That day has passed."
+  })
+}
+
 test "a scientist is offered no way to manage a run, and is refused one" with test_tabs {
   play(() => {
     (_, (ann, _)) = (open_run(signed_in("admin"), 8, day: 2), invited("ann"))

@@ -1,5 +1,7 @@
 import test_tabs { css }
 import server/scenarios { becomes_true }
+import /share/terms { CodeName }
+import ./catalog { Details }
 import ./main { play, rows }
 import ./orders { cancel_as, order, stocked_lab }
 import ./production { lock_run, open_run }
@@ -84,5 +86,17 @@ test "the runs screen sorts runs by their stage, and shows who is waiting" {
     tab.click("Open run")
     expect tab.texts(css("#open .foot")) == ["2 of 3 tubes", "5 of 5 tubes · 3 saved by sharing"]
     expect tab.count(css("#waiting")) == 0
+  })
+}
+
+test "the largest run's tube list is all on one page" {
+  set_time_limit(2m)
+  play(() => {
+    (manager, ann, _) = stocked_lab()
+    codes = List.filled_by(383, i => CodeName.of("X{i}") else never)
+    manager.send(Server.catalog.add(codes, Details { kind: :candidate }))
+    (_, _) = (open_run(manager, 384, day: 10), order(ann, "{codes.join(" ")} R1"))
+    expect manager.open_tab("/runs/1").count(css("tbody tr")) == 384
+    expect ann.open_tab("/comparisons/1").count(css("tbody tr")) == 384
   })
 }

@@ -38,9 +38,14 @@ spec fn places_only_whole(before: State, after: State) -> Bool {
   }
 }
 
+// This repeats `Run.takes` on purpose, so that a slip there doesn't change what's claimed too.
+spec fn has_room(run: Run, designs: Designs) -> Bool {
+  run.stage is :open and run.rack.has_room_for(designs)
+}
+
 spec fn is_earliest(db: State, chosen: Int, designs: Designs) -> Bool {
-  db.runs.row(chosen) is some(run) and run.takes(designs) and every number: Int {
-    if db.runs.row(number) is some(other) and other.takes(designs) {
+  db.runs.row(chosen) is some(run) and has_room(run, designs) and every number: Int {
+    if db.runs.row(number) is some(other) and has_room(other, designs) {
       run.starts < other.starts or (run.starts == other.starts and chosen <= number)
     }
   }
@@ -50,6 +55,8 @@ spec fn is_earliest(db: State, chosen: Int, designs: Designs) -> Bool {
 pub fn try_to_place(edit db: State, number: Int) {
   claim only_adds_tubes(old db, db)
   claim places_only_whole(old db, db)
+
+  // Whoever had all of their tubes still has them.
   claim every other: Int, comparison: Comparison {
     if (old db).is_whole(other, comparison) { db.is_whole(other, comparison) }
   }
@@ -59,7 +66,7 @@ pub fn try_to_place(edit db: State, number: Int) {
       some(:in_run(chosen)) => db.is_whole(number, Comparison { ..was, place: :in_run(chosen) })
         and is_earliest(old db, chosen, was.designs)
       some(:waiting) => every other: Int {
-        if (old db).runs.row(other) is some(run) { not run.takes(was.designs) }
+        if (old db).runs.row(other) is some(run) { not has_room(run, was.designs) }
       }
       else => false
     }

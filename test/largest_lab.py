@@ -62,7 +62,7 @@ def fill_the_lab():
     first = call("runs/one", number=1)
     assert len(first["tubes"]) == 384 and first["tubes_saved"] == 50 * 384
     call("production/lock", seen=first)
-    call("orders/forecast", choice={"candidates": codes[-383:], "references": ["REFERENCE"]})
+    call("order_form/forecast", choice={"candidates": codes[-383:], "references": ["REFERENCE"]})
     for query in ["catalog/list", "comparisons/mine", "runs/unfinished", "chores/list"]:
         call(query)
 
