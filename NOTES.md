@@ -16,7 +16,7 @@ The brief leaves these open. Each says what the app does for now.
 |-|-|-|
 | A visitor, or someone who has joined and hasn't been let in | Nothing of the lab's | Looks after their own account |
 | A scientist | The catalog, every run's tube list and who needs each tube, the waiting list, and their own comparisons | Orders comparisons, and renames or cancels their own |
-| A lab manager | All that, every comparison's title and notes, and the list of people | All that, and keeps the catalog, opens, locks and completes runs, cancels anyone's comparison, and lets scientists in |
+| A lab manager | All that, every comparison's title and notes, and the list of people | All that, and keeps the catalog, opens, locks and completes runs, downloads tube lists, cancels anyone's comparison, and lets scientists in |
 | An admin | The same | All that, and gives out roles |
 
 - Only a lab manager changes the catalog, or opens, reschedules, locks, completes or deletes a run.
@@ -37,7 +37,7 @@ The brief leaves these open. Each says what the app does for now.
 
 ### Runs and the catalog
 - A run goes from open to locked to complete, and never back.
-- Once a run is locked, its tube list never changes.
+- Once a run is locked, its tube list never changes: each tube keeps its design, and the comparisons that need it.
 - No two designs have the same code name, even in different capitals.
 - Only designs in the catalog can be ordered, and one that has been ordered is never removed from it.
 
@@ -48,4 +48,8 @@ The brief leaves these open. Each says what the app does for now.
 - An empty run can be deleted, and can't be locked. Its number isn't used again.
 - A code name is what's written on a tube, so it can't be edited. To mend a typo, remove the design and add it again.
 - The catalog says whether a design is a candidate or a reference, and it can only be ordered as that. A manager can change which it is, and earlier orders stay as they were.
+- A tube list shows each design's kind, target and format as the catalog has them now, even in a locked run.
+- A lock is refused if the tube list has changed since the manager saw it, and a cancellation if the comparison has since been placed. They can look and press again.
+- Changing a run's start date changes which run is filled first from then on. Nothing that's placed is moved.
+- A comparison has at most 384 designs, counting its references.
 - A retired design can't be ordered. Comparisons that already have it, even waiting ones, go ahead.
