@@ -3,6 +3,7 @@ import server/scenarios
 import ./account { joined, signed_in }
 import ./main { play }
 import ./orders { order, stocked_lab }
+import ./people { id_of }
 import ./production { open_run }
 
 with scenarios, test_tabs
@@ -20,5 +21,8 @@ test "a manager's first screen says what needs doing, until it's done" {
     expect tab.texts(css(".chores span"))
       == ["2 comparisons are waiting for room.", "1 person is waiting to be let in."]
     expect ann.send(Server.chores.list()) == Chores {}
+
+    manager.send(Server.people.set_disabled(id_of(manager, "cy"), true))
+    expect manager.send(Server.chores.list()).newcomers == 0
   })
 }

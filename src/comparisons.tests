@@ -103,3 +103,14 @@ test "a cancellation that's overtaken by the lock is refused, with the reason" {
     expect tab.texts(css(".badge")) == ["In production"]
   })
 }
+
+test "a manager cancels a scientist's comparison while it's waiting" {
+  play(() => {
+    (manager, ann, _) = stocked_lab()
+    tab = manager.open_tab("/comparisons/{order(ann, "A R1")}")
+    tab.click("Cancel comparison")
+    expect tab.is_visible("It will lose its place on the waiting list.")
+    tab.click("Yes, cancel it")
+    expect ann.open_tab("/comparisons/1").is_visible("Admin canceled this on Mar 1, 2027.")
+  })
+}

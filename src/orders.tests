@@ -4,7 +4,7 @@ import ./account { joined, signed_in }
 import ./catalog { Details }
 import ./main { play }
 import ./people { invited }
-import ./production { open_run }
+import ./production { lock_run, open_run }
 import ./runs
 
 with scenarios
@@ -204,11 +204,13 @@ test "the pickers offer what can be ordered, and say what's already in a run" wi
     (manager, ann, bo) = stocked_lab()
     manager.send(Server.catalog.add(["R10", "AR3", "R3"], Details { kind: :reference }))
     manager.send(Server.catalog.set_retired("R2", true))
-    (_, _) = (open_run(manager, 4, day: 10), order(bo, "A R1"))
+    (locked, _) = (open_run(manager, 4, day: 10), order(bo, "A R1 R3"))
+    lock_run(manager, locked)
+    (_, _) = (open_run(manager, 4, day: 20), order(bo, "A R1"))
     tab = ann.open_tab("/order")
     tab.type("References", "r")
     expect tab.texts(css("[role=option] .code")) == ["AR3", "R1", "R3", "R10"]
-    expect tab.texts(css("[role=option] .badge")) == ["Already in run 1"]
+    expect tab.texts(css("[role=option] .badge")) == ["Already in run 2"]
     tab.type("References", "r3")
     tab.press("enter")
     expect tab.texts(css(".chip .code")) == ["R3"]

@@ -89,13 +89,18 @@ test "the runs screen sorts runs by their stage, and shows who is waiting" {
   })
 }
 
-test "the largest run's tube list is all on one page" {
+test "a run is offered that fits the largest comparison, and its tube list is on one page" {
   set_time_limit(2m)
   play(() => {
     (manager, ann, _) = stocked_lab()
     codes = List.filled_by(383, i => CodeName.of("X{i}") else never)
     manager.send(Server.catalog.add(codes, Details { kind: :candidate }))
-    (_, _) = (open_run(manager, 384, day: 10), order(ann, "{codes.join(" ")} R1"))
+    _ = order(ann, "{codes.join(" ")} R1")
+    tab = manager.open_tab("/runs")
+    tab.click("Open a run")
+    expect tab.value("Number of tubes") == "384"
+    tab.type("Start date", "2027-03-10")
+    tab.click("Open run")
     expect manager.open_tab("/runs/1").count(css("tbody tr")) == 384
     expect ann.open_tab("/comparisons/1").count(css("tbody tr")) == 384
   })
