@@ -1,4 +1,4 @@
-// What happens between people: long mixes of their actions, races and crashes.
+// What happens when people act at the same moment, or the server crashes.
 import calls { Edit, Seen }
 import tasks
 import server/scenarios { TestClient, kill, start }
@@ -9,110 +9,6 @@ import ./production { lock_run, march, open_run }
 import ./runs
 
 with scenarios
-
-// ## A plain model
-// It knows nothing of racks. A run needs one tube for each design in the union of its comparisons.
-
-data ModelRun { capacity: Int, day: Int, is_locked: Bool = false }
-data ModelOrder { codes: List<Text>, run: Int? = none, is_canceled: Bool = false }
-
-// Runs and orders are numbered from 1, in the order of these lists.
-data Model { runs: List<ModelRun> = [], orders: List<ModelOrder> = [] }
-
-fn Model.designs_in(self, run: Int) -> List<Text> {
-  Set.of(@orders.filter(it => it.run == run).flat_map(it => copy it.codes)).keys().sorted()
-}
-
-fn Model.first_fit(self, codes: List<Text>) -> Int? {
-  for day in 1..=31 {
-    for i, run in @runs {
-      if run.day != day or run.is_locked { continue }
-      if Set.of(@designs_in(i + 1) + codes).size <= run.capacity { return i + 1 }
-    }
-  }
-
-  none
-}
-
-fn Model.settle(edit self) {
-  for i in 0..@orders.size {
-    if @orders[i].run is none and not @orders[i].is_canceled {
-      @orders[i].run = @first_fit(@orders[i].codes)
-    }
-  }
-}
-
-type Pick = Int where 0 <= it < 8
-type Day = Int where 10 <= it <= 12
-type Tubes = Int where 2 <= it <= 7
-
-type Step =
-  | open(Tubes, Day)
-  | order(Pick, Pick, Pick, Bool)
-  | cancel(Pick)
-  | lock(Pick)
-  | replan(Pick, Day)
-
-// Takes a step on the server and in the model, and checks that both allow it or both refuse.
-fn take_step(edit model: Model, manager: TestClient, scientist: TestClient, step: Step) {
-  match step {
-    :open(capacity, day) => {
-      _ = open_run(manager, capacity, day)
-      model.runs.push(ModelRun { capacity, day })
-    }
-    :order(a, b, c, has_r1) => {
-      candidates = Set.of([a, b, c].map(pick => "{"ABCDEFGH"[pick..pick + 1]}")).keys()
-      codes = candidates + [if has_r1 { "R1" } else { "R2" }]
-      _ = order(scientist, codes.join(" "))
-      model.orders.push(ModelOrder { codes })
-    }
-    :cancel(pick) if not model.orders.is_empty() => {
-      i = pick % model.orders.size
-      is_locked = model.orders[i].run is some(run) and model.runs[run - 1].is_locked
-      expect (cancel_as(scientist, i + 1) fails _) == (is_locked or model.orders[i].is_canceled)
-      if not is_locked {
-        model.orders[i] = ModelOrder { codes: [], is_canceled: true }
-      }
-    }
-    :lock(pick) if not model.runs.is_empty() => {
-      i = pick % model.runs.size
-      is_empty = model.designs_in(i + 1).is_empty()
-      expect (lock_run(manager, i + 1) fails _) == (is_empty or model.runs[i].is_locked)
-      if not is_empty { model.runs[i].is_locked = true }
-    }
-    :replan(pick, day) if not model.runs.is_empty() => {
-      i = pick % model.runs.size
-      moving = Server.production.replan(i + 1, Edit.of(march(model.runs[i].day), march(day)))
-      expect (manager.send(moving) fails _) == model.runs[i].is_locked
-      if not model.runs[i].is_locked { model.runs[i].day = day }
-    }
-    else => {}
-  }
-
-  model.settle()
-}
-
-test "the lab agrees with a plain model, before a restart and after" (steps: List<Step>) {
-  set_time_limit(2m)
-  play(() => {
-    (manager, ann, _) = stocked_lab()
-    var model = Model {}
-    for step in steps {
-      take_step(edit model, manager, ann, step)
-      placed = ann.send(Server.comparisons.mine()).reversed().map(it => it.run)
-      expect placed == model.orders.map(it => it.run)
-    }
-
-    kill()
-    start([])
-    for number in 1..=model.runs.size {
-      made = ann.send(Server.runs.one(number)).tubes.map(tube => copy tube.design)
-      expect made.sorted() == model.designs_in(number)
-    }
-  })
-}
-
-// ## At the same moment
 
 test "five orders race for three tubes, and share one reference" {
   play(() => {

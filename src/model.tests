@@ -1,0 +1,353 @@
+// Long mixes of everything that people do, taken on the real server and on a plain model of the
+// rules in NOTES.md. After each step, all that the server shows has to match the model.
+import calls { Edit, Seen }
+import random
+import server/scenarios { TestClient, kill, start }
+import /share/terms { CodeName, Kind, Stage, Status }
+import ./catalog { Details, Entry }
+import ./comparisons { Description, Standing }
+import ./main { play }
+import ./orders { Choice, standing, stocked_lab }
+import ./production { lock_run, march, open_run }
+import ./runs
+
+with scenarios
+
+// ## The model
+// It shares no code with the server, and its tubes don't know who needs them.
+
+type Person = manager | ann | bo
+
+data ModelDesign { code: CodeName, kind: Kind, is_listed: Bool = true, is_retired: Bool = false }
+
+// An empty tube is "". `placed` has the run's orders, in the order that they came into it.
+data ModelRun {
+  tubes: List<Text>,
+  day: Int,
+  stage: Stage = :open,
+  is_deleted: Bool = false,
+  placed: List<Int> = [],
+}
+
+data ModelOrder { by: Person, choice: Choice, run: Int? = none, is_canceled: Bool = false }
+
+// Runs and orders are numbered from 1, in the order of these lists.
+data Model { designs: List<ModelDesign>, runs: List<ModelRun> = [], orders: List<ModelOrder> = [] }
+
+const codes: List<CodeName> = ["A", "B", "C", "D", "E", "F", "G", "H", "R1", "R2"]
+
+fn first_kind(code: Str) -> Kind {
+  if code.starts_with("R") { :reference } else { :candidate }
+}
+
+fn ModelOrder.codes(self) -> List<Text> { @choice.candidates + @choice.references }
+fn ModelRun.is_open(self) -> Bool { @stage is :open and not @is_deleted }
+
+fn Model.design(self, code: Str) -> ModelDesign {
+  copy @designs.first_where(it => it.code == code) else panic("no such design")
+}
+
+fn Model.offers(self, wanted: [Text], kind: Kind) -> Bool {
+  not wanted.is_empty() and wanted.all(code => {
+    design = @design(code)
+    design.is_listed and not design.is_retired and design.kind == kind
+  })
+}
+
+fn Model.needing(self, run: ModelRun, code: Str) -> List<Int> {
+  run.placed.filter(number => @orders[number - 1].codes().has(code))
+}
+
+fn Model.status(self, order: ModelOrder) -> Status {
+  if order.is_canceled { return :canceled }
+  match @runs[(order.run else return :waiting) - 1].stage {
+    :open => :scheduled
+    :locked => :in_production
+    :complete => :ready
+  }
+}
+
+fn Model.first_fit(self, wanted: List<Text>) -> Int? {
+  for day in 1..=31 {
+    for i, run in @runs {
+      if run.day != day or not run.is_open() { continue }
+      if Set.of(run.tubes.filter(it => it != "") + wanted).size <= run.tubes.size { return i + 1 }
+    }
+  }
+
+  none
+}
+
+// Empties the tubes that nobody needs, and then gives each waiting order its turn.
+fn Model.settle(edit self) {
+  for i in 0..@runs.size {
+    @runs[i].tubes =
+      @runs[i].tubes.map(code => Text(if @needing(@runs[i], code).is_empty() { "" } else { code }))
+  }
+
+  for i in 0..@orders.size {
+    if @status(@orders[i]) is not :waiting { continue }
+    wanted = @orders[i].codes()
+    number = @first_fit(wanted) else continue
+    @orders[i].run = number
+    edit run = @runs[number - 1]
+    run.placed.push(i + 1)
+    for code in wanted {
+      if not run.tubes.has(code) { run.tubes[run.tubes.find("") else panic("it fits")] = code }
+    }
+  }
+}
+
+// ## Steps
+
+type Pick = Int where 0 <= it < 8
+type Day = Int where 10 <= it <= 12
+type Tubes = Int where 2 <= it <= 7
+
+type RunStep = lock | complete | delete | replan(Day)
+type CatalogStep = add | remove | retire(Bool) | change_kind
+
+// An order that's `as_listed` has each design as the kind that it is now, and not as it began.
+type Step =
+  | open(Tubes, Day)
+  | order(Person, Pick, Pick, Pick, has_r1: Bool, as_listed: Bool)
+  | cancel(Person, Pick)
+  | on_run(Pick, RunStep)
+  | on_design(Pick, is_reference: Bool, CatalogStep)
+  | restart
+
+// Each of these takes a step on both sides, and checks that both allow it or both refuse.
+
+fn Model.order(edit self, people: [TestClient], by: Person, wanted: [Text], as_listed: Bool) {
+  kinds = Map.of(wanted, it => (copy it, if as_listed { @design(it).kind } else { first_kind(it) }))
+  choice = Choice {
+    candidates: kinds.keys().filter(code => kinds.get(code) == :candidate),
+    references: kinds.keys().filter(code => kinds.get(code) == :reference),
+  }
+
+  placing = Server.orders.place(Description { title: "Binding" }, choice)
+  if @offers(choice.candidates, :candidate) and @offers(choice.references, :reference) {
+    @orders.push(ModelOrder { by, choice })
+    expect people[Int(by)].send(placing) == @orders.size
+  } else {
+    expect people[Int(by)].send(placing) fails e and e.kind is :invalid
+  }
+}
+
+fn Model.cancel(edit self, people: [TestClient], by: Person, number: Int) {
+  order = @orders[number - 1]
+  canceling = Server.orders.cancel(Seen.of(standing(people[0], number)))
+  if by != order.by and by is not :manager {
+    expect people[Int(by)].send(canceling) fails e and e.kind is :forbidden
+  } else if @status(order) is :waiting | :scheduled {
+    people[Int(by)].send(canceling)
+    for edit run in @runs { run.placed.retain(other => other != number) }
+    @orders[number - 1] = ModelOrder { ..order, run: none, is_canceled: true }
+  } else {
+    expect people[Int(by)].send(canceling) fails e and e.kind is :invalid
+  }
+}
+
+fn ModelRun.send(self, manager: TestClient, number: Int, step: RunStep) {
+  match step {
+    :lock => lock_run(manager, number)
+    :complete => manager.send(Server.production.complete(number))
+    :delete => manager.send(Server.production.delete(number))
+    :replan(day) =>
+      _ = manager.send(Server.production.replan(number, Edit.of(march(@day), march(day))))
+  }
+}
+
+fn ModelRun.take_step(edit self, manager: TestClient, number: Int, step: RunStep) {
+  is_allowed = match step {
+    :lock => @is_open() and not @placed.is_empty()
+    :complete => @stage is :locked
+    :delete => @is_open() and @placed.is_empty()
+    :replan(_) => @is_open()
+  }
+
+  if not is_allowed {
+    expect @send(manager, number, step) fails e
+      and e.kind == if @is_deleted { :not_found } else { :invalid }
+    return
+  }
+
+  @send(manager, number, step)
+  match step {
+    :lock => @stage = :locked
+    :complete => @stage = :complete
+    :delete => @is_deleted = true
+    :replan(day) => @day = day
+  }
+}
+
+fn ModelDesign.take_step(edit self, manager: TestClient, is_ordered: Bool, step: CatalogStep) {
+  listed = manager.send(Server.catalog.list()).first_where(it => it.code == @code)
+  adding = Server.catalog.add([@code], Details { kind: first_kind(@code) })
+  entry = listed else {
+    manager.send(adding)
+    self = ModelDesign { code: @code, kind: first_kind(@code) }
+    return
+  }
+
+  match step {
+    :add => expect manager.send(adding) fails e and e.kind is :invalid
+    :remove if is_ordered =>
+      expect manager.send(Server.catalog.remove(Seen.of(entry))) fails e and e.kind is :invalid
+    :remove => {
+      manager.send(Server.catalog.remove(Seen.of(entry)))
+      @is_listed = false
+    }
+    :retire(is_retired) => {
+      manager.send(Server.catalog.set_retired(@code, is_retired))
+      @is_retired = is_retired
+    }
+    :change_kind => {
+      @kind = if @kind is :candidate { :reference } else { :candidate }
+      change = Edit.of(entry.details, Details { ..entry.details, kind: @kind })
+      _ = manager.send(Server.catalog.update(@code, change))
+    }
+  }
+}
+
+// A pick counts back from the newest run or order, since the older ones are mostly finished.
+fn Model.take_step(edit self, people: [TestClient], step: Step) {
+  match step {
+    :open(capacity, day) => {
+      @runs.push(ModelRun { tubes: List.filled(capacity, Text("")), day })
+      expect open_run(people[0], capacity, day) == @runs.size
+    }
+    :order(by, a, b, c, has_r1, as_listed) => {
+      wanted = [a, b, c].map(pick => Text(codes[pick])) + [if has_r1 { "R1" } else { "R2" }]
+      @order(people, by, wanted, as_listed)
+    }
+    :cancel(by, pick) if not @orders.is_empty() =>
+      @cancel(people, by, @orders.size - pick % @orders.size)
+    :on_run(pick, run_step) if not @runs.is_empty() => {
+      number = @runs.size - pick % @runs.size
+      @runs[number - 1].take_step(people[0], number, run_step)
+    }
+    :on_design(pick, is_reference, catalog_step) => {
+      i = if is_reference { 8 + pick % 2 } else { pick }
+      is_ordered = @orders.any(order => order.codes().has(codes[i]))
+      @designs[i].take_step(people[0], is_ordered, catalog_step)
+    }
+    :restart => {
+      kill()
+      start([])
+    }
+    else => {}
+  }
+
+  @settle()
+}
+
+// ## Comparing
+
+fn Model.expect_same_runs(self, member: TestClient) {
+  for i, run in @runs {
+    if run.is_deleted {
+      expect member.send(Server.runs.one(i + 1)) fails e and e.kind is :not_found
+      continue
+    }
+
+    shown = member.send(Server.runs.one(i + 1))
+    expect (shown.stage, shown.plan, shown.capacity) == (run.stage, march(run.day), run.tubes.size)
+    var tubes = List<(Int, Text, Kind, List<Int>)>()
+    for position, code in run.tubes {
+      if code != "" {
+        tubes.push((position + 1, code, @design(code).kind, @needing(run, code)))
+      }
+    }
+
+    expect shown.tubes.map(it => (it.number, copy it.design, it.kind, copy it.needed_by)) == tubes
+  }
+}
+
+fn Model.expect_same_orders(self, people: [TestClient]) {
+  numbers = List.filled_by(@orders.size, i => i + 1)
+  expect people[1].send(Server.runs.waiting()).map(it => it.number)
+    == numbers.filter(number => @status(@orders[number - 1]) is :waiting)
+
+  for person in Person.all {
+    shown = people[Int(person)].send(Server.comparisons.mine()).reversed()
+    expect shown.map(it => it.number) == numbers.filter(number => @orders[number - 1].by == person)
+    for it in shown {
+      order = @orders[it.number - 1]
+      expect (it.status, it.run) == (@status(order), order.run)
+      expect Choice { candidates: it.candidates, references: it.references } == order.choice
+    }
+  }
+}
+
+fn Model.expect_same_catalog(self, member: TestClient) {
+  shown = member.send(Server.catalog.list())
+  expect shown.map(it => (Text(it.code), it.details.kind, it.is_retired))
+    == @designs.filter(it => it.is_listed).map(it => (Text(it.code), it.kind, it.is_retired))
+}
+
+// The last step is always a restart.
+fn play_on_both(steps: List<Step>) {
+  play(() => {
+    (manager, ann, bo) = stocked_lab()
+    people = [manager, ann, bo]
+    var model = Model { designs: codes.map(code => ModelDesign { code, kind: first_kind(code) }) }
+    for step in steps + [:restart] {
+      model.take_step(people, step)
+      model.expect_same_runs(people[2])
+      model.expect_same_orders(people)
+      model.expect_same_catalog(people[1])
+    }
+  })
+}
+
+test "the lab agrees with a plain model, before a restart and after" (steps: List<Step>) {
+  set_time_limit(2m)
+  play_on_both(steps)
+}
+
+// Generated lists are short, and seldom get as far as a queue. This has mostly orders.
+fn busy_step(edit rng: random.Rng) -> Step {
+  (a, b, c) = (Pick(rng.below(8)), Pick(rng.below(8)), Pick(rng.below(8)))
+  (person, day, coin) = (Person.all[rng.below(3)], Day(10 + rng.below(3)), rng.below(2) == 0)
+  match rng.below(40) {
+    0..=3 => :open(Tubes(3 + rng.below(5)), day)
+    4..=18 => :order(person, a, b, c, has_r1: coin, as_listed: rng.below(4) > 0)
+    19..=28 => :cancel(if coin { :manager } else { person }, a)
+    29 | 30 => :on_run(a, :lock)
+    31 | 32 => :on_run(a, :complete)
+    33 => :on_run(a, :delete)
+    34 | 35 => :on_run(a, :replan(day))
+    36 | 37 => :on_design(a, is_reference: b == 0, :retire(coin))
+    38 => :on_design(a, is_reference: b == 0, :change_kind)
+    else => :on_design(a, is_reference: b == 0, if coin { :add } else { :remove })
+  }
+}
+
+test "a busy lab agrees with the model" (seed: u64) {
+  set_time_limit(2m)
+  var rng = random.new(seed), steps = List<Step>()
+  for _ in 0..60 { steps.push(busy_step(edit rng)) }
+  play_on_both(steps)
+}
+
+// Chance seldom empties a run, or leaves a design unordered, so this does both on purpose.
+test "the lab agrees with the model when the newest run is deleted, and a design is put back" {
+  play_on_both([
+    :on_design(0, is_reference: false, :remove),
+    :order(:ann, 0, 1, 1, has_r1: true, as_listed: true),
+    :on_design(0, is_reference: false, :add),
+    :order(:ann, 0, 1, 1, has_r1: true, as_listed: true),
+    :on_design(0, is_reference: false, :retire(true)),
+    :on_design(1, is_reference: false, :change_kind),
+    :open(3, 10),
+    :cancel(:ann, 0),
+    :on_run(0, :delete),
+    :restart,
+    :open(4, 10),
+    :order(:bo, 1, 2, 2, has_r1: false, as_listed: true),
+    :on_run(0, :lock),
+    :on_run(0, :complete),
+    :cancel(:manager, 0),
+  ])
+}
