@@ -69,6 +69,43 @@ fn keeps_locked_runs(before: State, after: State) -> Bool {
   })
 }
 
+fn keeps_locked_plans(before: State, after: State) -> Bool {
+  after.runs.all_changes(before.runs, (_, old_run, new_run) => {
+    was = old_run else return true
+    was.stage is :open or (new_run?.starts == was.starts and new_run?.label == was.label)
+  })
+}
+
+// Each time is set by the change that reaches its stage, and by no other.
+fn records_times(before: State, after: State, tx: Tx) -> Bool {
+  after.runs.all_changes(before.runs, (_, old_run, new_run) => {
+    now = new_run else return true
+    reached = if old_run?.stage == now.stage { none } else { some(now.stage) }
+    now.locked_at == (if reached == :locked { some(tx.now) } else { old_run?.locked_at })
+      and now.completed_at
+        == (if reached == :complete { some(tx.now) } else { old_run?.completed_at })
+  })
+}
+
+fn locks_filled_runs(before: State, after: State) -> Bool {
+  after.runs.all_changes(before.runs, (_, old_run, new_run) => {
+    (some(was), some(now)) = (old_run, new_run) else return true
+    was.stage is not :open or now.stage is :open or now.rack.slots.any(slot => slot is not none)
+  })
+}
+
+fn State.is_in_locked_run(self, comparison: Comparison?) -> Bool {
+  comparison?.place is some(:in_run(number))
+    and @runs.read(number, run => run.stage) is some(:locked | :complete)
+}
+
+// This goes by the comparison's own row, so it doesn't depend on what the run's tubes say.
+fn keeps_locked_orders(before: State, after: State) -> Bool {
+  after.comparisons.all_changes(before.comparisons, (_, was, now) => {
+    not before.is_in_locked_run(was) and not before.is_in_locked_run(now)
+  })
+}
+
 pub fn State.is_canceled(self, number: Int) -> Bool {
   @comparisons.get(number)?.place is some(:canceled(_, _))
 }

@@ -26,6 +26,8 @@ spec fn only_adds_tubes(before: State, after: State) -> Bool {
         and keeps_tubes(was.rack.slots, now.rack.slots)
         and now == Run { ..was, rack: now.rack }
         and (was.stage is :open or now == was)
+    } else {
+      after.runs.row(number) is none
     }
   }
 }
@@ -35,6 +37,19 @@ spec fn places_only_whole(before: State, after: State) -> Bool {
     if after.comparisons.row(number) is some(now) {
       before.comparisons.row(number) == now or after.is_whole(number, now)
     }
+  }
+}
+
+// All that happens to a comparison is that it moves from the waiting list into an open run.
+spec fn only_moves_waiting(before: State, after: State) -> Bool {
+  every number: Int {
+    identical(after.comparisons.row(number), before.comparisons.row(number))
+      or (before.comparisons.row(number) is some(was)
+        and was.place is :waiting
+        and after.comparisons.row(number) is some(now)
+        and now.place is :in_run(run)
+        and identical(now, Comparison { ..was, place: now.place })
+        and before.runs.row(run)?.stage == :open)
   }
 }
 
@@ -55,6 +70,7 @@ spec fn is_earliest(db: State, chosen: Int, designs: Designs) -> Bool {
 pub fn try_to_place(edit db: State, number: Int) {
   claim only_adds_tubes(old db, db)
   claim places_only_whole(old db, db)
+  claim only_moves_waiting(old db, db)
 
   // Whoever had all of their tubes still has them.
   claim every other: Int, comparison: Comparison {
@@ -87,6 +103,7 @@ pub fn try_to_place(edit db: State, number: Int) {
 pub fn place_waiting(edit db: State) {
   claim only_adds_tubes(old db, db)
   claim places_only_whole(old db, db)
+  claim only_moves_waiting(old db, db)
   claim every number: Int {
     if (old db).is_canceled(number) { db.is_canceled(number) }
   }

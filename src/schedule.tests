@@ -2,7 +2,6 @@
 import calls { Edit, Seen }
 import tasks
 import server/scenarios { TestClient, kill, start }
-import ./comparisons { Description }
 import ./main { play }
 import ./orders { cancel_as, choice_of, order, standing, stocked_lab, tubes_in }
 import ./production { lock_run, march, open_run }

@@ -94,6 +94,27 @@ pub State is saved_state.Stored {
       tx.keeps_rule("a locked run's tube list never changes", keeps_locked_runs(before, after))
     proved require kept_locks
 
+    kept_dates = tx.keeps_rule(
+      "a locked run's start date and label never change",
+      keeps_locked_plans(before, after),
+    )
+    proved require kept_dates
+
+    kept_times = tx.keeps_rule(
+      "a run keeps the times when it was locked and completed",
+      records_times(before, after, tx),
+    )
+    proved require kept_times
+
+    kept_filled = tx.keeps_rule("an empty run isn't locked", locks_filled_runs(before, after))
+    proved require kept_filled
+
+    kept_places = tx.keeps_rule(
+      "no comparison joins or leaves a locked run",
+      keeps_locked_orders(before, after),
+    )
+    proved require kept_places
+
     kept_names =
       tx.keeps_rule("nobody orders in someone else's name", orders_for_self(before, after, tx))
     proved require kept_names

@@ -169,10 +169,20 @@ test "a tube that's still needed stays in place" {
   expect broken == "a tube that's still needed stays in place"
 }
 
+fn reach(edit run: Run, stage: Stage) {
+  if stage == run.stage { return }
+  run.stage = stage
+  if stage is :locked { run.locked_at = Moment.epoch() }
+  if stage is :complete { run.completed_at = Moment.epoch() }
+}
+
 test "a run goes from open to locked to complete" {
   (from, to) = (each(Stage.all), each(Stage.all))
-  broken = broken_rule("meg", :manager, from, lab => edit_run(edit lab, 1, it => { it.stage = to }))
-  expect (broken is none) == (Int(to) == Int(from) or Int(to) == Int(from) + 1)
+  broken =
+    broken_rule("meg", :manager, from, lab => edit_run(edit lab, 1, it => reach(edit it, to)))
+  is_allowed = Int(to) == Int(from) or Int(to) == Int(from) + 1
+  expect broken
+    == if is_allowed { none } else { some("a run goes from open to locked to complete") }
 }
 
 test "a locked run's tube list never changes" {
@@ -181,4 +191,50 @@ test "a locked run's tube list never changes" {
   expect broken_rule("ann", :scientist, stage, lab => cancel(edit lab, 1, by: "ann")) == rule
   expect broken_rule("ann", :scientist, stage, lab => book(edit lab, 3, "ann", ["B", "R"], run: 1))
     == rule
+}
+
+test "a locked run's start date and label never change" {
+  (stage, later) = (each(Stage.all), time.date(Moment.epoch() + 24h))
+  changes_label = each(true, false)
+  broken = broken_rule("meg", :manager, stage, lab => edit_run(edit lab, 1, it => {
+    if changes_label { it.label = "CHO" } else { it.starts = later }
+  }))
+
+  rule = "a locked run's start date and label never change"
+  expect broken == if stage is :open { none } else { some(rule) }
+}
+
+test "a run keeps the times when it was locked and completed" {
+  (now, other) = (some(Moment.epoch()), some(Moment.epoch() + 1h))
+  (from, to, locked_at, completed_at) = each<(Stage, Stage, Moment?, Moment?)>(
+    (:open, :open, now, none),
+    (:open, :locked, none, none),
+    (:open, :locked, other, none),
+    (:open, :locked, now, now),
+    (:locked, :locked, now, none),
+    (:locked, :complete, none, none),
+    (:locked, :complete, now, now),
+    (:complete, :complete, none, now),
+  )
+  broken = broken_rule("meg", :manager, from, lab => edit_run(edit lab, 1, it => {
+    it = Run { ..it, stage: to, locked_at, completed_at }
+  }))
+
+  expect broken == "a run keeps the times when it was locked and completed"
+}
+
+test "an empty run isn't locked" {
+  expect broken_rule("meg", :manager, lab => edit_run(edit lab, 2, it => reach(edit it, :locked)))
+    == "an empty run isn't locked"
+}
+
+// These leave the tubes alone, so the rule about a locked run's tube list doesn't see them.
+test "no comparison joins or leaves a locked run" {
+  (number, place) =
+    each<(Int, comparison.Place)>((1, :canceled(by: "ann", at: Moment.epoch())), (3, :in_run(1)))
+  broken = broken_rule("ann", :scientist, each(Stage.locked, Stage.complete), lab => {
+    lab.comparisons.put(number, comparison_of("ann", ["A", "R"], place))
+  })
+
+  expect broken == "no comparison joins or leaves a locked run"
 }
