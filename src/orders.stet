@@ -12,7 +12,15 @@ import ./state { State }
 
 pub data Choice { candidates: List<Text> = [], references: List<Text> = [] }
 
+spec fn are_on_offer(db: State, codes: [Text], kind: Kind) -> Bool {
+  every code in codes {
+    db.designs.row(code) is some(design) and design.kind == kind and not design.is_retired
+  }
+}
+
 fn check_on_offer(db: State, member: Member, codes: [Text], kind: Kind, field: Str) {
+  claim succeeds == are_on_offer(db, codes, kind)
+
   for code in codes {
     design = access.design(db, member, code) catch missing {
       fail calls.invalid(missing.message, field: field)

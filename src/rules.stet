@@ -148,6 +148,51 @@ fn places_earliest(before: State, after: State) -> Bool {
   })
 }
 
+// The catalog may change afterwards, so this is only about a new comparison.
+fn orders_whats_offered(before: State, after: State) -> Bool {
+  after.comparisons.all_changes(before.comparisons, (_, old_order, new_order) => {
+    (none, some(order)) = (old_order, new_order) else return true
+    order.designs.all(code => {
+      kind: Kind = if order.references.has(code) { :reference } else { :candidate }
+      after.designs.get(code) is some(design) and design.kind == kind and not design.is_retired
+    })
+  })
+}
+
+// A new row's number is above every earlier one, even a deleted run's. So a lower number is older.
+fn numbers_go_up(before: State, after: State) -> Bool {
+  after.last_run >= before.last_run
+    and after.last_comparison >= before.last_comparison
+    and after.runs.all_changes(before.runs, (number, was, _) => {
+      was is not none or number > before.last_run
+    })
+    and after.comparisons.all_changes(before.comparisons, (number, was, _) => {
+      was is not none or number > before.last_comparison
+    })
+}
+
+// ## What's true of each row
+
+fn orders_are_comparable(before: State, after: State) -> Bool {
+  after.comparisons.all_new_values(
+    before.comparisons,
+    order => (copy order.designs, copy order.references),
+    ((designs, references)) => designs.size <= max_tubes
+      and designs.any(code => not references.has(code))
+      and not references.is_empty()
+      and references.all(code => designs.has(code)),
+  )
+}
+
+fn numbers_are_counted(before: State, after: State) -> Bool {
+  after.runs.all_changes(before.runs, (number, was, _) => {
+    was is not none or number <= after.last_run
+  })
+    and after.comparisons.all_changes(before.comparisons, (number, was, _) => {
+      was is not none or number <= after.last_comparison
+    })
+}
+
 // ## How the rows agree
 // Each of these can be broken from two tables, so it looks at the changes to both.
 

@@ -6,6 +6,7 @@ import server/members
 import server/private_rows { Private }
 import server/saved_state { Tx }
 import server/store
+import /share/terms { Kind, max_tubes }
 import ./lab/comparison { Comparison, ComparisonIndexes, Purpose }
 import ./lab/design { Design, DesignIndexes }
 import ./lab/rack { Tube, has_tube_for, holds, serves }
@@ -139,6 +140,15 @@ pub State is saved_state.Stored {
     proved require kept_whole
 
     tx.guard_rule("a comparison goes in the earliest run with room", places_earliest(before, after))
+
+    kept_offers = tx.keeps_rule(
+      "a design is only ordered as the kind that it is, and not once it's retired",
+      orders_whats_offered(before, after),
+    )
+    proved require kept_offers
+
+    kept_numbers = tx.keeps_rule("a number is never used again", numbers_go_up(before, after))
+    proved require kept_numbers
   }
 
   // These hold of all the rows. They're tested after every change, and when a new release starts.
@@ -147,5 +157,15 @@ pub State is saved_state.Stored {
     checks.guard_rule("no tube is made that nobody needs", tubes_are_needed(before, after))
     checks.guard_rule("nobody waits while a run has room", nobody_waits_needlessly(before, after))
     checks.guard_rule("what was ordered is in the catalog", orders_are_in_catalog(before, after))
+
+    kept_shapes = checks.keeps_rule(
+      "a comparison has a candidate and a reference, and its references are among its designs",
+      orders_are_comparable(before, after),
+    )
+    proved require kept_shapes
+
+    kept_counters =
+      checks.keeps_rule("every number has been counted", numbers_are_counted(before, after))
+    proved require kept_counters
   }
 }

@@ -13,8 +13,9 @@ fn comparison_of(scientist_id: Str, designs: rack.Designs, place: comparison.Pla
 
 // Run 1 is full, with Ann's comparison 1 and Bo's comparison 2, which share R. Run 2 is empty.
 fn starting_state() -> State {
-  var lab = State {}
-  for code in ["A", "B", "C", "D", "R"] { lab.designs.insert(code, a_design) }
+  var lab = State { last_run: 2 }
+  for code in ["A", "B", "C", "D"] { lab.designs.insert(code, a_design) }
+  lab.designs.insert("R", Design { ..a_design, kind: :reference })
   for number in 1..=2 {
     lab.runs.insert(number, Run { starts: time.date(Moment.epoch()), label: "", rack: Rack(3) })
   }
@@ -26,6 +27,7 @@ fn starting_state() -> State {
 
 fn book(edit lab: State, number: Int, scientist_id: Str, designs: rack.Designs, run: Int) {
   lab.comparisons.put(number, comparison_of(scientist_id, designs, :in_run(run)))
+  lab.last_comparison = number
   edit_run(edit lab, run, it => if it.rack.has_room_for(designs) { it.rack.book(number, designs) })
 }
 
@@ -33,6 +35,10 @@ fn book(edit lab: State, number: Int, scientist_id: Str, designs: rack.Designs, 
 fn broken_rule(user_id: Str, role: Role, stage: Stage = :open, make_edit: fn(edit State)) -> Text? {
   var before = starting_state()
   edit_run(edit before, 1, it => { it.stage = stage })
+  broken_rule_from(before, user_id, role, make_edit)
+}
+
+fn broken_rule_from(before: State, user_id: Str, role: Role, make_edit: fn(edit State)) -> Text? {
   var after = copy before, tx = saved_state.fake_tx(user_id, Moment.epoch(), role.rank())
   make_edit(edit after)
   saved_state.run_rules(before, after, edit tx)
@@ -237,4 +243,59 @@ test "no comparison joins or leaves a locked run" {
   })
 
   expect broken == "no comparison joins or leaves a locked run"
+}
+
+test "a design is only ordered as the kind that it is, and not once it's retired" {
+  (code, listed) = each(
+    ("C", Design { ..a_design, is_retired: true }),
+    ("C", Design { ..a_design, kind: :reference }),
+    ("R", Design { ..a_design, kind: :reference, is_retired: true }),
+    ("R", a_design),
+  )
+  var before = starting_state()
+  before.designs.put(code, listed)
+  expect broken_rule_from(
+    before,
+    "ann",
+    :scientist,
+    lab => book(edit lab, 3, "ann", ["C", "R"], run: 2),
+  ) == "a design is only ordered as the kind that it is, and not once it's retired"
+
+  // What was ordered earlier isn't held to the catalog as it is now.
+  expect broken_rule_from(before, "ann", :scientist, lab => cancel(edit lab, 1, by: "ann")) is none
+}
+
+test "a number is never used again" {
+  rule = "a number is never used again"
+  var before = starting_state()
+  deleted = before.runs.get(2) else never
+  before.runs.remove(2)
+  expect broken_rule_from(before, "meg", :manager, lab => lab.runs.put(2, deleted)) == rule
+  expect broken_rule_from(before, "meg", :manager, lab => { lab.last_run = 1 }) == rule
+  expect broken_rule_from(before, "meg", :manager, lab => { lab.last_comparison = 1 }) == rule
+  expect broken_rule("ann", :scientist, lab => {
+    book(edit lab, 0, "ann", ["C", "R"], run: 2)
+    lab.last_comparison = 3
+  }) == rule
+}
+
+test "every number has been counted" {
+  (run, order) =
+    (starting_state().runs.get(2) else never, comparison_of("bo", ["C", "R"], :waiting))
+  expect not passes(numbers_are_counted, lab => lab.runs.put(3, run))
+  expect not passes(numbers_are_counted, lab => lab.comparisons.put(3, order))
+  expect passes(numbers_are_counted, lab => book(edit lab, 3, "bo", ["C", "R"], run: 2))
+}
+
+test "a comparison has a candidate and a reference, and its references are among its designs" {
+  good = comparison_of("bo", ["C", "R"], :waiting)
+  expect passes(orders_are_comparable, lab => lab.comparisons.put(3, good))
+
+  bad = each(
+    Comparison { ..good, designs: ["R"] },
+    Comparison { ..good, references: [] },
+    Comparison { ..good, references: ["R", "R2"] },
+    Comparison { ..good, designs: rack.Designs(List.filled_by(384, i => "X{i}") + ["R"]) },
+  )
+  expect not passes(orders_are_comparable, lab => lab.comparisons.put(3, bad))
 }
