@@ -77,7 +77,7 @@ pub fn placed_in(db: State, _: Member, run_number: Int) -> List<(Int, Comparison
 }
 
 pub fn waiting(db: State, _: Member) -> List<(Int, Comparison)> {
-  db.comparisons.all_by(it => it.waiting).to_list()
+  db.comparisons.all_with_key(it => it.waiting, true).to_list()
 }
 
 // ## What's only for a comparison's scientist and the managers

@@ -51,6 +51,8 @@ fn private_purpose(scientist: Member, about: Description) -> Private<Purpose> {
 
 // Returns the new comparison's number.
 export mutation place(edit db: State, edit tx: Tx, about: Description, choice: Choice) -> Int {
+  claim if succeeds { schedule.is_placed_earliest(old db, db, result) }
+
   scientist = access.acting_member(tx)
   designs = designs_of(db, scientist, choice)
   if choice.candidates.is_empty() {

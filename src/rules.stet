@@ -240,7 +240,10 @@ fn nobody_waits_needlessly(before: State, after: State) -> Bool {
   })
     and after.runs.all_changes(before.runs, (_, _, changed) => {
       run = changed else return true
-      not after.comparisons.all_by(it => it.waiting).values().any(it => run.takes(it.designs))
+      not after.comparisons
+        .all_with_key(it => it.waiting, true)
+        .values()
+        .any(it => run.takes(it.designs))
     })
 }
 

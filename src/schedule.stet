@@ -1,6 +1,6 @@
 // Which run each comparison goes in.
 import ./lab/comparison { Comparison }
-import ./lab/rack { Designs, keeps_tubes }
+import ./lab/rack { Designs, adding_makes_no_room, keeps_tubes }
 import ./lab/run { Run }
 import ./state { State }
 
@@ -66,6 +66,44 @@ spec fn is_earliest(db: State, chosen: Int, designs: Designs) -> Bool {
   }
 }
 
+spec fn fits_nowhere(db: State, designs: Designs) -> Bool {
+  every number: Int {
+    if db.runs.row(number) is some(run) { not has_room(run, designs) }
+  }
+}
+
+// The comparison is whole in the earliest run that had room for it, or waits because none had.
+pub spec fn is_placed_earliest(before: State, after: State, number: Int) -> Bool {
+  after.comparisons.row(number) is some(now) and match now.place {
+    :in_run(chosen) => after.is_whole(number, now) and is_earliest(before, chosen, now.designs)
+    :waiting => fits_nowhere(before, now.designs)
+    :canceled(_, _) => false
+  }
+}
+
+pub spec fn nobody_waiting_fits(db: State) -> Bool {
+  every number: Int {
+    if db.comparisons.row(number) is some(it) and it.place is :waiting {
+      fits_nowhere(db, it.designs)
+    }
+  }
+}
+
+proof fn placing_makes_no_room(before: State, after: State) {
+  require only_adds_tubes(before, after)
+  claim every number: Int, designs: Designs {
+    if before.runs.row(number) is some(was)
+        and after.runs.row(number) is some(now)
+        and has_room(now, designs) {
+      has_room(was, designs)
+    }
+  } by {
+    if before.runs.row(number) is some(was) and after.runs.row(number) is some(now) {
+      adding_makes_no_room(was.rack, now.rack, designs)
+    }
+  }
+}
+
 // Puts a waiting comparison, whole, in the earliest run with room. If there's none, it waits on.
 pub fn try_to_place(edit db: State, number: Int) {
   claim only_adds_tubes(old db, db)
@@ -77,15 +115,12 @@ pub fn try_to_place(edit db: State, number: Int) {
     if (old db).is_whole(other, comparison) { db.is_whole(other, comparison) }
   }
 
-  claim if (old db).comparisons.row(number) is some(was) and was.place is :waiting {
-    match db.comparisons.row(number)?.place {
-      some(:in_run(chosen)) => db.is_whole(number, Comparison { ..was, place: :in_run(chosen) })
-        and is_earliest(old db, chosen, was.designs)
-      some(:waiting) => every other: Int {
-        if (old db).runs.row(other) is some(run) { not has_room(run, was.designs) }
-      }
-      else => false
-    }
+  claim if (old db).comparisons.row(number)?.place == :waiting {
+    is_placed_earliest(old db, db, number)
+  }
+
+  claim every other: Int {
+    other == number or identical(db.comparisons.row(other), (old db).comparisons.row(other))
   }
 
   var comparison = db.comparisons.get(number) else return
@@ -108,9 +143,19 @@ pub fn place_waiting(edit db: State) {
     if (old db).is_canceled(number) { db.is_canceled(number) }
   }
 
-  for number in db.comparisons.all_by(it => it.waiting).keys() {
-    invariant places_only_whole(old db, db)
+  claim nobody_waiting_fits(db)
 
+  queue = db.waiting_numbers()
+  for done, number in queue {
+    invariant places_only_whole(old db, db)
+    invariant every older in queue[..done] {
+      if db.comparisons.row(older) is some(it) and it.place is :waiting {
+        fits_nowhere(db, it.designs)
+      }
+    }
+
+    spec earlier = db
     try_to_place(edit db, number)
+    proof placing_makes_no_room(earlier, db)
   }
 }

@@ -38,6 +38,19 @@ pub fn State.open_runs(self) -> List<(Int, Run)> {
   @runs.all_with_key(it => it.stage, "open").to_list()
 }
 
+// The oldest comes first.
+pub fn State.waiting_numbers(self) -> List<Int> {
+  claim every number: Int {
+    result.has(number) == (@comparisons.row(number)?.place == :waiting)
+  }
+
+  claim every i in 0..result.size {
+    every j in 0..i { result[j] < result[i] }
+  }
+
+  @comparisons.all_with_key(it => it.waiting, true).keys()
+}
+
 pub State is store.Tables
 
 pub const database = saved_state.Database<State>.new()

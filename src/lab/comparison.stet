@@ -23,15 +23,24 @@ pub data Purpose { title: Title, notes: Notes = "" }
 pub data ComparisonIndexes {
   scientist: store.Index<Text>,
   run: store.Index<Int>,
-  waiting: store.Index<Int>,
+  waiting: store.Index<Bool>,
   design: store.Index<Text>,
 }
 
 pub ComparisonIndexes is store.Indexes<Int, Comparison> {
-  fn add_keys(edit self, number: Int, comparison: Comparison) {
+  fn add_keys(edit self, _number: Int, comparison: Comparison) {
+    claim every run: Int {
+      @run.has(run) == ((old @run).has(run) or comparison.place == :in_run(run))
+    }
+
+    claim @waiting.has(true) == ((old @waiting).has(true) or comparison.place is :waiting)
+    claim every code: Text {
+      @design.has(code) == ((old @design).has(code) or comparison.designs.has(code))
+    }
+
     @scientist.add(comparison.scientist_id)
     if comparison.place is :in_run(run) { @run.add(run) }
-    if comparison.place is :waiting { @waiting.add(number) }
+    if comparison.place is :waiting { @waiting.add(true) }
     for design in comparison.designs { @design.add(design) }
   }
 }

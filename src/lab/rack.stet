@@ -85,6 +85,52 @@ pub fn Rack.has_room_for(self, designs: Designs) -> Bool {
   @new_tubes_for(designs) <= @empty_count()
 }
 
+pub spec fn holds_other_than(slot: Tube?, designs: [Text]) -> Bool {
+  slot is some(tube) and not designs.has(tube.design)
+}
+
+// Another way to say it: a comparison fits if it would fit beside the tubes that it has no use for.
+pub proof fn room_is_what_others_leave(rack: Rack, designs: Designs) {
+  claim rack.has_room_for(designs)
+    == (designs.size + rack.slots.count(slot => holds_other_than(slot, designs)) <= rack.slots.size)
+
+  shared_tubes_add_up(rack.slots, designs)
+}
+
+proof fn shared_tubes_add_up(slots: [Tube?], designs: Designs) {
+  require are_distinct(slots)
+  claim slots.count(slot => slot is not none)
+      + designs.count(design => not slots.any(slot => holds(slot, design)))
+    == designs.size + slots.count(slot => holds_other_than(slot, designs))
+
+  last = slots.last() else return
+  rest = slots[..slots.size - 1]
+  shared_tubes_add_up(rest, designs)
+  if last is some(tube) and designs.find(tube.design) is some(at) {
+    count_differs_at(
+      designs,
+      at,
+      design => not slots.any(slot => holds(slot, design)),
+      design => not rest.any(slot => holds(slot, design)),
+    )
+  } else {
+    count_same(
+      designs,
+      design => not slots.any(slot => holds(slot, design)),
+      design => not rest.any(slot => holds(slot, design)),
+    )
+  }
+}
+
+// A tube that someone else adds may be shared, but it never makes room that wasn't there.
+pub proof fn adding_makes_no_room(before: Rack, after: Rack, designs: Designs) {
+  require keeps_tubes(before.slots, after.slots)
+  claim if after.has_room_for(designs) { before.has_room_for(designs) }
+
+  room_is_what_others_leave(before, designs)
+  room_is_what_others_leave(after, designs)
+}
+
 // ## Booking and releasing
 
 pub fn has_tube_for(slots: [Tube?], comparison: Int, design: Str) -> Bool {
