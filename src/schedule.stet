@@ -1,6 +1,11 @@
 // Which run each comparison goes in.
+part turns
+
 import ./lab/comparison { Comparison }
-import ./lab/rack { Designs, adding_makes_no_room, keeps_tubes }
+import ./lab/rack {
+  Designs, Tube, adding_makes_no_room, holds_other_than, keeps_tubes, room_is_what_others_leave,
+  serves,
+}
 import ./lab/run { Run }
 import ./state { State }
 
@@ -109,6 +114,7 @@ pub fn try_to_place(edit db: State, number: Int) {
   claim only_adds_tubes(old db, db)
   claim places_only_whole(old db, db)
   claim only_moves_waiting(old db, db)
+  claim adds_tubes_only_for(old db, db, number)
 
   // Whoever had all of their tubes still has them.
   claim every other: Int, comparison: Comparison {
@@ -144,6 +150,9 @@ pub fn place_waiting(edit db: State) {
   }
 
   claim nobody_waiting_fits(db)
+  claim every number: Int {
+    if (old db).comparisons.row(number)?.place == :waiting { had_its_turn(old db, db, number) }
+  }
 
   queue = db.waiting_numbers()
   for done, number in queue {
@@ -154,8 +163,15 @@ pub fn place_waiting(edit db: State) {
       }
     }
 
+    invariant every older in queue[..done] { had_its_turn(old db, db, older) }
+    invariant every later in queue[done..] { all_are_ahead_of(later, old db, db) }
+    invariant every later in queue[done..] { db.comparisons.row(later)?.place == :waiting }
+
     spec earlier = db
+    proof turn_has_the_room_thats_left(old db, db, number)
     try_to_place(edit db, number)
     proof placing_makes_no_room(earlier, db)
+    proof turn_leaves_older_turns(old db, earlier, db, number)
+    proof turn_is_ahead_of_later_turns(old db, earlier, db, number)
   }
 }

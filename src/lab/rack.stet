@@ -146,12 +146,24 @@ pub spec fn keeps_tubes(before: [Tube?], after: [Tube?]) -> Bool {
   }
 }
 
+// Nobody else is given a tube, and this comparison is given none but those for its designs.
+pub spec fn adds_only(before: [Tube?], after: [Tube?], comparison: Int, designs: [Text]) -> Bool {
+  after.size == before.size and every i, slot in after {
+    if slot is some(tube) {
+      every other in tube.needed_by {
+        serves(before[i], other) or (other == comparison and designs.has(tube.design))
+      }
+    }
+  }
+}
+
 // Gives a comparison a tube for each of its designs, sharing those that are already here.
 pub fn Rack.book(edit self, comparison: Int, designs: Designs) {
   proved require @has_room_for(designs)
 
   claim every design in designs { has_tube_for(@slots, comparison, design) }
   claim keeps_tubes(old @slots, @slots)
+  claim adds_only(old @slots, @slots, comparison, designs)
 
   // It uses just as many empty tubes as `new_tubes_for` said.
   claim @empty_count() == old @empty_count() - old @new_tubes_for(designs)
@@ -160,6 +172,7 @@ pub fn Rack.book(edit self, comparison: Int, designs: Designs) {
   for done, design in designs {
     invariant every booked in designs[..done] { has_tube_for(slots, comparison, booked) }
     invariant keeps_tubes(@slots, slots)
+    invariant adds_only(@slots, slots, comparison, designs)
     invariant slots.count(slot => slot is none)
       == @empty_count() - designs[..done].count(it => not @has(it))
     invariant every later in designs[done..] {
