@@ -94,6 +94,17 @@ pub spec fn nobody_waiting_fits(db: State) -> Bool {
   }
 }
 
+// No run that comes before a comparison's own has room for it.
+spec fn passes_over_no_run(db: State, number: Int) -> Bool {
+  if db.comparisons.row(number) is some(it) and it.place is :in_run(chosen) {
+    every other: Int {
+      if db.runs.row(other) is some(run) and has_room(run, it.designs) {
+        comes_first(db, chosen, other)
+      }
+    }
+  }
+}
+
 proof fn placing_makes_no_room(before: State, after: State) {
   require only_adds_tubes(before, after)
   claim every number: Int, designs: Designs {
@@ -151,7 +162,9 @@ pub fn place_waiting(edit db: State) {
 
   claim nobody_waiting_fits(db)
   claim every number: Int {
-    if (old db).comparisons.row(number)?.place == :waiting { had_its_turn(old db, db, number) }
+    if (old db).comparisons.row(number)?.place == :waiting {
+      had_its_turn(old db, db, number) and passes_over_no_run(db, number)
+    }
   }
 
   queue = db.waiting_numbers()
@@ -164,6 +177,7 @@ pub fn place_waiting(edit db: State) {
     }
 
     invariant every older in queue[..done] { had_its_turn(old db, db, older) }
+    invariant every older in queue[..done] { passes_over_no_run(db, older) }
     invariant every later in queue[done..] { all_are_ahead_of(later, old db, db) }
     invariant every later in queue[done..] { db.comparisons.row(later)?.place == :waiting }
 

@@ -85,7 +85,9 @@ pub State is saved_state.Stored {
       last_comparison: _,
     } = after
 
-    tx.guard_rule("only a manager can set someone else's name", sets_own_name(before, after, tx))
+    kept_own_names =
+      tx.keeps_rule("only a manager can set someone else's name", sets_own_name(before, after, tx))
+    proved require kept_own_names
 
     kept_catalog =
       tx.keeps_rule("only a manager changes the catalog", may_change_catalog(before, after, tx))
@@ -139,7 +141,9 @@ pub State is saved_state.Stored {
     )
     proved require kept_cancels
 
-    tx.guard_rule("only its scientist describes a comparison", describes_own(before, after, tx))
+    kept_purposes =
+      tx.keeps_rule("only its scientist describes a comparison", describes_own(before, after, tx))
+    proved require kept_purposes
 
     kept_tubes =
       tx.keeps_rule("a tube that's still needed stays in place", keeps_needed_tubes(before, after))
@@ -152,7 +156,11 @@ pub State is saved_state.Stored {
     kept_whole = tx.keeps_rule("a comparison is placed whole", places_whole(before, after))
     proved require kept_whole
 
-    tx.guard_rule("a comparison goes in the earliest run with room", places_earliest(before, after))
+    kept_earliest = tx.keeps_rule(
+      "a comparison goes in the earliest run with room",
+      places_earliest(before, after),
+    )
+    proved require kept_earliest
 
     kept_offers = tx.keeps_rule(
       "a design is only ordered as the kind that it is, and not once it's retired",
@@ -169,7 +177,10 @@ pub State is saved_state.Stored {
     checks.guard_rule("a comparison is never split", comparisons_are_whole(before, after))
     checks.guard_rule("no tube is made that nobody needs", tubes_are_needed(before, after))
     checks.guard_rule("nobody waits while a run has room", nobody_waits_needlessly(before, after))
-    checks.guard_rule("what was ordered is in the catalog", orders_are_in_catalog(before, after))
+
+    kept_ordered =
+      checks.keeps_rule("what was ordered is in the catalog", orders_are_in_catalog(before, after))
+    proved require kept_ordered
 
     kept_shapes = checks.keeps_rule(
       "a comparison has a candidate and a reference, and its references are among its designs",
