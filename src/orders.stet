@@ -35,6 +35,13 @@ fn check_on_offer(db: State, member: Member, codes: [Text], kind: Kind, field: S
 
 // Returns all the designs that were chosen, or says why they can't be ordered.
 pub fn designs_of(db: State, member: Member, choice: Choice) -> Designs {
+  claim if succeeds {
+    result == choice.candidates + choice.references
+      and are_on_offer(db, choice.candidates, :candidate)
+      and are_on_offer(db, choice.references, :reference)
+      and result.size <= max_tubes
+  }
+
   codes = choice.candidates + choice.references
   if codes.size > max_tubes {
     fail calls.invalid("No run has more than {max_tubes} tubes.", field: "candidates")
@@ -51,6 +58,7 @@ fn private_purpose(scientist: Member, about: Description) -> Private<Purpose> {
 
 // Returns the new comparison's number.
 export mutation place(edit db: State, edit tx: Tx, about: Description, choice: Choice) -> Int {
+  claim if succeeds and (old db).is_valid() { db.is_valid() }
   claim if succeeds { schedule.is_placed_earliest(old db, db, result) }
 
   scientist = access.acting_member(tx)
@@ -63,6 +71,7 @@ export mutation place(edit db: State, edit tx: Tx, about: Description, choice: C
     fail calls.invalid("Choose at least one reference to measure against.", field: "references")
   }
 
+  prove designs.has(choice.candidates[0]) and not choice.references.has(choice.candidates[0])
   db.last_comparison += 1
   number = db.last_comparison
   db.comparisons.insert(number, Comparison {
@@ -73,7 +82,10 @@ export mutation place(edit db: State, edit tx: Tx, about: Description, choice: C
   })
 
   db.purposes.insert(number, private_purpose(scientist, about))
+  spec ordered = db
+  prove if (old db).has_right_tubes() { db.has_right_tubes() }
   schedule.try_to_place(edit db, number)
+  proof schedule.placing_makes_no_room(ordered, db)
   number
 }
 
@@ -91,6 +103,8 @@ export mutation describe(
 }
 
 export mutation cancel(edit db: State, edit tx: Tx, seen: Seen<Standing>) {
+  claim if succeeds and (old db).is_valid() { db.is_valid() }
+
   (member, number) = (access.acting_member(tx), seen.value.number)
   comparison = access.comparison(db, member, number)
   standing = comparisons.standing_of(db, member, number, comparison)
@@ -106,5 +120,6 @@ export mutation cancel(edit db: State, edit tx: Tx, seen: Seen<Standing>) {
     place: :canceled(by: member.id, at: tx.now),
   })
 
+  proof state.canceling_keeps_right_tubes(old db, db, number, standing.run)
   schedule.place_waiting(edit db)
 }

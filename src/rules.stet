@@ -197,6 +197,13 @@ fn numbers_are_counted(before: State, after: State) -> Bool {
 // Each of these can be broken from two tables, so it looks at the changes to both.
 
 pub fn State.is_whole(self, number: Int, comparison: Comparison) -> Bool {
+  claim result
+    == if comparison.place is :in_run(run) {
+      has_all_tubes(@runs.row(run), number, comparison.designs)
+    } else {
+      true
+    }
+
   :in_run(run_number) = comparison.place else return true
   run = @runs.get(run_number) else return false
   comparison.designs.all(design => has_tube_for(run.rack.slots, number, design))
@@ -208,16 +215,39 @@ fn places_whole(before: State, after: State) -> Bool {
   })
 }
 
+fn State.are_whole_in(self, run: Int) -> Bool {
+  claim result == every number: Int {
+    if @comparisons.row(number) is some(it) and it.place == :in_run(run) {
+      has_all_tubes(@runs.row(run), number, it.designs)
+    }
+  }
+
+  placed = @comparisons.all_with_key(it => it.run, run).to_list()
+  placed.all(((number, comparison)) => @is_whole(number, comparison))
+}
+
 fn comparisons_are_whole(before: State, after: State) -> Bool {
-  places_whole(before, after) and after.runs.all_changes(before.runs, (run_number, _, _) => {
-    placed = after.comparisons.all_with_key(it => it.run, run_number).to_list()
-    placed.all(((number, comparison)) => after.is_whole(number, comparison))
-  })
+  claim if after.splits_no_comparison() { result }
+
+  places_whole(before, after)
+    and after.runs.all_changes(before.runs, (run, _, _) => after.are_whole_in(run))
 }
 
 fn State.needs_every_tube(self, run_number: Int) -> Bool {
+  claim result == every number: Int, design: Text {
+    if makes_for(@runs.row(run_number), number, design) {
+      needs_from(@comparisons.row(number), run_number, design)
+    }
+  }
+
   run = @runs.get(run_number) else return true
   placed = @comparisons.all_with_key(it => it.run, run_number).to_map()
+  prove every slot in run.rack.slots {
+    if slot is some(tube) {
+      every number in tube.needed_by { makes_for(@runs.row(run_number), number, tube.design) }
+    }
+  }
+
   run.rack.slots.all(slot => {
     tube = slot else return true
     tube.needed_by.all(number => placed.get(number) is some(it) and it.designs.has(tube.design))
@@ -225,6 +255,8 @@ fn State.needs_every_tube(self, run_number: Int) -> Bool {
 }
 
 fn tubes_are_needed(before: State, after: State) -> Bool {
+  claim if after.wastes_no_tube() { result }
+
   after.runs.all_changes(before.runs, (number, _, _) => after.needs_every_tube(number))
     and after.comparisons.all_old_rows(before.comparisons, was => {
       :in_run(number) = was.place else return true
@@ -232,18 +264,49 @@ fn tubes_are_needed(before: State, after: State) -> Bool {
     })
 }
 
+fn State.has_run_for(self, designs: Designs) -> Bool {
+  claim result == not @has_no_room_for(designs)
+
+  @open_runs().any(((_, run)) => run.takes(designs))
+}
+
+fn State.has_someone_waiting_for(self, run: Run) -> Bool {
+  claim result == any number: Int {
+    @comparisons.row(number) is some(it) and it.place is :waiting and has_room(run, it.designs)
+  }
+
+  @comparisons
+    .all_with_key(it => it.waiting, true)
+    .to_list()
+    .any(((_, it)) => run.takes(it.designs))
+}
+
 fn nobody_waits_needlessly(before: State, after: State) -> Bool {
+  claim if after.leaves_nobody_waiting() { result }
+
   after.comparisons.all_changes(before.comparisons, (_, _, changed) => {
     comparison = changed else return true
-    comparison.place is not :waiting
-      or not after.open_runs().any(((_, run)) => run.takes(comparison.designs))
+    comparison.place is not :waiting or not after.has_run_for(comparison.designs)
   })
     and after.runs.all_changes(before.runs, (_, _, changed) => {
-      run = changed else return true
-      not after.comparisons
-        .all_with_key(it => it.waiting, true)
-        .values()
-        .any(it => run.takes(it.designs))
+      not after.has_someone_waiting_for(changed else return true)
+    })
+}
+
+// A start compares the rows with an empty State. The three rules above then test them all too, but
+// the prover can't tell that, so this walks them plainly.
+fn starts_valid(before: State, after: State) -> Bool {
+  claim if after.is_valid() { result }
+  claim if result and before.runs.size() == 0 and before.comparisons.size() == 0 {
+    after.is_valid()
+  }
+
+  if before.runs.size() > 0 or before.comparisons.size() > 0 { return true }
+  after.runs.all().keys().all(run => after.needs_every_tube(run))
+    and after.comparisons.all().to_list().all(((number, it)) => {
+      not it.designs.is_empty()
+        and after.is_whole(number, it)
+        and not (it.place is :waiting and after.has_run_for(it.designs))
     })
 }
 

@@ -7,7 +7,7 @@ import ./lab/rack {
   serves,
 }
 import ./lab/run { Run }
-import ./state { State }
+import ./state { State, has_room }
 
 // Runs are filled by start date, and those of one day in the order that they were opened.
 pub fn earliest_with_room(runs: [(Int, Run)], designs: Designs) -> (Int, Run)? {
@@ -58,11 +58,6 @@ spec fn only_moves_waiting(before: State, after: State) -> Bool {
   }
 }
 
-// This repeats `Run.takes` on purpose, so that a slip there doesn't change what's claimed too.
-spec fn has_room(run: Run, designs: Designs) -> Bool {
-  run.stage is :open and run.rack.has_room_for(designs)
-}
-
 spec fn is_earliest(db: State, chosen: Int, designs: Designs) -> Bool {
   db.runs.row(chosen) is some(run) and has_room(run, designs) and every number: Int {
     if db.runs.row(number) is some(other) and has_room(other, designs) {
@@ -71,26 +66,12 @@ spec fn is_earliest(db: State, chosen: Int, designs: Designs) -> Bool {
   }
 }
 
-spec fn fits_nowhere(db: State, designs: Designs) -> Bool {
-  every number: Int {
-    if db.runs.row(number) is some(run) { not has_room(run, designs) }
-  }
-}
-
 // The comparison is whole in the earliest run that had room for it, or waits because none had.
 pub spec fn is_placed_earliest(before: State, after: State, number: Int) -> Bool {
   after.comparisons.row(number) is some(now) and match now.place {
     :in_run(chosen) => after.is_whole(number, now) and is_earliest(before, chosen, now.designs)
-    :waiting => fits_nowhere(before, now.designs)
+    :waiting => before.has_no_room_for(now.designs)
     :canceled(_, _) => false
-  }
-}
-
-pub spec fn nobody_waiting_fits(db: State) -> Bool {
-  every number: Int {
-    if db.comparisons.row(number) is some(it) and it.place is :waiting {
-      fits_nowhere(db, it.designs)
-    }
   }
 }
 
@@ -105,7 +86,7 @@ spec fn passes_over_no_run(db: State, number: Int) -> Bool {
   }
 }
 
-proof fn placing_makes_no_room(before: State, after: State) {
+pub proof fn placing_makes_no_room(before: State, after: State) {
   require only_adds_tubes(before, after)
   claim every number: Int, designs: Designs {
     if before.runs.row(number) is some(was)
@@ -125,6 +106,7 @@ pub fn try_to_place(edit db: State, number: Int) {
   claim only_adds_tubes(old db, db)
   claim places_only_whole(old db, db)
   claim only_moves_waiting(old db, db)
+  claim if (old db).has_right_tubes() { db.has_right_tubes() }
   claim adds_tubes_only_for(old db, db, number)
 
   // Whoever had all of their tubes still has them.
@@ -149,6 +131,7 @@ pub fn try_to_place(edit db: State, number: Int) {
   comparison.place = :in_run(run_number)
   db.runs.put(run_number, run)
   db.comparisons.put(number, comparison)
+  proof state.booking_keeps_right_tubes(old db, db, number, run_number)
 }
 
 // Every change that makes room ends with this, so that no new order can get there first.
@@ -156,11 +139,12 @@ pub fn place_waiting(edit db: State) {
   claim only_adds_tubes(old db, db)
   claim places_only_whole(old db, db)
   claim only_moves_waiting(old db, db)
+  claim if (old db).has_right_tubes() { db.has_right_tubes() }
   claim every number: Int {
     if (old db).is_canceled(number) { db.is_canceled(number) }
   }
 
-  claim nobody_waiting_fits(db)
+  claim db.leaves_nobody_waiting()
   claim every number: Int {
     if (old db).comparisons.row(number)?.place == :waiting {
       had_its_turn(old db, db, number) and passes_over_no_run(db, number)
@@ -170,9 +154,10 @@ pub fn place_waiting(edit db: State) {
   queue = db.waiting_numbers()
   for done, number in queue {
     invariant places_only_whole(old db, db)
+    invariant if (old db).has_right_tubes() { db.has_right_tubes() }
     invariant every older in queue[..done] {
       if db.comparisons.row(older) is some(it) and it.place is :waiting {
-        fits_nowhere(db, it.designs)
+        db.has_no_room_for(it.designs)
       }
     }
 

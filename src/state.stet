@@ -1,6 +1,7 @@
 // What the server saves. Rows are held in memory, and each change is synced to a log on disk before
 // the reply is sent.
 part rules
+part valid
 
 import server/members
 import server/private_rows { Private }
@@ -9,7 +10,7 @@ import server/store
 import /share/terms { Kind, max_tubes }
 import ./lab/comparison { Comparison, ComparisonIndexes, Purpose }
 import ./lab/design { Design, DesignIndexes }
-import ./lab/rack { Tube, has_tube_for, holds, serves }
+import ./lab/rack { Designs, Tube, adds_only, has_tube_for, holds, keeps_tubes, serves }
 import ./lab/run { Run, RunIndexes }
 import ./roles { Role }
 
@@ -170,6 +171,11 @@ pub State is saved_state.Stored {
 
     kept_numbers = tx.keeps_rule("a number is never used again", numbers_go_up(before, after))
     proved require kept_numbers
+
+    // So no mutation is ever refused by one of the guards in `invariants`.
+    if not tx.skips_proof {
+      proved require if before.is_valid() { after.is_valid() }
+    }
   }
 
   // These hold of all the rows. They're tested after every change, and when a new release starts.
@@ -191,5 +197,8 @@ pub State is saved_state.Stored {
     kept_counters =
       checks.keeps_rule("every number has been counted", numbers_are_counted(before, after))
     proved require kept_counters
+
+    checks.guard_rule("the rows agree at the start", starts_valid(before, after))
+    proved require if before.is_valid() and checks.have_passed() { after.is_valid() }
   }
 }

@@ -299,3 +299,17 @@ test "a comparison has a candidate and a reference, and its references are among
   )
   expect not passes(orders_are_comparable, lab => lab.comparisons.put(3, bad))
 }
+
+test "the rows agree at the start" {
+  expect starts_valid(State {}, starting_state())
+
+  var lab = starting_state()
+  match each(0..4) {
+    0 => lab.runs.remove(1)
+    1 => lab.comparisons.remove(1)
+    2 => lab.comparisons.put(3, comparison_of("bo", ["C", "R"], :waiting))
+    else => lab.comparisons.put(3, comparison_of("bo", [], :in_run(2)))
+  }
+
+  expect not starts_valid(State {}, lab)
+}

@@ -217,6 +217,11 @@ pub fn Rack.release(edit self, comparison: Int) {
     }
   }
 
+  claim every other: Int, design: Text {
+    has_tube_for(@slots, other, design)
+      == (other != comparison and has_tube_for(old @slots, other, design))
+  }
+
   self = rack_of(@slots.map(slot => without(slot, comparison)))
 }
 
