@@ -7,6 +7,7 @@ import ./access { Member }
 import ./comparisons { Description, Standing }
 import ./lab/comparison { Comparison, Purpose }
 import ./lab/rack { Designs }
+import ./roles { Role }
 import ./schedule
 import ./state { State }
 
@@ -33,14 +34,17 @@ fn check_on_offer(db: State, member: Member, codes: [Text], kind: Kind, field: S
   }
 }
 
+spec fn can_be_made(db: State, choice: Choice) -> Bool {
+  are_on_offer(db, choice.candidates, :candidate)
+    and are_on_offer(db, choice.references, :reference)
+    and choice.candidates.size + choice.references.size <= max_tubes
+    and (choice.candidates + choice.references).all_distinct(code => code)
+}
+
 // Returns all the designs that were chosen, or says why they can't be ordered.
 pub fn designs_of(db: State, member: Member, choice: Choice) -> Designs {
-  claim if succeeds {
-    result == choice.candidates + choice.references
-      and are_on_offer(db, choice.candidates, :candidate)
-      and are_on_offer(db, choice.references, :reference)
-      and result.size <= max_tubes
-  }
+  claim succeeds == can_be_made(db, choice)
+  claim if succeeds { result == choice.candidates + choice.references }
 
   codes = choice.candidates + choice.references
   if codes.size > max_tubes {
@@ -58,6 +62,23 @@ fn private_purpose(scientist: Member, about: Description) -> Private<Purpose> {
 
 // Returns the new comparison's number.
 export mutation place(edit db: State, edit tx: Tx, about: Description, choice: Choice) -> Int {
+  claim succeeds
+    == (old tx.role >= Role.scientist.rank()
+      and can_be_made(old db, choice)
+      and not choice.candidates.is_empty()
+      and not choice.references.is_empty())
+
+  // What's saved is what was asked for.
+  claim if succeeds {
+    (old db).comparisons.row(result) is none
+      and db.comparisons.row(result) is some(saved)
+      and saved.scientist_id == tx.user_id
+      and saved.designs == choice.candidates + choice.references
+      and saved.references == choice.references
+  }
+
+  // Nobody else's comparison is touched.
+  claim if succeeds { db.comparisons.differs_only_at((old db).comparisons, result) }
   claim if succeeds and (old db).is_valid() { db.is_valid() }
   claim if succeeds { schedule.is_placed_earliest(old db, db, result) }
 
@@ -102,7 +123,30 @@ export mutation describe(
   about
 }
 
+// Whether a comparison can still be canceled, and stands as it was seen to.
+spec fn is_cancelable(db: State, comparison: Comparison, seen: Standing) -> Bool {
+  match comparison.place {
+    :waiting => seen.status is :waiting and seen.run is none
+    :in_run(run) =>
+      db.runs.row(run)?.stage == :open and seen.status is :scheduled and seen.run == run
+    :canceled(_, _) => false
+  }
+}
+
 export mutation cancel(edit db: State, edit tx: Tx, seen: Seen<Standing>) {
+  claim succeeds
+    == ((old db).comparisons.row(seen.value.number) is some(it)
+      and (old tx.role >= Role.manager.rank()
+        or (old tx.role >= Role.scientist.rank() and it.scientist_id == old tx.user_id))
+      and is_cancelable(old db, it, seen.value))
+
+  // It cancels that comparison, and no other.
+  claim if succeeds {
+    every number: Int {
+      db.is_canceled(number) == (number == seen.value.number or (old db).is_canceled(number))
+    }
+  }
+
   claim if succeeds and (old db).is_valid() { db.is_valid() }
 
   (member, number) = (access.acting_member(tx), seen.value.number)

@@ -23,6 +23,13 @@ fn check_open(number: Int, run: Run) {
 
 // Returns the new run's number. Waiting comparisons move in at once, if they fit.
 export mutation open(_: Staff, edit db: State, edit tx: Tx, capacity: Capacity, plan: Plan) -> Int {
+  claim succeeds == (plan.starts >= time.date(old tx.now - 12h))
+  claim if succeeds {
+    db.runs.row(result) is some(run)
+      and run.rack.slots.size == capacity
+      and run.starts == plan.starts
+  }
+
   check_not_past(plan.starts, tx.now)
   db.last_run += 1
   db.runs.insert(db.last_run, Run { starts: plan.starts, label: plan.label, rack: Rack(capacity) })
