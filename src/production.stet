@@ -64,6 +64,12 @@ export mutation delete(staff: Staff, edit db: State, number: Int) {
 
 // `seen` has the whole tube list, so a manager never locks in an order that they haven't seen.
 export mutation lock(staff: Staff, edit db: State, edit tx: Tx, seen: Seen<Summary>) {
+  claim if succeeds {
+    db.runs.row(seen.value.number) is some(run)
+      and run.stage is :locked
+      and runs.lists(seen.value.tubes, run.rack.slots)
+  }
+
   (manager, number) = (access.manager(staff), seen.value.number)
   saved = access.run(db, manager, number)
   check_open(number, saved)
@@ -76,6 +82,9 @@ export mutation lock(staff: Staff, edit db: State, edit tx: Tx, seen: Seen<Summa
 }
 
 export mutation complete(staff: Staff, edit db: State, edit tx: Tx, number: Int) {
+  claim succeeds == ((old db).runs.row(number)?.stage == :locked)
+  claim if succeeds { db.runs.row(number)?.stage == :complete }
+
   saved = access.run(db, access.manager(staff), number)
   match saved.stage {
     :open => fail calls.invalid("Lock run {number} before you mark it complete.")

@@ -52,9 +52,24 @@ pub PastRun is fields.Fields
 
 pub fn plan_of(run: Run) -> Plan { Plan { starts: run.starts, label: run.label } }
 
+// The list has each filled tube once, under its own number, and in order.
+pub spec fn lists(tubes: [Tube], slots: [rack.Tube?]) -> Bool {
+  tubes.size == slots.count(slot => slot is not none) and every i, tube in tubes {
+    1 <= tube.number <= slots.size
+      and (i == 0 or tubes[i - 1].number < tube.number)
+      and slots[tube.number - 1] is some(it)
+      and it.design == tube.design
+      and it.needed_by == tube.needed_by
+  }
+}
+
 pub fn tubes_of(db: State, member: Member, rack: Rack) -> List<Tube> {
+  claim if succeeds { lists(result, rack.slots) }
+
   var tubes = List<Tube>()
   for position, slot in rack.slots {
+    invariant lists(tubes, rack.slots[..position])
+
     tube = slot else continue
     design = access.design(db, member, tube.design)
     tubes.push(Tube {
@@ -102,6 +117,10 @@ export query past(user: User, db: State) -> List<PastRun> {
 }
 
 export query one(user: User, db: State, number: Int) -> Summary {
+  claim if succeeds {
+    db.runs.row(number) is some(run) and lists(result.tubes, run.rack.slots)
+  }
+
   member = access.member(user)
   summary_of(db, member, number, access.run(db, member, number))
 }
