@@ -13,12 +13,21 @@ import server/http
 import server/private_rows
 import server/saved_state
 import ./access
+import ./lab/rack
+import ./order_form
+import ./orders
 import ./people
 import ./routes
+import ./schedule
 import ./state { database }
 
 // Only access.purpose can look inside a comparison's title and notes.
 claim never uses private_rows.read_as except [access.purpose]
+
+// Only a new order is placed by itself. Any other mutation has to go through the whole waiting
+// list, oldest first.
+claim never uses schedule.try_to_place except [schedule.place_waiting, orders.place]
+claim never uses rack.Rack.book except [schedule.try_to_place, order_form.forecast]
 
 fn main() {
   system.private_file_modes()  // so that this machine's other users can't read what it saves
