@@ -85,17 +85,28 @@ export query one(user: User, db: State, number: Int) -> Detail {
 // The newest comes first.
 export query mine(user: User, db: State) -> List<Listed> {
   member = access.member(user)
-  access.own_comparisons(db, member).map(((number, comparison)) => {
+  own = access.own_comparisons(db, member)
+
+  // The titles are fetched apart from the rest, so that the proof in privacy.stet can follow them.
+  titles = own.map(((number, _)) => access.purpose(db, member, number).map(it => Text(it.title)))
+  listed(db, member, own, titles)
+}
+
+fn listed(db: State, member: Member, own: [(Int, Comparison)], titles: [Text?]) -> List<Listed> {
+  var rows = List<Listed>()
+  for i, (number, comparison) in own {
     Standing { status, run, .. } = standing_of(db, member, number, comparison)
-    Listed {
+    rows.push(Listed {
       number,
-      title: description_of(db, member, number).title,
+      title: titles[i] else panic("a comparison has a title, which its scientist may read"),
       status,
       run,
       starts: run.map(it => access.start_of(db, member, it)),
       candidates: comparison.candidates(),
       references: comparison.references,
       ordered_at: comparison.ordered_at,
-    }
-  })
+    })
+  }
+
+  rows
 }

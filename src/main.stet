@@ -13,16 +13,29 @@ import server/http
 import server/private_rows
 import server/saved_state
 import ./access
+import ./comparisons
 import ./lab/rack
 import ./order_form
 import ./orders
 import ./people
+import ./privacy
 import ./routes
+import ./runs
 import ./schedule
 import ./state { database }
 
 // Only access.purpose can look inside a comparison's title and notes.
 claim never uses private_rows.read_as except [access.purpose]
+
+// Only these exports call it. A query that's added here needs a proof in privacy.stet.
+claim never uses access.purpose except [
+  comparisons.one,
+  comparisons.mine,
+  order_form.starting_point,
+  runs.orders_in,
+  runs.waiting,
+  orders.describe,
+]
 
 // Only a new order is placed by itself. Any other mutation has to go through the whole waiting
 // list, oldest first.

@@ -310,6 +310,15 @@ fn starts_valid(before: State, after: State) -> Bool {
     })
 }
 
+fn purposes_have_owners(before: State, after: State) -> Bool {
+  after.comparisons.all_changes(before.comparisons, (number, was, now) => {
+    was?.scientist_id == now?.scientist_id or after.purposes.get(number)?.owner == now?.scientist_id
+  })
+    and after.purposes.all_changes(before.purposes, (number, _, now) => {
+      now?.owner == after.comparisons.get(number)?.scientist_id
+    })
+}
+
 fn orders_are_in_catalog(before: State, after: State) -> Bool {
   after.comparisons.all_new_values(
     before.comparisons,

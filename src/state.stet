@@ -194,6 +194,12 @@ pub State is saved_state.Stored {
     )
     proved require kept_shapes
 
+    kept_owners = checks.keeps_rule(
+      "a comparison has a title, which is private to its scientist",
+      purposes_have_owners(before, after),
+    )
+    proved require kept_owners
+
     kept_counters =
       checks.keeps_rule("every number has been counted", numbers_are_counted(before, after))
     proved require kept_counters

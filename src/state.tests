@@ -27,6 +27,7 @@ fn starting_state() -> State {
 
 fn book(edit lab: State, number: Int, scientist_id: Str, designs: rack.Designs, run: Int) {
   lab.comparisons.put(number, comparison_of(scientist_id, designs, :in_run(run)))
+  lab.purposes.put(number, Private(scientist_id, Purpose { title: "Affinity" }))
   lab.last_comparison = number
   edit_run(edit lab, run, it => if it.rack.has_room_for(designs) { it.rack.book(number, designs) })
 }
@@ -312,4 +313,16 @@ test "the rows agree at the start" {
   }
 
   expect not starts_valid(State {}, lab)
+}
+
+test "a comparison has a title, which is private to its scientist" {
+  broken = broken_rule("ann", :scientist, lab => {
+    book(edit lab, 3, "ann", ["C", "R"], run: 2)
+    lab.purposes.remove(3)
+  })
+
+  expect broken == "a comparison has a title, which is private to its scientist"
+  expect not passes(purposes_have_owners, lab => lab.purposes.remove(1))
+  stolen = Private("bo", Purpose { title: "Mine" })
+  expect not passes(purposes_have_owners, lab => lab.purposes.put(1, stolen))
 }
