@@ -97,7 +97,9 @@ fn set_up_users(name: Str) -> Customer {
   }
 
   admin.send(Server.catalog.add(["Typo"], typo.details))
-  admin.send(Server.catalog.remove(Seen.of(typo)))
+  mended = Details { kind: :reference, target: "HER2", format: "Fab", notes: "Misspelled" }
+  _ = admin.send(Server.catalog.update("Typo", Edit.of(typo.details, mended)))
+  admin.send(Server.catalog.remove(Seen.of(Entry { ..typo, details: mended })))
   _ = open_run(admin, 8, day: 10)
   about = Description { title: "{name}'s title" }
   number = order(user, codes, title: about.title)

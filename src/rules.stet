@@ -159,6 +159,16 @@ fn orders_whats_offered(before: State, after: State) -> Bool {
   })
 }
 
+// This is a rule and not an invariant, so that the limit can be lowered without refusing old rows.
+fn sizes_are_in_range(before: State, after: State) -> Bool {
+  after.runs.all_new_values(before.runs, run => run.rack.slots.size, size => 2 <= size <= max_tubes)
+    and after.comparisons.all_new_values(
+      before.comparisons,
+      order => order.designs.size,
+      size => size <= max_tubes,
+    )
+}
+
 // A new row's number is above every earlier one, even a deleted run's. So a lower number is older.
 fn numbers_go_up(before: State, after: State) -> Bool {
   after.last_run >= before.last_run
@@ -177,8 +187,7 @@ fn orders_are_comparable(before: State, after: State) -> Bool {
   after.comparisons.all_new_values(
     before.comparisons,
     order => (copy order.designs, copy order.references),
-    ((designs, references)) => designs.size <= max_tubes
-      and designs.any(code => not references.has(code))
+    ((designs, references)) => designs.any(code => not references.has(code))
       and not references.is_empty()
       and references.all(code => designs.has(code)),
   )

@@ -169,6 +169,12 @@ pub State is saved_state.Stored {
     )
     proved require kept_offers
 
+    kept_limits = tx.keeps_rule(
+      "a run has 2 to 384 tubes, and no comparison needs more",
+      sizes_are_in_range(before, after),
+    )
+    proved require kept_limits
+
     kept_numbers = tx.keeps_rule("a number is never used again", numbers_go_up(before, after))
     proved require kept_numbers
 

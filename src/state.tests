@@ -296,7 +296,6 @@ test "a comparison has a candidate and a reference, and its references are among
     Comparison { ..good, designs: ["R"] },
     Comparison { ..good, references: [] },
     Comparison { ..good, references: ["R", "R2"] },
-    Comparison { ..good, designs: rack.Designs(List.filled_by(384, i => "X{i}") + ["R"]) },
   )
   expect not passes(orders_are_comparable, lab => lab.comparisons.put(3, bad))
 }
@@ -325,4 +324,42 @@ test "a comparison has a title, which is private to its scientist" {
   expect not passes(purposes_have_owners, lab => lab.purposes.remove(1))
   stolen = Private("bo", Purpose { title: "Mine" })
   expect not passes(purposes_have_owners, lab => lab.purposes.put(1, stolen))
+}
+
+test "a run has 2 to 384 tubes, and no comparison needs more" {
+  size: Size = each(1, 2, 384, 385)
+  broken = broken_rule("meg", :manager, lab => {
+    lab.last_run = 3
+    lab.runs.put(3, Run { starts: time.date(Moment.epoch()), label: "", rack: Rack(size) })
+  })
+
+  rule = "a run has 2 to 384 tubes, and no comparison needs more"
+  expect broken == if size is 2 | 384 { none } else { some(rule) }
+
+  large = comparison_of("bo", rack.Designs(List.filled_by(size, i => "X{i}")), :waiting)
+  expect passes(sizes_are_in_range, lab => lab.comparisons.put(3, large)) == (size != 385)
+}
+
+// The tests above call the invariants by name, and would pass if one were left out of the list.
+test "each invariant is checked when a change is saved" {
+  (order, rule) = each(
+    (comparison_of("ann", ["C", "R"], :waiting), "nobody waits while a run has room"),
+    (
+      Comparison { ..comparison_of("ann", ["A", "B", "C", "D"], :waiting), references: [] },
+      "a comparison has a candidate and a reference, and its references are among its designs",
+    ),
+    (comparison_of("ann", ["A", "B", "C", "R"], :waiting), "every number has been counted"),
+  )
+  broken = broken_rule("ann", :scientist, lab => {
+    lab.comparisons.put(3, order)
+    lab.purposes.put(3, Private("ann", Purpose { title: "Binding" }))
+  })
+
+  expect broken == rule
+
+  spare = Rack { slots: [Tube { design: "C", needed_by: [1] }, none, none] }
+  expect broken_rule("meg", :manager, lab => edit_run(edit lab, 2, it => { it.rack = spare }))
+    == "no tube is made that nobody needs"
+  expect broken_rule("meg", :manager, lab => lab.designs.remove("A"))
+    == "what was ordered is in the catalog"
 }
