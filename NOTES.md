@@ -33,11 +33,14 @@ The brief leaves these open. Each says what the app does for now.
 ### Placing
 - A comparison goes in the earliest open run with room, and a design that's already in that run counts as free.
 - Nobody is left waiting while an open run has room for their comparison.
+- A comparison has at least one candidate and one reference.
 - What was ordered never changes, and a comparison that has been placed never moves to another run.
 
 ### Runs and the catalog
 - A run goes from open to locked to complete, and never back.
-- Once a run is locked, its tube list never changes: each tube keeps its design, and the comparisons that need it.
+- Once a run is locked, its tube list never changes: each tube keeps its design, and the comparisons that need it. Nor do its start date, its label or its time of locking.
+- No comparison joins a locked run, or is canceled from one.
+- A run's or a comparison's number is never used again.
 - No two designs have the same code name, even in different capitals.
 - Only designs in the catalog can be ordered, and one that has been ordered is never removed from it.
 
@@ -45,7 +48,7 @@ The brief leaves these open. Each says what the app does for now.
 - When room appears, the waiting comparisons are tried oldest first. One that doesn't fit doesn't hold up a later one that does.
 - A new design takes the empty tube with the lowest number.
 - A run has from 2 to 384 tubes. Its start date can't be set to a day that has ended in every time zone.
-- An empty run can be deleted, and can't be locked. Its number isn't used again.
+- An empty run can be deleted, and can't be locked.
 - A code name is what's written on a tube, so it can't be edited. To mend a typo, remove the design and add it again.
 - The catalog says whether a design is a candidate or a reference, and it can only be ordered as that. A manager can change which it is, and earlier orders stay as they were.
 - A tube list shows each design's kind, target and format as the catalog has them now, even in a locked run.

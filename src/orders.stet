@@ -62,6 +62,7 @@ fn private_purpose(scientist: Member, about: Description) -> Private<Purpose> {
 
 // Returns the new comparison's number.
 export mutation place(edit db: State, edit tx: Tx, about: Description, choice: Choice) -> Int {
+  // Every valid order from a member of the lab is accepted, and no other.
   claim succeeds
     == (old tx.role >= Role.scientist.rank()
       and can_be_made(old db, choice)
@@ -79,8 +80,9 @@ export mutation place(edit db: State, edit tx: Tx, about: Description, choice: C
 
   // Nobody else's comparison is touched.
   claim if succeeds { db.comparisons.differs_only_at((old db).comparisons, result) }
-  claim if succeeds and (old db).is_valid() { db.is_valid() }
+
   claim if succeeds { schedule.is_placed_earliest(old db, db, result) }
+  claim if succeeds and (old db).is_valid() { db.is_valid() }
 
   scientist = access.acting_member(tx)
   designs = designs_of(db, scientist, choice)
@@ -134,6 +136,7 @@ spec fn is_cancelable(db: State, comparison: Comparison, seen: Standing) -> Bool
 }
 
 export mutation cancel(edit db: State, edit tx: Tx, seen: Seen<Standing>) {
+  // Its scientist or a manager can always cancel until the run is locked, and nobody else can.
   claim succeeds
     == ((old db).comparisons.row(seen.value.number) is some(it)
       and (old tx.role >= Role.manager.rank()

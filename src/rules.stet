@@ -203,7 +203,8 @@ fn numbers_are_counted(before: State, after: State) -> Bool {
 }
 
 // ## How the rows agree
-// Each of these can be broken from two tables, so it looks at the changes to both.
+// Each of these can be broken from two tables, so it looks at the changes to both. valid.stet says
+// the same of all the rows at once.
 
 pub fn State.is_whole(self, number: Int, comparison: Comparison) -> Bool {
   claim result

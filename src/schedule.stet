@@ -144,6 +144,7 @@ pub fn place_waiting(edit db: State) {
     if (old db).is_canceled(number) { db.is_canceled(number) }
   }
 
+  // Nobody who fits is left waiting, and the oldest goes first.
   claim db.leaves_nobody_waiting()
   claim every number: Int {
     if (old db).comparisons.row(number)?.place == :waiting {

@@ -72,8 +72,8 @@ pub State is saved_state.Stored {
   keeps_jobs = true
   staff_role = Role.manager.rank()  // The lowest rank for an export that takes `Staff`.
 
-  // Every change has to pass these, or nothing is saved. Those with a `proved require` are also
-  // proved for every mutation, including any that's added later. rules.stet spells each one out.
+  // Every change has to pass these, or nothing is saved. They're also proved for every mutation,
+  // including any that's added later. rules.stet spells each one out.
   fn rules(before: State, after: State, edit tx: Tx) {
     // A new table won't compile until it's listed here, which is the time to give it its rules.
     State {
@@ -178,7 +178,7 @@ pub State is saved_state.Stored {
     kept_numbers = tx.keeps_rule("a number is never used again", numbers_go_up(before, after))
     proved require kept_numbers
 
-    // So no mutation is ever refused by one of the guards in `invariants`.
+    // Each plain guard in `invariants` claims to pass a valid state, so none refuses a mutation.
     if not tx.skips_proof {
       proved require if before.is_valid() { after.is_valid() }
     }

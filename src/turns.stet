@@ -121,7 +121,7 @@ proof fn turn_leaves_older_turns(start: State, before: State, after: State, plac
   }
 }
 
-// It is ahead of every younger one.
+// What a comparison takes is ahead of every younger one.
 proof fn turn_is_ahead_of_later_turns(start: State, before: State, after: State, placed: Int) {
   require only_adds_tubes(start, before),
     only_adds_tubes(before, after),

@@ -1,5 +1,5 @@
-// How all the rows agree with one another. The guards in rules.stet only read the rows that a
-// change has edited, and state.stet proves that those are enough to keep all of this true.
+// How all the rows agree with one another. state.stet proves that a server only starts on rows
+// that are valid, and that every mutation keeps them so. None of this runs.
 part of state
 
 pub spec fn State.is_valid(self) -> Bool { @has_right_tubes() and @leaves_nobody_waiting() }
