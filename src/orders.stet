@@ -6,7 +6,7 @@ import /share/terms { Kind, max_tubes }
 import ./access { Member }
 import ./comparisons { Description, Standing }
 import ./lab/comparison { Comparison, Purpose }
-import ./lab/rack { Designs }
+import ./lab/rack { Designs, holds, serves }
 import ./roles { Role }
 import ./schedule
 import ./state { State }
@@ -135,6 +135,24 @@ spec fn is_cancelable(db: State, comparison: Comparison, seen: Standing) -> Bool
   }
 }
 
+// Each tube is still in its place for every other comparison that needed it.
+spec fn leaves_others_tubes(before: State, after: State, canceled: Int) -> Bool {
+  every run: Int {
+    if before.runs.row(run) is some(was) {
+      after.runs.row(run) is some(now)
+        and now.rack.slots.size == was.rack.slots.size
+        and every i, slot in was.rack.slots {
+          if slot is some(tube) {
+            every other in tube.needed_by {
+              other == canceled
+                or (holds(now.rack.slots[i], tube.design) and serves(now.rack.slots[i], other))
+            }
+          }
+        }
+    }
+  }
+}
+
 export mutation cancel(edit db: State, edit tx: Tx, seen: Seen<Standing>) {
   // Its scientist or a manager can always cancel until the run is locked, and nobody else can.
   claim succeeds
@@ -150,6 +168,7 @@ export mutation cancel(edit db: State, edit tx: Tx, seen: Seen<Standing>) {
     }
   }
 
+  claim if succeeds { leaves_others_tubes(old db, db, seen.value.number) }
   claim if succeeds and (old db).is_valid() { db.is_valid() }
 
   (member, number) = (access.acting_member(tx), seen.value.number)
@@ -168,5 +187,6 @@ export mutation cancel(edit db: State, edit tx: Tx, seen: Seen<Standing>) {
   })
 
   proof state.canceling_keeps_right_tubes(old db, db, number, standing.run)
+  prove leaves_others_tubes(old db, db, number)
   schedule.place_waiting(edit db)
 }

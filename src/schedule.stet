@@ -128,6 +128,7 @@ pub fn try_to_place(edit db: State, number: Int) {
   (run_number, chosen) = earliest_with_room(db.open_runs(), comparison.designs) else return
   var run = copy chosen
   run.rack.book(number, comparison.designs)
+  proof state.adding_splits_nothing(chosen, run)
   comparison.place = :in_run(run_number)
   db.runs.put(run_number, run)
   db.comparisons.put(number, comparison)

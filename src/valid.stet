@@ -77,6 +77,17 @@ spec fn differ_only_in(before: State, after: State, number: Int, run: Int?) -> B
     }
 }
 
+pub proof fn adding_splits_nothing(was: Run, now: Run) {
+  require keeps_tubes(was.rack.slots, now.rack.slots)
+  claim every number: Int, designs: Designs {
+    if has_all_tubes(was, number, designs) { has_all_tubes(now, number, designs) }
+  }
+
+  prove every number: Int, design: Text {
+    if has_tube_for(was.rack.slots, number, design) { has_tube_for(now.rack.slots, number, design) }
+  }
+}
+
 pub proof fn booking_keeps_right_tubes(before: State, after: State, number: Int, run: Int) {
   require differ_only_in(before, after, number, run)
   require before.comparisons.row(number) is some(order)
@@ -92,10 +103,7 @@ pub proof fn booking_keeps_right_tubes(before: State, after: State, number: Int,
   if not before.has_right_tubes() { return }
   (some(order), some(was), some(now)) =
     (before.comparisons.row(number), before.runs.row(run), after.runs.row(run)) else return
-  prove every other: Int, design: Text {
-    if has_tube_for(was.rack.slots, other, design) { has_tube_for(now.rack.slots, other, design) }
-  }
-
+  adding_splits_nothing(was, now)
   prove every other: Int, design: Text {
     if has_tube_for(now.rack.slots, other, design) {
       has_tube_for(was.rack.slots, other, design) or (other == number and order.designs.has(design))
@@ -106,12 +114,6 @@ pub proof fn booking_keeps_right_tubes(before: State, after: State, number: Int,
     if makes_for(after.runs.row(run), other, design) {
       makes_for(before.runs.row(run), other, design)
         or (other == number and order.designs.has(design))
-    }
-  }
-
-  prove every other: Int, designs: Designs {
-    if has_all_tubes(before.runs.row(run), other, designs) {
-      has_all_tubes(after.runs.row(run), other, designs)
     }
   }
 
