@@ -1,6 +1,8 @@
 import test_tabs { css }
 import server/scenarios { TestClient, wait }
 import ./account { signed_in }
+import ./catalog { Details }
+import ./comparisons
 import ./main { play }
 import ./orders { cancel_as, order, standing, stocked_lab, tubes_in }
 import ./people { invited }
@@ -136,5 +138,30 @@ test "a run isn't locked if its tube list has changed since the manager saw it" 
     seen = Seen.of(manager.send(Server.runs.one(run)))
     _ = order(bo, each("B R1", "A R1"))
     expect manager.send(Server.production.lock(seen)) fails e and e.code == "changed_elsewhere"
+  })
+}
+
+test "a change to the catalog shows in an open run's tube list, and not in a locked one's" {
+  play(() => {
+    (manager, ann, _) = stocked_lab()
+    (locked, made) = (open_run(manager, 4, day: 10), order(ann, "A R1"))
+    lock_run(manager, locked)
+    if each(false, true) { manager.send(Server.production.complete(locked)) }
+    (open, _) = (open_run(manager, 4, day: 20), order(ann, "A R1"))
+    sheet = copy manager.get("/sheets/runs/{locked}").body
+
+    first = Details { kind: :candidate, target: "HER2", format: "Fab" }
+    second = Details { kind: :reference, target: "EGFR", format: "IgG1" }
+    _ = manager.send(Server.catalog.update("A", Edit.of(first, second)))
+    _ = manager.send(Server.catalog.update("A", Edit.of(second, Details {
+      ..second,
+      format: "VHH",
+    })))
+
+    tubes = [locked, open].map(run => copy ann.send(Server.runs.one(run)).tubes[0])
+    expect tubes.map(it => "{it.kind.name} {it.target} {it.format}")
+      == ["candidate HER2 Fab", "reference EGFR VHH"]
+    expect manager.get("/sheets/runs/{locked}").body == sheet
+    expect ann.send(Server.comparisons.one(made)).samples[0].target == "HER2"
   })
 }
