@@ -6,7 +6,7 @@ import server/backend { Staff, Tx, User }
 import server/private_rows
 import /share/terms { Stage }
 import ./lab/comparison { Comparison, Purpose }
-import ./lab/design { Design }
+import ./lab/design { Design, Protein }
 import ./lab/run { Run }
 import ./roles { Role }
 import ./state { State }
@@ -40,6 +40,10 @@ pub fn catalog(db: State, _: Member) -> List<(Text, Design)> { db.designs.all().
 
 pub fn design(db: State, _: Member, code: Str) -> Design {
   db.designs.get(code) else fail calls.not_found("{code} isn't in the catalog.")
+}
+
+pub fn protein_in(db: State, _: Member, run_number: Int, code: Str) -> Protein {
+  db.protein_in(run_number, code) else panic("what was ordered is in the catalog")
 }
 
 // This counts the comparisons that were canceled too.

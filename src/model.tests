@@ -21,12 +21,14 @@ type Person = manager | ann | bo
 data ModelDesign { code: CodeName, kind: Kind, is_listed: Bool = true, is_retired: Bool = false }
 
 // An empty tube is "". `placed` has the run's orders, in the order that they came into it.
+// `locked_catalog` is the catalog as it was when the run was locked.
 data ModelRun {
   tubes: List<Text>,
   day: Int,
   stage: Stage = :open,
   is_deleted: Bool = false,
   placed: List<Int> = [],
+  locked_catalog: List<ModelDesign> = [],
 }
 
 data ModelOrder { by: Person, choice: Choice, run: Int? = none, is_canceled: Bool = false }
@@ -45,6 +47,11 @@ fn ModelRun.is_open(self) -> Bool { @stage is :open and not @is_deleted }
 
 fn Model.design(self, code: Str) -> ModelDesign {
   copy @designs.first_where(it => it.code == code) else panic("no such design")
+}
+
+fn Model.kind_in(self, run: ModelRun, code: Str) -> Kind {
+  catalog = if run.stage is :open { @designs } else { run.locked_catalog }
+  catalog.first_where(it => it.code == code)?.kind else panic("no such design")
 }
 
 fn Model.offers(self, wanted: [Text], kind: Kind) -> Bool {
@@ -225,6 +232,7 @@ fn Model.take_step(edit self, people: [TestClient], step: Step) {
       @cancel(people, by, @orders.size - pick % @orders.size)
     :on_run(pick, run_step) if not @runs.is_empty() => {
       number = @runs.size - pick % @runs.size
+      if @runs[number - 1].is_open() { @runs[number - 1].locked_catalog = @designs }
       @runs[number - 1].take_step(people[0], number, run_step)
     }
     :on_design(pick, is_reference, catalog_step) => {
@@ -256,7 +264,7 @@ fn Model.expect_same_runs(self, member: TestClient) {
     var tubes = List<(Int, Text, Kind, List<Int>)>()
     for position, code in run.tubes {
       if code != "" {
-        tubes.push((position + 1, code, @design(code).kind, @needing(run, code)))
+        tubes.push((position + 1, code, @kind_in(run, code), @needing(run, code)))
       }
     }
 

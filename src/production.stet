@@ -68,6 +68,7 @@ export mutation lock(staff: Staff, edit db: State, edit tx: Tx, seen: Seen<Summa
     db.runs.row(seen.value.number) is some(run)
       and run.stage is :locked
       and runs.lists(seen.value.tubes, run.rack.slots)
+      and runs.describes(seen.value.tubes, db, seen.value.number)
   }
 
   (manager, number) = (access.manager(staff), seen.value.number)

@@ -69,6 +69,14 @@ fn keeps_locked_runs(before: State, after: State) -> Bool {
   })
 }
 
+// Another rule keeps a design that has been ordered in the catalog, so this is about edits.
+fn keeps_locked_proteins(before: State, after: State) -> Bool {
+  after.designs.all_changes(before.designs, (code, was, now) => {
+    was is none or now is none or before.locked_runs_with(code)
+      .all(run => { after.protein_in(run, code) == before.protein_in(run, code) })
+  })
+}
+
 fn keeps_locked_plans(before: State, after: State) -> Bool {
   after.runs.all_changes(before.runs, (_, old_run, new_run) => {
     was = old_run else return true

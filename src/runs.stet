@@ -63,21 +63,31 @@ pub spec fn lists(tubes: [Tube], slots: [rack.Tube?]) -> Bool {
   }
 }
 
-pub fn tubes_of(db: State, member: Member, rack: Rack) -> List<Tube> {
-  claim if succeeds { lists(result, rack.slots) }
+// Each tube has the kind, target and format that are on record for this run.
+pub spec fn describes(tubes: [Tube], db: State, number: Int) -> Bool {
+  every tube in tubes {
+    db.protein_in(number, tube.design) is some(it)
+      and it.kind == tube.kind
+      and it.target == tube.target
+      and it.format == tube.format
+  }
+}
+
+pub fn tubes_of(db: State, member: Member, number: Int, rack: Rack) -> List<Tube> {
+  claim lists(result, rack.slots) and describes(result, db, number)
 
   var tubes = List<Tube>()
   for position, slot in rack.slots {
-    invariant lists(tubes, rack.slots[..position])
+    invariant lists(tubes, rack.slots[..position]) and describes(tubes, db, number)
 
     tube = slot else continue
-    design = access.design(db, member, tube.design)
+    protein = access.protein_in(db, member, number, tube.design)
     tubes.push(Tube {
       number: position + 1,
       design: tube.design,
-      kind: design.kind,
-      target: design.target,
-      format: design.format,
+      kind: protein.kind,
+      target: protein.target,
+      format: protein.format,
       needed_by: tube.needed_by,
     })
   }
@@ -91,7 +101,7 @@ pub fn summary_of(db: State, member: Member, number: Int, run: Run) -> Summary {
     plan: plan_of(run),
     stage: run.stage,
     capacity: run.rack.slots.size,
-    tubes: tubes_of(db, member, run.rack),
+    tubes: tubes_of(db, member, number, run.rack),
     tubes_saved: run.rack.tubes_saved(),
     locked_at: run.locked_at,
     completed_at: run.completed_at,
@@ -118,7 +128,7 @@ export query past(user: User, db: State) -> List<PastRun> {
 
 export query one(user: User, db: State, number: Int) -> Summary {
   claim if succeeds {
-    db.runs.row(number) is some(run) and lists(result.tubes, run.rack.slots)
+    db.runs.row(number) is some(run) and lists(result.tubes, run.rack.slots) and describes(result.tubes, db, number)
   }
 
   member = access.member(user)

@@ -9,7 +9,7 @@ import server/saved_state { Tx }
 import server/store
 import /share/terms { Kind, max_tubes }
 import ./lab/comparison { Comparison, ComparisonIndexes, Purpose }
-import ./lab/design { Design, DesignIndexes }
+import ./lab/design { Design, DesignIndexes, Protein }
 import ./lab/rack { Designs, Tube, adds_only, has_tube_for, holds, keeps_tubes, serves }
 import ./lab/run { Run, RunIndexes }
 import ./roles { Role }
@@ -50,6 +50,23 @@ pub fn State.waiting_numbers(self) -> List<Int> {
   }
 
   @comparisons.all_with_key(it => it.waiting, true).keys()
+}
+
+// The runs that have a tube of this design, and are locked or complete.
+pub fn State.locked_runs_with(self, code: Str) -> List<Int> {
+  claim every number: Int {
+    result.has(number)
+      == (@runs.row(number) is some(run) and run.stage is not :open and run.rack.has(code))
+  }
+
+  @runs.all().keys().filter(number => {
+    @runs.read(number, run => run.stage is not :open and run.rack.has(code)) == true
+  })
+}
+
+// What this run's tube list says of a design.
+pub fn State.protein_in(self, _run: Int, code: Str) -> Protein? {
+  @designs.get(code).map(design => design.protein())
 }
 
 pub State is store.Tables
@@ -110,6 +127,12 @@ pub State is saved_state.Stored {
     kept_locks =
       tx.keeps_rule("a locked run's tube list never changes", keeps_locked_runs(before, after))
     proved require kept_locks
+
+    kept_proteins = tx.keeps_rule(
+      "a locked tube's kind, target and format never change",
+      keeps_locked_proteins(before, after),
+    )
+    proved require kept_proteins
 
     kept_dates = tx.keeps_rule(
       "a locked run's start date and label never change",

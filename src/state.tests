@@ -200,6 +200,21 @@ test "a locked run's tube list never changes" {
     == rule
 }
 
+test "a locked tube's kind, target and format never change" {
+  (stage, code) = (each(Stage.all), each("A", "C"))
+  edited = each(
+    Design { ..a_design, kind: :reference },
+    Design { ..a_design, target: "EGFR" },
+    Design { ..a_design, format: "IgG1" },
+  )
+  broken = broken_rule("meg", :manager, stage, lab => lab.designs.put(code, edited))
+  rule = "a locked tube's kind, target and format never change"
+  expect broken == if stage is :open or code == "C" { none } else { some(rule) }
+
+  retired = Design { ..a_design, notes: "Unstable", is_retired: true }
+  expect broken_rule("meg", :manager, stage, lab => lab.designs.put(code, retired)) is none
+}
+
 test "a locked run's start date and label never change" {
   (stage, later) = (each(Stage.all), time.date(Moment.epoch() + 24h))
   changes_label = each(true, false)

@@ -21,7 +21,7 @@ pub fn add_route(edit router: backend.Router) {
 fn download(db: State, manager: access.Member, number: Int) -> http.Response {
   run = access.run(db, manager, number)
   name = if run.stage is :open { "run-{number}-draft.csv" } else { "run-{number}.csv" }
-  sheets.download(name, sheet_of(runs.tubes_of(db, manager, run.rack)))
+  sheets.download(name, sheet_of(runs.tubes_of(db, manager, number, run.rack)))
 }
 
 fn sheet_of(tubes: [Tube]) -> csv.Writer {

@@ -5,6 +5,11 @@ import /share/terms { Kind, Label, Notes }
 
 pub data Design { kind: Kind, target: Label, format: Label, notes: Notes, is_retired: Bool = false }
 
+// What a tube list says of a design, beside its code name.
+pub data Protein { kind: Kind, target: Label, format: Label }
+
+pub fn Design.protein(self) -> Protein { Protein { kind: @kind, target: @target, format: @format } }
+
 pub data DesignIndexes { name_key: store.Index<Text> }
 
 // On a tube's label, "AB-1" and "ab-1" would be taken for the same design.
