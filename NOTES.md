@@ -38,7 +38,7 @@ The brief leaves these open. Each says what the app does for now.
 
 ### Runs and the catalog
 - A run goes from open to locked to complete, and never back.
-- Once a run is locked, its tube list never changes: each tube keeps its design, and the comparisons that need it. Nor do its start date, its label or its time of locking.
+- Once a run is locked, its tube list never changes: each tube keeps its design, that design's kind, target and format, and the comparisons that need it. Nor do its start date, its label or its time of locking.
 - No comparison joins a locked run, or is canceled from one.
 - A run's or a comparison's number is never used again.
 - No two designs have the same code name, even in different capitals.
@@ -51,7 +51,7 @@ The brief leaves these open. Each says what the app does for now.
 - An empty run can be deleted, and can't be locked.
 - A code name is what's written on a tube, so it can't be edited. To mend a typo, remove the design and add it again.
 - The catalog says whether a design is a candidate or a reference, and it can only be ordered as that. A manager can change which it is, and earlier orders stay as they were.
-- A tube list shows each design's kind, target and format as the catalog has them now, even in a locked run.
+- An open run's tube list shows each design's kind, target and format as the catalog has them now.
 - A lock is refused if the tube list has changed since the manager saw it, and a cancellation if the comparison has since been placed. They can look and press again.
 - Changing a run's start date changes which run is filled first from then on. Nothing that's placed is moved.
 - A comparison has at most 384 designs, counting its references.

@@ -5,7 +5,7 @@ import unicode
 import server/backend { Staff, User }
 import /share/terms { CodeName, Kind, Label, Notes }
 import ./access { Member }
-import ./lab/design { Design }
+import ./lab/design { Design, Protein }
 import ./state { State }
 
 pub data Details { kind: Kind, target: Label = "", format: Label = "", notes: Notes = "" }
@@ -48,9 +48,22 @@ export mutation add(_: Staff, edit db: State, codes: List<CodeName>, details: De
   }
 }
 
+// A run that has a copy already has it from an earlier edit, and so from nearer to its lock.
+fn keep_for_locked_runs(edit db: State, code: Str, protein: Protein) {
+  locked = db.locked_runs_with(code)
+  for done, run in locked {
+    invariant every earlier in locked[..done] {
+      db.locked_proteins.row((earlier, code)) is not none
+    }
+
+    if not db.locked_proteins.has((run, code)) { db.locked_proteins.put((run, code), protein) }
+  }
+}
+
 export mutation update(staff: Staff, edit db: State, code: Text, change: Edit<Details>) -> Details {
   saved = access.design(db, access.manager(staff), code)
   changed = design_of(change.over(details_of(saved)), saved.is_retired)
+  keep_for_locked_runs(edit db, code, saved.protein())
   db.designs.put(code, changed)
   details_of(changed)
 }

@@ -54,12 +54,17 @@ pub fn description_of(db: State, member: Member, number: Int) -> Description {
   Description { title: purpose.title, notes: purpose.notes }
 }
 
-// A sample's kind is the one that it was ordered as, whatever the catalog says now.
+// A sample's kind is the one that it was ordered as, whatever the catalog says now. Its target is
+// the one on its run's tube list.
 fn samples_of(db: State, member: Member, comparison: Comparison) -> List<Sample> {
   comparison.designs.map(code => {
-    design = access.design(db, member, code)
+    protein = match comparison.place {
+      :in_run(run) => access.protein_in(db, member, run, code)
+      else => access.design(db, member, code).protein()
+    }
+
     kind: Kind = if comparison.references.has(code) { :reference } else { :candidate }
-    Sample { code, kind, target: design.target }
+    Sample { code, kind, target: protein.target }
   })
 }
 

@@ -72,9 +72,15 @@ fn keeps_locked_runs(before: State, after: State) -> Bool {
 // Another rule keeps a design that has been ordered in the catalog, so this is about edits.
 fn keeps_locked_proteins(before: State, after: State) -> Bool {
   after.designs.all_changes(before.designs, (code, was, now) => {
-    was is none or now is none or before.locked_runs_with(code)
-      .all(run => { after.protein_in(run, code) == before.protein_in(run, code) })
+    if was is none or now is none { return true }
+    locked = before.locked_runs_with(code)
+    locked.all(run => after.protein_in(run, code) == before.protein_in(run, code))
   })
+    and after.locked_proteins.all_changes(before.locked_proteins, ((run, code), was, now) => {
+      was is none
+        and now == before.protein_in(run, code)
+        and before.runs.read(run, it => it.stage) is some(:locked | :complete)
+    })
 }
 
 fn keeps_locked_plans(before: State, after: State) -> Bool {

@@ -128,7 +128,9 @@ export query past(user: User, db: State) -> List<PastRun> {
 
 export query one(user: User, db: State, number: Int) -> Summary {
   claim if succeeds {
-    db.runs.row(number) is some(run) and lists(result.tubes, run.rack.slots) and describes(result.tubes, db, number)
+    db.runs.row(number) is some(run)
+      and lists(result.tubes, run.rack.slots)
+      and describes(result.tubes, db, number)
   }
 
   member = access.member(user)

@@ -26,6 +26,9 @@ pub type State {
   pub runs: store.Table<Int, Run, store.InMemory, RunIndexes> = store.Table(),
   pub comparisons: store.Table<Int, Comparison, store.InMemory, ComparisonIndexes> = store.Table(),
   pub purposes: store.Table<Int, Private<Purpose>> = store.Table(),  // by comparison
+
+  // By run and code name. Editing a design leaves here what each locked run had of it.
+  pub locked_proteins: store.Table<(Int, Text), Protein> = store.Table(),
   pub last_run: Int = 0,
   pub last_comparison: Int = 0,
 }
@@ -64,8 +67,9 @@ pub fn State.locked_runs_with(self, code: Str) -> List<Int> {
   })
 }
 
-// What this run's tube list says of a design.
-pub fn State.protein_in(self, _run: Int, code: Str) -> Protein? {
+// What this run's tube list says of a design. It follows the catalog until the run is locked.
+pub fn State.protein_in(self, run: Int, code: Str) -> Protein? {
+  if @locked_proteins.get((run, code)) is some(protein) { return protein }
   @designs.get(code).map(design => design.protein())
 }
 
@@ -99,6 +103,7 @@ pub State is saved_state.Stored {
       runs: _,
       comparisons: _,
       purposes: _,
+      locked_proteins: _,
       last_run: _,
       last_comparison: _,
     } = after

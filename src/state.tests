@@ -215,6 +215,31 @@ test "a locked tube's kind, target and format never change" {
   expect broken_rule("meg", :manager, stage, lab => lab.designs.put(code, retired)) is none
 }
 
+test "what's kept for a locked run is what it had, and stays" {
+  (stage, rule) = (each(Stage.all), "a locked tube's kind, target and format never change")
+  (had, edited) = (a_design.protein(), Design { ..a_design, format: "IgG1" })
+  broken = broken_rule("meg", :manager, stage, lab => {
+    lab.locked_proteins.put((1, "A"), had)
+    lab.designs.put("A", edited)
+  })
+
+  expect broken == if stage is :open { some(rule) } else { none }
+  expect broken_rule(
+    "meg",
+    :manager,
+    stage,
+    lab => lab.locked_proteins.put((1, "A"), edited.protein()),
+  ) == rule
+
+  var before = starting_state()
+  edit_run(edit before, 1, it => { it.stage = :locked })
+  before.locked_proteins.put((1, "A"), edited.protein())
+  expect broken_rule_from(before, "meg", :manager, lab => lab.locked_proteins.remove((1, "A")))
+    == rule
+  expect broken_rule_from(before, "meg", :manager, lab => lab.locked_proteins.put((1, "A"), had))
+    == rule
+}
+
 test "a locked run's start date and label never change" {
   (stage, later) = (each(Stage.all), time.date(Moment.epoch() + 24h))
   changes_label = each(true, false)
