@@ -1,10 +1,18 @@
 #!/usr/bin/env python3
-"""Runs the built server with the largest runs and comparisons that it allows, and a long queue."""
+"""Runs the built server with the largest runs and comparisons that it allows, and a long queue.
+
+Then one person orders all that they can, and the lab has to go on working.
+"""
 import datetime, http.cookiejar, json, os, subprocess, time, urllib.error, urllib.request, uuid
 
 URL = os.environ["URL"]
 opener = urllib.request.build_opener(urllib.request.HTTPCookieProcessor(http.cookiejar.CookieJar()))
 slowest = {}
+codes = [f"KESTREL-ROUND-3-{i:05}" for i in range(5000)]
+
+
+class Refused(Exception):
+    pass
 
 
 def call(name, **arguments):
@@ -14,7 +22,7 @@ def call(name, **arguments):
     try:
         reply = json.load(opener.open(request))
     except urllib.error.HTTPError as refusal:
-        raise SystemExit(f"{name}: {refusal.code} {refusal.read()}")
+        raise Refused(f"{name}: {refusal.code} {refusal.read()}") from None
     slowest[name] = max(slowest.get(name, 0), time.monotonic() - began)
     return reply
 
@@ -38,12 +46,17 @@ def order(codes):
     return call("orders/place", about={"title": "Screen"}, choice=choice)
 
 
-def fill_the_lab():
+def cancel(number):
+    call("orders/cancel", seen=call("comparisons/one", number=number)["standing"])
+
+
+def stock_the_catalog():
     call("account/sign_in", email="admin@example.com", password="a-long-password")
-    codes = [f"KESTREL-ROUND-3-{i:05}" for i in range(5000)]
     call("catalog/add", codes=codes, details={"kind": "candidate"})
     call("catalog/add", codes=["REFERENCE"], details={"kind": "reference"})
 
+
+def fill_the_lab():
     # Ten full runs. Fifty more comparisons share the first, and a hundred have to wait.
     for i in range(10):
         open_run()
@@ -55,7 +68,7 @@ def fill_the_lab():
     assert len(call("runs/waiting")) == 100
 
     # Each of these tries the whole queue again.
-    call("orders/cancel", seen=call("comparisons/one", number=10)["standing"])
+    cancel(10)
     assert open_run() == 11
     assert len(call("runs/waiting")) == 98
 
@@ -67,14 +80,41 @@ def fill_the_lab():
         call(query)
 
 
-settings = {"ADMIN_EMAIL": "admin@example.com", "ADMIN_PASSWORD": "a-long-password", "DATA": "data"}
-server = subprocess.Popen([os.environ["PROGRAM"]], env=os.environ | settings, stderr=subprocess.DEVNULL)
-try:
-    wait_for_server()
-    fill_the_lab()
-finally:
-    server.terminate()
-    server.wait()
+def flood(choices):
+    """Orders each of these, until the server says that one person has ordered enough."""
+    for choice in choices:
+        try:
+            order(choice)
+        except Refused as refusal:
+            assert "too_many_orders" in str(refusal), refusal
+            return
+
+
+def flood_the_waiting_list():
+    for i in range(10):
+        open_run()
+        order(codes[i * 383 :][:383])
+    flood(codes[3830 + i % 700 :][:383] for i in range(8000))
+    cancel(11)
+    cancel(1)
+    open_run()
+
+
+def flood_one_run():
+    flood(codes[:383] for _ in range(1500))
+    call("production/lock", seen=call("runs/one", number=open_run()))
+
+
+for scene in [fill_the_lab, flood_the_waiting_list, flood_one_run]:
+    settings = {"ADMIN_EMAIL": "admin@example.com", "ADMIN_PASSWORD": "a-long-password", "DATA": scene.__name__}
+    server = subprocess.Popen([os.environ["PROGRAM"]], env=os.environ | settings, stderr=subprocess.DEVNULL)
+    try:
+        wait_for_server()
+        stock_the_catalog()
+        scene()
+    finally:
+        server.terminate()
+        server.wait()
 
 for name, seconds in slowest.items():
     print(f"{name}: {seconds * 1000:.0f} ms at most")
