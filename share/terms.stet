@@ -22,6 +22,10 @@ pub const max_tubes = 384
 
 pub type Capacity = Int where 2 <= it <= max_tubes, "A run has from 2 to 384 tubes."
 
+// How many comparisons one person can have waiting or in open runs. Each makes more work for every
+// cancellation and new run. This is enough to order the largest run one design at a time.
+pub const max_pending = 500
+
 pub table Stage | label: Str {
   open          | "Open"
   locked        | "Locked"

@@ -183,6 +183,14 @@ fn sizes_are_in_range(before: State, after: State) -> Bool {
     )
 }
 
+fn orders_within_limit(before: State, after: State) -> Bool {
+  after.comparisons.all_new_values(
+    before.comparisons,
+    order => order.scientist_id,
+    id => before.pending_count(id) < max_pending,
+  )
+}
+
 // A new row's number is above every earlier one, even a deleted run's. So a lower number is older.
 fn numbers_go_up(before: State, after: State) -> Bool {
   after.last_run >= before.last_run

@@ -7,7 +7,7 @@ import server/members
 import server/private_rows { Private }
 import server/saved_state { Tx }
 import server/store
-import /share/terms { Kind, max_tubes }
+import /share/terms { Kind, max_pending, max_tubes }
 import ./lab/comparison { Comparison, ComparisonIndexes, Purpose }
 import ./lab/design { Design, DesignIndexes, Protein }
 import ./lab/rack { Designs, Tube, adds_only, has_tube_for, holds, keeps_tubes, serves }
@@ -53,6 +53,17 @@ pub fn State.waiting_numbers(self) -> List<Int> {
   }
 
   @comparisons.all_with_key(it => it.waiting, true).keys()
+}
+
+// How many of this person's comparisons are waiting, or in a run that's still open.
+pub fn State.pending_count(self, scientist_id: Str) -> Int {
+  @comparisons.all_with_key(it => it.scientist, scientist_id).keys().count(number => {
+    match @comparisons.read(number, it => copy it.place) {
+      some(:waiting) => true
+      some(:in_run(run)) => @runs.read(run, it => it.stage) == :open
+      else => false
+    }
+  })
 }
 
 // The runs that have a tube of this design, and are locked or complete.
@@ -202,6 +213,12 @@ pub State is saved_state.Stored {
       sizes_are_in_range(before, after),
     )
     proved require kept_limits
+
+    kept_shares = tx.keeps_rule(
+      "nobody orders while they have 500 comparisons waiting or in open runs",
+      orders_within_limit(before, after),
+    )
+    proved require kept_shares
 
     kept_numbers = tx.keeps_rule("a number is never used again", numbers_go_up(before, after))
     proved require kept_numbers

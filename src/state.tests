@@ -380,6 +380,27 @@ test "a run has 2 to 384 tubes, and no comparison needs more" {
   expect passes(sizes_are_in_range, lab => lab.comparisons.put(3, large)) == (size != 385)
 }
 
+test "nobody orders while they have 500 comparisons waiting or in open runs" {
+  (more, stage, by) = (each(498, 499), each(Stage.all), each("ann", "bo"))
+  var before = starting_state()
+  edit_run(edit before, 1, it => { it.stage = stage })
+  gone = comparison_of("ann", ["A", "R"], :canceled(by: "ann", at: Moment.epoch()))
+  before.comparisons.put(3, gone)
+  for i in 0..more {
+    before.comparisons.put(4 + i, comparison_of("ann", ["A", "B", "C", "R"], :waiting))
+  }
+
+  // Ann's comparison 1 only counts while run 1 is open.
+  is_full = by == "ann" and more == 499 and stage is :open
+  rule = "nobody orders while they have 500 comparisons waiting or in open runs"
+  expect broken_rule_from(
+    before,
+    by,
+    :scientist,
+    lab => book(edit lab, 600, by, ["C", "R"], run: 2),
+  ) == if is_full { some(rule) } else { none }
+}
+
 // The tests above call the invariants by name, and would pass if one were left out of the list.
 test "each invariant is checked when a change is saved" {
   (order, rule) = each(
