@@ -8,6 +8,7 @@ The brief leaves these open. Each says what the app does for now.
 - **Does a run close on its start date?** No. It's marked as overdue, and takes orders until a manager locks it.
 - **Can a lock be undone, or a comparison be canceled after it?** No, since the tubes may already be in production.
 - **How many is "several designs"?** One or more, with at least one reference.
+- **Is 500 the right limit for one person?** That's how many comparisons they can have waiting or in open runs. With no limit, one account could make every cancellation and new run fail. A lower one would be safer against several accounts at once.
 
 ## Rules that must always hold
 
@@ -34,6 +35,7 @@ The brief leaves these open. Each says what the app does for now.
 - A comparison goes in the earliest open run with room, and a design that's already in that run counts as free.
 - Nobody is left waiting while an open run has room for their comparison.
 - A comparison has at least one candidate and one reference.
+- Nobody orders while they have 500 comparisons waiting or in open runs.
 - What was ordered never changes, and a comparison that has been placed never moves to another run.
 
 ### Runs and the catalog

@@ -2,7 +2,7 @@
 import calls { Edit, Seen }
 import server/backend { Tx }
 import server/private_rows { Private }
-import /share/terms { Kind, max_tubes }
+import /share/terms { Kind, max_pending, max_tubes }
 import ./access { Member }
 import ./comparisons { Description, Standing }
 import ./lab/comparison { Comparison, Purpose }
@@ -56,15 +56,24 @@ pub fn designs_of(db: State, member: Member, choice: Choice) -> Designs {
   Designs.of(codes) else fail calls.invalid("A design is listed twice.")
 }
 
+fn check_under_limit(db: State, scientist: Member) {
+  if db.pending_count(scientist.id) >= max_pending {
+    fail calls.invalid(
+      "You have {max_pending} comparisons waiting or scheduled. Cancel one, or wait for a run to be locked."
+    ).with_code("too_many_orders")
+  }
+}
+
 fn private_purpose(scientist: Member, about: Description) -> Private<Purpose> {
   Private(scientist.id, Purpose { title: about.title, notes: about.notes })
 }
 
 // Returns the new comparison's number.
 export mutation place(edit db: State, edit tx: Tx, about: Description, choice: Choice) -> Int {
-  // Every valid order from a member of the lab is accepted, and no other.
+  // Every valid order from a member of the lab who is under the limit is accepted, and no other.
   claim succeeds
     == (old tx.role >= Role.scientist.rank()
+      and (old db).pending_count(old tx.user_id) < max_pending
       and can_be_made(old db, choice)
       and not choice.candidates.is_empty()
       and not choice.references.is_empty())
@@ -85,6 +94,7 @@ export mutation place(edit db: State, edit tx: Tx, about: Description, choice: C
   claim if succeeds and (old db).is_valid() { db.is_valid() }
 
   scientist = access.acting_member(tx)
+  check_under_limit(db, scientist)
   designs = designs_of(db, scientist, choice)
   if choice.candidates.is_empty() {
     fail calls.invalid("Choose at least one design to test.", field: "candidates")

@@ -105,7 +105,21 @@ def flood_one_run():
     call("production/lock", seen=call("runs/one", number=open_run()))
 
 
-for scene in [fill_the_lab, flood_the_waiting_list, flood_one_run]:
+def order_one_design_at_a_time():
+    first, _ = open_run(), open_run()
+    flood([code] for code in codes[:600])
+    assert len(call("comparisons/mine")) == 500
+    cancel(500)
+    flood([code] for code in codes[600:700])
+    assert len(call("comparisons/mine")) == 501
+
+    # The 383 in a locked run no longer count.
+    call("production/lock", seen=call("runs/one", number=first))
+    flood([code] for code in codes[700:1200])
+    assert len(call("comparisons/mine")) == 501 + 383
+
+
+for scene in [fill_the_lab, flood_the_waiting_list, flood_one_run, order_one_design_at_a_time]:
     settings = {"ADMIN_EMAIL": "admin@example.com", "ADMIN_PASSWORD": "a-long-password", "DATA": scene.__name__}
     server = subprocess.Popen([os.environ["PROGRAM"]], env=os.environ | settings, stderr=subprocess.DEVNULL)
     try:
