@@ -178,6 +178,9 @@ export mutation cancel(edit db: State, edit tx: Tx, seen: Seen<Standing>) {
     }
   }
 
+  // Leaving the waiting list makes no room, so it doesn't try the whole list, however long that is.
+  claim if seen.value.run is none { schedule.place_waiting never called }
+
   claim if succeeds { leaves_others_tubes(old db, db, seen.value.number) }
   claim if succeeds and (old db).is_valid() { db.is_valid() }
 
@@ -198,5 +201,5 @@ export mutation cancel(edit db: State, edit tx: Tx, seen: Seen<Standing>) {
 
   proof state.canceling_keeps_right_tubes(old db, db, number, standing.run)
   prove leaves_others_tubes(old db, db, number)
-  schedule.place_waiting(edit db)
+  if standing.run is not none { schedule.place_waiting(edit db) }
 }
