@@ -31,6 +31,18 @@ test "a code name is taken in any capitals, and then none of its family is added
   })
 }
 
+test "a code name that only differs by what can't be seen isn't listed as another design" {
+  play(() => {
+    (manager, details) = (signed_in("admin"), Details { kind: :reference })
+    manager.send(Server.catalog.add(["REF 1"], details))
+    pasted =
+      CodeName.of(each("REF 1\u{200b}", "REF\u{a0}1", "REF  1", "RE\u{ad}F 1", "REF\t1")) else never
+    expect manager.send(Server.catalog.add(["REF 2", pasted], details)) fails e
+      and e.message == "{pasted} has a hidden character or an odd space. Type it in by hand."
+    expect manager.send(Server.catalog.list()).map(entry => entry.code) == ["REF 1"]
+  })
+}
+
 test "a manager pastes in a family, then edits, retires and removes designs" with test_tabs {
   play(() => {
     tab = signed_in("admin").open_tab("/catalog")
