@@ -43,7 +43,12 @@ fn describes_own(before: State, after: State, tx: Tx) -> Bool {
   })
 }
 
-// ## How runs and comparisons may change
+// ## How designs, runs and comparisons may change
+
+// This is only about a new design, since an older one may have been ordered, and then has to stay.
+fn adds_legible_codes(before: State, after: State) -> Bool {
+  after.designs.all_changes(before.designs, (code, was, _) => was is not none or is_legible(code))
+}
 
 fn keeps_run_sizes(before: State, after: State) -> Bool {
   after.runs.all_changes(before.runs, (_, old_run, new_run) => {

@@ -9,7 +9,7 @@ import server/saved_state { Tx }
 import server/store
 import /share/terms { Kind, max_pending, max_tubes }
 import ./lab/comparison { Comparison, ComparisonIndexes, Purpose }
-import ./lab/design { Design, DesignIndexes, Protein }
+import ./lab/design { Design, DesignIndexes, Protein, is_legible }
 import ./lab/rack { Designs, Tube, adds_only, has_tube_for, holds, keeps_tubes, serves }
 import ./lab/run { Run, RunIndexes }
 import ./roles { Role }
@@ -126,6 +126,10 @@ pub State is saved_state.Stored {
     kept_catalog =
       tx.keeps_rule("only a manager changes the catalog", may_change_catalog(before, after, tx))
     proved require kept_catalog
+
+    kept_codes =
+      tx.keeps_rule("a code name has no hidden characters", adds_legible_codes(before, after))
+    proved require kept_codes
 
     kept_plans = tx.keeps_rule(
       "only a manager opens, plans, locks or deletes a run",

@@ -59,6 +59,18 @@ test "only a manager changes the catalog" {
     == "only a manager changes the catalog"
 }
 
+test "a code name has no hidden characters" {
+  expect broken_rule("meg", :manager, lab => lab.designs.put("A\u{200b}", a_design))
+    == "a code name has no hidden characters"
+
+  // One that an earlier release listed can still be retired.
+  var before = starting_state()
+  before.designs.put("A\u{200b}", a_design)
+  retired = Design { ..a_design, is_retired: true }
+  expect broken_rule_from(before, "meg", :manager, lab => lab.designs.put("A\u{200b}", retired))
+    is none
+}
+
 fn edit_run(edit lab: State, number: Int, change: fn(edit Run)) {
   expect lab.runs.update(number, change)
 }

@@ -10,6 +10,15 @@ pub data Protein { kind: Kind, target: Label, format: Label }
 
 pub fn Design.protein(self) -> Protein { Protein { kind: @kind, target: @target, format: @format } }
 
+// Whether all of a code name can be seen on a screen or a label. If not, it could pass for another.
+pub fn is_legible(code: Str) -> Bool {
+  for c in code.chars {
+    if not unicode.is_printable(c) or unicode.is_default_ignorable(c) { return false }
+  }
+
+  not code.contains("  ")
+}
+
 pub data DesignIndexes { name_key: store.Index<Text> }
 
 // On a tube's label, "AB-1" and "ab-1" would be taken for the same design.
