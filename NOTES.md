@@ -9,6 +9,7 @@ The brief leaves these open. Each says what the app does for now.
 - **Can a lock be undone, or a comparison be canceled after it?** No, since the tubes may already be in production.
 - **How many is "several designs"?** One or more, with at least one reference.
 - **Is 500 the right limit for one person?** That's how many comparisons they can have waiting or in open runs. With no limit, one account could make every cancellation and new run fail. A lower one would be safer against several accounts at once.
+- **Should code names that only look alike be refused?** A dash in place of a hyphen, or a Greek Α in place of an A, makes a different design, with a tube of its own. Allowing only ASCII would stop that, and names such as TNF-α too.
 
 ## Rules that must always hold
 
@@ -44,6 +45,7 @@ The brief leaves these open. Each says what the app does for now.
 - No comparison joins a locked run, or is canceled from one.
 - A run's or a comparison's number is never used again.
 - No two designs have the same code name, even in different capitals.
+- A new code name has no hidden characters, and no spaces but single plain ones.
 - Only designs in the catalog can be ordered, and one that has been ordered is never removed from it.
 
 ## Other rules

@@ -5,7 +5,7 @@ import unicode
 import server/backend { Staff, User }
 import /share/terms { CodeName, Kind, Label, Notes }
 import ./access { Member }
-import ./lab/design { Design, Protein }
+import ./lab/design { Design, Protein, is_legible }
 import ./state { State }
 
 pub data Details { kind: Kind, target: Label = "", format: Label = "", notes: Notes = "" }
@@ -40,6 +40,17 @@ export mutation add(_: Staff, edit db: State, codes: List<CodeName>, details: De
   }
 
   for code in codes {
+    invariant every listed: Text {
+      if (old db).designs.row(listed) is some(design) { db.designs.row(listed) == design }
+    }
+
+    if not is_legible(code) {
+      fail calls.invalid(
+        "{code} has a hidden character or an odd space. Type it in by hand.",
+        field: "codes",
+      )
+    }
+
     if db.designs.find(it => it.name_key, unicode.name_key(code)) is some((taken, _)) {
       fail calls.invalid("The code name {taken} is taken.", field: "codes")
     }
