@@ -1,5 +1,6 @@
 import test_tabs { BrowserTab, css }
 import server/scenarios { TestClient, anonymous, wait }
+import /share/terms { CodeName }
 import ./account { joined, signed_in }
 import ./catalog { Details }
 import ./main { play }
@@ -214,6 +215,18 @@ test "the pickers offer what can be ordered, and say what's already in a run" wi
     tab.type("References", "r3")
     tab.press("enter")
     expect tab.texts(css(".chip .code")) == ["R3"]
+  })
+}
+
+test "a pasted code name is taken for the design that the catalog would take it for"
+    with test_tabs {
+  play(() => {
+    (manager, ann, _) = stocked_lab()
+    listed: List<CodeName> = ["i2", "İ2", "Straße", "Müller"]
+    manager.send(Server.catalog.add(listed, Details { kind: :candidate }))
+    tab = ann.open_tab("/order")
+    fill_in(tab, "İ2, I2, STRASSE, Mu\u{308}ller", "r1")
+    expect tab.texts(css(".chip .code")) == ["İ2", "i2", "Straße", "Müller", "R1"]
   })
 }
 
