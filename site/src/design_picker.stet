@@ -1,6 +1,7 @@
 // A field for choosing designs of one kind, by searching the catalog or by pasting code names.
 import locale
 import text_search
+import unicode
 import widgets/combobox { Option }
 import ../../share/terms { Kind }
 import ../../src/catalog { Entry }
@@ -33,7 +34,7 @@ pub view DesignPicker(
       chosen={@chosen.map(option)}
       options={@offered.map(option)}
       on.search={@search = value}
-      on.change={@chosen = Set.of(value.map(it => as_listed(it.value, entries))).keys()}
+      on.change={@chosen = as_listed(value, entries)}
     >
       view chip(picked) {
         <span class="code" class.unknown={not @on_offer.has(picked.value)}>{picked.label}</span>
@@ -61,14 +62,15 @@ fn matching(entries: [Entry], search: Str) -> List<Text> {
   found = entries.filter(it => text_search.contains("{it.code} {it.details.target}", search.trim()))
   var codes = found.map(it => copy it.code)
   locale.sort_by(edit codes, code => copy code)
-  codes.sort_by(code => not text_search.equals_no_case(code, search.trim()))
+  codes.sort_by(code => unicode.name_key(code) != unicode.name_key(search))
   codes.truncate(most_offered)
   codes
 }
 
 // A pasted code name may be in other capitals than the catalog's.
-fn as_listed(typed: Str, entries: [Entry]) -> Text {
-  entries.first_where(it => text_search.equals_no_case(it.code, typed))?.code else typed
+fn as_listed(picked: [Option], entries: [Entry]) -> List<Text> {
+  listed = Map.of(entries, it => (unicode.name_key(it.code), copy it.code))
+  Set.of(picked.map(it => Text(listed.get(unicode.name_key(it.value)) else it.value))).keys()
 }
 
 fn open_run_with(code: Str, unfinished: [Summary]) -> Int? {
