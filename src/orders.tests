@@ -244,6 +244,17 @@ test "the order form warns of a wait, and of a design that's retired meanwhile" 
   })
 }
 
+test "an order that's half filled in is still there after a look at the catalog" with test_tabs {
+  play(() => {
+    (_, ann, _) = stocked_lab()
+    tab = ann.open_tab("/order")
+    fill_in(tab, "A, B", "R1")
+    tab.click("Catalog")
+    tab.back()
+    expect tab.texts(css(".chip .code")) == ["A", "B", "R1"] and tab.value("Title") == "Affinity"
+  })
+}
+
 test "a comparison is ordered once, whatever the network does" with test_tabs {
   play(() => {
     (_, ann, _) = stocked_lab()
