@@ -1,0 +1,85 @@
+// Whatever someone puts in a long form stays until they send it or press Cancel.
+import test_tabs { BrowserTab, css }
+import server/scenarios
+import ./main { play }
+import ./orders { order, stocked_lab }
+
+with scenarios, test_tabs
+
+table Form    | path: Str        | opened_by: [Str]          | fields: [Str]                 | sent_by: Str {
+  order       | "/order"         | []                        | ["Title", "Notes (optional)"] | "Place order"
+  description | "/comparisons/1" | ["Edit"]                  | ["Title", "Notes"]            | "Save"
+  new_designs | "/catalog"       | ["Add designs"]           | ["Target antigen", "Notes"]   | "Add to catalog"
+  design      | "/catalog"       | ["Actions for A", "Edit"] | ["Target antigen", "Notes"]   | "Save"
+}
+
+// Each picker's label, and what's picked in it.
+fn Form.picks(self) -> List<(Text, Text)> {
+  match self {
+    :order => [("Designs to test", "C"), ("Designs to test", "B"), ("References", "R2")]
+    :new_designs => [("Code names", "X2"), ("Code names", "X1")]
+    :description | :design => []
+  }
+}
+
+fn Form.open(self, tab: BrowserTab) {
+  for button in @opened_by { tab.click(button) }
+}
+
+fn Form.filled_in(self) -> BrowserTab {
+  (manager, _, _) = stocked_lab()
+  _ = order(manager, "A R1")
+  tab = manager.open_tab(@path)
+  @open(tab)
+  for field in @fields { tab.type(field, "Typed in {field}") }
+  for (picker, code) in @picks() { tab.type(picker, "{code},") }
+  tab
+}
+
+fn Form.has_it_all(self, tab: BrowserTab) -> Bool {
+  @fields.all(field => tab.value(field) == "Typed in {field}")
+    and @picks().all(((_, code)) => tab.is_visible("Remove: {code}"))
+}
+
+fn Form.has_none_of_it(self, tab: BrowserTab) -> Bool {
+  not tab.screen().contains("Typed in") and tab.count(css(".chip")) == 0
+}
+
+test "a form has all that was put in it after it's left by mistake" {
+  play(() => {
+    form = each(Form.all)
+    tab = form.filled_in()
+    match each("reload", "address", "escape") {
+      "reload" => tab.reload()
+      "address" => {
+        tab.visit("/runs")
+        tab.visit(form.path)
+      }
+      else => tab.press_in(form.fields[0], "escape")
+    }
+
+    form.open(tab)
+    expect form.has_it_all(tab)
+  })
+}
+
+test "a form starts afresh once it's canceled" {
+  play(() => {
+    form = each(Form.description, Form.new_designs, Form.design)
+    tab = form.filled_in()
+    tab.click("Cancel")
+    form.open(tab)
+    expect form.has_none_of_it(tab)
+  })
+}
+
+test "a form that adds something starts afresh once it's sent" {
+  play(() => {
+    form = each(Form.order, Form.new_designs)
+    tab = form.filled_in()
+    tab.click(form.sent_by)
+    tab.visit(form.path)
+    form.open(tab)
+    expect form.fields.all(field => tab.value(field) == "") and tab.count(css(".chip")) == 0
+  })
+}
