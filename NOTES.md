@@ -59,4 +59,5 @@ The brief leaves these open. Each says what the app does for now.
 - A lock is refused if the tube list has changed since the manager saw it, and a cancellation if the comparison has since been placed. They can look and press again.
 - Changing a run's start date changes which run is filled first from then on. Nothing that's placed is moved.
 - A comparison has at most 384 designs, counting its references.
+- An unsent order, and what's typed about a design or a comparison, stays on the device until it's sent or discarded, or its person signs out.
 - A retired design can't be ordered. Comparisons that already have it, even waiting ones, go ahead.

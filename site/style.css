@@ -49,7 +49,9 @@ h1 { overflow-wrap: anywhere }
 .form-dialog > h2 { margin-bottom: 1rem }
 .pair { display: grid; grid-template-columns: 1fr 1fr; gap: 1rem }
 .picker { display: grid; gap: 0.375rem; min-width: 0; margin: 0; padding: 0; border: 0 }
-.picker > small { color: var(--muted-foreground) }
+.picker > small:not(.field-error) { color: var(--muted-foreground) }
+.draft:has(> button) { padding: 0.75rem 1rem; border: 1px solid var(--border); border-radius: var(--radius) }
+.draft > button + button { margin-inline-start: 0.5rem }
 
 .picker .chip .code { color: var(--kind) }
 .picker .chip .unknown { color: var(--destructive); text-decoration: line-through }
@@ -74,4 +76,4 @@ form.order { display: grid; grid-template-columns: minmax(0, 3fr) minmax(0, 2fr)
 .sign-in-again::backdrop { background: var(--background) }
 fieldset[name=code] { display: contents }
 
-@media print { .screen-only { display: none } }
+@media print { .screen-only, .draft { display: none } }

@@ -6,7 +6,7 @@ import ./account { joined, signed_in }
 import ./catalog { Details, Entry }
 import ./comparisons { Description }
 import ./main { play }
-import ./orders { choice_of, order, stocked_lab }
+import ./orders { NewOrder, choice_of, order, stocked_lab }
 import ./people { invited }
 import ./production { lock_run, open_run }
 import ./order_form
@@ -55,10 +55,14 @@ test "another scientist can't tell what a comparison's title or notes are" with 
       _ = worlds.secretly_either(
         owner: ann,
         outsiders: [bo, anonymous()],
-        () => ann.post_call(Server.orders.place(Description { title: "Binding" }, choice)),
-        () => ann.post_call(
-          Server.orders.place(Description { title: "Heat", notes: "Patent" }, choice)
-        ),
+        () => ann.post_call(Server.orders.place(NewOrder {
+          about: Description { title: "Binding" },
+          choice,
+        })),
+        () => ann.post_call(Server.orders.place(NewOrder {
+          about: Description { title: "Heat", notes: "Patent" },
+          choice,
+        })),
       )
     }
 

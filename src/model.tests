@@ -7,7 +7,7 @@ import /share/terms { CodeName, Kind, Stage, Status }
 import ./catalog { Details, Entry }
 import ./comparisons { Description, Standing }
 import ./main { play }
-import ./orders { Choice, standing, stocked_lab }
+import ./orders { Choice, NewOrder, standing, stocked_lab }
 import ./production { lock_run, march, open_run }
 import ./runs
 
@@ -132,7 +132,7 @@ fn Model.order(edit self, people: [TestClient], by: Person, wanted: [Text], as_l
     references: kinds.keys().filter(code => kinds.get(code) == :reference),
   }
 
-  placing = Server.orders.place(Description { title: "Binding" }, choice)
+  placing = Server.orders.place(NewOrder { about: Description { title: "Binding" }, choice })
   if @offers(choice.candidates, :candidate) and @offers(choice.references, :reference) {
     @orders.push(ModelOrder { by, choice })
     expect people[Int(by)].send(placing) == @orders.size

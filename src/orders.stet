@@ -12,6 +12,7 @@ import ./schedule
 import ./state { State }
 
 pub data Choice { candidates: List<Text> = [], references: List<Text> = [] }
+pub data NewOrder { about: Description, choice: Choice }
 
 spec fn are_on_offer(db: State, codes: [Text], kind: Kind) -> Bool {
   every code in codes {
@@ -48,11 +49,11 @@ pub fn designs_of(db: State, member: Member, choice: Choice) -> Designs {
 
   codes = choice.candidates + choice.references
   if codes.size > max_tubes {
-    fail calls.invalid("No run has more than {max_tubes} tubes.", field: "candidates")
+    fail calls.invalid("No run has more than {max_tubes} tubes.", field: "choice.candidates")
   }
 
-  check_on_offer(db, member, choice.candidates, :candidate, "candidates")
-  check_on_offer(db, member, choice.references, :reference, "references")
+  check_on_offer(db, member, choice.candidates, :candidate, "choice.candidates")
+  check_on_offer(db, member, choice.references, :reference, "choice.references")
   Designs.of(codes) else fail calls.invalid("A design is listed twice.")
 }
 
@@ -69,22 +70,22 @@ fn private_purpose(scientist: Member, about: Description) -> Private<Purpose> {
 }
 
 // Returns the new comparison's number.
-export mutation place(edit db: State, edit tx: Tx, about: Description, choice: Choice) -> Int {
+export mutation place(edit db: State, edit tx: Tx, order: NewOrder) -> Int {
   // Every valid order from a member of the lab who is under the limit is accepted, and no other.
   claim succeeds
     == (old tx.role >= Role.scientist.rank()
       and (old db).pending_count(old tx.user_id) < max_pending
-      and can_be_made(old db, choice)
-      and not choice.candidates.is_empty()
-      and not choice.references.is_empty())
+      and can_be_made(old db, order.choice)
+      and not order.choice.candidates.is_empty()
+      and not order.choice.references.is_empty())
 
   // What's saved is what was asked for.
   claim if succeeds {
     (old db).comparisons.row(result) is none
       and db.comparisons.row(result) is some(saved)
       and saved.scientist_id == tx.user_id
-      and saved.designs == choice.candidates + choice.references
-      and saved.references == choice.references
+      and saved.designs == order.choice.candidates + order.choice.references
+      and saved.references == order.choice.references
   }
 
   // Nobody else's comparison is touched.
@@ -93,15 +94,19 @@ export mutation place(edit db: State, edit tx: Tx, about: Description, choice: C
   claim if succeeds { schedule.is_placed_earliest(old db, db, result) }
   claim if succeeds and (old db).is_valid() { db.is_valid() }
 
+  NewOrder { about, choice } = order
   scientist = access.acting_member(tx)
   check_under_limit(db, scientist)
   designs = designs_of(db, scientist, choice)
   if choice.candidates.is_empty() {
-    fail calls.invalid("Choose at least one design to test.", field: "candidates")
+    fail calls.invalid("Choose at least one design to test.", field: "choice.candidates")
   }
 
   if choice.references.is_empty() {
-    fail calls.invalid("Choose at least one reference to measure against.", field: "references")
+    fail calls.invalid(
+      "Choose at least one reference to measure against.",
+      field: "choice.references",
+    )
   }
 
   prove designs.has(choice.candidates[0]) and not choice.references.has(choice.candidates[0])

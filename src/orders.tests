@@ -29,7 +29,10 @@ pub fn choice_of(codes: Str) -> Choice {
 }
 
 pub fn order(scientist: TestClient, codes: Str, title: Str = "Binding") -> Int {
-  scientist.send(Server.orders.place(Description { title }, choice_of(codes)))
+  scientist.send(Server.orders.place(NewOrder {
+    about: Description { title },
+    choice: choice_of(codes),
+  }))
 }
 
 // A run's tubes in order, with "-" for an empty one.
@@ -92,8 +95,11 @@ test "each mistake in an order is explained, and takes no tube" {
     expect order(ann, codes) fails e and e.message == reason
 
     swapped = Choice { candidates: ["R1"], references: ["A"] }
-    expect ann.send(Server.orders.place(Description { title: "Swapped" }, swapped)) fails e
-      and e.message == "R1 is listed as a reference."
+    expect ann.send(Server.orders.place(NewOrder {
+      about: Description { title: "Swapped" },
+      choice: swapped,
+    })) fails e and e.message == "R1 is listed as a reference."
+
     expect order(ann, "A ".repeat(385)) fails e and e.message == "No run has more than 384 tubes."
     expect order(joined("mal"), "A R1") fails e and e.kind is :forbidden
     expect order(anonymous(), "A R1") fails e and e.kind is :signed_out
@@ -240,6 +246,7 @@ test "the order form warns of a wait, and of a design that's retired meanwhile" 
     manager.send(Server.catalog.set_retired("A", true))
     tab.click("Place order")
     expect tab.texts(css(".field-error")) == ["A has been retired."]
+    expect tab.count(css(".picker.candidate .field-error")) == 1
     expect tab.value("Title") == "Affinity" and ann.send(Server.comparisons.mine()).is_empty()
   })
 }

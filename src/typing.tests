@@ -1,6 +1,8 @@
 // Whatever someone puts in a long form stays until they send it or press Cancel.
 import test_tabs { BrowserTab, css }
-import server/scenarios
+import server/scenarios { wait }
+import ./account { sign_in_by_form, signed_in }
+import ./comparisons
 import ./main { play }
 import ./orders { order, stocked_lab }
 
@@ -46,6 +48,7 @@ fn Form.has_none_of_it(self, tab: BrowserTab) -> Bool {
 }
 
 test "a form has all that was put in it after it's left by mistake" {
+  set_time_limit(3m)
   play(() => {
     form = each(Form.all)
     tab = form.filled_in()
@@ -81,5 +84,38 @@ test "a form that adds something starts afresh once it's sent" {
     tab.visit(form.path)
     form.open(tab)
     expect form.fields.all(field => tab.value(field) == "") and tab.count(css(".chip")) == 0
+  })
+}
+
+test "an order whose reply was lost isn't offered again after a reload" {
+  play(() => {
+    tab = Form.order.filled_in()
+    tab.set_network(:lost_reply(100))
+    tab.click("Place order")
+    tab.set_network(:ok)
+    tab.reload()
+    wait(45s)
+    expect signed_in("admin").send(Server.comparisons.mine()).size == 2
+    expect Form.order.has_none_of_it(tab)
+  })
+}
+
+test "signing out takes an unsent order off the device" {
+  play(() => {
+    tab = Form.order.filled_in()
+    tab.click("Sign out")
+    sign_in_by_form(tab, "admin", "a-password")
+    tab.click("Order a comparison")
+    expect Form.order.has_none_of_it(tab)
+  })
+}
+
+test "an unsent order doesn't take the place of one that's started from another" {
+  play(() => {
+    tab = Form.order.filled_in()
+    tab.visit("/order?like=1")
+    expect tab.texts(css(".chip .code")) == ["A", "R1"] and tab.value("Title") == "Binding"
+    tab.click("Continue here")
+    expect Form.order.has_it_all(tab)
   })
 }

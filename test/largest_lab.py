@@ -43,7 +43,7 @@ def open_run():
 
 def order(codes):
     choice = {"candidates": codes, "references": ["REFERENCE"]}
-    return call("orders/place", about={"title": "Screen"}, choice=choice)
+    return call("orders/place", order={"about": {"title": "Screen"}, "choice": choice})
 
 
 def cancel(number):

@@ -15,7 +15,8 @@ import ./run_screen
 import ./runs_screen
 import ./sign_in { Welcome }
 
-const config = site.Config {}
+// A lab's computers are shared, and a draft has a comparison's title and notes.
+const config = site.Config { erase_unsent_at_sign_out: true }
 
 // This takes a screen's place if there's no such address, or if a query that the screen awaits is
 // refused.

@@ -1,5 +1,6 @@
 // What can be done to a comparison once it's ordered.
 import calls
+import drafts
 import editing { Draft }
 import icons { Icon }
 import widgets/dialog
@@ -66,6 +67,7 @@ view DescriptionEditor(comparison: Detail, on.close) {
     >
       <Field label="Title" value={edit @draft.title} required/>
       <label>"Notes" <textarea rows="3" value={edit @draft.notes}></textarea></label>
+      <drafts.Autosave name="description"/>
       <FormButtons save="Save" on.cancel={on.close()}/>
     </form>
   </FormDialog>

@@ -1,22 +1,35 @@
 // The dialogs in which a manager adds designs and edits one.
+import drafts
 import editing { Draft }
 import widgets/combobox
 import widgets/toasts
-import ../../share/terms { Kind }
+import ../../share/terms { CodeName, Kind }
 import ../../src/catalog { Details, Entry }
 import ./layout { Field, FormButtons, FormDialog }
 
+data Family { codes: List<CodeName> = [], details: Details = Details { kind: :candidate } }
+
 pub view NewDesigns(on.close) {
-  var codes: List<combobox.Option> = []
-  var draft = Draft.of(Details { kind: :candidate })
+  var draft = Draft.of(Family {})
+  live codes = @draft.codes.map(it => combobox.Option { value: it.text(), label: it.text() })
+
+  fn add(family: Family) {
+    await Server.catalog.add(family.codes, family.details)
+    toasts.show("Added {family.codes.size.with_noun("design", "designs")}.", kind: :success)
+  }
+
+  fn enter(picked: [combobox.Option]) {
+    @draft.codes.clear()
+    for option in picked { editing.enter(edit @draft.codes.add(), option.value) }
+  }
 
   <FormDialog title="Add designs" on.close={on.close()}>
     <form
       edits={edit @draft}
       key={1}
       on.submit={
-        await Server.catalog.add(form)
-        toasts.show("Added {@codes.size.with_noun("design", "designs")}.", kind: :success)
+        await add(form)
+        form.reset()
         on.close()
       }
     >
@@ -24,16 +37,16 @@ pub view NewDesigns(on.close) {
         <label for="codes">"Code names"</label>
         <combobox.MultiSelect
           id="codes"
-          name="codes"
           allows_custom={true}
           options={[]}
           chosen={@codes}
-          on.change={@codes = value}
+          on.change={enter(value)}
           autofocus
         />
         <small>"Press Enter after each one, or paste a column from a spreadsheet."</small>
       </fieldset>
-      <DetailFields details={edit @draft}/>
+      <DetailFields details={edit @draft.details}/>
+      <drafts.Autosave name="new designs"/>
       <FormButtons save="Add to catalog" on.cancel={on.close()}/>
     </form>
   </FormDialog>
@@ -52,6 +65,7 @@ pub view DesignEditor(entry: Entry, on.close) {
       }
     >
       <DetailFields details={edit @draft}/>
+      <drafts.Autosave name="design {entry.code}"/>
       <FormButtons save="Save" on.cancel={on.close()}/>
     </form>
   </FormDialog>

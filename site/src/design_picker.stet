@@ -1,4 +1,5 @@
 // A field for choosing designs of one kind, by searching the catalog or by pasting code names.
+import editing { Draft }
 import locale
 import text_search
 import unicode
@@ -13,28 +14,28 @@ pub view DesignPicker(
   name: HtmlName,
   label: Str,
   kind: Kind,
-  edit chosen: List<Text>,
+  edit codes: Draft<List<Text>>,
   entries: List<Entry>,
   unfinished: List<Summary>,
 ) {
   var search = ""
+  live chosen = @codes.value() else []
   live on_offer = Map.of(
     entries.filter(it => it.details.kind == kind and not it.is_retired),
     it => (copy it.code, copy it),
   )
   live offered = matching(@on_offer.values().filter(it => not @chosen.has(it.code)), @search)
 
-  <fieldset name={name} class="picker {kind.name}">
+  <fieldset name="choice.{name}" class="picker {kind.name}">
     <label for={name}>{label}</label>
     <combobox.MultiSelect
       id={name}
-      name={name}
       allows_custom={true}
       placeholder={if @chosen.is_empty() { "Search the catalog, or paste code names" }}
       chosen={@chosen.map(option)}
       options={@offered.map(option)}
       on.search={@search = value}
-      on.change={@chosen = as_listed(value, entries)}
+      on.change={@codes.set(as_listed(value, entries))}
     >
       view chip(picked) {
         <span class="code" class.unknown={not @on_offer.has(picked.value)}>{picked.label}</span>

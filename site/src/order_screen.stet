@@ -1,10 +1,13 @@
 // Where a scientist puts a comparison together, and sees which run it would go in.
 import calls
+import drafts
+import editing { Draft }
 import router
 import widgets/toasts
+import ../../share/terms { Title }
 import ../../src/catalog
 import ../../src/order_form
-import ../../src/orders { Choice }
+import ../../src/orders { Choice, NewOrder }
 import ../../src/runs
 import ./design_picker { DesignPicker }
 import ./forecast_panel { ForecastPanel }
@@ -16,10 +19,13 @@ view OrderScreen(like: Int? = none, designs: Text = "") at "/order" in Shell {
   live entries = await Server.catalog.list()
   live unfinished = await Server.runs.unfinished()
   live start = await Server.order_form.starting_point(like, designs)
-  var candidates = @start.choice.candidates
-  var references = @start.choice.references
-  live latest =
-    Server.order_form.forecast(Choice { candidates: @candidates, references: @references })
+  var draft = Draft<NewOrder>.blank().preset((edit new) => {
+    if Title.of(@start.title) is some(title) { new.about.title.set(title) }
+    new.choice.set(@start.choice)
+  })
+
+  live choice = @draft.choice.value() else Choice {}
+  live latest = Server.order_form.forecast(@choice)
   live forecast = calls.keep_previous(@latest)
 
   <title>"Order a comparison"</title>
@@ -30,9 +36,10 @@ view OrderScreen(like: Int? = none, designs: Text = "") at "/order" in Shell {
     </hgroup>
   </header>
 
-  // allow(unchecked-edit): An earlier title is only a suggestion, and this adds a new comparison.
   <form
     class="order"
+    edits={edit @draft}
+    key={1}
     on.submit={
       number = await Server.orders.place(form)
       toasts.show("Comparison #{number} has been ordered.", kind: :success)
@@ -42,8 +49,7 @@ view OrderScreen(like: Int? = none, designs: Text = "") at "/order" in Shell {
     <div class="stack">
       <Field
         label="Title"
-        name="title"
-        value={@start.title}
+        value={edit @draft.about.title}
         placeholder="HER2 affinity, round 3"
         required
         autofocus
@@ -52,7 +58,7 @@ view OrderScreen(like: Int? = none, designs: Text = "") at "/order" in Shell {
         name="candidates"
         label="Designs to test"
         kind={:candidate}
-        chosen={edit @candidates}
+        codes={edit @draft.choice.candidates}
         entries={@entries}
         unfinished={@unfinished}
       />
@@ -60,15 +66,16 @@ view OrderScreen(like: Int? = none, designs: Text = "") at "/order" in Shell {
         name="references"
         label="References"
         kind={:reference}
-        chosen={edit @references}
+        codes={edit @draft.choice.references}
         entries={@entries}
         unfinished={@unfinished}
       />
       <label>
         "Notes (optional)"
-        <textarea name="notes" rows="3"></textarea>
+        <textarea rows="3" value={edit @draft.about.notes}></textarea>
       </label>
       <small class="muted">"Only you and the lab managers can read the title and notes."</small>
+      <drafts.Autosave name="order"/>
     </div>
     <aside class="card stack">
       <h2>"Where it would go"</h2>
