@@ -13,6 +13,12 @@ pub table Role.rank(self) -> Int {
   :admin     => 5
 }
 
+// The claims about who may do what go by these ranks, and would say nothing if two were equal. Anyone
+// who joins is given 0.
+pub proof fn ranks_are_in_order() {
+  claim 0 == Role.newcomer.rank() < Role.scientist.rank() < Role.manager.rank() < Role.admin.rank()
+}
+
 pub fn with_rank(rank: Int) -> Role {
   Role.all.filter(role => role.rank() <= rank).max_by(role => role.rank()) else :newcomer
 }

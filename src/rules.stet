@@ -4,6 +4,7 @@ part of state
 // ## Who may change what
 
 fn is_manager(tx: Tx) -> Bool { tx.role >= Role.manager.rank() }
+fn is_let_in(tx: Tx) -> Bool { tx.role >= Role.scientist.rank() }
 
 fn sets_own_name(before: State, after: State, tx: Tx) -> Bool {
   after.names.all_changes(before.names, (id, _, _) => is_manager(tx) or id == tx.user_id)
@@ -25,7 +26,7 @@ fn orders_for_self(before: State, after: State, tx: Tx) -> Bool {
   after.comparisons.all_new_values(
     before.comparisons,
     comparison => comparison.scientist_id,
-    id => id == tx.user_id and tx.role >= Role.scientist.rank(),
+    id => id == tx.user_id and is_let_in(tx),
   )
 }
 
@@ -33,13 +34,15 @@ fn may_cancel(before: State, after: State, tx: Tx) -> Bool {
   after.comparisons.all_changes(before.comparisons, (_, _, changed) => {
     comparison = changed else return true
     :canceled(by, _) = comparison.place else return true
-    by == tx.user_id and (by == comparison.scientist_id or is_manager(tx))
+    by == tx.user_id and is_let_in(tx) and (by == comparison.scientist_id or is_manager(tx))
   })
 }
 
 fn describes_own(before: State, after: State, tx: Tx) -> Bool {
   after.purposes.all_changes(before.purposes, (number, _, purpose) => {
-    purpose?.owner == tx.user_id and after.comparisons.get(number)?.scientist_id == tx.user_id
+    is_let_in(tx)
+      and purpose?.owner == tx.user_id
+      and after.comparisons.get(number)?.scientist_id == tx.user_id
   })
 }
 

@@ -177,6 +177,14 @@ test "only its scientist describes a comparison" {
     == "only its scientist describes a comparison"
 }
 
+test "someone who is no longer let in can't cancel or describe what they ordered" {
+  expect broken_rule("ann", :newcomer, lab => cancel(edit lab, 1, by: "ann"))
+    == "only its scientist or a manager cancels a comparison"
+  purpose = Private("ann", Purpose { title: "Binding" })
+  expect broken_rule("ann", :newcomer, lab => lab.purposes.put(1, purpose))
+    == "only its scientist describes a comparison"
+}
+
 test "a tube that's still needed stays in place" {
   (b, r) = (Tube { design: "B", needed_by: [2] }, Tube { design: "R", needed_by: [2] })
   wrong = each(Rack { slots: [none, none, b] }, Rack { slots: [r, none, b] })
