@@ -8,8 +8,12 @@ The brief leaves these open. Each says what the app does for now.
 - **Does a run close on its start date?** No. It's marked as overdue, and takes orders until a manager locks it.
 - **Can a lock be undone, or a comparison be canceled after it?** No, since the tubes may already be in production.
 - **How many is "several designs"?** One or more, with at least one reference.
-- **Is 500 the right limit for one person?** That's how many comparisons they can have waiting or in open runs. With no limit, one account could make every cancellation and new run fail. A lower one would be safer against several accounts at once.
+- **Is 500 the right limit for one person?** That's how many comparisons they can have waiting or in open runs. With no limit, one account could make every cancellation and new run fail. Three people who each put 500 of the largest comparisons in one run can still keep it from being locked until some are canceled, and nothing limits how often someone orders and cancels, each of which is kept.
 - **Should code names that only look alike be refused?** A dash in place of a hyphen, or a Greek Α in place of an A, makes a different design, with a tube of its own. Allowing only ASCII would stop that, and names such as TNF-α too.
+- **May a design's format or target be edited once it's ordered?** Yes, and until the run is locked that changes what's made, without telling the scientist. Refusing the edit would mean a new code name for each mended typo.
+- **Is the CSV for people or for machines?** It's written for a spreadsheet, so a name that one would take for a number gets a `'` in front, as in `'9E10`, which a liquid handler would read as part of the name. Excel still takes a name such as SEPT2 or OCT4 for a date. A plain CSV would suit a machine, and an Excel file would suit people.
+- **Should room be saved for a large comparison that's waiting?** It isn't, so smaller ones that came later can keep taking the tubes that cancellations free. It waits until a run has room for all of it.
+- **Should retiring a design, or disabling a scientist, cancel their comparisons?** Neither does, so even a waiting one is placed and made unless a manager cancels it.
 
 ## Rules that must always hold
 
@@ -60,4 +64,4 @@ The brief leaves these open. Each says what the app does for now.
 - Changing a run's start date changes which run is filled first from then on. Nothing that's placed is moved.
 - A comparison has at most 384 designs, counting its references.
 - An unsent order, and what's typed about a design or a comparison, stays on the device until it's sent or discarded, or its person signs out.
-- A retired design can't be ordered. Comparisons that already have it, even waiting ones, go ahead.
+- A retired design can't be ordered.
