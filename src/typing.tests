@@ -119,3 +119,15 @@ test "an unsent order doesn't take the place of one that's started from another"
     expect Form.order.has_it_all(tab)
   })
 }
+
+test "changes to an order that was started from another are kept, and are what's ordered" {
+  play(() => {
+    (_, ann, _) = stocked_lab()
+    tab = ann.open_tab("/order?like={order(ann, "A B R1")}")
+    tab.click("Remove: A")
+    tab.type("Designs to test", "C,")
+    tab.reload()
+    tab.click("Place order")
+    expect ann.send(Server.comparisons.mine()).map(it => it.candidates.join(" ")) == ["B C", "A B"]
+  })
+}
