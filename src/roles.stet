@@ -13,8 +13,8 @@ pub table Role.rank(self) -> Int {
   :admin     => 5
 }
 
-// The claims about who may do what go by these ranks, and would say nothing if two were equal. Anyone
-// who joins is given 0.
+// The claims about who may do what go by these ranks, and would say nothing if two were equal.
+// Anyone who joins is given 0.
 pub proof fn ranks_are_in_order() {
   claim 0 == Role.newcomer.rank() < Role.scientist.rank() < Role.manager.rank() < Role.admin.rank()
 }
