@@ -3,17 +3,9 @@
 ## Open questions
 The brief leaves these open. Each says what the app does for now.
 
-- **What if no run has room?** The comparison waits, whole, and is placed as soon as a run has room for it.
-- **Which run is the earliest?** The one with the earliest start date. Of two that start on one day, it's the one that was opened first.
-- **Does a run close on its start date?** No. It's marked as overdue, and takes orders until a manager locks it.
-- **Can a lock be undone, or a comparison be canceled after it?** No, since the tubes may already be in production.
-- **How many is "several designs"?** One or more, with at least one reference.
-- **Is 500 the right limit for one person?** That's how many comparisons they can have waiting or in open runs. With no limit, one account could make every cancellation and new run fail. Three people who each put 500 of the largest comparisons in one run can still keep it from being locked until some are canceled, and nothing limits how often someone orders and cancels, each of which is kept.
 - **Should code names that only look alike be refused?** A dash in place of a hyphen, or a Greek Α in place of an A, makes a different design, with a tube of its own. Allowing only ASCII would stop that, and names such as TNF-α too.
 - **May a design's format or target be edited once it's ordered?** Yes, and until the run is locked that changes what's made, without telling the scientist. Refusing the edit would mean a new code name for each mended typo.
 - **Is the CSV for people or for machines?** It's written for a spreadsheet, so a name that one would take for a number gets a `'` in front, as in `'9E10`, which a liquid handler would read as part of the name. Excel still takes a name such as SEPT2 or OCT4 for a date. A plain CSV would suit a machine, and an Excel file would suit people.
-- **Should room be saved for a large comparison that's waiting?** It isn't, so smaller ones that came later can keep taking the tubes that cancellations free. It waits until a run has room for all of it.
-- **Should retiring a design, or disabling a scientist, cancel their comparisons?** Neither does, so even a waiting one is placed and made unless a manager cancels it.
 
 ## Rules that must always hold
 
@@ -38,13 +30,14 @@ The brief leaves these open. Each says what the app does for now.
 
 ### Placing
 - A comparison goes in the earliest open run with room, and a design that's already in that run counts as free.
-- Nobody is left waiting while an open run has room for their comparison.
-- A comparison has at least one candidate and one reference.
+- The earliest run is the one with the earliest start date. Of two that start on one day, it's the one that was opened first.
+- If no run has room, the comparison waits, whole. Nobody is left waiting while an open run has room for their comparison.
+- A comparison has at least one candidate and one reference, and one of each is enough.
 - Nobody orders while they have 500 comparisons waiting or in open runs.
 - What was ordered never changes, and a comparison that has been placed never moves to another run.
 
 ### Runs and the catalog
-- A run goes from open to locked to complete, and never back.
+- A run goes from open to locked to complete, and never back, since its tubes may already be in production.
 - Once a run is locked, its tube list never changes: each tube keeps its design, that design's kind, target and format, and the comparisons that need it. Nor do its start date, its label or its time of locking.
 - No comparison joins a locked run, or is canceled from one.
 - A run's or a comparison's number is never used again.
@@ -53,9 +46,10 @@ The brief leaves these open. Each says what the app does for now.
 - Only designs in the catalog can be ordered, and one that has been ordered is never removed from it.
 
 ## Other rules
-- When room appears, the waiting comparisons are tried oldest first. One that doesn't fit doesn't hold up a later one that does.
+- When room appears, the waiting comparisons are tried oldest first. One that doesn't fit doesn't hold up a later one that does, and no room is saved for it.
 - A new design takes the empty tube with the lowest number.
 - A run has from 2 to 384 tubes. Its start date can't be set to a day that has ended in every time zone.
+- A run doesn't close on its start date. It's marked as overdue, and takes orders until a manager locks it.
 - An empty run can be deleted, and can't be locked.
 - A code name is what's written on a tube, so it can't be edited. To mend a typo, remove the design and add it again.
 - The catalog says whether a design is a candidate or a reference, and it can only be ordered as that. A manager can change which it is, and earlier orders stay as they were.
@@ -65,3 +59,5 @@ The brief leaves these open. Each says what the app does for now.
 - A comparison has at most 384 designs, counting its references.
 - An unsent order, and what's typed about a design or a comparison, stays on the device until it's sent or discarded, or its person signs out.
 - A retired design can't be ordered.
+- Retiring a design or disabling a scientist cancels nothing, so even a waiting comparison is still placed and made unless it's canceled.
+- Nothing limits how often someone orders and cancels, and each comparison stays on record.
