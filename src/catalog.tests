@@ -1,11 +1,31 @@
 import test_tabs { css }
-import server/scenarios { anonymous }
+import server/scenarios { TestClient, anonymous }
 import ./account { joined, signed_in }
 import ./main { play, rows }
 import ./orders { order, stocked_lab }
 import ./people { invited }
+import ./production { open_run }
 
 with scenarios
+
+// Lists KES-101 and the reference 9E10, and opens run 1. Returns the manager and two scientists.
+pub fn kestrel_lab() -> (TestClient, TestClient, TestClient) {
+  manager = signed_in("admin")
+  candidate = Details { kind: :candidate, target: "HER2", format: "IgG1" }
+  reference = Details { kind: :reference, target: "c-Myc", format: "IgG1" }
+  manager.send(Server.catalog.add(["KES-101"], candidate))
+  manager.send(Server.catalog.add(["9E10"], reference))
+  _ = open_run(manager, 8, day: 10)
+  (manager, invited("ann").0, invited("bo").0)
+}
+
+pub fn edit_design(manager: TestClient, code: Str, change: fn(edit Details)) {
+  entries = manager.send(Server.catalog.list())
+  entry = entries.first_where(it => it.code == code) else panic("no such design")
+  var details = copy entry.details
+  change(edit details)
+  _ = manager.send(Server.catalog.update(code, Edit.of(entry.details, details)))
+}
 
 test "a manager lists designs, which scientists see and outsiders don't" with test_tabs {
   play(() => {

@@ -1,7 +1,8 @@
 import test_tabs { css }
-import server/scenarios { becomes_true, wait }
+import server/scenarios { TestClient, becomes_true, kill, start, wait }
+import ./catalog { edit_design, kestrel_lab }
 import ./main { play, rows }
-import ./orders { cancel_as, order, stocked_lab }
+import ./orders { cancel_as, order, order_against_9e10, stocked_lab, tubes_in }
 import ./production { lock_run, open_run }
 
 with scenarios, test_tabs
@@ -112,5 +113,87 @@ test "a manager cancels a scientist's comparison while it's waiting" {
     expect tab.is_visible("It will lose its place on the waiting list.")
     tab.click("Yes, cancel it")
     expect ann.open_tab("/comparisons/1").is_visible("Admin canceled this on Mar 1, 2027.")
+  })
+}
+
+// ## When what's being made isn't what was ordered
+
+// What a comparison's screen says has changed, and how many are marked in its scientist's list.
+fn notices(scientist: TestClient, number: Int) -> (List<Text>, Int) {
+  tab = scientist.open_tab("/comparisons/{number}")
+  expect tab.texts(css("h1")) == ["Binding"]
+  lines = tab.texts(css("#differences li"))
+  tab.visit("/")
+  marks = tab.count(css(".badge", text: "Differs from order"))
+  tab.close()
+  (lines, marks)
+}
+
+fn format_notice(ordered: Str, made: Str) -> Text {
+  "KES-101 was ordered with format {ordered} and is being made with format {made}."
+}
+
+test "a scientist is told of an edit to what they ordered, for as long as it differs" {
+  play(() => {
+    (manager, ann, bo) = kestrel_lab()
+    _ = order_against_9e10(ann)
+    edit_design(manager, "KES-101", it => { it.format = "Fab" })
+    _ = order_against_9e10(bo)
+    expect notices(ann, 1) == ([format_notice("IgG1", "Fab")], 1)
+    expect notices(bo, 2) == ([], 0)
+    expect tubes_in(ann, 1) == "KES-101 9E10 - - - - - -"
+
+    edit_design(manager, "KES-101", it => { it.format = "scFv" })
+    expect notices(ann, 1) == ([format_notice("IgG1", "scFv")], 1)
+    expect notices(bo, 2) == ([format_notice("Fab", "scFv")], 1)
+
+    edit_design(manager, "KES-101", it => { it.format = "IgG1" })
+    expect notices(ann, 1) == ([], 0)
+    expect notices(bo, 2) == ([format_notice("Fab", "IgG1")], 1)
+  })
+}
+
+test "from the lock on, a notice goes by the locked tube list" {
+  play(() => {
+    (manager, ann, bo) = kestrel_lab()
+    _ = order_against_9e10(ann)
+    edit_design(manager, "KES-101", it => { it.format = "Fab" })
+    _ = order_against_9e10(bo)
+    edit_design(manager, "KES-101", it => { it.format = "IgG1" })
+
+    lock_run(manager, 1)
+    edit_design(manager, "KES-101", it => { it.format = "VHH" })
+    edit_design(manager, "9E10", it => { it.target = "" })
+    expect notices(ann, 1) == ([], 0) and notices(bo, 2) == ([format_notice("Fab", "IgG1")], 1)
+
+    kill()
+    start([])
+    expect notices(ann, 1) == ([], 0) and notices(bo, 2) == ([format_notice("Fab", "IgG1")], 1)
+
+    manager.send(Server.production.complete(1))
+    expect notices(ann, 1) == ([], 0)
+    expect notices(bo, 2)
+      == (["KES-101 was ordered with format Fab and was made with format IgG1."], 1)
+  })
+}
+
+test "a waiting comparison has a notice of a target that was empty, until it's canceled" {
+  play(() => {
+    (manager, ann, _) = kestrel_lab()
+    _ = order_against_9e10(ann)
+    lock_run(manager, 1)
+    edit_design(manager, "9E10", it => { it.target = "" })
+
+    waiting = order_against_9e10(ann)
+    edit_design(manager, "9E10", it => { it.notes = "A new lot" })
+    edit_design(manager, "KES-101", it => { it.kind = :reference })
+    expect notices(ann, waiting) == ([], 0)
+
+    edit_design(manager, "9E10", it => { it.target = "Myc" })
+    expect notices(ann, waiting)
+      == (["9E10 was ordered with no target and is being made with target Myc."], 1)
+
+    cancel_as(ann, waiting)
+    expect notices(ann, waiting) == ([], 0)
   })
 }

@@ -35,6 +35,13 @@ pub fn order(scientist: TestClient, codes: Str, title: Str = "Binding") -> Int {
   }))
 }
 
+pub fn order_against_9e10(scientist: TestClient, candidates: List<Text> = ["KES-101"]) -> Int {
+  scientist.send(Server.orders.place(NewOrder {
+    about: Description { title: "Binding" },
+    choice: Choice { candidates, references: ["9E10"] },
+  }))
+}
+
 // A run's tubes in order, with "-" for an empty one.
 pub fn tubes_in(member: TestClient, number: Int) -> Text {
   run = member.send(Server.runs.one(number))
