@@ -159,6 +159,19 @@ fn keeps_orders(before: State, after: State) -> Bool {
   })
 }
 
+// This is about edits before the lock. After it, `keeps_locked_proteins` holds what's made still.
+fn keeps_ordered_recipes(before: State, after: State) -> Bool {
+  after.designs.all_changes(before.designs, (code, old_design, new_design) => {
+    (some(was), some(now)) = (old_design, new_design) else return true
+    (now.target == was.target and now.format == was.format)
+      or before.pending_with(code).all(number => after.ordered_recipes.has((number, code)))
+  })
+    and after.ordered_recipes.all_changes(before.ordered_recipes, ((number, code), was, now) => {
+      (none, some(kept), some(design)) = (was, now, before.designs.get(code)) else return false
+      kept.target == design.target and kept.format == design.format and before.is_pending(number)
+    })
+}
+
 fn places_earliest(before: State, after: State) -> Bool {
   after.comparisons.all_changes(before.comparisons, (_, _, changed) => {
     comparison = changed else return true

@@ -9,7 +9,7 @@ import server/saved_state { Tx }
 import server/store
 import /share/terms { Kind, max_pending, max_tubes }
 import ./lab/comparison { Comparison, ComparisonIndexes, Purpose }
-import ./lab/design { Design, DesignIndexes, Protein, is_legible }
+import ./lab/design { Design, DesignIndexes, Protein, Recipe, is_legible }
 import ./lab/rack { Designs, Tube, adds_only, has_tube_for, holds, keeps_tubes, serves }
 import ./lab/run { Run, RunIndexes }
 import ./roles { Role }
@@ -29,6 +29,10 @@ pub type State {
 
   // By run and code name. Editing a design leaves here what each locked run had of it.
   pub locked_proteins: store.Table<(Int, Text), Protein> = store.Table(),
+
+  // By comparison and code name. Changing a design's recipe leaves here what each waiting or
+  // scheduled comparison had ordered. Where there's no row, what's made is what was ordered.
+  pub ordered_recipes: store.Table<(Int, Text), Recipe> = store.Table(),
   pub last_run: Int = 0,
   pub last_comparison: Int = 0,
 }
@@ -55,15 +59,29 @@ pub fn State.waiting_numbers(self) -> List<Int> {
   @comparisons.all_with_key(it => it.waiting, true).keys()
 }
 
-// How many of this person's comparisons are waiting, or in a run that's still open.
+// Whether a comparison is waiting, or in a run that's still open.
+pub fn State.is_pending(self, number: Int) -> Bool {
+  match @comparisons.read(number, it => copy it.place) {
+    some(:waiting) => true
+    some(:in_run(run)) => @runs.read(run, it => it.stage) == :open
+    else => false
+  }
+}
+
 pub fn State.pending_count(self, scientist_id: Str) -> Int {
-  @comparisons.all_with_key(it => it.scientist, scientist_id).keys().count(number => {
-    match @comparisons.read(number, it => copy it.place) {
-      some(:waiting) => true
-      some(:in_run(run)) => @runs.read(run, it => it.stage) == :open
-      else => false
-    }
-  })
+  @comparisons.all_with_key(it => it.scientist, scientist_id).keys().count(it => @is_pending(it))
+}
+
+// The comparisons that would get another protein if this design's recipe were changed.
+pub fn State.pending_with(self, code: Str) -> List<Int> {
+  claim every number: Int {
+    result.has(number)
+      == (@comparisons.row(number) is some(it)
+        and it.designs.has(code)
+        and (it.place is :waiting or (it.place is :in_run(run) and @runs.row(run)?.stage == :open)))
+  }
+
+  @comparisons.all_with_key(it => it.design, code).keys().filter(number => @is_pending(number))
 }
 
 // The runs that have a tube of this design, and are locked or complete.
@@ -115,6 +133,7 @@ pub State is saved_state.Stored {
       comparisons: _,
       purposes: _,
       locked_proteins: _,
+      ordered_recipes: _,
       last_run: _,
       last_comparison: _,
     } = after
@@ -196,6 +215,12 @@ pub State is saved_state.Stored {
     kept_orders =
       tx.keeps_rule("an order never changes, or moves to another run", keeps_orders(before, after))
     proved require kept_orders
+
+    kept_recipes = tx.keeps_rule(
+      "the target and format that were ordered stay on record",
+      keeps_ordered_recipes(before, after),
+    )
+    proved require kept_recipes
 
     kept_whole = tx.keeps_rule("a comparison is placed whole", places_whole(before, after))
     proved require kept_whole

@@ -106,6 +106,38 @@ test "an order never changes, or moves to another run" {
     == "an order never changes, or moves to another run"
 }
 
+test "the target and format that were ordered stay on record" {
+  rule = "the target and format that were ordered stay on record"
+  edited = each(Design { ..a_design, target: "EGFR" }, Design { ..a_design, format: "IgG1" })
+
+  // Comparison 1 is scheduled and comparison 3 is waiting, and both have A.
+  var before = starting_state()
+  before.comparisons.put(3, comparison_of("bo", ["A", "B", "C", "R"], :waiting))
+  kept_for = each<List<Int>>([], [1], [3], [1, 3])
+  broken = broken_rule_from(before, "meg", :manager, lab => {
+    for number in kept_for { lab.ordered_recipes.put((number, "A"), a_design.recipe()) }
+    lab.designs.put("A", edited)
+  })
+
+  expect broken == if kept_for.size == 2 { none } else { some(rule) }
+}
+
+test "what's on record as ordered is what the catalog had before the lock, and stays" {
+  rule = "the target and format that were ordered stay on record"
+  had = a_design.recipe()
+  other = each(Recipe { ..had, target: "EGFR" }, Recipe { ..had, format: "IgG1" })
+  expect broken_rule("meg", :manager, lab => lab.ordered_recipes.put((1, "A"), other)) == rule
+  expect broken_rule("meg", :manager, :locked, lab => lab.ordered_recipes.put((1, "A"), had))
+    == rule
+
+  var before = starting_state()
+  before.ordered_recipes.put((1, "A"), other)
+  expect broken_rule_from(before, "meg", :manager, lab => lab.ordered_recipes.remove((1, "A")))
+    == rule
+  expect broken_rule_from(before, "meg", :manager, lab => lab.ordered_recipes.put((1, "A"), had))
+    == rule
+}
+
 test "a comparison is placed whole" {
   broken = broken_rule("ann", :scientist, lab => {
     book(edit lab, 3, "ann", ["C", "R"], run: 2)
@@ -227,7 +259,11 @@ test "a locked tube's kind, target and format never change" {
     Design { ..a_design, target: "EGFR" },
     Design { ..a_design, format: "IgG1" },
   )
-  broken = broken_rule("meg", :manager, stage, lab => lab.designs.put(code, edited))
+  broken = broken_rule("meg", :manager, stage, lab => {
+    if stage is :open { lab.ordered_recipes.put((1, "A"), a_design.recipe()) }
+    lab.designs.put(code, edited)
+  })
+
   rule = "a locked tube's kind, target and format never change"
   expect broken == if stage is :open or code == "C" { none } else { some(rule) }
 

@@ -10,6 +10,11 @@ pub data Protein { kind: Kind, target: Label, format: Label }
 
 pub fn Design.protein(self) -> Protein { Protein { kind: @kind, target: @target, format: @format } }
 
+// What a scientist counts on when they order a design. A change to either makes another protein.
+pub data Recipe { target: Label, format: Label }
+
+pub fn Design.recipe(self) -> Recipe { Recipe { target: @target, format: @format } }
+
 // Whether all of a code name can be seen on a screen or a label. If not, it could pass for another.
 pub fn is_legible(code: Str) -> Bool {
   for c in code.chars {
