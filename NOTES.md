@@ -4,7 +4,6 @@
 The brief leaves these open. Each says what the app does for now.
 
 - **Should code names that only look alike be refused?** A dash in place of a hyphen, or a Greek Α in place of an A, makes a different design, with a tube of its own. Allowing only ASCII would stop that, and names such as TNF-α too.
-- **May a design's format or target be edited once it's ordered?** Yes, and until the run is locked that changes what's made, without telling the scientist. Refusing the edit would mean a new code name for each mended typo.
 - **Is the CSV for people or for machines?** It's written for a spreadsheet, so a name that one would take for a number gets a `'` in front, as in `'9E10`, which a liquid handler would read as part of the name. Excel still takes a name such as SEPT2 or OCT4 for a date. A plain CSV would suit a machine, and an Excel file would suit people.
 
 ## Rules that must always hold
@@ -36,6 +35,11 @@ The brief leaves these open. Each says what the app does for now.
 - Nobody orders while they have 500 comparisons waiting or in open runs.
 - What was ordered never changes, and a comparison that has been placed never moves to another run.
 
+### What's being made
+- A scientist can always see when what's being made differs from what they ordered. Their comparison shows each design or reference whose target or format isn't what the catalog had when it was ordered, with both values, and it's marked in their list, whether it's under way or finished. An empty value counts like any other.
+- What's being made is what the catalog has now while a comparison is waiting or scheduled, and what the locked tube list has from the lock on.
+- The target and format that were ordered stay on record, however often the design is edited.
+
 ### Runs and the catalog
 - A run goes from open to locked to complete, and never back, since its tubes may already be in production.
 - Once a run is locked, its tube list never changes: each tube keeps its design, that design's kind, target and format, and the comparisons that need it. Nor do its start date, its label or its time of locking.
@@ -54,6 +58,8 @@ The brief leaves these open. Each says what the app does for now.
 - A code name is what's written on a tube, so it can't be edited. To mend a typo, remove the design and add it again.
 - The catalog says whether a design is a candidate or a reference, and it can only be ordered as that. A manager can change which it is, and earlier orders stay as they were.
 - An open run's tube list shows each design's kind, target and format as the catalog has them now.
+- A manager may edit a design that has been ordered, and it still takes one tube.
+- A canceled comparison has no notice or mark of a difference. None comes from editing a design's kind or notes, or from an edit that was made before the app had notices.
 - A lock is refused if the tube list has changed since the manager saw it, and a cancellation if the comparison has since been placed. They can look and press again.
 - Changing a run's start date changes which run is filled first from then on. Nothing that's placed is moved.
 - A comparison has at most 384 designs, counting its references.

@@ -6,7 +6,7 @@ import server/backend { Staff, Tx, User }
 import server/private_rows
 import /share/terms { Stage }
 import ./lab/comparison { Comparison, Purpose }
-import ./lab/design { Design, Protein }
+import ./lab/design { Design, Protein, Recipe }
 import ./lab/run { Run }
 import ./roles { Role }
 import ./state { State }
@@ -44,6 +44,19 @@ pub fn design(db: State, _: Member, code: Str) -> Design {
 
 pub fn protein_in(db: State, _: Member, run_number: Int, code: Str) -> Protein {
   db.protein_in(run_number, code) else panic("what was ordered is in the catalog")
+}
+
+// What a comparison gets for one of its designs. That's the catalog's, until it's in a run.
+pub fn protein_for(db: State, member: Member, comparison: Comparison, code: Str) -> Protein {
+  match comparison.place {
+    :in_run(number) => protein_in(db, member, number, code)
+    else => design(db, member, code).protein()
+  }
+}
+
+// Returns none if the design's recipe hasn't been changed under this comparison.
+pub fn ordered_recipe(db: State, _: Member, comparison_number: Int, code: Str) -> Recipe? {
+  db.ordered_recipes.get((comparison_number, code))
 }
 
 // This counts the comparisons that were canceled too.

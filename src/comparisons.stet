@@ -5,6 +5,7 @@ import server/backend { User }
 import /share/terms { Kind, Notes, Status, Title }
 import ./access { Member }
 import ./account
+import ./differences { Difference, differences_of }
 import ./lab/comparison { Comparison }
 import ./state { State }
 
@@ -22,6 +23,7 @@ pub data Detail {
   scientist: Text,
   ordered_at: Moment,
   samples: List<Sample>,
+  differences: List<Difference>,
   cancellation: Cancellation?,
   is_mine: Bool,
   may_cancel: Bool,
@@ -36,6 +38,7 @@ pub data Listed {
   candidates: List<Text>,
   references: List<Text>,
   ordered_at: Moment,
+  differs: Bool,
 }
 
 pub Sample is fields.Fields
@@ -58,17 +61,18 @@ pub fn description_of(db: State, member: Member, number: Int) -> Description {
 // the one on its run's tube list.
 fn samples_of(db: State, member: Member, comparison: Comparison) -> List<Sample> {
   comparison.designs.map(code => {
-    protein = match comparison.place {
-      :in_run(run) => access.protein_in(db, member, run, code)
-      else => access.design(db, member, code).protein()
-    }
-
+    protein = access.protein_for(db, member, comparison, code)
     kind: Kind = if comparison.references.has(code) { :reference } else { :candidate }
     Sample { code, kind, target: protein.target }
   })
 }
 
 export query one(user: User, db: State, number: Int) -> Detail {
+  claim if succeeds {
+    db.comparisons.row(number) is some(saved)
+      and differences.are_all(result.differences, db, number, saved)
+  }
+
   member = access.member(user)
   comparison = access.comparison(db, member, number)
   standing = standing_of(db, member, number, comparison)
@@ -78,6 +82,7 @@ export query one(user: User, db: State, number: Int) -> Detail {
     scientist: account.name_of(db, comparison.scientist_id),
     ordered_at: comparison.ordered_at,
     samples: samples_of(db, member, comparison),
+    differences: differences_of(db, member, number, comparison),
     cancellation: match comparison.place {
       :canceled(by, at) => Cancellation { by: account.name_of(db, by), at }
       else => none
@@ -87,8 +92,18 @@ export query one(user: User, db: State, number: Int) -> Detail {
   }
 }
 
+// A comparison is marked exactly when something that it ordered is being made differently.
+spec fn are_marked_rightly(rows: [Listed], db: State) -> Bool {
+  every row in rows {
+    db.comparisons.row(row.number) is some(saved)
+      and row.differs == differences.has_any(db, row.number, saved)
+  }
+}
+
 // The newest comes first.
 export query mine(user: User, db: State) -> List<Listed> {
+  claim if succeeds { are_marked_rightly(result, db) }
+
   member = access.member(user)
   own = access.own_comparisons(db, member)
 
@@ -98,8 +113,13 @@ export query mine(user: User, db: State) -> List<Listed> {
 }
 
 fn listed(db: State, member: Member, own: [(Int, Comparison)], titles: [Text?]) -> List<Listed> {
+  proved require every (number, comparison) in own { db.comparisons.row(number) == comparison }
+  claim if succeeds { are_marked_rightly(result, db) }
+
   var rows = List<Listed>()
   for i, (number, comparison) in own {
+    invariant are_marked_rightly(rows, db)
+
     Standing { status, run, .. } = standing_of(db, member, number, comparison)
     rows.push(Listed {
       number,
@@ -110,6 +130,7 @@ fn listed(db: State, member: Member, own: [(Int, Comparison)], titles: [Text?]) 
       candidates: comparison.candidates(),
       references: comparison.references,
       ordered_at: comparison.ordered_at,
+      differs: not differences_of(db, member, number, comparison).is_empty(),
     })
   }
 

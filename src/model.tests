@@ -3,9 +3,10 @@
 import calls { Edit, Seen }
 import random
 import server/scenarios { TestClient, kill, start }
-import /share/terms { CodeName, Kind, Stage, Status }
+import /share/terms { CodeName, Kind, Label, Stage, Status }
 import ./catalog { Details, Entry }
 import ./comparisons { Description, Standing }
+import ./differences { Difference }
 import ./main { play }
 import ./orders { Choice, NewOrder, standing, stocked_lab }
 import ./production { lock_run, march, open_run }
@@ -18,7 +19,14 @@ with scenarios
 
 type Person = manager | ann | bo
 
-data ModelDesign { code: CodeName, kind: Kind, is_listed: Bool = true, is_retired: Bool = false }
+data ModelDesign {
+  code: CodeName,
+  kind: Kind,
+  target: Label = "",
+  format: Label = "",
+  is_listed: Bool = true,
+  is_retired: Bool = false,
+}
 
 // An empty tube is "". `placed` has the run's orders, in the order that they came into it.
 // `locked_catalog` is the catalog as it was when the run was locked.
@@ -31,7 +39,14 @@ data ModelRun {
   locked_catalog: List<ModelDesign> = [],
 }
 
-data ModelOrder { by: Person, choice: Choice, run: Int? = none, is_canceled: Bool = false }
+// `catalog` is the catalog as it was when this was ordered.
+data ModelOrder {
+  by: Person,
+  choice: Choice,
+  catalog: List<ModelDesign>,
+  run: Int? = none,
+  is_canceled: Bool = false,
+}
 
 // Runs and orders are numbered from 1, in the order of these lists.
 data Model { designs: List<ModelDesign>, runs: List<ModelRun> = [], orders: List<ModelOrder> = [] }
@@ -40,6 +55,13 @@ const codes: List<CodeName> = ["A", "B", "C", "D", "E", "F", "G", "H", "R1", "R2
 
 fn first_kind(code: Str) -> Kind {
   if code.starts_with("R") { :reference } else { :candidate }
+}
+
+fn as_stocked(code: CodeName) -> ModelDesign {
+  match first_kind(code) {
+    :candidate => ModelDesign { code, kind: :candidate, target: "HER2", format: "Fab" }
+    :reference => ModelDesign { code, kind: :reference }
+  }
 }
 
 fn ModelOrder.codes(self) -> List<Text> { @choice.candidates + @choice.references }
@@ -72,6 +94,25 @@ fn Model.status(self, order: ModelOrder) -> Status {
     :locked => :in_production
     :complete => :ready
   }
+}
+
+fn Model.differences(self, order: ModelOrder) -> List<Difference> {
+  if order.is_canceled { return [] }
+  var catalog = copy @designs
+  if order.run is some(number) and @runs[number - 1].stage is not :open {
+    catalog = @runs[number - 1].locked_catalog
+  }
+
+  order.codes().flat_map(code => {
+    i = catalog.find_where(it => it.code == code) else panic("no such design")
+    (ordered, made) = (order.catalog[i], catalog[i])
+    both = [
+      Difference { code, aspect: :target, ordered: ordered.target, made: made.target },
+      Difference { code, aspect: :format, ordered: ordered.format, made: made.format },
+    ]
+
+    both.filter(it => it.ordered != it.made)
+  })
 }
 
 fn Model.first_fit(self, wanted: List<Text>) -> Int? {
@@ -111,8 +152,12 @@ type Pick = Int where 0 <= it < 8
 type Day = Int where 10 <= it <= 12
 type Tubes = Int where 2 <= it <= 7
 
+// There are few, so that an edit often puts back what was ordered.
+const targets: List<Label> = ["HER2", "", "EGFR"]
+const formats: List<Label> = ["Fab", "", "IgG1"]
+
 type RunStep = lock | complete | delete | replan(Day)
-type CatalogStep = add | remove | retire(Bool) | change_kind
+type CatalogStep = add | remove | retire(Bool) | change_kind | retarget(Pick) | reformat(Pick)
 
 // An order that's `as_listed` has each design as the kind that it is now, and not as it began.
 type Step =
@@ -134,7 +179,7 @@ fn Model.order(edit self, people: [TestClient], by: Person, wanted: [Text], as_l
 
   placing = Server.orders.place(NewOrder { about: Description { title: "Binding" }, choice })
   if @offers(choice.candidates, :candidate) and @offers(choice.references, :reference) {
-    @orders.push(ModelOrder { by, choice })
+    @orders.push(ModelOrder { by, choice, catalog: @designs })
     expect people[Int(by)].send(placing) == @orders.size
   } else {
     expect people[Int(by)].send(placing) fails e and e.kind is :invalid
@@ -209,9 +254,14 @@ fn ModelDesign.take_step(edit self, manager: TestClient, is_ordered: Bool, step:
       manager.send(Server.catalog.set_retired(@code, is_retired))
       @is_retired = is_retired
     }
-    :change_kind => {
-      @kind = if @kind is :candidate { :reference } else { :candidate }
-      change = Edit.of(entry.details, Details { ..entry.details, kind: @kind })
+    :change_kind | :retarget(_) | :reformat(_) => {
+      match step {
+        :retarget(pick) => @target = targets[pick % targets.size]
+        :reformat(pick) => @format = formats[pick % formats.size]
+        else => @kind = if @kind is :candidate { :reference } else { :candidate }
+      }
+
+      change = Edit.of(entry.details, Details { kind: @kind, target: @target, format: @format })
       _ = manager.send(Server.catalog.update(@code, change))
     }
   }
@@ -284,6 +334,11 @@ fn Model.expect_same_orders(self, people: [TestClient]) {
       order = @orders[it.number - 1]
       expect (it.status, it.run) == (@status(order), order.run)
       expect Choice { candidates: it.candidates, references: it.references } == order.choice
+      expect it.differs == not @differences(order).is_empty()
+      if it.differs {
+        detail = people[Int(person)].send(Server.comparisons.one(it.number))
+        expect detail.differences == @differences(order)
+      }
     }
   }
 }
@@ -299,7 +354,7 @@ fn play_on_both(steps: List<Step>) {
   play(() => {
     (manager, ann, bo) = stocked_lab()
     people = [manager, ann, bo]
-    var model = Model { designs: codes.map(code => ModelDesign { code, kind: first_kind(code) }) }
+    var model = Model { designs: codes.map(as_stocked) }
     for step in steps + [:restart] {
       model.take_step(people, step)
       model.expect_same_runs(people[2])
@@ -318,7 +373,7 @@ test "the lab agrees with a plain model, before a restart and after" (steps: Lis
 fn busy_step(edit rng: random.Rng) -> Step {
   (a, b, c) = (Pick(rng.below(8)), Pick(rng.below(8)), Pick(rng.below(8)))
   (person, day, coin) = (Person.all[rng.below(3)], Day(10 + rng.below(3)), rng.below(2) == 0)
-  match rng.below(40) {
+  match rng.below(48) {
     0..=3 => :open(Tubes(3 + rng.below(5)), day)
     4..=18 => :order(person, a, b, c, has_r1: coin, as_listed: rng.below(4) > 0)
     19..=28 => :cancel(if coin { :manager } else { person }, a)
@@ -328,6 +383,7 @@ fn busy_step(edit rng: random.Rng) -> Step {
     34 | 35 => :on_run(a, :replan(day))
     36 | 37 => :on_design(a, is_reference: b == 0, :retire(coin))
     38 => :on_design(a, is_reference: b == 0, :change_kind)
+    39..=46 => :on_design(a, is_reference: b < 3, if coin { :retarget(c) } else { :reformat(c) })
     else => :on_design(a, is_reference: b == 0, if coin { :add } else { :remove })
   }
 }
@@ -335,7 +391,7 @@ fn busy_step(edit rng: random.Rng) -> Step {
 test "a busy lab agrees with the model" (seed: u64) {
   set_time_limit(2m)
   var rng = random.new(seed), steps = List<Step>()
-  for _ in 0..60 { steps.push(busy_step(edit rng)) }
+  for _ in 0..72 { steps.push(busy_step(edit rng)) }
   play_on_both(steps)
 }
 

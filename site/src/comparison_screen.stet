@@ -3,6 +3,7 @@ import locale
 import extra/data_table
 import ../../share/terms { max_tubes }
 import ../../src/comparisons { Detail, Sample }
+import ../../src/differences { Aspect }
 import ../../src/runs { Summary }
 import ./comparison_buttons { ComparisonButtons }
 import ./layout { Shell }
@@ -24,6 +25,7 @@ view ComparisonScreen(number: Int) at "/comparisons/{number}" in Shell {
     </hgroup>
     <div class="row screen-only"><ComparisonButtons comparison={@comparison} run={@run}/></div>
   </header>
+  if not @comparison.differences.is_empty() { <Differences comparison={@comparison}/> }
   if @comparison.cancellation is some(canceled) {
     <p class="alert">
       <span>
@@ -48,6 +50,29 @@ view ComparisonScreen(number: Int) at "/comparisons/{number}" in Shell {
       </section>
     }
   </div>
+}
+
+view Differences(comparison: Detail) {
+  live verb = if comparison.standing.status is :ready { "was made" } else { "is being made" }
+
+  <div id="differences" class="alert warning full">
+    <div>
+      <strong>"What {@verb} differs from what was ordered, because the catalog was edited."</strong>
+      <ul>
+        for i, it in comparison.differences key i {
+          <li>
+            <span class="code">{it.code}</span>
+            " was ordered with {value_text(it.aspect, it.ordered)}"
+            " and {@verb} with {value_text(it.aspect, it.made)}."
+          </li>
+        }
+      </ul>
+    </div>
+  </div>
+}
+
+fn value_text(aspect: Aspect, value: Str) -> Text {
+  if value.is_empty() { "no {aspect.name}" } else { "{aspect.name} {value}" }
 }
 
 view Progress(comparison: Detail, run: Summary?) {

@@ -7,7 +7,7 @@ import ../../src/chores { Chores }
 import ../../src/comparisons { Listed }
 import ../../src/runs
 import ./layout { Shell }
-import ./parts { Codes, StatusBadge }
+import ./parts { Codes, DiffersBadge, StatusBadge }
 import ./run_cards { RunCards }
 
 view HomeScreen() at "/" in Shell {
@@ -77,6 +77,7 @@ view ComparisonCard(comparison: Listed) {
       <h3><a class="card-link" href="/comparisons/{comparison.number}">{comparison.title}</a></h3>
       <StatusBadge status={comparison.status}/>
     </div>
+    if comparison.differs { <p><DiffersBadge/></p> }
     <Codes codes={comparison.candidates} kind={:candidate}/>
     <Codes codes={comparison.references} kind={:reference}/>
     <p class="foot muted">
@@ -106,9 +107,10 @@ view Finished(finished: List<Listed>) {
     <DataTable table={@table} label="Finished comparisons">
       view cell(comparison, field) {
         match field {
-          "title" => <a class="row-link" href="/comparisons/{comparison.number}">
-            {comparison.title}
-          </a>
+          "title" => {
+            <a class="row-link" href="/comparisons/{comparison.number}">{comparison.title}</a>
+            if comparison.differs { " " <DiffersBadge/> }
+          }
           "status" => <StatusBadge status={comparison.status}/>
           "candidates" => <span class="code">{comparison.candidates.join(", ")}</span>
           "ordered_at" => <time>{locale.moment_date(comparison.ordered_at)}</time>

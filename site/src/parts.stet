@@ -65,3 +65,5 @@ table tone(status: Status) -> Literal {
 }
 
 pub view StatusBadge(status: Status) { <span class="badge {tone(status)}">{status.label}</span> }
+
+pub view DiffersBadge() { <span class="badge danger">"Differs from order"</span> }
