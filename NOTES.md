@@ -58,7 +58,7 @@ The brief leaves these open. Each says what the app does for now.
 - A code name is what's written on a tube, so it can't be edited. To mend a typo, remove the design and add it again.
 - The catalog says whether a design is a candidate or a reference, and it can only be ordered as that. A manager can change which it is, and earlier orders stay as they were.
 - An open run's tube list shows each design's kind, target and format as the catalog has them now.
-- A manager may edit a design that has been ordered, and it still takes one tube.
+- A manager may edit a design that has been ordered, and it still takes one tube. Before they can save a new target or format, they're told how many waiting or scheduled comparisons have the design.
 - A canceled comparison has no notice or mark of a difference. None comes from editing a design's kind or notes, or from an edit that was made before the app had notices.
 - A lock is refused if the tube list has changed since the manager saw it, and a cancellation if the comparison has since been placed. They can look and press again.
 - Changing a run's start date changes which run is filled first from then on. Nothing that's placed is moved.

@@ -64,6 +64,8 @@ pub fn times_ordered(db: State, _: Member, code: Str) -> Int {
   db.comparisons.count_by(it => it.design, code)
 }
 
+pub fn times_pending(db: State, _: Member, code: Str) -> Int { db.pending_with(code).size }
+
 // The earliest comes first.
 pub fn runs(db: State, _: Member, stage: Stage) -> List<(Int, Run)> {
   db.runs

@@ -33,6 +33,11 @@ export query list(user: User, db: State) -> List<Entry> {
   access.catalog(db, member).map(((code, design)) => entry_of(db, member, code, design))
 }
 
+// How many waiting or scheduled comparisons have this design.
+export query times_pending(staff: Staff, db: State, code: Text) -> Int {
+  access.times_pending(db, access.manager(staff), code)
+}
+
 // Designs come in families, so this adds several that share their details: all of them, or none.
 export mutation add(_: Staff, edit db: State, codes: List<CodeName>, details: Details) {
   if codes.is_empty() {

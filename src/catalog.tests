@@ -1,10 +1,11 @@
 import test_tabs { css }
-import server/scenarios { TestClient, anonymous }
+import server/scenarios { TestClient, anonymous, becomes_true }
 import ./account { joined, signed_in }
 import ./main { play, rows }
-import ./orders { order, stocked_lab }
+import ./orders { cancel_as, order, order_against_9e10, stocked_lab }
 import ./people { invited }
-import ./production { open_run }
+import ./production { lock_run, open_run }
+import ./runs
 
 with scenarios
 
@@ -125,5 +126,60 @@ test "designs that are ticked in the catalog start an order, each as its kind" w
     tab.click("Compare these 3")
     expect tab.texts(css(".candidate .chip .code")) == ["A&B #2+", "C"]
     expect tab.texts(css(".reference .chip .code")) == ["R2"]
+  })
+}
+
+// ## Editing a design that has been ordered
+
+test "before saving a new format, a manager is told how many comparisons have it" with test_tabs {
+  play(() => {
+    (manager, ann, _) = kestrel_lab()
+    tab = manager.open_tab("/catalog")
+    tab.click("Actions for KES-101")
+    tab.click("Edit")
+    tab.type("Notes", "Unstable")
+    tab.type("Kind of design", "reference")
+    tab.type("Protein format", " IgG1 ")
+    expect tab.count(css("dialog .alert")) == 0
+
+    tab.type("Protein format", "Fab")
+    expect tab.texts(css("dialog .alert")) == ["No waiting or scheduled comparison has KES-101."]
+    _ = order_against_9e10(ann)
+    told = "1 waiting or scheduled comparison has KES-101. Saving changes what will be made."
+    expect becomes_true(15s, () => tab.is_visible(told))
+    tab.click("Save")
+    expect ann.send(Server.runs.one(1)).tubes[0].format == "Fab"
+  })
+}
+
+test "a new target can't be saved until that count has come" with test_tabs {
+  play(() => {
+    (manager, ann, bo) = kestrel_lab()
+    (_, _) = (order_against_9e10(ann), order_against_9e10(bo))
+    tab = manager.open_tab("/catalog")
+    tab.click("Actions for 9E10")
+    tab.set_network(:offline)
+    tab.click("Edit")
+    expect not tab.is_disabled("Save")
+    tab.type("Target antigen", "")
+    expect tab.is_disabled("Save")
+
+    tab.set_network(:ok)
+    told = "2 waiting or scheduled comparisons have 9E10. Saving changes what will be made."
+    expect becomes_true(1m, () => tab.is_visible(told)) and not tab.is_disabled("Save")
+  })
+}
+
+test "the count leaves out what's locked or canceled, and is only for managers" {
+  play(() => {
+    (manager, ann, bo) = stocked_lab()
+    (locked, _) = (open_run(manager, 2, day: 10), order(ann, "A R1"))
+    lock_run(manager, locked)
+    _ = open_run(manager, 2, day: 11)
+    cancel_as(ann, order(ann, "A R1"))
+    (_scheduled, _waiting) = (order(ann, "A R1"), order(bo, "A B R2"))
+    expect ["A", "B", "C", "R1"].map(code => manager.send(Server.catalog.times_pending(code)))
+      == [2, 1, 0, 1]
+    expect ann.send(Server.catalog.times_pending("A")) fails e and e.kind is :forbidden
   })
 }

@@ -1,6 +1,7 @@
 // The dialogs in which a manager adds designs and edits one.
 import drafts
 import editing { Draft }
+import unicode
 import widgets/combobox
 import widgets/toasts
 import ../../share/terms { CodeName, Kind }
@@ -54,6 +55,9 @@ pub view NewDesigns(on.close) {
 
 pub view DesignEditor(entry: Entry, on.close) {
   var draft = Draft.of(entry.details)
+  live pending = Server.catalog.times_pending(entry.code)
+  live changes_protein = unicode.trim(@draft.target.text()) != entry.details.target
+    or unicode.trim(@draft.format.text()) != entry.details.format
 
   <FormDialog title="Edit {entry.code}" on.close={on.close()}>
     <form
@@ -65,10 +69,30 @@ pub view DesignEditor(entry: Entry, on.close) {
       }
     >
       <DetailFields details={edit @draft}/>
+      <div role="status">
+        if @changes_protein {
+          if @pending is some(count) {
+            <PendingNotice code={entry.code} count={count}/>
+          } else if @pending.failure is some(failure) {
+            <p class="alert danger">"Its comparisons couldn't be counted. {failure.message}"</p>
+          } else {
+            <p class="alert">"Counting the comparisons that have {entry.code}…"</p>
+          }
+        }
+      </div>
       <drafts.Autosave name="design {entry.code}"/>
-      <FormButtons save="Save" on.cancel={on.close()}/>
+      <FormButtons save="Save" is_held={@changes_protein and @pending is none} on.cancel={on.close()}/>
     </form>
   </FormDialog>
+}
+
+view PendingNotice(code: Str, count: Int) {
+  if count == 0 {
+    <p class="alert">"No waiting or scheduled comparison has {code}."</p>
+  } else {
+    have = count.with_noun("waiting or scheduled comparison has", "waiting or scheduled comparisons have")
+    <p class="alert warning">"{have} {code}. Saving changes what will be made."</p>
+  }
 }
 
 view DetailFields(edit details: Draft<Details>) {

@@ -85,7 +85,7 @@ pub view FormDialog(title: Str, on.close, children: view()) {
   </dialog.Dialog>
 }
 
-pub view FormButtons(save: Str, on.cancel) {
+pub view FormButtons(save: Str, is_held: Bool = false, on.cancel) {
   <footer>
     <button
       type="button"
@@ -96,7 +96,7 @@ pub view FormButtons(save: Str, on.cancel) {
     >
       "Cancel"
     </button>
-    <button class="primary">{save}</button>
+    <button class="primary" disabled={is_held}>{save}</button>
   </footer>
 }
 
