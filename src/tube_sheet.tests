@@ -1,6 +1,9 @@
-import server/scenarios { anonymous }
+import test_tabs
+import server/scenarios { TestClient, anonymous }
+import /share/terms { CodeName }
+import ./catalog { Details, edit_design, kestrel_lab }
 import ./main { play }
-import ./orders { cancel_as, order, stocked_lab }
+import ./orders { cancel_as, order, order_against_9e10, stocked_lab }
 import ./production { lock_run, open_run }
 
 data Row { tube: Int, design: Text, kind: Text, needed_by: Text }
@@ -29,5 +32,65 @@ test "a manager downloads the tube list, which is a draft until it's locked" wit
     expect ann.get("/sheets/runs/1").status() == 403
     expect anonymous().get("/sheets/runs/1").status() == 401
     expect manager.get("/sheets/runs/2").status() == 404
+  })
+}
+
+// ## The file for instruments
+
+const header = "Tube,Design,Kind,Target,Format,Needed by\r\n"
+
+// The rows after the header. Nothing may come before that, not even a byte-order mark.
+fn exact_rows(manager: TestClient) -> List<List<Text>> {
+  reply = manager.get("/sheets/runs/1/instruments")
+  expect reply.status() == 200
+  text = reply.body.utf8() else panic("it isn't UTF-8")
+  csv.rows(text.strip_prefix(header) else panic("it doesn't begin with the header"), ',')
+}
+
+test "the file for instruments has 9E10 as it's listed, and only managers get it" with scenarios {
+  play(() => {
+    (manager, ann, bo) = kestrel_lab()
+    (_, _) = (order_against_9e10(ann), order_against_9e10(bo))
+    (marked, exact) = ("/sheets/runs/1", "/sheets/runs/1/instruments")
+    expect manager.get(exact).header("content-disposition").contains("run-1-instruments-draft.csv")
+
+    lock_run(manager, 1)
+    edit_design(manager, "KES-101", it => { it.format = "VHH" })
+    edit_design(manager, "9E10", it => { it.target = "" })
+    expect manager.get(exact).header("content-disposition").contains("run-1-instruments.csv")
+    expect exact_rows(manager) == [
+      ["1", "KES-101", "Candidate", "HER2", "IgG1", "#1 #2"],
+      ["2", "9E10", "Reference", "c-Myc", "IgG1", "#1 #2"],
+    ]
+
+    sheet = manager.get(marked)
+    expect sheet.body.starts_with("\u{feff}") and sheet.body.contains("'9E10")
+    for path in [marked, exact] {
+      expect ann.get(path).status() == 403 and anonymous().get(path).status() == 401
+    }
+
+    expect manager.get("/sheets/runs/2/instruments").status() == 404
+  })
+}
+
+test "the file for instruments keeps names that look like numbers, formulas or CSV" with scenarios {
+  play(() => {
+    (manager, ann, _) = kestrel_lab()
+    codes: List<CodeName> = ["007", "=1+1", `q"x`, "a,b", "TNF-α"]
+    manager.send(Server.catalog.add(codes, Details { kind: :candidate }))
+    listed = codes.map(code => Text(code))
+    _ = order_against_9e10(ann, listed)
+    expect exact_rows(manager).map(row => copy row[1]) == listed + ["9E10"]
+  })
+}
+
+test "a run's screen says which file is for what, to a manager" with scenarios, test_tabs {
+  play(() => {
+    (manager, ann, _) = kestrel_lab()
+    _ = order_against_9e10(ann)
+    tab = manager.open_tab("/runs/1")
+    expect tab.attribute("CSV for spreadsheets", "href") == "/sheets/runs/1"
+    expect tab.attribute("CSV for instruments", "href") == "/sheets/runs/1/instruments"
+    expect not ann.open_tab("/runs/1").screen().contains("CSV")
   })
 }
