@@ -4,7 +4,6 @@
 The brief leaves these open. Each says what the app does for now.
 
 - **Should code names that only look alike be refused?** A dash in place of a hyphen, or a Greek Α in place of an A, makes a different design, with a tube of its own. Allowing only ASCII would stop that, and names such as TNF-α too.
-- **Is the CSV for people or for machines?** It's written for a spreadsheet, so a name that one would take for a number gets a `'` in front, as in `'9E10`, which a liquid handler would read as part of the name. Excel still takes a name such as SEPT2 or OCT4 for a date. A plain CSV would suit a machine, and an Excel file would suit people.
 
 ## Rules that must always hold
 
@@ -43,6 +42,7 @@ The brief leaves these open. Each says what the app does for now.
 ### Runs and the catalog
 - A run goes from open to locked to complete, and never back, since its tubes may already be in production.
 - Once a run is locked, its tube list never changes: each tube keeps its design, that design's kind, target and format, and the comparisons that need it. Nor do its start date, its label or its time of locking.
+- The file for instruments says exactly what the tube list says, with no added mark and no byte-order mark.
 - No comparison joins a locked run, or is canceled from one.
 - A run's or a comparison's number is never used again.
 - No two designs have the same code name, even in different capitals.

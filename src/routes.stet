@@ -34,7 +34,7 @@ pub fn add(edit router: backend.Router) {
   production.add_routes(edit router)
   reset.add_routes(edit router)
   runs.add_routes(edit router)
-  tube_sheet.add_route(edit router)
+  tube_sheet.add_downloads(edit router)
   backend.add_sign_out(edit router, database)
   router.background(() => account_mail.send_codes(database))
   router.background(() => account_mail.send_links(database))

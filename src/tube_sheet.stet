@@ -1,4 +1,4 @@
-// A run's tube list as a spreadsheet, for a vendor or a liquid handler.
+// A run's tube list as two CSV files, which have the same columns and rows.
 import csv
 import error
 import server/backend
@@ -9,23 +9,50 @@ import ./access
 import ./runs { Tube }
 import ./state { database, State }
 
-pub fn add_route(edit router: backend.Router) {
+// The file for spreadsheets marks each cell that one would take for a number or a formula. The
+// file for instruments has each cell just as it is.
+type Audience = spreadsheets | instruments
+
+pub fn add_downloads(edit router: backend.Router) {
   router.read("GET /sheets/runs/:number", (staff: Staff<Text>, request: Request, number: Int) => {
-    database.read(request, db => {
-      download(db, access.manager(staff), number) catch _missing { fail error.not_found() }
-    })
+    database.read(request, db => download(db, access.manager(staff), number, :spreadsheets))
   })
+
+  router.read(
+    "GET /sheets/runs/:number/instruments",
+    (staff: Staff<Text>, request: Request, number: Int) => {
+      database.read(request, db => download(db, access.manager(staff), number, :instruments))
+    },
+  )
 }
 
 // The file's name says whether the list can still change.
-fn download(db: State, manager: access.Member, number: Int) -> http.Response {
-  run = access.run(db, manager, number)
-  name = if run.stage is :open { "run-{number}-draft.csv" } else { "run-{number}.csv" }
-  sheets.download(name, sheet_of(runs.tubes_of(db, manager, number, run.rack)))
+fn download(db: State, manager: access.Member, number: Int, audience: Audience) -> http.Response {
+  run = access.run(db, manager, number) catch _missing { fail error.not_found() }
+  tubes = runs.tubes_of(db, manager, number, run.rack)
+  ending = if run.stage is :open { "-draft.csv" } else { ".csv" }
+  match audience {
+    :spreadsheets => sheets.download("run-{number}{ending}", for_spreadsheets(tubes))
+
+    // sheets.download would add a byte-order mark.
+    :instruments => http.bytes(200, "text/csv; charset=utf-8", for_instruments(tubes).into_bytes())
+      .as_attachment("run-{number}-instruments{ending}")
+  }
 }
 
-fn sheet_of(tubes: [Tube]) -> csv.Writer {
+fn for_spreadsheets(tubes: [Tube]) -> csv.Writer {
   var sheet = csv.Writer.for_people(',', [:general, :words, :words, :words, :words, :words])
+  write_tubes(edit sheet, tubes)
+  sheet
+}
+
+fn for_instruments(tubes: [Tube]) -> Text {
+  var sheet = csv.Writer.for_programs(',')
+  write_tubes(edit sheet, tubes)
+  sheet.take_text()
+}
+
+fn write_tubes(edit sheet: csv.Writer, tubes: [Tube]) {
   sheet.write_row(["Tube", "Design", "Kind", "Target", "Format", "Needed by"])
   for tube in tubes {
     needed_by = tube.needed_by.map(number => "#{number}").join(" ")
@@ -38,6 +65,4 @@ fn sheet_of(tubes: [Tube]) -> csv.Writer {
       needed_by,
     ])
   }
-
-  sheet
 }

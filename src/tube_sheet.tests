@@ -84,6 +84,46 @@ test "the file for instruments keeps names that look like numbers, formulas or C
   })
 }
 
+// Random text seldom has what a CSV writer treats specially, so each cell begins with one of these.
+const beginnings: List<Text> = [
+  "",
+  "9E10",
+  "0",
+  "=",
+  "+",
+  "-",
+  "@",
+  "'",
+  "\"",
+  ",",
+  " ",
+  "\t",
+  "\r",
+  "\n",
+  "\u{feff}",
+]
+
+test "any tube list is read back exactly from the file for instruments" (drawn: List<Tube>) {
+  for first in beginnings {
+    tubes = drawn.map(it => Tube {
+      ..it,
+      design: first + it.design,
+      target: first + it.target,
+      format: first + it.format,
+    })
+
+    rows = csv.rows(for_instruments(tubes), ',')
+    expect rows.size == tubes.size + 1
+    for i, tube in tubes {
+      [number, design, kind, target, format, needed_by] = rows[i + 1] else panic("six cells")
+      expect number.to_int() == tube.number and kind == tube.kind.label
+      expect design == tube.design and target == tube.target and format == tube.format
+      expect needed_by.words().list().map(it => it.strip_prefix("#")?.to_int())
+        == tube.needed_by.map(it => some(it))
+    }
+  }
+}
+
 test "a run's screen says which file is for what, to a manager" with scenarios, test_tabs {
   play(() => {
     (manager, ann, _) = kestrel_lab()

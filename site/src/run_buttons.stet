@@ -55,7 +55,10 @@ pub view ManagerButtons(run: Summary) {
       <Icon name={icons.printer}/>"Print"
     </button>
     <a class="button ghost" href="/sheets/runs/{run.number}" download="">
-      <Icon name={icons.download}/>"CSV"
+      <Icon name={icons.download}/>"CSV for spreadsheets"
+    </a>
+    <a class="button ghost" href="/sheets/runs/{run.number}/instruments" download="">
+      <Icon name={icons.download}/>"CSV for instruments"
     </a>
   }
   if run.stage is :open {
