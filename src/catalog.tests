@@ -64,6 +64,34 @@ test "a code name that only differs by what can't be seen isn't listed as anothe
   })
 }
 
+test "a code name with any dash but a plain hyphen is refused, and so is its family" {
+  play(() => {
+    (manager, details) = (signed_in("admin"), Details { kind: :candidate })
+    for dash in "\u{2013}\u{2010}\u{2011}\u{2014}\u{2212}\u{ff0d}".chars {
+      pasted = CodeName("OSP{dash}2")
+      expect manager.send(Server.catalog.add(["OSP-1", pasted], details)) fails e
+        and e.message == "{pasted} has a dash or a minus sign. Type a plain hyphen (-) instead."
+      expect manager.send(Server.catalog.list()).is_empty()
+    }
+
+    manager.send(Server.catalog.add(["OSP-1", "OSP-2", "TNF-α"], details))
+    expect manager.send(Server.catalog.list()).map(entry => entry.code)
+      == ["OSP-1", "OSP-2", "TNF-α"]
+  })
+}
+
+test "a manager who pastes a listed name with an en dash is told to type a hyphen" with test_tabs {
+  play(() => {
+    tab = kestrel_lab().0.open_tab("/catalog")
+    tab.click("Add designs")
+    tab.type("Code names", "KES\u{2013}101,")
+    tab.click("Add to catalog")
+    expect tab.is_visible(
+      "KES\u{2013}101 has a dash or a minus sign. Type a plain hyphen (-) instead."
+    )
+  })
+}
+
 test "a manager pastes in a family, then edits, retires and removes designs" with test_tabs {
   play(() => {
     tab = signed_in("admin").open_tab("/catalog")
