@@ -48,9 +48,16 @@ fn describes_own(before: State, after: State, tx: Tx) -> Bool {
 
 // ## How designs, runs and comparisons may change
 
-// This is only about a new design, since an older one may have been ordered, and then has to stay.
+// These two are only about a new design, since an older one may have been ordered, and has to stay.
 fn adds_legible_codes(before: State, after: State) -> Bool {
   after.designs.all_changes(before.designs, (code, was, _) => was is not none or is_legible(code))
+}
+
+fn adds_plain_hyphens(before: State, after: State) -> Bool {
+  after.designs.all_changes(
+    before.designs,
+    (code, was, _) => was is not none or not has_odd_dash(code),
+  )
 }
 
 fn keeps_run_sizes(before: State, after: State) -> Bool {

@@ -9,7 +9,7 @@ import server/saved_state { Tx }
 import server/store
 import /share/terms { Kind, max_pending, max_tubes }
 import ./lab/comparison { Comparison, ComparisonIndexes, Purpose }
-import ./lab/design { Design, DesignIndexes, Protein, Recipe, is_legible }
+import ./lab/design { Design, DesignIndexes, Protein, Recipe, has_odd_dash, is_legible }
 import ./lab/rack { Designs, Tube, adds_only, has_tube_for, holds, keeps_tubes, serves }
 import ./lab/run { Run, RunIndexes }
 import ./roles { Role }
@@ -149,6 +149,12 @@ pub State is saved_state.Stored {
     kept_codes =
       tx.keeps_rule("a code name has no hidden characters", adds_legible_codes(before, after))
     proved require kept_codes
+
+    kept_hyphens = tx.keeps_rule(
+      "a code name has no dash but the plain hyphen",
+      adds_plain_hyphens(before, after),
+    )
+    proved require kept_hyphens
 
     kept_plans = tx.keeps_rule(
       "only a manager opens, plans, locks or deletes a run",

@@ -71,6 +71,24 @@ test "a code name has no hidden characters" {
     is none
 }
 
+test "a code name has no dash but the plain hyphen" {
+  code = "KES\u{2013}101"
+  expect broken_rule("meg", :manager, lab => lab.designs.put(code, a_design))
+    == "a code name has no dash but the plain hyphen"
+
+  // One that an earlier release listed can still be edited and ordered.
+  var before = starting_state()
+  before.designs.put(code, a_design)
+  edited = Design { ..a_design, format: "Fab" }
+  expect broken_rule_from(before, "meg", :manager, lab => lab.designs.put(code, edited)) is none
+  expect broken_rule_from(
+    before,
+    "ann",
+    :scientist,
+    lab => book(edit lab, 3, "ann", [code, "R"], run: 2),
+  ) is none
+}
+
 fn edit_run(edit lab: State, number: Int, change: fn(edit Run)) {
   expect lab.runs.update(number, change)
 }

@@ -24,6 +24,21 @@ pub fn is_legible(code: Str) -> Bool {
   not code.contains("  ")
 }
 
+// Unicode files these as symbols or as other punctuation, and not with its dashes.
+const minus_signs = "\u{2d7}\u{2052}\u{207b}\u{208b}\u{2212}\u{2796}"
+const other_dashes = "\u{2043}\u{2053}\u{23af}\u{2500}\u{2501}\u{2e43}"
+
+// Whether a code name has a dash or a minus sign other than the plain hyphen, which it could pass
+// for.
+pub fn has_odd_dash(code: Str) -> Bool {
+  for c in code.chars {
+    if c != '-' and unicode.category(c) is :dash_punctuation { return true }
+    if minus_signs.contains("{c}") or other_dashes.contains("{c}") { return true }
+  }
+
+  false
+}
+
 pub data DesignIndexes { name_key: store.Index<Text> }
 
 // On a tube's label, "AB-1" and "ab-1" would be taken for the same design.
