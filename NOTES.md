@@ -1,9 +1,7 @@
 # Notes
 
 ## Open questions
-The brief leaves these open. Each says what the app does for now.
-
-- **Should code names that only look alike be refused?** A dash in place of a hyphen, or a Greek Α in place of an A, makes a different design, with a tube of its own. Allowing only ASCII would stop that, and names such as TNF-α too.
+There are none.
 
 ## Rules that must always hold
 
@@ -46,7 +44,7 @@ The brief leaves these open. Each says what the app does for now.
 - No comparison joins a locked run, or is canceled from one.
 - A run's or a comparison's number is never used again.
 - No two designs have the same code name, even in different capitals.
-- A new code name has no hidden characters, and no spaces but single plain ones.
+- A new code name has no hidden characters, no spaces but single plain ones, and no dash or minus sign but the plain hyphen. A name that's already listed stays, and can be ordered.
 - Only designs in the catalog can be ordered, and one that has been ordered is never removed from it.
 
 ## Other rules
@@ -56,6 +54,7 @@ The brief leaves these open. Each says what the app does for now.
 - A run doesn't close on its start date. It's marked as overdue, and takes orders until a manager locks it.
 - An empty run can be deleted, and can't be locked.
 - A code name is what's written on a tube, so it can't be edited. To mend a typo, remove the design and add it again.
+- A hyphen bullet (⁃) or a horizontal line (─) in a new code name counts as a dash. A letter never does, even the ー of Japanese.
 - The catalog says whether a design is a candidate or a reference, and it can only be ordered as that. A manager can change which it is, and earlier orders stay as they were.
 - An open run's tube list shows each design's kind, target and format as the catalog has them now.
 - A manager may edit a design that has been ordered, and it still takes one tube. Before they can save a new target or format, they're told how many waiting or scheduled comparisons have the design.

@@ -5,7 +5,7 @@ import unicode
 import server/backend { Staff, User }
 import /share/terms { CodeName, Kind, Label, Notes }
 import ./access { Member }
-import ./lab/design { Design, Protein, Recipe, is_legible }
+import ./lab/design { Design, Protein, Recipe, has_odd_dash, is_legible }
 import ./state { State }
 
 pub data Details { kind: Kind, target: Label = "", format: Label = "", notes: Notes = "" }
@@ -52,6 +52,13 @@ export mutation add(_: Staff, edit db: State, codes: List<CodeName>, details: De
     if not is_legible(code) {
       fail calls.invalid(
         "{code} has a hidden character or an odd space. Type it in by hand.",
+        field: "codes",
+      )
+    }
+
+    if has_odd_dash(code) {
+      fail calls.invalid(
+        "{code} has a dash or a minus sign. Type a plain hyphen (-) instead.",
         field: "codes",
       )
     }
