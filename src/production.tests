@@ -1,7 +1,7 @@
 import test_tabs { css }
-import server/scenarios { TestClient, wait }
+import server/scenarios { TestClient, becomes_true, kill, start, wait }
 import ./account { signed_in }
-import ./catalog { Details }
+import ./catalog { Details, edit_design }
 import ./comparisons
 import ./main { play }
 import ./orders { cancel_as, order, standing, stocked_lab, tubes_in }
@@ -18,8 +18,12 @@ pub fn open_run(manager: TestClient, tubes: Capacity, day: Int) -> Int {
   manager.send(Server.production.open(tubes, march(day)))
 }
 
+pub fn look_at(manager: TestClient, number: Int) -> Seen<Summary> {
+  Seen.of(manager.send(Server.runs.one(number)))
+}
+
 pub fn lock_run(manager: TestClient, number: Int) {
-  manager.send(Server.production.lock(Seen.of(manager.send(Server.runs.one(number)))))
+  manager.send(Server.production.lock(look_at(manager, number)))
 }
 
 test "a manager opens runs, which are listed by date, and moves one and deletes it" with test_tabs {
@@ -135,9 +139,66 @@ test "a run isn't locked if its tube list has changed since the manager saw it" 
   play(() => {
     (manager, ann, bo) = stocked_lab()
     (run, _) = (open_run(manager, 4, day: 10), order(ann, "A R1"))
-    seen = Seen.of(manager.send(Server.runs.one(run)))
+    seen = look_at(manager, run)
     _ = order(bo, each("B R1", "A R1"))
     expect manager.send(Server.production.lock(seen)) fails e and e.code == "changed_elsewhere"
+  })
+}
+
+test "a lock is refused after a change that leaves the tubes and the count of comparisons alone" {
+  play(() => {
+    (manager, ann, bo) = stocked_lab()
+    (run, _, bos) = (open_run(manager, 4, day: 10), order(ann, "A R1"), order(bo, "A R1"))
+    seen = look_at(manager, run)
+    match each("order", "format", "target", "kind", "date") {
+      "order" => {
+        cancel_as(bo, bos)
+        _ = order(bo, "A R1")
+      }
+      "format" => edit_design(manager, "A", it => { it.format = "IgG1" })
+      "target" => edit_design(manager, "R1", it => { it.target = "HER2" })
+      "kind" => edit_design(manager, "A", it => { it.kind = :reference })
+      else => _ = manager.send(Server.production.replan(run, Edit.of(march(10), march(11))))
+    }
+
+    expect tubes_in(ann, run) == "A R1 - -" and ann.send(Server.runs.orders_in(run)).size == 2
+    expect manager.send(Server.production.lock(seen)) fails e and e.code == "changed_elsewhere"
+    lock_run(manager, run)
+    expect ann.send(Server.runs.one(run)).stage is :locked
+  })
+}
+
+test "a lock goes through if the tube list is as it was seen, whatever has happened since" {
+  play(() => {
+    (manager, ann, bo) = stocked_lab()
+    (run, _) = (open_run(manager, 4, day: 10), order(ann, "A R1"))
+    seen = look_at(manager, run)
+    cancel_as(bo, order(bo, "B R1"))
+    edit_design(manager, "A", it => { it.notes = "Unstable" })
+    edit_design(manager, "B", it => { it.format = "IgG1" })
+    kill()
+    start([])
+    manager.send(Server.production.lock(seen))
+    expect ann.send(Server.runs.one(run)).stage is :locked
+  })
+}
+
+test "if a comparison is replaced while a manager confirms, they have to lock again"
+    with test_tabs {
+  play(() => {
+    (manager, ann, bo) = stocked_lab()
+    (run, _, bos) = (open_run(manager, 4, day: 10), order(ann, "A R1"), order(bo, "A R1"))
+    tab = manager.open_tab("/runs/1")
+    tab.click("Lock run")
+    cancel_as(bo, bos)
+    _ = order(bo, "A R1")
+    expect becomes_true(15s, () => tab.is_visible("#1 ann, #3 bo"))
+    tab.click("Lock tube list")
+    expect ann.send(Server.runs.one(run)).stage is :open
+
+    tab.click("Lock run")
+    tab.click("Lock tube list")
+    expect ann.send(Server.runs.one(run)).stage is :locked
   })
 }
 

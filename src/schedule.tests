@@ -4,7 +4,7 @@ import tasks
 import server/scenarios { TestClient, kill, start }
 import ./main { play }
 import ./orders { cancel_as, choice_of, order, standing, stocked_lab, tubes_in }
-import ./production { lock_run, march, open_run }
+import ./production { lock_run, look_at, march, open_run }
 import ./runs
 
 with scenarios
@@ -40,7 +40,7 @@ test "of a lock and a cancellation that race, exactly one goes through" {
     (manager, ann, bo) = stocked_lab()
     (run, first, _) = (open_run(manager, 3, day: 10), order(ann, "A R1"), order(bo, "B R1"))
     canceling = Server.orders.cancel(Seen.of(standing(ann, first)))
-    locking = Server.production.lock(Seen.of(manager.send(Server.runs.one(run))))
+    locking = Server.production.lock(look_at(manager, run))
     simulate(only: [], () => {
       refused = tasks.map_index(2, i => if i == 0 {
         ann.send(canceling) fails _
