@@ -202,6 +202,22 @@ test "if a comparison is replaced while a manager confirms, they have to lock ag
   })
 }
 
+type Few = Int where 1 <= it <= 8
+
+test "the request for a lock is no larger, whatever joins the run" (sharers: Few, designs: Few) {
+  play(() => {
+    (manager, ann, bo) = stocked_lab()
+    (run, _) = (open_run(manager, 10, day: 10), order(ann, "A R1"))
+    before = manager.new_call(Server.production.lock(look_at(manager, run)))
+    for _ in 0..sharers {
+      _ = order(bo, "{"A B C D E F G H ".first_bytes(2 * designs)}R1")
+    }
+
+    after = manager.new_call(Server.production.lock(look_at(manager, run)))
+    expect after.body.size == before.body.size
+  })
+}
+
 test "a change to the catalog shows in an open run's tube list, and not in a locked one's" {
   play(() => {
     (manager, ann, _) = stocked_lab()

@@ -349,6 +349,24 @@ test "an empty run isn't locked" {
     == "an empty run isn't locked"
 }
 
+// Checking each of these comparisons against each tube would take hours, and a request has 10 s.
+test "a lock is checked in no time, however many share the run" {
+  var before = starting_state()
+  numbers = List.filled_by(100_000, i => i + 3)
+  for number in numbers {
+    before.comparisons.put(number, comparison_of("bo", ["C", "R"], :in_run(2)))
+  }
+
+  (c, r) = (Tube { design: "C", needed_by: numbers }, Tube { design: "R", needed_by: numbers })
+  edit_run(edit before, 2, it => { it.rack = Rack { slots: [c, r, none] } })
+  expect broken_rule_from(
+    before,
+    "meg",
+    :manager,
+    lab => edit_run(edit lab, 2, it => reach(edit it, :locked)),
+  ) is none
+}
+
 // These leave the tubes alone, so the rule about a locked run's tube list doesn't see them.
 test "no comparison joins or leaves a locked run" {
   (number, place) =
