@@ -39,6 +39,7 @@ There are none.
 
 ### Runs and the catalog
 - A run goes from open to locked to complete, and never back, since its tubes may already be in production.
+- A manager can lock any open run that isn't empty, however many share it, but only with the tube list that they saw.
 - Once a run is locked, its tube list never changes: each tube keeps its design, that design's kind, target and format, and the comparisons that need it. Nor do its start date, its label or its time of locking.
 - The file for instruments says exactly what the tube list says, with no added mark and no byte-order mark.
 - No comparison joins a locked run, or is canceled from one.
@@ -59,7 +60,7 @@ There are none.
 - An open run's tube list shows each design's kind, target and format as the catalog has them now.
 - A manager may edit a design that has been ordered, and it still takes one tube. Before they can save a new target or format, they're told how many waiting or scheduled comparisons have the design.
 - A canceled comparison has no notice or mark of a difference. None comes from editing a design's kind or notes, or from an edit that was made before the app had notices.
-- A lock is refused if the tube list has changed since the manager saw it, and a cancellation if the comparison has since been placed. They can look and press again.
+- A lock is refused if the tube list, the start date or the label isn't as the manager saw it, and a cancellation if the comparison has since been placed. They can look and press again.
 - Changing a run's start date changes which run is filled first from then on. Nothing that's placed is moved.
 - A comparison has at most 384 designs, counting its references.
 - An unsent order, and what's typed about a design or a comparison, stays on the device until it's sent or discarded, or its person signs out.

@@ -68,7 +68,7 @@ def fill_a_run(manager, log):
 def lock_it(manager):
     began = time.monotonic()
     assert len(manager.call("runs/orders_in", number=1)) == 1200
-    manager.call("production/lock", seen=manager.call("runs/one", number=1))
+    manager.call("production/lock", seen=manager.call("runs/one", number=1)["stamp"])
     print(f"looking and locking took {time.monotonic() - began:.1f} s")
 
     run = manager.call("runs/one", number=1)

@@ -6,7 +6,7 @@ import /share/terms { Capacity }
 import ./access
 import ./lab/rack { Rack }
 import ./lab/run { Run }
-import ./runs { Plan, Summary }
+import ./runs { Plan, Stamp }
 import ./schedule
 import ./state { State }
 
@@ -62,13 +62,16 @@ export mutation delete(staff: Staff, edit db: State, number: Int) {
   db.runs.remove(number)
 }
 
-// `seen` has the whole tube list, so a manager never locks in an order that they haven't seen.
-export mutation lock(staff: Staff, edit db: State, edit tx: Tx, seen: Seen<Summary>) {
+// `seen` covers the whole tube list, so a manager never locks in an order that they haven't seen.
+export mutation lock(staff: Staff, edit db: State, edit tx: Tx, seen: Seen<Stamp>) {
   claim if succeeds {
     db.runs.row(seen.value.number) is some(run)
       and run.stage is :locked
-      and runs.lists(seen.value.tubes, run.rack.slots)
-      and runs.describes(seen.value.tubes, db, seen.value.number)
+      and any tubes: List<runs.Tube> {
+        runs.digest_of(tubes) == seen.value.tubes_digest
+          and runs.lists(tubes, run.rack.slots)
+          and runs.describes(tubes, db, seen.value.number)
+      }
   }
 
   (manager, number) = (access.manager(staff), seen.value.number)
@@ -78,7 +81,7 @@ export mutation lock(staff: Staff, edit db: State, edit tx: Tx, seen: Seen<Summa
     fail calls.invalid("Run {number} is empty, so there's nothing to lock.")
   }
 
-  seen.check_unchanged(runs.summary_of(db, manager, number, saved))
+  seen.check_unchanged(runs.summary_of(db, manager, number, saved).stamp)
   db.runs.put(number, Run { ..saved, stage: :locked, locked_at: tx.now })
 }
 

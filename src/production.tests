@@ -18,8 +18,8 @@ pub fn open_run(manager: TestClient, tubes: Capacity, day: Int) -> Int {
   manager.send(Server.production.open(tubes, march(day)))
 }
 
-pub fn look_at(manager: TestClient, number: Int) -> Seen<Summary> {
-  Seen.of(manager.send(Server.runs.one(number)))
+pub fn look_at(manager: TestClient, number: Int) -> Seen<Stamp> {
+  Seen.of(manager.send(Server.runs.one(number)).stamp)
 }
 
 pub fn lock_run(manager: TestClient, number: Int) {

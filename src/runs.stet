@@ -1,5 +1,8 @@
 // The production runs, as the whole lab sees them. production.stet has what managers do to them.
+import codec
 import fields
+import json { Json }
+import sha256
 import time
 import server/backend { User }
 import /share/terms { Kind, Label, Stage }
@@ -23,6 +26,11 @@ pub data Tube {
 }
 
 pub Tube is fields.Fields
+pub Tube is Json
+
+// What a manager goes by when they decide to lock. A tube list grows with each comparison that
+// shares it, and may not fit in a request, so this has its digest.
+pub data Stamp { key number: Int, plan: Plan, tubes_digest: Text }
 
 // `tubes` leaves out the empty ones.
 pub data Summary {
@@ -34,6 +42,7 @@ pub data Summary {
   tubes_saved: Int,
   locked_at: Moment?,
   completed_at: Moment?,
+  stamp: Stamp,
 }
 
 // A comparison as the lab sees it. It has a title only for those who may open it.
@@ -95,16 +104,30 @@ pub fn tubes_of(db: State, member: Member, number: Int, rack: Rack) -> List<Tube
   tubes
 }
 
+fn digested_text(tubes: List<Tube>) -> Text { json.encode(tubes) }
+
+pub fn digest_of(tubes: List<Tube>) -> Text { codec.hex(sha256.sha256(digested_text(tubes))) }
+
+// So two tube lists that differ in any way have different digests, unless SHA-256 is broken.
+pub proof fn digest_leaves_nothing_out(a: List<Tube>, b: List<Tube>) {
+  claim if digested_text(a) == digested_text(b) {
+    json.try_decode<List<Tube>>(digested_text(a)) == a and a == b
+  }
+}
+
 pub fn summary_of(db: State, member: Member, number: Int, run: Run) -> Summary {
+  tubes = tubes_of(db, member, number, run.rack)
+  stamp = Stamp { number, plan: plan_of(run), tubes_digest: digest_of(tubes) }
   Summary {
     number,
     plan: plan_of(run),
     stage: run.stage,
     capacity: run.rack.slots.size,
-    tubes: tubes_of(db, member, number, run.rack),
+    tubes,
     tubes_saved: run.rack.tubes_saved(),
     locked_at: run.locked_at,
     completed_at: run.completed_at,
+    stamp,
   }
 }
 
@@ -131,6 +154,7 @@ export query one(user: User, db: State, number: Int) -> Summary {
     db.runs.row(number) is some(run)
       and lists(result.tubes, run.rack.slots)
       and describes(result.tubes, db, number)
+      and result.stamp.tubes_digest == digest_of(result.tubes)
   }
 
   member = access.member(user)

@@ -74,7 +74,7 @@ def fill_the_lab():
 
     first = call("runs/one", number=1)
     assert len(first["tubes"]) == 384 and first["tubes_saved"] == 50 * 384
-    call("production/lock", seen=first)
+    call("production/lock", seen=first["stamp"])
     call("order_form/forecast", choice={"candidates": codes[-383:], "references": ["REFERENCE"]})
     for query in ["catalog/list", "comparisons/mine", "runs/unfinished", "chores/list"]:
         call(query)
@@ -102,7 +102,7 @@ def flood_the_waiting_list():
 
 def flood_one_run():
     flood(codes[:383] for _ in range(1500))
-    call("production/lock", seen=call("runs/one", number=open_run()))
+    call("production/lock", seen=call("runs/one", number=open_run())["stamp"])
 
 
 def order_one_design_at_a_time():
@@ -114,7 +114,7 @@ def order_one_design_at_a_time():
     assert len(call("comparisons/mine")) == 501
 
     # The 383 in a locked run no longer count.
-    call("production/lock", seen=call("runs/one", number=first))
+    call("production/lock", seen=call("runs/one", number=first)["stamp"])
     flood([code] for code in codes[700:1200])
     assert len(call("comparisons/mine")) == 501 + 383
 

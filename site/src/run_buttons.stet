@@ -10,7 +10,7 @@ import ./parts
 import ./run_forms { PlanEditor }
 
 pub view ManagerButtons(run: Summary) {
-  live decision = calls.deciding_on(run)
+  live decision = calls.deciding_on(run.stamp)
   var is_editing = false
 
   action delete() {
