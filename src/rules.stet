@@ -147,8 +147,15 @@ fn State.keeps_tube(self, was: Tube?, now: Tube?) -> Bool {
   )
 }
 
+// Checking a run's tubes against its comparisons is slow when many share it. A change that leaves
+// the tubes alone, as a lock does, can't set them at odds, and mustn't run out of time on that.
+fn has_same_tubes(old_run: Run?, new_run: Run?) -> Bool {
+  old_run is some(was) and new_run is some(now) and now.rack == was.rack
+}
+
 fn keeps_needed_tubes(before: State, after: State) -> Bool {
   after.runs.all_changes(before.runs, (_, old_run, new_run) => {
+    if has_same_tubes(old_run, new_run) { return true }
     was = old_run else return true
     now = new_run else return was.rack.is_empty()
     now.rack.slots.size == was.rack.slots.size and every i in 0..was.rack.slots.size {
@@ -289,8 +296,9 @@ fn State.are_whole_in(self, run: Int) -> Bool {
 fn comparisons_are_whole(before: State, after: State) -> Bool {
   claim if after.splits_no_comparison() { result }
 
-  places_whole(before, after)
-    and after.runs.all_changes(before.runs, (run, _, _) => after.are_whole_in(run))
+  places_whole(before, after) and after.runs.all_changes(before.runs, (run, was, now) => {
+    has_same_tubes(was, now) or after.are_whole_in(run)
+  })
 }
 
 fn State.needs_every_tube(self, run_number: Int) -> Bool {
@@ -317,7 +325,9 @@ fn State.needs_every_tube(self, run_number: Int) -> Bool {
 fn tubes_are_needed(before: State, after: State) -> Bool {
   claim if after.wastes_no_tube() { result }
 
-  after.runs.all_changes(before.runs, (number, _, _) => after.needs_every_tube(number))
+  after.runs.all_changes(before.runs, (number, was, now) => {
+    has_same_tubes(was, now) or after.needs_every_tube(number)
+  })
     and after.comparisons.all_old_rows(before.comparisons, was => {
       :in_run(number) = was.place else return true
       after.needs_every_tube(number)
@@ -335,6 +345,7 @@ fn State.has_someone_waiting_for(self, run: Run) -> Bool {
     @comparisons.row(number) is some(it) and it.place is :waiting and has_room(run, it.designs)
   }
 
+  if run.stage is not :open { return false }  // So a long waiting list can't hold up a lock.
   @comparisons
     .all_with_key(it => it.waiting, true)
     .to_list()
