@@ -37,7 +37,12 @@ pub spec fn has_any(db: State, number: Int, comparison: Comparison) -> Bool {
   any it: Difference { is_real(it, db, number, comparison) }
 }
 
-pub fn differences_of(db: State, member: Member, number: Int, comparison: Comparison) -> List<Difference> {
+pub fn differences_of(
+  db: State,
+  member: Member,
+  number: Int,
+  comparison: Comparison,
+) -> List<Difference> {
   claim if succeeds { are_all(result, db, number, comparison) }
   claim if succeeds { result.is_empty() != has_any(db, number, comparison) }
 
@@ -46,7 +51,8 @@ pub fn differences_of(db: State, member: Member, number: Int, comparison: Compar
   var found = List<Difference>()
   for done, code in comparison.designs {
     invariant every it: Difference {
-      found.has(it) == (comparison.designs[..done].has(it.code) and is_real(it, db, number, comparison))
+      found.has(it)
+        == (comparison.designs[..done].has(it.code) and is_real(it, db, number, comparison))
     }
 
     ordered = access.ordered_recipe(db, member, number, code) else continue

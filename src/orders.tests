@@ -1,8 +1,10 @@
 import test_tabs { BrowserTab, css }
+import server/saved_state
 import server/scenarios { TestClient, anonymous, wait }
 import /share/terms { CodeName }
 import ./account { joined, signed_in }
 import ./catalog { Details }
+import ./lab/design { Design }
 import ./main { play }
 import ./people { invited }
 import ./production { lock_run, open_run }
@@ -85,6 +87,20 @@ test "waiting comparisons move into a new run oldest first, past one that doesn'
     expect tubes_in(bo, open_run(manager, 4, day: 10)) == "E F R1 G"
     expect tubes_in(bo, open_run(manager, 8, day: 20)) == "A B C D R1 G H -"
   })
+}
+
+// No mutation lists such a name now, so this builds the rows that an earlier release would have.
+test "a design that's already listed with an en dash can be ordered" {
+  var db = State {}, tx = saved_state.fake_tx("ann", Moment.epoch(), Role.scientist.rank())
+  candidate = Design { kind: :candidate, target: "", format: "", notes: "" }
+  db.designs.put("KES\u{2013}101", candidate)
+  db.designs.put("R1", Design { ..candidate, kind: :reference })
+  asked = NewOrder {
+    about: Description { title: "Binding" },
+    choice: choice_of("KES\u{2013}101 R1"),
+  }
+
+  expect place(edit db, edit tx, asked) == 1
 }
 
 test "each mistake in an order is explained, and takes no tube" {

@@ -3,7 +3,7 @@
 
 Then one person orders all that they can, and the lab has to go on working.
 """
-import datetime, http.cookiejar, json, os, subprocess, time, urllib.error, urllib.request, uuid
+import csv, datetime, http.cookiejar, json, os, subprocess, time, urllib.error, urllib.request, uuid
 
 URL = os.environ["URL"]
 opener = urllib.request.build_opener(urllib.request.HTTPCookieProcessor(http.cookiejar.CookieJar()))
@@ -105,6 +105,21 @@ def flood_one_run():
     call("production/lock", seen=call("runs/one", number=open_run())["stamp"])
 
 
+def edit_all_that_was_ordered():
+    flood(codes[:383] for _ in range(500))
+    run = open_run()
+    for code in codes[:383]:
+        assert call("catalog/times_pending", code=code) == 500
+        now = {"kind": "candidate", "target": "α" * 60, "format": "β" * 60}
+        call("catalog/update", code=code, change={"was": {"kind": "candidate"}, "now": now})
+
+    assert [it["differs"] for it in call("comparisons/mine")] == [True] * 500
+    assert len(call("comparisons/one", number=500)["differences"]) == 2 * 383
+    rows = list(csv.reader(opener.open(f"{URL}/sheets/runs/{run}/instruments").read().decode().splitlines()))
+    assert [row[0] for row in rows] == ["Tube"] + [str(number) for number in range(1, 385)]
+    assert rows[1] == ["1", codes[0], "Candidate", "α" * 60, "β" * 60, " ".join(f"#{it}" for it in range(1, 501))]
+
+
 def order_one_design_at_a_time():
     first, _ = open_run(), open_run()
     flood([code] for code in codes[:600])
@@ -119,7 +134,7 @@ def order_one_design_at_a_time():
     assert len(call("comparisons/mine")) == 501 + 383
 
 
-for scene in [fill_the_lab, flood_the_waiting_list, flood_one_run, order_one_design_at_a_time]:
+for scene in [fill_the_lab, flood_the_waiting_list, flood_one_run, edit_all_that_was_ordered, order_one_design_at_a_time]:
     settings = {"ADMIN_EMAIL": "admin@example.com", "ADMIN_PASSWORD": "a-long-password", "DATA": scene.__name__}
     server = subprocess.Popen([os.environ["PROGRAM"]], env=os.environ | settings, stderr=subprocess.DEVNULL)
     try:

@@ -81,7 +81,11 @@ pub view DesignEditor(entry: Entry, on.close) {
         }
       </div>
       <drafts.Autosave name="design {entry.code}"/>
-      <FormButtons save="Save" is_held={@changes_protein and @pending is none} on.cancel={on.close()}/>
+      <FormButtons
+        save="Save"
+        is_held={@changes_protein and @pending is none}
+        on.cancel={on.close()}
+      />
     </form>
   </FormDialog>
 }
@@ -90,7 +94,10 @@ view PendingNotice(code: Str, count: Int) {
   if count == 0 {
     <p class="alert">"No waiting or scheduled comparison has {code}."</p>
   } else {
-    have = count.with_noun("waiting or scheduled comparison has", "waiting or scheduled comparisons have")
+    have = count.with_noun(
+      "waiting or scheduled comparison has",
+      "waiting or scheduled comparisons have",
+    )
     <p class="alert warning">"{have} {code}. Saving changes what will be made."</p>
   }
 }
