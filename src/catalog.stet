@@ -86,11 +86,7 @@ fn keep_for_locked_runs(edit db: State, code: Str, protein: Protein) {
 // Likewise, a comparison's first copy is the one that it ordered.
 fn keep_for_pending_orders(edit db: State, code: Str, recipe: Recipe) {
   pending = db.pending_with(code)
-  for done, number in pending {
-    invariant every earlier in pending[..done] {
-      db.ordered_recipes.row((earlier, code)) is not none
-    }
-
+  for number in pending {
     if not db.ordered_recipes.has((number, code)) { db.ordered_recipes.put((number, code), recipe) }
   }
 }

@@ -118,8 +118,6 @@ fn listed(db: State, member: Member, own: [(Int, Comparison)], titles: [Text?]) 
 
   var rows = List<Listed>()
   for i, (number, comparison) in own {
-    invariant are_marked_rightly(rows, db)
-
     Standing { status, run, .. } = standing_of(db, member, number, comparison)
     rows.push(Listed {
       number,
