@@ -9,12 +9,13 @@ There are none.
 | Person | Sees | Does |
 |-|-|-|
 | A visitor, or someone who has joined and hasn't been let in | Nothing of the lab's | Looks after their own account |
-| A scientist | The catalog, every run's tube list and who needs each tube, the waiting list, and their own comparisons | Orders comparisons, and renames or cancels their own |
-| A lab manager | All that, every comparison's title and notes, and the list of people | All that, and keeps the catalog, opens, locks and completes runs, downloads tube lists, cancels anyone's comparison, and lets scientists in |
+| A scientist | The catalog, every run's tube list, who needs each tube and which have failed, the waiting list, and their own comparisons | Orders comparisons, and renames, cancels or remakes their own |
+| A lab manager | All that, every comparison's title and notes, and the list of people | All that, and keeps the catalog, opens, locks and completes runs, marks failed tubes, downloads tube lists, cancels anyone's comparison, and lets scientists in |
 | An admin | The same | All that, and gives out roles |
 
 - Only a lab manager changes the catalog, or opens, reschedules, locks, completes or deletes a run.
-- Nobody orders in someone else's name.
+- Only a lab manager marks a tube as failed, or takes a mark back.
+- Nobody orders in someone else's name. Only a comparison's own scientist orders a remake of it, and nothing is remade unasked.
 - Only its scientist or a lab manager can cancel a comparison, or read its title and notes.
 
 ### Tubes
@@ -36,6 +37,19 @@ There are none.
 - A scientist can always see when what's being made differs from what they ordered. Their comparison shows each design or reference whose target or format isn't what the catalog had when it was ordered, with both values, and it's marked in their list, whether it's under way or finished. An empty value counts like any other.
 - What's being made is what the catalog has now while a comparison is waiting or scheduled, and what the locked tube list has from the lock on.
 - The target and format that were ordered stay on record, however often the design is edited.
+- A remake counts as ordered with the targets and formats that its original was ordered with. If the catalog now differs, its scientist is told before they order.
+
+### Failed tubes
+- Only a filled tube of a locked or complete run can be marked as failed. If one of several can't be marked, none is.
+- A mark is a result, and changes nothing that was locked. It's shown beside the tube list, and isn't in either CSV file.
+- A comparison is never called Ready while one of its tubes is marked as failed. Once its run is complete, it's Incomplete instead.
+- A comparison's candidate is lost while its own tube is marked, or the tube of any of that comparison's references. Kinds are as they were ordered.
+
+### Remakes
+- A remake has only candidates that were lost when it was ordered, and all of the original's references, made afresh with them in one run.
+- None of a comparison's candidates is in two of its remakes, leaving out canceled ones. If a remake loses one too, it's remade from that remake.
+- A remake is a comparison, so every rule about those holds for it. It counts toward the 500, it's refused if one of its designs is retired or has changed kind, and it takes no tube from one that's placed.
+- Taking a mark back cancels no remake, and a later failure adds nothing to one.
 
 ### Runs and the catalog
 - A run goes from open to locked to complete, and never back, since its tubes may already be in production.
@@ -49,7 +63,7 @@ There are none.
 - Only designs in the catalog can be ordered, and one that has been ordered is never removed from it.
 
 ## Other rules
-- When room appears, the waiting comparisons are tried oldest first. One that doesn't fit doesn't hold up a later one that does, and no room is saved for it.
+- When room appears, the waiting remakes are tried oldest first, and then the other waiting comparisons, oldest first. The waiting list is in that order, and the whole lab sees which are remakes. One that doesn't fit doesn't hold up a later one that does, and no room is saved for it.
 - A new design takes the empty tube with the lowest number.
 - A run has from 2 to 384 tubes. Its start date can't be set to a day that has ended in every time zone.
 - A run doesn't close on its start date. It's marked as overdue, and takes orders until a manager locks it.
@@ -63,7 +77,14 @@ There are none.
 - A lock is refused if the tube list, the start date or the label isn't as the manager saw it, and a cancellation if the comparison has since been placed. They can look and press again.
 - Changing a run's start date changes which run is filled first from then on. Nothing that's placed is moved.
 - A comparison has at most 384 designs, counting its references.
-- An unsent order, and what's typed about a design or a comparison, stays on the device until it's sent or discarded, or its person signs out.
+- An unsent order or remake, and what's typed about a design or a comparison, stays on the device until it's sent or discarded, or its person signs out.
+- A mark's reason is optional, and has up to 200 characters. The whole lab sees it, with who marked the tube and when, and color isn't the only sign. Marking a tube again replaces all three, even with no reason.
+- Several marks can be taken back at once, and no record of them stays. That's refused if one of them isn't as the manager saw it.
+- Before completing a run, a manager is told how many of its tubes are marked.
+- The catalog shows how many of each design's tubes failed, out of those in complete runs. A mark in a locked run doesn't count until that's complete.
+- A comparison with a failed tube is marked in its scientist's list at once, and shows which failed, why, and which candidates are lost. It stays Incomplete however its remakes turn out.
+- The form for a remake starts with every lost candidate that isn't in a remake, isn't retired and is still a candidate. The remake is refused if it would have a difference of target or format that the form hadn't shown. They can look and press again.
+- A remake starts with its original's title and notes, and each is edited apart from then on. Each links to the other, even once the remake is canceled, and the original says which candidates are in which remake.
 - A retired design can't be ordered.
 - Retiring a design or disabling a scientist cancels nothing, so even a waiting comparison is still placed and made unless it's canceled.
 - Nothing limits how often someone orders and cancels, and each comparison stays on record.
