@@ -14,7 +14,7 @@ pub data Description { title: Title, notes: Notes = "" }
 // What someone goes by when they decide to cancel.
 pub data Standing { key number: Int, status: Status, run: Int? }
 
-pub data Sample { key code: Text, kind: Kind, target: Text }
+pub data Sample { key code: Text, kind: Kind, target: Text, format: Text }
 pub data Cancellation { by: Text, at: Moment }
 
 pub data Detail {
@@ -57,13 +57,13 @@ pub fn description_of(db: State, member: Member, number: Int) -> Description {
   Description { title: purpose.title, notes: purpose.notes }
 }
 
-// A sample's kind is the one that it was ordered as, whatever the catalog says now. Its target is
-// the one on its run's tube list.
+// A sample's kind is the one that it was ordered as, whatever the catalog says now. Its target and
+// format are those on its run's tube list.
 fn samples_of(db: State, member: Member, comparison: Comparison) -> List<Sample> {
   comparison.designs.map(code => {
     protein = access.protein_for(db, member, comparison, code)
     kind: Kind = if comparison.references.has(code) { :reference } else { :candidate }
-    Sample { code, kind, target: protein.target }
+    Sample { code, kind, target: protein.target, format: protein.format }
   })
 }
 

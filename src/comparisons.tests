@@ -43,13 +43,14 @@ test "a comparison's screen follows it from the waiting list until it's ready" {
     (manager, ann, bo) = stocked_lab()
     (_, _) = (order(bo, "C R1"), order(ann, "A B R1"))
     tab = ann.open_tab("/comparisons/2")
-    expect rows(tab) == ["A | Candidate | HER2", "B | Candidate | HER2", "R1 | Reference"]
+    expect rows(tab)
+      == ["A | Candidate | HER2 | Fab", "B | Candidate | HER2 | Fab", "R1 | Reference"]
 
     run = open_run(manager, 5, day: 10)
     expect becomes_true(15s, () => tab.is_visible("Scheduled"))
     expect rows(tab) == [
-      "A | Candidate | HER2 | 3",
-      "B | Candidate | HER2 | 4",
+      "A | Candidate | HER2 | Fab | 3",
+      "B | Candidate | HER2 | Fab | 4",
       "R1 | Reference | 2 · shared with 1 other",
     ]
     expect tab.texts(css(".rack .faded")) == ["1"] and tab.count(css(".steps .done")) == 2

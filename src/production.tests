@@ -239,6 +239,7 @@ test "a change to the catalog shows in an open run's tube list, and not in a loc
     expect tubes.map(it => "{it.kind.name} {it.target} {it.format}")
       == ["candidate HER2 Fab", "reference EGFR VHH"]
     expect manager.get("/sheets/runs/{locked}").body == sheet
-    expect ann.send(Server.comparisons.one(made)).samples[0].target == "HER2"
+    sample = copy ann.send(Server.comparisons.one(made)).samples[0]
+    expect sample.target == "HER2" and sample.format == "Fab"
   })
 }

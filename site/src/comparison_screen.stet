@@ -106,6 +106,7 @@ view Samples(samples: List<Sample>, run: Summary?) {
     data_table.column("code", "Design"),
     data_table.column("kind", "Kind"),
     data_table.column("target", "Target", cell_class: "wide-only"),
+    data_table.column("format", "Format"),
     data_table.column("tube", "Tube", hidden: run is none, has_data: false),
   ]
   var query = data_table.Query { page_size: max_tubes }
