@@ -11,6 +11,7 @@ pub type Title = Text
 
 pub type Label = Text where it.char_count() <= 60, "Keep this to 60 characters."
 pub type Notes = Text where it.char_count() <= 2_000, "Keep the notes to 2,000 characters."
+pub type Reason = Text where it.char_count() <= 200, "Keep the reason to 200 characters."
 
 // A candidate is a protein to be tested, and a reference is a known one to measure it against.
 pub table Kind | label: Str {

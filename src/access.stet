@@ -7,6 +7,7 @@ import server/private_rows
 import /share/terms { Stage }
 import ./lab/comparison { Comparison, Purpose }
 import ./lab/design { Design, Protein, Recipe }
+import ./lab/failure { Failure }
 import ./lab/run { Run }
 import ./roles { Role }
 import ./state { State }
@@ -85,6 +86,11 @@ pub fn stage_of(db: State, _: Member, number: Int) -> Stage {
 
 pub fn start_of(db: State, _: Member, number: Int) -> time.Date {
   db.runs.read(number, run => run.starts) else fail calls.not_found("There's no run {number}.")
+}
+
+// Returns none unless this design's tube is marked as failed.
+pub fn failure(db: State, _: Member, run_number: Int, code: Str) -> Failure? {
+  db.failures.get((run_number, code))
 }
 
 pub fn run_holding(db: State, _: Member, comparison_number: Int) -> Int? {

@@ -5,6 +5,7 @@ import server/two_worlds
 import ./account { joined, signed_in }
 import ./catalog { Details, Entry }
 import ./comparisons { Description }
+import ./failures { mark_as, unmark_as }
 import ./main { play }
 import ./orders { NewOrder, choice_of, order, stocked_lab }
 import ./people { invited }
@@ -40,6 +41,7 @@ test "only a manager can tell what a scientist's email address is" with scenario
     )
     _ = order(bo, "A R1")
     expect lock_run(bo, open_run(admin, 4, day: 10)) fails _
+    expect mark_as(bo, [1]) fails _ and unmark_as(bo, [1]) fails _
     expect bo.send(Server.catalog.remove(Seen.of(copy bo.send(Server.catalog.list())[1]))) fails _
   })
 }
@@ -121,6 +123,7 @@ fn set_up_users(name: Str) -> Customer {
       "/sheets/*",
       "/_calls/people/*",
       "/_calls/production/*",
+      "/_calls/failures/*",
       "/_calls/catalog/* except /_calls/catalog/list",
     ],
     refused: [

@@ -6,6 +6,7 @@ import ./account_mail
 import ./catalog
 import ./chores
 import ./comparisons
+import ./failures
 import ./order_form
 import ./orders
 import ./people
@@ -28,6 +29,7 @@ pub fn add(edit router: backend.Router) {
   catalog.add_routes(edit router)
   chores.add_routes(edit router)
   comparisons.add_routes(edit router)
+  failures.add_routes(edit router)
   order_form.add_routes(edit router)
   orders.add_routes(edit router)
   people.add_routes(edit router)

@@ -22,6 +22,13 @@ fn may_change_runs(before: State, after: State, tx: Tx) -> Bool {
   })
 }
 
+fn may_mark(before: State, after: State, tx: Tx) -> Bool {
+  after.failures.all_changes(before.failures, (_, _, changed) => {
+    failure = changed else return is_manager(tx)
+    is_manager(tx) and failure.marked_by == tx.user_id and failure.marked_at == tx.now
+  })
+}
+
 fn orders_for_self(before: State, after: State, tx: Tx) -> Bool {
   after.comparisons.all_new_values(
     before.comparisons,
@@ -120,6 +127,13 @@ fn locks_filled_runs(before: State, after: State) -> Bool {
   after.runs.all_changes(before.runs, (_, old_run, new_run) => {
     (some(was), some(now)) = (old_run, new_run) else return true
     was.stage is not :open or now.stage is :open or now.rack.slots.any(slot => slot is not none)
+  })
+}
+
+fn marks_locked_tubes(before: State, after: State) -> Bool {
+  after.failures.all_changes(before.failures, ((number, code), _, now) => {
+    now is none
+      or before.runs.read(number, run => run.stage is not :open and run.rack.has(code)) == true
   })
 }
 

@@ -32,6 +32,15 @@ pub Tube is Json
 // shares it, and may not fit in a request, so this has its digest.
 pub data Stamp { key number: Int, plan: Plan, tubes_digest: Text }
 
+// A mark isn't part of the tube list, so it's in neither the digest nor the CSV files.
+pub data FailedTube {
+  key number: Int,
+  design: Text,
+  reason: Text,
+  marked_by: Text,
+  marked_at: Moment,
+}
+
 // `tubes` leaves out the empty ones.
 pub data Summary {
   key number: Int,
@@ -39,6 +48,7 @@ pub data Summary {
   stage: Stage,
   capacity: Int,
   tubes: List<Tube>,
+  failures: List<FailedTube>,
   tubes_saved: Int,
   locked_at: Moment?,
   completed_at: Moment?,
@@ -104,6 +114,38 @@ pub fn tubes_of(db: State, member: Member, number: Int, rack: Rack) -> List<Tube
   tubes
 }
 
+// The list has each of the run's marked tubes, under its own number, and no other.
+spec fn lists_marks(shown: [FailedTube], db: State, number: Int, slots: [rack.Tube?]) -> Bool {
+  shown.size == slots.count(slot => slot is some(it) and db.failures.has((number, it.design)))
+    and every i, tube in shown {
+      1 <= tube.number <= slots.size
+        and (i == 0 or shown[i - 1].number < tube.number)
+        and slots[tube.number - 1]?.design == tube.design
+        and db.failures.row((number, tube.design))?.reason == tube.reason
+    }
+}
+
+pub fn failures_of(db: State, member: Member, number: Int, rack: Rack) -> List<FailedTube> {
+  claim lists_marks(result, db, number, rack.slots)
+
+  var failed = List<FailedTube>()
+  for position, slot in rack.slots {
+    invariant lists_marks(failed, db, number, rack.slots[..position])
+
+    tube = slot else continue
+    failure = access.failure(db, member, number, tube.design) else continue
+    failed.push(FailedTube {
+      number: position + 1,
+      design: tube.design,
+      reason: failure.reason,
+      marked_by: account.name_of(db, failure.marked_by),
+      marked_at: failure.marked_at,
+    })
+  }
+
+  failed
+}
+
 fn digested_text(tubes: List<Tube>) -> Text { json.encode(tubes) }
 
 pub fn digest_of(tubes: List<Tube>) -> Text { codec.hex(sha256.sha256(digested_text(tubes))) }
@@ -124,6 +166,7 @@ pub fn summary_of(db: State, member: Member, number: Int, run: Run) -> Summary {
     stage: run.stage,
     capacity: run.rack.slots.size,
     tubes,
+    failures: failures_of(db, member, number, run.rack),
     tubes_saved: run.rack.tubes_saved(),
     locked_at: run.locked_at,
     completed_at: run.completed_at,
@@ -154,6 +197,7 @@ export query one(user: User, db: State, number: Int) -> Summary {
     db.runs.row(number) is some(run)
       and lists(result.tubes, run.rack.slots)
       and describes(result.tubes, db, number)
+      and lists_marks(result.failures, db, number, run.rack.slots)
       and result.stamp.tubes_digest == digest_of(result.tubes)
   }
 

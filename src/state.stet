@@ -10,6 +10,7 @@ import server/store
 import /share/terms { Kind, max_pending, max_tubes }
 import ./lab/comparison { Comparison, ComparisonIndexes, Purpose }
 import ./lab/design { Design, DesignIndexes, Protein, Recipe, has_odd_dash, is_legible }
+import ./lab/failure { Failure }
 import ./lab/rack { Designs, Tube, adds_only, has_tube_for, holds, keeps_tubes, serves }
 import ./lab/run { Run, RunIndexes }
 import ./roles { Role }
@@ -33,6 +34,7 @@ pub type State {
   // By comparison and code name. Changing a design's recipe leaves here what each waiting or
   // scheduled comparison had ordered. Where there's no row, what's made is what was ordered.
   pub ordered_recipes: store.Table<(Int, Text), Recipe> = store.Table(),
+  pub failures: store.Table<(Int, Text), Failure> = store.Table(),  // by run and code name
   pub last_run: Int = 0,
   pub last_comparison: Int = 0,
 }
@@ -134,6 +136,7 @@ pub State is saved_state.Stored {
       purposes: _,
       locked_proteins: _,
       ordered_recipes: _,
+      failures: _,
       last_run: _,
       last_comparison: _,
     } = after
@@ -199,6 +202,18 @@ pub State is saved_state.Stored {
       keeps_locked_orders(before, after),
     )
     proved require kept_places
+
+    kept_markers = tx.keeps_rule(
+      "only a manager marks a tube, in their own name, or takes a mark back",
+      may_mark(before, after, tx),
+    )
+    proved require kept_markers
+
+    kept_marks = tx.keeps_rule(
+      "only a filled tube of a locked or complete run is marked",
+      marks_locked_tubes(before, after),
+    )
+    proved require kept_marks
 
     kept_names =
       tx.keeps_rule("nobody orders in someone else's name", orders_for_self(before, after, tx))

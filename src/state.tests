@@ -516,3 +516,37 @@ test "each invariant is checked when a change is saved" {
   expect broken_rule("meg", :manager, lab => lab.designs.remove("A"))
     == "what was ordered is in the catalog"
 }
+
+// ## Failed tubes
+
+const a_mark = Failure { reason: "", marked_by: "meg", marked_at: Moment.epoch() }
+
+// Run 1 is locked, and the tube of this design is marked.
+fn after_failure_of(code: Str) -> State {
+  var lab = starting_state()
+  edit_run(edit lab, 1, it => { it.stage = :locked })
+  lab.failures.put((1, code), a_mark)
+  lab
+}
+
+test "only a manager marks a tube, in their own name, or takes a mark back" {
+  rule = "only a manager marks a tube, in their own name, or takes a mark back"
+  (before, role) = (after_failure_of("A"), each(Role.scientist, Role.manager))
+  expected = if role is :manager { none } else { some(rule) }
+  expect broken_rule_from(before, "meg", role, lab => lab.failures.put((1, "B"), a_mark))
+    == expected
+  expect broken_rule_from(before, "meg", role, lab => lab.failures.remove((1, "A"))) == expected
+
+  forged = each(
+    Failure { ..a_mark, marked_by: "max" },
+    Failure { ..a_mark, marked_at: Moment.epoch() + 1h },
+  )
+  expect broken_rule_from(before, "meg", role, lab => lab.failures.put((1, "A"), forged)) == rule
+}
+
+test "only a filled tube of a locked or complete run is marked" {
+  (stage, run, code) = (each(Stage.all), each(1, 3), each("A", "C"))
+  rule = "only a filled tube of a locked or complete run is marked"
+  expect broken_rule("meg", :manager, stage, lab => lab.failures.put((run, code), a_mark))
+    == if stage is not :open and run == 1 and code == "A" { none } else { some(rule) }
+}

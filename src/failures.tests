@@ -1,0 +1,131 @@
+import time
+import server/scenarios { TestClient, kill, start, wait }
+import /share/terms { CodeName }
+import ./account { signed_in }
+import ./catalog { Details }
+import ./main { play }
+import ./orders { order }
+import ./people { invited }
+import ./production { lock_run, open_run }
+
+with scenarios
+
+pub data Lab { manager: TestClient, ann: TestClient, bo: TestClient, cy: TestClient }
+
+// Run 1 is open, and has A, B, C, R1, D and R2 in the first six of its eight tubes.
+pub fn lab_of_three() -> Lab {
+  manager = signed_in("admin")
+  manager.send(Server.catalog.add(["A", "B", "C", "D"], Details {
+    kind: :candidate,
+    format: "IgG1",
+  }))
+
+  manager.send(Server.catalog.add(["R1", "R2"], Details { kind: :reference, format: "IgG1" }))
+  _ = open_run(manager, 8, day: 10)
+  (ann, bo, cy) = (invited("ann").0, invited("bo").0, invited("cy").0)
+  _ = order(ann, "A B C R1", "Affinity")
+  _ = order(bo, "B D R1 R2", "Heat")
+  _ = order(cy, "D R2", "Yield")
+  Lab { manager, ann, bo, cy }
+}
+
+pub fn locked_lab() -> Lab {
+  lab = lab_of_three()
+  lock_run(lab.manager, 1)
+  lab
+}
+
+pub fn mark_as(member: TestClient, tubes: List<Int>, reason: Reason = "", run: Int = 1) {
+  member.send(Server.failures.mark(run, tubes, reason))
+}
+
+pub fn marks_on(member: TestClient, tubes: [Int], run: Int = 1) -> Seen<List<FailedTube>> {
+  Seen.of(member.send(Server.runs.one(run)).failures.filter(it => tubes.has(it.number)))
+}
+
+pub fn unmark_as(member: TestClient, tubes: [Int], run: Int = 1) {
+  member.send(Server.failures.take_back(run, marks_on(member, tubes, run)))
+}
+
+fn marks(member: TestClient) -> List<Text> {
+  member.send(Server.runs.one(1)).failures.map(it => {
+    "{it.number} {it.design} ({it.reason}) {it.marked_by} {time.date(it.marked_at)}"
+  })
+}
+
+test "only a manager marks tubes, once they're locked, and marks all of them or none" {
+  play(() => {
+    Lab { manager, ann, .. } = lab_of_three()
+    expect mark_as(manager, [2]) fails e
+      and e.message == "Lock run 1 before you mark its tubes as failed."
+
+    lock_run(manager, 1)
+    for (tube, refusal) in [
+      (7, "Tube 7 is empty."),
+      (9, "Run 1 has no tube 9."),
+      (0, "Run 1 has no tube 0."),
+    ] {
+      expect mark_as(manager, [2, tube]) fails e and e.message == refusal
+    }
+
+    expect mark_as(manager, []) fails e and e.message == "Choose at least one tube."
+    expect mark_as(manager, [2], run: 2) fails e and e.kind is :not_found
+    expect mark_as(ann, [2]) fails e and e.kind is :forbidden
+    expect marks(ann).is_empty()
+
+    mark_as(manager, [2], "No expression")
+    expect unmark_as(ann, [2]) fails e and e.kind is :forbidden
+    expect marks(ann) == ["2 B (No expression) Admin 2027-03-01"]
+  })
+}
+
+test "a mark can be replaced or taken back, even once the run is complete" {
+  play(() => {
+    Lab { manager, cy, .. } = locked_lab()
+    mark_as(manager, [5, 2, 4, 2], " No expression ")
+    if each(false, true) { manager.send(Server.production.complete(1)) }
+    wait(24h)
+    (meg, _) = invited("meg", :manager)
+    mark_as(meg, [4, 6])
+    unmark_as(meg, [5, 6])
+    kill()
+    start([])
+    expect marks(cy) == ["2 B (No expression) Admin 2027-03-01", "4 R1 () meg 2027-03-02"]
+  })
+}
+
+test "a mark isn't taken back from a screen that hasn't shown it" {
+  play(() => {
+    manager = locked_lab().manager
+    mark_as(manager, [1, 2], "Cloudy")
+    (both, first) = (marks_on(manager, [1, 2]), marks_on(manager, [1]))
+    mark_as(manager, [2], "No expression")
+    expect manager.send(Server.failures.take_back(1, both)) fails e
+      and e.code == "changed_elsewhere"
+    expect marks(manager).size == 2
+
+    manager.send(Server.failures.take_back(1, first))
+    expect marks(manager) == ["2 B (No expression) Admin 2027-03-01"]
+  })
+}
+
+expect Reason.of("é".repeat(200)) is not none and Reason.of("a".repeat(201)) is none
+
+fn as_locked(manager: TestClient) -> (List<u8>, List<u8>, runs.Stamp) {
+  (
+    manager.get("/sheets/runs/1").body.bytes,
+    manager.get("/sheets/runs/1/instruments").body.bytes,
+    copy manager.send(Server.runs.one(1)).stamp,
+  )
+}
+
+test "a mark changes neither the tube list nor either CSV file" {
+  play(() => {
+    manager = locked_lab().manager
+    locked = as_locked(manager)
+    mark_as(manager, [2], "No expression")
+    expect as_locked(manager) == locked
+    manager.send(Server.production.complete(1))
+    expect as_locked(manager) == locked
+  })
+}

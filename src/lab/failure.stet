@@ -1,0 +1,5 @@
+// A manager's mark on a tube that failed. Its key is the run and the tube's design, which has just
+// that one tube there. It's saved apart from the run, since a locked run never changes.
+import /share/terms { Reason }
+
+pub data Failure { reason: Reason, marked_by: Text, marked_at: Moment }
