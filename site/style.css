@@ -45,6 +45,11 @@ h1 { overflow-wrap: anywhere }
 .steps > .done { border-color: var(--primary); color: var(--foreground) }
 .steps small { color: var(--muted-foreground); font-weight: 400 }
 
+/* Failed tubes. The buttons stay under the top bar while a long tube list scrolls. */
+#tubes > header:has(button) { position: sticky; top: 3.25rem; z-index: 3; padding-block: 0.5rem; background: var(--background) }
+.result { overflow-wrap: anywhere }
+.result small { display: block }
+
 /* Forms */
 .form-dialog { width: 32rem }
 .form-dialog > h2 { margin-bottom: 1rem }

@@ -1,9 +1,10 @@
+import test_tabs { css }
 import time
-import server/scenarios { TestClient, kill, start, wait }
+import server/scenarios { TestClient, becomes_true, kill, start, wait }
 import /share/terms { CodeName }
 import ./account { signed_in }
 import ./catalog { Details }
-import ./main { play }
+import ./main { play, rows }
 import ./orders { order }
 import ./people { invited }
 import ./production { lock_run, open_run }
@@ -127,5 +128,83 @@ test "a mark changes neither the tube list nor either CSV file" {
     expect as_locked(manager) == locked
     manager.send(Server.production.complete(1))
     expect as_locked(manager) == locked
+  })
+}
+
+// ## On a run's screen
+
+test "a manager ticks tubes and marks them, and the whole lab sees who, when and why"
+    with test_tabs {
+  play(() => {
+    Lab { manager, cy, .. } = lab_of_three()
+    tab = manager.open_tab("/runs/1")
+    expect not tab.is_visible("Mark as failed") and not tab.is_visible("Select 2")
+    tab.click("Lock run")
+    tab.click("Lock tube list")
+    expect tab.is_disabled("Mark as failed")
+
+    for tube in [2, 4] { tab.click("Select {tube}") }
+    tab.click("Mark as failed")
+    tab.type("Reason (optional)", "x".repeat(201))
+    tab.click("Mark 2 tubes")
+    expect tab.is_visible("Keep the reason to 200 characters.")
+    tab.type("Reason (optional)", "No expression")
+    tab.click("Mark 2 tubes")
+    expect tab.is_disabled("Mark as failed")
+
+    theirs = cy.open_tab("/runs/1")
+    who = "Marked by Admin, Mar 1, 2027, 9:00 AM"
+    expect rows(theirs)[..2] == [
+      "1 | A | Candidate | IgG1 | #1 ann",
+      "2 | B | Candidate | IgG1 | #1 ann, #2 bo | Failed No expression {who}",
+    ]
+    expect theirs.texts(css(".rack .failed")) == ["2", "4"]
+    expect theirs.attribute(css(".rack .failed", text: "4"), "data-tip")
+      == "R1 failed (No expression). {who}"
+    expect theirs.texts(css(".stats dd")) == ["6 of 8", "3", "4", "2"]
+    expect not theirs.is_visible("Mark as failed") and not theirs.is_visible("Select 2")
+    theirs.click("Runs")
+    expect theirs.texts(css("#locked .foot")) == ["6 of 8 tubes · 4 saved by sharing · 2 failed"]
+  })
+}
+
+test "a manager replaces a reason, and takes back the marks among the ticked tubes" with test_tabs {
+  play(() => {
+    manager = locked_lab().manager
+    mark_as(manager, [2, 4], "No expression")
+    tab = manager.open_tab("/runs/1")
+    for tube in [1, 2] { tab.click("Select {tube}") }
+    tab.click("Mark as failed")
+    expect tab.is_visible("This replaces the reason on 1 tube already marked.")
+    tab.click("Mark 2 tubes")
+    expect manager.send(Server.runs.one(1)).failures.map(it => copy it.reason)
+      == ["", "", "No expression"]
+
+    for tube in [4, 3, 1] { tab.click("Select {tube}") }
+    tab.click("Take back marks")
+    expect tab.is_visible("Take back 2 marks?")
+    tab.click("Yes, take back")
+    expect tab.texts(css(".rack .failed")) == ["2"] and tab.is_disabled("Take back marks")
+  })
+}
+
+test "before completing a run, a manager is told how many tubes are marked" with test_tabs {
+  play(() => {
+    manager = locked_lab().manager
+    tab = manager.open_tab("/runs/1")
+    tab.click("Mark complete")
+    expect tab.has_text(css("dialog"), "No tube is marked as failed")
+
+    mark_as(manager, [2], "No expression")
+    tab.click("It's complete")
+    expect tab.has_text(css("dialog"), "1 tube is marked as failed.")
+    expect manager.send(Server.runs.one(1)).stage is :locked
+
+    tab.press("escape")
+    expect becomes_true(15s, () => tab.count(css(".rack .failed")) == 1)
+    tab.click("Mark complete")
+    expect tab.has_text(css("dialog"), "1 tube is marked as failed.")
+    tab.click("It's complete")
+    expect manager.send(Server.runs.one(1)).stage is :complete
   })
 }

@@ -1,10 +1,11 @@
 // Scenes run the real main on a simulated network, disk and clock.
 import test_tabs { BrowserTab, css }
 import server/scenarios
-import ./account { joined, signed_in }   // so that stet eval has them
-import ./orders { cancel_as, order }     // so that stet eval has them
-import ./people { invited }              // so that stet eval has it
-import ./production { lock_run, march }  // so that stet eval has them
+import ./account { joined, signed_in }     // so that stet eval has them
+import ./failures { locked_lab, mark_as }  // so that stet eval has them
+import ./orders { cancel_as, order }       // so that stet eval has them
+import ./people { invited }                // so that stet eval has it
+import ./production { lock_run, march }    // so that stet eval has them
 
 // Starts the server and runs a scene. Put any settings that the server needs here, as in "LIMIT=5".
 pub fn play(scene: fn()) {

@@ -46,7 +46,7 @@ view ComparisonScreen(number: Int) at "/comparisons/{number}" in Shell {
       <section class="stack">
         <h2>"Its tubes in " <a href="/runs/{placed.number}">"run {placed.number}"</a></h2>
         <RackView run={placed} focus={number}/>
-        <RackLegend/>
+        <RackLegend has_failed={not placed.failures.is_empty()}/>
       </section>
     }
   </div>

@@ -3,7 +3,7 @@ import locale
 import time
 import extra/data_table { FilterOption }
 import ../../share/terms { Kind, Stage, Status }
-import ../../src/runs { Order, Plan }
+import ../../src/runs { FailedTube, Order, Plan }
 
 pub view KindBadge(kind: Kind) { <span class="kind {kind.name}">{kind.label}</span> }
 
@@ -23,6 +23,10 @@ pub fn kind_options() -> List<FilterOption> {
 }
 
 pub fn tubes(count: Int) -> Text { count.with_noun("tube", "tubes") }
+
+pub fn marking_text(failure: FailedTube) -> Text {
+  "Marked by {failure.marked_by}, {locale.date_time(failure.marked_at)}"
+}
 
 pub view OrderRow(order: Order, ...li) {
   <li ...>

@@ -39,15 +39,23 @@ pub view ManagerButtons(run: Summary) {
   action complete() {
     skip if running
 
-    detail = "Its scientists will see that their proteins are ready. This can't be undone."
-    if await dialog.confirm(
-      "Is run {run.number} complete?",
-      detail: detail,
-      accept: "It's complete",
-    ) {
-      await Server.production.complete(run.number)
-      toasts.show("Run {run.number} is complete.", kind: :success)
+    // If someone changes the count while the question is open, it's asked again.
+    var failed = run.failures.size
+    loop {
+      is_sure = await dialog.confirm(
+        "Is run {run.number} complete?",
+        detail: "{effect_of_completing(failed)} This can't be undone.",
+        accept: "It's complete",
+      )
+      if not is_sure { return }
+
+      latest = await Server.runs.one(run.number)
+      if latest.failures.size == failed { break }
+      failed = latest.failures.size
     }
+
+    await Server.production.complete(run.number)
+    toasts.show("Run {run.number} is complete.", kind: :success)
   }
 
   if not run.tubes.is_empty() {
@@ -73,4 +81,12 @@ pub view ManagerButtons(run: Summary) {
     <button class="primary" on.click={complete()}><Icon name={icons.check}/>"Mark complete"</button>
   }
   if @is_editing { <PlanEditor run={run} on.close={@is_editing = false}/> }
+}
+
+fn effect_of_completing(failed: Int) -> Text {
+  if failed == 0 {
+    return "No tube is marked as failed, so its scientists will see that their proteins are ready."
+  }
+
+  "{failed.with_noun("tube is", "tubes are")} marked as failed. Each comparison with a failed tube will be Incomplete, and the rest will be Ready."
 }

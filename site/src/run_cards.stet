@@ -18,6 +18,9 @@ pub view RunCards(listed: List<Summary>) {
           if run.tubes_saved > 0 {
             <span class="muted">" · {run.tubes_saved} saved by sharing"</span>
           }
+          if not run.failures.is_empty() {
+            <span class="danger">" · {run.failures.size} failed"</span>
+          }
         </p>
       </li>
     }

@@ -4,6 +4,7 @@ import extra/data_table
 import ../../share/terms { max_tubes }
 import ../../src/account
 import ../../src/runs { Order, Summary }
+import ./failure_buttons { FailureButtons }
 import ./layout { Shell }
 import ./parts { KindBadge, StageBadge }
 import ./rack_view { RackLegend, RackView }
@@ -36,12 +37,15 @@ view RunScreen(number: Int) at "/runs/{number}" in Shell {
     <div><dt>"Tubes taken"</dt><dd>"{@run.tubes.size} of {@run.capacity}"</dd></div>
     <div><dt>"Comparisons"</dt><dd>"{@orders.size}"</dd></div>
     <div><dt>"Tubes saved by sharing"</dt><dd>"{@run.tubes_saved}"</dd></div>
+    if not @run.failures.is_empty() {
+      <div><dt>"Failed tubes"</dt><dd>"{@run.failures.size}"</dd></div>
+    }
   </dl>
   <div class="columns">
     <section class="stack">
       <h2>"Rack"</h2>
       <RackView run={@run} focus={@pointed_at}/>
-      <RackLegend/>
+      <RackLegend has_failed={not @run.failures.is_empty()}/>
     </section>
     <section id="orders">
       <h2>"Comparisons"</h2>
@@ -53,10 +57,12 @@ view RunScreen(number: Int) at "/runs/{number}" in Shell {
       </ul>
     </section>
   </div>
-  if not @run.tubes.is_empty() { <TubeList run={@run} orders={@orders}/> }
+  if not @run.tubes.is_empty() {
+    <TubeList run={@run} orders={@orders} may_mark={@me.is_manager and @run.stage is not :open}/>
+  }
 }
 
-view TubeList(run: Summary, orders: List<Order>) {
+view TubeList(run: Summary, orders: List<Order>, may_mark: Bool) {
   live columns = [
     data_table.column("number", "Tube", width: 80),
     data_table.column("design", "Design", cell_class: "card-top"),
@@ -64,6 +70,13 @@ view TubeList(run: Summary, orders: List<Order>) {
     data_table.column("target", "Target", cell_class: "wide-only"),
     data_table.column("format", "Format", cell_class: "wide-only"),
     data_table.column("needed", "Needed by", cell_class: "wrap", has_data: false),
+    data_table.column(
+      "result",
+      "Result",
+      hidden: run.failures.is_empty(),
+      cell_class: "wrap",
+      has_data: false,
+    ),
   ]
 
   // One page holds the largest run, so that a printout has every tube.
@@ -74,18 +87,36 @@ view TubeList(run: Summary, orders: List<Order>) {
     @columns,
     @query,
     default_sort: "number",
+    selectable: may_mark,
     on.query: @query = value,
   )
   live scientists = Map.of(orders, order => (order.number, copy order.scientist))
+  live failed = Map.of(run.failures, it => (it.number, copy it))
 
-  <section>
-    <h2>"Tube list"</h2>
+  <section id="tubes">
+    <header>
+      <h2>"Tube list"</h2>
+      if may_mark {
+        <FailureButtons
+          run={run}
+          ticked={@table.selected_rows().map(tube => tube.number)}
+          on.done={@table.clear_selection()}
+        />
+      }
+    </header>
     <data_table.Table table={@table} label="Tube list">
       view cell(tube, field) {
         match field {
           "design" => <span class="code">{tube.design}</span>
           "kind" => <KindBadge kind={tube.kind}/>
           "needed" => "{tube.needed_by.map(it => "#{it} {@scientists.get(it) else ""}").join(", ")}"
+          "result" => if @failed.get(tube.number) is some(failure) {
+            <span class="result">
+              <span class="badge danger">"Failed"</span>
+              " {failure.reason} "
+              <small class="muted">{parts.marking_text(failure)}</small>
+            </span>
+          }
           else => "{@table.cell_text(tube, field)}"
         }
       }
