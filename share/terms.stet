@@ -39,12 +39,17 @@ pub table Status | label: Str {
   scheduled      | "Scheduled"
   in_production  | "In production"
   ready          | "Ready"
+  incomplete     | "Incomplete"
   canceled       | "Canceled"
 }
 
-// The status of the comparisons in a run that's at this stage.
-pub table Stage.status(self) -> Status {
-  :open     => :scheduled
-  :locked   => :in_production
-  :complete => :ready
+// Nothing more will be made for a comparison that has one of these.
+pub fn Status.is_finished(self) -> Bool { self is :ready | :incomplete | :canceled }
+
+// The status of a comparison in a run that's at this stage.
+pub table Stage.status(self, has_failed_tube: Bool) -> Status {
+  :open     | _     => :scheduled
+  :locked   | _     => :in_production
+  :complete | false => :ready
+  :complete | true  => :incomplete
 }

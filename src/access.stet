@@ -93,6 +93,14 @@ pub fn failure(db: State, _: Member, run_number: Int, code: Str) -> Failure? {
   db.failures.get((run_number, code))
 }
 
+pub fn failed_in(db: State, _: Member, comparison: Comparison) -> List<Text> {
+  db.failed_in(comparison)
+}
+
+pub fn lost_by(db: State, _: Member, comparison: Comparison) -> List<Text> {
+  db.lost_by(comparison)
+}
+
 pub fn run_holding(db: State, _: Member, comparison_number: Int) -> Int? {
   if db.comparisons.get(comparison_number)?.place is some(:in_run(number)) { number } else { none }
 }

@@ -14,7 +14,9 @@ pub data Description { title: Title, notes: Notes = "" }
 // What someone goes by when they decide to cancel.
 pub data Standing { key number: Int, status: Status, run: Int? }
 
-pub data Sample { key code: Text, kind: Kind, target: Text, format: Text }
+// `failure` is none unless its tube has failed, and then has the reason, which may be empty.
+pub data Sample { key code: Text, kind: Kind, target: Text, format: Text, failure: Text? }
+
 pub data Cancellation { by: Text, at: Moment }
 
 pub data Detail {
@@ -23,6 +25,7 @@ pub data Detail {
   scientist: Text,
   ordered_at: Moment,
   samples: List<Sample>,
+  lost: List<Text>,
   differences: List<Difference>,
   cancellation: Cancellation?,
   is_mine: Bool,
@@ -39,16 +42,33 @@ pub data Listed {
   references: List<Text>,
   ordered_at: Moment,
   differs: Bool,
+  has_failed_tube: Bool,
 }
 
 pub Sample is fields.Fields
 pub Listed is fields.Fields
 
+spec fn has_failed_tube(db: State, comparison: Comparison) -> Bool {
+  any code in comparison.designs { db.has_failed(comparison, code) }
+}
+
+// Once its run is complete, a comparison is Incomplete if it has a failed tube, and else Ready.
+spec fn is_called_rightly(status: Status, db: State, comparison: Comparison) -> Bool {
+  is_made = comparison.place is :in_run(run) and db.runs.row(run)?.stage == :complete
+  (status is :ready) == (is_made and not has_failed_tube(db, comparison))
+    and (status is :incomplete) == (is_made and has_failed_tube(db, comparison))
+}
+
 pub fn standing_of(db: State, member: Member, number: Int, comparison: Comparison) -> Standing {
+  claim if succeeds { is_called_rightly(result.status, db, comparison) }
+
   match comparison.place {
     :waiting => Standing { number, status: :waiting, run: none }
     :canceled(_, _) => Standing { number, status: :canceled, run: none }
-    :in_run(run) => Standing { number, status: access.stage_of(db, member, run).status(), run }
+    :in_run(run) => {
+      has_failed = not access.failed_in(db, member, comparison).is_empty()
+      Standing { number, status: access.stage_of(db, member, run).status(has_failed), run }
+    }
   }
 }
 
@@ -63,7 +83,19 @@ fn samples_of(db: State, member: Member, comparison: Comparison) -> List<Sample>
   comparison.designs.map(code => {
     protein = access.protein_for(db, member, comparison, code)
     kind: Kind = if comparison.references.has(code) { :reference } else { :candidate }
-    Sample { code, kind, target: protein.target, format: protein.format }
+    failure = if comparison.place is :in_run(run) {
+      access.failure(db, member, run, code)
+    } else {
+      none
+    }
+
+    Sample {
+      code,
+      kind,
+      target: protein.target,
+      format: protein.format,
+      failure: failure.map(it => Text(it.reason)),
+    }
   })
 }
 
@@ -71,6 +103,15 @@ export query one(user: User, db: State, number: Int) -> Detail {
   claim if succeeds {
     db.comparisons.row(number) is some(saved)
       and differences.are_all(result.differences, db, number, saved)
+      and is_called_rightly(result.standing.status, db, saved)
+      and every code: Text { result.lost.has(code) == db.has_lost(saved, code) }
+  }
+
+  // Nobody is told that it's Ready while any tube that was made for it is marked.
+  claim if succeeds and db.is_valid() and result.standing.status is :ready {
+    every run: Int, code: Text {
+      if state.makes_for(db.runs.row(run), number, code) { db.failures.row((run, code)) is none }
+    }
   }
 
   member = access.member(user)
@@ -82,6 +123,7 @@ export query one(user: User, db: State, number: Int) -> Detail {
     scientist: account.name_of(db, comparison.scientist_id),
     ordered_at: comparison.ordered_at,
     samples: samples_of(db, member, comparison),
+    lost: access.lost_by(db, member, comparison),
     differences: differences_of(db, member, number, comparison),
     cancellation: match comparison.place {
       :canceled(by, at) => Cancellation { by: account.name_of(db, by), at }
@@ -92,11 +134,14 @@ export query one(user: User, db: State, number: Int) -> Detail {
   }
 }
 
-// A comparison is marked exactly when something that it ordered is being made differently.
+// A comparison has one mark exactly when something that it ordered is being made differently, and
+// the other exactly when one of its tubes has failed.
 spec fn are_marked_rightly(rows: [Listed], db: State) -> Bool {
   every row in rows {
     db.comparisons.row(row.number) is some(saved)
       and row.differs == differences.has_any(db, row.number, saved)
+      and row.has_failed_tube == has_failed_tube(db, saved)
+      and is_called_rightly(row.status, db, saved)
   }
 }
 
@@ -129,6 +174,7 @@ fn listed(db: State, member: Member, own: [(Int, Comparison)], titles: [Text?]) 
       references: comparison.references,
       ordered_at: comparison.ordered_at,
       differs: not differences_of(db, member, number, comparison).is_empty(),
+      has_failed_tube: not access.failed_in(db, member, comparison).is_empty(),
     })
   }
 

@@ -3,9 +3,10 @@ import time
 import server/scenarios { TestClient, becomes_true, kill, start, wait }
 import /share/terms { CodeName }
 import ./account { signed_in }
-import ./catalog { Details }
+import ./catalog { Details, edit_design }
+import ./comparisons
 import ./main { play, rows }
-import ./orders { order }
+import ./orders { cancel_as, order }
 import ./people { invited }
 import ./production { lock_run, open_run }
 
@@ -206,5 +207,89 @@ test "before completing a run, a manager is told how many tubes are marked" with
     expect tab.has_text(css("dialog"), "1 tube is marked as failed.")
     tab.click("It's complete")
     expect manager.send(Server.runs.one(1)).stage is :complete
+  })
+}
+
+// ## What a scientist sees
+
+// A comparison's status, and then the candidates that it has lost.
+pub fn outcome(scientist: TestClient, number: Int) -> Text {
+  detail = scientist.send(Server.comparisons.one(number))
+  listed = scientist.send(Server.comparisons.mine()).first_where(it => it.number == number)
+  expect listed?.status == detail.standing.status
+  expect listed?.has_failed_tube == not detail.lost.is_empty()
+  "{detail.standing.status.label} {detail.lost.join(" ")}".trim()
+}
+
+fn outcomes(lab: Lab) -> List<Text> {
+  [outcome(lab.ann, 1), outcome(lab.bo, 2), outcome(lab.cy, 3)]
+}
+
+test "a candidate is lost with its own tube, or with any of its comparison's references" {
+  play(() => {
+    lab = locked_lab()
+    mark_as(lab.manager, [2])
+    expect outcomes(lab) == ["In production B", "In production B", "In production"]
+    lab.manager.send(Server.production.complete(1))
+    expect outcomes(lab) == ["Incomplete B", "Incomplete B", "Ready"]
+    expect cancel_as(lab.ann, 1) fails e
+      and e.message == "Its run has been locked, so it's too late to cancel."
+
+    mark_as(lab.manager, [6])
+    expect outcomes(lab) == ["Incomplete B", "Incomplete B D", "Incomplete D"]
+    unmark_as(lab.manager, [2, 6])
+    expect outcomes(lab) == ["Ready", "Ready", "Ready"]
+  })
+}
+
+test "what's lost goes by the kinds that each comparison ordered, and by its own run" {
+  play(() => {
+    lab = lab_of_three()
+    edit_design(lab.manager, "B", it => { it.kind = :reference })
+    choice = orders.Choice { candidates: ["A", "C"], references: ["B"] }
+    about = comparisons.Description { title: "Against B" }
+    _ = lab.cy.send(Server.orders.place(orders.NewOrder { about, choice }))
+    lock_run(lab.manager, 1)
+    (_, _) = (open_run(lab.manager, 2, day: 11), order(lab.cy, "D R1"))
+    lock_run(lab.manager, 2)
+
+    mark_as(lab.manager, [2])
+    mark_as(lab.manager, [2], run: 2)
+    expect outcomes(lab) == ["In production B", "In production B", "In production"]
+    expect outcome(lab.cy, 4) == "In production A C" and outcome(lab.cy, 5) == "In production D"
+  })
+}
+
+test "a comparison is marked at once, says what failed and why, and isn't called Ready"
+    with test_tabs {
+  play(() => {
+    Lab { manager, ann, cy, .. } = locked_lab()
+    tab = ann.open_tab("/")
+    mark_as(manager, [2], "No expression")
+    expect becomes_true(15s, () => tab.is_visible("Has a failed tube"))
+    expect tab.texts(css("#under-way .badge")) == ["In production", "Has a failed tube"]
+    expect cy.open_tab("/").texts(css("#under-way .badge")) == ["In production"]
+
+    tab.click("Affinity")
+    expect tab.texts(css("#losses li")) == ["B: No expression"]
+    expect tab.texts(css("#losses .lost")) == ["Lost: B."]
+    expect not tab.screen().contains("Ready")
+
+    mark_as(manager, [1, 4])
+    manager.send(Server.production.complete(1))
+    tab.reload()
+    expect tab.texts(css("#losses li")) == ["A, R1: No reason was given.", "B: No expression"]
+    expect tab.has_text(css("#losses .lost"), "Lost: A, B, C. A candidate is only measured against")
+    expect rows(tab) == [
+      "A | Candidate | IgG1 | 1 | Failed Lost",
+      "B | Candidate | IgG1 | 2 · shared with 1 other | Failed Lost",
+      "C | Candidate | IgG1 | 3 | Lost",
+      "R1 | Reference | IgG1 | 4 · shared with 1 other | Failed",
+    ]
+    expect tab.is_visible("Incomplete") and not tab.screen().contains("Ready")
+
+    tab.click("Comparisons")
+    expect rows(tab) == ["Affinity Has a failed tube | Incomplete | 1 | A, B, C | Mar 1, 2027"]
+    expect tab.is_visible("You have nothing on order.")
   })
 }

@@ -193,7 +193,7 @@ export mutation cancel(edit db: State, edit tx: Tx, seen: Seen<Standing>) {
   comparison = access.comparison(db, member, number)
   standing = comparisons.standing_of(db, member, number, comparison)
   if standing.status is :canceled { fail calls.invalid("That has already been canceled.") }
-  if standing.status is :in_production | :ready {
+  if standing.status is :in_production | :ready | :incomplete {
     fail calls.invalid("Its run has been locked, so it's too late to cancel.")
   }
 

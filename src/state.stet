@@ -104,6 +104,36 @@ pub fn State.protein_in(self, run: Int, code: Str) -> Protein? {
   @designs.get(code).map(design => design.protein())
 }
 
+pub spec fn State.has_failed(self, comparison: Comparison, code: Str) -> Bool {
+  comparison.designs.has(code)
+    and comparison.place is :in_run(run)
+    and @failures.row((run, code)) is not none
+}
+
+// Those of a comparison's designs and references whose tubes are marked as failed.
+pub fn State.failed_in(self, comparison: Comparison) -> List<Text> {
+  claim every code: Text { result.has(code) == @has_failed(comparison, code) }
+
+  :in_run(run) = comparison.place else return []
+  if @failures.count_under(run) == 0 { return [] }  // So it costs little unless a tube has failed.
+  comparison.designs.filter(code => @failures.has((run, code)))
+}
+
+// A candidate is only measured against the references from its own run, so it needs all of them.
+pub spec fn State.has_lost(self, comparison: Comparison, code: Str) -> Bool {
+  comparison.designs.has(code)
+    and not comparison.references.has(code)
+    and (@has_failed(comparison, code)
+      or any reference in comparison.references { @has_failed(comparison, reference) })
+}
+
+pub fn State.lost_by(self, comparison: Comparison) -> List<Text> {
+  claim every code: Text { result.has(code) == @has_lost(comparison, code) }
+
+  failed = @failed_in(comparison)
+  if failed.any(code => comparison.references.has(code)) { comparison.candidates() } else { failed }
+}
+
 pub State is store.Tables
 
 pub const database = saved_state.Database<State>.new()

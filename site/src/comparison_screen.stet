@@ -2,10 +2,11 @@
 import locale
 import extra/data_table
 import ../../share/terms { max_tubes }
-import ../../src/comparisons { Detail, Sample }
+import ../../src/comparisons { Detail }
 import ../../src/differences { Aspect }
 import ../../src/runs { Summary }
 import ./comparison_buttons { ComparisonButtons }
+import ./losses { Losses }
 import ./layout { Shell }
 import ./parts { KindBadge, StatusBadge }
 import ./rack_view { RackLegend, RackView }
@@ -25,6 +26,7 @@ view ComparisonScreen(number: Int) at "/comparisons/{number}" in Shell {
     </hgroup>
     <div class="row screen-only"><ComparisonButtons comparison={@comparison} run={@run}/></div>
   </header>
+  if not @comparison.lost.is_empty() { <Losses comparison={@comparison}/> }
   if not @comparison.differences.is_empty() { <Differences comparison={@comparison}/> }
   if @comparison.cancellation is some(canceled) {
     <p class="alert">
@@ -41,7 +43,7 @@ view ComparisonScreen(number: Int) at "/comparisons/{number}" in Shell {
     </div>
   }
   <div class="columns">
-    <Samples samples={@comparison.samples} run={@run}/>
+    <Samples comparison={@comparison} run={@run}/>
     if @run is some(placed) {
       <section class="stack">
         <h2>"Its tubes in " <a href="/runs/{placed.number}">"run {placed.number}"</a></h2>
@@ -53,7 +55,11 @@ view ComparisonScreen(number: Int) at "/comparisons/{number}" in Shell {
 }
 
 view Differences(comparison: Detail) {
-  live verb = if comparison.standing.status is :ready { "was made" } else { "is being made" }
+  live verb = if comparison.standing.status is :ready | :incomplete {
+    "was made"
+  } else {
+    "is being made"
+  }
 
   <div id="differences" class="alert warning full">
     <div>
@@ -87,7 +93,10 @@ view Progress(comparison: Detail, run: Summary?) {
       <li>"Placed in a run" <small>"As soon as one has room"</small></li>
     }
     <Step label="In production" at={run?.locked_at}/>
-    <Step label="Ready" at={run?.completed_at}/>
+    <Step
+      label={if comparison.lost.is_empty() { "Ready" } else { "Run complete" }}
+      at={run?.completed_at}
+    />
   </ol>
 }
 
@@ -100,7 +109,7 @@ view Step(label: Str, at: Moment?) {
   </li>
 }
 
-view Samples(samples: List<Sample>, run: Summary?) {
+view Samples(comparison: Detail, run: Summary?) {
   live tubes = Map.of(run?.tubes else [], tube => (copy tube.design, copy tube))
   live columns = [
     data_table.column("code", "Design"),
@@ -108,9 +117,11 @@ view Samples(samples: List<Sample>, run: Summary?) {
     data_table.column("target", "Target", cell_class: "wide-only"),
     data_table.column("format", "Format"),
     data_table.column("tube", "Tube", hidden: run is none, has_data: false),
+    data_table.column("result", "Result", hidden: comparison.lost.is_empty(), has_data: false),
   ]
   var query = data_table.Query { page_size: max_tubes }
-  live table = data_table.table(samples, it => it.code, @columns, @query, on.query: @query = value)
+  live table =
+    data_table.table(comparison.samples, it => it.code, @columns, @query, on.query: @query = value)
 
   <section>
     <h2>"Designs and references"</h2>
@@ -126,6 +137,10 @@ view Samples(samples: List<Sample>, run: Summary?) {
                 " · shared with {(tube.needed_by.size - 1).with_noun("other", "others")}"
               </span>
             }
+          }
+          "result" => {
+            if sample.failure is not none { <span class="badge danger">"Failed"</span> " " }
+            if comparison.lost.has(sample.code) { <span class="badge warning">"Lost"</span> }
           }
           else => "{@table.cell_text(sample, field)}"
         }

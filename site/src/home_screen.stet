@@ -7,7 +7,7 @@ import ../../src/chores { Chores }
 import ../../src/comparisons { Listed }
 import ../../src/runs
 import ./layout { Shell }
-import ./parts { Codes, DiffersBadge, StatusBadge }
+import ./parts { Codes, DiffersBadge, FailedBadge, StatusBadge }
 import ./run_cards { RunCards }
 
 view HomeScreen() at "/" in Shell {
@@ -15,8 +15,8 @@ view HomeScreen() at "/" in Shell {
   live to_do = await Server.chores.list()
   live unfinished = await Server.runs.unfinished()
   live open_runs = @unfinished.filter(run => run.stage is :open)
-  live under_way = @mine.filter(it => it.status is not :ready | :canceled)
-  live finished = @mine.filter(it => it.status is :ready | :canceled)
+  live under_way = @mine.filter(it => not it.status.is_finished())
+  live finished = @mine.filter(it => it.status.is_finished())
 
   <title>"Your comparisons"</title>
   <header>
@@ -77,6 +77,7 @@ view ComparisonCard(comparison: Listed) {
       <h3><a class="card-link" href="/comparisons/{comparison.number}">{comparison.title}</a></h3>
       <StatusBadge status={comparison.status}/>
     </div>
+    if comparison.has_failed_tube { <p><FailedBadge/></p> }
     if comparison.differs { <p><DiffersBadge/></p> }
     <Codes codes={comparison.candidates} kind={:candidate}/>
     <Codes codes={comparison.references} kind={:reference}/>
@@ -109,6 +110,7 @@ view Finished(finished: List<Listed>) {
         match field {
           "title" => {
             <a class="row-link" href="/comparisons/{comparison.number}">{comparison.title}</a>
+            if comparison.has_failed_tube { " " <FailedBadge/> }
             if comparison.differs { " " <DiffersBadge/> }
           }
           "status" => <StatusBadge status={comparison.status}/>
@@ -122,8 +124,7 @@ view Finished(finished: List<Listed>) {
 }
 
 fn status_options() -> List<data_table.FilterOption> {
-  [Status.ready, Status.canceled].map(it => data_table.FilterOption {
-    value: it.name,
-    label: it.label,
-  })
+  Status.all
+    .filter(it => it.is_finished())
+    .map(it => data_table.FilterOption { value: it.name, label: it.label })
 }

@@ -65,9 +65,11 @@ table tone(status: Status) -> Literal {
   :scheduled     => "primary"
   :in_production => "warning"
   :ready         => "success"
+  :incomplete    => "danger"
   :canceled      => "muted"
 }
 
 pub view StatusBadge(status: Status) { <span class="badge {tone(status)}">{status.label}</span> }
 
 pub view DiffersBadge() { <span class="badge danger">"Differs from order"</span> }
+pub view FailedBadge() { <span class="badge danger">"Has a failed tube"</span> }
