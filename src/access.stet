@@ -67,6 +67,14 @@ pub fn times_ordered(db: State, _: Member, code: Str) -> Int {
 
 pub fn times_pending(db: State, _: Member, code: Str) -> Int { db.pending_with(code).size }
 
+// These two only count the design's tubes in complete runs.
+pub fn tubes_made(db: State, _: Member, code: Str) -> Int { db.runs.count_by(it => it.made, code) }
+
+pub fn tubes_failed(db: State, _: Member, code: Str) -> Int {
+  marked = db.failures.all_with_key(it => it.design, code).keys()
+  marked.count(((number, _)) => db.runs.read(number, run => run.stage) == :complete)
+}
+
 // The earliest comes first.
 pub fn runs(db: State, _: Member, stage: Stage) -> List<(Int, Run)> {
   db.runs

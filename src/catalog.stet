@@ -9,7 +9,16 @@ import ./lab/design { Design, Protein, Recipe, has_odd_dash, is_legible }
 import ./state { State }
 
 pub data Details { kind: Kind, target: Label = "", format: Label = "", notes: Notes = "" }
-pub data Entry { key code: Text, details: Details, is_retired: Bool, times_ordered: Int }
+
+// `tubes_made` counts its tubes in complete runs, and `tubes_failed` those of them that are marked.
+pub data Entry {
+  key code: Text,
+  details: Details,
+  is_retired: Bool,
+  times_ordered: Int,
+  tubes_made: Int = 0,
+  tubes_failed: Int = 0,
+}
 
 pub Details is fields.Fields
 pub Entry is fields.Fields
@@ -19,8 +28,14 @@ fn details_of(design: Design) -> Details {
 }
 
 fn entry_of(db: State, member: Member, code: Str, design: Design) -> Entry {
-  times_ordered = access.times_ordered(db, member, code)
-  Entry { code, details: details_of(design), is_retired: design.is_retired, times_ordered }
+  Entry {
+    code,
+    details: details_of(design),
+    is_retired: design.is_retired,
+    times_ordered: access.times_ordered(db, member, code),
+    tubes_made: access.tubes_made(db, member, code),
+    tubes_failed: access.tubes_failed(db, member, code),
+  }
 }
 
 fn design_of(details: Details, is_retired: Bool) -> Design {

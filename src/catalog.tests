@@ -1,6 +1,7 @@
 import test_tabs { css }
-import server/scenarios { TestClient, anonymous, becomes_true }
+import server/scenarios { TestClient, anonymous, becomes_true, kill, start }
 import ./account { joined, signed_in }
+import ./failures { locked_lab, mark_as, unmark_as }
 import ./main { play, rows }
 import ./orders { cancel_as, order, order_against_9e10, stocked_lab }
 import ./people { invited }
@@ -112,7 +113,10 @@ test "a manager pastes in a family, then edits, retires and removes designs" wit
     tab.click("Actions for AB-3")
     tab.click("Remove")
     tab.click("Remove design")
-    expect rows(tab) == ["AB-1 | Reference | HER2 | Fab | 0", "AB-2 Retired | Candidate | HER2 | 0"]
+    expect rows(tab) == [
+      "AB-1 | Reference | HER2 | Fab | 0 | 0 of 0",
+      "AB-2 Retired | Candidate | HER2 | 0 | 0 of 0",
+    ]
     expect tab.is_visible("0 candidates and 1 reference can be ordered.")
   })
 }
@@ -149,7 +153,8 @@ test "designs that are ticked in the catalog start an order, each as its kind" w
     manager.send(Server.catalog.add(["A&B #2+"], Details { kind: :candidate }))
     (_, _) = (order(ann, "A R1"), order(ann, "C R1"))
     tab = ann.open_tab("/catalog")
-    expect rows(tab).has("R1 | Reference | 2") and rows(tab).has("B | Candidate | HER2 | Fab | 0")
+    expect rows(tab).has("R1 | Reference | 2 | 0 of 0")
+      and rows(tab).has("B | Candidate | HER2 | Fab | 0 | 0 of 0")
     for code in ["R2", "A&B #2+", "C"] { tab.click("Select {code}") }
     tab.click("Compare these 3")
     expect tab.texts(css(".candidate .chip .code")) == ["A&B #2+", "C"]
@@ -209,5 +214,35 @@ test "the count leaves out what's locked or canceled, and is only for managers" 
     expect ["A", "B", "C", "R1"].map(code => manager.send(Server.catalog.times_pending(code)))
       == [2, 1, 0, 1]
     expect ann.send(Server.catalog.times_pending("A")) fails e and e.kind is :forbidden
+  })
+}
+
+// ## Failed tubes
+
+fn failure_counts(member: TestClient) -> Text {
+  entries = member.send(Server.catalog.list())
+  entries.map(it => "{it.code} {it.tubes_failed}/{it.tubes_made}").join(", ")
+}
+
+test "the catalog counts each design's failed tubes, out of those in complete runs" with test_tabs {
+  play(() => {
+    failures.Lab { manager, ann, .. } = locked_lab()
+    mark_as(manager, [2])
+    expect failure_counts(ann) == "A 0/0, B 0/0, C 0/0, D 0/0, R1 0/0, R2 0/0"
+    manager.send(Server.production.complete(1))
+    expect failure_counts(ann) == "A 0/1, B 1/1, C 0/1, D 0/1, R1 0/1, R2 0/1"
+
+    (_, _) = (open_run(manager, 2, day: 11), order(ann, "B R2"))
+    lock_run(manager, 2)
+    mark_as(manager, [1, 2], run: 2)
+    expect failure_counts(ann) == "A 0/1, B 1/1, C 0/1, D 0/1, R1 0/1, R2 0/1"
+    manager.send(Server.production.complete(2))
+    kill()
+    start([])
+    expect failure_counts(ann) == "A 0/1, B 2/2, C 0/1, D 0/1, R1 0/1, R2 1/2"
+
+    unmark_as(manager, [2])
+    expect rows(ann.open_tab("/catalog"))[..2]
+      == ["A | Candidate | IgG1 | 1 | 0 of 1", "B | Candidate | IgG1 | 3 | 1 of 2"]
   })
 }

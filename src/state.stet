@@ -10,7 +10,7 @@ import server/store
 import /share/terms { Kind, max_pending, max_tubes }
 import ./lab/comparison { Comparison, ComparisonIndexes, Purpose }
 import ./lab/design { Design, DesignIndexes, Protein, Recipe, has_odd_dash, is_legible }
-import ./lab/failure { Failure }
+import ./lab/failure { Failure, FailureIndexes }
 import ./lab/rack { Designs, Tube, adds_only, has_tube_for, holds, keeps_tubes, serves }
 import ./lab/run { Run, RunIndexes }
 import ./roles { Role }
@@ -34,7 +34,9 @@ pub type State {
   // By comparison and code name. Changing a design's recipe leaves here what each waiting or
   // scheduled comparison had ordered. Where there's no row, what's made is what was ordered.
   pub ordered_recipes: store.Table<(Int, Text), Recipe> = store.Table(),
-  pub failures: store.Table<(Int, Text), Failure> = store.Table(),  // by run and code name
+
+  // By run and code name.
+  pub failures: store.Table<(Int, Text), Failure, store.InMemory, FailureIndexes> = store.Table(),
   pub last_run: Int = 0,
   pub last_comparison: Int = 0,
 }

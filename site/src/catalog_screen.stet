@@ -52,6 +52,9 @@ view CatalogScreen() at "/catalog" in Shell {
           if entry.is_retired { " " <span class="badge">"Retired"</span> }
         }
         "details.kind" => <KindBadge kind={entry.details.kind}/>
+        "tubes_failed" => <span class.muted={entry.tubes_made == 0}>
+          "{entry.tubes_failed} of {entry.tubes_made}"
+        </span>
         "actions" => <DesignMenu entry={entry} on.edit={@edited_code = entry.code}/>
         else => "{@table.cell_text(entry, field)}"
       }
@@ -70,6 +73,7 @@ fn columns(is_manager: Bool) -> List<data_table.Column> {
     data_table.column("details.target", "Target", filter: true),
     data_table.column("details.format", "Format"),
     data_table.column("times_ordered", "Orders", cell_class: "wide-only", searchable: false),
+    data_table.column("tubes_failed", "Failed tubes", searchable: false),
     data_table.column("details.notes", "Notes", sortable: false, cell_class: "wrap"),
   ]
 
