@@ -143,6 +143,19 @@ pub fn check_is_scientist_of(db: State, member: Member, number: Int) {
   }
 }
 
+pub fn comparison_to_remake(db: State, member: Member, number: Int) -> Comparison {
+  original = comparison(db, member, number)
+  if original.scientist_id != member.id {
+    fail calls.forbidden("Only the scientist who ordered it can order a remake.")
+  }
+
+  original
+}
+
+pub fn standing_remakes_of(db: State, _: Member, number: Int) -> List<(Int, Comparison)> {
+  db.standing_remakes_of(number)
+}
+
 // Returns none if the member may not read it. No other function can look inside a saved purpose.
 pub fn purpose(db: State, member: Member, number: Int) -> Purpose? {
   claim if result is not none {

@@ -11,6 +11,8 @@ import ./orders { NewOrder, choice_of, order, stocked_lab }
 import ./people { invited }
 import ./production { lock_run, open_run }
 import ./order_form
+import ./remakes { remake }
+import ./runs
 
 // This fails if a user can see or change what's another's, or use what's only for managers. It
 // finds each export by itself. What the whole lab shares is listed here.
@@ -42,6 +44,9 @@ test "only a manager can tell what a scientist's email address is" with scenario
     _ = order(bo, "A R1")
     expect lock_run(bo, open_run(admin, 4, day: 10)) fails _
     expect mark_as(bo, [1]) fails _ and unmark_as(bo, [1]) fails _
+    lock_run(admin, 1)
+    mark_as(admin, [1])
+    _ = remake(bo, 1, "A")
     expect bo.send(Server.catalog.remove(Seen.of(copy bo.send(Server.catalog.list())[1]))) fails _
   })
 }
@@ -69,6 +74,12 @@ test "another scientist can't tell what a comparison's title or notes are" with 
     }
 
     _ = order(bo, "A R1")
+
+    // A remake has a copy of the first one's title and notes.
+    lock_run(manager, 1)
+    mark_as(manager, [1])
+    expect remake(bo, 1, "A") fails _
+    (_, _) = (remake(ann, 1, "A"), remake(bo, 3, "A"))
   })
 }
 
@@ -115,6 +126,14 @@ fn set_up_users(name: Str) -> Customer {
   })))
 
   _ = user.send(Server.order_form.starting_point(number))
+
+  // The test opens runs of its own too, so this may go in one of those.
+  _ = open_run(admin, 4, day: 5)
+  lost = order(user, codes, title: "{name}'s loss")
+  run = user.send(Server.runs.holding(lost)) else panic("a run had room")
+  lock_run(admin, run.number)
+  mark_as(admin, run.tubes.map(tube => tube.number), run: run.number)
+  _ = remake(user, lost, "C{name.size}")
   _ = order(leaver, codes, title: "left-{name}'s title")
   Customer {
     people: [user],

@@ -19,6 +19,7 @@ import ./order_form
 import ./orders
 import ./people
 import ./privacy
+import ./remakes
 import ./routes
 import ./runs
 import ./schedule
@@ -37,9 +38,9 @@ claim never uses access.purpose except [
   orders.describe,
 ]
 
-// Only a new order is placed by itself. Any other mutation has to go through the whole waiting
-// list, oldest first.
-claim never uses schedule.try_to_place except [schedule.place_waiting, orders.place]
+// Only a new order or remake is placed by itself. Any other mutation has to go through the whole
+// waiting list, in its order.
+claim never uses schedule.try_to_place except [schedule.place_waiting, orders.place, remakes.order]
 claim never uses rack.Rack.book except [schedule.try_to_place, order_form.forecast]
 
 fn main() {

@@ -35,7 +35,7 @@ fn check_on_offer(db: State, member: Member, codes: [Text], kind: Kind, field: S
   }
 }
 
-spec fn can_be_made(db: State, choice: Choice) -> Bool {
+pub spec fn can_be_made(db: State, choice: Choice) -> Bool {
   are_on_offer(db, choice.candidates, :candidate)
     and are_on_offer(db, choice.references, :reference)
     and choice.candidates.size + choice.references.size <= max_tubes
@@ -57,7 +57,20 @@ pub fn designs_of(db: State, member: Member, choice: Choice) -> Designs {
   Designs.of(codes) else fail calls.invalid("A design is listed twice.")
 }
 
-fn check_under_limit(db: State, scientist: Member) {
+pub fn check_comparable(choice: Choice) {
+  if choice.candidates.is_empty() {
+    fail calls.invalid("Choose at least one design to test.", field: "choice.candidates")
+  }
+
+  if choice.references.is_empty() {
+    fail calls.invalid(
+      "Choose at least one reference to measure against.",
+      field: "choice.references",
+    )
+  }
+}
+
+pub fn check_under_limit(db: State, scientist: Member) {
   if db.pending_count(scientist.id) >= max_pending {
     fail calls.invalid(
       "You have {max_pending} comparisons waiting or scheduled. Cancel one, or wait for a run to be locked."
@@ -67,6 +80,19 @@ fn check_under_limit(db: State, scientist: Member) {
 
 fn private_purpose(scientist: Member, about: Description) -> Private<Purpose> {
   Private(scientist.id, Purpose { title: about.title, notes: about.notes })
+}
+
+// Saves a new comparison, and places it if a run has room. Returns its number.
+pub fn enter(edit db: State, take comparison: Comparison, take purpose: Private<Purpose>) -> Int {
+  db.last_comparison += 1
+  number = db.last_comparison
+  db.comparisons.insert(number, comparison)
+  db.purposes.insert(number, purpose)
+  spec ordered = db
+  prove if (old db).has_right_tubes() { db.has_right_tubes() }
+  schedule.try_to_place(edit db, number)
+  proof schedule.placing_makes_no_room(ordered, db)
+  number
 }
 
 // Returns the new comparison's number.
@@ -86,6 +112,7 @@ export mutation place(edit db: State, edit tx: Tx, order: NewOrder) -> Int {
       and saved.scientist_id == tx.user_id
       and saved.designs == order.choice.candidates + order.choice.references
       and saved.references == order.choice.references
+      and saved.remake_of is none
   }
 
   // Nobody else's comparison is touched.
@@ -98,33 +125,16 @@ export mutation place(edit db: State, edit tx: Tx, order: NewOrder) -> Int {
   scientist = access.acting_member(tx)
   check_under_limit(db, scientist)
   designs = designs_of(db, scientist, choice)
-  if choice.candidates.is_empty() {
-    fail calls.invalid("Choose at least one design to test.", field: "choice.candidates")
-  }
-
-  if choice.references.is_empty() {
-    fail calls.invalid(
-      "Choose at least one reference to measure against.",
-      field: "choice.references",
-    )
-  }
-
+  check_comparable(choice)
   prove designs.has(choice.candidates[0]) and not choice.references.has(choice.candidates[0])
-  db.last_comparison += 1
-  number = db.last_comparison
-  db.comparisons.insert(number, Comparison {
+  comparison = Comparison {
     scientist_id: scientist.id,
     designs,
     references: choice.references,
     ordered_at: tx.now,
-  })
+  }
 
-  db.purposes.insert(number, private_purpose(scientist, about))
-  spec ordered = db
-  prove if (old db).has_right_tubes() { db.has_right_tubes() }
-  schedule.try_to_place(edit db, number)
-  proof schedule.placing_makes_no_room(ordered, db)
-  number
+  enter(edit db, comparison, private_purpose(scientist, about))
 }
 
 export mutation describe(

@@ -11,6 +11,7 @@ import ./order_form
 import ./orders
 import ./people
 import ./production
+import ./remakes
 import ./reset
 import ./runs
 import ./state { database }
@@ -34,6 +35,7 @@ pub fn add(edit router: backend.Router) {
   orders.add_routes(edit router)
   people.add_routes(edit router)
   production.add_routes(edit router)
+  remakes.add_routes(edit router)
   reset.add_routes(edit router)
   runs.add_routes(edit router)
   tube_sheet.add_downloads(edit router)

@@ -252,6 +252,41 @@ fn numbers_go_up(before: State, after: State) -> Bool {
     })
 }
 
+// ## Remakes
+// These are about a new remake. From then on, `keeps_orders` lets it be placed or canceled, and
+// nothing else.
+
+fn new_remake(was: Comparison?, now: Comparison?) -> (Int, Comparison)? {
+  (none, some(remake)) = (was, now) else return none
+  (try remake.remake_of, remake)
+}
+
+fn remakes_own(before: State, after: State) -> Bool {
+  after.comparisons.all_changes(before.comparisons, (_, was, now) => {
+    (original, remake) = new_remake(was, now) else return true
+    before.comparisons.get(original)?.scientist_id == remake.scientist_id
+  })
+}
+
+fn remakes_whats_lost(before: State, after: State) -> Bool {
+  after.comparisons.all_changes(before.comparisons, (_, was, now) => {
+    (number, remake) = new_remake(was, now) else return true
+    original = before.comparisons.get(number) else return false
+    lost = before.lost_by(original)
+    remake.references == original.references and remake.candidates().all(code => lost.has(code))
+  })
+}
+
+fn remakes_once(before: State, after: State) -> Bool {
+  after.comparisons.all_changes(before.comparisons, (number, was, now) => {
+    (original, remake) = new_remake(was, now) else return true
+    candidates = remake.candidates()
+    after.standing_remakes_of(original).all(((other_number, other)) => {
+      other_number == number or candidates.all(code => not other.designs.has(code))
+    })
+  })
+}
+
 // ## What's true of each row
 
 fn orders_are_comparable(before: State, after: State) -> Bool {

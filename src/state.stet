@@ -136,6 +136,19 @@ pub fn State.lost_by(self, comparison: Comparison) -> List<Text> {
   if failed.any(code => comparison.references.has(code)) { comparison.candidates() } else { failed }
 }
 
+// A comparison's remakes, leaving out those that were canceled.
+pub fn State.standing_remakes_of(self, original: Int) -> List<(Int, Comparison)> {
+  claim every number: Int, it: Comparison {
+    result.has((number, it))
+      == (@comparisons.row(number) == it
+        and it.remake_of == original
+        and it.place is not :canceled(_, _))
+  }
+
+  remakes = @comparisons.all_with_key(it => it.original, original).to_list()
+  remakes.filter(((_, it)) => it.place is not :canceled(_, _))
+}
+
 pub State is store.Tables
 
 pub const database = saved_state.Database<State>.new()
@@ -289,6 +302,22 @@ pub State is saved_state.Stored {
       orders_whats_offered(before, after),
     )
     proved require kept_offers
+
+    kept_remakers =
+      tx.keeps_rule("only its scientist remakes a comparison", remakes_own(before, after))
+    proved require kept_remakers
+
+    kept_losses = tx.keeps_rule(
+      "a remake has only lost candidates, and all of the original's references",
+      remakes_whats_lost(before, after),
+    )
+    proved require kept_losses
+
+    kept_apart = tx.keeps_rule(
+      "a candidate isn't in two of a comparison's remakes",
+      remakes_once(before, after),
+    )
+    proved require kept_apart
 
     kept_limits = tx.keeps_rule(
       "a run has 2 to 384 tubes, and no comparison needs more",

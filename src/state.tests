@@ -119,6 +119,7 @@ test "an order never changes, or moves to another run" {
     comparison_of("ann", ["B", "R"], :in_run(1)),
     comparison_of("ann", ["A", "R"], :in_run(2)),
     comparison_of("ann", ["A", "R"], :waiting),
+    Comparison { ..comparison_of("ann", ["A", "R"], :in_run(1)), remake_of: 2 },
   )
   expect broken_rule("ann", :scientist, lab => lab.comparisons.put(1, changed))
     == "an order never changes, or moves to another run"
@@ -549,4 +550,61 @@ test "only a filled tube of a locked or complete run is marked" {
   rule = "only a filled tube of a locked or complete run is marked"
   expect broken_rule("meg", :manager, stage, lab => lab.failures.put((run, code), a_mark))
     == if stage is not :open and run == 1 and code == "A" { none } else { some(rule) }
+}
+
+// ## Remakes
+
+// Books a remake of Ann's comparison 1 in run 2.
+fn remake(
+  edit lab: State,
+  number: Int,
+  scientist_id: Str,
+  designs: rack.Designs,
+  references: List<Text> = ["R"],
+) {
+  book(edit lab, number, scientist_id, designs, run: 2)
+  expect lab.comparisons.update(number, it => {
+    it = Comparison { ..it, references, remake_of: 1 }
+  })
+}
+
+test "only its scientist remakes a comparison" {
+  (by, role) = each(("ann", Role.scientist), ("bo", Role.scientist), ("meg", Role.manager))
+  expect broken_rule_from(after_failure_of("A"), by, role, lab => remake(edit lab, 3, by, [
+    "A", "R",
+  ])) == if by == "ann" { none } else { some("only its scientist remakes a comparison") }
+}
+
+test "a remake has only lost candidates, and all of the original's references" {
+  rule = "a remake has only lost candidates, and all of the original's references"
+  (failed, code) = (each("A", "B", "R"), each("A", "B"))
+  var before = after_failure_of(failed)
+  expect broken_rule_from(before, "ann", :scientist, lab => remake(edit lab, 3, "ann", [code, "R"]))
+    == if code == "A" and failed != "B" { none } else { some(rule) }
+
+  before.designs.put("S", Design { ..a_design, kind: :reference })
+  expect broken_rule_from(
+    before,
+    "ann",
+    :scientist,
+    lab => remake(edit lab, 3, "ann", ["A", "S"], ["S"]),
+  ) == rule
+}
+
+test "a candidate isn't in two of a comparison's remakes" {
+  rule = "a candidate isn't in two of a comparison's remakes"
+  var before = after_failure_of("A")
+  expect broken_rule_from(before, "ann", :scientist, lab => {
+    for number in 3..=4 { remake(edit lab, number, "ann", ["A", "R"]) }
+  }) == rule
+
+  remake(edit before, 3, "ann", ["A", "R"])
+  expect broken_rule_from(before, "ann", :scientist, lab => remake(edit lab, 4, "ann", ["A", "R"]))
+    == rule
+
+  gone = comparison_of("ann", ["A", "R"], :canceled(by: "ann", at: Moment.epoch()))
+  before.comparisons.put(3, Comparison { ..gone, remake_of: 1 })
+  edit_run(edit before, 2, it => it.rack.release(3))
+  expect broken_rule_from(before, "ann", :scientist, lab => remake(edit lab, 4, "ann", ["A", "R"]))
+    is none
 }

@@ -1,0 +1,93 @@
+// Ordering again what a comparison has lost. Once it's ordered, a remake is like any comparison.
+import calls
+import server/backend { Tx }
+import /share/terms { max_pending }
+import ./access { Member }
+import ./lab/comparison { Comparison }
+import ./orders { Choice }
+import ./roles { Role }
+import ./schedule
+import ./state { State }
+
+spec fn is_being_remade(db: State, original: Int, code: Str) -> Bool {
+  any number: Int {
+    db.comparisons.row(number) is some(it)
+      and it.remake_of == original
+      and it.place is not :canceled(_, _)
+      and it.designs.has(code)
+  }
+}
+
+fn check_remakable(db: State, scientist: Member, number: Int, original: Comparison, codes: [Text]) {
+  claim succeeds == every code in codes {
+    db.has_lost(original, code) and not is_being_remade(db, number, code)
+  }
+
+  lost = access.lost_by(db, scientist, original)
+  remakes = access.standing_remakes_of(db, scientist, number)
+  for code in codes {
+    if not lost.has(code) {
+      fail calls.invalid("Comparison #{number} hasn't lost {code}.")
+    }
+
+    if remake_with(remakes, code) is some(remake) {
+      fail calls.invalid("{code} is already in remake #{remake}.")
+    }
+  }
+}
+
+fn remake_with(remakes: [(Int, Comparison)], code: Str) -> Int? {
+  remakes.first_where(((_, remake)) => remake.designs.has(code))?.0
+}
+
+// Orders a remake of some of the candidates that comparison `number` has lost, and returns the
+// remake's own number.
+export mutation order(edit db: State, edit tx: Tx, number: Int, candidates: List<Text>) -> Int {
+  // Every valid remake from the original's scientist is accepted, and no other.
+  claim succeeds
+    == (old tx.role >= Role.scientist.rank()
+      and (old db).comparisons.row(number) is some(original)
+      and original.scientist_id == old tx.user_id
+      and (old db).pending_count(old tx.user_id) < max_pending
+      and not candidates.is_empty()
+      and not original.references.is_empty()
+      and orders.can_be_made(old db, Choice { candidates, references: original.references })
+      and every code in candidates {
+        (old db).has_lost(original, code) and not is_being_remade(old db, number, code)
+      })
+
+  // What's saved is what was asked for, with the original's references, title and notes.
+  claim if succeeds {
+    (old db).comparisons.row(number) is some(original)
+      and db.comparisons.row(result) is some(saved)
+      and saved.remake_of == number
+      and saved.designs == candidates + original.references
+      and saved.references == original.references
+      and identical(db.purposes.row(result), (old db).purposes.row(number))
+  }
+
+  // No other comparison is touched, so none loses its place.
+  claim if succeeds { db.comparisons.differs_only_at((old db).comparisons, result) }
+
+  claim if succeeds { schedule.is_placed_earliest(old db, db, result) }
+  claim if succeeds and (old db).is_valid() { db.is_valid() }
+
+  scientist = access.acting_member(tx)
+  original = access.comparison_to_remake(db, scientist, number)
+  orders.check_under_limit(db, scientist)
+  choice = Choice { candidates, references: original.references }
+  designs = orders.designs_of(db, scientist, choice)
+  check_remakable(db, scientist, number, original, candidates)
+  orders.check_comparable(choice)
+
+  purpose = db.purposes.get(number) else panic("a comparison has a title")
+  remake = Comparison {
+    scientist_id: scientist.id,
+    designs,
+    references: choice.references,
+    ordered_at: tx.now,
+    remake_of: number,
+  }
+
+  orders.enter(edit db, remake, purpose)
+}

@@ -1,0 +1,116 @@
+import calls { Edit, Seen }
+import tasks
+import server/scenarios { TestClient }
+import ./catalog { edit_design }
+import ./comparisons { Description }
+import ./failures { Lab, locked_lab, mark_as, outcome, unmark_as }
+import ./main { play }
+import ./orders { cancel_as, choice_of, standing, tubes_in }
+import ./production { lock_run, open_run }
+
+with scenarios
+
+// Reads code names such as "A B".
+pub fn remake(scientist: TestClient, number: Int, codes: Str) -> Int {
+  scientist.send(Server.remakes.order(number, choice_of(codes).candidates))
+}
+
+fn designs_in(scientist: TestClient, number: Int) -> Text {
+  scientist.send(Server.comparisons.one(number)).samples.map(it => copy it.code).join(" ")
+}
+
+// Run 1 is complete, and B has failed.
+fn lab_without_b() -> Lab {
+  lab = locked_lab()
+  mark_as(lab.manager, [2], "No expression")
+  lab.manager.send(Server.production.complete(1))
+  lab
+}
+
+test "only its scientist remakes a comparison, and only what it has lost" {
+  play(() => {
+    Lab { manager, ann, bo, .. } = lab_without_b()
+    for other in [bo, manager] {
+      expect other.send(Server.remakes.order(1, ["B"])) fails e and e.kind is :forbidden
+    }
+
+    for (codes, refusal) in [
+      ("A", "Comparison #1 hasn't lost A."),
+      ("B D", "Comparison #1 hasn't lost D."),
+      ("B B", "A design is listed twice."),
+      ("", "Choose at least one design to test."),
+    ] {
+      expect remake(ann, 1, codes) fails e and e.message == refusal
+    }
+
+    expect remake(bo, 2, "B") == 4 and designs_in(bo, 4) == "B R1 R2"
+    expect standing(ann, 4) fails e and e.kind is :forbidden
+  })
+}
+
+test "a remake starts with its original's title and notes, and then has its own" {
+  play(() => {
+    ann = lab_without_b().ann
+    (first, noted) =
+      (Description { title: "Affinity" }, Description { title: "SPR", notes: "37 °C" })
+    _ = ann.send(Server.orders.describe(1, Edit.of(first, noted)))
+    expect ann.send(Server.comparisons.one(remake(ann, 1, "B"))).about == noted
+    _ = ann.send(Server.orders.describe(4, Edit.of(noted, first)))
+    expect ann.send(Server.comparisons.one(1)).about == noted
+  })
+}
+
+test "a candidate is in one remake at a time, and if that loses it too, is remade from there" {
+  play(() => {
+    Lab { manager, ann, .. } = lab_without_b()
+    cancel_as(ann, remake(ann, 1, "B"))
+    expect remake(ann, 1, "B") == 5
+    expect remake(ann, 5, "B") fails e and e.message == "Comparison #5 hasn't lost B."
+
+    lock_run(manager, open_run(manager, 2, day: 11))
+    mark_as(manager, [1], run: 2)
+    expect remake(ann, 1, "B") fails e and e.message == "B is already in remake #5."
+    expect remake(ann, 5, "B") == 6 and designs_in(ann, 6) == "B R1"
+  })
+}
+
+test "a remake is refused if a design is retired or has changed kind, and names it" {
+  play(() => {
+    Lab { manager, bo, .. } = lab_without_b()
+    (code, other_kind) = each(("B", terms.Kind.reference), ("R2", terms.Kind.candidate))
+    manager.send(Server.catalog.set_retired(code, true))
+    expect remake(bo, 2, "B") fails e and e.message == "{code} has been retired."
+    manager.send(Server.catalog.set_retired(code, false))
+    edit_design(manager, code, it => { it.kind = other_kind })
+    expect remake(bo, 2, "B") fails e and e.message == "{code} is listed as a {other_kind.name}."
+  })
+}
+
+test "of two requests at once to remake a candidate, just one is accepted" {
+  play(() => {
+    Lab { manager, ann, .. } = lab_without_b()
+    _ = open_run(manager, 4, day: 11)
+    simulate(only: [], () => {
+      refused = tasks.map_index(2, _ => remake(ann, 1, "B") fails _)
+      expect refused[0] != refused[1]
+      expect ann.send(Server.comparisons.mine()).size == 2 and tubes_in(ann, 2) == "B R1 - -"
+    })
+  })
+}
+
+test "a remake that races the taking back of its mark is ordered whole, or not at all" {
+  play(() => {
+    Lab { manager, ann, .. } = lab_without_b()
+    _ = open_run(manager, 2, day: 11)
+    simulate(only: [], () => {
+      refused = tasks.map_index(2, i => if i == 0 {
+        remake(ann, 1, "B") fails _
+      } else {
+        unmark_as(manager, [2]) fails _
+      })
+
+      expect not refused[1] and outcome(ann, 1) == "Ready"
+      expect tubes_in(ann, 2) == if refused[0] { "- -" } else { "B R1" }
+    })
+  })
+}
