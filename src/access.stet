@@ -117,8 +117,9 @@ pub fn placed_in(db: State, _: Member, run_number: Int) -> List<(Int, Comparison
   db.comparisons.all_with_key(it => it.run, run_number).to_list()
 }
 
+// They're in the order of their turns.
 pub fn waiting(db: State, _: Member) -> List<(Int, Comparison)> {
-  db.comparisons.all_with_key(it => it.waiting, true).to_list()
+  db.waiting_numbers().map(number => (number, db.comparisons.get(number) else never))
 }
 
 // ## What's only for a comparison's scientist and the managers

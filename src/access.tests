@@ -47,6 +47,7 @@ test "only a manager can tell what a scientist's email address is" with scenario
     lock_run(admin, 1)
     mark_as(admin, [1])
     _ = remake(bo, 1, "A")
+    (_, _) = (open_run(admin, 4, day: 11), open_run(admin, 4, day: 12))
     expect bo.send(Server.catalog.remove(Seen.of(copy bo.send(Server.catalog.list())[1]))) fails _
   })
 }

@@ -1,12 +1,14 @@
 import calls { Edit, Seen }
 import tasks
+import test_tabs { css }
 import server/scenarios { TestClient }
 import ./catalog { edit_design }
 import ./comparisons { Description }
 import ./failures { Lab, locked_lab, mark_as, outcome, unmark_as }
 import ./main { play }
-import ./orders { cancel_as, choice_of, standing, tubes_in }
+import ./orders { cancel_as, choice_of, order, standing, tubes_in }
 import ./production { lock_run, open_run }
+import ./runs
 
 with scenarios
 
@@ -112,5 +114,41 @@ test "a remake that races the taking back of its mark is ordered whole, or not a
       expect not refused[1] and outcome(ann, 1) == "Ready"
       expect tubes_in(ann, 2) == if refused[0] { "- -" } else { "B R1" }
     })
+  })
+}
+
+// ## Waiting
+
+fn waiting_list(member: TestClient) -> List<Int> {
+  member.send(Server.runs.waiting()).map(it => it.number)
+}
+
+test "waiting remakes go first, oldest first, and one that doesn't fit holds up nobody" {
+  play(() => {
+    Lab { manager, ann, bo, cy } = lab_without_b()
+    mark_as(manager, [1, 3])
+    (_, _) = (order(cy, "C D R2"), order(cy, "D R1"))
+    (_, _, _) = (remake(bo, 2, "B"), remake(ann, 1, "C"), remake(ann, 1, "A"))
+    expect waiting_list(cy) == [6, 7, 8, 4, 5]
+
+    expect tubes_in(cy, open_run(manager, 2, day: 11)) == "C R1"
+    cancel_as(ann, 7)
+    expect tubes_in(cy, 2) == "A R1"
+    cancel_as(ann, 8)
+    expect tubes_in(cy, 2) == "D R1" and waiting_list(cy) == [6, 4]
+
+    // It would fit if it could take the tubes of a comparison that's placed.
+    expect remake(ann, 1, "A") == 9 and waiting_list(cy) == [6, 9, 4]
+    expect tubes_in(cy, 2) == "D R1"
+  })
+}
+
+test "the waiting list has remakes first, labeled, and keeps their titles private" with test_tabs {
+  play(() => {
+    Lab { ann, cy, .. } = lab_without_b()
+    (_, _) = (order(cy, "C D R2"), remake(ann, 1, "B"))
+    tab = cy.open_tab("/runs")
+    expect tab.texts(css("#waiting li"))
+      == ["ann's comparison Remake #5 · ann · 2 designs", "Binding #4 · cy · 3 designs"]
   })
 }

@@ -56,7 +56,13 @@ pub data Summary {
 }
 
 // A comparison as the lab sees it. It has a title only for those who may open it.
-pub data Order { key number: Int, scientist: Text, title: Text?, designs: List<Text> }
+pub data Order {
+  key number: Int,
+  scientist: Text,
+  title: Text?,
+  designs: List<Text>,
+  is_remake: Bool,
+}
 
 pub data PastRun {
   key number: Int,
@@ -218,6 +224,7 @@ fn order_of(db: State, member: Member, number: Int, comparison: Comparison) -> O
     scientist: account.name_of(db, comparison.scientist_id),
     title: access.purpose(db, member, number).map(purpose => Text(purpose.title)),
     designs: comparison.designs,
+    is_remake: comparison.remake_of is not none,
   }
 }
 
@@ -227,7 +234,7 @@ export query orders_in(user: User, db: State, number: Int) -> List<Order> {
     .map(((it, comparison)) => order_of(db, member, it, comparison))
 }
 
-// The comparisons that no run has room for, oldest first.
+// The comparisons that no run has room for, in the order that they'll be tried.
 export query waiting(user: User, db: State) -> List<Order> {
   member = access.member(user)
   access.waiting(db, member).map(((number, comparison)) => order_of(db, member, number, comparison))

@@ -145,7 +145,7 @@ pub fn place_waiting(edit db: State) {
     if (old db).is_canceled(number) { db.is_canceled(number) }
   }
 
-  // Nobody who fits is left waiting, and the oldest goes first.
+  // Nobody who fits is left waiting, and each has its turn: remakes first, and the oldest first.
   claim db.leaves_nobody_waiting()
   claim every number: Int {
     if (old db).comparisons.row(number)?.place == :waiting {
@@ -157,14 +157,14 @@ pub fn place_waiting(edit db: State) {
   for done, number in queue {
     invariant places_only_whole(old db, db)
     invariant if (old db).has_right_tubes() { db.has_right_tubes() }
-    invariant every older in queue[..done] {
-      if db.comparisons.row(older) is some(it) and it.place is :waiting {
+    invariant every ahead in queue[..done] {
+      if db.comparisons.row(ahead) is some(it) and it.place is :waiting {
         db.has_no_room_for(it.designs)
       }
     }
 
-    invariant every older in queue[..done] { had_its_turn(old db, db, older) }
-    invariant every older in queue[..done] { passes_over_no_run(db, older) }
+    invariant every ahead in queue[..done] { had_its_turn(old db, db, ahead) }
+    invariant every ahead in queue[..done] { passes_over_no_run(db, ahead) }
     invariant every later in queue[done..] { all_are_ahead_of(later, old db, db) }
     invariant every later in queue[done..] { db.comparisons.row(later)?.place == :waiting }
 
@@ -172,7 +172,7 @@ pub fn place_waiting(edit db: State) {
     proof turn_has_the_room_thats_left(old db, db, number)
     try_to_place(edit db, number)
     proof placing_makes_no_room(earlier, db)
-    proof turn_leaves_older_turns(old db, earlier, db, number)
+    proof turn_leaves_earlier_turns(old db, earlier, db, number)
     proof turn_is_ahead_of_later_turns(old db, earlier, db, number)
   }
 }

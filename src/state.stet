@@ -50,17 +50,29 @@ pub fn State.open_runs(self) -> List<(Int, Run)> {
   @runs.all_with_key(it => it.stage, "open").to_list()
 }
 
-// The oldest comes first.
+pub fn State.is_remake(self, number: Int) -> Bool {
+  claim result == (@comparisons.row(number)?.remake_of is not none)
+
+  @comparisons.read(number, it => it.remake_of is not none) == true
+}
+
+// A remake goes before any other comparison, and otherwise the older goes first.
+pub spec fn State.goes_before(self, first: Int, second: Int) -> Bool {
+  if @is_remake(first) == @is_remake(second) { first < second } else { @is_remake(first) }
+}
+
+// They're in the order of their turns.
 pub fn State.waiting_numbers(self) -> List<Int> {
   claim every number: Int {
     result.has(number) == (@comparisons.row(number)?.place == :waiting)
   }
 
   claim every i in 0..result.size {
-    every j in 0..i { result[j] < result[i] }
+    every j in 0..i { @goes_before(result[j], result[i]) }
   }
 
-  @comparisons.all_with_key(it => it.waiting, true).keys()
+  oldest_first = @comparisons.all_with_key(it => it.waiting, true).keys()
+  oldest_first.filter(it => @is_remake(it)) + oldest_first.filter(it => not @is_remake(it))
 }
 
 // Whether a comparison is waiting, or in a run that's still open.

@@ -1,11 +1,12 @@
-// What it means for the waiting list to go oldest first, and the lemmas that prove it. It's said in
+// What it means for the waiting list to go in turn, and the lemmas that prove it. It's said in
 // terms of the tubes before and after, and not of the order that a loop takes. None of this runs.
 part of schedule
 
 // A waiting comparison only has to give way to the tubes that were there already, and to those
-// that went to an older one.
-spec fn is_ahead_of(number: Int, was: Run, slot: Tube?) -> Bool {
-  slot is some(tube) and (was.rack.has(tube.design) or tube.needed_by.any(other => other < number))
+// that went to one that goes before it.
+spec fn is_ahead_of(db: State, number: Int, was: Run, slot: Tube?) -> Bool {
+  slot is some(tube)
+    and (was.rack.has(tube.design) or tube.needed_by.any(other => db.goes_before(other, number)))
 }
 
 spec fn had_room_in_turn(
@@ -19,11 +20,11 @@ spec fn had_room_in_turn(
     and after.runs.row(run) is some(now)
     and was.stage is :open
     and designs.size + now.rack.slots.count(
-      slot => holds_other_than(slot, designs) and is_ahead_of(number, was, slot)
+      slot => holds_other_than(slot, designs) and is_ahead_of(before, number, was, slot)
     ) <= now.rack.slots.size
 }
 
-// It got the earliest run that had room in its turn, and still waits only if none had. So a younger
+// It got the earliest run that had room in its turn, and still waits only if none had. So a later
 // comparison never takes the room that it would have had.
 spec fn had_its_turn(before: State, after: State, number: Int) -> Bool {
   after.comparisons.row(number) is some(now) and match now.place {
@@ -63,7 +64,7 @@ spec fn adds_tubes_only_for(before: State, after: State, number: Int) -> Bool {
 spec fn all_are_ahead_of(number: Int, before: State, after: State) -> Bool {
   every run: Int {
     if before.runs.row(run) is some(was) and after.runs.row(run) is some(now) {
-      every slot in now.rack.slots { slot is none or is_ahead_of(number, was, slot) }
+      every slot in now.rack.slots { slot is none or is_ahead_of(before, number, was, slot) }
     }
   }
 }
@@ -80,7 +81,7 @@ proof fn turn_has_the_room_thats_left(start: State, now: State, number: Int) {
       count_same(
         it.rack.slots,
         slot => holds_other_than(slot, designs),
-        slot => holds_other_than(slot, designs) and is_ahead_of(number, was, slot),
+        slot => holds_other_than(slot, designs) and is_ahead_of(start, number, was, slot),
       )
     }
   }
@@ -93,13 +94,13 @@ proof fn counts_agree(xs: [Tube?], ys: [Tube?], test: fn(Tube?) -> Bool) {
   if xs.size > 0 { counts_agree(xs[..xs.size - 1], ys[..ys.size - 1], test) }
 }
 
-// What a comparison takes isn't ahead of itself, or of an older one.
-proof fn turn_leaves_older_turns(start: State, before: State, after: State, placed: Int) {
+// What a comparison takes isn't ahead of itself, or of one that goes before it.
+proof fn turn_leaves_earlier_turns(start: State, before: State, after: State, placed: Int) {
   require only_adds_tubes(start, before),
     only_adds_tubes(before, after),
     adds_tubes_only_for(before, after, placed)
   claim every run: Int, number: Int, designs: Designs {
-    if number <= placed {
+    if not start.goes_before(placed, number) {
       had_room_in_turn(start, after, run, number, designs)
         == had_room_in_turn(start, before, run, number, designs)
     }
@@ -108,26 +109,26 @@ proof fn turn_leaves_older_turns(start: State, before: State, after: State, plac
         and before.runs.row(run) is some(was)
         and after.runs.row(run) is some(now) {
       prove every i in 0..was.rack.slots.size {
-        is_ahead_of(number, first, was.rack.slots[i])
-          == is_ahead_of(number, first, now.rack.slots[i])
+        is_ahead_of(start, number, first, was.rack.slots[i])
+          == is_ahead_of(start, number, first, now.rack.slots[i])
       }
 
       counts_agree(
         was.rack.slots,
         now.rack.slots,
-        slot => holds_other_than(slot, designs) and is_ahead_of(number, first, slot),
+        slot => holds_other_than(slot, designs) and is_ahead_of(start, number, first, slot),
       )
     }
   }
 }
 
-// What a comparison takes is ahead of every younger one.
+// What a comparison takes is ahead of every one that goes after it.
 proof fn turn_is_ahead_of_later_turns(start: State, before: State, after: State, placed: Int) {
   require only_adds_tubes(start, before),
     only_adds_tubes(before, after),
     adds_tubes_only_for(before, after, placed)
   claim every later: Int {
-    if later > placed and all_are_ahead_of(later, start, before) {
+    if start.goes_before(placed, later) and all_are_ahead_of(later, start, before) {
       all_are_ahead_of(later, start, after)
     }
   } by {
@@ -136,7 +137,7 @@ proof fn turn_is_ahead_of_later_turns(start: State, before: State, after: State,
           and before.runs.row(run) is some(was)
           and after.runs.row(run) is some(now) {
         every i, slot in now.rack.slots {
-          if slot is some(tube) { is_ahead_of(later, first, slot) }
+          if slot is some(tube) { is_ahead_of(start, later, first, slot) }
         }
       }
     } by {

@@ -36,6 +36,7 @@ pub view OrderRow(order: Order, ...li) {
       } else {
         "{order.scientist}'s comparison"
       }
+      if order.is_remake { " " <span class="badge">"Remake"</span> }
       <small>"#{order.number} · {order.scientist} · {order.designs.size} designs"</small>
     </div>
   </li>
