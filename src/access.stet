@@ -60,6 +60,10 @@ pub fn ordered_recipe(db: State, _: Member, comparison_number: Int, code: Str) -
   db.ordered_recipes.get((comparison_number, code))
 }
 
+pub fn recipe_as_ordered(db: State, _: Member, comparison_number: Int, code: Str) -> Recipe {
+  db.recipe_as_ordered(comparison_number, code) else panic("it's in a run, and in the catalog")
+}
+
 // This counts the comparisons that were canceled too.
 pub fn times_ordered(db: State, _: Member, code: Str) -> Int {
   db.comparisons.count_by(it => it.design, code)

@@ -26,6 +26,8 @@ test "each route keeps users apart" with scenarios {
     :shared("/_calls/order_form/forecast"),
     :shared_input("/_calls/orders/*", "candidates"),
     :shared_input("/_calls/orders/*", "references"),
+    :shared_input("/_calls/remakes/*", "candidates"),
+    :shared_input("/_calls/remakes/*", "code"),
   ])
 }
 
@@ -44,10 +46,10 @@ test "only a manager can tell what a scientist's email address is" with scenario
     _ = order(bo, "A R1")
     expect lock_run(bo, open_run(admin, 4, day: 10)) fails _
     expect mark_as(bo, [1]) fails _ and unmark_as(bo, [1]) fails _
-    lock_run(admin, 1)
-    mark_as(admin, [1])
-    _ = remake(bo, 1, "A")
-    (_, _) = (open_run(admin, 4, day: 11), open_run(admin, 4, day: 12))
+    (early, lost) = (open_run(admin, 2, day: 5), order(bo, "A R1"))
+    lock_run(admin, early)
+    mark_as(admin, [1], run: early)
+    _ = remake(bo, lost, "A")
     expect bo.send(Server.catalog.remove(Seen.of(copy bo.send(Server.catalog.list())[1]))) fails _
   })
 }
@@ -134,7 +136,7 @@ fn set_up_users(name: Str) -> Customer {
   run = user.send(Server.runs.holding(lost)) else panic("a run had room")
   lock_run(admin, run.number)
   mark_as(admin, run.tubes.map(tube => tube.number), run: run.number)
-  _ = remake(user, lost, "C{name.size}")
+  _ = remake(user, lost, "C{name.size} D{name.size}")
   _ = order(leaver, codes, title: "left-{name}'s title")
   Customer {
     people: [user],

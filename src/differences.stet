@@ -1,7 +1,7 @@
 // How what's being made for a comparison differs from what was ordered.
 import ./access { Member }
 import ./lab/comparison { Comparison }
-import ./lab/design { Protein }
+import ./lab/design { Protein, Recipe }
 import ./state { State }
 
 pub type Aspect = target | format
@@ -17,15 +17,18 @@ spec fn made_for(db: State, comparison: Comparison, code: Str) -> Protein? {
   }
 }
 
+spec fn is_between(it: Difference, ordered: Recipe, made: Protein) -> Bool {
+  it.ordered != it.made and match it.aspect {
+    :target => it.ordered == ordered.target and it.made == made.target
+    :format => it.ordered == ordered.format and it.made == made.format
+  }
+}
+
 spec fn is_real(it: Difference, db: State, number: Int, comparison: Comparison) -> Bool {
   comparison.designs.has(it.code)
     and db.ordered_recipes.row((number, it.code)) is some(ordered)
     and made_for(db, comparison, it.code) is some(made)
-    and it.ordered != it.made
-    and match it.aspect {
-      :target => it.ordered == ordered.target and it.made == made.target
-      :format => it.ordered == ordered.format and it.made == made.format
-    }
+    and is_between(it, ordered, made)
 }
 
 // The list has every real difference, and nothing else.
@@ -35,6 +38,20 @@ pub spec fn are_all(shown: [Difference], db: State, number: Int, comparison: Com
 
 pub spec fn has_any(db: State, number: Int, comparison: Comparison) -> Bool {
   any it: Difference { is_real(it, db, number, comparison) }
+}
+
+fn add_differences(edit found: List<Difference>, code: Str, ordered: Recipe, made: Protein) {
+  claim every it: Difference {
+    found.has(it) == ((old found).has(it) or (it.code == code and is_between(it, ordered, made)))
+  }
+
+  if made.target != ordered.target {
+    found.push(Difference { code, aspect: :target, ordered: ordered.target, made: made.target })
+  }
+
+  if made.format != ordered.format {
+    found.push(Difference { code, aspect: :format, ordered: ordered.format, made: made.format })
+  }
 }
 
 pub fn differences_of(
@@ -56,14 +73,40 @@ pub fn differences_of(
     }
 
     ordered = access.ordered_recipe(db, member, number, code) else continue
-    made = access.protein_for(db, member, comparison, code)
-    if made.target != ordered.target {
-      found.push(Difference { code, aspect: :target, ordered: ordered.target, made: made.target })
+    add_differences(edit found, code, ordered, access.protein_for(db, member, comparison, code))
+  }
+
+  found
+}
+
+// The catalog now differs in this way from what the original ordered of one of these designs.
+pub spec fn would_differ(it: Difference, db: State, original: Int, codes: [Text]) -> Bool {
+  codes.has(it.code)
+    and db.recipe_as_ordered(original, it.code) is some(ordered)
+    and db.designs.row(it.code) is some(design)
+    and is_between(it, ordered, design.protein())
+}
+
+// The differences that a remake of these designs would start with.
+pub fn differences_if_remade(
+  db: State,
+  member: Member,
+  original: Int,
+  codes: [Text],
+) -> List<Difference> {
+  claim succeeds == every code in codes { db.designs.row(code) is not none }
+  claim if succeeds {
+    every it: Difference { result.has(it) == would_differ(it, db, original, codes) }
+  }
+
+  var found = List<Difference>()
+  for done, code in codes {
+    invariant every it: Difference {
+      found.has(it) == would_differ(it, db, original, codes[..done])
     }
 
-    if made.format != ordered.format {
-      found.push(Difference { code, aspect: :format, ordered: ordered.format, made: made.format })
-    }
+    made = access.design(db, member, code).protein()
+    add_differences(edit found, code, access.recipe_as_ordered(db, member, original, code), made)
   }
 
   found

@@ -1,8 +1,9 @@
 // Ordering again what a comparison has lost. Once it's ordered, a remake is like any comparison.
-import calls
+import calls { Seen }
 import server/backend { Tx }
 import /share/terms { max_pending }
 import ./access { Member }
+import ./differences { Difference, differences_if_remade, would_differ }
 import ./lab/comparison { Comparison }
 import ./orders { Choice }
 import ./roles { Role }
@@ -40,9 +41,24 @@ fn remake_with(remakes: [(Int, Comparison)], code: Str) -> Int? {
   remakes.first_where(((_, remake)) => remake.designs.has(code))?.0
 }
 
+fn inherit_recipes(edit db: State, scientist: Member, original: Int, remake: Int, codes: [Text]) {
+  for code in codes {
+    db.ordered_recipes.insert(
+      (remake, code),
+      access.recipe_as_ordered(db, scientist, original, code),
+    )
+  }
+}
+
 // Orders a remake of some of the candidates that comparison `number` has lost, and returns the
-// remake's own number.
-export mutation order(edit db: State, edit tx: Tx, number: Int, candidates: List<Text>) -> Int {
+// remake's own number. `told` has the differences from the catalog that its scientist was shown.
+export mutation order(
+  edit db: State,
+  edit tx: Tx,
+  number: Int,
+  candidates: List<Text>,
+  told: Seen<List<Difference>>,
+) -> Int {
   // Every valid remake from the original's scientist is accepted, and no other.
   claim succeeds
     == (old tx.role >= Role.scientist.rank()
@@ -54,6 +70,9 @@ export mutation order(edit db: State, edit tx: Tx, number: Int, candidates: List
       and orders.can_be_made(old db, Choice { candidates, references: original.references })
       and every code in candidates {
         (old db).has_lost(original, code) and not is_being_remade(old db, number, code)
+      }
+      and every it: Difference {
+        if would_differ(it, old db, number, candidates + original.references) { told.value.has(it) }
       })
 
   // What's saved is what was asked for, with the original's references, title and notes.
@@ -80,6 +99,15 @@ export mutation order(edit db: State, edit tx: Tx, number: Int, candidates: List
   check_remakable(db, scientist, number, original, candidates)
   orders.check_comparable(choice)
 
+  // A difference that has gone, or that's in a candidate which wasn't chosen, does no harm.
+  differences = differences_if_remade(db, scientist, number, designs)
+  if differences.any(it => not told.value.has(it)) {
+    told.check_unchanged(
+      differences,
+      "The catalog has just changed. Check what would be made, and press again.",
+    )
+  }
+
   purpose = db.purposes.get(number) else panic("a comparison has a title")
   remake = Comparison {
     scientist_id: scientist.id,
@@ -89,5 +117,7 @@ export mutation order(edit db: State, edit tx: Tx, number: Int, candidates: List
     remake_of: number,
   }
 
-  orders.enter(edit db, remake, purpose)
+  made = orders.enter(edit db, remake, purpose)
+  inherit_recipes(edit db, scientist, number, made, designs)
+  made
 }

@@ -13,8 +13,8 @@ import ./runs
 with scenarios
 
 // Reads code names such as "A B".
-pub fn remake(scientist: TestClient, number: Int, codes: Str) -> Int {
-  scientist.send(Server.remakes.order(number, choice_of(codes).candidates))
+pub fn remake(scientist: TestClient, number: Int, codes: Str, told: List<Difference> = []) -> Int {
+  scientist.send(Server.remakes.order(number, choice_of(codes).candidates, Seen.of(told)))
 }
 
 fn designs_in(scientist: TestClient, number: Int) -> Text {
@@ -33,7 +33,7 @@ test "only its scientist remakes a comparison, and only what it has lost" {
   play(() => {
     Lab { manager, ann, bo, .. } = lab_without_b()
     for other in [bo, manager] {
-      expect other.send(Server.remakes.order(1, ["B"])) fails e and e.kind is :forbidden
+      expect remake(other, 1, "B") fails e and e.kind is :forbidden
     }
 
     for (codes, refusal) in [
@@ -150,5 +150,49 @@ test "the waiting list has remakes first, labeled, and keeps their titles privat
     tab = cy.open_tab("/runs")
     expect tab.texts(css("#waiting li"))
       == ["ann's comparison Remake #5 · ann · 2 designs", "Binding #4 · cy · 3 designs"]
+  })
+}
+
+// ## Targets and formats
+
+fn new_format(code: Str, made: Str) -> Difference {
+  Difference { code, aspect: :format, ordered: "IgG1", made }
+}
+
+fn notices(scientist: TestClient, number: Int) -> List<Difference> {
+  copy scientist.send(Server.comparisons.one(number)).differences
+}
+
+test "a remake counts as ordered as its original was, however often it's edited and remade" {
+  play(() => {
+    Lab { manager, ann, .. } = failures.lab_of_three()
+    edit_design(manager, "B", it => { it.format = "Fab" })
+    lock_run(manager, 1)
+    mark_as(manager, [2])
+    edit_design(manager, "R1", it => { it.format = "VHH" })
+    both = [new_format("B", "Fab"), new_format("R1", "VHH")]
+    expect notices(ann, remake(ann, 1, "B", both)) == both and notices(ann, 1) == both[..1]
+
+    lock_run(manager, open_run(manager, 2, day: 11))
+    mark_as(manager, [1], run: 2)
+    edit_design(manager, "B", it => { it.format = "IgG1" })
+    expect notices(ann, remake(ann, 4, "B", both)) == both[1..] and notices(ann, 4) == both
+
+    edit_design(manager, "B", it => { it.format = "" })
+    edit_design(manager, "R1", it => { it.format = "IgG1" })
+    expect notices(ann, 5) == [new_format("B", "")]
+  })
+}
+
+test "a remake is refused if it would differ in a way that its scientist wasn't told" {
+  play(() => {
+    Lab { manager, ann, .. } = lab_without_b()
+    edit_design(manager, "A", it => { it.format = "Fab" })
+    edit_design(manager, "R1", it => { it.format = "VHH" })
+    for told in [List<Difference>(), [new_format("R1", "Fab")]] {
+      expect remake(ann, 1, "B", told) fails e and e.code == "changed_elsewhere"
+    }
+
+    expect remake(ann, 1, "B", [new_format("R1", "VHH")]) == 4
   })
 }

@@ -195,6 +195,11 @@ fn keeps_ordered_recipes(before: State, after: State) -> Bool {
       or before.pending_with(code).all(number => after.ordered_recipes.has((number, code)))
   })
     and after.ordered_recipes.all_changes(before.ordered_recipes, ((number, code), was, now) => {
+      // `remakes_as_ordered` says what these rows have.
+      if was is none and not before.comparisons.has(number) and after.is_remake(number) {
+        return true
+      }
+
       (none, some(kept), some(design)) = (was, now, before.designs.get(code)) else return false
       kept.target == design.target and kept.format == design.format and before.is_pending(number)
     })
@@ -283,6 +288,15 @@ fn remakes_once(before: State, after: State) -> Bool {
     candidates = remake.candidates()
     after.standing_remakes_of(original).all(((other_number, other)) => {
       other_number == number or candidates.all(code => not other.designs.has(code))
+    })
+  })
+}
+
+fn remakes_as_ordered(before: State, after: State) -> Bool {
+  after.comparisons.all_changes(before.comparisons, (number, was, now) => {
+    (original, remake) = new_remake(was, now) else return true
+    remake.designs.all(code => {
+      after.ordered_recipes.get((number, code)) == before.recipe_as_ordered(original, code)
     })
   })
 }

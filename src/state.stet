@@ -32,7 +32,8 @@ pub type State {
   pub locked_proteins: store.Table<(Int, Text), Protein> = store.Table(),
 
   // By comparison and code name. Changing a design's recipe leaves here what each waiting or
-  // scheduled comparison had ordered. Where there's no row, what's made is what was ordered.
+  // scheduled comparison had ordered, and a remake starts with its original's. Where there's no
+  // row, what's made is what was ordered.
   pub ordered_recipes: store.Table<(Int, Text), Recipe> = store.Table(),
 
   // By run and code name.
@@ -116,6 +117,13 @@ pub fn State.locked_runs_with(self, code: Str) -> List<Int> {
 pub fn State.protein_in(self, run: Int, code: Str) -> Protein? {
   if @locked_proteins.get((run, code)) is some(protein) { return protein }
   @designs.get(code).map(design => design.protein())
+}
+
+// The target and format that a comparison which is in a run ordered for one of its designs.
+pub fn State.recipe_as_ordered(self, number: Int, code: Str) -> Recipe? {
+  if @ordered_recipes.get((number, code)) is some(recipe) { return recipe }
+  some(:in_run(run)) = @comparisons.read(number, it => copy it.place) else return none
+  @protein_in(run, code).map(protein => protein.recipe())
 }
 
 pub spec fn State.has_failed(self, comparison: Comparison, code: Str) -> Bool {
@@ -330,6 +338,12 @@ pub State is saved_state.Stored {
       remakes_once(before, after),
     )
     proved require kept_apart
+
+    kept_heritage = tx.keeps_rule(
+      "a remake counts as ordered with its original's targets and formats",
+      remakes_as_ordered(before, after),
+    )
+    proved require kept_heritage
 
     kept_limits = tx.keeps_rule(
       "a run has 2 to 384 tubes, and no comparison needs more",

@@ -566,6 +566,8 @@ fn remake(
   expect lab.comparisons.update(number, it => {
     it = Comparison { ..it, references, remake_of: 1 }
   })
+
+  for code in designs { lab.ordered_recipes.put((number, code), a_design.recipe()) }
 }
 
 test "only its scientist remakes a comparison" {
@@ -607,4 +609,33 @@ test "a candidate isn't in two of a comparison's remakes" {
   edit_run(edit before, 2, it => it.rack.release(3))
   expect broken_rule_from(before, "ann", :scientist, lab => remake(edit lab, 4, "ann", ["A", "R"]))
     is none
+}
+
+test "a remake counts as ordered with its original's targets and formats" {
+  rule = "a remake counts as ordered with its original's targets and formats"
+  var before = after_failure_of("A")
+  (had, kept) = (Recipe { target: "HER2", format: "Fab" }, each("theirs", "the catalog's", "none"))
+  if each(false, true) {
+    before.ordered_recipes.put((1, "R"), had)
+  } else {
+    before.locked_proteins.put((1, "R"), Protein {
+      kind: :reference,
+      target: "HER2",
+      format: "Fab",
+    })
+  }
+
+  broken = broken_rule_from(before, "ann", :scientist, lab => {
+    remake(edit lab, 3, "ann", ["A", "R"])
+    if kept == "theirs" { lab.ordered_recipes.put((3, "R"), had) }
+    if kept == "none" { lab.ordered_recipes.remove((3, "R")) }
+  })
+
+  expect broken == if kept == "theirs" { none } else { some(rule) }
+
+  // Any other new order has what's in the catalog.
+  expect broken_rule_from(before, "ann", :scientist, lab => {
+    book(edit lab, 3, "ann", ["A", "R"], run: 2)
+    lab.ordered_recipes.put((3, "R"), had)
+  }) == "the target and format that were ordered stay on record"
 }

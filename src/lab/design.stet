@@ -14,6 +14,7 @@ pub fn Design.protein(self) -> Protein { Protein { kind: @kind, target: @target,
 pub data Recipe { target: Label, format: Label }
 
 pub fn Design.recipe(self) -> Recipe { Recipe { target: @target, format: @format } }
+pub fn Protein.recipe(self) -> Recipe { Recipe { target: @target, format: @format } }
 
 // Whether all of a code name can be seen on a screen or a label. If not, it could pass for another.
 pub fn is_legible(code: Str) -> Bool {
