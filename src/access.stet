@@ -157,6 +157,11 @@ pub fn comparison_to_remake(db: State, member: Member, number: Int) -> Compariso
   original
 }
 
+// The oldest comes first. They're all by the original's scientist.
+pub fn remakes_of(db: State, _: Member, number: Int) -> List<(Int, Comparison)> {
+  db.comparisons.all_with_key(it => it.original, number).to_list()
+}
+
 pub fn standing_remakes_of(db: State, _: Member, number: Int) -> List<(Int, Comparison)> {
   db.standing_remakes_of(number)
 }

@@ -19,6 +19,8 @@ pub data Sample { key code: Text, kind: Kind, target: Text, format: Text, failur
 
 pub data Cancellation { by: Text, at: Moment }
 
+pub data Remake { key number: Int, status: Status, candidates: List<Text> }
+
 pub data Detail {
   standing: Standing,
   about: Description,
@@ -26,6 +28,8 @@ pub data Detail {
   ordered_at: Moment,
   samples: List<Sample>,
   lost: List<Text>,
+  remake_of: Int?,
+  remakes: List<Remake>,
   differences: List<Difference>,
   cancellation: Cancellation?,
   is_mine: Bool,
@@ -43,6 +47,7 @@ pub data Listed {
   ordered_at: Moment,
   differs: Bool,
   has_failed_tube: Bool,
+  remake_of: Int?,
 }
 
 pub Sample is fields.Fields
@@ -99,6 +104,14 @@ fn samples_of(db: State, member: Member, comparison: Comparison) -> List<Sample>
   })
 }
 
+fn remakes_of(db: State, member: Member, original: Int) -> List<Remake> {
+  access.remakes_of(db, member, original).map(((number, remake)) => Remake {
+    number,
+    status: standing_of(db, member, number, remake).status,
+    candidates: remake.candidates(),
+  })
+}
+
 export query one(user: User, db: State, number: Int) -> Detail {
   claim if succeeds {
     db.comparisons.row(number) is some(saved)
@@ -124,6 +137,8 @@ export query one(user: User, db: State, number: Int) -> Detail {
     ordered_at: comparison.ordered_at,
     samples: samples_of(db, member, comparison),
     lost: access.lost_by(db, member, comparison),
+    remake_of: comparison.remake_of,
+    remakes: remakes_of(db, member, number),
     differences: differences_of(db, member, number, comparison),
     cancellation: match comparison.place {
       :canceled(by, at) => Cancellation { by: account.name_of(db, by), at }
@@ -175,6 +190,7 @@ fn listed(db: State, member: Member, own: [(Int, Comparison)], titles: [Text?]) 
       ordered_at: comparison.ordered_at,
       differs: not differences_of(db, member, number, comparison).is_empty(),
       has_failed_tube: not access.failed_in(db, member, comparison).is_empty(),
+      remake_of: comparison.remake_of,
     })
   }
 

@@ -5,7 +5,7 @@ import server/scenarios { TestClient }
 import ./catalog { edit_design }
 import ./comparisons { Description }
 import ./failures { Lab, locked_lab, mark_as, outcome, unmark_as }
-import ./main { play }
+import ./main { play, rows }
 import ./orders { cancel_as, choice_of, order, standing, tubes_in }
 import ./production { lock_run, open_run }
 import ./runs
@@ -194,5 +194,38 @@ test "a remake is refused if it would differ in a way that its scientist wasn't 
     }
 
     expect remake(ann, 1, "B", [new_format("R1", "VHH")]) == 4
+  })
+}
+
+// ## Through the page
+
+test "a remake and its original link to each other, and the original says what's in which"
+    with test_tabs {
+  play(() => {
+    Lab { manager, ann, .. } = lab_without_b()
+    mark_as(manager, [4])
+    cancel_as(ann, remake(ann, 1, "B"))
+    (_, _) = (remake(ann, 1, "A C"), remake(ann, 1, "B"))
+    tab = ann.open_tab("/")
+    expect tab.texts(css("#under-way .foot"))[0]
+      == "#6 · Remake of #1 · No open run has room for it yet"
+    expect rows(tab)[0] == "Affinity Remake of #1 | Canceled | B | Mar 1, 2027"
+
+    tab.visit("/comparisons/5")
+    tab.click("Remake of #1")
+    remakes: List<Text> = [
+      "Remake #4 B Canceled",
+      "Remake #5 A, C Waiting for room",
+      "Remake #6 B Waiting for room",
+    ]
+    expect tab.texts(css("#remakes li")) == remakes
+    expect tab.texts(css("tbody td:last-child"))
+      == ["Lost In #5", "Failed Lost In #6", "Lost In #5", "Failed"]
+
+    unmark_as(manager, [2, 4])
+    tab.reload()
+    expect tab.texts(css("hgroup .badge")) == ["Ready"] and tab.texts(css("#remakes li")) == remakes
+    tab.click("Remake #6")
+    expect tab.address() == "/comparisons/6"
   })
 }

@@ -6,7 +6,7 @@ import ../../src/comparisons { Detail }
 import ../../src/differences { Aspect }
 import ../../src/runs { Summary }
 import ./comparison_buttons { ComparisonButtons }
-import ./losses { Losses }
+import ./losses { Losses, Remakes, remake_with }
 import ./layout { Shell }
 import ./parts { KindBadge, StatusBadge }
 import ./rack_view { RackLegend, RackView }
@@ -22,11 +22,17 @@ view ComparisonScreen(number: Int) at "/comparisons/{number}" in Shell {
         <h1>{@comparison.about.title}</h1>
         <StatusBadge status={@comparison.standing.status}/>
       </div>
-      <p>"Comparison #{number}, ordered by {@comparison.scientist}"</p>
+      <p>
+        "Comparison #{number}, ordered by {@comparison.scientist}"
+        if @comparison.remake_of is some(original) {
+          " · " <a href="/comparisons/{original}">"Remake of #{original}"</a>
+        }
+      </p>
     </hgroup>
     <div class="row screen-only"><ComparisonButtons comparison={@comparison} run={@run}/></div>
   </header>
   if not @comparison.lost.is_empty() { <Losses comparison={@comparison}/> }
+  if not @comparison.remakes.is_empty() { <Remakes remakes={@comparison.remakes}/> }
   if not @comparison.differences.is_empty() { <Differences comparison={@comparison}/> }
   if @comparison.cancellation is some(canceled) {
     <p class="alert">
@@ -141,6 +147,9 @@ view Samples(comparison: Detail, run: Summary?) {
           "result" => {
             if sample.failure is not none { <span class="badge danger">"Failed"</span> " " }
             if comparison.lost.has(sample.code) { <span class="badge warning">"Lost"</span> }
+            if remake_with(comparison, sample.code) is some(remake) {
+              " " <span class="muted">"In #{remake}"</span>
+            }
           }
           else => "{@table.cell_text(sample, field)}"
         }

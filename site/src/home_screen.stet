@@ -83,6 +83,7 @@ view ComparisonCard(comparison: Listed) {
     <Codes codes={comparison.references} kind={:reference}/>
     <p class="foot muted">
       "#{comparison.number} · "
+      if comparison.remake_of is some(original) { "Remake of #{original} · " }
       if comparison.run is some(run) and comparison.starts is some(day) {
         "Run {run} · Start date {locale.date(day)}"
       } else {
@@ -110,6 +111,9 @@ view Finished(finished: List<Listed>) {
         match field {
           "title" => {
             <a class="row-link" href="/comparisons/{comparison.number}">{comparison.title}</a>
+            if comparison.remake_of is some(original) {
+              " " <span class="badge">"Remake of #{original}"</span>
+            }
             if comparison.has_failed_tube { " " <FailedBadge/> }
             if comparison.differs { " " <DiffersBadge/> }
           }

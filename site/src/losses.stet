@@ -1,6 +1,7 @@
-// Which of a comparison's tubes failed and why, and which candidates that has cost it.
-import ../../src/comparisons { Detail, Sample }
-import ./parts { tubes }
+// Which of a comparison's tubes failed and why, which candidates that has cost it, and which
+// of them are being remade.
+import ../../src/comparisons { Detail, Remake, Sample }
+import ./parts { StatusBadge, tubes }
 
 pub view Losses(comparison: Detail) {
   live failed = comparison.samples.filter(it => it.failure is not none)
@@ -34,4 +35,28 @@ fn by_reason(samples: [Sample]) -> Map<Text, List<Text>> {
   }
 
   codes
+}
+
+pub view Remakes(remakes: List<Remake>) {
+  <section id="remakes">
+    <h2>"Remakes"</h2>
+    <ul class="list">
+      for remake in remakes {
+        <li>
+          <div>
+            <a href="/comparisons/{remake.number}">"Remake #{remake.number}"</a>
+            <small class="code">{remake.candidates.join(", ")}</small>
+          </div>
+          <StatusBadge status={remake.status}/>
+        </li>
+      }
+    </ul>
+  </section>
+}
+
+// The remake that has this candidate, leaving out canceled ones.
+pub fn remake_with(comparison: Detail, code: Str) -> Int? {
+  comparison.remakes.first_where(
+    it => it.status is not :canceled and it.candidates.has(code)
+  )?.number
 }
