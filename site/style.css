@@ -65,6 +65,8 @@ h1 { overflow-wrap: anywhere }
 /* Ordering */
 form.order { display: grid; grid-template-columns: minmax(0, 3fr) minmax(0, 2fr); align-items: start; gap: 2rem; max-width: none }
 @media (max-width: 52rem) { form.order { grid-template-columns: minmax(0, 1fr) } }
+#lost ul { display: grid; grid-template-columns: repeat(auto-fill, minmax(min(13rem, 100%), 1fr)); gap: 0.5rem 1rem; max-height: 24rem; overflow-y: auto; margin: 0; padding: 0.25rem; list-style: none }
+#lost li { margin: 0; overflow-wrap: anywhere }
 .order aside > button { width: 100% }
 
 /* Signing in */

@@ -6,6 +6,7 @@ import ./failures { locked_lab, mark_as }  // so that stet eval has them
 import ./orders { cancel_as, order }       // so that stet eval has them
 import ./people { invited }                // so that stet eval has it
 import ./production { lock_run, march }    // so that stet eval has them
+import ./remakes { remake }                // so that stet eval has it
 
 // Starts the server and runs a scene. Put any settings that the server needs here, as in "LIMIT=5".
 pub fn play(scene: fn()) {

@@ -6,6 +6,7 @@ import ./comparisons
 import ./lab/comparison { Purpose }
 import ./order_form
 import ./orders { Choice }
+import ./remakes
 import ./roles { Role }
 import ./runs
 import ./state { State }
@@ -25,6 +26,7 @@ pub proof fn newcomers_are_refused(
   claim comparisons.one(user, db, number) fails _ and comparisons.mine(user, db) fails _
   claim order_form.starting_point(user, db, like, ticked) fails _
   claim order_form.forecast(user, db, choice) fails _
+  claim remakes.offer(user, db, number) fails _
   claim runs.one(user, db, number) fails _ and runs.holding(user, db, number) fails _
   claim runs.unfinished(user, db) fails _ and runs.past(user, db) fails _
   claim runs.orders_in(user, db, number) fails _ and runs.waiting(user, db) fails _

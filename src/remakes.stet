@@ -1,6 +1,6 @@
 // Ordering again what a comparison has lost. Once it's ordered, a remake is like any comparison.
 import calls { Seen }
-import server/backend { Tx }
+import server/backend { Tx, User }
 import /share/terms { max_pending }
 import ./access { Member }
 import ./differences { Difference, differences_if_remade, would_differ }
@@ -19,26 +19,51 @@ spec fn is_being_remade(db: State, original: Int, code: Str) -> Bool {
   }
 }
 
-fn check_remakable(db: State, scientist: Member, number: Int, original: Comparison, codes: [Text]) {
-  claim succeeds == every code in codes {
-    db.has_lost(original, code) and not is_being_remade(db, number, code)
+// `lost` and `remakes` are those of comparison `number`.
+fn check_remakable(number: Int, lost: [Text], remakes: [(Int, Comparison)], code: Str) {
+  if not lost.has(code) {
+    fail calls.invalid("Comparison #{number} hasn't lost {code}.")
   }
 
-  lost = access.lost_by(db, scientist, original)
-  remakes = access.standing_remakes_of(db, scientist, number)
-  for code in codes {
-    if not lost.has(code) {
-      fail calls.invalid("Comparison #{number} hasn't lost {code}.")
-    }
-
-    if remake_with(remakes, code) is some(remake) {
-      fail calls.invalid("{code} is already in remake #{remake}.")
-    }
+  if remakes.first_where(((_, it)) => it.designs.has(code)) is some((remake, _)) {
+    fail calls.invalid("{code} is already in remake #{remake}.")
   }
 }
 
-fn remake_with(remakes: [(Int, Comparison)], code: Str) -> Int? {
-  remakes.first_where(((_, remake)) => remake.designs.has(code))?.0
+// `problem` says why it can't be remade.
+pub data Candidate { key code: Text, is_lost: Bool, problem: Text? }
+
+// `differences` has those that a remake of all that's lost would start with.
+pub data Offer {
+  candidates: List<Candidate>,
+  references: List<Text>,
+  differences: List<Difference>,
+}
+
+// What the form for a remake is shown.
+export query offer(user: User, db: State, number: Int) -> Offer {
+  scientist = access.member(user)
+  original = access.comparison_to_remake(db, scientist, number)
+  lost = access.lost_by(db, scientist, original)
+  remakes = access.standing_remakes_of(db, scientist, number)
+  candidates = original.candidates().map(code => {
+    problem: Text? = {
+      check_remakable(number, lost, remakes, code)
+      _ = orders.designs_of(db, scientist, Choice { candidates: [code] })
+      none
+    } catch refusal {
+      refusal.message
+    }
+
+    Candidate { code, is_lost: lost.has(code), problem }
+  })
+
+  wanted: List<Text> = if lost.is_empty() { [] } else { lost + original.references }
+  Offer {
+    candidates,
+    references: original.references,
+    differences: differences_if_remade(db, scientist, number, wanted),
+  }
 }
 
 fn inherit_recipes(edit db: State, scientist: Member, original: Int, remake: Int, codes: [Text]) {
@@ -56,8 +81,8 @@ export mutation order(
   edit db: State,
   edit tx: Tx,
   number: Int,
-  candidates: List<Text>,
   told: Seen<List<Difference>>,
+  candidates: List<Text>,
 ) -> Int {
   // Every valid remake from the original's scientist is accepted, and no other.
   claim succeeds
@@ -96,7 +121,9 @@ export mutation order(
   orders.check_under_limit(db, scientist)
   choice = Choice { candidates, references: original.references }
   designs = orders.designs_of(db, scientist, choice)
-  check_remakable(db, scientist, number, original, candidates)
+  lost = access.lost_by(db, scientist, original)
+  remakes = access.standing_remakes_of(db, scientist, number)
+  for code in candidates { check_remakable(number, lost, remakes, code) }
   orders.check_comparable(choice)
 
   // A difference that has gone, or that's in a candidate which wasn't chosen, does no harm.

@@ -1,7 +1,7 @@
 import calls { Edit, Seen }
 import tasks
 import test_tabs { css }
-import server/scenarios { TestClient }
+import server/scenarios { TestClient, becomes_true, wait }
 import ./catalog { edit_design }
 import ./comparisons { Description }
 import ./failures { Lab, locked_lab, mark_as, outcome, unmark_as }
@@ -14,7 +14,7 @@ with scenarios
 
 // Reads code names such as "A B".
 pub fn remake(scientist: TestClient, number: Int, codes: Str, told: List<Difference> = []) -> Int {
-  scientist.send(Server.remakes.order(number, choice_of(codes).candidates, Seen.of(told)))
+  scientist.send(Server.remakes.order(number, Seen.of(told), choice_of(codes).candidates))
 }
 
 fn designs_in(scientist: TestClient, number: Int) -> Text {
@@ -227,5 +227,97 @@ test "a remake and its original link to each other, and the original says what's
     expect tab.texts(css("hgroup .badge")) == ["Ready"] and tab.texts(css("#remakes li")) == remakes
     tab.click("Remake #6")
     expect tab.address() == "/comparisons/6"
+  })
+}
+
+test "the form starts with all that can be remade, says where it would go, and orders it"
+    with test_tabs {
+  play(() => {
+    Lab { manager, ann, cy, .. } = lab_without_b()
+    mark_as(manager, [4])
+    (_, _) = (open_run(manager, 4, day: 11), order(cy, "D R1"))
+    tab = ann.open_tab("/comparisons/1")
+    tab.click("Order a remake")
+    expect ["A", "B", "C"].all(code => tab.is_checked(code))
+    expect tab.texts(css(".too-full")) == ["Run 2 has 2 tubes left, and this needs 3 there."]
+
+    tab.click("Untick all")
+    expect tab.is_disabled("Order remake")
+    tab.click("B")
+    expect tab.has_text(css(".forecast"), "Run 2") and tab.texts(css(".forecast dd")) == ["1", "1"]
+    tab.click("Order remake")
+    expect tab.address() == "/comparisons/5" and tubes_in(ann, 2) == "D R1 B -"
+
+    manager.send(Server.catalog.set_retired("C", true))
+    tab.click("Remake of #1")
+    tab.click("Order a remake")
+    expect tab.texts(css("#lost li"))
+      == ["A", "B B is already in remake #5.", "C C has been retired."]
+    expect ["A", "B", "C"].map(code => tab.is_checked(code)) == [true, false, false]
+    tab.click("Order remake")
+    expect designs_in(ann, 6) == "A R1"
+  })
+}
+
+test "a remake is only offered to its scientist, while there's something to remake" with test_tabs {
+  play(() => {
+    Lab { manager, ann, bo, cy } = lab_without_b()
+    _ = remake(bo, 2, "B")
+    for (person, number) in [(manager, 1), (bo, 2), (bo, 4), (cy, 3)] {
+      expect not person.open_tab("/comparisons/{number}").is_visible("Order a remake")
+    }
+
+    expect manager.open_tab("/comparisons/1/remake")
+      .is_visible("Only the scientist who ordered it can order a remake.")
+    expect cy.open_tab("/comparisons/1/remake").is_visible("That's someone else's comparison.")
+    tab = bo.open_tab("/comparisons/4/remake")
+    expect tab.is_visible("This comparison has lost no candidate.")
+      and tab.is_disabled("Order remake")
+
+    manager.send(Server.catalog.set_retired("R1", true))
+    expect ann.open_tab("/comparisons/1/remake").texts(css("aside .alert"))
+      == ["R1 has been retired."]
+  })
+}
+
+test "a candidate that stops being lost while it's ticked is refused, and can be unticked"
+    with test_tabs {
+  play(() => {
+    Lab { manager, ann, .. } = lab_without_b()
+    mark_as(manager, [1, 3])
+    tab = ann.open_tab("/comparisons/1/remake")
+    tab.click("C")
+    unmark_as(manager, [1])
+    expect becomes_true(15s, () => tab.is_visible("Comparison #1 hasn't lost A."))
+    tab.click("Order remake")
+    expect tab.texts(css(".form-error")) == ["Comparison #1 hasn't lost A."]
+
+    tab.click("A")
+    tab.click("Order remake")
+    expect designs_in(ann, 4) == "B R1"
+  })
+}
+
+test "the form tells of each difference in what's ticked, and a new one stops the order once"
+    with test_tabs {
+  play(() => {
+    Lab { manager, ann, .. } = lab_without_b()
+    mark_as(manager, [1])
+    edit_design(manager, "A", it => { it.target = "EGFR" })
+    tab = ann.open_tab("/comparisons/1/remake")
+    expect tab.texts(css("#differences li"))
+      == ["A was ordered with no target and would be made with target EGFR."]
+    tab.click("A")
+    expect tab.count(css("#differences")) == 0
+
+    edit_design(manager, "R1", it => { it.format = "Fab" })
+    wait(each(0s, 15s))
+    tab.click("Order remake")
+    expect becomes_true(15s, () => tab.count(css("#differences")) == 1)
+    expect tab.texts(css("#differences li"))
+      == ["R1 was ordered with format IgG1 and would be made with format Fab."]
+    expect ann.send(Server.comparisons.mine()).size == 1
+    tab.click("Order remake")
+    expect notices(ann, 4) == [new_format("R1", "Fab")]
   })
 }

@@ -3,6 +3,7 @@ import test_tabs { BrowserTab, css }
 import server/scenarios { wait }
 import ./account { sign_in_by_form, signed_in }
 import ./comparisons
+import ./failures { locked_lab, mark_as }
 import ./main { play }
 import ./orders { order, stocked_lab }
 
@@ -129,5 +130,26 @@ test "changes to an order that was started from another are kept, and are what's
     tab.reload()
     tab.click("Place order")
     expect ann.send(Server.comparisons.mine()).map(it => it.candidates.join(" ")) == ["B C", "A B"]
+  })
+}
+
+// This form has only boxes to tick, so it doesn't fit the table above.
+test "a remake's form keeps what's ticked until it's sent" {
+  play(() => {
+    lab = locked_lab()
+    mark_as(lab.manager, [4])
+    tab = lab.ann.open_tab("/comparisons/1/remake")
+    tab.click("B")
+    if each(false, true) {
+      tab.reload()
+    } else {
+      tab.visit("/runs")
+      tab.visit("/comparisons/1/remake")
+    }
+
+    expect ["A", "B", "C"].map(code => tab.is_checked(code)) == [true, false, true]
+    tab.click("Order remake")
+    tab.visit("/comparisons/1/remake")
+    expect ["A", "B", "C"].map(code => tab.is_checked(code)) == [false, true, false]
   })
 }

@@ -10,6 +10,7 @@ import ./comparison_screen
 import ./home_screen
 import ./order_screen
 import ./people_screen
+import ./remake_screen
 import ./reset_screens
 import ./run_screen
 import ./runs_screen

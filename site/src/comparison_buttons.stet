@@ -8,6 +8,7 @@ import ../../src/comparisons { Detail }
 import ../../src/orders
 import ../../src/runs { Summary }
 import ./layout { Field, FormButtons, FormDialog }
+import ./losses { remake_with }
 import ./parts { tubes }
 
 pub view ComparisonButtons(comparison: Detail, run: Summary?) {
@@ -33,6 +34,11 @@ pub view ComparisonButtons(comparison: Detail, run: Summary?) {
   <a class="button ghost" href="/order?like={comparison.standing.number}">
     <Icon name={icons.repeat}/>"Order again"
   </a>
+  if comparison.is_mine and comparison.lost.any(code => remake_with(comparison, code) is none) {
+    <a class="button primary" href="/comparisons/{comparison.standing.number}/remake">
+      <Icon name={icons.rotate_ccw}/>"Order a remake"
+    </a>
+  }
   if comparison.may_cancel {
     <button on.click={cancel()}><Icon name={icons.x}/>"Cancel comparison"</button>
   }

@@ -3,7 +3,6 @@ import locale
 import extra/data_table
 import ../../share/terms { max_tubes }
 import ../../src/comparisons { Detail }
-import ../../src/differences { Aspect }
 import ../../src/runs { Summary }
 import ./comparison_buttons { ComparisonButtons }
 import ./losses { Losses, Remakes, remake_with }
@@ -33,7 +32,10 @@ view ComparisonScreen(number: Int) at "/comparisons/{number}" in Shell {
   </header>
   if not @comparison.lost.is_empty() { <Losses comparison={@comparison}/> }
   if not @comparison.remakes.is_empty() { <Remakes remakes={@comparison.remakes}/> }
-  if not @comparison.differences.is_empty() { <Differences comparison={@comparison}/> }
+  if not @comparison.differences.is_empty() {
+    verb = if @comparison.standing.status.is_finished() { "was made" } else { "is being made" }
+    <parts.Differences differences={@comparison.differences} verb={verb}/>
+  }
   if @comparison.cancellation is some(canceled) {
     <p class="alert">
       <span>
@@ -58,33 +60,6 @@ view ComparisonScreen(number: Int) at "/comparisons/{number}" in Shell {
       </section>
     }
   </div>
-}
-
-view Differences(comparison: Detail) {
-  live verb = if comparison.standing.status is :ready | :incomplete {
-    "was made"
-  } else {
-    "is being made"
-  }
-
-  <div id="differences" class="alert warning full">
-    <div>
-      <strong>"What {@verb} differs from what was ordered, because the catalog was edited."</strong>
-      <ul>
-        for i, it in comparison.differences key i {
-          <li>
-            <span class="code">{it.code}</span>
-            " was ordered with {value_text(it.aspect, it.ordered)}"
-            " and {@verb} with {value_text(it.aspect, it.made)}."
-          </li>
-        }
-      </ul>
-    </div>
-  </div>
-}
-
-fn value_text(aspect: Aspect, value: Str) -> Text {
-  if value.is_empty() { "no {aspect.name}" } else { "{aspect.name} {value}" }
 }
 
 view Progress(comparison: Detail, run: Summary?) {

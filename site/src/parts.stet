@@ -3,6 +3,7 @@ import locale
 import time
 import extra/data_table { FilterOption }
 import ../../share/terms { Kind, Stage, Status }
+import ../../src/differences { Aspect, Difference }
 import ../../src/runs { FailedTube, Order, Plan }
 
 pub view KindBadge(kind: Kind) { <span class="kind {kind.name}">{kind.label}</span> }
@@ -74,3 +75,25 @@ pub view StatusBadge(status: Status) { <span class="badge {tone(status)}">{statu
 
 pub view DiffersBadge() { <span class="badge danger">"Differs from order"</span> }
 pub view FailedBadge() { <span class="badge danger">"Has a failed tube"</span> }
+
+// `verb` is such as "is being made".
+pub view Differences(differences: List<Difference>, verb: Str) {
+  <div id="differences" class="alert warning full">
+    <div>
+      <strong>"What {verb} differs from what was ordered, because the catalog was edited."</strong>
+      <ul>
+        for i, it in differences key i {
+          <li>
+            <span class="code">{it.code}</span>
+            " was ordered with {value_text(it.aspect, it.ordered)}"
+            " and {verb} with {value_text(it.aspect, it.made)}."
+          </li>
+        }
+      </ul>
+    </div>
+  </div>
+}
+
+fn value_text(aspect: Aspect, value: Str) -> Text {
+  if value.is_empty() { "no {aspect.name}" } else { "{aspect.name} {value}" }
+}
