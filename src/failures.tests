@@ -189,6 +189,23 @@ test "a manager replaces a reason, and takes back the marks among the ticked tub
   })
 }
 
+test "a mark that another manager has just replaced is only taken back at a second press"
+    with test_tabs {
+  play(() => {
+    manager = locked_lab().manager
+    mark_as(manager, [2], "Cloudy")
+    tab = manager.open_tab("/runs/1")
+    tab.click("Select 2")
+    mark_as(invited("meg", :manager).0, [2], "No expression")
+    expect becomes_true(15s, () => tab.screen().contains("No expression"))
+    for marks_left in [1, 0] {
+      tab.click("Take back marks")
+      tab.click("Yes, take back")
+      expect marks(manager).size == marks_left
+    }
+  })
+}
+
 test "before completing a run, a manager is told how many tubes are marked" with test_tabs {
   play(() => {
     manager = locked_lab().manager

@@ -1,5 +1,5 @@
 // What a manager can do to the tubes that they've ticked in a locked run's tube list.
-import calls { Seen }
+import calls
 import icons { Icon }
 import widgets/dialog
 import widgets/toasts
@@ -11,19 +11,19 @@ import ./parts { tubes }
 // `ticked` has tubes' numbers.
 pub view FailureButtons(run: Summary, ticked: List<Int>, on.done) {
   live marked = run.failures.filter(it => ticked.has(it.number))
+  live decision = calls.deciding_on(@marked)
   var is_marking = false
 
   action take_back() {
     skip if running
 
-    seen = Seen.of(copy @marked)
     marks = @marked.size.with_noun("mark", "marks")
     if await dialog.confirm(
       "Take back {marks}?",
       detail: "{tubes(@marked.size)} will no longer count as failed. No remake is canceled.",
       accept: "Yes, take back",
     ) {
-      await Server.failures.take_back(run.number, seen)
+      await Server.failures.take_back(run.number, @decision.seen)
       toasts.show("Took back {marks}.", kind: :success)
       await on.done()
     }
