@@ -40,6 +40,7 @@
 .notes { margin: 0; max-width: 48rem; white-space: pre-wrap; overflow-wrap: anywhere }
 h1 { overflow-wrap: anywhere }
 #differences ul, #losses :is(ul, p) { margin: 0.25rem 0 0; overflow-wrap: anywhere }
+.columns > .samples { flex-grow: 1.75 }
 .steps { display: grid; grid-template-columns: repeat(auto-fit, minmax(9rem, 1fr)); gap: 1rem 0.5rem; padding: 0; list-style: none }
 .steps > li { display: grid; align-content: start; margin: 0; padding-top: 0.5rem; border-top: 4px solid var(--border); color: var(--muted-foreground); font-weight: 500 }
 .steps > .done { border-color: var(--primary); color: var(--foreground) }
@@ -65,8 +66,9 @@ h1 { overflow-wrap: anywhere }
 /* Ordering */
 form.order { display: grid; grid-template-columns: minmax(0, 3fr) minmax(0, 2fr); align-items: start; gap: 2rem; max-width: none }
 @media (max-width: 52rem) { form.order { grid-template-columns: minmax(0, 1fr) } }
-#lost ul { display: grid; grid-template-columns: repeat(auto-fill, minmax(min(13rem, 100%), 1fr)); gap: 0.5rem 1rem; max-height: 24rem; overflow-y: auto; margin: 0; padding: 0.25rem; list-style: none }
-#lost li { margin: 0; overflow-wrap: anywhere }
+#lost ul { display: grid; gap: 0.375rem; max-height: 24rem; overflow-y: auto; margin: 0; padding: 0.25rem; list-style: none }
+#lost li > * { margin: 0 }
+#lost li { display: flex; flex-wrap: wrap; align-items: baseline; gap: 0 1rem; margin: 0; overflow-wrap: anywhere }
 .order aside > button { width: 100% }
 
 /* Signing in */

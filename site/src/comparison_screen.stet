@@ -31,7 +31,6 @@ view ComparisonScreen(number: Int) at "/comparisons/{number}" in Shell {
     <div class="row screen-only"><ComparisonButtons comparison={@comparison} run={@run}/></div>
   </header>
   if not @comparison.lost.is_empty() { <Losses comparison={@comparison}/> }
-  if not @comparison.remakes.is_empty() { <Remakes remakes={@comparison.remakes}/> }
   if not @comparison.differences.is_empty() {
     verb = if @comparison.standing.status.is_finished() { "was made" } else { "is being made" }
     <parts.Differences differences={@comparison.differences} verb={verb}/>
@@ -50,6 +49,7 @@ view ComparisonScreen(number: Int) at "/comparisons/{number}" in Shell {
       <small class="muted">"Notes"</small><p class="notes">{@comparison.about.notes}</p>
     </div>
   }
+  if not @comparison.remakes.is_empty() { <Remakes remakes={@comparison.remakes}/> }
   <div class="columns">
     <Samples comparison={@comparison} run={@run}/>
     if @run is some(placed) {
@@ -97,14 +97,20 @@ view Samples(comparison: Detail, run: Summary?) {
     data_table.column("kind", "Kind"),
     data_table.column("target", "Target", cell_class: "wide-only"),
     data_table.column("format", "Format"),
-    data_table.column("tube", "Tube", hidden: run is none, has_data: false),
-    data_table.column("result", "Result", hidden: comparison.lost.is_empty(), has_data: false),
+    data_table.column("tube", "Tube", hidden: run is none, cell_class: "wrap", has_data: false),
+    data_table.column(
+      "result",
+      "Result",
+      hidden: comparison.lost.is_empty(),
+      cell_class: "wrap",
+      has_data: false,
+    ),
   ]
   var query = data_table.Query { page_size: max_tubes }
   live table =
     data_table.table(comparison.samples, it => it.code, @columns, @query, on.query: @query = value)
 
-  <section>
+  <section class="samples">
     <h2>"Designs and references"</h2>
     <data_table.Table table={@table} label="Designs and references">
       view cell(sample, field) {

@@ -47,10 +47,10 @@ view RemakeScreen(number: Int) at "/comparisons/{number}/remake" in Shell {
     <div class="stack">
       <LostPicker codes={edit @draft} candidates={@offer.candidates} remakable={@remakable}/>
       <div class="picker">
-        <strong>"References"</strong>
-        <p class="codes reference">
+        <span>"References"</span>
+        <div class="codes reference">
           for i, code in @offer.references key i { <span class="code">{code}</span> }
-        </p>
+        </div>
         <small>"All of them are made again, in the same run as the candidates."</small>
       </div>
       if not @differences.is_empty() {
