@@ -1,7 +1,7 @@
 import calls { Edit, Seen }
 import tasks
 import test_tabs { css }
-import server/scenarios { TestClient, becomes_true, wait }
+import server/scenarios { TestClient, becomes_true, kill, start, wait }
 import ./catalog { edit_design }
 import ./comparisons { Description }
 import ./failures { Lab, locked_lab, mark_as, outcome, unmark_as }
@@ -319,5 +319,142 @@ test "the form tells of each difference in what's ticked, and a new one stops th
     expect ann.send(Server.comparisons.mine()).size == 1
     tab.click("Order remake")
     expect notices(ann, 4) == [new_format("R1", "Fab")]
+  })
+}
+
+// ## The ticket's first six cases, which follow one another in one lab
+
+fn marked_in_lists(lab: Lab) -> List<Int> {
+  lists = [lab.ann, lab.bo, lab.cy].flat_map(it => it.send(Server.comparisons.mine()))
+  lists.filter(it => it.has_failed_tube).map(it => it.number)
+}
+
+fn csv_files(manager: TestClient) -> List<Text> {
+  ["/sheets/runs/1", "/sheets/runs/1/instruments"].map(path => copy manager.get(path).body)
+}
+
+fn b_fails(lab: Lab) {
+  Lab { manager, ann, bo, cy } = lab
+  expect mark_as(manager, [2]) fails e and e.kind is :invalid
+  lock_run(manager, 1)
+  locked = csv_files(manager)
+  expect mark_as(manager, [2, 7]) fails e and e.kind is :invalid
+  expect mark_as(ann, [2]) fails e and e.kind is :forbidden
+  expect marked_in_lists(lab).is_empty()
+
+  mark_as(manager, [2], "No expression")
+  for (scientist, number) in [(ann, 1), (bo, 2)] {
+    expect outcome(scientist, number) == "In production B"
+    expect scientist.open_tab("/comparisons/{number}").texts(css("#losses li"))
+      == ["B: No expression"]
+  }
+
+  expect marked_in_lists(lab) == [1, 2]
+  tab = manager.open_tab("/runs/1")
+  tab.click("Mark complete")
+  expect tab.has_text(css("dialog"), "1 tube is marked as failed.")
+  tab.click("It's complete")
+  expect [outcome(ann, 1), outcome(bo, 2), outcome(cy, 3)]
+    == ["Incomplete B", "Incomplete B", "Ready"]
+  expect csv_files(manager) == locked
+  expect cy.send(Server.catalog.list())[..2].map(it => (it.tubes_failed, it.tubes_made))
+    == [(0, 1), (1, 1)]
+}
+
+fn b_is_remade(lab: Lab) {
+  Lab { manager, ann, bo, cy } = lab
+  expect order(cy, "C D R2") == 4
+  for other in [bo, manager] {
+    expect remake(other, 1, "B") fails e and e.kind is :forbidden
+  }
+
+  expect remake(ann, 1, "A") fails e and e.message == "Comparison #1 hasn't lost A."
+  expect remake(ann, 1, "B") == 5 and designs_in(ann, 5) == "B R1" and waiting_list(cy) == [5, 4]
+  expect remake(ann, 1, "B") fails e and e.message == "B is already in remake #5."
+
+  expect tubes_in(cy, open_run(manager, 3, day: 11)) == "B R1 -" and waiting_list(cy) == [4]
+  expect remake(bo, 2, "B") == 6 and designs_in(bo, 6) == "B R1 R2" and tubes_in(cy, 2) == "B R1 R2"
+}
+
+fn a_remake_is_canceled_and_ordered_again(lab: Lab) {
+  ann = lab.ann
+  cancel_as(ann, 5)
+  expect ann.send(Server.runs.one(2)).tubes.map(it => copy it.needed_by) == [[6], [6], [6]]
+  refused = tasks.map_index(2, _ => remake(ann, 1, "B") fails _)
+  expect refused[0] != refused[1] and standing(ann, 7).run == 2 and tubes_in(ann, 2) == "B R1 R2"
+  expect outcome(ann, 1) == "Incomplete B"
+  expect rows(ann.open_tab("/comparisons/1"))[1].ends_with("Failed Lost In #7")
+}
+
+fn a_reference_fails(lab: Lab) {
+  Lab { manager, ann, bo, cy } = lab
+  seventh = ann.send(Server.comparisons.one(7))
+  mark_as(manager, [4])
+  expect [outcome(ann, 1), outcome(bo, 2), outcome(cy, 3)]
+    == ["Incomplete A B C", "Incomplete B D", "Ready"]
+  expect ann.send(Server.comparisons.one(7)) == seventh
+
+  manager.send(Server.catalog.set_retired("C", true))
+  expect remake(ann, 1, "A C") fails e and e.message == "C has been retired."
+  expect remake(ann, 1, "A") == 8 and designs_in(ann, 8) == "A R1" and waiting_list(cy) == [8, 4]
+  manager.send(Server.catalog.set_retired("R2", true))
+  expect remake(bo, 2, "D") fails e and e.message == "R2 has been retired."
+  manager.send(Server.catalog.set_retired("R2", false))
+}
+
+fn the_marks_are_taken_back(lab: Lab) {
+  Lab { manager, ann, bo, cy } = lab
+  remakes = [6, 7, 8].map(number => manager.send(Server.comparisons.one(number)))
+  unmark_as(manager, [4])
+  for restarts in [false, true] {
+    if restarts {
+      kill()
+      start([])
+    }
+
+    expect outcome(ann, 1) == "Incomplete B" and outcome(bo, 2) == "Incomplete B"
+    expect remake(bo, 2, "D") fails e and e.message == "Comparison #2 hasn't lost D."
+    expect waiting_list(cy) == [8, 4]
+  }
+
+  unmark_as(manager, [2])
+  expect outcome(ann, 1) == "Ready"
+    and outcome(bo, 2) == "Ready"
+    and marked_in_lists(lab).is_empty()
+  expect [6, 7, 8].map(number => manager.send(Server.comparisons.one(number))) == remakes
+}
+
+fn a_remake_is_remade(lab: Lab) {
+  Lab { manager, ann, cy, .. } = lab
+  expect tubes_in(cy, open_run(manager, 2, day: 12)) == "A R1" and standing(ann, 8).run == 3
+  lock_run(manager, 3)
+  edit_design(manager, "A", it => { it.format = "Fab" })
+  mark_as(manager, [1], run: 3)
+
+  tab = ann.open_tab("/comparisons/8")
+  tab.click("Order a remake")
+  expect tab.texts(css("#differences li"))
+    == ["A was ordered with format IgG1 and would be made with format Fab."]
+  tab.click("Order remake")
+  expect tab.address() == "/comparisons/9" and waiting_list(cy) == [9, 4]
+  expect tab.texts(css("#differences li"))
+    == ["A was ordered with format IgG1 and is being made with format Fab."]
+  for original in [8, 1] {
+    tab.click("Remake of #{original}")
+    expect tab.address() == "/comparisons/{original}" and tab.count(css("#differences")) == 0
+  }
+
+  expect ann.send(Server.comparisons.mine()).filter(it => it.differs).map(it => it.number) == [9]
+}
+
+test "tubes fail, and what was lost is remade, canceled and lost again" with test_tabs {
+  play(() => {
+    lab = failures.lab_of_three()
+    b_fails(lab)
+    b_is_remade(lab)
+    a_remake_is_canceled_and_ordered_again(lab)
+    a_reference_fails(lab)
+    the_marks_are_taken_back(lab)
+    a_remake_is_remade(lab)
   })
 }
