@@ -7,9 +7,11 @@ import /share/terms { CodeName, Kind, Label, Stage, Status }
 import ./catalog { Details, Entry }
 import ./comparisons { Description, Standing }
 import ./differences { Difference }
+import ./failures { mark_as, unmark_as }
 import ./main { play }
 import ./orders { Choice, NewOrder, standing, stocked_lab }
 import ./production { lock_run, march, open_run }
+import ./remakes
 import ./runs
 
 with scenarios
@@ -29,7 +31,8 @@ data ModelDesign {
 }
 
 // An empty tube is "". `placed` has the run's orders, in the order that they came into it.
-// `locked_catalog` is the catalog as it was when the run was locked.
+// `locked_catalog` is the catalog as it was when the run was locked. `marks` has the reasons, by
+// tube.
 data ModelRun {
   tubes: List<Text>,
   day: Int,
@@ -37,15 +40,17 @@ data ModelRun {
   is_deleted: Bool = false,
   placed: List<Int> = [],
   locked_catalog: List<ModelDesign> = [],
+  marks: Map<Int, Text> = Map(),
 }
 
-// `catalog` is the catalog as it was when this was ordered.
+// `catalog` is the catalog as it was when this was ordered. A remake has its original's.
 data ModelOrder {
   by: Person,
   choice: Choice,
   catalog: List<ModelDesign>,
   run: Int? = none,
   is_canceled: Bool = false,
+  original: Int? = none,
 }
 
 // Runs and orders are numbered from 1, in the order of these lists.
@@ -87,12 +92,49 @@ fn Model.needing(self, run: ModelRun, code: Str) -> List<Int> {
   run.placed.filter(number => @orders[number - 1].codes().has(code))
 }
 
+fn ModelRun.reason_for(self, code: Str) -> Text? {
+  copy try @marks.get((try @tubes.find(code)) + 1)
+}
+
+fn Model.reason_for(self, order: ModelOrder, code: Str) -> Text? {
+  @runs[(try order.run) - 1].reason_for(code)
+}
+
+fn Model.has_failed_tube(self, order: ModelOrder) -> Bool {
+  order.codes().any(code => @reason_for(order, code) is not none)
+}
+
+fn Model.lost(self, order: ModelOrder) -> List<Text> {
+  order.choice.candidates.filter(candidate => {
+    (order.choice.references + [copy candidate]).any(code => @reason_for(order, code) is not none)
+  })
+}
+
+fn Model.numbers(self) -> List<Int> { List.filled_by(@orders.size, i => i + 1) }
+
+fn Model.remakes_of(self, original: Int) -> List<Int> {
+  @numbers().filter(number => @orders[number - 1].original == original)
+}
+
+fn Model.remakable(self, original: Int) -> List<Text> {
+  remakes = @remakes_of(original).map(number => copy @orders[number - 1])
+  @lost(@orders[original - 1]).filter(code => {
+    @offers([copy code], :candidate)
+      and remakes.all(it => it.is_canceled or not it.codes().has(code))
+  })
+}
+
+fn Model.queue(self) -> List<Int> {
+  waiting = @numbers().filter(number => @status(@orders[number - 1]) is :waiting)
+  waiting.sorted_by(number => (@orders[number - 1].original is none, number))
+}
+
 fn Model.status(self, order: ModelOrder) -> Status {
   if order.is_canceled { return :canceled }
   match @runs[(order.run else return :waiting) - 1].stage {
     :open => :scheduled
     :locked => :in_production
-    :complete => :ready
+    :complete => if @has_failed_tube(order) { :incomplete } else { :ready }
   }
 }
 
@@ -133,8 +175,7 @@ fn Model.settle(edit self) {
       @runs[i].tubes.map(code => Text(if @needing(@runs[i], code).is_empty() { "" } else { code }))
   }
 
-  for i in 0..@orders.size {
-    if @status(@orders[i]) is not :waiting { continue }
+  for i in @queue().map(number => number - 1) {
     wanted = @orders[i].codes()
     number = @first_fit(wanted) else continue
     @orders[i].run = number
@@ -166,6 +207,9 @@ type Step =
   | cancel(Person, Pick)
   | on_run(Pick, RunStep)
   | on_design(Pick, is_reference: Bool, CatalogStep)
+  | mark(Pick, Pick, Pick, has_reason: Bool)
+  | unmark(Pick, Pick)
+  | remake(Pick, Pick, by: Person?)
   | restart
 
 // Each of these takes a step on both sides, and checks that both allow it or both refuse.
@@ -197,6 +241,50 @@ fn Model.cancel(edit self, people: [TestClient], by: Person, number: Int) {
     @orders[number - 1] = ModelOrder { ..order, run: none, is_canceled: true }
   } else {
     expect people[Int(by)].send(canceling) fails e and e.kind is :invalid
+  }
+}
+
+// With no `by`, it's asked for by the original's scientist. `pick` has a bit for each candidate.
+fn Model.remake(edit self, people: [TestClient], number: Int, pick: Pick, by: Person?) {
+  original = copy @orders[number - 1]
+  offer = people[Int(original.by)].send(Server.remakes.offer(number))
+  remakable = @remakable(number)
+  expect offer.candidates.filter(it => it.problem is none).map(it => copy it.code) == remakable
+
+  var choice = Choice { references: original.choice.references }
+  for i, code in original.choice.candidates {
+    if (pick >> i) % 2 == 1 or (pick == 0 and remakable.has(code)) { choice.candidates.push(code) }
+  }
+
+  asker = people[Int(by else original.by)]
+  ordering = Server.remakes.order(number, Seen.of(offer.differences), choice.candidates)
+  if by is not none and by != original.by {
+    expect asker.send(ordering) fails e and e.kind is :forbidden
+  } else if not choice.candidates.is_empty()
+      and choice.candidates.all(code => remakable.has(code))
+      and @offers(choice.references, :reference) {
+    remake = ModelOrder { by: original.by, choice, catalog: original.catalog, original: number }
+    expect offer.differences.filter(it => remake.codes().has(it.code)) == @differences(remake)
+    @orders.push(remake)
+    expect asker.send(ordering) == @orders.size
+  } else {
+    expect asker.send(ordering) fails e and e.kind is :invalid
+  }
+}
+
+fn ModelRun.mark(
+  edit self,
+  manager: TestClient,
+  number: Int,
+  tubes: List<Int>,
+  reason: terms.Reason,
+) {
+  if @stage is not :open and tubes.all(tube => tube <= @tubes.size and @tubes[tube - 1] != "") {
+    mark_as(manager, tubes, reason, run: number)
+    for tube in tubes { @marks[tube] = reason }
+  } else {
+    expect mark_as(manager, tubes, reason, run: number) fails e
+      and e.kind == if @is_deleted { :not_found } else { :invalid }
   }
 }
 
@@ -267,6 +355,16 @@ fn ModelDesign.take_step(edit self, manager: TestClient, is_ordered: Bool, step:
   }
 }
 
+// All but the last pick go to a number that suits the step, if there's one.
+fn likely(numbers: [Int], pick: Pick, suits: fn(Int) -> Bool) -> Int {
+  suited = numbers.filter(suits).reversed()
+  if pick == 7 or suited.is_empty() {
+    numbers[numbers.size - 1]
+  } else {
+    suited[pick % suited.size]
+  }
+}
+
 // A pick counts back from the newest run or order, since the older ones are mostly finished.
 fn Model.take_step(edit self, people: [TestClient], step: Step) {
   match step {
@@ -289,6 +387,29 @@ fn Model.take_step(edit self, people: [TestClient], step: Step) {
       i = if is_reference { 8 + pick % 2 } else { pick }
       is_ordered = @orders.any(order => order.codes().has(codes[i]))
       @designs[i].take_step(people[0], is_ordered, catalog_step)
+    }
+    :mark(pick, a, b, has_reason) if not @runs.is_empty() => {
+      all = List.filled_by(@runs.size, i => i + 1)
+      number = likely(all, pick, it => @runs[it - 1].stage is not :open)
+      @runs[number - 1].mark(
+        people[0],
+        number,
+        [a + 1, b + 1],
+        if has_reason { "Cloudy" } else { "" },
+      )
+    }
+    :unmark(pick, a) if @runs.any(run => not run.marks.is_empty()) => {
+      marked =
+        List.filled_by(@runs.size, i => i + 1).filter(it => not @runs[it - 1].marks.is_empty())
+      number = marked[pick % marked.size]
+      edit marks = @runs[number - 1].marks
+      tube = marks.keys()[a % marks.size]
+      unmark_as(people[0], [tube], run: number)
+      _ = marks.swap_remove(tube)
+    }
+    :remake(pick, candidates, by) if not @orders.is_empty() => {
+      number = likely(@numbers(), pick, it => @has_failed_tube(@orders[it - 1]))
+      @remake(people, number, candidates, by)
     }
     :restart => {
       kill()
@@ -319,13 +440,15 @@ fn Model.expect_same_runs(self, member: TestClient) {
     }
 
     expect shown.tubes.map(it => (it.number, copy it.design, it.kind, copy it.needed_by)) == tubes
+    expect shown.failures.map(it => (it.number, copy it.reason))
+      == run.marks.map((tube, reason) => (tube, copy reason)).sorted()
   }
 }
 
 fn Model.expect_same_orders(self, people: [TestClient]) {
-  numbers = List.filled_by(@orders.size, i => i + 1)
-  expect people[1].send(Server.runs.waiting()).map(it => it.number)
-    == numbers.filter(number => @status(@orders[number - 1]) is :waiting)
+  numbers = @numbers()
+  expect people[1].send(Server.runs.waiting()).map(it => (it.number, it.is_remake))
+    == @queue().map(number => (number, @orders[number - 1].original is not none))
 
   for person in Person.all {
     shown = people[Int(person)].send(Server.comparisons.mine()).reversed()
@@ -335,9 +458,14 @@ fn Model.expect_same_orders(self, people: [TestClient]) {
       expect (it.status, it.run) == (@status(order), order.run)
       expect Choice { candidates: it.candidates, references: it.references } == order.choice
       expect it.differs == not @differences(order).is_empty()
-      if it.differs {
+      expect (it.has_failed_tube, it.remake_of) == (@has_failed_tube(order), order.original)
+      if it.differs or it.has_failed_tube or not @remakes_of(it.number).is_empty() {
         detail = people[Int(person)].send(Server.comparisons.one(it.number))
         expect detail.differences == @differences(order)
+        expect detail.lost == @lost(order)
+        expect detail.samples.map(sample => copy sample.failure)
+          == order.codes().map(code => @reason_for(order, code))
+        expect detail.remakes.map(remake => remake.number) == @remakes_of(it.number)
       }
     }
   }
@@ -347,6 +475,12 @@ fn Model.expect_same_catalog(self, member: TestClient) {
   shown = member.send(Server.catalog.list())
   expect shown.map(it => (Text(it.code), it.details.kind, it.is_retired))
     == @designs.filter(it => it.is_listed).map(it => (Text(it.code), it.kind, it.is_retired))
+
+  for entry in shown {
+    made = @runs.filter(run => run.stage is :complete and run.tubes.has(entry.code))
+    expect entry.tubes_made == made.size
+    expect entry.tubes_failed == made.count(run => run.reason_for(entry.code) is not none)
+  }
 }
 
 // The last step is always a restart.
@@ -392,6 +526,29 @@ test "a busy lab agrees with the model" (seed: u64) {
   set_time_limit(2m)
   var rng = random.new(seed), steps = List<Step>()
   for _ in 0..72 { steps.push(busy_step(edit rng)) }
+  play_on_both(steps)
+}
+
+// This has more locks than a busy lab, and many failures and remakes.
+fn unlucky_step(edit rng: random.Rng) -> Step {
+  (a, b, c) = (Pick(rng.below(8)), Pick(rng.below(8)), Pick(rng.below(8)))
+  (low, coin) = (Pick(rng.below(4)), rng.below(2) == 0)
+  match rng.below(32) {
+    0 | 1 => :open(Tubes(4 + rng.below(4)), Day(10 + rng.below(3)))
+    2..=4 => :on_run(Pick(rng.below(2)), :lock)
+    5 => :on_run(low, :complete)
+    6..=9 => :mark(a, low, if coin { low } else { b }, has_reason: c < 4)
+    10 => :unmark(a, b)
+    11..=17 =>
+      :remake(a, if coin { 0 } else { b }, by: if c == 0 { Person.all[low % 3] } else { none })
+    else => busy_step(edit rng)
+  }
+}
+
+test "an unlucky lab agrees with the model" (seed: u64) {
+  set_time_limit(2m)
+  var rng = random.new(seed), steps = List<Step>()
+  for _ in 0..72 { steps.push(unlucky_step(edit rng)) }
   play_on_both(steps)
 }
 
