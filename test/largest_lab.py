@@ -3,7 +3,7 @@
 
 Then one person orders all that they can, and the lab has to go on working.
 """
-import csv, datetime, http.cookiejar, json, os, subprocess, time, urllib.error, urllib.request, uuid
+import contextlib, csv, datetime, http.cookiejar, json, os, subprocess, time, urllib.error, urllib.request, uuid
 
 URL = os.environ["URL"]
 opener = urllib.request.build_opener(urllib.request.HTTPCookieProcessor(http.cookiejar.CookieJar()))
@@ -51,7 +51,6 @@ def cancel(number):
 
 
 def stock_the_catalog():
-    call("account/sign_in", email="admin@example.com", password="a-long-password")
     call("catalog/add", codes=codes, details={"kind": "candidate"})
     call("catalog/add", codes=["REFERENCE"], details={"kind": "reference"})
 
@@ -134,16 +133,28 @@ def order_one_design_at_a_time():
     assert len(call("comparisons/mine")) == 501 + 383
 
 
-for scene in [fill_the_lab, flood_the_waiting_list, flood_one_run, edit_all_that_was_ordered, order_one_design_at_a_time]:
-    settings = {"ADMIN_EMAIL": "admin@example.com", "ADMIN_PASSWORD": "a-long-password", "DATA": scene.__name__}
+@contextlib.contextmanager
+def serving(data):
+    settings = {"ADMIN_EMAIL": "admin@example.com", "ADMIN_PASSWORD": "a-long-password", "DATA": data}
     server = subprocess.Popen([os.environ["PROGRAM"]], env=os.environ | settings, stderr=subprocess.DEVNULL)
     try:
         wait_for_server()
-        stock_the_catalog()
-        scene()
+        call("account/sign_in", email="admin@example.com", password="a-long-password")
+        yield
     finally:
         server.terminate()
         server.wait()
 
-for name, seconds in slowest.items():
-    print(f"{name}: {seconds * 1000:.0f} ms at most")
+
+def play(scenes):
+    for scene in scenes:
+        with serving(scene.__name__):
+            stock_the_catalog()
+            scene()
+
+    for name, seconds in slowest.items():
+        print(f"{name}: {seconds * 1000:.0f} ms at most")
+
+
+if __name__ == "__main__":
+    play([fill_the_lab, flood_the_waiting_list, flood_one_run, edit_all_that_was_ordered, order_one_design_at_a_time])
