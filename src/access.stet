@@ -3,7 +3,7 @@
 import calls
 import time
 import server/backend { Staff, Tx, User }
-import server/private_rows
+import server/private_rows { Private }
 import /share/terms { Stage }
 import ./lab/comparison { Comparison, Purpose }
 import ./lab/design { Design, Protein, Recipe }
@@ -164,6 +164,13 @@ pub fn remakes_of(db: State, _: Member, number: Int) -> List<(Int, Comparison)> 
 
 pub fn standing_remakes_of(db: State, _: Member, number: Int) -> List<(Int, Comparison)> {
   db.standing_remakes_of(number)
+}
+
+// A copy of a comparison's title and notes, which doesn't look inside them.
+pub fn own_sealed_purpose(db: State, member: Member, number: Int) -> Private<Purpose> {
+  stored = db.purposes.get(number) else panic("a comparison has a title")
+  if stored.owner != member.id { panic("the caller has checked whose comparison it is") }
+  stored
 }
 
 // Returns none if the member may not read it. No other function can look inside a saved purpose.

@@ -35,6 +35,20 @@ fn designs_in(number: Int, run: Run, tubes: [Int]) -> Set<Text> {
   codes
 }
 
+fn put_marks(edit db: State, number: Int, codes: [Text], failure: Failure) {
+  claim identical(db, State { ..old db, failures: db.failures })
+  claim every other: Int, code: Text {
+    db.failures.row((other, code))
+      == if other == number and codes.has(code) {
+        some(failure)
+      } else {
+        (old db).failures.row((other, code))
+      }
+  }
+
+  for code in codes { db.failures.put((number, code), failure) }
+}
+
 // Marks all of these tubes, or none. A mark that one of them already has is replaced.
 export mutation mark(
   staff: Staff,
@@ -54,7 +68,8 @@ export mutation mark(
   claim if succeeds and db.runs.row(number) is some(run) {
     every other: Int, code: Text {
       if other == number and any tube in tubes { design_in(run, tube) == code } {
-        db.failures.row((other, code))?.reason == unicode.trim(reason)
+        db.failures.row((other, code))
+          == Failure { reason: unicode.trim(reason), marked_by: tx.user_id, marked_at: tx.now }
       } else {
         db.failures.row((other, code)) == (old db).failures.row((other, code))
       }
@@ -71,7 +86,7 @@ export mutation mark(
 
   if tubes.is_empty() { fail calls.invalid("Choose at least one tube.") }
   failure = Failure { reason: unicode.trim(reason), marked_by: tx.user_id, marked_at: tx.now }
-  for code in designs_in(number, run, tubes).keys() { db.failures.put((number, code), failure) }
+  put_marks(edit db, number, designs_in(number, run, tubes).keys(), failure)
 }
 
 // `seen` has the marks in the order of their tubes. A newer mark on one of those isn't taken back.

@@ -84,6 +84,8 @@ fn private_purpose(scientist: Member, about: Description) -> Private<Purpose> {
 
 // Saves a new comparison, and places it if a run has room. Returns its number.
 pub fn enter(edit db: State, take comparison: Comparison, take purpose: Private<Purpose>) -> Int {
+  proved require comparison.place is :waiting and not comparison.designs.is_empty()
+
   db.last_comparison += 1
   number = db.last_comparison
   db.comparisons.insert(number, comparison)

@@ -5,6 +5,7 @@ import /share/terms { max_pending }
 import ./access { Member }
 import ./differences { Difference, differences_if_remade, would_differ }
 import ./lab/comparison { Comparison }
+import ./lab/design { Recipe }
 import ./orders { Choice }
 import ./roles { Role }
 import ./schedule
@@ -12,10 +13,7 @@ import ./state { State }
 
 spec fn is_being_remade(db: State, original: Int, code: Str) -> Bool {
   any number: Int {
-    db.comparisons.row(number) is some(it)
-      and it.remake_of == original
-      and it.place is not :canceled(_, _)
-      and it.designs.has(code)
+    state.is_remaking(db.comparisons.row(number), original, code)
   }
 }
 
@@ -66,13 +64,54 @@ export query offer(user: User, db: State, number: Int) -> Offer {
   }
 }
 
-fn inherit_recipes(edit db: State, scientist: Member, original: Int, remake: Int, codes: [Text]) {
-  for code in codes {
-    db.ordered_recipes.insert(
-      (remake, code),
-      access.recipe_as_ordered(db, scientist, original, code),
+fn check_all_remakable(
+  db: State,
+  scientist: Member,
+  number: Int,
+  original: Comparison,
+  codes: [Text],
+) {
+  claim succeeds == every code in codes {
+    db.has_lost(original, code) and not is_being_remade(db, number, code)
+  }
+
+  lost = access.lost_by(db, scientist, original)
+  remakes = access.standing_remakes_of(db, scientist, number)
+  for code in codes { check_remakable(number, lost, remakes, code) }
+}
+
+// A difference that has gone, or that's in a candidate which wasn't chosen, does no harm.
+fn check_told(
+  db: State,
+  scientist: Member,
+  number: Int,
+  codes: [Text],
+  told: Seen<List<Difference>>,
+) {
+  proved require every code in codes { db.designs.row(code) is not none }
+  claim succeeds == every it: Difference {
+    if would_differ(it, db, number, codes) { told.value.has(it) }
+  }
+
+  differences = differences_if_remade(db, scientist, number, codes)
+  if differences.any(it => not told.value.has(it)) {
+    told.check_unchanged(
+      differences,
+      "The catalog has just changed. Check what would be made, and press again.",
     )
   }
+}
+
+fn record_recipes(edit db: State, remake: Int, codes: [Text], recipes: [Recipe]) {
+  proved require recipes.size == codes.size
+  claim identical(db, State { ..old db, ordered_recipes: db.ordered_recipes })
+  claim every i, code in codes { db.ordered_recipes.row((remake, code)) == recipes[i] }
+  claim every number: Int, code: Text {
+    identical(db.ordered_recipes.row((number, code)), (old db).ordered_recipes.row((number, code)))
+      or (number == remake and (old db).ordered_recipes.row((number, code)) is none)
+  }
+
+  for i, code in codes { db.ordered_recipes.insert((remake, code), recipes[i]) }
 }
 
 // Orders a remake of some of the candidates that comparison `number` has lost, and returns the
@@ -110,6 +149,11 @@ export mutation order(
       and identical(db.purposes.row(result), (old db).purposes.row(number))
   }
 
+  // Nothing is remade twice over.
+  claim if succeeds and db.comparisons.row(result) is some(saved) {
+    db.is_only_remake_of(result, number, saved)
+  }
+
   // No other comparison is touched, so none loses its place.
   claim if succeeds { db.comparisons.differs_only_at((old db).comparisons, result) }
 
@@ -121,21 +165,12 @@ export mutation order(
   orders.check_under_limit(db, scientist)
   choice = Choice { candidates, references: original.references }
   designs = orders.designs_of(db, scientist, choice)
-  lost = access.lost_by(db, scientist, original)
-  remakes = access.standing_remakes_of(db, scientist, number)
-  for code in candidates { check_remakable(number, lost, remakes, code) }
+  check_all_remakable(db, scientist, number, original, candidates)
   orders.check_comparable(choice)
+  check_told(db, scientist, number, designs, told)
 
-  // A difference that has gone, or that's in a candidate which wasn't chosen, does no harm.
-  differences = differences_if_remade(db, scientist, number, designs)
-  if differences.any(it => not told.value.has(it)) {
-    told.check_unchanged(
-      differences,
-      "The catalog has just changed. Check what would be made, and press again.",
-    )
-  }
-
-  purpose = db.purposes.get(number) else panic("a comparison has a title")
+  prove designs.has(candidates[0]) and not choice.references.has(candidates[0])
+  recipes = designs.map(code => access.recipe_as_ordered(db, scientist, number, code))
   remake = Comparison {
     scientist_id: scientist.id,
     designs,
@@ -144,7 +179,7 @@ export mutation order(
     remake_of: number,
   }
 
-  made = orders.enter(edit db, remake, purpose)
-  inherit_recipes(edit db, scientist, number, made, designs)
+  made = orders.enter(edit db, remake, access.own_sealed_purpose(db, scientist, number))
+  record_recipes(edit db, made, designs, recipes)
   made
 }

@@ -282,13 +282,31 @@ fn remakes_whats_lost(before: State, after: State) -> Bool {
   })
 }
 
+// No other remake of this original has one of its candidates, unless that was canceled.
+pub fn State.is_only_remake_of(self, number: Int, original: Int, remake: Comparison) -> Bool {
+  claim result == every other: Int, code: Text {
+    if other != number and remake.designs.has(code) and not remake.references.has(code) {
+      not is_remaking(@comparisons.row(other), original, code)
+    }
+  }
+
+  candidates = remake.candidates()
+  @standing_remakes_of(original).all(((other_number, other)) => {
+    other_number == number or candidates.all(code => not other.designs.has(code))
+  })
+}
+
+pub spec fn is_remaking(comparison: Comparison?, original: Int, code: Str) -> Bool {
+  comparison is some(it)
+    and it.remake_of == original
+    and it.place is not :canceled(_, _)
+    and it.designs.has(code)
+}
+
 fn remakes_once(before: State, after: State) -> Bool {
   after.comparisons.all_changes(before.comparisons, (number, was, now) => {
     (original, remake) = new_remake(was, now) else return true
-    candidates = remake.candidates()
-    after.standing_remakes_of(original).all(((other_number, other)) => {
-      other_number == number or candidates.all(code => not other.designs.has(code))
-    })
+    after.is_only_remake_of(number, original, remake)
   })
 }
 

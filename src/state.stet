@@ -73,7 +73,17 @@ pub fn State.waiting_numbers(self) -> List<Int> {
   }
 
   oldest_first = @comparisons.all_with_key(it => it.waiting, true).keys()
-  oldest_first.filter(it => @is_remake(it)) + oldest_first.filter(it => not @is_remake(it))
+  remakes = oldest_first.filter(it => @is_remake(it))
+  others = oldest_first.filter(it => not @is_remake(it))
+  prove every i in 0..remakes.size {
+    every j in 0..i { remakes[j] < remakes[i] }
+  }
+
+  prove every i in 0..others.size {
+    every j in 0..i { others[j] < others[i] }
+  }
+
+  remakes + others
 }
 
 // Whether a comparison is waiting, or in a run that's still open.
