@@ -39,7 +39,7 @@
 .codes > .code { padding: 0.05rem 0.4rem; border-radius: 0.3rem; background: color-mix(in oklab, var(--kind) 11%, transparent); color: var(--kind); font-size: 0.8125rem }
 .notes { margin: 0; max-width: 48rem; white-space: pre-wrap; overflow-wrap: anywhere }
 h1 { overflow-wrap: anywhere }
-#differences ul, #losses :is(ul, p) { margin: 0.25rem 0 0; overflow-wrap: anywhere }
+#differences ul, #losses :is(ul, p) { max-width: none; margin: 0.25rem 0 0; overflow-wrap: anywhere }
 .columns > .samples { flex-grow: 1.75 }
 .steps { display: grid; grid-template-columns: repeat(auto-fit, minmax(9rem, 1fr)); gap: 1rem 0.5rem; padding: 0; list-style: none }
 .steps > li { display: grid; align-content: start; margin: 0; padding-top: 0.5rem; border-top: 4px solid var(--border); color: var(--muted-foreground); font-weight: 500 }

@@ -85,6 +85,8 @@ export mutation mark(
   }
 
   if tubes.is_empty() { fail calls.invalid("Choose at least one tube.") }
+
+  // allow(slow-guard): It counts up to 200 characters.
   failure = Failure { reason: unicode.trim(reason), marked_by: tx.user_id, marked_at: tx.now }
   put_marks(edit db, number, designs_in(number, run, tubes).keys(), failure)
 }

@@ -275,8 +275,10 @@ test "a remake is only offered to its scientist, while there's something to rema
       and tab.is_disabled("Order remake")
 
     manager.send(Server.catalog.set_retired("R1", true))
-    expect ann.open_tab("/comparisons/1/remake").texts(css("aside .alert"))
-      == ["R1 has been retired."]
+    form = ann.open_tab("/comparisons/1/remake")
+    expect form.texts(css("aside .alert")) == ["R1 has been retired."]
+    form.click("Order remake")
+    expect form.has_text(css(".form-error, .field-error"), "R1 has been retired.")
   })
 }
 
@@ -319,6 +321,27 @@ test "the form tells of each difference in what's ticked, and a new one stops th
     expect ann.send(Server.comparisons.mine()).size == 1
     tab.click("Order remake")
     expect notices(ann, 4) == [new_format("R1", "Fab")]
+  })
+}
+
+test "a manager marks all of the largest run at once, and all of it is remade" with test_tabs {
+  set_time_limit(2m)
+  play(() => {
+    (manager, ann, _) = orders.stocked_lab()
+    codes = List.filled_by(383, i => terms.CodeName("X{i}"))
+    manager.send(Server.catalog.add(codes, catalog.Details { kind: :candidate }))
+    (run, _) = (open_run(manager, 384, day: 10), order(ann, "{codes.join(" ")} R1"))
+    lock_run(manager, run)
+    theirs = manager.open_tab("/runs/1")
+    theirs.click(css("thead input"))
+    theirs.click("Mark as failed")
+    theirs.click("Mark 384 tubes")
+    expect theirs.count(css(".rack .failed")) == 384
+
+    tab = ann.open_tab("/comparisons/1")
+    tab.click("Order a remake")
+    tab.click("Order remake")
+    expect designs_in(ann, 2) == designs_in(ann, 1)
   })
 }
 

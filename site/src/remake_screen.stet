@@ -53,9 +53,6 @@ view RemakeScreen(number: Int) at "/comparisons/{number}/remake" in Shell {
         </div>
         <small>"All of them are made again, in the same run as the candidates."</small>
       </div>
-      if not @differences.is_empty() {
-        <parts.Differences differences={@differences} verb="would be made"/>
-      }
       <small class="muted">
         "It starts with the original's title and notes, which you can then edit."
       </small>
@@ -69,6 +66,9 @@ view RemakeScreen(number: Int) at "/comparisons/{number}/remake" in Shell {
         <p class="alert danger">{problem.message}</p>
       } else if @forecast.value is some(known) {
         <ForecastPanel forecast={known}/>
+      }
+      if not @differences.is_empty() {
+        <parts.Differences differences={@differences} verb="would be made"/>
       }
       <button class="primary" disabled={@chosen.is_empty()}>"Order remake"</button>
     </aside>
