@@ -80,7 +80,7 @@ There are none.
 - An unsent order or remake, and what's typed about a design or a comparison, stays on the device until it's sent or discarded, or its person signs out.
 - A mark's reason is optional, and has up to 200 characters. The whole lab sees it, with who marked the tube and when, and color isn't the only sign. Marking a tube again replaces all three, even with no reason.
 - Several marks can be taken back at once, and no record of them stays. That's refused if one of them isn't as the manager saw it.
-- Before completing a run, a manager is told how many of its tubes are marked.
+- Before completing a run, a manager is told how many of its tubes are marked. If that has changed by the time they confirm, they're asked again.
 - The catalog shows how many of each design's tubes failed, out of those in complete runs. A mark in a locked run doesn't count until that's complete.
 - A comparison with a failed tube is marked in its scientist's list at once, and shows which failed, why, and which candidates are lost. It stays Incomplete however its remakes turn out.
 - The form for a remake starts with every lost candidate that isn't in a remake, isn't retired and is still a candidate. The remake is refused if it would have a difference of target or format that the form hadn't shown. They can look and press again.
