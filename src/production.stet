@@ -30,9 +30,12 @@ export mutation open(_: Staff, edit db: State, edit tx: Tx, capacity: Capacity, 
       and run.starts == plan.starts
   }
 
+  claim if succeeds and (old db).is_valid() { db.is_valid() }
+
   check_not_past(plan.starts, tx.now)
   db.last_run += 1
   db.runs.insert(db.last_run, Run { starts: plan.starts, label: plan.label, rack: Rack(capacity) })
+  proof state.opening_keeps_right_tubes(old db, db, db.last_run)
   schedule.place_waiting(edit db)
   db.last_run
 }

@@ -159,3 +159,23 @@ pub proof fn canceling_keeps_right_tubes(before: State, after: State, number: In
   prove after.splits_no_comparison()
   prove after.wastes_no_tube()
 }
+
+pub proof fn opening_keeps_right_tubes(before: State, after: State, run: Int) {
+  require identical(after.comparisons, before.comparisons)
+  require every other: Int {
+    other == run or identical(after.runs.row(other), before.runs.row(other))
+  }
+
+  require before.runs.row(run) is none and after.runs.row(run) is some(now) and now.rack.is_empty()
+  claim if before.has_right_tubes() { after.has_right_tubes() }
+
+  if not before.has_right_tubes() { return }
+  prove every number: Int, design: Text { not makes_for(after.runs.row(run), number, design) }
+  prove every number: Int, designs: Designs {
+    not has_all_tubes(before.runs.row(run), number, designs)
+  }
+
+  prove after.has_no_empty_order()
+  prove after.splits_no_comparison()
+  prove after.wastes_no_tube()
+}
