@@ -1,7 +1,7 @@
 # Notes
 
 ## Open questions
-There are none.
+- Should a canceled remake be restorable once one of its candidates is in another remake of the same original? The ticket lists no such refusal, but a candidate is never in two remakes. So it's refused, naming the candidate and the other remake, until that one is canceled.
 
 ## Rules that must always hold
 
@@ -9,7 +9,7 @@ There are none.
 | Person | Sees | Does |
 |-|-|-|
 | A visitor, or someone who has joined and hasn't been let in | Nothing of the lab's | Looks after their own account |
-| A scientist | The catalog, every run's tube list, who needs each tube and which have failed, the waiting list, and their own comparisons | Orders comparisons, and renames, cancels or remakes their own |
+| A scientist | The catalog, every run's tube list, who needs each tube and which have failed, the waiting list, and their own comparisons | Orders comparisons, renames, cancels or remakes their own, and undoes their own cancellations |
 | A lab manager | All that, every comparison's title and notes, and the list of people | All that, and keeps the catalog, opens, locks and completes runs, marks failed tubes, downloads tube lists, cancels anyone's comparison, and lets scientists in |
 | An admin | The same | All that, and gives out roles |
 
@@ -17,6 +17,7 @@ There are none.
 - Only a lab manager marks a tube as failed, or takes a mark back.
 - Nobody orders in someone else's name. Only a comparison's own scientist orders a remake of it, and nothing is remade unasked.
 - Only its scientist or a lab manager can cancel a comparison, or read its title and notes.
+- Nobody undoes someone else's cancellation, not even a manager or the comparison's scientist.
 
 ### Tubes
 - A comparison is never split across runs: all of its designs and references have a tube in the one run that it's in.
@@ -30,13 +31,20 @@ There are none.
 - The earliest run is the one with the earliest start date. Of two that start on one day, it's the one that was opened first.
 - If no run has room, the comparison waits, whole. Nobody is left waiting while an open run has room for their comparison.
 - A comparison has at least one candidate and one reference, and one of each is enough.
-- Nobody orders while they have 500 comparisons waiting or in open runs.
-- What was ordered never changes, and a comparison that has been placed never moves to another run.
+- Nobody orders, or has a comparison restored, while they have 500 comparisons waiting or in open runs.
+- What was ordered never changes, and a comparison that has been placed never moves to another run, unless it's canceled and then restored.
+
+### Restoring
+- A cancellation can be undone for 7 days (168 hours), and no longer. Each new cancellation has its own 7 days.
+- A restored comparison has the number, scientist, designs, references, title, notes and date of ordering that it had before, and a remake is still a remake.
+- It's placed afresh, as a new order would be, and is refused if one of its designs is retired or has changed kind. If it waits, it has the place that its date of ordering gives it.
+- Restoring takes no tube from anyone, and changes no other comparison's run. No room is saved for a canceled comparison.
+- Whenever one can't be restored, the person is told why, and nothing changes.
 
 ### What's being made
 - A scientist can always see when what's being made differs from what they ordered. Their comparison shows each design or reference whose target or format isn't what the catalog had when it was ordered, with both values, and it's marked in their list, whether it's under way or finished. An empty value counts like any other.
 - What's being made is what the catalog has now while a comparison is waiting or scheduled, and what the locked tube list has from the lock on.
-- The target and format that were ordered stay on record, however often the design is edited.
+- The target and format that were ordered stay on record, however often the design is edited, and even if that's while the comparison is canceled.
 - A remake counts as ordered with the targets and formats that its original was ordered with. If the catalog now differs, its scientist is told before they order.
 
 ### Failed tubes
@@ -47,7 +55,7 @@ There are none.
 
 ### Remakes
 - A remake has only candidates that were lost when it was ordered, and all of the original's references, made afresh with them in one run.
-- None of a comparison's candidates is in two of its remakes, leaving out canceled ones. If a remake loses one too, it's remade from that remake.
+- None of a comparison's candidates is in two of its remakes, leaving out canceled ones, so a remake isn't restored while another has one of its candidates. If a remake loses one too, it's remade from that remake.
 - A remake is a comparison, so every rule about those holds for it. It counts toward the 500, it's refused if one of its designs is retired or has changed kind, and it takes no tube from one that's placed.
 - Taking a mark back cancels no remake, and a later failure adds nothing to one.
 
@@ -73,7 +81,7 @@ There are none.
 - The catalog says whether a design is a candidate or a reference, and it can only be ordered as that. A manager can change which it is, and earlier orders stay as they were.
 - An open run's tube list shows each design's kind, target and format as the catalog has them now.
 - A manager may edit a design that has been ordered, and it still takes one tube. Before they can save a new target or format, they're told how many waiting or scheduled comparisons have the design.
-- A canceled comparison has no notice or mark of a difference. None comes from editing a design's kind or notes, or from an edit that was made before the app had notices.
+- A comparison has no notice or mark of a difference while it's canceled. None comes from editing a design's kind or notes, or from an edit that was made before the app had notices.
 - A lock is refused if the tube list, the start date or the label isn't as the manager saw it, and a cancellation if the comparison has since been placed. They can look and press again.
 - Changing a run's start date changes which run is filled first from then on. Nothing that's placed is moved.
 - A comparison has at most 384 designs, counting its references.
@@ -85,6 +93,12 @@ There are none.
 - A comparison with a failed tube is marked in its scientist's list at once, and shows which failed, why, and which candidates are lost. It stays Incomplete however its remakes turn out.
 - The form for a remake starts with every lost candidate that isn't in a remake, isn't retired and is still a candidate. The remake is refused if it would have a difference of target or format that the form hadn't shown. They can look and press again.
 - A remake starts with its original's title and notes, and each is edited apart from then on. Each links to the other, even once the remake is canceled, and the original says which candidates are in which remake.
+- A canceled comparison's screen has a Restore button for the person who canceled it, and says until when. That last moment still counts. Anyone else who may see the screen, or anyone who comes too late, reads why there's no button.
+- The button stays while a design, the limit of 500 or another remake is in the way, and pressing it says which.
+- A manager who is no longer one can't restore someone else's comparison, since they may not see it.
+- A remake can be restored even if its marks have been taken back, since its candidates were lost when it was ordered.
+- Restoring leaves no record of the cancellation.
+- A comparison that was canceled before the app had Restore can't be restored, unless all of its targets and formats happen to be on record, as a remake's are.
 - A retired design can't be ordered.
 - Retiring a design or disabling a scientist cancels nothing, so even a waiting comparison is still placed and made unless it's canceled.
 - Nothing limits how often someone orders and cancels, and each comparison stays on record.
