@@ -1,6 +1,7 @@
 import test_tabs { css }
 import server/scenarios { TestClient, becomes_true, kill, start, wait }
 import ./catalog { edit_design, kestrel_lab }
+import ./failures { mark_as }
 import ./main { play, rows }
 import ./orders { cancel_as, order, order_against_9e10, stocked_lab, tubes_in }
 import ./production { lock_run, open_run }
@@ -64,6 +65,28 @@ test "a comparison's screen follows it from the waiting list until it's ready" {
     expect later.texts(css(".steps small"))
       == ["Mar 1, 2027", "Start date Mar 10, 2027", "Mar 2, 2027", "Mar 3, 2027"]
     expect not later.is_visible("Cancel comparison")
+  })
+}
+
+test "a shared tube takes one line in a window 1,280 pixels wide, and isn't pushed out of view" {
+  play(() => {
+    (manager, ann, bo) = kestrel_lab()
+    edit_design(manager, "KES-101", it => { it.target = "HER2 extracellular domain IV, human" })
+    edit_design(manager, "KES-101", it => { it.format = "IgG1 with a knob-into-hole Fc" })
+    (_, _) = (order_against_9e10(ann), order_against_9e10(bo))
+    has_result_column = each(false, true)
+    if has_result_column {
+      lock_run(manager, 1)
+      mark_as(manager, [1])
+    }
+
+    tab = ann.open_tab("/comparisons/1")
+    tab.resize(1280, 800)
+    heights = tab.bounding_boxes(css("tbody .muted")).map(box => box.height)
+    expect heights.size == 2 and heights.all(height => height < 24.0)
+    room = tab.bounding_box(css(".samples"))
+    expect tab.bounding_boxes(css("tbody span"))
+      .all(box => box.x + box.width <= room.x + room.width)
   })
 }
 

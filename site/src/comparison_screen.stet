@@ -95,9 +95,9 @@ view Samples(comparison: Detail, run: Summary?) {
   live columns = [
     data_table.column("code", "Design"),
     data_table.column("kind", "Kind"),
-    data_table.column("target", "Target", cell_class: "wide-only"),
-    data_table.column("format", "Format"),
-    data_table.column("tube", "Tube", hidden: run is none, cell_class: "wrap", has_data: false),
+    data_table.column("target", "Target", cell_class: "wide-only wrap"),
+    data_table.column("format", "Format", cell_class: "wrap"),
+    data_table.column("tube", "Tube", hidden: run is none, has_data: false),
     data_table.column(
       "result",
       "Result",
