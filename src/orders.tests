@@ -184,6 +184,22 @@ test "the room that a cancellation makes goes to someone waiting, and nobody els
   })
 }
 
+test "canceling puts what was ordered on record, and keeps a record that's already there" {
+  var db = State {}, tx = saved_state.fake_tx("ann", Moment.epoch(), Role.scientist.rank())
+  ordered = Design { kind: :candidate, target: "HER2", format: "Fab", notes: "" }
+  db.designs.put("A", ordered)
+  db.designs.put("R1", Design { ..ordered, kind: :reference })
+  asked = NewOrder { about: Description { title: "Binding" }, choice: choice_of("A R1") }
+  number = place(edit db, edit tx, asked)
+  db.ordered_recipes.put((number, "A"), ordered.recipe())
+  db.designs.put("A", Design { ..ordered, format: "IgG1" })
+
+  cancel(edit db, edit tx, Seen.of(Standing { number, status: :waiting, run: none }))
+  for code in ["A", "R1"] {
+    expect db.ordered_recipes.get((number, code)) == ordered.recipe()
+  }
+}
+
 test "a scientist can't read, cancel or describe another's comparison" {
   play(() => {
     (manager, ann, bo) = stocked_lab()

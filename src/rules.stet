@@ -37,11 +37,15 @@ fn orders_for_self(before: State, after: State, tx: Tx) -> Bool {
   )
 }
 
+fn may_act_on(comparison: Comparison, tx: Tx) -> Bool {
+  is_let_in(tx) and (tx.user_id == comparison.scientist_id or is_manager(tx))
+}
+
 fn may_cancel(before: State, after: State, tx: Tx) -> Bool {
   after.comparisons.all_changes(before.comparisons, (_, _, changed) => {
     comparison = changed else return true
-    :canceled(by, _) = comparison.place else return true
-    by == tx.user_id and is_let_in(tx) and (by == comparison.scientist_id or is_manager(tx))
+    :canceled(by, at) = comparison.place else return true
+    by == tx.user_id and at == tx.now and may_act_on(comparison, tx)
   })
 }
 

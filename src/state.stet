@@ -32,8 +32,8 @@ pub type State {
   pub locked_proteins: store.Table<(Int, Text), Protein> = store.Table(),
 
   // By comparison and code name. Changing a design's recipe leaves here what each waiting or
-  // scheduled comparison had ordered, and a remake starts with its original's. Where there's no
-  // row, what's made is what was ordered.
+  // scheduled comparison had ordered. Canceling one leaves all that it ordered, and a remake starts
+  // with its original's. Where there's no row, what's made is what was ordered.
   pub ordered_recipes: store.Table<(Int, Text), Recipe> = store.Table(),
 
   // By run and code name.

@@ -222,6 +222,15 @@ test "only its scientist or a manager cancels a comparison" {
     == "only its scientist or a manager cancels a comparison"
 }
 
+test "a cancellation has the time when it was made" {
+  broken = broken_rule("ann", :scientist, lab => {
+    cancel(edit lab, 1, by: "ann")
+    expect lab.comparisons.update(1, it => { it.place = :canceled("ann", Moment.epoch() + 1h) })
+  })
+
+  expect broken == "only its scientist or a manager cancels a comparison"
+}
+
 test "only its scientist describes a comparison" {
   purpose = Private(each("ann", "meg"), Purpose { title: "Binding" })
   expect broken_rule("meg", :manager, lab => lab.purposes.put(1, purpose))
