@@ -27,6 +27,9 @@ pub type Capacity = Int where 2 <= it <= max_tubes, "A run has from 2 to 384 tub
 // cancellation and new run. This is enough to order the largest run one design at a time.
 pub const max_pending = 500
 
+// For how long a cancellation can be undone.
+pub const time_to_restore = 168h
+
 pub table Stage | label: Str {
   open          | "Open"
   locked        | "Locked"

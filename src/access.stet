@@ -64,6 +64,10 @@ pub fn recipe_as_ordered(db: State, _: Member, comparison_number: Int, code: Str
   db.recipe_as_ordered(comparison_number, code) else panic("it's in a run, and in the catalog")
 }
 
+pub fn has_all_on_record(db: State, _: Member, number: Int, comparison: Comparison) -> Bool {
+  db.has_all_on_record(number, comparison)
+}
+
 // This counts the comparisons that were canceled too.
 pub fn times_ordered(db: State, _: Member, code: Str) -> Int {
   db.comparisons.count_by(it => it.design, code)
@@ -155,6 +159,12 @@ pub fn comparison_to_remake(db: State, member: Member, number: Int) -> Compariso
   }
 
   original
+}
+
+pub fn check_is_canceler(member: Member, canceled_by: Str) {
+  if canceled_by != member.id {
+    fail calls.forbidden("Only the person who canceled it can restore it.")
+  }
 }
 
 // The oldest comes first. They're all by the original's scientist.

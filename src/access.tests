@@ -7,11 +7,12 @@ import ./catalog { Details, Entry }
 import ./comparisons { Description }
 import ./failures { mark_as, unmark_as }
 import ./main { play }
-import ./orders { NewOrder, choice_of, order, stocked_lab }
+import ./orders { NewOrder, cancel_as, choice_of, order, stocked_lab }
 import ./people { invited }
 import ./production { lock_run, open_run }
 import ./order_form
 import ./remakes { remake }
+import ./restoring { restore_as }
 import ./runs
 
 // This fails if a user can see or change what's another's, or use what's only for managers. It
@@ -49,7 +50,9 @@ test "only a manager can tell what a scientist's email address is" with scenario
     (early, lost) = (open_run(admin, 2, day: 5), order(bo, "A R1"))
     lock_run(admin, early)
     mark_as(admin, [1], run: early)
-    _ = remake(bo, lost, "A")
+    remade = remake(bo, lost, "A")
+    cancel_as(bo, remade)
+    restore_as(bo, remade)
     expect bo.send(Server.catalog.remove(Seen.of(copy bo.send(Server.catalog.list())[1]))) fails _
   })
 }
@@ -83,6 +86,8 @@ test "another scientist can't tell what a comparison's title or notes are" with 
     mark_as(manager, [1])
     expect remake(bo, 1, "A") fails _
     (_, _) = (remake(ann, 1, "A"), remake(bo, 3, "A"))
+    cancel_as(ann, 2)
+    expect restore_as(bo, 2) fails _
   })
 }
 
@@ -137,6 +142,10 @@ fn set_up_users(name: Str) -> Customer {
   lock_run(admin, run.number)
   mark_as(admin, run.tubes.map(tube => tube.number), run: run.number)
   _ = remake(user, lost, "C{name.size} D{name.size}")
+  dropped = order(user, codes, title: "{name}'s second thought")
+  cancel_as(user, dropped)
+  restore_as(user, dropped)
+  cancel_as(user, dropped)
   _ = order(leaver, codes, title: "left-{name}'s title")
   Customer {
     people: [user],

@@ -20,6 +20,7 @@ import ./orders
 import ./people
 import ./privacy
 import ./remakes
+import ./restoring
 import ./routes
 import ./runs
 import ./schedule
@@ -38,9 +39,9 @@ claim never uses access.purpose except [
   orders.describe,
 ]
 
-// Only a new order or remake is placed by itself. Any other mutation has to go through the whole
-// waiting list, in its order.
-claim never uses schedule.try_to_place except [schedule.place_waiting, orders.place, remakes.order]
+// Only a new order, a new remake or a restored comparison is placed by itself. Any other mutation
+// has to go through the whole waiting list, in its order.
+claim never uses schedule.try_to_place except [schedule.place_waiting, orders.place, remakes.order, restoring.restore]
 claim never uses rack.Rack.book except [schedule.try_to_place, order_form.forecast]
 
 fn main() {

@@ -20,7 +20,7 @@ spec fn are_on_offer(db: State, codes: [Text], kind: Kind) -> Bool {
   }
 }
 
-fn check_on_offer(db: State, member: Member, codes: [Text], kind: Kind, field: Str) {
+pub fn check_on_offer(db: State, member: Member, codes: [Text], kind: Kind, field: Str? = none) {
   claim succeeds == are_on_offer(db, codes, kind)
 
   for code in codes {
@@ -52,8 +52,8 @@ pub fn designs_of(db: State, member: Member, choice: Choice) -> Designs {
     fail calls.invalid("No run has more than {max_tubes} tubes.", field: "choice.candidates")
   }
 
-  check_on_offer(db, member, choice.candidates, :candidate, "choice.candidates")
-  check_on_offer(db, member, choice.references, :reference, "choice.references")
+  check_on_offer(db, member, choice.candidates, :candidate, field: "choice.candidates")
+  check_on_offer(db, member, choice.references, :reference, field: "choice.references")
   Designs.of(codes) else fail calls.invalid("A design is listed twice.")
 }
 

@@ -23,6 +23,10 @@ fn check_remakable(number: Int, lost: [Text], remakes: [(Int, Comparison)], code
     fail calls.invalid("Comparison #{number} hasn't lost {code}.")
   }
 
+  check_in_none(remakes, code)
+}
+
+pub fn check_in_none(remakes: [(Int, Comparison)], code: Str) {
   if remakes.first_where(((_, it)) => it.designs.has(code)) is some((remake, _)) {
     fail calls.invalid("{code} is already in remake #{remake}.")
   }

@@ -119,7 +119,7 @@ test "a remake that races the taking back of its mark is ordered whole, or not a
 
 // ## Waiting
 
-fn waiting_list(member: TestClient) -> List<Int> {
+pub fn waiting_list(member: TestClient) -> List<Int> {
   member.send(Server.runs.waiting()).map(it => it.number)
 }
 

@@ -13,6 +13,7 @@ import ./people
 import ./production
 import ./remakes
 import ./reset
+import ./restoring
 import ./runs
 import ./state { database }
 import ./tube_sheet
@@ -37,6 +38,7 @@ pub fn add(edit router: backend.Router) {
   production.add_routes(edit router)
   remakes.add_routes(edit router)
   reset.add_routes(edit router)
+  restoring.add_routes(edit router)
   runs.add_routes(edit router)
   tube_sheet.add_downloads(edit router)
   backend.add_sign_out(edit router, database)

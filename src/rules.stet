@@ -49,6 +49,14 @@ fn may_cancel(before: State, after: State, tx: Tx) -> Bool {
   })
 }
 
+fn may_restore(before: State, after: State, tx: Tx) -> Bool {
+  after.comparisons.all_changes(before.comparisons, (_, old_order, _) => {
+    was = old_order else return true
+    :canceled(by, at) = was.place else return true
+    by == tx.user_id and tx.now <= at + time_to_restore and may_act_on(was, tx)
+  })
+}
+
 fn describes_own(before: State, after: State, tx: Tx) -> Bool {
   after.purposes.all_changes(before.purposes, (number, _, purpose) => {
     is_let_in(tx)
@@ -182,12 +190,29 @@ fn keeps_needed_tubes(before: State, after: State) -> Bool {
   })
 }
 
+// The only way to another run is to be canceled, and then restored by a later change.
 fn keeps_orders(before: State, after: State) -> Bool {
   after.comparisons.all_changes(before.comparisons, (_, old_order, new_order) => {
     was = old_order else return true
     now = new_order else return false
-    Comparison { ..was, place: now.place } == now
-      and (was.place is :waiting or (was.place is :in_run(_) and now.place is :canceled(_, _)))
+    Comparison { ..was, place: now.place } == now and match was.place {
+      :waiting => true
+      :in_run(_) => now.place is :canceled(_, _)
+      :canceled(_, _) => now.place is not :canceled(_, _)
+    }
+  })
+}
+
+// Returns the comparison if this change orders it or restores it.
+fn ordered_or_restored(was: Comparison?, now: Comparison?) -> Comparison? {
+  if was?.place is none | some(:canceled(_, _)) { now } else { none }
+}
+
+// An edit records nothing for a canceled comparison, so a design with no row may have changed.
+fn restores_whats_on_record(before: State, after: State) -> Bool {
+  after.comparisons.all_changes(before.comparisons, (number, old_order, _) => {
+    was = old_order else return true
+    was.place is not :canceled(_, _) or before.has_all_on_record(number, was)
   })
 }
 
@@ -220,10 +245,10 @@ fn places_earliest(before: State, after: State) -> Bool {
   })
 }
 
-// The catalog may change afterwards, so this is only about a new comparison.
+// The catalog may change afterwards, so this is only about a new or restored comparison.
 fn orders_whats_offered(before: State, after: State) -> Bool {
   after.comparisons.all_changes(before.comparisons, (_, old_order, new_order) => {
-    (none, some(order)) = (old_order, new_order) else return true
+    order = ordered_or_restored(old_order, new_order) else return true
     order.designs.all(code => {
       kind: Kind = if order.references.has(code) { :reference } else { :candidate }
       after.designs.get(code) is some(design) and design.kind == kind and not design.is_retired
@@ -242,11 +267,10 @@ fn sizes_are_in_range(before: State, after: State) -> Bool {
 }
 
 fn orders_within_limit(before: State, after: State) -> Bool {
-  after.comparisons.all_new_values(
-    before.comparisons,
-    order => order.scientist_id,
-    id => before.pending_count(id) < max_pending,
-  )
+  after.comparisons.all_changes(before.comparisons, (_, old_order, new_order) => {
+    order = ordered_or_restored(old_order, new_order) else return true
+    before.pending_count(order.scientist_id) < max_pending
+  })
 }
 
 // A new row's number is above every earlier one, even a deleted run's. So a lower number is older.
@@ -262,8 +286,8 @@ fn numbers_go_up(before: State, after: State) -> Bool {
 }
 
 // ## Remakes
-// These are about a new remake. From then on, `keeps_orders` lets it be placed or canceled, and
-// nothing else.
+// These are about a new remake, and `remakes_once` is about a restored one too. From then on,
+// `keeps_orders` lets it be placed, canceled or restored, and nothing else.
 
 fn new_remake(was: Comparison?, now: Comparison?) -> (Int, Comparison)? {
   (none, some(remake)) = (was, now) else return none
@@ -309,7 +333,8 @@ pub spec fn is_remaking(comparison: Comparison?, original: Int, code: Str) -> Bo
 
 fn remakes_once(before: State, after: State) -> Bool {
   after.comparisons.all_changes(before.comparisons, (number, was, now) => {
-    (original, remake) = new_remake(was, now) else return true
+    remake = ordered_or_restored(was, now) else return true
+    original = remake.remake_of else return true
     after.is_only_remake_of(number, original, remake)
   })
 }

@@ -7,7 +7,7 @@ import server/members
 import server/private_rows { Private }
 import server/saved_state { Tx }
 import server/store
-import /share/terms { Kind, max_pending, max_tubes }
+import /share/terms { Kind, max_pending, max_tubes, time_to_restore }
 import ./lab/comparison { Comparison, ComparisonIndexes, Purpose }
 import ./lab/design { Design, DesignIndexes, Protein, Recipe, has_odd_dash, is_legible }
 import ./lab/failure { Failure, FailureIndexes }
@@ -134,6 +134,11 @@ pub fn State.recipe_as_ordered(self, number: Int, code: Str) -> Recipe? {
   if @ordered_recipes.get((number, code)) is some(recipe) { return recipe }
   some(:in_run(run)) = @comparisons.read(number, it => copy it.place) else return none
   @protein_in(run, code).map(protein => protein.recipe())
+}
+
+// Whether there's a record of the target and format that it ordered for each of its designs.
+pub fn State.has_all_on_record(self, number: Int, comparison: Comparison) -> Bool {
+  comparison.designs.all(code => @ordered_recipes.has((number, code)))
 }
 
 pub spec fn State.has_failed(self, comparison: Comparison, code: Str) -> Bool {
@@ -299,6 +304,18 @@ pub State is saved_state.Stored {
       may_cancel(before, after, tx),
     )
     proved require kept_cancels
+
+    kept_undoers = tx.keeps_rule(
+      "only whoever canceled a comparison restores it, within 7 days",
+      may_restore(before, after, tx),
+    )
+    proved require kept_undoers
+
+    kept_records = tx.keeps_rule(
+      "a comparison is only restored if all that it ordered is on record",
+      restores_whats_on_record(before, after),
+    )
+    proved require kept_records
 
     kept_purposes =
       tx.keeps_rule("only its scientist describes a comparison", describes_own(before, after, tx))

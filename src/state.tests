@@ -648,3 +648,78 @@ test "a remake counts as ordered with its original's targets and formats" {
     lab.ordered_recipes.put((3, "R"), had)
   }) == "the target and format that were ordered stay on record"
 }
+
+// ## Restoring
+
+// Ann's comparison 1 has been canceled, this long before the epoch.
+fn after_cancellation(by: Str = "ann", ago: Duration = 0s) -> State {
+  var lab = starting_state()
+  lab.comparisons.put(1, comparison_of("ann", ["A", "R"], :canceled(by, Moment.epoch() - ago)))
+  edit_run(edit lab, 1, it => it.rack.release(1))
+  for code in ["A", "R"] { lab.ordered_recipes.put((1, code), a_design.recipe()) }
+  lab
+}
+
+fn restore(edit lab: State, number: Int = 1, run: Int = 1) {
+  expect lab.comparisons.update(number, it => { it.place = :in_run(run) })
+  edit_run(edit lab, run, it => it.rack.book(number, ["A", "R"]))
+}
+
+test "only whoever canceled a comparison restores it, within 7 days" {
+  (by, ago) = (each("ann", "meg"), each(168h, 168h + 1ms))
+  (user, role, may_see_it) = each(
+    ("ann", Role.scientist, true),
+    ("ann", Role.newcomer, false),
+    ("meg", Role.manager, true),
+    ("meg", Role.scientist, false),
+  )
+  rule = "only whoever canceled a comparison restores it, within 7 days"
+  expect broken_rule_from(after_cancellation(by, ago), user, role, lab => restore(edit lab))
+    == if user == by and may_see_it and ago == 168h { none } else { some(rule) }
+}
+
+test "a comparison is only restored if all that it ordered is on record" {
+  var before = after_cancellation()
+  before.ordered_recipes.remove((1, each("A", "R")))
+  expect broken_rule_from(before, "ann", :scientist, lab => restore(edit lab))
+    == "a comparison is only restored if all that it ordered is on record"
+}
+
+test "restoring changes nothing that was ordered, and a cancellation isn't given more time" {
+  restored = comparison_of("ann", ["A", "R"], :in_run(1))
+  changed = each(
+    Comparison { ..restored, designs: ["B", "R"] },
+    Comparison { ..restored, references: ["A"] },
+    Comparison { ..restored, ordered_at: Moment.epoch() + 1h },
+    Comparison { ..restored, place: :canceled("ann", Moment.epoch()) },
+  )
+  before = after_cancellation(ago: 1h)
+  expect broken_rule_from(before, "ann", :scientist, lab => lab.comparisons.put(1, changed))
+    == "an order never changes, or moves to another run"
+}
+
+test "a restored comparison is held to the catalog and to the limit of 500, as a new one is" {
+  var retired = after_cancellation(), full = after_cancellation(by: "meg")
+  retired.designs.put("A", Design { ..a_design, is_retired: true })
+  expect broken_rule_from(retired, "ann", :scientist, lab => restore(edit lab))
+    == "a design is only ordered as the kind that it is, and not once it's retired"
+
+  for i in 0..500 {
+    full.comparisons.put(3 + i, comparison_of("ann", ["A", "B", "C", "R"], :waiting))
+  }
+
+  expect broken_rule_from(full, "meg", :manager, lab => restore(edit lab))
+    == "nobody orders while they have 500 comparisons waiting or in open runs"
+}
+
+test "a remake isn't restored while another has its candidate" {
+  var before = after_failure_of("A")
+  remake(edit before, 3, "ann", ["A", "R"])
+  expect before.comparisons.update(3, it => { it.place = :canceled("ann", Moment.epoch()) })
+  edit_run(edit before, 2, it => it.rack.release(3))
+  expect broken_rule_from(before, "ann", :scientist, lab => restore(edit lab, 3, run: 2)) is none
+
+  remake(edit before, 4, "ann", ["A", "R"])
+  expect broken_rule_from(before, "ann", :scientist, lab => restore(edit lab, 3, run: 2))
+    == "a candidate isn't in two of a comparison's remakes"
+}

@@ -1,0 +1,66 @@
+// Undoing a cancellation.
+import calls
+import server/backend { Tx }
+import /share/terms { max_pending, time_to_restore }
+import ./access { Member }
+import ./account
+import ./lab/comparison { Comparison }
+import ./orders
+import ./remakes
+import ./schedule
+import ./state { State }
+
+// Returns the last moment at which this member can restore a comparison, or says why they can't.
+fn deadline_for(
+  db: State,
+  member: Member,
+  now: Moment,
+  number: Int,
+  comparison: Comparison,
+) -> Moment {
+  :canceled(by, at) =
+    comparison.place else fail calls.invalid("It isn't canceled, so there's nothing to restore.")
+
+  deadline = at + time_to_restore
+  if now > deadline {
+    fail calls.invalid("It can't be restored, since it was canceled more than 7 days ago.")
+  }
+
+  // An earlier release didn't record it, and then an edit since could go unnoticed.
+  if not access.has_all_on_record(db, member, number, comparison) {
+    fail calls.invalid("It was canceled before the app could restore comparisons.")
+  }
+
+  access.check_is_canceler(member, by)
+  deadline
+}
+
+fn check_not_remade_since(db: State, member: Member, comparison: Comparison) {
+  original = comparison.remake_of else return
+  others = access.standing_remakes_of(db, member, original)
+  for code in comparison.candidates() { remakes.check_in_none(others, code) }
+}
+
+// It's the scientist's count that matters, even if it's a manager who is restoring.
+fn check_under_limit(db: State, scientist_id: Str) {
+  if db.pending_count(scientist_id) >= max_pending {
+    name = account.name_of(db, scientist_id)
+    fail calls.invalid(
+      "{name} has {max_pending} comparisons waiting or scheduled. Cancel one, or wait for a run to be locked."
+    ).with_code("too_many_orders")
+  }
+}
+
+export mutation restore(edit db: State, edit tx: Tx, number: Int) {
+  member = access.acting_member(tx)
+  comparison = access.comparison(db, member, number)
+  _ = deadline_for(db, member, tx.now, number, comparison)
+  orders.check_on_offer(db, member, comparison.candidates(), :candidate)
+  orders.check_on_offer(db, member, comparison.references, :reference)
+  check_not_remade_since(db, member, comparison)
+  check_under_limit(db, comparison.scientist_id)
+
+  // Nobody who is waiting would fit anywhere, so this jumps no queue.
+  db.comparisons.put(number, Comparison { ..comparison, place: :waiting })
+  schedule.try_to_place(edit db, number)
+}

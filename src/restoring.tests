@@ -1,0 +1,172 @@
+import tasks
+import server/saved_state
+import server/scenarios { TestClient, wait }
+import ./account { signed_in }
+import ./catalog { Details, edit_design }
+import ./comparisons { Description, Standing }
+import ./differences { Difference }
+import ./failures { Lab, locked_lab, mark_as, unmark_as }
+import ./lab/design { Design }
+import ./main { play }
+import ./orders { NewOrder, cancel_as, choice_of, order, standing, stocked_lab, tubes_in }
+import ./people { invited }
+import ./production { lock_run, open_run }
+import ./remakes { remake, waiting_list }
+import ./roles { Role }
+
+with scenarios
+
+pub fn restore_as(member: TestClient, number: Int) { member.send(Server.restoring.restore(number)) }
+
+const not_theirs = "Only the person who canceled it can restore it."
+
+test "only the latest cancellation counts, and only its maker undoes it" {
+  play(() => {
+    (manager, ann, bo) = stocked_lab()
+    ordered = ann.send(Server.comparisons.one(order(ann, "A R1")))
+    for (canceler, other) in [(ann, manager), (manager, ann)] {
+      cancel_as(canceler, 1)
+      expect restore_as(other, 1) fails e and e.kind is :forbidden and e.message == not_theirs
+      expect restore_as(bo, 1) fails e and e.message == "That's someone else's comparison."
+      restore_as(canceler, 1)
+      expect ann.send(Server.comparisons.one(1)) == ordered
+    }
+
+    expect restore_as(ann, 2) fails e and e.kind is :not_found
+  })
+}
+
+test "a manager who is no longer one can't restore someone else's comparison" {
+  play(() => {
+    ((admin, ann, _), (meg, meg_id)) = (stocked_lab(), invited("meg", :manager))
+    cancel_as(meg, order(ann, "A R1"))
+    admin.send(Server.people.set_role(meg_id, :scientist))
+    expect restore_as(signed_in("meg"), 1) fails e
+      and e.message == "That's someone else's comparison."
+  })
+}
+
+test "each cancellation has its own 7 days" {
+  play(() => {
+    (_, ann, _) = stocked_lab()
+    _ = order(ann, "A R1")
+    for _ in 0..2 {
+      cancel_as(ann, 1)
+      wait(167h)
+      restore_as(ann, 1)
+    }
+  })
+}
+
+// Ann canceled comparison 1 at the epoch.
+fn state_with_cancellation() -> State {
+  var db = State {}, tx = saved_state.fake_tx("ann", Moment.epoch(), Role.scientist.rank())
+  candidate = Design { kind: :candidate, target: "", format: "", notes: "" }
+  db.designs.put("A", candidate)
+  db.designs.put("R1", Design { ..candidate, kind: :reference })
+  asked = NewOrder { about: Description { title: "Binding" }, choice: choice_of("A R1") }
+  number = orders.place(edit db, edit tx, asked)
+  orders.cancel(edit db, edit tx, calls.Seen.of(Standing { number, status: :waiting, run: none }))
+  db
+}
+
+test "the last moment of the 168 hours still counts, and the next doesn't" {
+  late_by = each(0ms, 1ms)
+  var db = state_with_cancellation()
+  var tx = saved_state.fake_tx("ann", Moment.epoch() + 168h + late_by, Role.scientist.rank())
+  expect (restore(edit db, edit tx, 1) fails _) == (late_by > 0ms)
+}
+
+// An earlier release only recorded a design that was edited before the cancellation.
+test "one that was canceled with no record of what it ordered isn't restored" {
+  var db = state_with_cancellation()
+  db.ordered_recipes.remove((1, each("A", "R1")))
+  var tx = saved_state.fake_tx("ann", Moment.epoch(), Role.scientist.rank())
+  expect restore(edit db, edit tx, 1) fails calls.CallError(e)
+    and e.message == "It was canceled before the app could restore comparisons."
+}
+
+test "a restored comparison tells of each edit since it was ordered, even while it was canceled" {
+  play(() => {
+    (manager, ann, _) = stocked_lab()
+    _ = order(ann, "A B C R1")
+    edit_design(manager, "A", it => { it.format = "IgG1" })
+    cancel_as(ann, 1)
+    edit_design(manager, "A", it => { it.format = "VHH" })
+    edit_design(manager, "B", it => { it.target = "" })
+    for target in ["EGFR", "HER2"] {
+      edit_design(manager, "C", it => { it.target = target })
+    }
+
+    for _ in 0..2 {
+      expect ann.send(Server.comparisons.one(1)).differences.is_empty()
+      restore_as(ann, 1)
+      expect ann.send(Server.comparisons.one(1)).differences == [
+        Difference { code: "A", aspect: :format, ordered: "Fab", made: "VHH" },
+        Difference { code: "B", aspect: :target, ordered: "HER2", made: "" },
+      ]
+      expect ann.send(Server.comparisons.mine())[0].differs
+      cancel_as(ann, 1)
+    }
+  })
+}
+
+test "it's refused if a design is retired or has changed kind, and names it" {
+  play(() => {
+    (manager, ann, _) = stocked_lab()
+    (run, _) = (open_run(manager, 3, day: 10), cancel_as(ann, order(ann, "A B R1")))
+    (code, other_kind) = each(("B", terms.Kind.reference), ("R1", terms.Kind.candidate))
+    manager.send(Server.catalog.set_retired(code, true))
+    expect restore_as(ann, 1) fails e and e.message == "{code} has been retired."
+    manager.send(Server.catalog.set_retired(code, false))
+    edit_design(manager, code, it => { it.kind = other_kind })
+    expect restore_as(ann, 1) fails e and e.message == "{code} is listed as a {other_kind.name}."
+    expect standing(ann, 1).status is :canceled and tubes_in(ann, run) == "- - -"
+  })
+}
+
+// ## Remakes
+
+// A and B have failed, and Ann has canceled #4, which was to remake both.
+fn lab_with_canceled_remake() -> Lab {
+  lab = locked_lab()
+  mark_as(lab.manager, [1, 2])
+  cancel_as(lab.ann, remake(lab.ann, 1, "A B"))
+  lab
+}
+
+test "a remake isn't restored while another of the same original has one of its candidates" {
+  play(() => {
+    Lab { ann, bo, .. } = lab_with_canceled_remake()
+    (_, _) = (remake(ann, 1, "B"), remake(bo, 2, "B"))
+    expect restore_as(ann, 4) fails e and e.message == "B is already in remake #5."
+    cancel_as(ann, 5)
+    restore_as(ann, 4)
+    expect restore_as(ann, 5) fails e and e.message == "B is already in remake #4."
+    expect waiting_list(ann) == [4, 6]
+  })
+}
+
+test "a remake is restored even if its marks have been taken back" {
+  play(() => {
+    Lab { manager, ann, .. } = lab_with_canceled_remake()
+    unmark_as(manager, [1, 2])
+    restore_as(ann, 4)
+    expect waiting_list(ann) == [4]
+  })
+}
+
+test "of restoring a remake and ordering another at once, just one is accepted" {
+  play(() => {
+    ann = lab_with_canceled_remake().ann
+    simulate(only: [], () => {
+      refused = tasks.map_index(2, i => if i == 0 {
+        restore_as(ann, 4) fails _
+      } else {
+        remake(ann, 1, "B") fails _
+      })
+
+      expect refused[0] != refused[1] and waiting_list(ann) == if refused[0] { [5] } else { [4] }
+    })
+  })
+}
