@@ -40,6 +40,7 @@
 .notes { margin: 0; max-width: 48rem; white-space: pre-wrap; overflow-wrap: anywhere }
 h1 { overflow-wrap: anywhere }
 #differences ul, #losses :is(ul, p) { max-width: none; margin: 0.25rem 0 0; overflow-wrap: anywhere }
+#canceled { flex-wrap: wrap; align-items: center; justify-content: space-between }
 .columns > .samples { flex-grow: 1.75 }
 .samples td.wrap { min-width: 0 } /* These columns give way, so that a tube has its one line. */
 .steps { display: grid; grid-template-columns: repeat(auto-fit, minmax(9rem, 1fr)); gap: 1rem 0.5rem; padding: 0; list-style: none }

@@ -1,5 +1,5 @@
 // Proves that the lab's queries keep its secrets. Nothing calls this code.
-import server/backend { User }
+import server/backend { Now, User }
 import server/private_rows { Private }
 import ./catalog
 import ./comparisons
@@ -7,6 +7,7 @@ import ./lab/comparison { Purpose }
 import ./order_form
 import ./orders { Choice }
 import ./remakes
+import ./restoring
 import ./roles { Role }
 import ./runs
 import ./state { State }
@@ -15,6 +16,7 @@ import ./state { State }
 pub proof fn newcomers_are_refused(
   db: State,
   user: User,
+  now: Now,
   number: Int,
   like: Int?,
   ticked: Text,
@@ -26,7 +28,7 @@ pub proof fn newcomers_are_refused(
   claim comparisons.one(user, db, number) fails _ and comparisons.mine(user, db) fails _
   claim order_form.starting_point(user, db, like, ticked) fails _
   claim order_form.forecast(user, db, choice) fails _
-  claim remakes.offer(user, db, number) fails _
+  claim remakes.offer(user, db, number) fails _ and restoring.offer(user, db, now, number) fails _
   claim runs.one(user, db, number) fails _ and runs.holding(user, db, number) fails _
   claim runs.unfinished(user, db) fails _ and runs.past(user, db) fails _
   claim runs.orders_in(user, db, number) fails _ and runs.waiting(user, db) fails _

@@ -1,6 +1,6 @@
 // Undoing a cancellation.
 import calls
-import server/backend { Tx }
+import server/backend { Now, Tx, User }
 import /share/terms { max_pending, time_to_restore }
 import ./access { Member }
 import ./account
@@ -33,6 +33,21 @@ fn deadline_for(
 
   access.check_is_canceler(member, by)
   deadline
+}
+
+// Whether there's a button. Pressing it can still be refused, for a reason that can be mended.
+pub type Offer = until(Moment) | withheld(reason: Text)
+
+// A screen asks again every few seconds for a query that takes `now`, so this isn't part of
+// `comparisons.one`.
+export query offer(user: User, db: State, now: Now, number: Int) -> Offer {
+  member = access.member(user)
+  comparison = access.comparison(db, member, number)
+  deadline = deadline_for(db, member, now, number, comparison) catch refusal {
+    return :withheld(refusal.message)
+  }
+
+  :until(deadline)
 }
 
 fn check_not_remade_since(db: State, member: Member, comparison: Comparison) {

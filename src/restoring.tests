@@ -1,13 +1,14 @@
 import tasks
+import test_tabs { css }
 import server/saved_state
-import server/scenarios { TestClient, wait }
+import server/scenarios { TestClient, becomes_true, wait }
 import ./account { signed_in }
 import ./catalog { Details, edit_design }
 import ./comparisons { Description, Standing }
 import ./differences { Difference }
 import ./failures { Lab, locked_lab, mark_as, unmark_as }
 import ./lab/design { Design }
-import ./main { play }
+import ./main { play, rows }
 import ./orders { NewOrder, cancel_as, choice_of, order, standing, stocked_lab, tubes_in }
 import ./people { invited }
 import ./production { lock_run, open_run }
@@ -168,5 +169,73 @@ test "of restoring a remake and ordering another at once, just one is accepted" 
 
       expect refused[0] != refused[1] and waiting_list(ann) == if refused[0] { [5] } else { [4] }
     })
+  })
+}
+
+// ## Through the page
+
+const button = css("#canceled button")
+
+test "the button says until when it's offered, and the screen then shows where it went"
+    with test_tabs {
+  play(() => {
+    (manager, ann, bo) = stocked_lab()
+    (_, _) = (open_run(manager, 4, day: 10), order(ann, "A R1"))
+    wait(26h)
+    tab = ann.open_tab("/comparisons/1")
+    expect tab.count(button) == 0
+    tab.click("Cancel comparison")
+    tab.click("Yes, cancel it")
+    expect tab.texts(button) == ["Restore until Mar 9, 2027, 11:00 AM"]
+    expect manager.open_tab("/comparisons/1").texts(css("#canceled > *"))
+      == ["ann canceled this on Mar 2, 2027.", not_theirs]
+
+    _ = order(bo, "B R1")
+    tab.click(button)
+    expect tab.count(css("#canceled")) == 0 and tab.texts(css("hgroup .badge")) == ["Scheduled"]
+    expect tab.texts(css(".steps .done"))
+      == ["Ordered Mar 1, 2027", "Placed in run 1 Start date Mar 10, 2027"]
+    expect rows(tab)
+      == ["A | Candidate | HER2 | Fab | 3", "R1 | Reference | 2 · shared with 1 other"]
+  })
+}
+
+test "a refusal is shown, and the button stays for another try" with test_tabs {
+  play(() => {
+    (manager, ann, _) = stocked_lab()
+    cancel_as(ann, order(ann, "A R1"))
+    manager.send(Server.catalog.set_retired("A", true))
+    tab = ann.open_tab("/comparisons/1")
+    tab.click(button)
+    expect tab.is_visible("A has been retired.") and tab.texts(css("hgroup .badge")) == ["Canceled"]
+
+    manager.send(Server.catalog.set_retired("A", false))
+    tab.click(button)
+    expect tab.texts(css("hgroup .badge")) == ["Waiting for room"]
+  })
+}
+
+const too_late = "It can't be restored, since it was canceled more than 7 days ago."
+
+test "the button leaves a screen that's open when the time runs out" with test_tabs {
+  play(() => {
+    (_, ann, _) = stocked_lab()
+    cancel_as(ann, order(ann, "A R1"))
+    wait(168h - 10s)
+    tab = ann.open_tab("/comparisons/1")
+    expect tab.count(button) == 1
+    expect becomes_true(15s, () => tab.is_visible(too_late)) and tab.count(button) == 0
+  })
+}
+
+test "a press restores it with no refusal, whatever the network does" with test_tabs {
+  play(() => {
+    (_, ann, _) = stocked_lab()
+    cancel_as(ann, order(ann, "A R1"))
+    tab = ann.open_tab("/comparisons/1")
+    tab.set_network(each(:lost_request(1), :lost_reply(1), :repeat(5s)), only: "restoring/restore")
+    tab.click(button)
+    expect not becomes_true(45s, () => tab.screen().contains("nothing to restore"))
+    expect tab.texts(css("hgroup .badge")) == ["Waiting for room"]
   })
 }

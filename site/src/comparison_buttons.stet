@@ -3,9 +3,11 @@ import calls
 import drafts
 import editing { Draft }
 import icons { Icon }
+import locale
 import widgets/dialog
 import ../../src/comparisons { Detail }
 import ../../src/orders
+import ../../src/restoring
 import ../../src/runs { Summary }
 import ./layout { Field, FormButtons, FormDialog }
 import ./losses { remake_with }
@@ -56,6 +58,20 @@ fn effect_of_canceling(number: Int, placed_in: Summary?) -> Text {
     freed
   } else {
     "{freed} {tubes(shared)} that others need will stay in place."
+  }
+}
+
+// The button that undoes a cancellation, or else why there's none.
+pub view RestoreButton(number: Int) {
+  live offer = Server.restoring.offer(number)
+
+  match @offer {
+    some(:until(deadline)) => <button class="primary screen-only" on.click={await Server.restoring.restore(number)}>
+      <Icon name={icons.undo_2}/>
+      <span>"Restore " <small>"until {locale.date_time(deadline)}"</small></span>
+    </button>
+    some(:withheld(reason)) => <span class="muted screen-only">{reason}</span>
+    none => {}
   }
 }
 

@@ -4,7 +4,7 @@ import extra/data_table
 import ../../share/terms { max_tubes }
 import ../../src/comparisons { Detail }
 import ../../src/runs { Summary }
-import ./comparison_buttons { ComparisonButtons }
+import ./comparison_buttons { ComparisonButtons, RestoreButton }
 import ./losses { Losses, Remakes, remake_with }
 import ./layout { Shell }
 import ./parts { KindBadge, StatusBadge }
@@ -36,10 +36,11 @@ view ComparisonScreen(number: Int) at "/comparisons/{number}" in Shell {
     <parts.Differences differences={@comparison.differences} verb={verb}/>
   }
   if @comparison.cancellation is some(canceled) {
-    <p class="alert">
+    <p id="canceled" class="alert full">
       <span>
         "{canceled.by} canceled this on " <time>{locale.moment_date(canceled.at)}</time> "."
       </span>
+      <RestoreButton number={number}/>
     </p>
   } else {
     <Progress comparison={@comparison} run={@run}/>
