@@ -43,6 +43,7 @@ h1 { overflow-wrap: anywhere }
 #canceled { flex-wrap: wrap; align-items: center; justify-content: space-between }
 .columns > .samples { flex-grow: 1.75 }
 .samples td.wrap { min-width: 0 } /* These columns give way, so that a tube has its one line. */
+.samples td.wrap .muted { white-space: nowrap }
 .steps { display: grid; grid-template-columns: repeat(auto-fit, minmax(9rem, 1fr)); gap: 1rem 0.5rem; padding: 0; list-style: none }
 .steps > li { display: grid; align-content: start; margin: 0; padding-top: 0.5rem; border-top: 4px solid var(--border); color: var(--muted-foreground); font-weight: 500 }
 .steps > .done { border-color: var(--primary); color: var(--foreground) }
