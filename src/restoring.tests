@@ -1,7 +1,7 @@
 import tasks
 import test_tabs { css }
 import server/saved_state
-import server/scenarios { TestClient, becomes_true, wait }
+import server/scenarios { TestClient, becomes_true, kill, start, wait }
 import ./account { signed_in }
 import ./catalog { Details, edit_design }
 import ./comparisons { Description, Standing }
@@ -14,6 +14,7 @@ import ./people { invited }
 import ./production { lock_run, open_run }
 import ./remakes { remake, waiting_list }
 import ./roles { Role }
+import ./runs
 
 with scenarios
 
@@ -237,5 +238,150 @@ test "a press restores it with no refusal, whatever the network does" with test_
     tab.click(button)
     expect not becomes_true(45s, () => tab.screen().contains("nothing to restore"))
     expect tab.texts(css("hgroup .badge")) == ["Waiting for room"]
+  })
+}
+
+// ## The ticket's first seven cases, which follow one another in one lab
+
+const affinity = Description { title: "Affinity", notes: "37 °C" }
+
+fn lab_of_two_orders() -> Lab {
+  manager = signed_in("admin")
+  manager.send(Server.catalog.add(["A", "B", "C", "D"], Details { kind: :candidate }))
+  manager.send(Server.catalog.add(["R1", "R2"], Details { kind: :reference }))
+  (ann, bo, cy) = (invited("ann").0, invited("bo").0, invited("cy").0)
+  _ = open_run(manager, 6, day: 10)
+  _ = ann.send(Server.orders.place(NewOrder { about: affinity, choice: choice_of("A B R1") }))
+  expect order(bo, "B C R1") == 2 and tubes_in(bo, 1) == "A B R1 C - -"
+  Lab { manager, ann, bo, cy }
+}
+
+// What this person's screen for a comparison has in these elements.
+fn shown(member: TestClient, number: Int, target: Str) -> List<Text> {
+  tab = member.open_tab("/comparisons/{number}")
+  texts = tab.texts(target)
+  tab.close()
+  texts
+}
+
+fn ann_restores_her_own(lab: Lab) {
+  Lab { manager, ann, bo, cy } = lab
+  ordered = ann.send(Server.comparisons.one(1))
+  cancel_as(ann, 1)
+  for other in [bo, manager] { expect restore_as(other, 1) fails e and e.kind is :forbidden }
+  expect order(cy, "D R1") == 3 and tubes_in(cy, 1) == "D B R1 C - -"
+
+  tab = ann.open_tab("/comparisons/1")
+  tab.click(button)
+  expect tab.texts(css("h1, hgroup .badge, .notes")) == ["Affinity", "Scheduled", "37 °C"]
+  expect tab.texts(css("tbody td:last-child"))
+    == ["5", "2 · shared with 1 other", "3 · shared with 2 others"]
+  expect not tab.screen().contains("canceled") and ann.send(Server.comparisons.one(1)) == ordered
+  tab.close()
+  expect restore_as(ann, 1) fails e
+    and e.message == "It isn't canceled, so there's nothing to restore."
+}
+
+fn the_manager_restores_bos(lab: Lab) {
+  Lab { manager, bo, .. } = lab
+  cancel_as(manager, 2)
+  expect tubes_in(bo, 1) == "D B R1 - A -"
+  expect shown(bo, 2, button).is_empty() and shown(manager, 2, button).size == 1
+  expect restore_as(bo, 2) fails e and e.message == not_theirs
+  restore_as(manager, 2)
+  expect tubes_in(bo, 1) == "D B R1 C A -" and bo.send(Server.comparisons.one(2)).is_mine
+}
+
+fn it_goes_in_another_run(lab: Lab) {
+  Lab { manager, ann, .. } = lab
+  cancel_as(ann, 1)
+  lock_run(manager, 1)
+  locked = ann.send(Server.runs.one(1))
+  _ = open_run(manager, 3, day: 20)
+  restore_as(ann, 1)
+  expect standing(ann, 1).run == 2 and tubes_in(ann, 2) == "A B R1"
+  expect ann.send(Server.runs.one(1)) == locked
+}
+
+fn bo_asks_twice_at_once(lab: Lab) {
+  Lab { bo, cy, .. } = lab
+  expect (order(bo, "C R2"), order(cy, "D R2")) == (4, 5) and waiting_list(cy) == [4, 5]
+  cancel_as(bo, 4)
+  kill()
+  start([])
+  refused = tasks.map_index(2, _ => restore_as(bo, 4) fails _)
+  expect refused[0] != refused[1] and waiting_list(cy) == [4, 5]
+}
+
+fn a_remake_is_restored(lab: Lab) {
+  Lab { manager, bo, .. } = lab
+  mark_as(manager, [4])
+  expect remake(bo, 2, "C") == 6
+  cancel_as(bo, 6)
+  tab = bo.open_tab("/comparisons/6")
+  tab.click(button)
+  expect waiting_list(bo) == [6, 4, 5] and bo.send(Server.runs.waiting())[0].is_remake
+  tab.click("Remake of #2")
+  expect rows(tab)[1] == "C | Candidate | 4 | Failed Lost In #6"
+  tab.close()
+}
+
+fn others_keep_the_room_that_they_got(lab: Lab) {
+  ann = lab.ann
+  cancel_as(ann, 1)
+  taken = ann.send(Server.runs.one(2))
+  expect taken.tubes.map(it => "{it.design} {it.needed_by.map(number => "#{number}").join(" ")}")
+    == ["C #6 #4", "R1 #6", "R2 #4"]
+  restore_as(ann, 1)
+  expect waiting_list(ann) == [1, 5] and ann.send(Server.runs.one(2)) == taken
+}
+
+fn the_catalog_and_the_clock_get_in_the_way(lab: Lab) {
+  Lab { manager, bo, cy, .. } = lab
+  cancel_as(bo, 4)
+  cancel_as(cy, 5)
+  manager.send(Server.catalog.set_retired("D", true))
+  expect restore_as(cy, 5) fails e and e.message == "D has been retired."
+  manager.send(Server.catalog.set_retired("D", false))
+  edit_design(manager, "R2", it => { it.kind = :candidate })
+  expect restore_as(cy, 5) fails e and e.message == "R2 is listed as a candidate."
+  edit_design(manager, "R2", it => { it.kind = :reference })
+
+  wait(167h)
+  restore_as(cy, 5)
+  expect waiting_list(cy) == [1, 5] and shown(bo, 4, button).size == 1
+  wait(2h)
+  expect shown(bo, 4, css("#canceled > *")) == ["bo canceled this on Mar 1, 2027.", too_late]
+  expect restore_as(bo, 4) fails e and e.message == too_late
+}
+
+test "comparisons are canceled and restored, while the lab goes on" with test_tabs {
+  play(() => {
+    lab = lab_of_two_orders()
+    ann_restores_her_own(lab)
+    the_manager_restores_bos(lab)
+    it_goes_in_another_run(lab)
+    bo_asks_twice_at_once(lab)
+    a_remake_is_restored(lab)
+    others_keep_the_room_that_they_got(lab)
+    the_catalog_and_the_clock_get_in_the_way(lab)
+  })
+}
+
+// This is the ticket's last case, and then the same with the manager canceling.
+test "it's refused while its scientist has 500 waiting" {
+  set_time_limit(2m)
+  play(() => {
+    (manager, ann, _) = stocked_lab()
+    for _ in 0..500 { _ = order(ann, "A R1") }
+    for canceler in [ann, manager] {
+      cancel_as(canceler, 1)
+      newest = order(ann, "A R1")
+      expect restore_as(canceler, 1) fails e
+        and e.message.starts_with("ann has 500 comparisons waiting or scheduled.")
+      cancel_as(ann, newest)
+      restore_as(canceler, 1)
+      expect waiting_list(ann) == List.filled_by(500, i => i + 1)
+    }
   })
 }
