@@ -2,17 +2,20 @@
 // rules in NOTES.md. After each step, all that the server shows has to match the model.
 import calls { Edit, Seen }
 import random
-import server/scenarios { TestClient, kill, start }
+import time
+import server/scenarios { TestClient, kill, start, wait }
 import /share/terms { CodeName, Kind, Label, Stage, Status }
+import ./account { signed_in }
 import ./catalog { Details, Entry }
 import ./comparisons { Description, Standing }
 import ./differences { Difference }
 import ./failures { mark_as, unmark_as }
 import ./main { play }
 import ./orders { Choice, NewOrder, standing, stocked_lab }
-import ./production { lock_run, march, open_run }
+import ./production { lock_run }
 import ./remakes
-import ./runs
+import ./restoring { restore_as }
+import ./runs { Plan }
 
 with scenarios
 
@@ -44,12 +47,13 @@ data ModelRun {
 }
 
 // `catalog` is the catalog as it was when this was ordered. A remake has its original's.
+// `canceled` has who did that, and how many hours ago.
 data ModelOrder {
   by: Person,
   choice: Choice,
   catalog: List<ModelDesign>,
   run: Int? = none,
-  is_canceled: Bool = false,
+  canceled: (Person, Int)? = none,
   original: Int? = none,
 }
 
@@ -70,6 +74,7 @@ fn as_stocked(code: CodeName) -> ModelDesign {
 }
 
 fn ModelOrder.codes(self) -> List<Text> { @choice.candidates + @choice.references }
+fn ModelOrder.is_canceled(self) -> Bool { @canceled is not none }
 fn ModelRun.is_open(self) -> Bool { @stage is :open and not @is_deleted }
 
 fn Model.design(self, code: Str) -> ModelDesign {
@@ -120,7 +125,7 @@ fn Model.remakable(self, original: Int) -> List<Text> {
   remakes = @remakes_of(original).map(number => copy @orders[number - 1])
   @lost(@orders[original - 1]).filter(code => {
     @offers([copy code], :candidate)
-      and remakes.all(it => it.is_canceled or not it.codes().has(code))
+      and remakes.all(it => it.is_canceled() or not it.codes().has(code))
   })
 }
 
@@ -130,7 +135,7 @@ fn Model.queue(self) -> List<Int> {
 }
 
 fn Model.status(self, order: ModelOrder) -> Status {
-  if order.is_canceled { return :canceled }
+  if order.is_canceled() { return :canceled }
   match @runs[(order.run else return :waiting) - 1].stage {
     :open => :scheduled
     :locked => :in_production
@@ -139,7 +144,7 @@ fn Model.status(self, order: ModelOrder) -> Status {
 }
 
 fn Model.differences(self, order: ModelOrder) -> List<Difference> {
-  if order.is_canceled { return [] }
+  if order.is_canceled() { return [] }
   var catalog = copy @designs
   if order.run is some(number) and @runs[number - 1].stage is not :open {
     catalog = @runs[number - 1].locked_catalog
@@ -193,6 +198,11 @@ type Pick = Int where 0 <= it < 8
 type Day = Int where 10 <= it <= 12
 type Tubes = Int where 2 <= it <= 7
 
+// These days are far enough off that none has passed, however many steps let time go by.
+fn plan_for(day: Int) -> Plan {
+  Plan { starts: time.Date.of(2099, 3, day) else panic("no such day") }
+}
+
 // There are few, so that an edit often puts back what was ordered.
 const targets: List<Label> = ["HER2", "", "EGFR"]
 const formats: List<Label> = ["Fab", "", "IgG1"]
@@ -210,6 +220,8 @@ type Step =
   | mark(Pick, Pick, Pick, has_reason: Bool)
   | unmark(Pick, Pick)
   | remake(Pick, Pick, by: Person?)
+  | restore(Pick, by: Person?)
+  | pass_85_hours
   | restart
 
 // Each of these takes a step on both sides, and checks that both allow it or both refuse.
@@ -238,9 +250,35 @@ fn Model.cancel(edit self, people: [TestClient], by: Person, number: Int) {
   } else if @status(order) is :waiting | :scheduled {
     people[Int(by)].send(canceling)
     for edit run in @runs { run.placed.retain(other => other != number) }
-    @orders[number - 1] = ModelOrder { ..order, run: none, is_canceled: true }
+    @orders[number - 1] = ModelOrder { ..order, run: none, canceled: (by, 0) }
   } else {
     expect people[Int(by)].send(canceling) fails e and e.kind is :invalid
+  }
+}
+
+// With no `by`, it's asked for by whoever canceled it.
+fn Model.restore(edit self, people: [TestClient], number: Int, by: Person?) {
+  order = copy @orders[number - 1]
+  person = by else (order.canceled?.0 else order.by)
+  asker = people[Int(person)]
+  has_button = order.canceled is some((canceler, hours)) and canceler == person and hours <= 168
+  if person == order.by or person is :manager {
+    expect (asker.send(Server.restoring.offer(number)) is :until(_)) == has_button
+  }
+
+  is_remade_elsewhere = order.original is some(original) and @remakes_of(original).any(other => {
+    it = @orders[other - 1]
+    not it.is_canceled() and it.choice.candidates.any(code => order.choice.candidates.has(code))
+  })
+
+  if has_button
+      and @offers(order.choice.candidates, :candidate)
+      and @offers(order.choice.references, :reference)
+      and not is_remade_elsewhere {
+    restore_as(asker, number)
+    @orders[number - 1].canceled = none
+  } else {
+    expect restore_as(asker, number) fails e and e.kind is :invalid | :forbidden
   }
 }
 
@@ -294,7 +332,7 @@ fn ModelRun.send(self, manager: TestClient, number: Int, step: RunStep) {
     :complete => manager.send(Server.production.complete(number))
     :delete => manager.send(Server.production.delete(number))
     :replan(day) =>
-      _ = manager.send(Server.production.replan(number, Edit.of(march(@day), march(day))))
+      _ = manager.send(Server.production.replan(number, Edit.of(plan_for(@day), plan_for(day))))
   }
 }
 
@@ -370,7 +408,7 @@ fn Model.take_step(edit self, people: [TestClient], step: Step) {
   match step {
     :open(capacity, day) => {
       @runs.push(ModelRun { tubes: List.filled(capacity, Text("")), day })
-      expect open_run(people[0], capacity, day) == @runs.size
+      expect people[0].send(Server.production.open(capacity, plan_for(day))) == @runs.size
     }
     :order(by, a, b, c, has_r1, as_listed) => {
       wanted = [a, b, c].map(pick => Text(codes[pick])) + [if has_r1 { "R1" } else { "R2" }]
@@ -411,6 +449,14 @@ fn Model.take_step(edit self, people: [TestClient], step: Step) {
       number = likely(@numbers(), pick, it => @has_failed_tube(@orders[it - 1]))
       @remake(people, number, candidates, by)
     }
+    :restore(pick, by) if not @orders.is_empty() =>
+      @restore(people, likely(@numbers(), pick, it => @orders[it - 1].is_canceled()), by)
+    :pass_85_hours => {
+      wait(85h)
+      for edit order in @orders {
+        if edit order.canceled is some(canceled) { canceled.1 += 85 }
+      }
+    }
     :restart => {
       kill()
       start([])
@@ -431,7 +477,8 @@ fn Model.expect_same_runs(self, member: TestClient) {
     }
 
     shown = member.send(Server.runs.one(i + 1))
-    expect (shown.stage, shown.plan, shown.capacity) == (run.stage, march(run.day), run.tubes.size)
+    expect (shown.stage, shown.plan, shown.capacity)
+      == (run.stage, plan_for(run.day), run.tubes.size)
     var tubes = List<(Int, Text, Kind, List<Int>)>()
     for position, code in run.tubes {
       if code != "" {
@@ -487,10 +534,13 @@ fn Model.expect_same_catalog(self, member: TestClient) {
 fn play_on_both(steps: List<Step>) {
   play(() => {
     (manager, ann, bo) = stocked_lab()
-    people = [manager, ann, bo]
+    var people: List<TestClient> = [manager, ann, bo]
     var model = Model { designs: codes.map(as_stocked) }
     for step in steps + [:restart] {
       model.take_step(people, step)
+
+      // A session ends after 30 days.
+      if step is :pass_85_hours { people = ["admin", "ann", "bo"].map(name => signed_in(name)) }
       model.expect_same_runs(people[2])
       model.expect_same_orders(people)
       model.expect_same_catalog(people[1])
@@ -507,7 +557,7 @@ test "the lab agrees with a plain model, before a restart and after" (steps: Lis
 fn busy_step(edit rng: random.Rng) -> Step {
   (a, b, c) = (Pick(rng.below(8)), Pick(rng.below(8)), Pick(rng.below(8)))
   (person, day, coin) = (Person.all[rng.below(3)], Day(10 + rng.below(3)), rng.below(2) == 0)
-  match rng.below(48) {
+  match rng.below(56) {
     0..=3 => :open(Tubes(3 + rng.below(5)), day)
     4..=18 => :order(person, a, b, c, has_r1: coin, as_listed: rng.below(4) > 0)
     19..=28 => :cancel(if coin { :manager } else { person }, a)
@@ -518,6 +568,8 @@ fn busy_step(edit rng: random.Rng) -> Step {
     36 | 37 => :on_design(a, is_reference: b == 0, :retire(coin))
     38 => :on_design(a, is_reference: b == 0, :change_kind)
     39..=46 => :on_design(a, is_reference: b < 3, if coin { :retarget(c) } else { :reformat(c) })
+    47..=53 => :restore(a, by: if b < 2 { person } else { none })
+    54 => :pass_85_hours
     else => :on_design(a, is_reference: b == 0, if coin { :add } else { :remove })
   }
 }
@@ -533,7 +585,7 @@ test "a busy lab agrees with the model" (seed: u64) {
 fn unlucky_step(edit rng: random.Rng) -> Step {
   (a, b, c) = (Pick(rng.below(8)), Pick(rng.below(8)), Pick(rng.below(8)))
   (low, coin) = (Pick(rng.below(4)), rng.below(2) == 0)
-  match rng.below(32) {
+  match rng.below(36) {
     0 | 1 => :open(Tubes(4 + rng.below(4)), Day(10 + rng.below(3)))
     2..=4 => :on_run(Pick(rng.below(2)), :lock)
     5 => :on_run(low, :complete)
@@ -541,6 +593,8 @@ fn unlucky_step(edit rng: random.Rng) -> Step {
     10 => :unmark(a, b)
     11..=17 =>
       :remake(a, if coin { 0 } else { b }, by: if c == 0 { Person.all[low % 3] } else { none })
+    18 | 19 => :cancel(:manager, Pick(rng.below(2)))
+    20 | 21 => :restore(low, by: none)
     else => busy_step(edit rng)
   }
 }
