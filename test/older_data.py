@@ -1,11 +1,12 @@
 #!/usr/bin/env python3
-"""Opens data that was saved before the app had failed tubes, marks a tube and orders a remake.
+"""Opens data that was saved before the app had failed tubes, marks a tube, orders a remake,
+and cancels and restores a comparison.
 
 The build of commit 2594dbf saved it. Run 1 is complete, with A, B and REFERENCE. It has #1, which
 is of A and B, and #2, which is of B. #3 is waiting. A's format was then changed from IgG1 to Fab.
 """
 import pathlib, tarfile
-from largest_lab import call, serving
+from largest_lab import call, cancel, serving
 
 
 def statuses():
@@ -36,3 +37,8 @@ with serving("data"):
     assert counts() == [("A", 1, 1), ("B", 0, 1), ("REFERENCE", 0, 1)]
     assert [it["number"] for it in call("runs/waiting")] == [4, 3]
     assert call("comparisons/one", number=4)["differences"] == told
+
+    waiting = call("comparisons/one", number=3)
+    cancel(3)
+    call("restoring/restore", number=3)
+    assert call("comparisons/one", number=3) == waiting
