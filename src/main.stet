@@ -41,7 +41,13 @@ claim never uses access.purpose except [
 
 // Only a new order, a new remake or a restored comparison is placed by itself. Any other mutation
 // has to go through the whole waiting list, in its order.
-claim never uses schedule.try_to_place except [schedule.place_waiting, orders.place, remakes.order, restoring.restore]
+claim never uses schedule.try_to_place except [
+  schedule.place_waiting,
+  orders.place,
+  remakes.order,
+  restoring.restore,
+]
+
 claim never uses rack.Rack.book except [schedule.try_to_place, order_form.forecast]
 
 fn main() {

@@ -14,7 +14,7 @@ import ./state { State }
 pub data Choice { candidates: List<Text> = [], references: List<Text> = [] }
 pub data NewOrder { about: Description, choice: Choice }
 
-spec fn are_on_offer(db: State, codes: [Text], kind: Kind) -> Bool {
+pub spec fn are_on_offer(db: State, codes: [Text], kind: Kind) -> Bool {
   every code in codes {
     db.designs.row(code) is some(design) and design.kind == kind and not design.is_retired
   }
@@ -183,6 +183,16 @@ spec fn leaves_others_tubes(before: State, after: State, canceled: Int) -> Bool 
 // An edit to the catalog passes over a canceled comparison, so what it ordered is put on record
 // now, in case it's restored. However many have been canceled, an edit then has no more to save.
 fn record_recipes(edit db: State, number: Int, codes: [Text]) {
+  claim identical(db, State { ..old db, ordered_recipes: db.ordered_recipes })
+  claim every code in codes { db.ordered_recipes.row((number, code)) is not none }
+  claim every other: Int, code: Text {
+    identical(db.ordered_recipes.row((other, code)), (old db).ordered_recipes.row((other, code)))
+      or (other == number
+        and (old db).ordered_recipes.row((other, code)) is none
+        and db.designs.row(code) is some(design)
+        and db.ordered_recipes.row((other, code)) == design.recipe())
+  }
+
   for code in codes {
     if db.ordered_recipes.has((number, code)) { continue }
     design = db.designs.get(code) else panic("what was ordered is in the catalog")
@@ -203,6 +213,13 @@ export mutation cancel(edit db: State, edit tx: Tx, seen: Seen<Standing>) {
     every number: Int {
       db.is_canceled(number) == (number == seen.value.number or (old db).is_canceled(number))
     }
+  }
+
+  // It leaves what's needed to restore it: who canceled it, when, and all that it ordered.
+  claim if succeeds {
+    db.comparisons.row(seen.value.number) is some(it)
+      and it.place == :canceled(by: tx.user_id, at: tx.now)
+      and db.has_all_on_record(seen.value.number, it)
   }
 
   // Leaving the waiting list makes no room, so it doesn't try the whole list, however long that is.

@@ -11,7 +11,7 @@ import ./roles { Role }
 import ./schedule
 import ./state { State }
 
-spec fn is_being_remade(db: State, original: Int, code: Str) -> Bool {
+pub spec fn is_being_remade(db: State, original: Int, code: Str) -> Bool {
   any number: Int {
     state.is_remaking(db.comparisons.row(number), original, code)
   }

@@ -7,8 +7,19 @@ import ./account
 import ./lab/comparison { Comparison }
 import ./orders
 import ./remakes
+import ./roles { Role }
 import ./schedule
 import ./state { State }
+
+spec fn is_theirs_to_undo(db: State, number: Int, user_id: Str, rank: Int, now: Moment) -> Bool {
+  db.comparisons.row(number) is some(it)
+    and it.place is :canceled(by, at)
+    and by == user_id
+    and now <= at + 168h
+    and (rank >= Role.manager.rank()
+      or (rank >= Role.scientist.rank() and it.scientist_id == user_id))
+    and db.has_all_on_record(number, it)
+}
 
 // Returns the last moment at which this member can restore a comparison, or says why they can't.
 fn deadline_for(
@@ -41,6 +52,11 @@ pub type Offer = until(Moment) | withheld(reason: Text)
 // A screen asks again every few seconds for a query that takes `now`, so this isn't part of
 // `comparisons.one`.
 export query offer(user: User, db: State, now: Now, number: Int) -> Offer {
+  claim (succeeds and result is :until(_)) == is_theirs_to_undo(db, number, user.id, user.role, now)
+  claim if succeeds and result is :until(last) {
+    db.comparisons.row(number)?.place is some(:canceled(_, at)) and last == at + 168h
+  }
+
   member = access.member(user)
   comparison = access.comparison(db, member, number)
   deadline = deadline_for(db, member, now, number, comparison) catch refusal {
@@ -50,7 +66,14 @@ export query offer(user: User, db: State, now: Now, number: Int) -> Offer {
   :until(deadline)
 }
 
+spec fn is_remade_since(db: State, comparison: Comparison) -> Bool {
+  comparison.remake_of is some(original)
+    and any code in comparison.candidates() { remakes.is_being_remade(db, original, code) }
+}
+
 fn check_not_remade_since(db: State, member: Member, comparison: Comparison) {
+  claim fails == is_remade_since(db, comparison)
+
   original = comparison.remake_of else return
   others = access.standing_remakes_of(db, member, original)
   for code in comparison.candidates() { remakes.check_in_none(others, code) }
@@ -67,6 +90,31 @@ fn check_under_limit(db: State, scientist_id: Str) {
 }
 
 export mutation restore(edit db: State, edit tx: Tx, number: Int) {
+  // Whoever canceled it can always restore it in time, unless one of these is in the way.
+  claim succeeds
+    == (is_theirs_to_undo(old db, number, old tx.user_id, old tx.role, old tx.now)
+      and (old db).comparisons.row(number) is some(it)
+      and orders.are_on_offer(old db, it.candidates(), :candidate)
+      and orders.are_on_offer(old db, it.references, :reference)
+      and not is_remade_since(old db, it)
+      and (old db).pending_count(it.scientist_id) < max_pending)
+
+  // It's the same comparison, placed as a new order would be.
+  claim if succeeds {
+    (old db).comparisons.row(number) is some(was)
+      and db.comparisons.row(number) is some(now)
+      and now == Comparison { ..was, place: now.place }
+      and schedule.is_placed_earliest(old db, db, number)
+  }
+
+  // Nobody loses a tube or a place, and no title, notes or record of what was ordered changes.
+  claim schedule.only_adds_tubes(old db, db)
+  claim db.comparisons.differs_only_at((old db).comparisons, number)
+  claim identical(db, State { ..old db, comparisons: db.comparisons, runs: db.runs })
+
+  claim if fails { identical(db, old db) }
+  claim if succeeds and (old db).is_valid() { db.is_valid() }
+
   member = access.acting_member(tx)
   comparison = access.comparison(db, member, number)
   _ = deadline_for(db, member, tx.now, number, comparison)
@@ -77,5 +125,8 @@ export mutation restore(edit db: State, edit tx: Tx, number: Int) {
 
   // Nobody who is waiting would fit anywhere, so this jumps no queue.
   db.comparisons.put(number, Comparison { ..comparison, place: :waiting })
+  spec waiting = db
+  prove if (old db).has_right_tubes() { db.has_right_tubes() }
   schedule.try_to_place(edit db, number)
+  proof schedule.placing_makes_no_room(waiting, db)
 }

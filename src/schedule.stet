@@ -24,7 +24,7 @@ pub fn earliest_with_room(runs: [(Int, Run)], designs: Designs) -> (Int, Run)? {
 }
 
 // Placing a comparison takes no tube from anyone, and only changes the tubes of an open run.
-spec fn only_adds_tubes(before: State, after: State) -> Bool {
+pub spec fn only_adds_tubes(before: State, after: State) -> Bool {
   every number: Int {
     if before.runs.row(number) is some(was) {
       after.runs.row(number) is some(now)

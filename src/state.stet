@@ -138,6 +138,9 @@ pub fn State.recipe_as_ordered(self, number: Int, code: Str) -> Recipe? {
 
 // Whether there's a record of the target and format that it ordered for each of its designs.
 pub fn State.has_all_on_record(self, number: Int, comparison: Comparison) -> Bool {
+  claim result
+    == every code in comparison.designs { @ordered_recipes.row((number, code)) is not none }
+
   comparison.designs.all(code => @ordered_recipes.has((number, code)))
 }
 

@@ -66,7 +66,10 @@ pub view RestoreButton(number: Int) {
   live offer = Server.restoring.offer(number)
 
   match @offer {
-    some(:until(deadline)) => <button class="primary screen-only" on.click={await Server.restoring.restore(number)}>
+    some(:until(deadline)) => <button
+      class="primary screen-only"
+      on.click={await Server.restoring.restore(number)}
+    >
       <Icon name={icons.undo_2}/>
       <span>"Restore " <small>"until {locale.date_time(deadline)}"</small></span>
     </button>
