@@ -37,3 +37,39 @@ Others, which may be as you want them:
 - **A manager's printout of a run has every comparison's title,** though the order form says that only its scientist and the managers can read it. That matters if the sheet goes to the bench or to a vendor.
 - **A remake's draft isn't put back if one of its candidates is retired meanwhile.** A, B and C were lost, and B was unticked. After C was retired and the page reloaded, B was ticked again, with a note that ended "You removed a row."
 - **Code names of 40 characters push a comparison's table sideways** at 1,280 pixels. "shared with 1 other" stays on one line, but its end and the Result column have to be scrolled to.
+
+## 2027-01-09, of 4ef5e77
+The code hasn't changed since the review above, so its two bugs are still open.
+
+**Tried** with the built server, by its calls and in Chromium:
+- Joining while invited or disabled, inviting someone again, and demoting a manager who has another's comparison open. Signing out with other tabs open, and with the server down.
+- An order and a catalog edit while the question about locking is open. Marks and edits while a remake's form is open, and an old draft of a design after another manager's edit. Sorting ticked tubes, double clicks, and a cancellation sent while the server is down.
+- Pasting up to 5,000 code names, ordering 384 from the catalog's ticks, odd dates and numbers of tubes, three time zones, each table's search, a phone's width, and printing long names.
+- Plain HTTP as on a local network, many tabs, and saves that the disk refuses.
+
+Nothing was ordered twice or locked unseen, no saved change was lost, and I found no bug in the server. I couldn't try backups, since `stet deploy docker` didn't run here.
+
+### Bugs
+None of these harms what's saved.
+
+**1. A printed tube list can lose its Result column, so a failed tube's row looks good.**
+- Input: list the candidate `RBD_VHH_round3_denovo_seed0412_T53A_001`, with the target `SARS_CoV_2_Spike_RBD_BA5` and the format `hIgG1_LALAPG_knob_His6`. Order it against R1, lock the run, and mark tube 1 as failed, with the reason "No expression". As a manager, print the run on upright A4.
+- Right answer: the row says Failed, with the reason, as it does on screen. A mark is "shown beside the tube list" (NOTES.md), and these names are within the limits.
+- What it did: the whole Result column was off the paper, and the table looked complete without it. Only the count and the drawing of the rack showed a failure. On US Letter, a sliver of the column was left. With a target and a format of 17 characters each, the reason was cut off mid-word.
+
+**2. Place order refuses a valid order if the last code name wasn't followed by Enter.**
+- Input: on the order form, give a title and choose the candidate A. Type or paste `R1` in References, wait five seconds, and click Place order.
+- Right answer: it's ordered. "Add designs" takes a last name that's left in the same way.
+- What it did: R1 became a chip, nothing was ordered, and it said "This form hasn't finished loading. Please try again." That happened in all ten tries, and in either picker. A second click works.
+
+**3. Searching People for a role, as it's shown, finds nobody.**
+- Input: Bo is a lab manager, and Cy is disabled. On People, search for `Lab manager`, and then for `Disabled`.
+- Right answer: Bo, and then Cy, since those are the words in their Role cells. An admin might check who has access in this way.
+- What it did: it listed nobody either time, though `manager` finds Bo. Likewise, `Retired` finds no retired design in the catalog.
+
+### For the owner to decide
+- **The Finished table doesn't show comparisons' numbers,** and searching it for `#2` finds nothing, though `2` does. Canceled comparisons with the same title, designs and day look alike there, and the ticket says that people go by the number.
+- **At a phone's width, a run's tube list has no targets or formats.** So a manager there can't check them in the list before locking it.
+- **A remake's form that hasn't been touched ticks a new loss by itself.** It was open with A, B and C ticked when a manager marked D, and D was then ticked too. Once a box has been changed by hand, a new loss is left unticked.
+- **A name that's twice in one paste is called taken.** Adding `mAb-1` and `MAB-1` together is rightly refused, but with "The code name mAb-1 is taken.", though it isn't in the catalog.
+- **A printed row can be split between two sheets,** in the middle of its code name. That was in a run of 384 tubes with long targets and formats, which took 51 sheets.
