@@ -1,8 +1,5 @@
 # Notes
 
-## Open questions
-- Should a canceled remake be restorable once one of its candidates is in another remake of the same original? The ticket lists no such refusal, but a candidate is never in two remakes. So it's refused, naming the candidate and the other remake, until that one is canceled.
-
 ## Rules that must always hold
 
 ### Who may see and do what
