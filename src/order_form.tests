@@ -1,7 +1,7 @@
 // An order has exactly the designs that its scientist typed, pasted or picked.
 import test_tabs { BrowserTab, css }
 import server/scenarios { TestClient }
-import /share/terms { CodeName }
+import /share/terms { CodeName, Kind }
 import ./account { signed_in }
 import ./catalog { Details }
 import ./main { play }
@@ -83,5 +83,114 @@ test "a suggestion is chosen by the arrow keys and Enter, or by a click" {
     tab.click(suggestion("KES-30"))
     tab.click("Place order")
     expect ordered(ann) == ["KES-40 KES-30 against R1"]
+  })
+}
+
+// ## Any way of filling in a list
+
+// Whole names, parts of names, a target and nothing. A name is shown as the catalog writes it.
+table Typed     | text: Str | shown: Str {
+  on_offer      | "KES-1"   | "KES-1"
+  in_lower_case | " kes-1 " | "KES-1"
+  a_reference   | "r1"      | "R1"
+  retired       | "kes-2"   | "KES-2"
+  either_kind   | "KES-3"   | "KES-3"
+  part          | "1"       | "1"
+  target        | "her2"    | "her2"
+  nothing       | ""        | ""
+}
+
+type Ending =
+  | enter
+  | comma
+  | leave
+  | paste
+  | hover_and_enter
+  | arrow_and_comma
+  | arrow_and_leave
+  | arrow_retype_and_enter
+  | arrow_to_first
+  | arrow_to_last
+  | click_last
+
+type Entries = List<(Typed, Ending)> where 1 <= it.size <= 6
+
+// Returns the code name that this asks for, or "" for none.
+fn ask_for(tab: BrowserTab, list: Str, typed: Typed, ending: Ending) -> Text {
+  tab.click(list)
+  if ending is :paste { tab.paste(list, "{typed.text}\n") } else { tab.type(list, typed.text) }
+  offered = tab.texts(css("[role=option] .code"))
+  match ending {
+    :paste => {}
+    :comma => tab.press(",")
+    :leave => tab.focus("Title")
+    _ if offered.is_empty() => tab.press(",")
+    :enter => tab.press("enter")
+    :hover_and_enter => {
+      tab.hover(suggestion(offered[0]))
+      tab.press("enter")
+    }
+    :arrow_and_comma => for key in ["down", ","] { tab.press(key) }
+    :arrow_and_leave => for key in ["down", "tab"] { tab.press(key) }
+    :arrow_retype_and_enter => for key in ["down", "x", "backspace", "enter"] { tab.press(key) }
+    :arrow_to_first => {
+      for key in ["down", "enter"] { tab.press(key) }
+      return offered[0]
+    }
+    :arrow_to_last => {
+      for key in ["up", "enter"] { tab.press(key) }
+      return offered[offered.size - 1]
+    }
+    :click_last => {
+      tab.click(suggestion(offered[offered.size - 1]))
+      return offered[offered.size - 1]
+    }
+  }
+
+  Text(typed.shown)
+}
+
+fn check_orders_what_was_asked(kind: Kind, entries: [(Typed, Ending)]) {
+  (manager, ann) = lookalike_lab()
+  (list, other_list, other) = match kind {
+    :candidate => ("Designs to test", "References", "R10")
+    :reference => ("References", "Designs to test", "B")
+  }
+
+  tab = titled_form(ann)
+  tab.type(other_list, "{other},")
+  tab.press("escape")
+  var asked = List<Text>()
+  for (typed, ending) in entries {
+    code = ask_for(tab, list, typed, ending)
+    if not code.is_empty() and not asked.has(code) { asked.push(code) }
+    expect tab.texts(css(".{kind.name} .chip .code")) == asked
+  }
+
+  tab.press_in("Place order", "enter")
+  on_offer =
+    manager.send(Server.catalog.list()).filter(it => it.details.kind == kind and not it.is_retired)
+  if asked.is_empty() or asked.any(code => not on_offer.any(it => it.code == code)) {
+    expect ordered(ann) == [] and tab.count(css(".{kind.name} .field-error")) == 1
+  } else {
+    expect ordered(ann) == match kind {
+      :candidate => ["{asked.join(" ")} against {other}"]
+      :reference => ["{other} against {asked.join(" ")}"]
+    }
+  }
+}
+
+test "an order has just what was typed, pasted or picked, or is refused" (
+  kind: Kind,
+  entries: Entries,
+) {
+  set_time_limit(3m)
+  play(() => check_orders_what_was_asked(kind, entries))
+}
+
+test "that holds for each way of ending part of a name, or an empty field" {
+  set_time_limit(3m)
+  play(() => {
+    check_orders_what_was_asked(:candidate, [(each(Typed.part, Typed.nothing), each(Ending.all))])
   })
 }
