@@ -16,6 +16,9 @@
 - Only its scientist or a lab manager can cancel a comparison, or read its title and notes.
 - Nobody undoes someone else's cancellation, not even a manager or the comparison's scientist.
 
+### Ordering
+- An order has exactly the designs that its scientist typed, pasted or picked.
+
 ### Tubes
 - A comparison is never split across runs: all of its designs and references have a tube in the one run that it's in.
 - Each distinct design takes exactly one tube in a run, however many comparisons need it.
@@ -81,6 +84,7 @@
 - A comparison has no notice or mark of a difference while it's canceled. None comes from editing a design's kind or notes, or from an edit that was made before the app had notices.
 - A lock is refused if the tube list, the start date or the label isn't as the manager saw it, and a cancellation if the comparison has since been placed. They can look and press again.
 - Changing a run's start date changes which run is filled first from then on. Nothing that's placed is moved.
+- In the order form's lists, Enter takes exactly what was typed, in any capitals, as a comma does, even if it's part of a name or a target. A suggestion is only chosen by a click, or by the arrow keys and then Enter.
 - A comparison has at most 384 designs, counting its references.
 - An unsent order or remake, and what's typed about a design or a comparison, stays on the device until it's sent or discarded, or its person signs out.
 - A mark's reason is optional, and has up to 200 characters. The whole lab sees it, with who marked the tube and when, and color isn't the only sign. Marking a tube again replaces all three, even with no reason.

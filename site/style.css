@@ -63,6 +63,7 @@ h1 { overflow-wrap: anywhere }
 .draft:has(> button) { padding: 0.75rem 1rem; border: 1px solid var(--border); border-radius: var(--radius) }
 .draft > button + button { margin-inline-start: 0.5rem }
 
+[role=option]:has(> .as-typed) { display: none }
 .picker .chip .code { color: var(--kind) }
 .picker .chip .unknown { color: var(--destructive); text-decoration: line-through }
 

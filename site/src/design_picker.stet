@@ -33,7 +33,7 @@ pub view DesignPicker(
       allows_custom={true}
       placeholder={if @chosen.is_empty() { "Search the catalog, or paste code names" }}
       chosen={@chosen.map(option)}
-      options={@offered.map(option)}
+      options={after_typed(@search, @offered)}
       on.search={@search = value}
       on.change={@codes.set(as_listed(value, entries))}
     >
@@ -41,7 +41,7 @@ pub view DesignPicker(
         <span class="code" class.unknown={not @on_offer.has(picked.value)}>{picked.label}</span>
       }
       view row(found) {
-        <span class="code">{found.label}</span>
+        <span class="code" class.as-typed={found.value.is_empty()}>{found.label}</span>
         if @on_offer.get(found.value) is some(entry) {
           <small class="muted">"{entry.details.target} {entry.details.format}"</small>
         }
@@ -58,7 +58,15 @@ pub view DesignPicker(
 
 fn option(code: Text) -> Option { Option { value: code, label: code } }
 
-// A code name that's typed in full comes first, so that Enter picks it and not a longer one.
+// A MultiSelect always starts at its first option, which is the one that Enter takes. So what was
+// typed goes first, and the style sheet hides it. It has no value, since the list would leave it
+// out if that were already chosen.
+fn after_typed(typed: Str, offered: [Text]) -> List<Option> {
+  if offered.is_empty() { return [] }
+  [Option { value: "", label: unicode.trim(typed) }] + offered.map(option)
+}
+
+// A code name that's typed in full comes first, so that longer ones don't crowd it out.
 fn matching(entries: [Entry], search: Str) -> List<Text> {
   found = entries.filter(it => text_search.contains("{it.code} {it.details.target}", search.trim()))
   var codes = found.map(it => copy it.code)
@@ -68,10 +76,11 @@ fn matching(entries: [Entry], search: Str) -> List<Text> {
   codes
 }
 
-// A pasted code name may be in other capitals than the catalog's.
+// A typed or pasted code name may be in other capitals than the catalog's.
 fn as_listed(picked: [Option], entries: [Entry]) -> List<Text> {
   listed = Map.of(entries, it => (unicode.name_key(it.code), copy it.code))
-  Set.of(picked.map(it => Text(listed.get(unicode.name_key(it.value)) else it.value))).keys()
+  codes = picked.map(it => Text(listed.get(unicode.name_key(it.label)) else it.label))
+  Set.of(codes.filter(code => not code.is_empty())).keys()
 }
 
 fn open_run_with(code: Str, unfinished: [Summary]) -> Int? {
