@@ -1,6 +1,6 @@
 // An order has exactly the designs that its scientist typed, pasted or picked.
 import test_tabs { BrowserTab, css }
-import server/scenarios { TestClient }
+import server/scenarios { TestClient, wait }
 import /share/terms { CodeName, Kind }
 import ./account { signed_in }
 import ./catalog { Details }
@@ -83,6 +83,30 @@ test "a suggestion is chosen by the arrow keys and Enter, or by a click" {
     tab.click(suggestion("KES-30"))
     tab.click("Place order")
     expect ordered(ann) == ["KES-40 KES-30 against R1"]
+  })
+}
+
+test "one click places an order whose last name is still in its field, or says why not" {
+  play(() => {
+    (_, ann) = lookalike_lab()
+    pause = each(0s, 5s)
+    for (references, list, left) in [
+      ("", "References", "r1"),
+      ("R1,", "Designs to test", "B"),
+      ("R1,", "Designs to test", "KES-2"),
+    ] {
+      tab = titled_form(ann)
+      enter(tab, "Designs to test", "A")
+      tab.type("References", references)
+      tab.type(list, left)
+      wait(pause)
+      tab.click("Place order")
+      expect tab.texts(css(".field-error, .form-error"))
+        == if left == "KES-2" { ["KES-2 has been retired."] } else { [] }
+      tab.close()
+    }
+
+    expect ordered(ann) == ["A B against R1", "A against R1"]
   })
 }
 
