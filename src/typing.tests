@@ -1,11 +1,15 @@
-// Whatever someone puts in a long form stays until they send it or press Cancel.
+// Whatever someone puts in a long form stays until they send it or press Cancel, and one press
+// sends it.
 import test_tabs { BrowserTab, css }
 import server/scenarios { wait }
+import /share/terms { CodeName, Kind }
 import ./account { sign_in_by_form, signed_in }
+import ./catalog { Details }
 import ./comparisons
 import ./failures { locked_lab, mark_as }
 import ./main { play }
 import ./orders { order, stocked_lab }
+import ./production { open_run }
 
 with scenarios, test_tabs
 
@@ -151,5 +155,70 @@ test "a remake's form keeps what's ticked until it's sent" {
     tab.click("Order remake")
     tab.visit("/comparisons/1/remake")
     expect ["A", "B", "C"].map(code => tab.is_checked(code)) == [false, true, false]
+  })
+}
+
+// ## One press sends a form
+
+// A person holds the button down for a moment, and misses it if it moves meanwhile.
+fn press_slowly(tab: BrowserTab, button: Str) {
+  tab.hover(button)
+  tab.pointer_down()
+  wait(500ms)
+  tab.pointer_up()
+  wait(10s)
+}
+
+test "one press sends a form with the name that's left in any of its pickers, in any window" {
+  set_time_limit(3m)
+  play(() => {
+    (form, picker, kind) = each(
+      (Form.order, "Designs to test", Kind.candidate),
+      (Form.order, "References", Kind.reference),
+      (Form.new_designs, "Code names", Kind.candidate),
+    )
+
+    // These chips take a line each, and ordering them gives the forecast a rack to draw.
+    (first, last) = (CodeName("W".repeat(40)), CodeName("M".repeat(40)))
+    tab = form.filled_in()
+    manager = signed_in("admin")
+    if form is :order {
+      manager.send(Server.catalog.add([first, last], Details { kind }))
+    }
+
+    _ = open_run(manager, 6, day: 10)
+    tab.resize(each(1280, 390), 1200)
+    wait(10s)
+    tab.type(picker, "{first},")
+    tab.type(picker, last)
+    press_slowly(tab, form.sent_by)
+
+    if form is :order {
+      mine = manager.send(Server.comparisons.mine())
+      expect mine.size == 2 and (mine[0].candidates + mine[0].references).has(last)
+    } else {
+      expect manager.send(Server.catalog.list()).any(it => it.code == last)
+    }
+  })
+}
+
+test "one press sends an order or a remake, whatever becomes of its forecast" {
+  play(() => {
+    lab = locked_lab()
+    mark_as(lab.manager, [4])
+    _ = open_run(lab.manager, 8, day: 20)
+    (path, dropped, button) = each(
+      ("/order?like=1", "Remove: B", "Place order"),
+      ("/comparisons/1/remake", "B", "Order remake"),
+    )
+    tab = lab.ann.open_tab(path)
+    tab.set_network(
+      each(:late_reply(300ms), :late_reply(1500ms), :lost_reply(1000)),
+      only: "order_form/forecast",
+    )
+    tab.click(dropped)
+    press_slowly(tab, button)
+    expect lab.ann.send(Server.comparisons.mine()).map(it => it.candidates.join(" "))
+      == ["A C", "A B C"]
   })
 }
