@@ -85,6 +85,7 @@
 - A lock is refused if the tube list, the start date or the label isn't as the manager saw it, and a cancellation if the comparison has since been placed. They can look and press again.
 - Changing a run's start date changes which run is filled first from then on. Nothing that's placed is moved.
 - In the order form's lists, Enter takes exactly what was typed, in any capitals, as a comma does, even if it's part of a name or a target. A suggestion is only chosen by a click, or by the arrow keys and then Enter.
+- One click on Place order sends the order once, with any name that's still in its field. If that can't be ordered, it says why and orders nothing. Neither an order nor a remake waits for its forecast.
 - A comparison has at most 384 designs, counting its references.
 - An unsent order or remake, and what's typed about a design or a comparison, stays on the device until it's sent or discarded, or its person signs out.
 - A mark's reason is optional, and has up to 200 characters. The whole lab sees it, with who marked the tube and when, and color isn't the only sign. Marking a tube again replaces all three, even with no reason.

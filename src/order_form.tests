@@ -1,11 +1,12 @@
 // An order has exactly the designs that its scientist typed, pasted or picked.
 import test_tabs { BrowserTab, css }
-import server/scenarios { TestClient, wait }
+import server/scenarios { TestClient, becomes_true, wait }
 import /share/terms { CodeName, Kind }
 import ./account { signed_in }
 import ./catalog { Details }
+import ./failures { locked_lab, mark_as }
 import ./main { play }
-import ./orders { tubes_in }
+import ./orders { order, tubes_in }
 import ./people { invited }
 import ./production { open_run }
 
@@ -107,6 +108,26 @@ test "one click places an order whose last name is still in its field, or says w
     }
 
     expect ordered(ann) == ["A B against R1", "A against R1"]
+  })
+}
+
+test "a form's forecast follows the runs and the catalog, and comes back after an outage" {
+  play(() => {
+    lab = locked_lab()
+    mark_as(lab.manager, [4])
+    tab = lab.ann.open_tab(each("/order?like=1", "/comparisons/1/remake"))
+    expect tab.has_text(css("aside"), "No open run has room")
+    _ = open_run(lab.manager, 8, day: 20)
+    expect becomes_true(15s, () => tab.texts(css(".forecast dd")) == ["4", "0"])
+
+    tab.set_network(:lost_reply(1000), only: "order_form/forecast")
+    _ = order(lab.bo, "D R1")
+    expect becomes_true(1m, () => tab.has_text(css("aside"), "The server can't be reached."))
+    tab.set_network(:ok)
+    expect becomes_true(15s, () => tab.texts(css(".forecast dd")) == ["3", "1"])
+
+    lab.manager.send(Server.catalog.set_retired("R1", true))
+    expect becomes_true(15s, () => tab.texts(css("aside .alert")) == ["R1 has been retired."])
   })
 }
 

@@ -1,7 +1,34 @@
 // Says which run an order would go in just now, and why no earlier one.
+import ../../src/catalog { Entry }
 import ../../src/order_form { Forecast }
+import ../../src/orders { Choice }
+import ../../src/runs { Summary }
 import ./parts { tubes }
 import ./rack_view { RackView }
+
+// The last forecast that has come, or why there's none. It isn't a live query, because a form
+// can't be sent while one of those is loading. So it asks again whenever the catalog or a run
+// changes.
+pub helper forecasting(choice: Choice, entries: List<Entry>, unfinished: List<Summary>) {
+  pub var value: Forecast? = none
+  pub var problem: Text? = none
+
+  task ask {
+    restart on choice, entries, unfinished
+
+    loop {
+      @value = await Server.order_form.forecast(choice) catch failure {
+        @problem = failure.message
+        if failure.kind is not :unreachable | :failed { return }
+        await sleep(3s)
+        continue
+      }
+
+      @problem = none
+      return
+    }
+  }
+}
 
 pub view ForecastPanel(forecast: Forecast) {
   <div class="stack forecast" role="status">

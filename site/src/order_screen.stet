@@ -1,5 +1,4 @@
 // Where a scientist puts a comparison together, and sees which run it would go in.
-import calls
 import drafts
 import editing { Draft }
 import router
@@ -10,7 +9,7 @@ import ../../src/order_form
 import ../../src/orders { Choice, NewOrder }
 import ../../src/runs
 import ./design_picker { DesignPicker }
-import ./forecast_panel { ForecastPanel }
+import ./forecast_panel { ForecastPanel, forecasting }
 import ./layout { Field, Shell }
 
 // `like` is an earlier comparison to start from. `designs` has the code names that were ticked in
@@ -25,8 +24,7 @@ view OrderScreen(like: Int? = none, designs: Text = "") at "/order" in Shell {
   })
 
   live choice = @draft.choice.value() else Choice {}
-  live latest = Server.order_form.forecast(@choice)
-  live forecast = calls.keep_previous(@latest)
+  live forecast = forecasting(@choice, @entries, @unfinished)
 
   <title>"Order a comparison"</title>
   <header>
@@ -79,8 +77,8 @@ view OrderScreen(like: Int? = none, designs: Text = "") at "/order" in Shell {
     </div>
     <aside class="card stack">
       <h2>"Where it would go"</h2>
-      if @latest.failure is some(problem) {
-        <p class="alert danger">{problem.message}</p>
+      if @forecast.problem is some(problem) {
+        <p class="alert danger">{problem}</p>
       } else if @forecast.value is some(known) and known.design_count > 0 {
         <ForecastPanel forecast={known}/>
       } else {

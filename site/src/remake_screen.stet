@@ -4,17 +4,20 @@ import drafts
 import editing { Draft }
 import router
 import widgets/toasts
+import ../../src/catalog
 import ../../src/comparisons
-import ../../src/order_form
 import ../../src/orders { Choice }
 import ../../src/remakes { Candidate }
-import ./forecast_panel { ForecastPanel }
+import ../../src/runs
+import ./forecast_panel { ForecastPanel, forecasting }
 import ./layout { Shell }
 import ./parts
 
 view RemakeScreen(number: Int) at "/comparisons/{number}/remake" in Shell {
   live original = await Server.comparisons.one(number)
   live offer = await Server.remakes.offer(number)
+  live entries = await Server.catalog.list()
+  live unfinished = await Server.runs.unfinished()
   live remakable = @offer.candidates.filter(it => it.problem is none).map(it => copy it.code)
   var draft = Draft<List<Text>>.blank().preset((edit new) => new.set(@remakable))
 
@@ -22,9 +25,8 @@ view RemakeScreen(number: Int) at "/comparisons/{number}/remake" in Shell {
   live decision = calls.deciding_on(@offer.differences)
   live differences =
     @offer.differences.filter(it => @chosen.has(it.code) or @offer.references.has(it.code))
-  live latest =
-    Server.order_form.forecast(Choice { candidates: @chosen, references: @offer.references })
-  live forecast = calls.keep_previous(@latest)
+  live choice = Choice { candidates: @chosen, references: @offer.references }
+  live forecast = forecasting(@choice, @entries, @unfinished)
 
   <title>"Order a remake"</title>
   <header>
@@ -62,8 +64,8 @@ view RemakeScreen(number: Int) at "/comparisons/{number}/remake" in Shell {
       <h2>"Where it would go"</h2>
       if @chosen.is_empty() {
         <p class="muted">"Choose some lost candidates to see which run has room."</p>
-      } else if @latest.failure is some(problem) {
-        <p class="alert danger">{problem.message}</p>
+      } else if @forecast.problem is some(problem) {
+        <p class="alert danger">{problem}</p>
       } else if @forecast.value is some(known) {
         <ForecastPanel forecast={known}/>
       }
