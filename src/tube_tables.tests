@@ -1,25 +1,25 @@
 // A run's tube list and a comparison's table show all that they have, on screen and on paper.
 import test_tabs { BrowserTab, css }
-import server/scenarios
-import /share/terms { CodeName, Label, Reason }
+import unicode
+import server/scenarios { TestClient, anonymous, checkpoint }
+import /share/terms { CodeName, Label, Reason, Title }
+import ./account { UserName, mailed_code, signed_in }
 import ./catalog { Details }
 import ./failures { mark_as }
 import ./main { play, rows }
 import ./order_form { lookalike_lab }
 import ./orders { Choice, NewOrder }
-import ./production { lock_run }
+import ./production { lock_run, march }
+import ./remakes { remake }
+import ./runs { Plan }
 import ./comparisons { Description }
+import ./people
+import ./reset
 
 with scenarios, test_tabs
 
 // Upright A4, which is narrower than US Letter, less the margins that Chromium leaves.
 const a4_width = 718
-
-fn printed(tab: BrowserTab, width: Int) -> BrowserTab {
-  tab.resize(width, 1000)
-  tab.set_printing(true)
-  tab
-}
 
 fn is_all_in_sight(tab: BrowserTab) -> Bool {
   not tab.overflows_horizontally(css("html, .data-table, th, td"))
@@ -51,14 +51,95 @@ test "long names don't push a failed tube's result out of sight, or off the pape
     lock_run(manager, 1)
     mark_as(manager, [1], reason)
 
-    for (tab, result) in [
-      (ann.open_tab("/comparisons/1"), "Failed"),
-      (manager.open_tab("/runs/1"), "Failed {reason}"),
-      (printed(manager.open_tab("/runs/1"), a4_width), "Failed {reason}"),
+    for (person, path, is_printing, result) in [
+      (ann, "/comparisons/1", false, "Failed"),
+      (manager, "/runs/1", false, "Failed {reason}"),
+      (manager, "/runs/1", true, "Failed {reason}"),
     ] {
+      tab = person.open_tab(path)
+      tab.resize(if is_printing { a4_width } else { 1280 }, 1000)
+      tab.set_printing(is_printing)
       expect is_all_in_sight(tab)
       expect rows(tab)[0].contains("{code} | Candidate | {target} | {format}")
       expect tab.texts(css("tbody tr:first-child td:last-child"))[0].starts_with(result)
+    }
+  })
+}
+
+// ## Any mix of short and long text
+
+// The ways that text can be as wide as it's allowed to be.
+table Filler | piece: Str {
+  wide       | "W"
+  cjk        | "抗"
+  widest     | "\u{fdfd}"
+  words      | "Wow word "
+  hyphenated | "Anti-HER2-"
+}
+
+fn Filler.text(self, length: Int) -> Text {
+  unicode.first_graphemes(@piece.repeat(length), length - 1) + "W"
+}
+
+// Whether the first row's cell in this column is on one line.
+fn is_on_one_line(tab: BrowserTab, column: Str) -> Bool {
+  position = tab.texts(css("th")).find(column) else panic("no such column")
+  tab.bounding_box(css("tbody tr:first-child td:nth-child({position + 1}) > span")).height < 24.0
+}
+
+// Tube 1 has short names, and all other text is as long as it can be. Both tubes are shared, and
+// have failed. Returns the manager who ordered and marked them.
+fn crowded_lab(filler: Filler) -> TestClient {
+  manager = signed_in("admin")
+  first = CodeName("KESTREL-ROUND-3-001")
+  long = CodeName(filler.text(40))
+  label = Label(filler.text(60))
+  short = Details { kind: :candidate, target: "PD-L1", format: "IgG1-Fc" }
+  manager.send(Server.catalog.add([first], short))
+  manager.send(Server.catalog.add([long], Details {
+    kind: :reference,
+    target: label,
+    format: label,
+  }))
+
+  _ = manager.send(Server.production.open(384, Plan { ..march(10), label }))
+
+  since = checkpoint()
+  manager.send(Server.people.invite(UserName(filler.text(100)), "meg@example.com", :manager))
+  anonymous().send(Server.reset.set_password(mailed_code("meg", since), "a-password"))
+  meg = signed_in("meg")
+  for _ in 0..2 {
+    _ = meg.send(Server.orders.place(NewOrder {
+      about: Description { title: Title(filler.text(120)) },
+      choice: Choice { candidates: [first], references: [long] },
+    }))
+  }
+
+  lock_run(meg, 1)
+  mark_as(meg, [1, 2], Reason(filler.text(200)))
+  _ = remake(meg, 1, first)
+  meg
+}
+
+test "every column is in sight whatever the text, and short names stay on one line" {
+  set_time_limit(3m)
+  play(() => {
+    tab = crowded_lab(each(Filler.all)).open_tab("/")
+    for (path, columns) in [
+      ("/runs/1", "Tube Design Kind Target Format Needed by Result"),
+      ("/comparisons/1", "Design Kind Target Format Tube Result"),
+    ] {
+      tab.visit(path)
+
+      // The last is A4 with margins of 2 cm.
+      for (is_printing, width) in [(false, 1280), (true, a4_width), (true, 640)] {
+        tab.resize(width, 1000)
+        tab.set_printing(is_printing)
+        expect is_all_in_sight(tab) and tab.texts(css("th")).join(" ").trim() == columns
+        expect ["Design", "Target", "Format"].all(column => is_on_one_line(tab, column))
+        if path == "/comparisons/1" and not is_printing { expect is_on_one_line(tab, "Tube") }
+        expect tab.count(css("td .badge", text: "Failed")) == 2
+      }
     }
   })
 }

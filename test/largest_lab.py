@@ -6,7 +6,8 @@ Then one person orders all that they can, and the lab has to go on working.
 import contextlib, csv, datetime, http.cookiejar, json, os, subprocess, time, urllib.error, urllib.request, uuid
 
 URL = os.environ["URL"]
-opener = urllib.request.build_opener(urllib.request.HTTPCookieProcessor(http.cookiejar.CookieJar()))
+cookies = http.cookiejar.CookieJar()
+opener = urllib.request.build_opener(urllib.request.HTTPCookieProcessor(cookies))
 slowest = {}
 codes = [f"KESTREL-ROUND-3-{i:05}" for i in range(5000)]
 
