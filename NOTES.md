@@ -50,6 +50,7 @@
 ### Failed tubes
 - Only a filled tube of a locked or complete run can be marked as failed. If one of several can't be marked, none is.
 - A mark is a result, and changes nothing that was locked. It's shown beside the tube list, and isn't in either CSV file.
+- A failed tube's row in a tube list says so, on screen and on paper.
 - A comparison is never called Ready while one of its tubes is marked as failed. Once its run is complete, it's Incomplete instead.
 - A comparison's candidate is lost while its own tube is marked, or the tube of any of that comparison's references. Kinds are as they were ordered.
 
@@ -90,6 +91,8 @@
 - An unsent order or remake, and what's typed about a design or a comparison, stays on the device until it's sent or discarded, or its person signs out.
 - A mark's reason is optional, and has up to 200 characters. The whole lab sees it, with who marked the tube and when, and color isn't the only sign. Marking a tube again replaces all three, even with no reason.
 - Several marks can be taken back at once, and no record of them stays. That's refused if one of them isn't as the manager saw it.
+- A tube list and a comparison's table show every column in a window 1,280 pixels wide, and a tube list fits upright A4 and US Letter, however long the text. Long text wraps, with nothing cut and no hyphen added. Short names stay on one line, and so does "3 · shared with 1 other". If a comparison's table needs the room, its rack goes below it.
+- A printed row that fits on one sheet isn't split between two.
 - Before completing a run, a manager is told how many of its tubes are marked. If that has changed by the time they confirm, they're asked again.
 - The catalog shows how many of each design's tubes failed, out of those in complete runs. A mark in a locked run doesn't count until that's complete.
 - A comparison with a failed tube is marked in its scientist's list at once, and shows which failed, why, and which candidates are lost. It stays Incomplete however its remakes turn out.

@@ -13,9 +13,10 @@
 
 .code { font-family: var(--font-code); font-size: 0.925em; font-weight: 600 }
 .kind { display: inline-flex; align-items: center; gap: 0.45em }
-.kind::before { content: ""; width: 0.65em; height: 0.65em; border-radius: 50%; background: var(--kind) }
+.kind::before { content: ""; flex: none; width: 0.65em; height: 0.65em; border-radius: 50%; background: var(--kind) }
 
 .account { display: flex; align-items: center; gap: 0.5rem; color: inherit; text-decoration: none }
+.account > .wide-only { max-width: 24rem; overflow: hidden; white-space: nowrap; text-overflow: ellipsis }
 
 /* Cards that are links */
 .cards { display: grid; grid-template-columns: repeat(auto-fill, minmax(min(19rem, 100%), 1fr)); gap: 1rem; margin: 0; padding: 0; list-style: none }
@@ -38,20 +39,34 @@
 .codes { display: flex; flex-wrap: wrap; align-items: center; gap: 0.25rem }
 .codes > .code { padding: 0.05rem 0.4rem; border-radius: 0.3rem; background: color-mix(in oklab, var(--kind) 11%, transparent); color: var(--kind); font-size: 0.8125rem }
 .notes { margin: 0; max-width: 48rem; white-space: pre-wrap; overflow-wrap: anywhere }
-h1 { overflow-wrap: anywhere }
+h1, hgroup > p { overflow-wrap: anywhere }
 #differences ul, #losses :is(ul, p) { max-width: none; margin: 0.25rem 0 0; overflow-wrap: anywhere }
 #canceled { flex-wrap: wrap; align-items: center; justify-content: space-between }
-.columns > .samples { flex-grow: 1.75 }
-.samples td.wrap { min-width: 0 } /* These columns give way, so that a tube has its one line. */
+.columns:has(> .samples) { --column-width: 18rem }
+.columns > .samples { flex-grow: 1.75; min-width: auto; max-width: 100% } /* A wide table sends the rack below it. */
+.samples + section { max-width: 40rem }
 .samples td.wrap .muted { white-space: nowrap }
 .steps { display: grid; grid-template-columns: repeat(auto-fit, minmax(9rem, 1fr)); gap: 1rem 0.5rem; padding: 0; list-style: none }
 .steps > li { display: grid; align-content: start; margin: 0; padding-top: 0.5rem; border-top: 4px solid var(--border); color: var(--muted-foreground); font-weight: 500 }
 .steps > .done { border-color: var(--primary); color: var(--foreground) }
 .steps small { color: var(--muted-foreground); font-weight: 400 }
 
+/* A table of tubes has to show all of its columns, since the last one says which have failed.
+   A name gets a whole line up to its max-width, and wraps if it's longer and there's no more room. */
+.fitted .name, .fitted td.wrap { white-space: normal; overflow-wrap: anywhere; hyphens: none }
+.fitted .name { display: block; width: max-content; min-width: 100%; max-width: 8rem }
+.fitted .name.code { max-width: 15rem }
+.fitted td.wrap { min-width: 6em; max-width: 24em }
+@media print {
+  .fitted :is(table, small) { font-size: 0.75rem }
+  .fitted :is(th, td) { padding-inline: 0.375rem }
+  .fitted .name { max-width: 9vw }
+  .fitted .name.code { max-width: 21vw }
+  .fitted tr { break-inside: avoid }
+}
+
 /* Failed tubes. The buttons stay under the top bar while a long tube list scrolls. */
 #tubes > header:has(button) { position: sticky; top: 3.25rem; z-index: 3; padding-block: 0.5rem; background: var(--background) }
-.result { overflow-wrap: anywhere }
 .result small { display: block }
 
 /* Forms */

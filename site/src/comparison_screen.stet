@@ -7,7 +7,7 @@ import ../../src/runs { Summary }
 import ./comparison_buttons { ComparisonButtons, RestoreButton }
 import ./losses { Losses, Remakes, remake_with }
 import ./layout { Shell }
-import ./parts { KindBadge, StatusBadge }
+import ./parts { KindBadge, Name, StatusBadge }
 import ./rack_view { RackLegend, RackView }
 
 view ComparisonScreen(number: Int) at "/comparisons/{number}" in Shell {
@@ -96,8 +96,8 @@ view Samples(comparison: Detail, run: Summary?) {
   live columns = [
     data_table.column("code", "Design"),
     data_table.column("kind", "Kind"),
-    data_table.column("target", "Target", cell_class: "wide-only wrap"),
-    data_table.column("format", "Format", cell_class: "wrap"),
+    data_table.column("target", "Target", cell_class: "wide-only"),
+    data_table.column("format", "Format"),
     data_table.column("tube", "Tube", hidden: run is none, has_data: false),
     data_table.column(
       "result",
@@ -113,10 +113,10 @@ view Samples(comparison: Detail, run: Summary?) {
 
   <section class="samples">
     <h2>"Designs and references"</h2>
-    <data_table.Table table={@table} label="Designs and references">
+    <data_table.Table table={@table} label="Designs and references" class="fitted">
       view cell(sample, field) {
         match field {
-          "code" => <span class="code">{sample.code}</span>
+          "code" => <span class="code name">{sample.code}</span>
           "kind" => <KindBadge kind={sample.kind}/>
           "tube" => if @tubes.get(sample.code) is some(tube) {
             "{tube.number}"
@@ -133,7 +133,7 @@ view Samples(comparison: Detail, run: Summary?) {
               " " <span class="muted">"In #{remake}"</span>
             }
           }
-          else => "{@table.cell_text(sample, field)}"
+          else => <Name text={@table.cell_text(sample, field)}/>
         }
       }
     </data_table.Table>

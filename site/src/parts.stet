@@ -8,6 +8,11 @@ import ../../src/runs { FailedTube, Order, Plan }
 
 pub view KindBadge(kind: Kind) { <span class="kind {kind.name}">{kind.label}</span> }
 
+// A target or a format, in a table that's `fitted`. A phone's card leaves out an empty cell.
+pub view Name(text: Str) {
+  if not text.is_empty() { <span class="name">{text}</span> }
+}
+
 const most_codes_shown = 5
 
 pub view Codes(codes: List<Text>, kind: Kind) {

@@ -6,7 +6,7 @@ import ../../src/account
 import ../../src/runs { Order, Summary }
 import ./failure_buttons { FailureButtons }
 import ./layout { Shell }
-import ./parts { KindBadge, StageBadge }
+import ./parts { KindBadge, Name, StageBadge }
 import ./rack_view { RackLegend, RackView }
 import ./run_buttons { ManagerButtons }
 
@@ -104,11 +104,13 @@ view TubeList(run: Summary, orders: List<Order>, may_mark: Bool) {
         />
       }
     </header>
-    <data_table.Table table={@table} label="Tube list">
+    <data_table.Table table={@table} label="Tube list" class="fitted">
       view cell(tube, field) {
         match field {
-          "design" => <span class="code">{tube.design}</span>
+          "design" => <span class="code name">{tube.design}</span>
           "kind" => <KindBadge kind={tube.kind}/>
+          "target" => <Name text={tube.target}/>
+          "format" => <Name text={tube.format}/>
           "needed" => "{tube.needed_by.map(it => "#{it} {@scientists.get(it) else ""}").join(", ")}"
           "result" => if @failed.get(tube.number) is some(failure) {
             <span class="result">
