@@ -2,12 +2,13 @@
 import test_tabs { BrowserTab, css }
 import server/scenarios { TestClient }
 import ./account { joined }
+import ./catalog { edit_design }
 import ./failures { mark_as }
 import ./main { play }
 import ./order_form { lookalike_lab }
 import ./orders { cancel_as, order }
 import ./people { invited }
-import ./production { lock_run }
+import ./production { lock_run, open_run }
 import ./remakes { remake }
 
 with scenarios, test_tabs
@@ -58,5 +59,67 @@ test "finished comparisons are found by their badges" {
     expect found(tab, "Remake", "td:first-child") == [second]
     expect found(tab, "failed", "td:first-child") == [first]
     expect found(tab, "Binding", "td:first-child") == [second, first]
+  })
+}
+
+// ## Whatever a row shows
+
+// Reads each row's roles, kinds, statuses and badges off the screen, and searches for them. Returns
+// them all, so that a test can tell that it has tried what it meant to.
+fn check_finds_each_label(tab: BrowserTab) -> List<Text> {
+  var labels = Set<Text>()
+  for i, row in found(tab, "", "tr") {
+    for label in found(tab, "", "tr:nth-child({i + 1}) :is(.badge, .kind, .row)") {
+      for search in [label, label.upper_ascii(), label.lower_ascii()] {
+        expect found(tab, search, "tr").has(row)
+      }
+
+      labels.add(label)
+    }
+  }
+
+  labels.keys().sorted()
+}
+
+test "each person is found by all that their Role cell shows, and still by their role's name" {
+  play(() => {
+    admin = staffed_lab()
+    admin.send(Server.people.invite("Flo", "flo@example.com", :manager))
+    tab = admin.open_tab("/people")
+    expect check_finds_each_label(tab) == [
+      "Admin",
+      "Disabled",
+      "Invited",
+      "Lab manager",
+      "Lab manager Invited",
+      "Scientist",
+      "Scientist Invited",
+      "Waiting to be let in Let in",
+    ]
+    expect found(tab, "scientist", "td:first-child").sorted() == ["Ann", "Cy", "Di"]
+    expect found(tab, "newcomer", "td:first-child") == ["Ed"]
+  })
+}
+
+test "each design is found by its kind and its badge, and still by its name and target" {
+  play(() => {
+    tab = lookalike_lab().1.open_tab("/catalog")
+    expect check_finds_each_label(tab) == ["Candidate", "Reference", "Retired"]
+    expect found(tab, "kes-2 her2", ".code") == ["KES-2", "KES-20"]
+  })
+}
+
+test "each finished comparison is found by its status and its badges, and still by its designs" {
+  play(() => {
+    (manager, ann) = lab_with_a_remake()
+    (run, _) = (open_run(manager, 2, day: 20), order(ann, "KES-40 R1", "Yield"))
+    edit_design(manager, "KES-40", it => { it.format = "Fab" })
+    lock_run(manager, run)
+    manager.send(Server.production.complete(run))
+    tab = ann.open_tab("/")
+    expect check_finds_each_label(tab) == [
+      "Canceled", "Differs from order", "Has a failed tube", "Incomplete", "Ready", "Remake of #1",
+    ]
+    expect found(tab, each("kes-40", "3 yield"), "a") == ["Yield"]
   })
 }
