@@ -104,6 +104,7 @@
 - A remake can be restored even if its marks have been taken back, since its candidates were lost when it was ordered.
 - Restoring leaves no record of the cancellation.
 - A comparison that was canceled before the app had Restore can't be restored, unless all of its targets and formats happen to be on record, as a remake's are.
+- Searching People, the catalog or finished comparisons finds every row that shows the words as a role, kind, status or badge, in any capitals. A disabled person is also found by `scientist`, `manager`, `admin` or `newcomer`, though their row doesn't show their role.
 - A retired design can't be ordered.
 - Retiring a design or disabling a scientist cancels nothing, so even a waiting comparison is still placed and made unless it's canceled.
 - Nothing limits how often someone orders and cancels, and each comparison stays on record.

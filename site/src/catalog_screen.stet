@@ -1,5 +1,6 @@
 // The lab's catalog. Everyone can search it, and managers can change it.
 import calls
+import fields
 import icons { Icon }
 import router
 import extra/data_table { DataTable }
@@ -12,14 +13,24 @@ import ./design_forms { DesignEditor, NewDesigns }
 import ./layout { Shell }
 import ./parts { KindBadge, kind_options }
 
+// A search only reads a row's fields, so its badge is one of them.
+data Row { entry: Entry, badge: Text? }
+
+Row is fields.Fields
+
+fn row_of(entry: Entry) -> Row {
+  Row { entry, badge: if entry.is_retired { "Retired" } else { none } }
+}
+
 view CatalogScreen() at "/catalog" in Shell {
   live me = await Server.account.me()
   live entries = await Server.catalog.list()
+  live rows = @entries.map(row_of)
   live table = data_table.table(
-    @entries,
-    entry => entry.code,
+    @rows,
+    row => row.entry.code,
     columns(@me.is_manager),
-    default_sort: "code",
+    default_sort: "entry.code",
     selectable: true,
   )
   var is_adding = false
@@ -45,18 +56,19 @@ view CatalogScreen() at "/catalog" in Shell {
         </button>
       }
     }
-    view cell(entry, field) {
+    view cell(row, field) {
+      entry = row.entry
       match field {
-        "code" => {
+        "entry.code" => {
           <span class="code" class.muted={entry.is_retired}>{entry.code}</span>
-          if entry.is_retired { " " <span class="badge">"Retired"</span> }
+          if row.badge is some(badge) { " " <span class="badge">{badge}</span> }
         }
-        "details.kind" => <KindBadge kind={entry.details.kind}/>
-        "tubes_failed" => <span class.muted={entry.tubes_made == 0}>
+        "entry.details.kind" => <KindBadge kind={entry.details.kind}/>
+        "entry.tubes_failed" => <span class.muted={entry.tubes_made == 0}>
           "{entry.tubes_failed} of {entry.tubes_made}"
         </span>
         "actions" => <DesignMenu entry={entry} on.edit={@edited_code = entry.code}/>
-        else => "{@table.cell_text(entry, field)}"
+        else => "{@table.cell_text(row, field)}"
       }
     }
   </DataTable>
@@ -68,21 +80,21 @@ view CatalogScreen() at "/catalog" in Shell {
 
 fn columns(is_manager: Bool) -> List<data_table.Column> {
   var shown: List<data_table.Column> = [
-    data_table.column("code", "Code name"),
-    data_table.column("details.kind", "Kind", options: kind_options()),
-    data_table.column("details.target", "Target", filter: true),
-    data_table.column("details.format", "Format"),
-    data_table.column("times_ordered", "Orders", cell_class: "wide-only", searchable: false),
-    data_table.column("tubes_failed", "Failed tubes", searchable: false),
-    data_table.column("details.notes", "Notes", sortable: false, cell_class: "wrap"),
+    data_table.column("entry.code", "Code name", also_shows: ["badge"]),
+    data_table.column("entry.details.kind", "Kind", options: kind_options()),
+    data_table.column("entry.details.target", "Target", filter: true),
+    data_table.column("entry.details.format", "Format"),
+    data_table.column("entry.times_ordered", "Orders", cell_class: "wide-only", searchable: false),
+    data_table.column("entry.tubes_failed", "Failed tubes", searchable: false),
+    data_table.column("entry.details.notes", "Notes", sortable: false, cell_class: "wrap"),
   ]
 
   if is_manager { shown.push(data_table.actions_column("Actions")) }
   shown
 }
 
-fn start_order(ticked: [Entry]) {
-  codes = ticked.map(entry => copy entry.code).join("\n")
+fn start_order(ticked: [Row]) {
+  codes = ticked.map(row => copy row.entry.code).join("\n")
   router.push("/order?designs={codes}")
 }
 

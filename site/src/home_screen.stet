@@ -1,4 +1,5 @@
 // The first screen has the comparisons that this person has ordered.
+import fields
 import icons { Icon }
 import locale
 import extra/data_table { DataTable }
@@ -7,7 +8,7 @@ import ../../src/chores { Chores }
 import ../../src/comparisons { Listed }
 import ../../src/runs
 import ./layout { Shell }
-import ./parts { Codes, DiffersBadge, FailedBadge, StatusBadge }
+import ./parts { Codes, StatusBadge }
 import ./run_cards { RunCards }
 
 view HomeScreen() at "/" in Shell {
@@ -71,14 +72,20 @@ view ChoreList(to_do: Chores) {
   </ul>
 }
 
+fn warnings_for(comparison: Listed) -> List<Text> {
+  var warnings = List<Text>()
+  if comparison.has_failed_tube { warnings.push("Has a failed tube") }
+  if comparison.differs { warnings.push("Differs from order") }
+  warnings
+}
+
 view ComparisonCard(comparison: Listed) {
   <li class="card">
     <div class="card-head">
       <h3><a class="card-link" href="/comparisons/{comparison.number}">{comparison.title}</a></h3>
       <StatusBadge status={comparison.status}/>
     </div>
-    if comparison.has_failed_tube { <p><FailedBadge/></p> }
-    if comparison.differs { <p><DiffersBadge/></p> }
+    for warning in warnings_for(comparison) { <p><span class="badge danger">{warning}</span></p> }
     <Codes codes={comparison.candidates} kind={:candidate}/>
     <Codes codes={comparison.references} kind={:reference}/>
     <p class="foot muted">
@@ -93,34 +100,49 @@ view ComparisonCard(comparison: Listed) {
   </li>
 }
 
+// A search only reads a row's fields, so its badges are among them.
+data Row { comparison: Listed, remake: Text?, warnings: List<Text> }
+
+Row is fields.Fields
+
+fn row_of(comparison: Listed) -> Row {
+  remake = comparison.remake_of.map(original => "Remake of #{original}")
+  Row { comparison, remake, warnings: warnings_for(comparison) }
+}
+
 view Finished(finished: List<Listed>) {
   live columns = [
-    data_table.column("title", "Comparison", cell_class: "wrap", also_shows: ["number"]),
-    data_table.column("status", "Status", options: status_options()),
-    data_table.column("run", "Run"),
-    data_table.column("candidates", "Designs", sortable: false, width: 320),
-    data_table.column("ordered_at", "Ordered"),
+    data_table.column("comparison.title", "Comparison", cell_class: "wrap", also_shows: [
+      "comparison.number", "remake", "warnings",
+    ]),
+    data_table.column("comparison.status", "Status", options: status_options()),
+    data_table.column("comparison.run", "Run"),
+    data_table.column("comparison.candidates", "Designs", sortable: false, width: 320),
+    data_table.column("comparison.ordered_at", "Ordered"),
   ]
-  live table =
-    data_table.table(finished, it => "{it.number}", @columns, default_sort: "-ordered_at")
+  live rows = finished.map(row_of)
+  live table = data_table.table(
+    @rows,
+    row => "{row.comparison.number}",
+    @columns,
+    default_sort: "-comparison.ordered_at",
+  )
 
   <section>
     <h2>"Finished"</h2>
     <DataTable table={@table} label="Finished comparisons">
-      view cell(comparison, field) {
+      view cell(row, field) {
+        comparison = row.comparison
         match field {
-          "title" => {
+          "comparison.title" => {
             <a class="row-link" href="/comparisons/{comparison.number}">{comparison.title}</a>
-            if comparison.remake_of is some(original) {
-              " " <span class="badge">"Remake of #{original}"</span>
-            }
-            if comparison.has_failed_tube { " " <FailedBadge/> }
-            if comparison.differs { " " <DiffersBadge/> }
+            if row.remake is some(remake) { " " <span class="badge">{remake}</span> }
+            for warning in row.warnings { " " <span class="badge danger">{warning}</span> }
           }
-          "status" => <StatusBadge status={comparison.status}/>
-          "candidates" => <span class="code">{comparison.candidates.join(", ")}</span>
-          "ordered_at" => <time>{locale.moment_date(comparison.ordered_at)}</time>
-          else => "{@table.cell_text(comparison, field)}"
+          "comparison.status" => <StatusBadge status={comparison.status}/>
+          "comparison.candidates" => <span class="code">{comparison.candidates.join(", ")}</span>
+          "comparison.ordered_at" => <time>{locale.moment_date(comparison.ordered_at)}</time>
+          else => "{@table.cell_text(row, field)}"
         }
       }
     </DataTable>

@@ -78,9 +78,6 @@ table tone(status: Status) -> Literal {
 
 pub view StatusBadge(status: Status) { <span class="badge {tone(status)}">{status.label}</span> }
 
-pub view DiffersBadge() { <span class="badge danger">"Differs from order"</span> }
-pub view FailedBadge() { <span class="badge danger">"Has a failed tube"</span> }
-
 // `verb` is such as "is being made".
 pub view Differences(differences: List<Difference>, verb: Str) {
   <div id="differences" class="alert warning full">

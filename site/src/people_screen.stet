@@ -1,4 +1,5 @@
 // The managers' list of accounts. For anyone else the query is refused.
+import fields
 import icons { Icon }
 import extra/data_table { DataTable }
 import widgets/menus
@@ -17,16 +18,31 @@ table title_of(role: Role) -> Str {
 
 const given_roles = [Role.scientist, Role.manager, Role.admin]
 
+// A search only reads a row's fields, so the words in its Role cell are among them.
+data Row { person: Person, title: Text? = none, badge: Text? = none }
+
+Row is fields.Fields
+
+fn row_of(person: Person) -> Row {
+  if person.is_disabled { return Row { person, badge: "Disabled" } }
+  Row {
+    person,
+    title: title_of(person.role),
+    badge: if person.is_invited { "Invited" } else { none },
+  }
+}
+
 view PeopleScreen() at "/people" in Shell {
   live everyone = await Server.people.list()
   live me = await Server.account.me()
   live columns = [
-    data_table.column("name", "Name"),
-    data_table.column("email", "Email"),
-    data_table.column("role", "Role"),
+    data_table.column("person.name", "Name"),
+    data_table.column("person.email", "Email"),
+    data_table.column("person.role", "Role", also_shows: ["title", "badge"]),
     data_table.actions_column("Actions"),
   ]
-  live table = data_table.table(@everyone, person => person.id, @columns, default_sort: "role")
+  live rows = @everyone.map(row_of)
+  live table = data_table.table(@rows, row => row.person.id, @columns, default_sort: "person.role")
   var is_inviting = false
 
   <title>"People"</title>
@@ -40,11 +56,12 @@ view PeopleScreen() at "/people" in Shell {
     </button>
   </header>
   <DataTable table={@table} label="People">
-    view cell(person, field) {
+    view cell(row, field) {
+      person = row.person
       match field {
-        "role" => <RoleCell person={person}/>
+        "person.role" => <RoleCell row={row}/>
         "actions" => if person.may_change { <PersonMenu person={person} is_admin={@me.is_admin}/> }
-        else => "{@table.cell_text(person, field)}"
+        else => "{@table.cell_text(row, field)}"
       }
     }
   </DataTable>
@@ -53,22 +70,18 @@ view PeopleScreen() at "/people" in Shell {
   }
 }
 
-view RoleCell(person: Person) {
+view RoleCell(row: Row) {
   <span class="row">
-    if person.is_disabled {
-      <span class="badge">"Disabled"</span>
-    } else {
-      {title_of(person.role)}
-      if person.is_invited { <span class="badge">"Invited"</span> }
-      if person.role is :newcomer {
-        <button
-          class="small"
-          aria-label="Let {person.email} in"
-          on.click={await Server.people.let_in(person.id)}
-        >
-          "Let in"
-        </button>
-      }
+    if row.title is some(title) { {title} }
+    if row.badge is some(badge) { <span class="badge">{badge}</span> }
+    if row.person.role is :newcomer and not row.person.is_disabled {
+      <button
+        class="small"
+        aria-label="Let {row.person.email} in"
+        on.click={await Server.people.let_in(row.person.id)}
+      >
+        "Let in"
+      </button>
     }
   </span>
 }
