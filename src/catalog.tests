@@ -65,6 +65,22 @@ test "a code name that only differs by what can't be seen isn't listed as anothe
   })
 }
 
+test "a code name with a blank symbol is refused, and so is its family" {
+  play(() => {
+    (manager, details) = (signed_in("admin"), Details { kind: :candidate })
+    manager.send(Server.catalog.add(["KES-1"], details))
+    for typed in ["KES-1\u{2800}", "\u{2800}", "KES\u{2800}1", "KES-1\u{1d159}", "KES-1\u{fffc}"] {
+      pasted = CodeName(typed)
+      expect manager.send(Server.catalog.add(["KES-8", pasted], details)) fails e
+        and e.message == "{pasted} has a hidden character or an odd space. Type it in by hand."
+    }
+
+    manager.send(Server.catalog.add(["TNF-α", "Herceptin®", "抗体ー1"], details))
+    expect manager.send(Server.catalog.list()).map(entry => entry.code)
+      == ["Herceptin®", "KES-1", "TNF-α", "抗体ー1"]
+  })
+}
+
 test "a code name with any dash but a plain hyphen is refused, and so is its family" {
   play(() => {
     (manager, details) = (signed_in("admin"), Details { kind: :candidate })
