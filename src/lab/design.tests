@@ -7,6 +7,10 @@ test "no control, invisible character or odd space is legible, wherever it's put
   }
 }
 
+test "no name is legible with a blank symbol anywhere in it" (before: Text, after: Text) {
+  expect not is_legible("{before}{each('\u{2800}', '\u{fffc}', '\u{1d159}')}{after}")
+}
+
 test "the names that labs use are legible" {
   expect is_legible(each("9E10", "anti-TNF-α 2", "A&B #2+", "CD3ε×CD19", "Mu\u{308}ller", "抗体-1"))
 }
