@@ -78,6 +78,7 @@
 - A run doesn't close on its start date. It's marked as overdue, and takes orders until a manager locks it.
 - An empty run can be deleted, and can't be locked.
 - A code name is what's written on a tube, so it can't be edited. To mend a typo, remove the design and add it again.
+- The blank Braille pattern (U+2800), the null notehead (U+1D159) and the object replacement character (U+FFFC) count as hidden characters.
 - A hyphen bullet (⁃) or a horizontal line (─) in a new code name counts as a dash. A letter never does, even the ー of Japanese.
 - The catalog says whether a design is a candidate or a reference, and it can only be ordered as that. A manager can change which it is, and earlier orders stay as they were.
 - An open run's tube list shows each design's kind, target and format as the catalog has them now.

@@ -90,14 +90,15 @@ test "waiting comparisons move into a new run oldest first, past one that doesn'
 }
 
 // No mutation lists such a name now, so this builds the rows that an earlier release would have.
-test "a design that's already listed with an en dash can be ordered" {
+test "a design that's already listed with an en dash or a blank can be ordered" {
+  code = each("KES\u{2013}101", "KES-7\u{2800}", "\u{2800}")
   var db = State {}, tx = saved_state.fake_tx("ann", Moment.epoch(), Role.scientist.rank())
   candidate = Design { kind: :candidate, target: "", format: "", notes: "" }
-  db.designs.put("KES\u{2013}101", candidate)
+  db.designs.put(code, candidate)
   db.designs.put("R1", Design { ..candidate, kind: :reference })
   asked = NewOrder {
     about: Description { title: "Binding" },
-    choice: choice_of("KES\u{2013}101 R1"),
+    choice: choice_of("{code} R1"),
   }
 
   expect place(edit db, edit tx, asked) == 1

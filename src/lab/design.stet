@@ -16,10 +16,15 @@ pub data Recipe { target: Label, format: Label }
 pub fn Design.recipe(self) -> Recipe { Recipe { target: @target, format: @format } }
 pub fn Protein.recipe(self) -> Recipe { Recipe { target: @target, format: @format } }
 
+// Unicode files these as printable symbols, but fonts draw nothing for them. They're the blank
+// Braille pattern, the object replacement character and music's null notehead.
+const blank_symbols = "\u{2800}\u{fffc}\u{1d159}"
+
 // Whether all of a code name can be seen on a screen or a label. If not, it could pass for another.
 pub fn is_legible(code: Str) -> Bool {
   for c in code.chars {
     if not unicode.is_printable(c) or unicode.is_default_ignorable(c) { return false }
+    if blank_symbols.contains("{c}") { return false }
   }
 
   not code.contains("  ")
