@@ -1,4 +1,5 @@
 # Reviews
+Each review describes the commit that it names. The five bugs below have since been mended, as have the wide comparison table and the split printed row. NOTES.md's open question is settled. The owner has left the rest as it is.
 
 ## 2027-01-09, of 852b490
 **Tried** with the built server, in Chromium and in scenes:
