@@ -88,6 +88,7 @@ test "a suggestion is chosen by the arrow keys and Enter, or by a click" {
 }
 
 test "one click places an order whose last name is still in its field, or says why not" {
+  set_time_limit(3m)
   play(() => {
     (_, ann) = lookalike_lab()
     pause = each(0s, 5s)

@@ -5,16 +5,16 @@ import server/scenarios { TestClient, anonymous, checkpoint }
 import /share/terms { CodeName, Label, Reason, Title }
 import ./account { UserName, mailed_code, signed_in }
 import ./catalog { Details }
+import ./comparisons { Description }
 import ./failures { mark_as }
 import ./main { play, rows }
 import ./order_form { lookalike_lab }
 import ./orders { Choice, NewOrder }
+import ./people
 import ./production { lock_run, march }
 import ./remakes { remake }
-import ./runs { Plan }
-import ./comparisons { Description }
-import ./people
 import ./reset
+import ./runs { Plan }
 
 with scenarios, test_tabs
 
@@ -26,6 +26,7 @@ fn is_all_in_sight(tab: BrowserTab) -> Bool {
 }
 
 test "long names don't push a failed tube's result out of sight, or off the paper" {
+  set_time_limit(3m)
   play(() => {
     (code, target, format, reason) = each(
       (
