@@ -96,10 +96,7 @@ test "a design that's already listed with an en dash or a blank can be ordered" 
   candidate = Design { kind: :candidate, target: "", format: "", notes: "" }
   db.designs.put(code, candidate)
   db.designs.put("R1", Design { ..candidate, kind: :reference })
-  asked = NewOrder {
-    about: Description { title: "Binding" },
-    choice: choice_of("{code} R1"),
-  }
+  asked = NewOrder { about: Description { title: "Binding" }, choice: choice_of("{code} R1") }
 
   expect place(edit db, edit tx, asked) == 1
 }
