@@ -2,18 +2,18 @@ import calls { Edit, Seen }
 import server/access_test { Customer }
 import server/scenarios { anonymous }
 import server/two_worlds
-import ./account { joined, signed_in }
 import ./catalog { Details, Entry }
 import ./comparisons { Description }
-import ./failures { mark_as, unmark_as }
 import ./main { play }
-import ./orders { NewOrder, cancel_as, choice_of, order, stocked_lab }
-import ./people { invited }
-import ./production { lock_run, open_run }
+import ./orders { NewOrder }
 import ./order_form
-import ./remakes { remake }
-import ./restoring { restore_as }
 import ./runs
+import ./test_accounts { invited, joined, signed_in }
+import ./test_lab {
+  cancel_as, choice_of, lock_run, mark_as, open_run, order, remake, restore_as, stocked_lab,
+  unmark_as,
+}
+import ./people
 
 // This fails if a user can see or change what's another's, or use what's only for managers. It
 // finds each export by itself. What the whole lab shares is listed here.

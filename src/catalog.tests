@@ -1,33 +1,15 @@
 import test_tabs { css }
 import server/scenarios { TestClient, anonymous, becomes_true, kill, start }
-import ./account { joined, signed_in }
-import ./failures { locked_lab, mark_as, unmark_as }
-import ./main { play, rows }
-import ./orders { cancel_as, order, order_against_9e10, stocked_lab }
-import ./people { invited }
-import ./production { lock_run, open_run }
+import ./main { play }
 import ./runs
+import ./test_accounts { invited, joined, signed_in }
+import ./test_lab {
+  Lab, cancel_as, kestrel_lab, lock_run, locked_lab, mark_as, open_run, order, order_against_9e10,
+  rows, stocked_lab, unmark_as,
+}
+import ./production
 
 with scenarios
-
-// Lists KES-101 and the reference 9E10, and opens run 1. Returns the manager and two scientists.
-pub fn kestrel_lab() -> (TestClient, TestClient, TestClient) {
-  manager = signed_in("admin")
-  candidate = Details { kind: :candidate, target: "HER2", format: "IgG1" }
-  reference = Details { kind: :reference, target: "c-Myc", format: "IgG1" }
-  manager.send(Server.catalog.add(["KES-101"], candidate))
-  manager.send(Server.catalog.add(["9E10"], reference))
-  _ = open_run(manager, 8, day: 10)
-  (manager, invited("ann").0, invited("bo").0)
-}
-
-pub fn edit_design(manager: TestClient, code: Str, change: fn(edit Details)) {
-  entries = manager.send(Server.catalog.list())
-  entry = entries.first_where(it => it.code == code) else panic("no such design")
-  var details = copy entry.details
-  change(edit details)
-  _ = manager.send(Server.catalog.update(code, Edit.of(entry.details, details)))
-}
 
 test "a manager lists designs, which scientists see and outsiders don't" with test_tabs {
   play(() => {
@@ -242,7 +224,7 @@ fn failure_counts(member: TestClient) -> Text {
 
 test "the catalog counts each design's failed tubes, out of those in complete runs" with test_tabs {
   play(() => {
-    failures.Lab { manager, ann, .. } = locked_lab()
+    Lab { manager, ann, .. } = locked_lab()
     mark_as(manager, [2])
     expect failure_counts(ann) == "A 0/0, B 0/0, C 0/0, D 0/0, R1 0/0, R2 0/0"
     manager.send(Server.production.complete(1))

@@ -1,10 +1,9 @@
 import test_tabs { css }
 import server/scenarios
-import ./account { joined, signed_in }
 import ./main { play }
-import ./orders { order, stocked_lab }
-import ./people { id_of }
-import ./production { open_run }
+import ./test_accounts { id_of, joined, signed_in }
+import ./test_lab { open_run, order, stocked_lab }
+import ./people
 
 with scenarios, test_tabs
 

@@ -1,10 +1,11 @@
 import test_tabs { css }
 import server/scenarios { TestClient, becomes_true, kill, start, wait }
-import ./catalog { edit_design, kestrel_lab }
-import ./failures { mark_as }
-import ./main { play, rows }
-import ./orders { cancel_as, order, order_against_9e10, stocked_lab, tubes_in }
-import ./production { lock_run, open_run }
+import ./main { play }
+import ./test_lab {
+  cancel_as, edit_design, kestrel_lab, lock_run, mark_as, open_run, order, order_against_9e10, rows,
+  stocked_lab, tubes_in,
+}
+import ./production
 
 with scenarios, test_tabs
 

@@ -1,53 +1,18 @@
 import test_tabs { css }
 import time
 import server/scenarios { TestClient, becomes_true, kill, start, wait }
-import /share/terms { CodeName }
-import ./account { signed_in }
-import ./catalog { Details, edit_design }
+import /share/terms
 import ./comparisons
-import ./main { play, rows }
-import ./orders { cancel_as, order }
-import ./people { invited }
-import ./production { lock_run, open_run }
+import ./main { play }
+import ./test_accounts { invited }
+import ./test_lab {
+  Lab, cancel_as, edit_design, lab_of_three, lock_run, locked_lab, mark_as, marks_on, open_run,
+  order, outcome, rows, unmark_as,
+}
+import ./production
+import ./orders
 
 with scenarios
-
-pub data Lab { manager: TestClient, ann: TestClient, bo: TestClient, cy: TestClient }
-
-// Run 1 is open, and has A, B, C, R1, D and R2 in the first six of its eight tubes.
-pub fn lab_of_three() -> Lab {
-  manager = signed_in("admin")
-  manager.send(Server.catalog.add(["A", "B", "C", "D"], Details {
-    kind: :candidate,
-    format: "IgG1",
-  }))
-
-  manager.send(Server.catalog.add(["R1", "R2"], Details { kind: :reference, format: "IgG1" }))
-  _ = open_run(manager, 8, day: 10)
-  (ann, bo, cy) = (invited("ann").0, invited("bo").0, invited("cy").0)
-  _ = order(ann, "A B C R1", "Affinity")
-  _ = order(bo, "B D R1 R2", "Heat")
-  _ = order(cy, "D R2", "Yield")
-  Lab { manager, ann, bo, cy }
-}
-
-pub fn locked_lab() -> Lab {
-  lab = lab_of_three()
-  lock_run(lab.manager, 1)
-  lab
-}
-
-pub fn mark_as(member: TestClient, tubes: List<Int>, reason: Reason = "", run: Int = 1) {
-  member.send(Server.failures.mark(run, tubes, reason))
-}
-
-pub fn marks_on(member: TestClient, tubes: [Int], run: Int = 1) -> Seen<List<FailedTube>> {
-  Seen.of(member.send(Server.runs.one(run)).failures.filter(it => tubes.has(it.number)))
-}
-
-pub fn unmark_as(member: TestClient, tubes: [Int], run: Int = 1) {
-  member.send(Server.failures.take_back(run, marks_on(member, tubes, run)))
-}
 
 fn marks(member: TestClient) -> List<Text> {
   member.send(Server.runs.one(1)).failures.map(it => {
@@ -228,15 +193,6 @@ test "before completing a run, a manager is told how many tubes are marked" with
 }
 
 // ## What a scientist sees
-
-// A comparison's status, and then the candidates that it has lost.
-pub fn outcome(scientist: TestClient, number: Int) -> Text {
-  detail = scientist.send(Server.comparisons.one(number))
-  listed = scientist.send(Server.comparisons.mine()).first_where(it => it.number == number)
-  expect listed?.status == detail.standing.status
-  expect listed?.has_failed_tube == not detail.lost.is_empty()
-  "{detail.standing.status.label} {detail.lost.join(" ")}".trim()
-}
 
 fn outcomes(lab: Lab) -> List<Text> {
   [outcome(lab.ann, 1), outcome(lab.bo, 2), outcome(lab.cy, 3)]

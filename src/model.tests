@@ -5,17 +5,17 @@ import random
 import time
 import server/scenarios { TestClient, kill, start, wait }
 import /share/terms { CodeName, Kind, Label, Stage, Status }
-import ./account { signed_in }
-import ./catalog { Details, Entry }
-import ./comparisons { Description, Standing }
+import ./catalog { Details }
+import ./comparisons { Description }
 import ./differences { Difference }
-import ./failures { mark_as, unmark_as }
 import ./main { play }
-import ./orders { Choice, NewOrder, standing, stocked_lab }
-import ./production { lock_run }
+import ./orders { Choice, NewOrder }
 import ./remakes
-import ./restoring { restore_as }
 import ./runs { Plan }
+import ./test_accounts { signed_in }
+import ./test_lab { lock_run, mark_as, order, remake, restore_as, standing, stocked_lab, unmark_as }
+import ./restoring
+import ./production
 
 with scenarios
 

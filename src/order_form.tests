@@ -1,28 +1,12 @@
 // An order has exactly the designs that its scientist typed, pasted or picked.
 import test_tabs { BrowserTab, css }
 import server/scenarios { TestClient, becomes_true, wait }
-import /share/terms { CodeName, Kind }
-import ./account { signed_in }
-import ./catalog { Details }
-import ./failures { locked_lab, mark_as }
+import /share/terms { Kind }
+import ./catalog
 import ./main { play }
-import ./orders { order, tubes_in }
-import ./people { invited }
-import ./production { open_run }
+import ./test_lab { locked_lab, lookalike_lab, mark_as, open_run, order, tubes_in }
 
 with scenarios, test_tabs
-
-// Some of these code names are parts of others. KES-2 is retired, and run 1 is open.
-// Returns the manager and a scientist.
-pub fn lookalike_lab() -> (TestClient, TestClient) {
-  manager = signed_in("admin")
-  candidates: List<CodeName> = ["A", "B", "KES-1", "KES-10", "KES-2", "KES-20", "KES-30", "KES-40"]
-  manager.send(Server.catalog.add(candidates, Details { kind: :candidate, target: "HER2" }))
-  manager.send(Server.catalog.add(["R1", "R10", "KES-3"], Details { kind: :reference }))
-  manager.send(Server.catalog.set_retired("KES-2", true))
-  _ = open_run(manager, 24, day: 10)
-  (manager, invited("Ann").0)
-}
 
 fn titled_form(scientist: TestClient) -> BrowserTab {
   tab = scientist.open_tab("/order")

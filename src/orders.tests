@@ -1,59 +1,17 @@
 import test_tabs { BrowserTab, css }
 import server/saved_state
-import server/scenarios { TestClient, anonymous, wait }
+import server/scenarios { anonymous, wait }
 import /share/terms { CodeName }
-import ./account { joined, signed_in }
 import ./catalog { Details }
 import ./lab/design { Design }
 import ./main { play }
-import ./people { invited }
-import ./production { lock_run, open_run }
-import ./runs
+import ./test_accounts { joined }
+import ./test_lab {
+  cancel_as, choice_of, lock_run, open_run, order, standing, stocked_lab, tubes_in,
+}
+import ./production
 
 with scenarios
-
-// Lists the candidates A to H and the references R1 and R2. Returns the manager and two scientists.
-pub fn stocked_lab() -> (TestClient, TestClient, TestClient) {
-  manager = signed_in("admin")
-  candidate = Details { kind: :candidate, target: "HER2", format: "Fab" }
-  manager.send(Server.catalog.add(["A", "B", "C", "D", "E", "F", "G", "H"], candidate))
-  manager.send(Server.catalog.add(["R1", "R2"], Details { kind: :reference }))
-  (manager, invited("ann").0, invited("bo").0)
-}
-
-// Reads code names such as "A B R1".
-pub fn choice_of(codes: Str) -> Choice {
-  all = codes.words().list().map(code => Text(code))
-  Choice {
-    candidates: all.filter(code => not code.starts_with("R")),
-    references: all.filter(code => code.starts_with("R")),
-  }
-}
-
-pub fn order(scientist: TestClient, codes: Str, title: Str = "Binding") -> Int {
-  scientist.send(Server.orders.place(NewOrder {
-    about: Description { title },
-    choice: choice_of(codes),
-  }))
-}
-
-pub fn order_against_9e10(scientist: TestClient, candidates: List<Text> = ["KES-101"]) -> Int {
-  scientist.send(Server.orders.place(NewOrder {
-    about: Description { title: "Binding" },
-    choice: Choice { candidates, references: ["9E10"] },
-  }))
-}
-
-// A run's tubes in order, with "-" for an empty one.
-pub fn tubes_in(member: TestClient, number: Int) -> Text {
-  run = member.send(Server.runs.one(number))
-  List
-    .filled_by(
-      run.capacity,
-      i => Text(run.tubes.first_where(it => it.number == i + 1)?.design else "-"),
-    )
-    .join(" ")
-}
 
 test "a comparison goes whole in the earliest run with room, where shared designs are free" {
   play(() => {
@@ -141,14 +99,6 @@ test "what a comparison relies on can't be removed" {
 }
 
 // ## Canceling
-
-pub fn standing(member: TestClient, number: Int) -> Standing {
-  copy member.send(Server.comparisons.one(number)).standing
-}
-
-pub fn cancel_as(member: TestClient, number: Int) {
-  member.send(Server.orders.cancel(Seen.of(standing(member, number))))
-}
 
 test "a cancellation leaves the tubes that others need in place, and empties the rest" {
   play(() => {

@@ -1,30 +1,15 @@
 import test_tabs { css }
-import server/scenarios { TestClient, becomes_true, kill, start, wait }
-import ./account { signed_in }
-import ./catalog { Details, edit_design }
+import server/scenarios { becomes_true, kill, start, wait }
+import ./catalog { Details }
 import ./comparisons
 import ./main { play }
-import ./orders { cancel_as, order, standing, stocked_lab, tubes_in }
-import ./people { invited }
+import ./test_accounts { invited, signed_in }
+import ./test_lab {
+  cancel_as, edit_design, lock_run, look_at, march, open_run, order, standing, stocked_lab,
+  tubes_in,
+}
 
 with scenarios
-
-// A scene starts on March 1, 2027.
-pub fn march(day: Int) -> Plan {
-  Plan { starts: time.Date.of(2027, 3, day) else panic("no such day") }
-}
-
-pub fn open_run(manager: TestClient, tubes: Capacity, day: Int) -> Int {
-  manager.send(Server.production.open(tubes, march(day)))
-}
-
-pub fn look_at(manager: TestClient, number: Int) -> Seen<Stamp> {
-  Seen.of(manager.send(Server.runs.one(number)).stamp)
-}
-
-pub fn lock_run(manager: TestClient, number: Int) {
-  manager.send(Server.production.lock(look_at(manager, number)))
-}
 
 test "a manager opens runs, which are listed by date, and moves one and deletes it" with test_tabs {
   play(() => {

@@ -1,21 +1,18 @@
-import calls { Edit, Seen }
+import calls { Edit }
 import tasks
 import test_tabs { css }
 import server/scenarios { TestClient, becomes_true, kill, start, wait }
-import ./catalog { edit_design }
 import ./comparisons { Description }
-import ./failures { Lab, locked_lab, mark_as, outcome, unmark_as }
-import ./main { play, rows }
-import ./orders { cancel_as, choice_of, order, standing, tubes_in }
-import ./production { lock_run, open_run }
+import ./main { play }
 import ./runs
+import ./test_lab {
+  Lab, cancel_as, edit_design, lab_of_three, lock_run, locked_lab, mark_as, open_run, order,
+  outcome, remake, rows, standing, stocked_lab, tubes_in, unmark_as, waiting_list,
+}
+import ./production
+import ./catalog
 
 with scenarios
-
-// Reads code names such as "A B".
-pub fn remake(scientist: TestClient, number: Int, codes: Str, told: List<Difference> = []) -> Int {
-  scientist.send(Server.remakes.order(number, Seen.of(told), choice_of(codes).candidates))
-}
 
 fn designs_in(scientist: TestClient, number: Int) -> Text {
   scientist.send(Server.comparisons.one(number)).samples.map(it => copy it.code).join(" ")
@@ -119,10 +116,6 @@ test "a remake that races the taking back of its mark is ordered whole, or not a
 
 // ## Waiting
 
-pub fn waiting_list(member: TestClient) -> List<Int> {
-  member.send(Server.runs.waiting()).map(it => it.number)
-}
-
 test "waiting remakes go first, oldest first, and one that doesn't fit holds up nobody" {
   play(() => {
     Lab { manager, ann, bo, cy } = lab_without_b()
@@ -165,7 +158,7 @@ fn notices(scientist: TestClient, number: Int) -> List<Difference> {
 
 test "a remake counts as ordered as its original was, however often it's edited and remade" {
   play(() => {
-    Lab { manager, ann, .. } = failures.lab_of_three()
+    Lab { manager, ann, .. } = lab_of_three()
     edit_design(manager, "B", it => { it.format = "Fab" })
     lock_run(manager, 1)
     mark_as(manager, [2])
@@ -327,7 +320,7 @@ test "the form tells of each difference in what's ticked, and a new one stops th
 test "a manager marks all of the largest run at once, and all of it is remade" with test_tabs {
   set_time_limit(2m)
   play(() => {
-    (manager, ann, _) = orders.stocked_lab()
+    (manager, ann, _) = stocked_lab()
     codes = List.filled_by(383, i => terms.CodeName("X{i}"))
     manager.send(Server.catalog.add(codes, catalog.Details { kind: :candidate }))
     (run, _) = (open_run(manager, 384, day: 10), order(ann, "{codes.join(" ")} R1"))
@@ -472,7 +465,7 @@ fn a_remake_is_remade(lab: Lab) {
 
 test "tubes fail, and what was lost is remade, canceled and lost again" with test_tabs {
   play(() => {
-    lab = failures.lab_of_three()
+    lab = lab_of_three()
     b_fails(lab)
     b_is_remade(lab)
     a_remake_is_canceled_and_ordered_again(lab)

@@ -2,23 +2,22 @@ import tasks
 import test_tabs { css }
 import server/saved_state
 import server/scenarios { TestClient, becomes_true, kill, start, wait }
-import ./account { signed_in }
-import ./catalog { Details, edit_design }
+import ./catalog { Details }
 import ./comparisons { Description, Standing }
 import ./differences { Difference }
-import ./failures { Lab, locked_lab, mark_as, unmark_as }
 import ./lab/design { Design }
-import ./main { play, rows }
-import ./orders { NewOrder, cancel_as, choice_of, order, standing, stocked_lab, tubes_in }
-import ./people { invited }
-import ./production { lock_run, open_run }
-import ./remakes { remake, waiting_list }
+import ./main { play }
+import ./orders { NewOrder }
 import ./roles { Role }
 import ./runs
+import ./test_accounts { invited, signed_in }
+import ./test_lab {
+  Lab, cancel_as, choice_of, edit_design, lock_run, locked_lab, mark_as, open_run, order, remake,
+  restore_as, rows, standing, stocked_lab, tubes_in, unmark_as, waiting_list,
+}
+import ./people
 
 with scenarios
-
-pub fn restore_as(member: TestClient, number: Int) { member.send(Server.restoring.restore(number)) }
 
 const not_theirs = "Only the person who canceled it can restore it."
 

@@ -2,9 +2,9 @@ import test_tabs { css }
 import server/scenarios { becomes_true }
 import /share/terms { CodeName }
 import ./catalog { Details }
-import ./main { play, rows }
-import ./orders { cancel_as, order, stocked_lab }
-import ./production { lock_run, open_run }
+import ./main { play }
+import ./test_lab { cancel_as, lock_run, open_run, order, rows, stocked_lab }
+import ./production
 
 with scenarios, test_tabs
 

@@ -1,11 +1,12 @@
 // What happens when people act at the same moment, or the server crashes.
-import calls { Edit, Seen }
+import calls { Seen }
 import tasks
-import server/scenarios { TestClient, kill, start }
+import server/scenarios { kill, start }
 import ./main { play }
-import ./orders { cancel_as, choice_of, order, standing, stocked_lab, tubes_in }
-import ./production { lock_run, look_at, march, open_run }
 import ./runs
+import ./test_lab { look_at, open_run, order, standing, stocked_lab, tubes_in }
+import ./orders
+import ./production
 
 with scenarios
 

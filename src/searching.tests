@@ -1,15 +1,13 @@
 // A table's search finds the words that its rows show.
 import test_tabs { BrowserTab, css }
 import server/scenarios { TestClient }
-import ./account { joined }
-import ./catalog { edit_design }
-import ./failures { mark_as }
 import ./main { play }
-import ./order_form { lookalike_lab }
-import ./orders { cancel_as, order }
-import ./people { invited }
-import ./production { lock_run, open_run }
-import ./remakes { remake }
+import ./test_accounts { invited, joined }
+import ./test_lab {
+  cancel_as, edit_design, lock_run, lookalike_lab, mark_as, open_run, order, remake,
+}
+import ./people
+import ./production
 
 with scenarios, test_tabs
 

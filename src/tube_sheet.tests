@@ -1,10 +1,11 @@
 import test_tabs
 import server/scenarios { TestClient, anonymous }
 import /share/terms { CodeName }
-import ./catalog { Details, edit_design, kestrel_lab }
+import ./catalog { Details }
 import ./main { play }
-import ./orders { cancel_as, order, order_against_9e10, stocked_lab }
-import ./production { lock_run, open_run }
+import ./test_lab {
+  cancel_as, edit_design, kestrel_lab, lock_run, open_run, order, order_against_9e10, stocked_lab,
+}
 
 data Row { tube: Int, design: Text, kind: Text, needed_by: Text }
 

@@ -3,18 +3,17 @@ import test_tabs { BrowserTab, css }
 import unicode
 import server/scenarios { TestClient, anonymous, checkpoint }
 import /share/terms { CodeName, Label, Reason, Title }
-import ./account { UserName, mailed_code, signed_in }
+import ./account { UserName }
 import ./catalog { Details }
 import ./comparisons { Description }
-import ./failures { mark_as }
-import ./main { play, rows }
-import ./order_form { lookalike_lab }
+import ./main { play }
 import ./orders { Choice, NewOrder }
 import ./people
-import ./production { lock_run, march }
-import ./remakes { remake }
 import ./reset
 import ./runs { Plan }
+import ./test_accounts { mailed_code, signed_in }
+import ./test_lab { lock_run, lookalike_lab, march, mark_as, remake, rows }
+import ./production
 
 with scenarios, test_tabs
 

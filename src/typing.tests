@@ -3,13 +3,11 @@
 import test_tabs { BrowserTab, css }
 import server/scenarios { wait }
 import /share/terms { CodeName, Kind }
-import ./account { sign_in_by_form, signed_in }
 import ./catalog { Details }
 import ./comparisons
-import ./failures { locked_lab, mark_as }
 import ./main { play }
-import ./orders { order, stocked_lab }
-import ./production { open_run }
+import ./test_accounts { sign_in_by_form, signed_in }
+import ./test_lab { locked_lab, mark_as, open_run, order, stocked_lab }
 
 with scenarios, test_tabs
 

@@ -1,0 +1,191 @@
+// Helpers that set up a lab, act in it and look at it. This file has no tests of its own.
+import calls { Edit, Seen }
+import test_tabs { BrowserTab, css }
+import time
+import server/scenarios { TestClient }
+import /share/terms { Capacity, CodeName, Reason }
+import ./catalog { Details }
+import ./comparisons { Description, Standing }
+import ./differences { Difference }
+import ./failures
+import ./orders { Choice, NewOrder }
+import ./production
+import ./remakes
+import ./restoring
+import ./runs { FailedTube, Plan, Stamp }
+import ./test_accounts { invited, signed_in }
+
+// ## Labs
+
+pub data Lab { manager: TestClient, ann: TestClient, bo: TestClient, cy: TestClient }
+
+// Lists the candidates A to H and the references R1 and R2. Returns the manager and two scientists.
+pub fn stocked_lab() -> (TestClient, TestClient, TestClient) {
+  manager = signed_in("admin")
+  candidate = Details { kind: :candidate, target: "HER2", format: "Fab" }
+  manager.send(Server.catalog.add(["A", "B", "C", "D", "E", "F", "G", "H"], candidate))
+  manager.send(Server.catalog.add(["R1", "R2"], Details { kind: :reference }))
+  (manager, invited("ann").0, invited("bo").0)
+}
+
+// Lists KES-101 and the reference 9E10, and opens run 1. Returns the manager and two scientists.
+pub fn kestrel_lab() -> (TestClient, TestClient, TestClient) {
+  manager = signed_in("admin")
+  candidate = Details { kind: :candidate, target: "HER2", format: "IgG1" }
+  reference = Details { kind: :reference, target: "c-Myc", format: "IgG1" }
+  manager.send(Server.catalog.add(["KES-101"], candidate))
+  manager.send(Server.catalog.add(["9E10"], reference))
+  _ = open_run(manager, 8, day: 10)
+  (manager, invited("ann").0, invited("bo").0)
+}
+
+// Some of these code names are parts of others. KES-2 is retired, and run 1 is open.
+// Returns the manager and a scientist.
+pub fn lookalike_lab() -> (TestClient, TestClient) {
+  manager = signed_in("admin")
+  candidates: List<CodeName> = ["A", "B", "KES-1", "KES-10", "KES-2", "KES-20", "KES-30", "KES-40"]
+  manager.send(Server.catalog.add(candidates, Details { kind: :candidate, target: "HER2" }))
+  manager.send(Server.catalog.add(["R1", "R10", "KES-3"], Details { kind: :reference }))
+  manager.send(Server.catalog.set_retired("KES-2", true))
+  _ = open_run(manager, 24, day: 10)
+  (manager, invited("Ann").0)
+}
+
+// Run 1 is open, and has A, B, C, R1, D and R2 in the first six of its eight tubes.
+pub fn lab_of_three() -> Lab {
+  manager = signed_in("admin")
+  manager.send(Server.catalog.add(["A", "B", "C", "D"], Details {
+    kind: :candidate,
+    format: "IgG1",
+  }))
+
+  manager.send(Server.catalog.add(["R1", "R2"], Details { kind: :reference, format: "IgG1" }))
+  _ = open_run(manager, 8, day: 10)
+  (ann, bo, cy) = (invited("ann").0, invited("bo").0, invited("cy").0)
+  _ = order(ann, "A B C R1", "Affinity")
+  _ = order(bo, "B D R1 R2", "Heat")
+  _ = order(cy, "D R2", "Yield")
+  Lab { manager, ann, bo, cy }
+}
+
+pub fn locked_lab() -> Lab {
+  lab = lab_of_three()
+  lock_run(lab.manager, 1)
+  lab
+}
+
+// ## The catalog
+
+pub fn edit_design(manager: TestClient, code: Str, change: fn(edit Details)) {
+  entries = manager.send(Server.catalog.list())
+  entry = entries.first_where(it => it.code == code) else panic("no such design")
+  var details = copy entry.details
+  change(edit details)
+  _ = manager.send(Server.catalog.update(code, Edit.of(entry.details, details)))
+}
+
+// ## Runs
+
+// A scene starts on March 1, 2027.
+pub fn march(day: Int) -> Plan {
+  Plan { starts: time.Date.of(2027, 3, day) else panic("no such day") }
+}
+
+pub fn open_run(manager: TestClient, tubes: Capacity, day: Int) -> Int {
+  manager.send(Server.production.open(tubes, march(day)))
+}
+
+pub fn look_at(manager: TestClient, number: Int) -> Seen<Stamp> {
+  Seen.of(manager.send(Server.runs.one(number)).stamp)
+}
+
+pub fn lock_run(manager: TestClient, number: Int) {
+  manager.send(Server.production.lock(look_at(manager, number)))
+}
+
+// A run's tubes in order, with "-" for an empty one.
+pub fn tubes_in(member: TestClient, number: Int) -> Text {
+  run = member.send(Server.runs.one(number))
+  List
+    .filled_by(
+      run.capacity,
+      i => Text(run.tubes.first_where(it => it.number == i + 1)?.design else "-"),
+    )
+    .join(" ")
+}
+
+pub fn waiting_list(member: TestClient) -> List<Int> {
+  member.send(Server.runs.waiting()).map(it => it.number)
+}
+
+// ## Comparisons
+
+// Reads code names such as "A B R1".
+pub fn choice_of(codes: Str) -> Choice {
+  all = codes.words().list().map(code => Text(code))
+  Choice {
+    candidates: all.filter(code => not code.starts_with("R")),
+    references: all.filter(code => code.starts_with("R")),
+  }
+}
+
+pub fn order(scientist: TestClient, codes: Str, title: Str = "Binding") -> Int {
+  scientist.send(Server.orders.place(NewOrder {
+    about: Description { title },
+    choice: choice_of(codes),
+  }))
+}
+
+pub fn order_against_9e10(scientist: TestClient, candidates: List<Text> = ["KES-101"]) -> Int {
+  scientist.send(Server.orders.place(NewOrder {
+    about: Description { title: "Binding" },
+    choice: Choice { candidates, references: ["9E10"] },
+  }))
+}
+
+pub fn standing(member: TestClient, number: Int) -> Standing {
+  copy member.send(Server.comparisons.one(number)).standing
+}
+
+pub fn cancel_as(member: TestClient, number: Int) {
+  member.send(Server.orders.cancel(Seen.of(standing(member, number))))
+}
+
+pub fn restore_as(member: TestClient, number: Int) { member.send(Server.restoring.restore(number)) }
+
+// ## Failed tubes and remakes
+
+pub fn mark_as(member: TestClient, tubes: List<Int>, reason: Reason = "", run: Int = 1) {
+  member.send(Server.failures.mark(run, tubes, reason))
+}
+
+pub fn marks_on(member: TestClient, tubes: [Int], run: Int = 1) -> Seen<List<FailedTube>> {
+  Seen.of(member.send(Server.runs.one(run)).failures.filter(it => tubes.has(it.number)))
+}
+
+pub fn unmark_as(member: TestClient, tubes: [Int], run: Int = 1) {
+  member.send(Server.failures.take_back(run, marks_on(member, tubes, run)))
+}
+
+// A comparison's status, and then the candidates that it has lost.
+pub fn outcome(scientist: TestClient, number: Int) -> Text {
+  detail = scientist.send(Server.comparisons.one(number))
+  listed = scientist.send(Server.comparisons.mine()).first_where(it => it.number == number)
+  expect listed?.status == detail.standing.status
+  expect listed?.has_failed_tube == not detail.lost.is_empty()
+  "{detail.standing.status.label} {detail.lost.join(" ")}".trim()
+}
+
+// Reads code names such as "A B".
+pub fn remake(scientist: TestClient, number: Int, codes: Str, told: List<Difference> = []) -> Int {
+  scientist.send(Server.remakes.order(number, Seen.of(told), choice_of(codes).candidates))
+}
+
+// ## The page
+
+// Each row of the screen's table, with "|" between the cells that aren't blank.
+pub fn rows(tab: BrowserTab) -> List<Text> {
+  List.filled_by(tab.count(css("tbody tr")), i => {
+    tab.texts(css("tbody tr:nth-child({i + 1}) td")).filter(cell => not cell.is_blank()).join(" | ")
+  })
+}
