@@ -5,15 +5,15 @@ import server/two_worlds
 import ./catalog { Details, Entry }
 import ./comparisons { Description }
 import ./main { play }
-import ./orders { NewOrder }
+import ./orders
 import ./order_form
 import ./runs
+import ./people
 import ./test_accounts { invited, joined, signed_in }
 import ./test_lab {
-  cancel_as, choice_of, lock_run, mark_as, open_run, order, remake, restore_as, stocked_lab,
+  cancel_as, lock_run, mark_as, new_order, open_run, order, remake, restore_as, stocked_lab,
   unmark_as,
 }
-import ./people
 
 // This fails if a user can see or change what's another's, or use what's only for managers. It
 // finds each export by itself. What the whole lab shares is listed here.
@@ -44,10 +44,10 @@ test "only a manager can tell what a scientist's email address is" with scenario
       () => admin.post_call(Server.people.invite("Cy", "cy@example.com", :scientist)),
       () => admin.post_call(Server.people.invite("Cy", "cyrus@example.com", :scientist)),
     )
-    _ = order(bo, "A R1")
+    _ = order(bo, "A against R1")
     expect lock_run(bo, open_run(admin, 4, day: 10)) fails _
     expect mark_as(bo, [1]) fails _ and unmark_as(bo, [1]) fails _
-    (early, lost) = (open_run(admin, 2, day: 5), order(bo, "A R1"))
+    (early, lost) = (open_run(admin, 2, day: 5), order(bo, "A against R1"))
     lock_run(admin, early)
     mark_as(admin, [1], run: early)
     remade = remake(bo, lost, "A")
@@ -64,22 +64,16 @@ test "another scientist can't tell what a comparison's title or notes are" with 
     _ = open_run(manager, 4, day: 10)
 
     // The first of these is placed, and the second waits.
-    for choice in [choice_of("A R1"), choice_of("B C D E R1")] {
+    for codes in ["A against R1", "B C D E against R1"] {
       _ = worlds.secretly_either(
         owner: ann,
         outsiders: [bo, anonymous()],
-        () => ann.post_call(Server.orders.place(NewOrder {
-          about: Description { title: "Binding" },
-          choice,
-        })),
-        () => ann.post_call(Server.orders.place(NewOrder {
-          about: Description { title: "Heat", notes: "Patent" },
-          choice,
-        })),
+        () => ann.post_call(Server.orders.place(new_order(codes, "Binding"))),
+        () => ann.post_call(Server.orders.place(new_order(codes, "Heat", notes: "Patent"))),
       )
     }
 
-    _ = order(bo, "A R1")
+    _ = order(bo, "A against R1")
 
     // A remake has a copy of the first one's title and notes.
     lock_run(manager, 1)
@@ -111,7 +105,7 @@ fn set_up_users(name: Str) -> Customer {
   newcomer = joined("new-{name}")
 
   // The catalog and the runs belong to the whole lab, so nobody's name is put in those.
-  codes = "C{name.size} D{name.size} R{name.size} RR{name.size}"
+  codes = "C{name.size} D{name.size} against R{name.size} RR{name.size}"
   admin.send(Server.catalog.add(["C{name.size}", "D{name.size}"], Details { kind: :candidate }))
   admin.send(Server.catalog.add(["R{name.size}", "RR{name.size}"], Details { kind: :reference }))
   typo = Entry {

@@ -2,12 +2,12 @@ import test_tabs { css }
 import server/scenarios { TestClient, anonymous, becomes_true, kill, start }
 import ./main { play }
 import ./runs
+import ./production
 import ./test_accounts { invited, joined, signed_in }
 import ./test_lab {
-  Lab, cancel_as, kestrel_lab, lock_run, locked_lab, mark_as, open_run, order, order_against_9e10,
-  rows, stocked_lab, unmark_as,
+  Lab, cancel_as, kestrel_lab, lock_run, locked_lab, mark_as, open_run, order, rows, stocked_lab,
+  unmark_as,
 }
-import ./production
 
 with scenarios
 
@@ -149,7 +149,7 @@ test "designs that are ticked in the catalog start an order, each as its kind" w
   play(() => {
     (manager, ann, _) = stocked_lab()
     manager.send(Server.catalog.add(["A&B #2+"], Details { kind: :candidate }))
-    (_, _) = (order(ann, "A R1"), order(ann, "C R1"))
+    (_, _) = (order(ann, "A against R1"), order(ann, "C against R1"))
     tab = ann.open_tab("/catalog")
     expect rows(tab).has("R1 | Reference | 2 | 0 of 0")
       and rows(tab).has("B | Candidate | HER2 | Fab | 0 | 0 of 0")
@@ -175,7 +175,7 @@ test "before saving a new format, a manager is told how many comparisons have it
 
     tab.type("Protein format", "Fab")
     expect tab.texts(css("dialog .alert")) == ["No waiting or scheduled comparison has KES-101."]
-    _ = order_against_9e10(ann)
+    _ = order(ann, "KES-101 against 9E10")
     told = "1 waiting or scheduled comparison has KES-101. Saving changes what will be made."
     expect becomes_true(15s, () => tab.is_visible(told))
     tab.click("Save")
@@ -186,7 +186,7 @@ test "before saving a new format, a manager is told how many comparisons have it
 test "a new target can't be saved until that count has come" with test_tabs {
   play(() => {
     (manager, ann, bo) = kestrel_lab()
-    (_, _) = (order_against_9e10(ann), order_against_9e10(bo))
+    (_, _) = (order(ann, "KES-101 against 9E10"), order(bo, "KES-101 against 9E10"))
     tab = manager.open_tab("/catalog")
     tab.click("Actions for 9E10")
     tab.set_network(:offline)
@@ -204,11 +204,11 @@ test "a new target can't be saved until that count has come" with test_tabs {
 test "the count leaves out what's locked or canceled, and is only for managers" {
   play(() => {
     (manager, ann, bo) = stocked_lab()
-    (locked, _) = (open_run(manager, 2, day: 10), order(ann, "A R1"))
+    (locked, _) = (open_run(manager, 2, day: 10), order(ann, "A against R1"))
     lock_run(manager, locked)
     _ = open_run(manager, 2, day: 11)
-    cancel_as(ann, order(ann, "A R1"))
-    (_scheduled, _waiting) = (order(ann, "A R1"), order(bo, "A B R2"))
+    cancel_as(ann, order(ann, "A against R1"))
+    (_scheduled, _waiting) = (order(ann, "A against R1"), order(bo, "A B against R2"))
     expect ["A", "B", "C", "R1"].map(code => manager.send(Server.catalog.times_pending(code)))
       == [2, 1, 0, 1]
     expect ann.send(Server.catalog.times_pending("A")) fails e and e.kind is :forbidden
@@ -230,7 +230,7 @@ test "the catalog counts each design's failed tubes, out of those in complete ru
     manager.send(Server.production.complete(1))
     expect failure_counts(ann) == "A 0/1, B 1/1, C 0/1, D 0/1, R1 0/1, R2 0/1"
 
-    (_, _) = (open_run(manager, 2, day: 11), order(ann, "B R2"))
+    (_, _) = (open_run(manager, 2, day: 11), order(ann, "B against R2"))
     lock_run(manager, 2)
     mark_as(manager, [1, 2], run: 2)
     expect failure_counts(ann) == "A 0/1, B 1/1, C 0/1, D 0/1, R1 0/1, R2 0/1"

@@ -1,9 +1,9 @@
 import test_tabs { css }
 import server/scenarios
 import ./main { play }
+import ./people
 import ./test_accounts { id_of, joined, signed_in }
 import ./test_lab { open_run, order, stocked_lab }
-import ./people
 
 with scenarios, test_tabs
 
@@ -15,7 +15,7 @@ test "a manager's first screen says what needs doing, until it's done" {
 
     (manager, ann, _) = stocked_lab()
     (_, _) = (open_run(manager, 2, day: 10), joined("cy"))
-    for codes in ["A R1", "B R1", "C R1"] { _ = order(ann, codes) }
+    for codes in ["A against R1", "B against R1", "C against R1"] { _ = order(ann, codes) }
     tab.reload()
     expect tab.texts(css(".chores span"))
       == ["2 comparisons are waiting for room.", "1 person is waiting to be let in."]

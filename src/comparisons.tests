@@ -1,11 +1,11 @@
 import test_tabs { css }
 import server/scenarios { TestClient, becomes_true, kill, start, wait }
 import ./main { play }
-import ./test_lab {
-  cancel_as, edit_design, kestrel_lab, lock_run, mark_as, open_run, order, order_against_9e10, rows,
-  stocked_lab, tubes_in,
-}
 import ./production
+import ./test_lab {
+  cancel_as, edit_design, kestrel_lab, lock_run, mark_as, open_run, order, rows, stocked_lab,
+  tubes_in,
+}
 
 with scenarios, test_tabs
 
@@ -15,15 +15,18 @@ test "a scientist's first screen has their own comparisons, and where each stand
     tab = ann.open_tab("/")
     expect tab.is_visible("You have nothing on order.")
     for day, title in ["Made", "Being made"] {
-      (run, _) = (open_run(manager, 3, day: 10 + day), order(ann, "A B R1", title))
+      (run, _) = (open_run(manager, 3, day: 10 + day), order(ann, "A B against R1", title))
       lock_run(manager, run)
     }
 
     manager.send(Server.production.complete(1))
-    cancel_as(ann, order(ann, "C R2", "Dropped"))
-    (_, _, _) =
-      (open_run(manager, 3, day: 20), order(ann, "D R2", "Placed"), order(bo, "D R2", "Bo's"))
-    _ = order(ann, "A B C D E F G H R1", "Large")
+    cancel_as(ann, order(ann, "C against R2", "Dropped"))
+    (_, _, _) = (
+      open_run(manager, 3, day: 20),
+      order(ann, "D against R2", "Placed"),
+      order(bo, "D against R2", "Bo's"),
+    )
+    _ = order(ann, "A B C D E F G H against R1", "Large")
 
     tab.reload()
     expect tab.texts(css("#under-way h3")) == ["Large", "Placed", "Being made"]
@@ -43,7 +46,7 @@ test "a scientist's first screen has their own comparisons, and where each stand
 test "a comparison's screen follows it from the waiting list until it's ready" {
   play(() => {
     (manager, ann, bo) = stocked_lab()
-    (_, _) = (order(bo, "C R1"), order(ann, "A B R1"))
+    (_, _) = (order(bo, "C against R1"), order(ann, "A B against R1"))
     tab = ann.open_tab("/comparisons/2")
     expect rows(tab)
       == ["A | Candidate | HER2 | Fab", "B | Candidate | HER2 | Fab", "R1 | Reference"]
@@ -74,7 +77,7 @@ test "a shared tube takes one line in a window 1,280 pixels wide, and isn't push
     (manager, ann, bo) = kestrel_lab()
     edit_design(manager, "KES-101", it => { it.target = "HER2 extracellular domain IV, human" })
     edit_design(manager, "KES-101", it => { it.format = "IgG1 with a knob-into-hole Fc" })
-    (_, _) = (order_against_9e10(ann), order_against_9e10(bo))
+    (_, _) = (order(ann, "KES-101 against 9E10"), order(bo, "KES-101 against 9E10"))
     has_result_column = each(false, true)
     if has_result_column {
       lock_run(manager, 1)
@@ -94,7 +97,8 @@ test "a shared tube takes one line in a window 1,280 pixels wide, and isn't push
 test "a scientist renames a comparison, and is told what canceling it will free" {
   play(() => {
     (manager, ann, bo) = stocked_lab()
-    (_, _, _) = (open_run(manager, 5, day: 10), order(ann, "A B R1"), order(bo, "C R1"))
+    (_, _, _) =
+      (open_run(manager, 5, day: 10), order(ann, "A B against R1"), order(bo, "C against R1"))
     tab = ann.open_tab("/comparisons/1")
     tab.click("Edit")
     tab.type("Title", "Affinity")
@@ -116,7 +120,7 @@ test "a scientist renames a comparison, and is told what canceling it will free"
 test "a cancellation that's overtaken by the lock is refused, with the reason" {
   play(() => {
     (manager, ann, _) = stocked_lab()
-    (run, _) = (open_run(manager, 5, day: 10), order(ann, "A R1"))
+    (run, _) = (open_run(manager, 5, day: 10), order(ann, "A against R1"))
     tab = ann.open_tab("/comparisons/1")
     tab.click("Cancel comparison")
     tab.set_network(:late_request(2s))
@@ -133,7 +137,7 @@ test "a cancellation that's overtaken by the lock is refused, with the reason" {
 test "a manager cancels a scientist's comparison while it's waiting" {
   play(() => {
     (manager, ann, _) = stocked_lab()
-    tab = manager.open_tab("/comparisons/{order(ann, "A R1")}")
+    tab = manager.open_tab("/comparisons/{order(ann, "A against R1")}")
     tab.click("Cancel comparison")
     expect tab.is_visible("It will lose its place on the waiting list.")
     tab.click("Yes, cancel it")
@@ -161,9 +165,9 @@ fn format_notice(ordered: Str, made: Str) -> Text {
 test "a scientist is told of an edit to what they ordered, for as long as it differs" {
   play(() => {
     (manager, ann, bo) = kestrel_lab()
-    _ = order_against_9e10(ann)
+    _ = order(ann, "KES-101 against 9E10")
     edit_design(manager, "KES-101", it => { it.format = "Fab" })
-    _ = order_against_9e10(bo)
+    _ = order(bo, "KES-101 against 9E10")
     expect notices(ann, 1) == ([format_notice("IgG1", "Fab")], 1)
     expect notices(bo, 2) == ([], 0)
     expect tubes_in(ann, 1) == "KES-101 9E10 - - - - - -"
@@ -181,9 +185,9 @@ test "a scientist is told of an edit to what they ordered, for as long as it dif
 test "from the lock on, a notice goes by the locked tube list" {
   play(() => {
     (manager, ann, bo) = kestrel_lab()
-    _ = order_against_9e10(ann)
+    _ = order(ann, "KES-101 against 9E10")
     edit_design(manager, "KES-101", it => { it.format = "Fab" })
-    _ = order_against_9e10(bo)
+    _ = order(bo, "KES-101 against 9E10")
     edit_design(manager, "KES-101", it => { it.format = "IgG1" })
 
     lock_run(manager, 1)
@@ -205,11 +209,11 @@ test "from the lock on, a notice goes by the locked tube list" {
 test "a waiting comparison has a notice of a target that was empty, until it's canceled" {
   play(() => {
     (manager, ann, _) = kestrel_lab()
-    _ = order_against_9e10(ann)
+    _ = order(ann, "KES-101 against 9E10")
     lock_run(manager, 1)
     edit_design(manager, "9E10", it => { it.target = "" })
 
-    waiting = order_against_9e10(ann)
+    waiting = order(ann, "KES-101 against 9E10")
     edit_design(manager, "9E10", it => { it.notes = "A new lot" })
     edit_design(manager, "KES-101", it => { it.kind = :reference })
     expect notices(ann, waiting) == ([], 0)

@@ -2,15 +2,13 @@ import test_tabs { css }
 import time
 import server/scenarios { TestClient, becomes_true, kill, start, wait }
 import /share/terms
-import ./comparisons
 import ./main { play }
+import ./production
 import ./test_accounts { invited }
 import ./test_lab {
   Lab, cancel_as, edit_design, lab_of_three, lock_run, locked_lab, mark_as, marks_on, open_run,
   order, outcome, rows, unmark_as,
 }
-import ./production
-import ./orders
 
 with scenarios
 
@@ -219,11 +217,9 @@ test "what's lost goes by the kinds that each comparison ordered, and by its own
   play(() => {
     lab = lab_of_three()
     edit_design(lab.manager, "B", it => { it.kind = :reference })
-    choice = orders.Choice { candidates: ["A", "C"], references: ["B"] }
-    about = comparisons.Description { title: "Against B" }
-    _ = lab.cy.send(Server.orders.place(orders.NewOrder { about, choice }))
+    _ = order(lab.cy, "A C against B")
     lock_run(lab.manager, 1)
-    (_, _) = (open_run(lab.manager, 2, day: 11), order(lab.cy, "D R1"))
+    (_, _) = (open_run(lab.manager, 2, day: 11), order(lab.cy, "D against R1"))
     lock_run(lab.manager, 2)
 
     mark_as(lab.manager, [2])

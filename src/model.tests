@@ -12,10 +12,10 @@ import ./main { play }
 import ./orders { Choice, NewOrder }
 import ./remakes
 import ./runs { Plan }
-import ./test_accounts { signed_in }
-import ./test_lab { lock_run, mark_as, order, remake, restore_as, standing, stocked_lab, unmark_as }
 import ./restoring
 import ./production
+import ./test_accounts { signed_in }
+import ./test_lab { lock_run, mark_as, order, remake, restore_as, standing, stocked_lab, unmark_as }
 
 with scenarios
 

@@ -106,7 +106,7 @@ test "a form's forecast follows the runs and the catalog, and comes back after a
     expect becomes_true(15s, () => tab.texts(css(".forecast dd")) == ["4", "0"])
 
     tab.set_network(:lost_reply(1000), only: "order_form/forecast")
-    _ = order(lab.bo, "D R1")
+    _ = order(lab.bo, "D against R1")
     expect becomes_true(1m, () => tab.has_text(css("aside"), "The server can't be reached."))
     tab.set_network(:ok)
     expect becomes_true(15s, () => tab.texts(css(".forecast dd")) == ["3", "1"])

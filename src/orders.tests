@@ -5,11 +5,11 @@ import /share/terms { CodeName }
 import ./catalog { Details }
 import ./lab/design { Design }
 import ./main { play }
+import ./production
 import ./test_accounts { joined }
 import ./test_lab {
-  cancel_as, choice_of, lock_run, open_run, order, standing, stocked_lab, tubes_in,
+  cancel_as, lock_run, new_order, open_run, order, standing, stocked_lab, tubes_in,
 }
-import ./production
 
 with scenarios
 
@@ -17,10 +17,10 @@ test "a comparison goes whole in the earliest run with room, where shared design
   play(() => {
     (manager, ann, bo) = stocked_lab()
     (late, early) = (open_run(manager, 5, day: 20), open_run(manager, 5, day: 10))
-    _ = order(ann, "A B R1")
-    _ = order(bo, "C D R2")    // Two tubes are left in the early run, and this needs three.
-    _ = order(bo, "B E F R1")  // This has four designs, and needs only two.
-    _ = order(ann, "A F R1")   // The early run is full, and has all of these.
+    _ = order(ann, "A B against R1")
+    _ = order(bo, "C D against R2")    // Two tubes are left in the early run, and this needs three.
+    _ = order(bo, "B E F against R1")  // This has four designs, and needs only two.
+    _ = order(ann, "A F against R1")   // The early run is full, and has all of these.
     expect tubes_in(ann, early) == "A B R1 E F"
     expect tubes_in(ann, late) == "C D R2 - -"
   })
@@ -30,9 +30,9 @@ test "an earlier run is chosen even if a later one would need fewer new tubes" {
   play(() => {
     (manager, ann, bo) = stocked_lab()
     late = open_run(manager, 4, day: 20)
-    _ = order(ann, "A R1")
+    _ = order(ann, "A against R1")
     (early, same_day) = (open_run(manager, 4, day: 10), open_run(manager, 4, day: 10))
-    _ = order(bo, "A R1")
+    _ = order(bo, "A against R1")
     expect [late, early, same_day].map(run => tubes_in(ann, run))
       == ["A R1 - -", "A R1 - -", "- - - -"]
   })
@@ -41,7 +41,10 @@ test "an earlier run is chosen even if a later one would need fewer new tubes" {
 test "waiting comparisons move into a new run oldest first, past one that doesn't fit" {
   play(() => {
     (manager, ann, bo) = stocked_lab()
-    for codes in ["A B C D R1", "E F R1", "G H R1", "G R1"] { _ = order(ann, codes) }
+    for codes in ["A B C D against R1", "E F against R1", "G H against R1", "G against R1"] {
+      _ = order(ann, codes)
+    }
+
     expect tubes_in(bo, open_run(manager, 4, day: 10)) == "E F R1 G"
     expect tubes_in(bo, open_run(manager, 8, day: 20)) == "A B C D R1 G H -"
   })
@@ -54,9 +57,8 @@ test "a design that's already listed with an en dash or a blank can be ordered" 
   candidate = Design { kind: :candidate, target: "", format: "", notes: "" }
   db.designs.put(code, candidate)
   db.designs.put("R1", Design { ..candidate, kind: :reference })
-  asked = NewOrder { about: Description { title: "Binding" }, choice: choice_of("{code} R1") }
 
-  expect place(edit db, edit tx, asked) == 1
+  expect place(edit db, edit tx, new_order("{code} against R1")) == 1
 }
 
 test "each mistake in an order is explained, and takes no tube" {
@@ -65,23 +67,19 @@ test "each mistake in an order is explained, and takes no tube" {
     run = open_run(manager, 8, day: 10)
     manager.send(Server.catalog.set_retired("H", true))
     (codes, reason) = each(
-      ("R1", "Choose at least one design to test."),
-      ("A B", "Choose at least one reference to measure against."),
-      ("A A R1", "A design is listed twice."),
-      ("A Z R1", "Z isn't in the catalog."),
-      ("A H R1", "H has been retired."),
+      ("against R1", "Choose at least one design to test."),
+      ("A B against", "Choose at least one reference to measure against."),
+      ("A A against R1", "A design is listed twice."),
+      ("A Z against R1", "Z isn't in the catalog."),
+      ("A H against R1", "H has been retired."),
     )
     expect order(ann, codes) fails e and e.message == reason
 
-    swapped = Choice { candidates: ["R1"], references: ["A"] }
-    expect ann.send(Server.orders.place(NewOrder {
-      about: Description { title: "Swapped" },
-      choice: swapped,
-    })) fails e and e.message == "R1 is listed as a reference."
-
-    expect order(ann, "A ".repeat(385)) fails e and e.message == "No run has more than 384 tubes."
-    expect order(joined("mal"), "A R1") fails e and e.kind is :forbidden
-    expect order(anonymous(), "A R1") fails e and e.kind is :signed_out
+    expect order(ann, "R1 against A") fails e and e.message == "R1 is listed as a reference."
+    expect order(ann, "A ".repeat(385) + "against") fails e
+      and e.message == "No run has more than 384 tubes."
+    expect order(joined("mal"), "A against R1") fails e and e.kind is :forbidden
+    expect order(anonymous(), "A against R1") fails e and e.kind is :signed_out
     expect tubes_in(ann, run) == "- - - - - - - -"
   })
 }
@@ -89,7 +87,7 @@ test "each mistake in an order is explained, and takes no tube" {
 test "what a comparison relies on can't be removed" {
   play(() => {
     (manager, ann, _) = stocked_lab()
-    (run, _) = (open_run(manager, 2, day: 10), order(ann, "A R1"))
+    (run, _) = (open_run(manager, 2, day: 10), order(ann, "A against R1"))
     expect manager.send(Server.production.delete(run)) fails e
       and e.message == "Run 1 has comparisons in it, so it can't be deleted."
     seen = Seen.of(copy manager.send(Server.catalog.list())[0])
@@ -104,7 +102,7 @@ test "a cancellation leaves the tubes that others need in place, and empties the
   play(() => {
     (manager, ann, bo) = stocked_lab()
     run = open_run(manager, 6, day: 10)
-    (first, second) = (order(ann, "A B R1"), order(bo, "B C R1"))
+    (first, second) = (order(ann, "A B against R1"), order(bo, "B C against R1"))
     cancel_as(ann, first)
     expect tubes_in(bo, run) == "- B R1 C - -"
     expect cancel_as(ann, first) fails e and e.message == "That has already been canceled."
@@ -119,8 +117,8 @@ test "the room that a cancellation makes goes to someone waiting, and nobody els
   play(() => {
     (manager, ann, bo) = stocked_lab()
     (early, late) = (open_run(manager, 3, day: 10), open_run(manager, 2, day: 20))
-    (first, _) = (order(ann, "A B R1"), order(bo, "C R2"))
-    (dropped, waiting) = (order(bo, "D R1"), order(bo, "E R1"))
+    (first, _) = (order(ann, "A B against R1"), order(bo, "C against R2"))
+    (dropped, waiting) = (order(bo, "D against R1"), order(bo, "E against R1"))
     as_it_was = standing(bo, waiting)
     cancel_as(bo, dropped)
     cancel_as(ann, first)
@@ -137,8 +135,7 @@ test "canceling puts what was ordered on record, and keeps a record that's alrea
   ordered = Design { kind: :candidate, target: "HER2", format: "Fab", notes: "" }
   db.designs.put("A", ordered)
   db.designs.put("R1", Design { ..ordered, kind: :reference })
-  asked = NewOrder { about: Description { title: "Binding" }, choice: choice_of("A R1") }
-  number = place(edit db, edit tx, asked)
+  number = place(edit db, edit tx, new_order("A against R1"))
   db.ordered_recipes.put((number, "A"), ordered.recipe())
   db.designs.put("A", Design { ..ordered, format: "IgG1" })
 
@@ -151,7 +148,7 @@ test "canceling puts what was ordered on record, and keeps a record that's alrea
 test "a scientist can't read, cancel or describe another's comparison" {
   play(() => {
     (manager, ann, bo) = stocked_lab()
-    number = order(ann, "A R1")
+    number = order(ann, "A against R1")
     expect standing(bo, number) fails e and e.message == "That's someone else's comparison."
     expect bo.send(Server.orders.cancel(Seen.of(standing(ann, number)))) fails e
       and e.kind is :forbidden
@@ -175,7 +172,7 @@ test "the order form shows where a comparison would go and why, and it goes ther
     (manager, ann, bo) = stocked_lab()
     (_, _, _) =
       (open_run(manager, 4, day: 10), open_run(manager, 6, day: 20), open_run(manager, 9, day: 30))
-    (_, _) = (order(bo, "A B R1"), order(bo, "C D R1"))
+    (_, _) = (order(bo, "A B against R1"), order(bo, "C D against R1"))
     tab = ann.open_tab("/")
     tab.click("Order a comparison")
     fill_in(tab, "c, D, E", "R1")
@@ -198,9 +195,9 @@ test "the pickers offer what can be ordered, and say what's already in a run" wi
     (manager, ann, bo) = stocked_lab()
     manager.send(Server.catalog.add(["R10", "AR3", "R3"], Details { kind: :reference }))
     manager.send(Server.catalog.set_retired("R2", true))
-    (locked, _) = (open_run(manager, 4, day: 10), order(bo, "A R1 R3"))
+    (locked, _) = (open_run(manager, 4, day: 10), order(bo, "A against R1 R3"))
     lock_run(manager, locked)
-    (_, _) = (open_run(manager, 4, day: 20), order(bo, "A R1"))
+    (_, _) = (open_run(manager, 4, day: 20), order(bo, "A against R1"))
     tab = ann.open_tab("/order")
     tab.type("References", "r")
     expect tab.texts(css("[role=option] .code")) == ["AR3", "R1", "R3", "R10"]

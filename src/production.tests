@@ -90,9 +90,9 @@ test "a scientist is offered no way to manage a run, and is refused one" with te
 test "a locked run takes no order, even one that it has every tube for, and loses none" {
   play(() => {
     (manager, ann, bo) = stocked_lab()
-    (run, first) = (open_run(manager, 4, day: 10), order(ann, "A R1"))
+    (run, first) = (open_run(manager, 4, day: 10), order(ann, "A against R1"))
     lock_run(manager, run)
-    expect standing(bo, order(bo, "A R1")).status is :waiting
+    expect standing(bo, order(bo, "A against R1")).status is :waiting
     expect cancel_as(each(ann, manager), first) fails e
       and e.message == "Its run has been locked, so it's too late to cancel."
     expect manager.send(Server.production.replan(run, Edit.of(march(10), march(11)))) fails e
@@ -108,7 +108,7 @@ test "a run is locked once it has tubes, and then completed, each just once" {
     completing = Server.production.complete(run)
     expect lock_run(manager, run) fails e
       and e.message == "Run 1 is empty, so there's nothing to lock."
-    first = order(ann, "A R1")
+    first = order(ann, "A against R1")
     expect manager.send(completing) fails e
       and e.message == "Lock run 1 before you mark it complete."
 
@@ -123,9 +123,9 @@ test "a run is locked once it has tubes, and then completed, each just once" {
 test "a run isn't locked if its tube list has changed since the manager saw it" {
   play(() => {
     (manager, ann, bo) = stocked_lab()
-    (run, _) = (open_run(manager, 4, day: 10), order(ann, "A R1"))
+    (run, _) = (open_run(manager, 4, day: 10), order(ann, "A against R1"))
     seen = look_at(manager, run)
-    _ = order(bo, each("B R1", "A R1"))
+    _ = order(bo, each("B against R1", "A against R1"))
     expect manager.send(Server.production.lock(seen)) fails e and e.code == "changed_elsewhere"
   })
 }
@@ -133,12 +133,13 @@ test "a run isn't locked if its tube list has changed since the manager saw it" 
 test "a lock is refused after a change that leaves the tubes and the count of comparisons alone" {
   play(() => {
     (manager, ann, bo) = stocked_lab()
-    (run, _, bos) = (open_run(manager, 4, day: 10), order(ann, "A R1"), order(bo, "A R1"))
+    (run, _, bos) =
+      (open_run(manager, 4, day: 10), order(ann, "A against R1"), order(bo, "A against R1"))
     seen = look_at(manager, run)
     match each("order", "format", "target", "kind", "date") {
       "order" => {
         cancel_as(bo, bos)
-        _ = order(bo, "A R1")
+        _ = order(bo, "A against R1")
       }
       "format" => edit_design(manager, "A", it => { it.format = "IgG1" })
       "target" => edit_design(manager, "R1", it => { it.target = "HER2" })
@@ -156,9 +157,9 @@ test "a lock is refused after a change that leaves the tubes and the count of co
 test "a lock goes through if the tube list is as it was seen, whatever has happened since" {
   play(() => {
     (manager, ann, bo) = stocked_lab()
-    (run, _) = (open_run(manager, 4, day: 10), order(ann, "A R1"))
+    (run, _) = (open_run(manager, 4, day: 10), order(ann, "A against R1"))
     seen = look_at(manager, run)
-    cancel_as(bo, order(bo, "B R1"))
+    cancel_as(bo, order(bo, "B against R1"))
     edit_design(manager, "A", it => { it.notes = "Unstable" })
     edit_design(manager, "B", it => { it.format = "IgG1" })
     kill()
@@ -172,11 +173,12 @@ test "if a comparison is replaced while a manager confirms, they have to lock ag
     with test_tabs {
   play(() => {
     (manager, ann, bo) = stocked_lab()
-    (run, _, bos) = (open_run(manager, 4, day: 10), order(ann, "A R1"), order(bo, "A R1"))
+    (run, _, bos) =
+      (open_run(manager, 4, day: 10), order(ann, "A against R1"), order(bo, "A against R1"))
     tab = manager.open_tab("/runs/1")
     tab.click("Lock run")
     cancel_as(bo, bos)
-    _ = order(bo, "A R1")
+    _ = order(bo, "A against R1")
     expect becomes_true(15s, () => tab.is_visible("#1 ann, #3 bo"))
     tab.click("Lock tube list")
     expect ann.send(Server.runs.one(run)).stage is :open
@@ -192,10 +194,10 @@ type Few = Int where 1 <= it <= 8
 test "the request for a lock is no larger, whatever joins the run" (sharers: Few, designs: Few) {
   play(() => {
     (manager, ann, bo) = stocked_lab()
-    (run, _) = (open_run(manager, 10, day: 10), order(ann, "A R1"))
+    (run, _) = (open_run(manager, 10, day: 10), order(ann, "A against R1"))
     before = manager.new_call(Server.production.lock(look_at(manager, run)))
     for _ in 0..sharers {
-      _ = order(bo, "{"A B C D E F G H ".first_bytes(2 * designs)}R1")
+      _ = order(bo, "{"A B C D E F G H ".first_bytes(2 * designs)}against R1")
     }
 
     after = manager.new_call(Server.production.lock(look_at(manager, run)))
@@ -206,10 +208,10 @@ test "the request for a lock is no larger, whatever joins the run" (sharers: Few
 test "a change to the catalog shows in an open run's tube list, and not in a locked one's" {
   play(() => {
     (manager, ann, _) = stocked_lab()
-    (locked, made) = (open_run(manager, 4, day: 10), order(ann, "A R1"))
+    (locked, made) = (open_run(manager, 4, day: 10), order(ann, "A against R1"))
     lock_run(manager, locked)
     if each(false, true) { manager.send(Server.production.complete(locked)) }
-    (open, _) = (open_run(manager, 4, day: 20), order(ann, "A R1"))
+    (open, _) = (open_run(manager, 4, day: 20), order(ann, "A against R1"))
     sheet = copy manager.get("/sheets/runs/{locked}").body
 
     first = Details { kind: :candidate, target: "HER2", format: "Fab" }

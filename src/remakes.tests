@@ -5,12 +5,12 @@ import server/scenarios { TestClient, becomes_true, kill, start, wait }
 import ./comparisons { Description }
 import ./main { play }
 import ./runs
+import ./production
+import ./catalog
 import ./test_lab {
   Lab, cancel_as, edit_design, lab_of_three, lock_run, locked_lab, mark_as, open_run, order,
   outcome, remake, rows, standing, stocked_lab, tubes_in, unmark_as, waiting_list,
 }
-import ./production
-import ./catalog
 
 with scenarios
 
@@ -120,7 +120,7 @@ test "waiting remakes go first, oldest first, and one that doesn't fit holds up 
   play(() => {
     Lab { manager, ann, bo, cy } = lab_without_b()
     mark_as(manager, [1, 3])
-    (_, _) = (order(cy, "C D R2"), order(cy, "D R1"))
+    (_, _) = (order(cy, "C D against R2"), order(cy, "D against R1"))
     (_, _, _) = (remake(bo, 2, "B"), remake(ann, 1, "C"), remake(ann, 1, "A"))
     expect waiting_list(cy) == [6, 7, 8, 4, 5]
 
@@ -139,7 +139,7 @@ test "waiting remakes go first, oldest first, and one that doesn't fit holds up 
 test "the waiting list has remakes first, labeled, and keeps their titles private" with test_tabs {
   play(() => {
     Lab { ann, cy, .. } = lab_without_b()
-    (_, _) = (order(cy, "C D R2"), remake(ann, 1, "B"))
+    (_, _) = (order(cy, "C D against R2"), remake(ann, 1, "B"))
     tab = cy.open_tab("/runs")
     expect tab.texts(css("#waiting li"))
       == ["ann's comparison Remake #5 · ann · 2 designs", "Binding #4 · cy · 3 designs"]
@@ -228,7 +228,7 @@ test "the form starts with all that can be remade, says where it would go, and o
   play(() => {
     Lab { manager, ann, cy, .. } = lab_without_b()
     mark_as(manager, [4])
-    (_, _) = (open_run(manager, 4, day: 11), order(cy, "D R1"))
+    (_, _) = (open_run(manager, 4, day: 11), order(cy, "D against R1"))
     tab = ann.open_tab("/comparisons/1")
     tab.click("Order a remake")
     expect ["A", "B", "C"].all(code => tab.is_checked(code))
@@ -323,7 +323,7 @@ test "a manager marks all of the largest run at once, and all of it is remade" w
     (manager, ann, _) = stocked_lab()
     codes = List.filled_by(383, i => terms.CodeName("X{i}"))
     manager.send(Server.catalog.add(codes, catalog.Details { kind: :candidate }))
-    (run, _) = (open_run(manager, 384, day: 10), order(ann, "{codes.join(" ")} R1"))
+    (run, _) = (open_run(manager, 384, day: 10), order(ann, "{codes.join(" ")} against R1"))
     lock_run(manager, run)
     theirs = manager.open_tab("/runs/1")
     theirs.click(css("thead input"))
@@ -379,7 +379,7 @@ fn b_fails(lab: Lab) {
 
 fn b_is_remade(lab: Lab) {
   Lab { manager, ann, bo, cy } = lab
-  expect order(cy, "C D R2") == 4
+  expect order(cy, "C D against R2") == 4
   for other in [bo, manager] {
     expect remake(other, 1, "B") fails e and e.kind is :forbidden
   }

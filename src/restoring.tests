@@ -3,19 +3,19 @@ import test_tabs { css }
 import server/saved_state
 import server/scenarios { TestClient, becomes_true, kill, start, wait }
 import ./catalog { Details }
-import ./comparisons { Description, Standing }
+import ./comparisons { Standing }
 import ./differences { Difference }
 import ./lab/design { Design }
 import ./main { play }
-import ./orders { NewOrder }
+import ./orders
 import ./roles { Role }
 import ./runs
+import ./people
 import ./test_accounts { invited, signed_in }
 import ./test_lab {
-  Lab, cancel_as, choice_of, edit_design, lock_run, locked_lab, mark_as, open_run, order, remake,
+  Lab, cancel_as, edit_design, lock_run, locked_lab, mark_as, new_order, open_run, order, remake,
   restore_as, rows, standing, stocked_lab, tubes_in, unmark_as, waiting_list,
 }
-import ./people
 
 with scenarios
 
@@ -24,7 +24,7 @@ const not_theirs = "Only the person who canceled it can restore it."
 test "only the latest cancellation counts, and only its maker undoes it" {
   play(() => {
     (manager, ann, bo) = stocked_lab()
-    ordered = ann.send(Server.comparisons.one(order(ann, "A R1")))
+    ordered = ann.send(Server.comparisons.one(order(ann, "A against R1")))
     for (canceler, other) in [(ann, manager), (manager, ann)] {
       cancel_as(canceler, 1)
       expect restore_as(other, 1) fails e and e.kind is :forbidden and e.message == not_theirs
@@ -40,7 +40,7 @@ test "only the latest cancellation counts, and only its maker undoes it" {
 test "a manager who is no longer one can't restore someone else's comparison" {
   play(() => {
     ((admin, ann, _), (meg, meg_id)) = (stocked_lab(), invited("meg", :manager))
-    cancel_as(meg, order(ann, "A R1"))
+    cancel_as(meg, order(ann, "A against R1"))
     admin.send(Server.people.set_role(meg_id, :scientist))
     expect restore_as(signed_in("meg"), 1) fails e
       and e.message == "That's someone else's comparison."
@@ -50,7 +50,7 @@ test "a manager who is no longer one can't restore someone else's comparison" {
 test "each cancellation has its own 7 days" {
   play(() => {
     (_, ann, _) = stocked_lab()
-    _ = order(ann, "A R1")
+    _ = order(ann, "A against R1")
     for _ in 0..2 {
       cancel_as(ann, 1)
       wait(167h)
@@ -65,8 +65,7 @@ fn state_with_cancellation() -> State {
   candidate = Design { kind: :candidate, target: "", format: "", notes: "" }
   db.designs.put("A", candidate)
   db.designs.put("R1", Design { ..candidate, kind: :reference })
-  asked = NewOrder { about: Description { title: "Binding" }, choice: choice_of("A R1") }
-  number = orders.place(edit db, edit tx, asked)
+  number = orders.place(edit db, edit tx, new_order("A against R1"))
   orders.cancel(edit db, edit tx, calls.Seen.of(Standing { number, status: :waiting, run: none }))
   db
 }
@@ -90,7 +89,7 @@ test "one that was canceled with no record of what it ordered isn't restored" {
 test "a restored comparison tells of each edit since it was ordered, even while it was canceled" {
   play(() => {
     (manager, ann, _) = stocked_lab()
-    _ = order(ann, "A B C R1")
+    _ = order(ann, "A B C against R1")
     edit_design(manager, "A", it => { it.format = "IgG1" })
     cancel_as(ann, 1)
     edit_design(manager, "A", it => { it.format = "VHH" })
@@ -115,7 +114,7 @@ test "a restored comparison tells of each edit since it was ordered, even while 
 test "it's refused if a design is retired or has changed kind, and names it" {
   play(() => {
     (manager, ann, _) = stocked_lab()
-    (run, _) = (open_run(manager, 3, day: 10), cancel_as(ann, order(ann, "A B R1")))
+    (run, _) = (open_run(manager, 3, day: 10), cancel_as(ann, order(ann, "A B against R1")))
     (code, other_kind) = each(("B", terms.Kind.reference), ("R1", terms.Kind.candidate))
     manager.send(Server.catalog.set_retired(code, true))
     expect restore_as(ann, 1) fails e and e.message == "{code} has been retired."
@@ -180,7 +179,7 @@ test "the button says until when it's offered, and the screen then shows where i
     with test_tabs {
   play(() => {
     (manager, ann, bo) = stocked_lab()
-    (_, _) = (open_run(manager, 4, day: 10), order(ann, "A R1"))
+    (_, _) = (open_run(manager, 4, day: 10), order(ann, "A against R1"))
     wait(26h)
     tab = ann.open_tab("/comparisons/1")
     expect tab.count(button) == 0
@@ -190,7 +189,7 @@ test "the button says until when it's offered, and the screen then shows where i
     expect manager.open_tab("/comparisons/1").texts(css("#canceled > *"))
       == ["ann canceled this on Mar 2, 2027.", not_theirs]
 
-    _ = order(bo, "B R1")
+    _ = order(bo, "B against R1")
     tab.click(button)
     expect tab.count(css("#canceled")) == 0 and tab.texts(css("hgroup .badge")) == ["Scheduled"]
     expect tab.texts(css(".steps .done"))
@@ -203,7 +202,7 @@ test "the button says until when it's offered, and the screen then shows where i
 test "a refusal is shown, and the button stays for another try" with test_tabs {
   play(() => {
     (manager, ann, _) = stocked_lab()
-    cancel_as(ann, order(ann, "A R1"))
+    cancel_as(ann, order(ann, "A against R1"))
     manager.send(Server.catalog.set_retired("A", true))
     tab = ann.open_tab("/comparisons/1")
     tab.click(button)
@@ -220,7 +219,7 @@ const too_late = "It can't be restored, since it was canceled more than 7 days a
 test "the button leaves a screen that's open when the time runs out" with test_tabs {
   play(() => {
     (_, ann, _) = stocked_lab()
-    cancel_as(ann, order(ann, "A R1"))
+    cancel_as(ann, order(ann, "A against R1"))
     wait(168h - 10s)
     tab = ann.open_tab("/comparisons/1")
     expect tab.count(button) == 1
@@ -231,7 +230,7 @@ test "the button leaves a screen that's open when the time runs out" with test_t
 test "a press restores it with no refusal, whatever the network does" with test_tabs {
   play(() => {
     (_, ann, _) = stocked_lab()
-    cancel_as(ann, order(ann, "A R1"))
+    cancel_as(ann, order(ann, "A against R1"))
     tab = ann.open_tab("/comparisons/1")
     tab.set_network(each(:lost_request(1), :lost_reply(1), :repeat(5s)), only: "restoring/restore")
     tab.click(button)
@@ -242,16 +241,14 @@ test "a press restores it with no refusal, whatever the network does" with test_
 
 // ## The ticket's first seven cases, which follow one another in one lab
 
-const affinity = Description { title: "Affinity", notes: "37 °C" }
-
 fn lab_of_two_orders() -> Lab {
   manager = signed_in("admin")
   manager.send(Server.catalog.add(["A", "B", "C", "D"], Details { kind: :candidate }))
   manager.send(Server.catalog.add(["R1", "R2"], Details { kind: :reference }))
   (ann, bo, cy) = (invited("ann").0, invited("bo").0, invited("cy").0)
   _ = open_run(manager, 6, day: 10)
-  _ = ann.send(Server.orders.place(NewOrder { about: affinity, choice: choice_of("A B R1") }))
-  expect order(bo, "B C R1") == 2 and tubes_in(bo, 1) == "A B R1 C - -"
+  _ = order(ann, "A B against R1", "Affinity", notes: "37 °C")
+  expect order(bo, "B C against R1") == 2 and tubes_in(bo, 1) == "A B R1 C - -"
   Lab { manager, ann, bo, cy }
 }
 
@@ -268,7 +265,7 @@ fn ann_restores_her_own(lab: Lab) {
   ordered = ann.send(Server.comparisons.one(1))
   cancel_as(ann, 1)
   for other in [bo, manager] { expect restore_as(other, 1) fails e and e.kind is :forbidden }
-  expect order(cy, "D R1") == 3 and tubes_in(cy, 1) == "D B R1 C - -"
+  expect order(cy, "D against R1") == 3 and tubes_in(cy, 1) == "D B R1 C - -"
 
   tab = ann.open_tab("/comparisons/1")
   tab.click(button)
@@ -304,7 +301,8 @@ fn it_goes_in_another_run(lab: Lab) {
 
 fn bo_asks_twice_at_once(lab: Lab) {
   Lab { bo, cy, .. } = lab
-  expect (order(bo, "C R2"), order(cy, "D R2")) == (4, 5) and waiting_list(cy) == [4, 5]
+  expect (order(bo, "C against R2"), order(cy, "D against R2")) == (4, 5)
+    and waiting_list(cy) == [4, 5]
   cancel_as(bo, 4)
   kill()
   start([])
@@ -372,10 +370,10 @@ test "it's refused while its scientist has 500 waiting" {
   set_time_limit(2m)
   play(() => {
     (manager, ann, _) = stocked_lab()
-    for _ in 0..500 { _ = order(ann, "A R1") }
+    for _ in 0..500 { _ = order(ann, "A against R1") }
     for canceler in [ann, manager] {
       cancel_as(canceler, 1)
-      newest = order(ann, "A R1")
+      newest = order(ann, "A against R1")
       expect restore_as(canceler, 1) fails e
         and e.message.starts_with("ann has 500 comparisons waiting or scheduled.")
       cancel_as(ann, newest)

@@ -3,8 +3,8 @@ import server/scenarios { becomes_true }
 import /share/terms { CodeName }
 import ./catalog { Details }
 import ./main { play }
-import ./test_lab { cancel_as, lock_run, open_run, order, rows, stocked_lab }
 import ./production
+import ./test_lab { cancel_as, lock_run, open_run, order, rows, stocked_lab }
 
 with scenarios, test_tabs
 
@@ -12,9 +12,12 @@ test "a run's screen shows its figures, rack, comparisons and tube list" {
   play(() => {
     (manager, ann, bo) = stocked_lab()
     _ = open_run(manager, 6, day: 10)
-    dropped = order(ann, "A R1")
-    (_, _, _) =
-      (order(ann, "B C R1", "Affinity"), order(bo, "C R1 R2", "Heat"), order(bo, "B R1", "Yield"))
+    dropped = order(ann, "A against R1")
+    (_, _, _) = (
+      order(ann, "B C against R1", "Affinity"),
+      order(bo, "C against R1 R2", "Heat"),
+      order(bo, "B against R1", "Yield"),
+    )
     cancel_as(ann, dropped)
 
     tab = ann.open_tab("/runs/1")
@@ -41,11 +44,11 @@ test "a run's screen shows its figures, rack, comparisons and tube list" {
 test "a manager locks a run, is stopped by an order that has just come, and completes it" {
   play(() => {
     (manager, ann, bo) = stocked_lab()
-    (_, _) = (open_run(manager, 6, day: 10), order(ann, "A R1"))
+    (_, _) = (open_run(manager, 6, day: 10), order(ann, "A against R1"))
     tab = manager.open_tab("/runs/1")
     tab.click("Lock run")
     expect tab.has_text(css("dialog"), "It has 2 tubes to make, with 4 left empty.")
-    _ = order(bo, "B R1")
+    _ = order(bo, "B against R1")
     expect becomes_true(15s, () => tab.has_text(css(".stats"), "3 of 6"))
     tab.click("Lock tube list")
     expect tab.has_text(css("body"), "has changed since") and tab.is_visible("Open")
@@ -62,15 +65,15 @@ test "a manager locks a run, is stopped by an order that has just come, and comp
 test "the runs screen sorts runs by their stage, and shows who is waiting" {
   play(() => {
     (manager, ann, bo) = stocked_lab()
-    for codes in ["A B R1", "C R1"] {
+    for codes in ["A B against R1", "C against R1"] {
       run = open_run(manager, 4, day: 10)
-      (_, _) = (order(ann, codes), order(bo, "C R1"))
+      (_, _) = (order(ann, codes), order(bo, "C against R1"))
       lock_run(manager, run)
     }
 
     manager.send(Server.production.complete(1))
-    (_, _) = (open_run(manager, 3, day: 12), order(ann, "A R1"))
-    (_, _) = (order(ann, "B C D R1", "Affinity"), order(bo, "C D E R1", "Heat"))
+    (_, _) = (open_run(manager, 3, day: 12), order(ann, "A against R1"))
+    (_, _) = (order(ann, "B C D against R1", "Affinity"), order(bo, "C D E against R1", "Heat"))
 
     tab = manager.open_tab("/runs")
     expect tab.texts(css("#open .foot")) == ["2 of 3 tubes"]
@@ -95,7 +98,7 @@ test "a run is offered that fits the largest comparison, and its tube list is on
     (manager, ann, _) = stocked_lab()
     codes = List.filled_by(383, i => CodeName.of("X{i}") else never)
     manager.send(Server.catalog.add(codes, Details { kind: :candidate }))
-    _ = order(ann, "{codes.join(" ")} R1")
+    _ = order(ann, "{codes.join(" ")} against R1")
     tab = manager.open_tab("/runs")
     tab.click("Open a run")
     expect tab.value("Number of tubes") == "384"

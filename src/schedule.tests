@@ -4,9 +4,9 @@ import tasks
 import server/scenarios { kill, start }
 import ./main { play }
 import ./runs
-import ./test_lab { look_at, open_run, order, standing, stocked_lab, tubes_in }
 import ./orders
 import ./production
+import ./test_lab { look_at, open_run, order, standing, stocked_lab, tubes_in }
 
 with scenarios
 
@@ -15,7 +15,7 @@ test "five orders race for three tubes, and share one reference" {
     (manager, ann, bo) = stocked_lab()
     run = open_run(manager, 4, day: 10)
     simulate(only: [], () => {
-      codes = ["A R1", "B R1", "C R1", "D R1", "E R1"]
+      codes = ["A against R1", "B against R1", "C against R1", "D against R1", "E against R1"]
       _ = tasks.map_index(5, i => order(if i % 2 == 0 { ann } else { bo }, codes[i]))
       expect manager.send(Server.runs.orders_in(run)).size == 3
       expect manager.send(Server.runs.waiting()).size == 2
@@ -27,10 +27,15 @@ test "five orders race for three tubes, and share one reference" {
 test "an order that races a cancellation has its shared tubes either way" {
   play(() => {
     (manager, ann, bo) = stocked_lab()
-    (run, first) = (open_run(manager, 3, day: 10), order(ann, "A B R1"))
+    (run, first) = (open_run(manager, 3, day: 10), order(ann, "A B against R1"))
     canceling = Server.orders.cancel(Seen.of(standing(ann, first)))
     simulate(only: [], () => {
-      _ = tasks.map_index(2, i => if i == 0 { ann.send(canceling) } else { _ = order(bo, "B R1") })
+      _ = tasks.map_index(2, i => if i == 0 {
+        ann.send(canceling)
+      } else {
+        _ = order(bo, "B against R1")
+      })
+
       expect tubes_in(bo, run) is "- B R1" | "B R1 -"
     })
   })
@@ -39,7 +44,8 @@ test "an order that races a cancellation has its shared tubes either way" {
 test "of a lock and a cancellation that race, exactly one goes through" {
   play(() => {
     (manager, ann, bo) = stocked_lab()
-    (run, first, _) = (open_run(manager, 3, day: 10), order(ann, "A R1"), order(bo, "B R1"))
+    (run, first, _) =
+      (open_run(manager, 3, day: 10), order(ann, "A against R1"), order(bo, "B against R1"))
     canceling = Server.orders.cancel(Seen.of(standing(ann, first)))
     locking = Server.production.lock(look_at(manager, run))
     simulate(only: [], () => {
@@ -60,10 +66,10 @@ test "an order that's sent again after the server is killed is placed once" {
     (manager, ann, _) = stocked_lab()
     run = open_run(manager, 4, day: 10)
     same_call = ann.with_header("idempotency-key", "k1")
-    expect order(same_call, "A R1") == 1
+    expect order(same_call, "A against R1") == 1
     kill()
     start([])
-    expect order(same_call, "A R1") == 1 and order(ann, "B R1") == 2
+    expect order(same_call, "A against R1") == 1 and order(ann, "B against R1") == 2
     expect tubes_in(ann, run) == "A R1 B -"
   })
 }

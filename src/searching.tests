@@ -2,12 +2,12 @@
 import test_tabs { BrowserTab, css }
 import server/scenarios { TestClient }
 import ./main { play }
+import ./people
+import ./production
 import ./test_accounts { invited, joined }
 import ./test_lab {
   cancel_as, edit_design, lock_run, lookalike_lab, mark_as, open_run, order, remake,
 }
-import ./people
-import ./production
 
 with scenarios, test_tabs
 
@@ -42,7 +42,7 @@ test "people are found by their role or status, and designs by being retired" {
 // #1 is Incomplete, and #2 is a canceled remake of it. Returns the manager and their scientist.
 fn lab_with_a_remake() -> (TestClient, TestClient) {
   (manager, ann) = lookalike_lab()
-  _ = order(ann, "A R1", "Binding")
+  _ = order(ann, "A against R1", "Binding")
   lock_run(manager, 1)
   mark_as(manager, [1])
   manager.send(Server.production.complete(1))
@@ -110,7 +110,7 @@ test "each design is found by its kind and its badge, and still by its name and 
 test "each finished comparison is found by its status and its badges, and still by its designs" {
   play(() => {
     (manager, ann) = lab_with_a_remake()
-    (run, _) = (open_run(manager, 2, day: 20), order(ann, "KES-40 R1", "Yield"))
+    (run, _) = (open_run(manager, 2, day: 20), order(ann, "KES-40 against R1", "Yield"))
     edit_design(manager, "KES-40", it => { it.format = "Fab" })
     lock_run(manager, run)
     manager.send(Server.production.complete(run))

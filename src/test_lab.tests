@@ -3,7 +3,7 @@ import calls { Edit, Seen }
 import test_tabs { BrowserTab, css }
 import time
 import server/scenarios { TestClient }
-import /share/terms { Capacity, CodeName, Reason }
+import /share/terms { Capacity, CodeName, Notes, Reason, Title }
 import ./catalog { Details }
 import ./comparisons { Description, Standing }
 import ./differences { Difference }
@@ -62,9 +62,9 @@ pub fn lab_of_three() -> Lab {
   manager.send(Server.catalog.add(["R1", "R2"], Details { kind: :reference, format: "IgG1" }))
   _ = open_run(manager, 8, day: 10)
   (ann, bo, cy) = (invited("ann").0, invited("bo").0, invited("cy").0)
-  _ = order(ann, "A B C R1", "Affinity")
-  _ = order(bo, "B D R1 R2", "Heat")
-  _ = order(cy, "D R2", "Yield")
+  _ = order(ann, "A B C against R1", "Affinity")
+  _ = order(bo, "B D against R1 R2", "Heat")
+  _ = order(cy, "D against R2", "Yield")
   Lab { manager, ann, bo, cy }
 }
 
@@ -120,27 +120,24 @@ pub fn waiting_list(member: TestClient) -> List<Int> {
 
 // ## Comparisons
 
-// Reads code names such as "A B R1".
-pub fn choice_of(codes: Str) -> Choice {
-  all = codes.words().list().map(code => Text(code))
-  Choice {
-    candidates: all.filter(code => not code.starts_with("R")),
-    references: all.filter(code => code.starts_with("R")),
+fn code_names(codes: Str) -> List<Text> { codes.words().list().map(code => Text(code)) }
+
+// `codes` has the candidates and then the references, as in "A B against R1".
+pub fn new_order(codes: Str, title: Title = "Binding", notes: Notes = "") -> NewOrder {
+  (candidates, some(references)) = codes.cut_text("against") else panic("it has no `against`")
+  NewOrder {
+    about: Description { title, notes },
+    choice: Choice { candidates: code_names(candidates), references: code_names(references) },
   }
 }
 
-pub fn order(scientist: TestClient, codes: Str, title: Str = "Binding") -> Int {
-  scientist.send(Server.orders.place(NewOrder {
-    about: Description { title },
-    choice: choice_of(codes),
-  }))
-}
-
-pub fn order_against_9e10(scientist: TestClient, candidates: List<Text> = ["KES-101"]) -> Int {
-  scientist.send(Server.orders.place(NewOrder {
-    about: Description { title: "Binding" },
-    choice: Choice { candidates, references: ["9E10"] },
-  }))
+pub fn order(
+  scientist: TestClient,
+  codes: Str,
+  title: Title = "Binding",
+  notes: Notes = "",
+) -> Int {
+  scientist.send(Server.orders.place(new_order(codes, title, notes)))
 }
 
 pub fn standing(member: TestClient, number: Int) -> Standing {
@@ -178,7 +175,7 @@ pub fn outcome(scientist: TestClient, number: Int) -> Text {
 
 // Reads code names such as "A B".
 pub fn remake(scientist: TestClient, number: Int, codes: Str, told: List<Difference> = []) -> Int {
-  scientist.send(Server.remakes.order(number, Seen.of(told), choice_of(codes).candidates))
+  scientist.send(Server.remakes.order(number, Seen.of(told), code_names(codes)))
 }
 
 // ## The page

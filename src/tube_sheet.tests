@@ -3,9 +3,7 @@ import server/scenarios { TestClient, anonymous }
 import /share/terms { CodeName }
 import ./catalog { Details }
 import ./main { play }
-import ./test_lab {
-  cancel_as, edit_design, kestrel_lab, lock_run, open_run, order, order_against_9e10, stocked_lab,
-}
+import ./test_lab { cancel_as, edit_design, kestrel_lab, lock_run, open_run, order, stocked_lab }
 
 data Row { tube: Int, design: Text, kind: Text, needed_by: Text }
 
@@ -17,7 +15,8 @@ test "a manager downloads the tube list, which is a draft until it's locked" wit
   play(() => {
     (manager, ann, bo) = stocked_lab()
     run = open_run(manager, 6, day: 10)
-    (dropped, _, _) = (order(ann, "A R1"), order(bo, "B R1"), order(ann, "B R2"))
+    (dropped, _, _) =
+      (order(ann, "A against R1"), order(bo, "B against R1"), order(ann, "B against R2"))
     cancel_as(ann, dropped)
     expect manager.get("/sheets/runs/1").header("content-disposition").contains("run-1-draft.csv")
 
@@ -51,7 +50,7 @@ fn exact_rows(manager: TestClient) -> List<List<Text>> {
 test "the file for instruments has 9E10 as it's listed, and only managers get it" with scenarios {
   play(() => {
     (manager, ann, bo) = kestrel_lab()
-    (_, _) = (order_against_9e10(ann), order_against_9e10(bo))
+    (_, _) = (order(ann, "KES-101 against 9E10"), order(bo, "KES-101 against 9E10"))
     (marked, exact) = ("/sheets/runs/1", "/sheets/runs/1/instruments")
     expect manager.get(exact).header("content-disposition").contains("run-1-instruments-draft.csv")
 
@@ -80,7 +79,7 @@ test "the file for instruments keeps names that look like numbers, formulas or C
     codes: List<CodeName> = ["007", "=1+1", `q"x`, "a,b", "TNF-α"]
     manager.send(Server.catalog.add(codes, Details { kind: :candidate }))
     listed = codes.map(code => Text(code))
-    _ = order_against_9e10(ann, listed)
+    _ = order(ann, "{listed.join(" ")} against 9E10")
     expect exact_rows(manager).map(row => copy row[1]) == listed + ["9E10"]
   })
 }
@@ -128,7 +127,7 @@ test "any tube list is read back exactly from the file for instruments" (drawn: 
 test "a run's screen says which file is for what, to a manager" with scenarios, test_tabs {
   play(() => {
     (manager, ann, _) = kestrel_lab()
-    _ = order_against_9e10(ann)
+    _ = order(ann, "KES-101 against 9E10")
     tab = manager.open_tab("/runs/1")
     expect tab.attribute("CSV for spreadsheets", "href") == "/sheets/runs/1"
     expect tab.attribute("CSV for instruments", "href") == "/sheets/runs/1/instruments"

@@ -11,9 +11,9 @@ import ./orders { Choice, NewOrder }
 import ./people
 import ./reset
 import ./runs { Plan }
-import ./test_accounts { mailed_code, signed_in }
-import ./test_lab { lock_run, lookalike_lab, march, mark_as, remake, rows }
 import ./production
+import ./test_accounts { mailed_code, signed_in }
+import ./test_lab { lock_run, lookalike_lab, march, mark_as, order, remake, rows }
 
 with scenarios, test_tabs
 
@@ -43,11 +43,7 @@ test "long names don't push a failed tube's result out of sight, or off the pape
     )
     (manager, ann) = lookalike_lab()
     manager.send(Server.catalog.add([code], Details { kind: :candidate, target, format }))
-    _ = ann.send(Server.orders.place(NewOrder {
-      about: Description { title: "Binding" },
-      choice: Choice { candidates: [code], references: ["R1"] },
-    }))
-
+    _ = order(ann, "{code} against R1")
     lock_run(manager, 1)
     mark_as(manager, [1], reason)
 
@@ -108,6 +104,8 @@ fn crowded_lab(filler: Filler) -> TestClient {
   manager.send(Server.people.invite(UserName(filler.text(100)), "meg@example.com", :manager))
   anonymous().send(Server.reset.set_password(mailed_code("meg", since), "a-password"))
   meg = signed_in("meg")
+
+  // The long name may have spaces, so `order` can't read it.
   for _ in 0..2 {
     _ = meg.send(Server.orders.place(NewOrder {
       about: Description { title: Title(filler.text(120)) },

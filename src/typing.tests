@@ -33,7 +33,7 @@ fn Form.open(self, tab: BrowserTab) {
 
 fn Form.filled_in(self) -> BrowserTab {
   (manager, _, _) = stocked_lab()
-  _ = order(manager, "A R1")
+  _ = order(manager, "A against R1")
   tab = manager.open_tab(@path)
   @open(tab)
   for field in @fields { tab.type(field, "Typed in {field}") }
@@ -126,7 +126,7 @@ test "an unsent order doesn't take the place of one that's started from another"
 test "changes to an order that was started from another are kept, and are what's ordered" {
   play(() => {
     (_, ann, _) = stocked_lab()
-    tab = ann.open_tab("/order?like={order(ann, "A B R1")}")
+    tab = ann.open_tab("/order?like={order(ann, "A B against R1")}")
     tab.click("Remove: A")
     tab.type("Designs to test", "C,")
     tab.reload()
