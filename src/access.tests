@@ -11,7 +11,7 @@ import ./runs
 import ./people
 import ./test_accounts { invited, joined, signed_in }
 import ./test_lab {
-  cancel_as, lock_run, mark_as, new_order, open_run, order, remake, restore_as, stocked_lab,
+  Lab, cancel_as, lock_run, mark_as, new_lab, new_order, open_run, order, remake, restore_as,
   unmark_as,
 }
 
@@ -37,19 +37,19 @@ test "each route keeps users apart" with scenarios {
 test "only a manager can tell what a scientist's email address is" with scenarios {
   set_time_limit(5m)
   two_worlds.run(play, worlds => {
-    (admin, _, bo) = stocked_lab()
+    Lab { manager, bo, .. } = new_lab()
     _ = worlds.secretly_either(
-      owner: admin,
+      owner: manager,
       outsiders: [bo, anonymous()],
-      () => admin.post_call(Server.people.invite("Cy", "cy@example.com", :scientist)),
-      () => admin.post_call(Server.people.invite("Cy", "cyrus@example.com", :scientist)),
+      () => manager.post_call(Server.people.invite("Di", "di@example.com", :scientist)),
+      () => manager.post_call(Server.people.invite("Di", "diana@example.com", :scientist)),
     )
     _ = order(bo, "A against R1")
-    expect lock_run(bo, open_run(admin, 4, day: 10)) fails _
+    expect lock_run(bo, open_run(manager, 4, day: 10)) fails _
     expect mark_as(bo, [1]) fails _ and unmark_as(bo, [1]) fails _
-    (early, lost) = (open_run(admin, 2, day: 5), order(bo, "A against R1"))
-    lock_run(admin, early)
-    mark_as(admin, [1], run: early)
+    (early, lost) = (open_run(manager, 2, day: 5), order(bo, "A against R1"))
+    lock_run(manager, early)
+    mark_as(manager, [1], run: early)
     remade = remake(bo, lost, "A")
     cancel_as(bo, remade)
     restore_as(bo, remade)
@@ -60,7 +60,7 @@ test "only a manager can tell what a scientist's email address is" with scenario
 test "another scientist can't tell what a comparison's title or notes are" with scenarios {
   set_time_limit(5m)
   two_worlds.run(play, worlds => {
-    (manager, ann, bo) = stocked_lab()
+    Lab { manager, ann, bo, .. } = new_lab()
     _ = open_run(manager, 4, day: 10)
 
     // The first of these is placed, and the second waits.

@@ -5,8 +5,8 @@ import ./runs
 import ./production
 import ./test_accounts { invited, joined, signed_in }
 import ./test_lab {
-  Lab, cancel_as, kestrel_lab, lock_run, locked_lab, mark_as, open_run, order, rows, stocked_lab,
-  unmark_as,
+  Lab, cancel_as, lab_with_lookalikes, lock_run, locked_lab, mark_as, new_lab, open_run, order,
+  rows, unmark_as,
 }
 
 with scenarios
@@ -81,12 +81,12 @@ test "a code name with any dash but a plain hyphen is refused, and so is its fam
 
 test "a manager who pastes a listed name with an en dash is told to type a hyphen" with test_tabs {
   play(() => {
-    tab = kestrel_lab().0.open_tab("/catalog")
+    tab = lab_with_lookalikes().manager.open_tab("/catalog")
     tab.click("Add designs")
-    tab.type("Code names", "KES\u{2013}101,")
+    tab.type("Code names", "KES\u{2013}1,")
     tab.click("Add to catalog")
     expect tab.is_visible(
-      "KES\u{2013}101 has a dash or a minus sign. Type a plain hyphen (-) instead."
+      "KES\u{2013}1 has a dash or a minus sign. Type a plain hyphen (-) instead."
     )
   })
 }
@@ -147,12 +147,12 @@ test "an edit from an old screen doesn't undo another manager's" {
 
 test "designs that are ticked in the catalog start an order, each as its kind" with test_tabs {
   play(() => {
-    (manager, ann, _) = stocked_lab()
+    Lab { manager, ann, .. } = new_lab()
     manager.send(Server.catalog.add(["A&B #2+"], Details { kind: :candidate }))
     (_, _) = (order(ann, "A against R1"), order(ann, "C against R1"))
     tab = ann.open_tab("/catalog")
-    expect rows(tab).has("R1 | Reference | 2 | 0 of 0")
-      and rows(tab).has("B | Candidate | HER2 | Fab | 0 | 0 of 0")
+    expect rows(tab).has("R1 | Reference | EGFR | IgG1 | 2 | 0 of 0")
+      and rows(tab).has("B | Candidate | HER2 | IgG1 | 0 | 0 of 0")
     for code in ["R2", "A&B #2+", "C"] { tab.click("Select {code}") }
     tab.click("Compare these 3")
     expect tab.texts(css(".candidate .chip .code")) == ["A&B #2+", "C"]
@@ -164,9 +164,10 @@ test "designs that are ticked in the catalog start an order, each as its kind" w
 
 test "before saving a new format, a manager is told how many comparisons have it" with test_tabs {
   play(() => {
-    (manager, ann, _) = kestrel_lab()
+    Lab { manager, ann, .. } = new_lab()
+    _ = open_run(manager, 8, day: 10)
     tab = manager.open_tab("/catalog")
-    tab.click("Actions for KES-101")
+    tab.click("Actions for A")
     tab.click("Edit")
     tab.type("Notes", "Unstable")
     tab.type("Kind of design", "reference")
@@ -174,9 +175,9 @@ test "before saving a new format, a manager is told how many comparisons have it
     expect tab.count(css("dialog .alert")) == 0
 
     tab.type("Protein format", "Fab")
-    expect tab.texts(css("dialog .alert")) == ["No waiting or scheduled comparison has KES-101."]
-    _ = order(ann, "KES-101 against 9E10")
-    told = "1 waiting or scheduled comparison has KES-101. Saving changes what will be made."
+    expect tab.texts(css("dialog .alert")) == ["No waiting or scheduled comparison has A."]
+    _ = order(ann, "A against R1")
+    told = "1 waiting or scheduled comparison has A. Saving changes what will be made."
     expect becomes_true(15s, () => tab.is_visible(told))
     tab.click("Save")
     expect ann.send(Server.runs.one(1)).tubes[0].format == "Fab"
@@ -185,10 +186,11 @@ test "before saving a new format, a manager is told how many comparisons have it
 
 test "a new target can't be saved until that count has come" with test_tabs {
   play(() => {
-    (manager, ann, bo) = kestrel_lab()
-    (_, _) = (order(ann, "KES-101 against 9E10"), order(bo, "KES-101 against 9E10"))
+    Lab { manager, ann, bo, .. } = new_lab()
+    _ = open_run(manager, 8, day: 10)
+    (_, _) = (order(ann, "A against R1"), order(bo, "A against R1"))
     tab = manager.open_tab("/catalog")
-    tab.click("Actions for 9E10")
+    tab.click("Actions for R1")
     tab.set_network(:offline)
     tab.click("Edit")
     expect not tab.is_disabled("Save")
@@ -196,14 +198,14 @@ test "a new target can't be saved until that count has come" with test_tabs {
     expect tab.is_disabled("Save")
 
     tab.set_network(:ok)
-    told = "2 waiting or scheduled comparisons have 9E10. Saving changes what will be made."
+    told = "2 waiting or scheduled comparisons have R1. Saving changes what will be made."
     expect becomes_true(1m, () => tab.is_visible(told)) and not tab.is_disabled("Save")
   })
 }
 
 test "the count leaves out what's locked or canceled, and is only for managers" {
   play(() => {
-    (manager, ann, bo) = stocked_lab()
+    Lab { manager, ann, bo, .. } = new_lab()
     (locked, _) = (open_run(manager, 2, day: 10), order(ann, "A against R1"))
     lock_run(manager, locked)
     _ = open_run(manager, 2, day: 11)
@@ -217,8 +219,9 @@ test "the count leaves out what's locked or canceled, and is only for managers" 
 
 // ## Failed tubes
 
+// This leaves out the designs that nobody has ordered.
 fn failure_counts(member: TestClient) -> Text {
-  entries = member.send(Server.catalog.list())
+  entries = member.send(Server.catalog.list()).filter(it => it.times_ordered > 0)
   entries.map(it => "{it.code} {it.tubes_failed}/{it.tubes_made}").join(", ")
 }
 
@@ -241,6 +244,6 @@ test "the catalog counts each design's failed tubes, out of those in complete ru
 
     unmark_as(manager, [2])
     expect rows(ann.open_tab("/catalog"))[..2]
-      == ["A | Candidate | IgG1 | 1 | 0 of 1", "B | Candidate | IgG1 | 3 | 1 of 2"]
+      == ["A | Candidate | HER2 | IgG1 | 1 | 0 of 1", "B | Candidate | HER2 | IgG1 | 3 | 1 of 2"]
   })
 }

@@ -1,17 +1,18 @@
 import test_tabs { css }
 import server/scenarios { TestClient, becomes_true, kill, start, wait }
+import /share/terms { Label }
+import ./catalog { Details }
 import ./main { play }
 import ./production
 import ./test_lab {
-  cancel_as, edit_design, kestrel_lab, lock_run, mark_as, open_run, order, rows, stocked_lab,
-  tubes_in,
+  Lab, cancel_as, edit_design, lock_run, mark_as, new_lab, open_run, order, rows, tubes_in,
 }
 
 with scenarios, test_tabs
 
 test "a scientist's first screen has their own comparisons, and where each stands" {
   play(() => {
-    (manager, ann, bo) = stocked_lab()
+    Lab { manager, ann, bo, .. } = new_lab()
     tab = ann.open_tab("/")
     expect tab.is_visible("You have nothing on order.")
     for day, title in ["Made", "Being made"] {
@@ -45,18 +46,18 @@ test "a scientist's first screen has their own comparisons, and where each stand
 
 test "a comparison's screen follows it from the waiting list until it's ready" {
   play(() => {
-    (manager, ann, bo) = stocked_lab()
-    (_, _) = (order(bo, "C against R1"), order(ann, "A B against R1"))
+    Lab { manager, ann, bo, .. } = new_lab()
+    (_, _) = (order(bo, "C against R2"), order(ann, "A B against R2"))
     tab = ann.open_tab("/comparisons/2")
     expect rows(tab)
-      == ["A | Candidate | HER2 | Fab", "B | Candidate | HER2 | Fab", "R1 | Reference"]
+      == ["A | Candidate | HER2 | IgG1", "B | Candidate | HER2 | IgG1", "R2 | Reference"]
 
     run = open_run(manager, 5, day: 10)
     expect becomes_true(15s, () => tab.is_visible("Scheduled"))
     expect rows(tab) == [
-      "A | Candidate | HER2 | Fab | 3",
-      "B | Candidate | HER2 | Fab | 4",
-      "R1 | Reference | 2 · shared with 1 other",
+      "A | Candidate | HER2 | IgG1 | 3",
+      "B | Candidate | HER2 | IgG1 | 4",
+      "R2 | Reference | 2 · shared with 1 other",
     ]
     expect tab.texts(css(".rack .faded")) == ["1"] and tab.count(css(".steps .done")) == 2
 
@@ -74,10 +75,14 @@ test "a comparison's screen follows it from the waiting list until it's ready" {
 
 test "a shared tube takes one line in a window 1,280 pixels wide, and isn't pushed out of view" {
   play(() => {
-    (manager, ann, bo) = kestrel_lab()
-    edit_design(manager, "KES-101", it => { it.target = "HER2 extracellular domain IV, human" })
-    edit_design(manager, "KES-101", it => { it.format = "IgG1 with a knob-into-hole Fc" })
-    (_, _) = (order(ann, "KES-101 against 9E10"), order(bo, "KES-101 against 9E10"))
+    Lab { manager, ann, bo, .. } = new_lab()
+    _ = open_run(manager, 8, day: 10)
+    (target, format) =
+      (Label("HER2 extracellular domain IV, human"), Label("IgG1 with a knob-into-hole Fc"))
+    manager.send(Server.catalog.add(["KES-101"], Details { kind: :candidate, target, format }))
+    reference = Details { kind: :reference, target: "c-Myc", format: "IgG1" }
+    manager.send(Server.catalog.add(["9E10"], reference))
+    for scientist in [ann, bo] { _ = order(scientist, "KES-101 against 9E10") }
     has_result_column = each(false, true)
     if has_result_column {
       lock_run(manager, 1)
@@ -96,7 +101,7 @@ test "a shared tube takes one line in a window 1,280 pixels wide, and isn't push
 
 test "a scientist renames a comparison, and is told what canceling it will free" {
   play(() => {
-    (manager, ann, bo) = stocked_lab()
+    Lab { manager, ann, bo, .. } = new_lab()
     (_, _, _) =
       (open_run(manager, 5, day: 10), order(ann, "A B against R1"), order(bo, "C against R1"))
     tab = ann.open_tab("/comparisons/1")
@@ -113,13 +118,13 @@ test "a scientist renames a comparison, and is told what canceling it will free"
       "This frees 2 tubes in run 1. 1 tube that others need will stay in place."
     )
     tab.click("Yes, cancel it")
-    expect tab.is_visible("ann canceled this on Mar 1, 2027.")
+    expect tab.is_visible("Ann canceled this on Mar 1, 2027.")
   })
 }
 
 test "a cancellation that's overtaken by the lock is refused, with the reason" {
   play(() => {
-    (manager, ann, _) = stocked_lab()
+    Lab { manager, ann, .. } = new_lab()
     (run, _) = (open_run(manager, 5, day: 10), order(ann, "A against R1"))
     tab = ann.open_tab("/comparisons/1")
     tab.click("Cancel comparison")
@@ -136,7 +141,7 @@ test "a cancellation that's overtaken by the lock is refused, with the reason" {
 
 test "a manager cancels a scientist's comparison while it's waiting" {
   play(() => {
-    (manager, ann, _) = stocked_lab()
+    Lab { manager, ann, .. } = new_lab()
     tab = manager.open_tab("/comparisons/{order(ann, "A against R1")}")
     tab.click("Cancel comparison")
     expect tab.is_visible("It will lose its place on the waiting list.")
@@ -159,24 +164,25 @@ fn notices(scientist: TestClient, number: Int) -> (List<Text>, Int) {
 }
 
 fn format_notice(ordered: Str, made: Str) -> Text {
-  "KES-101 was ordered with format {ordered} and is being made with format {made}."
+  "A was ordered with format {ordered} and is being made with format {made}."
 }
 
 test "a scientist is told of an edit to what they ordered, for as long as it differs" {
   play(() => {
-    (manager, ann, bo) = kestrel_lab()
-    _ = order(ann, "KES-101 against 9E10")
-    edit_design(manager, "KES-101", it => { it.format = "Fab" })
-    _ = order(bo, "KES-101 against 9E10")
+    Lab { manager, ann, bo, .. } = new_lab()
+    _ = open_run(manager, 8, day: 10)
+    _ = order(ann, "A against R1")
+    edit_design(manager, "A", it => { it.format = "Fab" })
+    _ = order(bo, "A against R1")
     expect notices(ann, 1) == ([format_notice("IgG1", "Fab")], 1)
     expect notices(bo, 2) == ([], 0)
-    expect tubes_in(ann, 1) == "KES-101 9E10 - - - - - -"
+    expect tubes_in(ann, 1) == "A R1 - - - - - -"
 
-    edit_design(manager, "KES-101", it => { it.format = "scFv" })
+    edit_design(manager, "A", it => { it.format = "scFv" })
     expect notices(ann, 1) == ([format_notice("IgG1", "scFv")], 1)
     expect notices(bo, 2) == ([format_notice("Fab", "scFv")], 1)
 
-    edit_design(manager, "KES-101", it => { it.format = "IgG1" })
+    edit_design(manager, "A", it => { it.format = "IgG1" })
     expect notices(ann, 1) == ([], 0)
     expect notices(bo, 2) == ([format_notice("Fab", "IgG1")], 1)
   })
@@ -184,15 +190,16 @@ test "a scientist is told of an edit to what they ordered, for as long as it dif
 
 test "from the lock on, a notice goes by the locked tube list" {
   play(() => {
-    (manager, ann, bo) = kestrel_lab()
-    _ = order(ann, "KES-101 against 9E10")
-    edit_design(manager, "KES-101", it => { it.format = "Fab" })
-    _ = order(bo, "KES-101 against 9E10")
-    edit_design(manager, "KES-101", it => { it.format = "IgG1" })
+    Lab { manager, ann, bo, .. } = new_lab()
+    _ = open_run(manager, 8, day: 10)
+    _ = order(ann, "A against R1")
+    edit_design(manager, "A", it => { it.format = "Fab" })
+    _ = order(bo, "A against R1")
+    edit_design(manager, "A", it => { it.format = "IgG1" })
 
     lock_run(manager, 1)
-    edit_design(manager, "KES-101", it => { it.format = "VHH" })
-    edit_design(manager, "9E10", it => { it.target = "" })
+    edit_design(manager, "A", it => { it.format = "VHH" })
+    edit_design(manager, "R1", it => { it.target = "" })
     expect notices(ann, 1) == ([], 0) and notices(bo, 2) == ([format_notice("Fab", "IgG1")], 1)
 
     kill()
@@ -201,26 +208,26 @@ test "from the lock on, a notice goes by the locked tube list" {
 
     manager.send(Server.production.complete(1))
     expect notices(ann, 1) == ([], 0)
-    expect notices(bo, 2)
-      == (["KES-101 was ordered with format Fab and was made with format IgG1."], 1)
+    expect notices(bo, 2) == (["A was ordered with format Fab and was made with format IgG1."], 1)
   })
 }
 
 test "a waiting comparison has a notice of a target that was empty, until it's canceled" {
   play(() => {
-    (manager, ann, _) = kestrel_lab()
-    _ = order(ann, "KES-101 against 9E10")
+    Lab { manager, ann, .. } = new_lab()
+    _ = open_run(manager, 8, day: 10)
+    _ = order(ann, "A against R1")
     lock_run(manager, 1)
-    edit_design(manager, "9E10", it => { it.target = "" })
+    edit_design(manager, "R1", it => { it.target = "" })
 
-    waiting = order(ann, "KES-101 against 9E10")
-    edit_design(manager, "9E10", it => { it.notes = "A new lot" })
-    edit_design(manager, "KES-101", it => { it.kind = :reference })
+    waiting = order(ann, "A against R1")
+    edit_design(manager, "R1", it => { it.notes = "A new lot" })
+    edit_design(manager, "A", it => { it.kind = :reference })
     expect notices(ann, waiting) == ([], 0)
 
-    edit_design(manager, "9E10", it => { it.target = "Myc" })
+    edit_design(manager, "R1", it => { it.target = "Myc" })
     expect notices(ann, waiting)
-      == (["9E10 was ordered with no target and is being made with target Myc."], 1)
+      == (["R1 was ordered with no target and is being made with target Myc."], 1)
 
     cancel_as(ann, waiting)
     expect notices(ann, waiting) == ([], 0)

@@ -6,8 +6,8 @@ import ./main { play }
 import ./production
 import ./test_accounts { invited }
 import ./test_lab {
-  Lab, cancel_as, edit_design, lab_of_three, lock_run, locked_lab, mark_as, marks_on, open_run,
-  order, outcome, rows, unmark_as,
+  Lab, cancel_as, edit_design, lab_with_shared_run, lock_run, locked_lab, mark_as, marks_on,
+  open_run, order, outcome, rows, unmark_as,
 }
 
 with scenarios
@@ -20,7 +20,7 @@ fn marks(member: TestClient) -> List<Text> {
 
 test "only a manager marks tubes, once they're locked, and marks all of them or none" {
   play(() => {
-    Lab { manager, ann, .. } = lab_of_three()
+    Lab { manager, ann, .. } = lab_with_shared_run()
     expect mark_as(manager, [2]) fails e
       and e.message == "Lock run 1 before you mark its tubes as failed."
 
@@ -100,7 +100,7 @@ test "a mark changes neither the tube list nor either CSV file" {
 test "a manager ticks tubes and marks them, and the whole lab sees who, when and why"
     with test_tabs {
   play(() => {
-    Lab { manager, cy, .. } = lab_of_three()
+    Lab { manager, cy, .. } = lab_with_shared_run()
     tab = manager.open_tab("/runs/1")
     expect not tab.is_visible("Mark as failed") and not tab.is_visible("Select 2")
     tab.click("Lock run")
@@ -119,8 +119,8 @@ test "a manager ticks tubes and marks them, and the whole lab sees who, when and
     theirs = cy.open_tab("/runs/1")
     who = "Marked by Admin, Mar 1, 2027, 9:00 AM"
     expect rows(theirs)[..2] == [
-      "1 | A | Candidate | IgG1 | #1 ann",
-      "2 | B | Candidate | IgG1 | #1 ann, #2 bo | Failed No expression {who}",
+      "1 | A | Candidate | HER2 | IgG1 | #1 Ann",
+      "2 | B | Candidate | HER2 | IgG1 | #1 Ann, #2 Bo | Failed No expression {who}",
     ]
     expect theirs.texts(css(".rack .failed")) == ["2", "4"]
     expect theirs.attribute(css(".rack .failed", text: "4"), "data-tip")
@@ -215,7 +215,7 @@ test "a candidate is lost with its own tube, or with any of its comparison's ref
 
 test "what's lost goes by the kinds that each comparison ordered, and by its own run" {
   play(() => {
-    lab = lab_of_three()
+    lab = lab_with_shared_run()
     edit_design(lab.manager, "B", it => { it.kind = :reference })
     _ = order(lab.cy, "A C against B")
     lock_run(lab.manager, 1)
@@ -250,10 +250,10 @@ test "a comparison is marked at once, says what failed and why, and isn't called
     expect tab.texts(css("#losses li")) == ["A, R1: No reason was given.", "B: No expression"]
     expect tab.has_text(css("#losses .lost"), "Lost: A, B, C. A candidate is only measured against")
     expect rows(tab) == [
-      "A | Candidate | IgG1 | 1 | Failed Lost",
-      "B | Candidate | IgG1 | 2 · shared with 1 other | Failed Lost",
-      "C | Candidate | IgG1 | 3 | Lost",
-      "R1 | Reference | IgG1 | 4 · shared with 1 other | Failed",
+      "A | Candidate | HER2 | IgG1 | 1 | Failed Lost",
+      "B | Candidate | HER2 | IgG1 | 2 · shared with 1 other | Failed Lost",
+      "C | Candidate | HER2 | IgG1 | 3 | Lost",
+      "R1 | Reference | EGFR | IgG1 | 4 · shared with 1 other | Failed",
     ]
     expect tab.is_visible("Incomplete") and not tab.screen().contains("Ready")
 

@@ -15,7 +15,9 @@ import ./runs { Plan }
 import ./restoring
 import ./production
 import ./test_accounts { signed_in }
-import ./test_lab { lock_run, mark_as, order, remake, restore_as, standing, stocked_lab, unmark_as }
+import ./test_lab {
+  Lab, lock_run, mark_as, new_lab, order, remake, restore_as, standing, unmark_as,
+}
 
 with scenarios
 
@@ -66,10 +68,12 @@ fn first_kind(code: Str) -> Kind {
   if code.starts_with("R") { :reference } else { :candidate }
 }
 
+// This is the catalog that `new_lab` lists.
 fn as_stocked(code: CodeName) -> ModelDesign {
-  match first_kind(code) {
-    :candidate => ModelDesign { code, kind: :candidate, target: "HER2", format: "Fab" }
-    :reference => ModelDesign { code, kind: :reference }
+  match code {
+    "R1" => ModelDesign { code, kind: :reference, target: "EGFR", format: "IgG1" }
+    "R2" => ModelDesign { code, kind: :reference }
+    else => ModelDesign { code, kind: :candidate, target: "HER2", format: "IgG1" }
   }
 }
 
@@ -533,14 +537,14 @@ fn Model.expect_same_catalog(self, member: TestClient) {
 // The last step is always a restart.
 fn play_on_both(steps: List<Step>) {
   play(() => {
-    (manager, ann, bo) = stocked_lab()
+    Lab { manager, ann, bo, .. } = new_lab()
     var people: List<TestClient> = [manager, ann, bo]
     var model = Model { designs: codes.map(as_stocked) }
     for step in steps + [:restart] {
       model.take_step(people, step)
 
       // A session ends after 30 days.
-      if step is :pass_85_hours { people = ["admin", "ann", "bo"].map(name => signed_in(name)) }
+      if step is :pass_85_hours { people = ["admin", "Ann", "Bo"].map(name => signed_in(name)) }
       model.expect_same_runs(people[2])
       model.expect_same_orders(people)
       model.expect_same_catalog(people[1])

@@ -4,7 +4,7 @@ import server/scenarios { TestClient, becomes_true, wait }
 import /share/terms { Kind }
 import ./catalog
 import ./main { play }
-import ./test_lab { locked_lab, lookalike_lab, mark_as, open_run, order, tubes_in }
+import ./test_lab { Lab, lab_with_lookalikes, locked_lab, mark_as, open_run, order, tubes_in }
 
 with scenarios, test_tabs
 
@@ -30,7 +30,7 @@ fn ordered(scientist: TestClient) -> List<Text> {
 
 test "Enter takes a name that can't be ordered as it's typed, and not one that's like it" {
   play(() => {
-    (_, ann) = lookalike_lab()
+    ann = lab_with_lookalikes().ann
     (typed, refusal) = each(
       ("KES-2", "KES-2 has been retired."),
       ("KES-3", "KES-3 is listed as a reference."),
@@ -47,7 +47,7 @@ test "Enter takes a name that can't be ordered as it's typed, and not one that's
 
 test "a name that's entered twice is ordered once" {
   play(() => {
-    (_, ann) = lookalike_lab()
+    ann = lab_with_lookalikes().ann
     tab = titled_form(ann)
     for typed in ["KES-1", "kes-1"] { enter(tab, "Designs to test", typed) }
     for typed in ["R1", "R1"] { enter(tab, "References", typed) }
@@ -58,7 +58,7 @@ test "a name that's entered twice is ordered once" {
 
 test "a suggestion is chosen by the arrow keys and Enter, or by a click" {
   play(() => {
-    (_, ann) = lookalike_lab()
+    ann = lab_with_lookalikes().ann
     tab = titled_form(ann)
     enter(tab, "References", "R1")
     tab.type("Designs to test", "KES-4")
@@ -74,7 +74,7 @@ test "a suggestion is chosen by the arrow keys and Enter, or by a click" {
 test "one click places an order whose last name is still in its field, or says why not" {
   set_time_limit(3m)
   play(() => {
-    (_, ann) = lookalike_lab()
+    ann = lab_with_lookalikes().ann
     pause = each(0s, 5s)
     for (references, list, left) in [
       ("", "References", "r1"),
@@ -181,7 +181,7 @@ fn ask_for(tab: BrowserTab, list: Str, typed: Typed, ending: Ending) -> Text {
 }
 
 fn check_orders_what_was_asked(kind: Kind, entries: [(Typed, Ending)]) {
-  (manager, ann) = lookalike_lab()
+  Lab { manager, ann, .. } = lab_with_lookalikes()
   (list, other_list, other) = match kind {
     :candidate => ("Designs to test", "References", "R10")
     :reference => ("References", "Designs to test", "B")

@@ -8,14 +8,14 @@ import ./main { play }
 import ./production
 import ./test_accounts { joined }
 import ./test_lab {
-  cancel_as, lock_run, new_order, open_run, order, standing, stocked_lab, tubes_in,
+  Lab, cancel_as, lock_run, new_lab, new_order, open_run, order, standing, tubes_in,
 }
 
 with scenarios
 
 test "a comparison goes whole in the earliest run with room, where shared designs are free" {
   play(() => {
-    (manager, ann, bo) = stocked_lab()
+    Lab { manager, ann, bo, .. } = new_lab()
     (late, early) = (open_run(manager, 5, day: 20), open_run(manager, 5, day: 10))
     _ = order(ann, "A B against R1")
     _ = order(bo, "C D against R2")    // Two tubes are left in the early run, and this needs three.
@@ -28,7 +28,7 @@ test "a comparison goes whole in the earliest run with room, where shared design
 
 test "an earlier run is chosen even if a later one would need fewer new tubes" {
   play(() => {
-    (manager, ann, bo) = stocked_lab()
+    Lab { manager, ann, bo, .. } = new_lab()
     late = open_run(manager, 4, day: 20)
     _ = order(ann, "A against R1")
     (early, same_day) = (open_run(manager, 4, day: 10), open_run(manager, 4, day: 10))
@@ -40,7 +40,7 @@ test "an earlier run is chosen even if a later one would need fewer new tubes" {
 
 test "waiting comparisons move into a new run oldest first, past one that doesn't fit" {
   play(() => {
-    (manager, ann, bo) = stocked_lab()
+    Lab { manager, ann, bo, .. } = new_lab()
     for codes in ["A B C D against R1", "E F against R1", "G H against R1", "G against R1"] {
       _ = order(ann, codes)
     }
@@ -63,7 +63,7 @@ test "a design that's already listed with an en dash or a blank can be ordered" 
 
 test "each mistake in an order is explained, and takes no tube" {
   play(() => {
-    (manager, ann, _) = stocked_lab()
+    Lab { manager, ann, .. } = new_lab()
     run = open_run(manager, 8, day: 10)
     manager.send(Server.catalog.set_retired("H", true))
     (codes, reason) = each(
@@ -86,7 +86,7 @@ test "each mistake in an order is explained, and takes no tube" {
 
 test "what a comparison relies on can't be removed" {
   play(() => {
-    (manager, ann, _) = stocked_lab()
+    Lab { manager, ann, .. } = new_lab()
     (run, _) = (open_run(manager, 2, day: 10), order(ann, "A against R1"))
     expect manager.send(Server.production.delete(run)) fails e
       and e.message == "Run 1 has comparisons in it, so it can't be deleted."
@@ -100,7 +100,7 @@ test "what a comparison relies on can't be removed" {
 
 test "a cancellation leaves the tubes that others need in place, and empties the rest" {
   play(() => {
-    (manager, ann, bo) = stocked_lab()
+    Lab { manager, ann, bo, .. } = new_lab()
     run = open_run(manager, 6, day: 10)
     (first, second) = (order(ann, "A B against R1"), order(bo, "B C against R1"))
     cancel_as(ann, first)
@@ -115,7 +115,7 @@ test "a cancellation leaves the tubes that others need in place, and empties the
 
 test "the room that a cancellation makes goes to someone waiting, and nobody else moves" {
   play(() => {
-    (manager, ann, bo) = stocked_lab()
+    Lab { manager, ann, bo, .. } = new_lab()
     (early, late) = (open_run(manager, 3, day: 10), open_run(manager, 2, day: 20))
     (first, _) = (order(ann, "A B against R1"), order(bo, "C against R2"))
     (dropped, waiting) = (order(bo, "D against R1"), order(bo, "E against R1"))
@@ -147,7 +147,7 @@ test "canceling puts what was ordered on record, and keeps a record that's alrea
 
 test "a scientist can't read, cancel or describe another's comparison" {
   play(() => {
-    (manager, ann, bo) = stocked_lab()
+    Lab { manager, ann, bo, .. } = new_lab()
     number = order(ann, "A against R1")
     expect standing(bo, number) fails e and e.message == "That's someone else's comparison."
     expect bo.send(Server.orders.cancel(Seen.of(standing(ann, number)))) fails e
@@ -169,7 +169,7 @@ fn fill_in(tab: BrowserTab, candidates: Str, references: Str) {
 
 test "the order form shows where a comparison would go and why, and it goes there" with test_tabs {
   play(() => {
-    (manager, ann, bo) = stocked_lab()
+    Lab { manager, ann, bo, .. } = new_lab()
     (_, _, _) =
       (open_run(manager, 4, day: 10), open_run(manager, 6, day: 20), open_run(manager, 9, day: 30))
     (_, _) = (order(bo, "A B against R1"), order(bo, "C D against R1"))
@@ -192,7 +192,7 @@ test "the order form shows where a comparison would go and why, and it goes ther
 
 test "the pickers offer what can be ordered, and say what's already in a run" with test_tabs {
   play(() => {
-    (manager, ann, bo) = stocked_lab()
+    Lab { manager, ann, bo, .. } = new_lab()
     manager.send(Server.catalog.add(["R10", "AR3", "R3"], Details { kind: :reference }))
     manager.send(Server.catalog.set_retired("R2", true))
     (locked, _) = (open_run(manager, 4, day: 10), order(bo, "A against R1 R3"))
@@ -211,7 +211,7 @@ test "the pickers offer what can be ordered, and say what's already in a run" wi
 test "a pasted code name is taken for the design that the catalog would take it for"
     with test_tabs {
   play(() => {
-    (manager, ann, _) = stocked_lab()
+    Lab { manager, ann, .. } = new_lab()
     listed: List<CodeName> = ["i2", "İ2", "Straße", "Müller"]
     manager.send(Server.catalog.add(listed, Details { kind: :candidate }))
     tab = ann.open_tab("/order")
@@ -222,7 +222,7 @@ test "a pasted code name is taken for the design that the catalog would take it 
 
 test "the order form warns of a wait, and of a design that's retired meanwhile" with test_tabs {
   play(() => {
-    (manager, ann, _) = stocked_lab()
+    Lab { manager, ann, .. } = new_lab()
     tab = ann.open_tab("/order")
     fill_in(tab, "A", "R1")
     expect tab.has_text(css(".forecast"), "No open run has room for all of it.")
@@ -237,7 +237,7 @@ test "the order form warns of a wait, and of a design that's retired meanwhile" 
 
 test "an order that's half filled in is still there after a look at the catalog" with test_tabs {
   play(() => {
-    (_, ann, _) = stocked_lab()
+    ann = new_lab().ann
     tab = ann.open_tab("/order")
     fill_in(tab, "A, B", "R1")
     tab.click("Catalog")
@@ -248,7 +248,7 @@ test "an order that's half filled in is still there after a look at the catalog"
 
 test "a comparison is ordered once, whatever the network does" with test_tabs {
   play(() => {
-    (_, ann, _) = stocked_lab()
+    ann = new_lab().ann
     tab = ann.open_tab("/order")
     fill_in(tab, "A", "R1")
     tab.set_network(each(:lost_request(1), :lost_reply(1), :repeat(5s)))

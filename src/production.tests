@@ -5,7 +5,7 @@ import ./comparisons
 import ./main { play }
 import ./test_accounts { invited, signed_in }
 import ./test_lab {
-  cancel_as, edit_design, lock_run, look_at, march, open_run, order, standing, stocked_lab,
+  Lab, cancel_as, edit_design, lock_run, look_at, march, new_lab, open_run, order, standing,
   tubes_in,
 }
 
@@ -89,7 +89,7 @@ test "a scientist is offered no way to manage a run, and is refused one" with te
 
 test "a locked run takes no order, even one that it has every tube for, and loses none" {
   play(() => {
-    (manager, ann, bo) = stocked_lab()
+    Lab { manager, ann, bo, .. } = new_lab()
     (run, first) = (open_run(manager, 4, day: 10), order(ann, "A against R1"))
     lock_run(manager, run)
     expect standing(bo, order(bo, "A against R1")).status is :waiting
@@ -103,7 +103,7 @@ test "a locked run takes no order, even one that it has every tube for, and lose
 
 test "a run is locked once it has tubes, and then completed, each just once" {
   play(() => {
-    (manager, ann, _) = stocked_lab()
+    Lab { manager, ann, .. } = new_lab()
     run = open_run(manager, 4, day: 10)
     completing = Server.production.complete(run)
     expect lock_run(manager, run) fails e
@@ -122,7 +122,7 @@ test "a run is locked once it has tubes, and then completed, each just once" {
 
 test "a run isn't locked if its tube list has changed since the manager saw it" {
   play(() => {
-    (manager, ann, bo) = stocked_lab()
+    Lab { manager, ann, bo, .. } = new_lab()
     (run, _) = (open_run(manager, 4, day: 10), order(ann, "A against R1"))
     seen = look_at(manager, run)
     _ = order(bo, each("B against R1", "A against R1"))
@@ -132,7 +132,7 @@ test "a run isn't locked if its tube list has changed since the manager saw it" 
 
 test "a lock is refused after a change that leaves the tubes and the count of comparisons alone" {
   play(() => {
-    (manager, ann, bo) = stocked_lab()
+    Lab { manager, ann, bo, .. } = new_lab()
     (run, _, bos) =
       (open_run(manager, 4, day: 10), order(ann, "A against R1"), order(bo, "A against R1"))
     seen = look_at(manager, run)
@@ -141,7 +141,7 @@ test "a lock is refused after a change that leaves the tubes and the count of co
         cancel_as(bo, bos)
         _ = order(bo, "A against R1")
       }
-      "format" => edit_design(manager, "A", it => { it.format = "IgG1" })
+      "format" => edit_design(manager, "A", it => { it.format = "Fab" })
       "target" => edit_design(manager, "R1", it => { it.target = "HER2" })
       "kind" => edit_design(manager, "A", it => { it.kind = :reference })
       else => _ = manager.send(Server.production.replan(run, Edit.of(march(10), march(11))))
@@ -156,12 +156,12 @@ test "a lock is refused after a change that leaves the tubes and the count of co
 
 test "a lock goes through if the tube list is as it was seen, whatever has happened since" {
   play(() => {
-    (manager, ann, bo) = stocked_lab()
+    Lab { manager, ann, bo, .. } = new_lab()
     (run, _) = (open_run(manager, 4, day: 10), order(ann, "A against R1"))
     seen = look_at(manager, run)
     cancel_as(bo, order(bo, "B against R1"))
     edit_design(manager, "A", it => { it.notes = "Unstable" })
-    edit_design(manager, "B", it => { it.format = "IgG1" })
+    edit_design(manager, "B", it => { it.format = "Fab" })
     kill()
     start([])
     manager.send(Server.production.lock(seen))
@@ -172,14 +172,14 @@ test "a lock goes through if the tube list is as it was seen, whatever has happe
 test "if a comparison is replaced while a manager confirms, they have to lock again"
     with test_tabs {
   play(() => {
-    (manager, ann, bo) = stocked_lab()
+    Lab { manager, ann, bo, .. } = new_lab()
     (run, _, bos) =
       (open_run(manager, 4, day: 10), order(ann, "A against R1"), order(bo, "A against R1"))
     tab = manager.open_tab("/runs/1")
     tab.click("Lock run")
     cancel_as(bo, bos)
     _ = order(bo, "A against R1")
-    expect becomes_true(15s, () => tab.is_visible("#1 ann, #3 bo"))
+    expect becomes_true(15s, () => tab.is_visible("#1 Ann, #3 Bo"))
     tab.click("Lock tube list")
     expect ann.send(Server.runs.one(run)).stage is :open
 
@@ -193,7 +193,7 @@ type Few = Int where 1 <= it <= 8
 
 test "the request for a lock is no larger, whatever joins the run" (sharers: Few, designs: Few) {
   play(() => {
-    (manager, ann, bo) = stocked_lab()
+    Lab { manager, ann, bo, .. } = new_lab()
     (run, _) = (open_run(manager, 10, day: 10), order(ann, "A against R1"))
     before = manager.new_call(Server.production.lock(look_at(manager, run)))
     for _ in 0..sharers {
@@ -207,15 +207,15 @@ test "the request for a lock is no larger, whatever joins the run" (sharers: Few
 
 test "a change to the catalog shows in an open run's tube list, and not in a locked one's" {
   play(() => {
-    (manager, ann, _) = stocked_lab()
+    Lab { manager, ann, .. } = new_lab()
     (locked, made) = (open_run(manager, 4, day: 10), order(ann, "A against R1"))
     lock_run(manager, locked)
     if each(false, true) { manager.send(Server.production.complete(locked)) }
     (open, _) = (open_run(manager, 4, day: 20), order(ann, "A against R1"))
     sheet = copy manager.get("/sheets/runs/{locked}").body
 
-    first = Details { kind: :candidate, target: "HER2", format: "Fab" }
-    second = Details { kind: :reference, target: "EGFR", format: "IgG1" }
+    first = Details { kind: :candidate, target: "HER2", format: "IgG1" }
+    second = Details { kind: :reference, target: "EGFR", format: "Fab" }
     _ = manager.send(Server.catalog.update("A", Edit.of(first, second)))
     _ = manager.send(Server.catalog.update("A", Edit.of(second, Details {
       ..second,
@@ -224,9 +224,9 @@ test "a change to the catalog shows in an open run's tube list, and not in a loc
 
     tubes = [locked, open].map(run => copy ann.send(Server.runs.one(run)).tubes[0])
     expect tubes.map(it => "{it.kind.name} {it.target} {it.format}")
-      == ["candidate HER2 Fab", "reference EGFR VHH"]
+      == ["candidate HER2 IgG1", "reference EGFR VHH"]
     expect manager.get("/sheets/runs/{locked}").body == sheet
     sample = copy ann.send(Server.comparisons.one(made)).samples[0]
-    expect sample.target == "HER2" and sample.format == "Fab"
+    expect sample.target == "HER2" and sample.format == "IgG1"
   })
 }

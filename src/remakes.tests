@@ -8,8 +8,8 @@ import ./runs
 import ./production
 import ./catalog
 import ./test_lab {
-  Lab, cancel_as, edit_design, lab_of_three, lock_run, locked_lab, mark_as, open_run, order,
-  outcome, remake, rows, standing, stocked_lab, tubes_in, unmark_as, waiting_list,
+  Lab, cancel_as, edit_design, lab_with_shared_run, lock_run, locked_lab, mark_as, new_lab,
+  open_run, order, outcome, remake, rows, standing, tubes_in, unmark_as, waiting_list,
 }
 
 with scenarios
@@ -142,7 +142,7 @@ test "the waiting list has remakes first, labeled, and keeps their titles privat
     (_, _) = (order(cy, "C D against R2"), remake(ann, 1, "B"))
     tab = cy.open_tab("/runs")
     expect tab.texts(css("#waiting li"))
-      == ["ann's comparison Remake #5 · ann · 2 designs", "Binding #4 · cy · 3 designs"]
+      == ["Ann's comparison Remake #5 · Ann · 2 designs", "Binding #4 · Cy · 3 designs"]
   })
 }
 
@@ -158,7 +158,7 @@ fn notices(scientist: TestClient, number: Int) -> List<Difference> {
 
 test "a remake counts as ordered as its original was, however often it's edited and remade" {
   play(() => {
-    Lab { manager, ann, .. } = lab_of_three()
+    Lab { manager, ann, .. } = lab_with_shared_run()
     edit_design(manager, "B", it => { it.format = "Fab" })
     lock_run(manager, 1)
     mark_as(manager, [2])
@@ -298,10 +298,10 @@ test "the form tells of each difference in what's ticked, and a new one stops th
   play(() => {
     Lab { manager, ann, .. } = lab_without_b()
     mark_as(manager, [1])
-    edit_design(manager, "A", it => { it.target = "EGFR" })
+    edit_design(manager, "A", it => { it.target = "" })
     tab = ann.open_tab("/comparisons/1/remake")
     expect tab.texts(css("#differences li"))
-      == ["A was ordered with no target and would be made with target EGFR."]
+      == ["A was ordered with target HER2 and would be made with no target."]
     tab.click("A")
     expect tab.count(css("#differences")) == 0
 
@@ -320,7 +320,7 @@ test "the form tells of each difference in what's ticked, and a new one stops th
 test "a manager marks all of the largest run at once, and all of it is remade" with test_tabs {
   set_time_limit(2m)
   play(() => {
-    (manager, ann, _) = stocked_lab()
+    Lab { manager, ann, .. } = new_lab()
     codes = List.filled_by(383, i => terms.CodeName("X{i}"))
     manager.send(Server.catalog.add(codes, catalog.Details { kind: :candidate }))
     (run, _) = (open_run(manager, 384, day: 10), order(ann, "{codes.join(" ")} against R1"))
@@ -465,7 +465,7 @@ fn a_remake_is_remade(lab: Lab) {
 
 test "tubes fail, and what was lost is remade, canceled and lost again" with test_tabs {
   play(() => {
-    lab = lab_of_three()
+    lab = lab_with_shared_run()
     b_fails(lab)
     b_is_remade(lab)
     a_remake_is_canceled_and_ordered_again(lab)

@@ -2,7 +2,7 @@ import tasks
 import test_tabs { css }
 import server/saved_state
 import server/scenarios { TestClient, becomes_true, kill, start, wait }
-import ./catalog { Details }
+import ./catalog
 import ./comparisons { Standing }
 import ./differences { Difference }
 import ./lab/design { Design }
@@ -13,8 +13,8 @@ import ./runs
 import ./people
 import ./test_accounts { invited, signed_in }
 import ./test_lab {
-  Lab, cancel_as, edit_design, lock_run, locked_lab, mark_as, new_order, open_run, order, remake,
-  restore_as, rows, standing, stocked_lab, tubes_in, unmark_as, waiting_list,
+  Lab, cancel_as, edit_design, lock_run, locked_lab, mark_as, new_lab, new_order, open_run, order,
+  remake, restore_as, rows, standing, tubes_in, unmark_as, waiting_list,
 }
 
 with scenarios
@@ -23,7 +23,7 @@ const not_theirs = "Only the person who canceled it can restore it."
 
 test "only the latest cancellation counts, and only its maker undoes it" {
   play(() => {
-    (manager, ann, bo) = stocked_lab()
+    Lab { manager, ann, bo, .. } = new_lab()
     ordered = ann.send(Server.comparisons.one(order(ann, "A against R1")))
     for (canceler, other) in [(ann, manager), (manager, ann)] {
       cancel_as(canceler, 1)
@@ -39,9 +39,10 @@ test "only the latest cancellation counts, and only its maker undoes it" {
 
 test "a manager who is no longer one can't restore someone else's comparison" {
   play(() => {
-    ((admin, ann, _), (meg, meg_id)) = (stocked_lab(), invited("meg", :manager))
+    Lab { manager, ann, .. } = new_lab()
+    (meg, meg_id) = invited("meg", :manager)
     cancel_as(meg, order(ann, "A against R1"))
-    admin.send(Server.people.set_role(meg_id, :scientist))
+    manager.send(Server.people.set_role(meg_id, :scientist))
     expect restore_as(signed_in("meg"), 1) fails e
       and e.message == "That's someone else's comparison."
   })
@@ -49,7 +50,7 @@ test "a manager who is no longer one can't restore someone else's comparison" {
 
 test "each cancellation has its own 7 days" {
   play(() => {
-    (_, ann, _) = stocked_lab()
+    ann = new_lab().ann
     _ = order(ann, "A against R1")
     for _ in 0..2 {
       cancel_as(ann, 1)
@@ -88,9 +89,9 @@ test "one that was canceled with no record of what it ordered isn't restored" {
 
 test "a restored comparison tells of each edit since it was ordered, even while it was canceled" {
   play(() => {
-    (manager, ann, _) = stocked_lab()
+    Lab { manager, ann, .. } = new_lab()
     _ = order(ann, "A B C against R1")
-    edit_design(manager, "A", it => { it.format = "IgG1" })
+    edit_design(manager, "A", it => { it.format = "Fab" })
     cancel_as(ann, 1)
     edit_design(manager, "A", it => { it.format = "VHH" })
     edit_design(manager, "B", it => { it.target = "" })
@@ -102,7 +103,7 @@ test "a restored comparison tells of each edit since it was ordered, even while 
       expect ann.send(Server.comparisons.one(1)).differences.is_empty()
       restore_as(ann, 1)
       expect ann.send(Server.comparisons.one(1)).differences == [
-        Difference { code: "A", aspect: :format, ordered: "Fab", made: "VHH" },
+        Difference { code: "A", aspect: :format, ordered: "IgG1", made: "VHH" },
         Difference { code: "B", aspect: :target, ordered: "HER2", made: "" },
       ]
       expect ann.send(Server.comparisons.mine())[0].differs
@@ -113,7 +114,7 @@ test "a restored comparison tells of each edit since it was ordered, even while 
 
 test "it's refused if a design is retired or has changed kind, and names it" {
   play(() => {
-    (manager, ann, _) = stocked_lab()
+    Lab { manager, ann, .. } = new_lab()
     (run, _) = (open_run(manager, 3, day: 10), cancel_as(ann, order(ann, "A B against R1")))
     (code, other_kind) = each(("B", terms.Kind.reference), ("R1", terms.Kind.candidate))
     manager.send(Server.catalog.set_retired(code, true))
@@ -178,7 +179,7 @@ const button = css("#canceled button")
 test "the button says until when it's offered, and the screen then shows where it went"
     with test_tabs {
   play(() => {
-    (manager, ann, bo) = stocked_lab()
+    Lab { manager, ann, bo, .. } = new_lab()
     (_, _) = (open_run(manager, 4, day: 10), order(ann, "A against R1"))
     wait(26h)
     tab = ann.open_tab("/comparisons/1")
@@ -187,21 +188,23 @@ test "the button says until when it's offered, and the screen then shows where i
     tab.click("Yes, cancel it")
     expect tab.texts(button) == ["Restore until Mar 9, 2027, 11:00 AM"]
     expect manager.open_tab("/comparisons/1").texts(css("#canceled > *"))
-      == ["ann canceled this on Mar 2, 2027.", not_theirs]
+      == ["Ann canceled this on Mar 2, 2027.", not_theirs]
 
     _ = order(bo, "B against R1")
     tab.click(button)
     expect tab.count(css("#canceled")) == 0 and tab.texts(css("hgroup .badge")) == ["Scheduled"]
     expect tab.texts(css(".steps .done"))
       == ["Ordered Mar 1, 2027", "Placed in run 1 Start date Mar 10, 2027"]
-    expect rows(tab)
-      == ["A | Candidate | HER2 | Fab | 3", "R1 | Reference | 2 · shared with 1 other"]
+    expect rows(tab) == [
+      "A | Candidate | HER2 | IgG1 | 3",
+      "R1 | Reference | EGFR | IgG1 | 2 · shared with 1 other",
+    ]
   })
 }
 
 test "a refusal is shown, and the button stays for another try" with test_tabs {
   play(() => {
-    (manager, ann, _) = stocked_lab()
+    Lab { manager, ann, .. } = new_lab()
     cancel_as(ann, order(ann, "A against R1"))
     manager.send(Server.catalog.set_retired("A", true))
     tab = ann.open_tab("/comparisons/1")
@@ -218,7 +221,7 @@ const too_late = "It can't be restored, since it was canceled more than 7 days a
 
 test "the button leaves a screen that's open when the time runs out" with test_tabs {
   play(() => {
-    (_, ann, _) = stocked_lab()
+    ann = new_lab().ann
     cancel_as(ann, order(ann, "A against R1"))
     wait(168h - 10s)
     tab = ann.open_tab("/comparisons/1")
@@ -229,7 +232,7 @@ test "the button leaves a screen that's open when the time runs out" with test_t
 
 test "a press restores it with no refusal, whatever the network does" with test_tabs {
   play(() => {
-    (_, ann, _) = stocked_lab()
+    ann = new_lab().ann
     cancel_as(ann, order(ann, "A against R1"))
     tab = ann.open_tab("/comparisons/1")
     tab.set_network(each(:lost_request(1), :lost_reply(1), :repeat(5s)), only: "restoring/restore")
@@ -241,23 +244,19 @@ test "a press restores it with no refusal, whatever the network does" with test_
 
 // ## The ticket's first seven cases, which follow one another in one lab
 
-fn lab_of_two_orders() -> Lab {
-  manager = signed_in("admin")
-  manager.send(Server.catalog.add(["A", "B", "C", "D"], Details { kind: :candidate }))
-  manager.send(Server.catalog.add(["R1", "R2"], Details { kind: :reference }))
-  (ann, bo, cy) = (invited("ann").0, invited("bo").0, invited("cy").0)
-  _ = open_run(manager, 6, day: 10)
-  _ = order(ann, "A B against R1", "Affinity", notes: "37 °C")
-  expect order(bo, "B C against R1") == 2 and tubes_in(bo, 1) == "A B R1 C - -"
-  Lab { manager, ann, bo, cy }
-}
-
 // What this person's screen for a comparison has in these elements.
 fn shown(member: TestClient, number: Int, target: Str) -> List<Text> {
   tab = member.open_tab("/comparisons/{number}")
   texts = tab.texts(target)
   tab.close()
   texts
+}
+
+fn ann_and_bo_order(lab: Lab) {
+  Lab { manager, ann, bo, .. } = lab
+  _ = open_run(manager, 6, day: 10)
+  _ = order(ann, "A B against R1", "Affinity", notes: "37 °C")
+  expect order(bo, "B C against R1") == 2 and tubes_in(bo, 1) == "A B R1 C - -"
 }
 
 fn ann_restores_her_own(lab: Lab) {
@@ -319,7 +318,7 @@ fn a_remake_is_restored(lab: Lab) {
   tab.click(button)
   expect waiting_list(bo) == [6, 4, 5] and bo.send(Server.runs.waiting())[0].is_remake
   tab.click("Remake of #2")
-  expect rows(tab)[1] == "C | Candidate | 4 | Failed Lost In #6"
+  expect rows(tab)[1] == "C | Candidate | HER2 | IgG1 | 4 | Failed Lost In #6"
   tab.close()
 }
 
@@ -348,13 +347,14 @@ fn the_catalog_and_the_clock_get_in_the_way(lab: Lab) {
   restore_as(cy, 5)
   expect waiting_list(cy) == [1, 5] and shown(bo, 4, button).size == 1
   wait(2h)
-  expect shown(bo, 4, css("#canceled > *")) == ["bo canceled this on Mar 1, 2027.", too_late]
+  expect shown(bo, 4, css("#canceled > *")) == ["Bo canceled this on Mar 1, 2027.", too_late]
   expect restore_as(bo, 4) fails e and e.message == too_late
 }
 
 test "comparisons are canceled and restored, while the lab goes on" with test_tabs {
   play(() => {
-    lab = lab_of_two_orders()
+    lab = new_lab()
+    ann_and_bo_order(lab)
     ann_restores_her_own(lab)
     the_manager_restores_bos(lab)
     it_goes_in_another_run(lab)
@@ -369,13 +369,13 @@ test "comparisons are canceled and restored, while the lab goes on" with test_ta
 test "it's refused while its scientist has 500 waiting" {
   set_time_limit(2m)
   play(() => {
-    (manager, ann, _) = stocked_lab()
+    Lab { manager, ann, .. } = new_lab()
     for _ in 0..500 { _ = order(ann, "A against R1") }
     for canceler in [ann, manager] {
       cancel_as(canceler, 1)
       newest = order(ann, "A against R1")
       expect restore_as(canceler, 1) fails e
-        and e.message.starts_with("ann has 500 comparisons waiting or scheduled.")
+        and e.message.starts_with("Ann has 500 comparisons waiting or scheduled.")
       cancel_as(ann, newest)
       restore_as(canceler, 1)
       expect waiting_list(ann) == List.filled_by(500, i => i + 1)

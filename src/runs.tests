@@ -4,13 +4,13 @@ import /share/terms { CodeName }
 import ./catalog { Details }
 import ./main { play }
 import ./production
-import ./test_lab { cancel_as, lock_run, open_run, order, rows, stocked_lab }
+import ./test_lab { Lab, cancel_as, lock_run, new_lab, open_run, order, rows }
 
 with scenarios, test_tabs
 
 test "a run's screen shows its figures, rack, comparisons and tube list" {
   play(() => {
-    (manager, ann, bo) = stocked_lab()
+    Lab { manager, ann, bo, .. } = new_lab()
     _ = open_run(manager, 6, day: 10)
     dropped = order(ann, "A against R1")
     (_, _, _) = (
@@ -23,10 +23,10 @@ test "a run's screen shows its figures, rack, comparisons and tube list" {
     tab = ann.open_tab("/runs/1")
     expect tab.texts(css(".stats dd")) == ["4 of 6", "3", "4"]
     expect rows(tab) == [
-      "2 | R1 | Reference | #2 ann, #3 bo, #4 bo",
-      "3 | B | Candidate | HER2 | Fab | #2 ann, #4 bo",
-      "4 | C | Candidate | HER2 | Fab | #2 ann, #3 bo",
-      "5 | R2 | Reference | #3 bo",
+      "2 | R1 | Reference | EGFR | IgG1 | #2 Ann, #3 Bo, #4 Bo",
+      "3 | B | Candidate | HER2 | IgG1 | #2 Ann, #4 Bo",
+      "4 | C | Candidate | HER2 | IgG1 | #2 Ann, #3 Bo",
+      "5 | R2 | Reference | #3 Bo",
     ]
     expect tab.texts(css(".rack .vacant")) == ["1", "6"]
     expect tab.texts(css(".rack .reference")) == ["2", "5"]
@@ -35,7 +35,7 @@ test "a run's screen shows its figures, rack, comparisons and tube list" {
     expect tab.texts(css(".rack .faded")) == ["5"]
 
     expect tab.texts(css("#orders small"))
-      == ["#2 · ann · 3 designs", "#3 · bo · 3 designs", "#4 · bo · 2 designs"]
+      == ["#2 · Ann · 3 designs", "#3 · Bo · 3 designs", "#4 · Bo · 2 designs"]
     expect tab.texts(css("#orders a")) == ["Affinity"] and not tab.is_visible("Lock run")
     expect manager.open_tab("/runs/1").texts(css("#orders a")) == ["Affinity", "Heat", "Yield"]
   })
@@ -43,7 +43,7 @@ test "a run's screen shows its figures, rack, comparisons and tube list" {
 
 test "a manager locks a run, is stopped by an order that has just come, and completes it" {
   play(() => {
-    (manager, ann, bo) = stocked_lab()
+    Lab { manager, ann, bo, .. } = new_lab()
     (_, _) = (open_run(manager, 6, day: 10), order(ann, "A against R1"))
     tab = manager.open_tab("/runs/1")
     tab.click("Lock run")
@@ -64,7 +64,7 @@ test "a manager locks a run, is stopped by an order that has just come, and comp
 
 test "the runs screen sorts runs by their stage, and shows who is waiting" {
   play(() => {
-    (manager, ann, bo) = stocked_lab()
+    Lab { manager, ann, bo, .. } = new_lab()
     for codes in ["A B against R1", "C against R1"] {
       run = open_run(manager, 4, day: 10)
       (_, _) = (order(ann, codes), order(bo, "C against R1"))
@@ -95,7 +95,7 @@ test "the runs screen sorts runs by their stage, and shows who is waiting" {
 test "a run is offered that fits the largest comparison, and its tube list is on one page" {
   set_time_limit(2m)
   play(() => {
-    (manager, ann, _) = stocked_lab()
+    Lab { manager, ann, .. } = new_lab()
     codes = List.filled_by(383, i => CodeName.of("X{i}") else never)
     manager.send(Server.catalog.add(codes, Details { kind: :candidate }))
     _ = order(ann, "{codes.join(" ")} against R1")

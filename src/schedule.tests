@@ -6,13 +6,13 @@ import ./main { play }
 import ./runs
 import ./orders
 import ./production
-import ./test_lab { look_at, open_run, order, standing, stocked_lab, tubes_in }
+import ./test_lab { Lab, look_at, new_lab, open_run, order, standing, tubes_in }
 
 with scenarios
 
 test "five orders race for three tubes, and share one reference" {
   play(() => {
-    (manager, ann, bo) = stocked_lab()
+    Lab { manager, ann, bo, .. } = new_lab()
     run = open_run(manager, 4, day: 10)
     simulate(only: [], () => {
       codes = ["A against R1", "B against R1", "C against R1", "D against R1", "E against R1"]
@@ -26,7 +26,7 @@ test "five orders race for three tubes, and share one reference" {
 
 test "an order that races a cancellation has its shared tubes either way" {
   play(() => {
-    (manager, ann, bo) = stocked_lab()
+    Lab { manager, ann, bo, .. } = new_lab()
     (run, first) = (open_run(manager, 3, day: 10), order(ann, "A B against R1"))
     canceling = Server.orders.cancel(Seen.of(standing(ann, first)))
     simulate(only: [], () => {
@@ -43,7 +43,7 @@ test "an order that races a cancellation has its shared tubes either way" {
 
 test "of a lock and a cancellation that race, exactly one goes through" {
   play(() => {
-    (manager, ann, bo) = stocked_lab()
+    Lab { manager, ann, bo, .. } = new_lab()
     (run, first, _) =
       (open_run(manager, 3, day: 10), order(ann, "A against R1"), order(bo, "B against R1"))
     canceling = Server.orders.cancel(Seen.of(standing(ann, first)))
@@ -63,7 +63,7 @@ test "of a lock and a cancellation that race, exactly one goes through" {
 
 test "an order that's sent again after the server is killed is placed once" {
   play(() => {
-    (manager, ann, _) = stocked_lab()
+    Lab { manager, ann, .. } = new_lab()
     run = open_run(manager, 4, day: 10)
     same_call = ann.with_header("idempotency-key", "k1")
     expect order(same_call, "A against R1") == 1

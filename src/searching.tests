@@ -4,9 +4,9 @@ import server/scenarios { TestClient }
 import ./main { play }
 import ./people
 import ./production
-import ./test_accounts { invited, joined }
+import ./test_accounts { id_of, joined }
 import ./test_lab {
-  cancel_as, edit_design, lock_run, lookalike_lab, mark_as, open_run, order, remake,
+  Lab, cancel_as, edit_design, lab_with_lookalikes, lock_run, mark_as, open_run, order, remake,
 }
 
 with scenarios, test_tabs
@@ -18,10 +18,10 @@ fn found(tab: BrowserTab, search: Str, selector: Str) -> List<Text> {
 }
 
 // Bo is a lab manager, Cy is disabled, Di is invited and Ed is waiting. Returns the admin.
-fn staffed_lab() -> TestClient {
-  (admin, _) = lookalike_lab()
-  _ = invited("Bo", :manager)
-  admin.send(Server.people.set_disabled(invited("Cy").1, true))
+fn admin_of_every_role() -> TestClient {
+  admin = lab_with_lookalikes().manager
+  admin.send(Server.people.set_role(id_of(admin, "Bo"), :manager))
+  admin.send(Server.people.set_disabled(id_of(admin, "Cy"), true))
   admin.send(Server.people.invite("Di", "di@example.com", :scientist))
   _ = joined("Ed")
   admin
@@ -29,7 +29,7 @@ fn staffed_lab() -> TestClient {
 
 test "people are found by their role or status, and designs by being retired" {
   play(() => {
-    tab = staffed_lab().open_tab("/people")
+    tab = admin_of_every_role().open_tab("/people")
     expect ["Lab manager", "disabled", "Invited", "Waiting"].map(words => {
       found(tab, words, "td:first-child").join(" ")
     }) == ["Bo", "Cy", "Di", "Ed"]
@@ -39,20 +39,21 @@ test "people are found by their role or status, and designs by being retired" {
   })
 }
 
-// #1 is Incomplete, and #2 is a canceled remake of it. Returns the manager and their scientist.
-fn lab_with_a_remake() -> (TestClient, TestClient) {
-  (manager, ann) = lookalike_lab()
+// #1 is Incomplete, and #2 is a canceled remake of it.
+fn lab_with_a_remake() -> Lab {
+  lab = lab_with_lookalikes()
+  Lab { manager, ann, .. } = lab
   _ = order(ann, "A against R1", "Binding")
   lock_run(manager, 1)
   mark_as(manager, [1])
   manager.send(Server.production.complete(1))
   cancel_as(ann, remake(ann, 1, "A"))
-  (manager, ann)
+  lab
 }
 
 test "finished comparisons are found by their badges" {
   play(() => {
-    tab = lab_with_a_remake().1.open_tab("/")
+    tab = lab_with_a_remake().ann.open_tab("/")
     (first, second) = ("Binding Has a failed tube", "Binding Remake of #1")
     expect found(tab, "Remake", "td:first-child") == [second]
     expect found(tab, "failed", "td:first-child") == [first]
@@ -81,7 +82,7 @@ fn check_finds_each_label(tab: BrowserTab) -> List<Text> {
 
 test "each person is found by all that their Role cell shows, and still by their role's name" {
   play(() => {
-    admin = staffed_lab()
+    admin = admin_of_every_role()
     admin.send(Server.people.invite("Flo", "flo@example.com", :manager))
     tab = admin.open_tab("/people")
     expect check_finds_each_label(tab) == [
@@ -101,7 +102,7 @@ test "each person is found by all that their Role cell shows, and still by their
 
 test "each design is found by its kind and its badge, and still by its name and target" {
   play(() => {
-    tab = lookalike_lab().1.open_tab("/catalog")
+    tab = lab_with_lookalikes().ann.open_tab("/catalog")
     expect check_finds_each_label(tab) == ["Candidate", "Reference", "Retired"]
     expect found(tab, "kes-2 her2", ".code") == ["KES-2", "KES-20"]
   })
@@ -109,7 +110,7 @@ test "each design is found by its kind and its badge, and still by its name and 
 
 test "each finished comparison is found by its status and its badges, and still by its designs" {
   play(() => {
-    (manager, ann) = lab_with_a_remake()
+    Lab { manager, ann, .. } = lab_with_a_remake()
     (run, _) = (open_run(manager, 2, day: 20), order(ann, "KES-40 against R1", "Yield"))
     edit_design(manager, "KES-40", it => { it.format = "Fab" })
     lock_run(manager, run)

@@ -37,12 +37,17 @@ pub fn signed_in(name: Str) -> TestClient {
   as_user(name).with_login(anonymous().post_call(signing_in))
 }
 
+pub fn invited_by(staff: TestClient, name: Str, role: Role = :scientist) -> TestClient {
+  since = checkpoint()
+  staff.send(Server.people.invite(name, "{name.lower_ascii()}@example.com", role))
+  anonymous().send(Server.reset.set_password(mailed_code(name, since), "a-password"))
+  signed_in(name)
+}
+
 // Returns someone whom the admin has invited, and their account's id.
 pub fn invited(name: Str, role: Role = :scientist) -> (TestClient, Text) {
-  (admin, since) = (signed_in("admin"), checkpoint())
-  admin.send(Server.people.invite(name, "{name.lower_ascii()}@example.com", role))
-  anonymous().send(Server.reset.set_password(mailed_code(name, since), "a-password"))
-  (signed_in(name), id_of(admin, name))
+  admin = signed_in("admin")
+  (invited_by(admin, name, role), id_of(admin, name))
 }
 
 pub fn id_of(staff: TestClient, name: Str) -> Text {

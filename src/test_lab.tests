@@ -13,64 +13,55 @@ import ./production
 import ./remakes
 import ./restoring
 import ./runs { FailedTube, Plan, Stamp }
-import ./test_accounts { invited, signed_in }
+import ./test_accounts { invited_by, signed_in }
 
-// ## Labs
+// ## The lab
+// There's one, and the others here are later stages of it. A test adds whatever else it needs.
 
+// The manager is the first admin, and the rest are scientists.
 pub data Lab { manager: TestClient, ann: TestClient, bo: TestClient, cy: TestClient }
 
-// Lists the candidates A to H and the references R1 and R2. Returns the manager and two scientists.
-pub fn stocked_lab() -> (TestClient, TestClient, TestClient) {
-  manager = signed_in("admin")
-  candidate = Details { kind: :candidate, target: "HER2", format: "Fab" }
-  manager.send(Server.catalog.add(["A", "B", "C", "D", "E", "F", "G", "H"], candidate))
-  manager.send(Server.catalog.add(["R1", "R2"], Details { kind: :reference }))
-  (manager, invited("ann").0, invited("bo").0)
-}
-
-// Lists KES-101 and the reference 9E10, and opens run 1. Returns the manager and two scientists.
-pub fn kestrel_lab() -> (TestClient, TestClient, TestClient) {
+// The catalog has the candidates A to H and the references R1 and R2. There's no run yet.
+pub fn new_lab() -> Lab {
   manager = signed_in("admin")
   candidate = Details { kind: :candidate, target: "HER2", format: "IgG1" }
-  reference = Details { kind: :reference, target: "c-Myc", format: "IgG1" }
-  manager.send(Server.catalog.add(["KES-101"], candidate))
-  manager.send(Server.catalog.add(["9E10"], reference))
-  _ = open_run(manager, 8, day: 10)
-  (manager, invited("ann").0, invited("bo").0)
-}
-
-// Some of these code names are parts of others. KES-2 is retired, and run 1 is open.
-// Returns the manager and a scientist.
-pub fn lookalike_lab() -> (TestClient, TestClient) {
-  manager = signed_in("admin")
-  candidates: List<CodeName> = ["A", "B", "KES-1", "KES-10", "KES-2", "KES-20", "KES-30", "KES-40"]
-  manager.send(Server.catalog.add(candidates, Details { kind: :candidate, target: "HER2" }))
-  manager.send(Server.catalog.add(["R1", "R10", "KES-3"], Details { kind: :reference }))
-  manager.send(Server.catalog.set_retired("KES-2", true))
-  _ = open_run(manager, 24, day: 10)
-  (manager, invited("Ann").0)
+  reference = Details { kind: :reference, target: "EGFR", format: "IgG1" }
+  manager.send(Server.catalog.add(["A", "B", "C", "D", "E", "F", "G", "H"], candidate))
+  manager.send(Server.catalog.add(["R1"], reference))
+  manager.send(Server.catalog.add(["R2"], Details { kind: :reference }))
+  Lab {
+    manager,
+    ann: invited_by(manager, "Ann"),
+    bo: invited_by(manager, "Bo"),
+    cy: invited_by(manager, "Cy"),
+  }
 }
 
 // Run 1 is open, and has A, B, C, R1, D and R2 in the first six of its eight tubes.
-pub fn lab_of_three() -> Lab {
-  manager = signed_in("admin")
-  manager.send(Server.catalog.add(["A", "B", "C", "D"], Details {
-    kind: :candidate,
-    format: "IgG1",
-  }))
-
-  manager.send(Server.catalog.add(["R1", "R2"], Details { kind: :reference, format: "IgG1" }))
-  _ = open_run(manager, 8, day: 10)
-  (ann, bo, cy) = (invited("ann").0, invited("bo").0, invited("cy").0)
-  _ = order(ann, "A B C against R1", "Affinity")
-  _ = order(bo, "B D against R1 R2", "Heat")
-  _ = order(cy, "D against R2", "Yield")
-  Lab { manager, ann, bo, cy }
+pub fn lab_with_shared_run() -> Lab {
+  lab = new_lab()
+  _ = open_run(lab.manager, 8, day: 10)
+  _ = order(lab.ann, "A B C against R1", "Affinity")
+  _ = order(lab.bo, "B D against R1 R2", "Heat")
+  _ = order(lab.cy, "D against R2", "Yield")
+  lab
 }
 
+// The same, once run 1 is locked.
 pub fn locked_lab() -> Lab {
-  lab = lab_of_three()
+  lab = lab_with_shared_run()
   lock_run(lab.manager, 1)
+  lab
+}
+
+// The catalog also has code names that are parts of others. KES-2 is retired, and run 1 is open.
+pub fn lab_with_lookalikes() -> Lab {
+  lab = new_lab()
+  candidates: List<CodeName> = ["KES-1", "KES-10", "KES-2", "KES-20", "KES-30", "KES-40"]
+  lab.manager.send(Server.catalog.add(candidates, Details { kind: :candidate, target: "HER2" }))
+  lab.manager.send(Server.catalog.add(["R10", "KES-3"], Details { kind: :reference }))
+  lab.manager.send(Server.catalog.set_retired("KES-2", true))
+  _ = open_run(lab.manager, 24, day: 10)
   lab
 }
 
@@ -81,6 +72,7 @@ pub fn edit_design(manager: TestClient, code: Str, change: fn(edit Details)) {
   entry = entries.first_where(it => it.code == code) else panic("no such design")
   var details = copy entry.details
   change(edit details)
+  expect details != entry.details  // An edit that changes nothing would test nothing.
   _ = manager.send(Server.catalog.update(code, Edit.of(entry.details, details)))
 }
 

@@ -3,7 +3,7 @@ import server/scenarios { TestClient, anonymous }
 import /share/terms { CodeName }
 import ./catalog { Details }
 import ./main { play }
-import ./test_lab { cancel_as, edit_design, kestrel_lab, lock_run, open_run, order, stocked_lab }
+import ./test_lab { Lab, cancel_as, edit_design, lock_run, new_lab, open_run, order }
 
 data Row { tube: Int, design: Text, kind: Text, needed_by: Text }
 
@@ -13,7 +13,7 @@ Row is csv.Csv {
 
 test "a manager downloads the tube list, which is a draft until it's locked" with scenarios {
   play(() => {
-    (manager, ann, bo) = stocked_lab()
+    Lab { manager, ann, bo, .. } = new_lab()
     run = open_run(manager, 6, day: 10)
     (dropped, _, _) =
       (order(ann, "A against R1"), order(bo, "B against R1"), order(ann, "B against R2"))
@@ -49,17 +49,20 @@ fn exact_rows(manager: TestClient) -> List<List<Text>> {
 
 test "the file for instruments has 9E10 as it's listed, and only managers get it" with scenarios {
   play(() => {
-    (manager, ann, bo) = kestrel_lab()
-    (_, _) = (order(ann, "KES-101 against 9E10"), order(bo, "KES-101 against 9E10"))
+    Lab { manager, ann, bo, .. } = new_lab()
+    _ = open_run(manager, 8, day: 10)
+    reference = Details { kind: :reference, target: "c-Myc", format: "IgG1" }
+    manager.send(Server.catalog.add(["9E10"], reference))
+    (_, _) = (order(ann, "A against 9E10"), order(bo, "A against 9E10"))
     (marked, exact) = ("/sheets/runs/1", "/sheets/runs/1/instruments")
     expect manager.get(exact).header("content-disposition").contains("run-1-instruments-draft.csv")
 
     lock_run(manager, 1)
-    edit_design(manager, "KES-101", it => { it.format = "VHH" })
+    edit_design(manager, "A", it => { it.format = "VHH" })
     edit_design(manager, "9E10", it => { it.target = "" })
     expect manager.get(exact).header("content-disposition").contains("run-1-instruments.csv")
     expect exact_rows(manager) == [
-      ["1", "KES-101", "Candidate", "HER2", "IgG1", "#1 #2"],
+      ["1", "A", "Candidate", "HER2", "IgG1", "#1 #2"],
       ["2", "9E10", "Reference", "c-Myc", "IgG1", "#1 #2"],
     ]
 
@@ -75,12 +78,13 @@ test "the file for instruments has 9E10 as it's listed, and only managers get it
 
 test "the file for instruments keeps names that look like numbers, formulas or CSV" with scenarios {
   play(() => {
-    (manager, ann, _) = kestrel_lab()
-    codes: List<CodeName> = ["007", "=1+1", `q"x`, "a,b", "TNF-α"]
+    Lab { manager, ann, .. } = new_lab()
+    _ = open_run(manager, 8, day: 10)
+    codes: List<CodeName> = ["9E10", "007", "=1+1", `q"x`, "a,b", "TNF-α"]
     manager.send(Server.catalog.add(codes, Details { kind: :candidate }))
     listed = codes.map(code => Text(code))
-    _ = order(ann, "{listed.join(" ")} against 9E10")
-    expect exact_rows(manager).map(row => copy row[1]) == listed + ["9E10"]
+    _ = order(ann, "{listed.join(" ")} against R1")
+    expect exact_rows(manager).map(row => copy row[1]) == listed + ["R1"]
   })
 }
 
@@ -126,8 +130,9 @@ test "any tube list is read back exactly from the file for instruments" (drawn: 
 
 test "a run's screen says which file is for what, to a manager" with scenarios, test_tabs {
   play(() => {
-    (manager, ann, _) = kestrel_lab()
-    _ = order(ann, "KES-101 against 9E10")
+    Lab { manager, ann, .. } = new_lab()
+    _ = open_run(manager, 8, day: 10)
+    _ = order(ann, "A against R1")
     tab = manager.open_tab("/runs/1")
     expect tab.attribute("CSV for spreadsheets", "href") == "/sheets/runs/1"
     expect tab.attribute("CSV for instruments", "href") == "/sheets/runs/1/instruments"

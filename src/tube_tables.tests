@@ -13,7 +13,7 @@ import ./reset
 import ./runs { Plan }
 import ./production
 import ./test_accounts { mailed_code, signed_in }
-import ./test_lab { lock_run, lookalike_lab, march, mark_as, order, remake, rows }
+import ./test_lab { Lab, lock_run, march, mark_as, new_lab, open_run, order, remake, rows }
 
 with scenarios, test_tabs
 
@@ -41,7 +41,8 @@ test "long names don't push a failed tube's result out of sight, or off the pape
         Reason("W".repeat(200)),
       ),
     )
-    (manager, ann) = lookalike_lab()
+    Lab { manager, ann, .. } = new_lab()
+    _ = open_run(manager, 24, day: 10)
     manager.send(Server.catalog.add([code], Details { kind: :candidate, target, format }))
     _ = order(ann, "{code} against R1")
     lock_run(manager, 1)

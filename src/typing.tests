@@ -7,7 +7,7 @@ import ./catalog { Details }
 import ./comparisons
 import ./main { play }
 import ./test_accounts { sign_in_by_form, signed_in }
-import ./test_lab { locked_lab, mark_as, open_run, order, stocked_lab }
+import ./test_lab { locked_lab, mark_as, new_lab, open_run, order }
 
 with scenarios, test_tabs
 
@@ -32,7 +32,7 @@ fn Form.open(self, tab: BrowserTab) {
 }
 
 fn Form.filled_in(self) -> BrowserTab {
-  (manager, _, _) = stocked_lab()
+  manager = new_lab().manager
   _ = order(manager, "A against R1")
   tab = manager.open_tab(@path)
   @open(tab)
@@ -125,7 +125,7 @@ test "an unsent order doesn't take the place of one that's started from another"
 
 test "changes to an order that was started from another are kept, and are what's ordered" {
   play(() => {
-    (_, ann, _) = stocked_lab()
+    ann = new_lab().ann
     tab = ann.open_tab("/order?like={order(ann, "A B against R1")}")
     tab.click("Remove: A")
     tab.type("Designs to test", "C,")
