@@ -153,7 +153,7 @@ test "a manager cancels a scientist's comparison while it's waiting" {
 // ## When what's being made isn't what was ordered
 
 // What a comparison's screen says has changed, and how many are marked in its scientist's list.
-fn notices(scientist: TestClient, number: Int) -> (List<Text>, Int) {
+fn notices_and_marks(scientist: TestClient, number: Int) -> (List<Text>, Int) {
   tab = scientist.open_tab("/comparisons/{number}")
   expect tab.texts(css("h1")) == ["Binding"]
   lines = tab.texts(css("#differences li"))
@@ -174,17 +174,17 @@ test "a scientist is told of an edit to what they ordered, for as long as it dif
     _ = order(ann, "A against R1")
     edit_design(manager, "A", it => { it.format = "Fab" })
     _ = order(bo, "A against R1")
-    expect notices(ann, 1) == ([format_notice("IgG1", "Fab")], 1)
-    expect notices(bo, 2) == ([], 0)
+    expect notices_and_marks(ann, 1) == ([format_notice("IgG1", "Fab")], 1)
+    expect notices_and_marks(bo, 2) == ([], 0)
     expect tubes_in(ann, 1) == "A R1 - - - - - -"
 
     edit_design(manager, "A", it => { it.format = "scFv" })
-    expect notices(ann, 1) == ([format_notice("IgG1", "scFv")], 1)
-    expect notices(bo, 2) == ([format_notice("Fab", "scFv")], 1)
+    expect notices_and_marks(ann, 1) == ([format_notice("IgG1", "scFv")], 1)
+    expect notices_and_marks(bo, 2) == ([format_notice("Fab", "scFv")], 1)
 
     edit_design(manager, "A", it => { it.format = "IgG1" })
-    expect notices(ann, 1) == ([], 0)
-    expect notices(bo, 2) == ([format_notice("Fab", "IgG1")], 1)
+    expect notices_and_marks(ann, 1) == ([], 0)
+    expect notices_and_marks(bo, 2) == ([format_notice("Fab", "IgG1")], 1)
   })
 }
 
@@ -200,15 +200,18 @@ test "from the lock on, a notice goes by the locked tube list" {
     lock_run(manager, 1)
     edit_design(manager, "A", it => { it.format = "VHH" })
     edit_design(manager, "R1", it => { it.target = "" })
-    expect notices(ann, 1) == ([], 0) and notices(bo, 2) == ([format_notice("Fab", "IgG1")], 1)
+    expect notices_and_marks(ann, 1) == ([], 0)
+      and notices_and_marks(bo, 2) == ([format_notice("Fab", "IgG1")], 1)
 
     kill()
     start([])
-    expect notices(ann, 1) == ([], 0) and notices(bo, 2) == ([format_notice("Fab", "IgG1")], 1)
+    expect notices_and_marks(ann, 1) == ([], 0)
+      and notices_and_marks(bo, 2) == ([format_notice("Fab", "IgG1")], 1)
 
     manager.send(Server.production.complete(1))
-    expect notices(ann, 1) == ([], 0)
-    expect notices(bo, 2) == (["A was ordered with format Fab and was made with format IgG1."], 1)
+    expect notices_and_marks(ann, 1) == ([], 0)
+    expect notices_and_marks(bo, 2)
+      == (["A was ordered with format Fab and was made with format IgG1."], 1)
   })
 }
 
@@ -223,13 +226,13 @@ test "a waiting comparison has a notice of a target that was empty, until it's c
     waiting = order(ann, "A against R1")
     edit_design(manager, "R1", it => { it.notes = "A new lot" })
     edit_design(manager, "A", it => { it.kind = :reference })
-    expect notices(ann, waiting) == ([], 0)
+    expect notices_and_marks(ann, waiting) == ([], 0)
 
     edit_design(manager, "R1", it => { it.target = "Myc" })
-    expect notices(ann, waiting)
+    expect notices_and_marks(ann, waiting)
       == (["R1 was ordered with no target and is being made with target Myc."], 1)
 
     cancel_as(ann, waiting)
-    expect notices(ann, waiting) == ([], 0)
+    expect notices_and_marks(ann, waiting) == ([], 0)
   })
 }

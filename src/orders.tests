@@ -1,5 +1,4 @@
 import test_tabs { BrowserTab, css }
-import server/saved_state
 import server/scenarios { anonymous, wait }
 import /share/terms { CodeName }
 import ./catalog { Details }
@@ -8,7 +7,8 @@ import ./main { play }
 import ./production
 import ./test_accounts { joined }
 import ./test_lab {
-  Lab, cancel_as, lock_run, new_lab, new_order, open_run, order, standing, tubes_in,
+  Lab, anns_change, cancel_as, lock_run, new_lab, new_order, open_run, order, standing,
+  state_with_two_designs, tubes_in,
 }
 
 with scenarios
@@ -53,11 +53,7 @@ test "waiting comparisons move into a new run oldest first, past one that doesn'
 // No mutation lists such a name now, so this builds the rows that an earlier release would have.
 test "a design that's already listed with an en dash or a blank can be ordered" {
   code = each("KES\u{2013}101", "KES-7\u{2800}", "\u{2800}")
-  var db = State {}, tx = saved_state.fake_tx("ann", Moment.epoch(), Role.scientist.rank())
-  candidate = Design { kind: :candidate, target: "", format: "", notes: "" }
-  db.designs.put(code, candidate)
-  db.designs.put("R1", Design { ..candidate, kind: :reference })
-
+  var db = state_with_two_designs(code), tx = anns_change()
   expect place(edit db, edit tx, new_order("{code} against R1")) == 1
 }
 
@@ -131,10 +127,8 @@ test "the room that a cancellation makes goes to someone waiting, and nobody els
 }
 
 test "canceling puts what was ordered on record, and keeps a record that's already there" {
-  var db = State {}, tx = saved_state.fake_tx("ann", Moment.epoch(), Role.scientist.rank())
-  ordered = Design { kind: :candidate, target: "HER2", format: "Fab", notes: "" }
-  db.designs.put("A", ordered)
-  db.designs.put("R1", Design { ..ordered, kind: :reference })
+  var db = state_with_two_designs(), tx = anns_change()
+  ordered = db.designs.get("A") else never
   number = place(edit db, edit tx, new_order("A against R1"))
   db.ordered_recipes.put((number, "A"), ordered.recipe())
   db.designs.put("A", Design { ..ordered, format: "IgG1" })

@@ -8,8 +8,8 @@ import ./runs
 import ./production
 import ./catalog
 import ./test_lab {
-  Lab, cancel_as, edit_design, lab_with_shared_run, lock_run, locked_lab, mark_as, new_lab,
-  open_run, order, outcome, remake, rows, standing, tubes_in, unmark_as, waiting_list,
+  Lab, cancel_as, differences_in, edit_design, lab_with_shared_run, lock_run, locked_lab, mark_as,
+  new_lab, open_run, order, outcome, remake, rows, standing, tubes_in, unmark_as, waiting_list,
 }
 
 with scenarios
@@ -152,10 +152,6 @@ fn new_format(code: Str, made: Str) -> Difference {
   Difference { code, aspect: :format, ordered: "IgG1", made }
 }
 
-fn notices(scientist: TestClient, number: Int) -> List<Difference> {
-  copy scientist.send(Server.comparisons.one(number)).differences
-}
-
 test "a remake counts as ordered as its original was, however often it's edited and remade" {
   play(() => {
     Lab { manager, ann, .. } = lab_with_shared_run()
@@ -164,16 +160,18 @@ test "a remake counts as ordered as its original was, however often it's edited 
     mark_as(manager, [2])
     edit_design(manager, "R1", it => { it.format = "VHH" })
     both = [new_format("B", "Fab"), new_format("R1", "VHH")]
-    expect notices(ann, remake(ann, 1, "B", both)) == both and notices(ann, 1) == both[..1]
+    expect differences_in(ann, remake(ann, 1, "B", both)) == both
+      and differences_in(ann, 1) == both[..1]
 
     lock_run(manager, open_run(manager, 2, day: 11))
     mark_as(manager, [1], run: 2)
     edit_design(manager, "B", it => { it.format = "IgG1" })
-    expect notices(ann, remake(ann, 4, "B", both)) == both[1..] and notices(ann, 4) == both
+    expect differences_in(ann, remake(ann, 4, "B", both)) == both[1..]
+      and differences_in(ann, 4) == both
 
     edit_design(manager, "B", it => { it.format = "" })
     edit_design(manager, "R1", it => { it.format = "IgG1" })
-    expect notices(ann, 5) == [new_format("B", "")]
+    expect differences_in(ann, 5) == [new_format("B", "")]
   })
 }
 
@@ -313,7 +311,7 @@ test "the form tells of each difference in what's ticked, and a new one stops th
       == ["R1 was ordered with format IgG1 and would be made with format Fab."]
     expect ann.send(Server.comparisons.mine()).size == 1
     tab.click("Order remake")
-    expect notices(ann, 4) == [new_format("R1", "Fab")]
+    expect differences_in(ann, 4) == [new_format("R1", "Fab")]
   })
 }
 

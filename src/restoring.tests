@@ -1,20 +1,18 @@
 import tasks
 import test_tabs { css }
-import server/saved_state
 import server/scenarios { TestClient, becomes_true, kill, start, wait }
 import ./catalog
 import ./comparisons { Standing }
 import ./differences { Difference }
-import ./lab/design { Design }
 import ./main { play }
 import ./orders
-import ./roles { Role }
 import ./runs
 import ./people
 import ./test_accounts { invited, signed_in }
 import ./test_lab {
-  Lab, cancel_as, edit_design, lock_run, locked_lab, mark_as, new_lab, new_order, open_run, order,
-  remake, restore_as, rows, standing, tubes_in, unmark_as, waiting_list,
+  Lab, anns_change, cancel_as, differences_in, edit_design, lock_run, locked_lab, mark_as, new_lab,
+  new_order, open_run, order, remake, restore_as, rows, standing, state_with_two_designs, tubes_in,
+  unmark_as, waiting_list,
 }
 
 with scenarios
@@ -62,10 +60,7 @@ test "each cancellation has its own 7 days" {
 
 // Ann canceled comparison 1 at the epoch.
 fn state_with_cancellation() -> State {
-  var db = State {}, tx = saved_state.fake_tx("ann", Moment.epoch(), Role.scientist.rank())
-  candidate = Design { kind: :candidate, target: "", format: "", notes: "" }
-  db.designs.put("A", candidate)
-  db.designs.put("R1", Design { ..candidate, kind: :reference })
+  var db = state_with_two_designs(), tx = anns_change()
   number = orders.place(edit db, edit tx, new_order("A against R1"))
   orders.cancel(edit db, edit tx, calls.Seen.of(Standing { number, status: :waiting, run: none }))
   db
@@ -74,7 +69,7 @@ fn state_with_cancellation() -> State {
 test "the last moment of the 168 hours still counts, and the next doesn't" {
   late_by = each(0ms, 1ms)
   var db = state_with_cancellation()
-  var tx = saved_state.fake_tx("ann", Moment.epoch() + 168h + late_by, Role.scientist.rank())
+  var tx = anns_change(after: 168h + late_by)
   expect (restore(edit db, edit tx, 1) fails _) == (late_by > 0ms)
 }
 
@@ -82,7 +77,7 @@ test "the last moment of the 168 hours still counts, and the next doesn't" {
 test "one that was canceled with no record of what it ordered isn't restored" {
   var db = state_with_cancellation()
   db.ordered_recipes.remove((1, each("A", "R1")))
-  var tx = saved_state.fake_tx("ann", Moment.epoch(), Role.scientist.rank())
+  var tx = anns_change()
   expect restore(edit db, edit tx, 1) fails calls.CallError(e)
     and e.message == "It was canceled before the app could restore comparisons."
 }
@@ -100,9 +95,9 @@ test "a restored comparison tells of each edit since it was ordered, even while 
     }
 
     for _ in 0..2 {
-      expect ann.send(Server.comparisons.one(1)).differences.is_empty()
+      expect differences_in(ann, 1).is_empty()
       restore_as(ann, 1)
-      expect ann.send(Server.comparisons.one(1)).differences == [
+      expect differences_in(ann, 1) == [
         Difference { code: "A", aspect: :format, ordered: "IgG1", made: "VHH" },
         Difference { code: "B", aspect: :target, ordered: "HER2", made: "" },
       ]

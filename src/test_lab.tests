@@ -2,17 +2,21 @@
 import calls { Edit, Seen }
 import test_tabs { BrowserTab, css }
 import time
+import server/saved_state
 import server/scenarios { TestClient }
 import /share/terms { Capacity, CodeName, Notes, Reason, Title }
 import ./catalog { Details }
 import ./comparisons { Description, Standing }
 import ./differences { Difference }
 import ./failures
+import ./lab/design { Design }
 import ./orders { Choice, NewOrder }
 import ./production
 import ./remakes
 import ./restoring
+import ./roles { Role }
 import ./runs { FailedTube, Plan, Stamp }
+import ./state { State }
 import ./test_accounts { invited_by, signed_in }
 
 // ## The lab
@@ -136,6 +140,10 @@ pub fn standing(member: TestClient, number: Int) -> Standing {
   copy member.send(Server.comparisons.one(number)).standing
 }
 
+pub fn differences_in(scientist: TestClient, number: Int) -> List<Difference> {
+  copy scientist.send(Server.comparisons.one(number)).differences
+}
+
 pub fn cancel_as(member: TestClient, number: Int) {
   member.send(Server.orders.cancel(Seen.of(standing(member, number))))
 }
@@ -177,4 +185,22 @@ pub fn rows(tab: BrowserTab) -> List<Text> {
   List.filled_by(tab.count(css("tbody tr")), i => {
     tab.texts(css("tbody tr:nth-child({i + 1}) td")).filter(cell => not cell.is_blank()).join(" | ")
   })
+}
+
+// ## Without a server
+// These are for rows that no mutation would save, and for moments that a scene can't hit exactly.
+
+// The catalog has this candidate and the reference R1, both with the target HER2 and the format
+// Fab.
+pub fn state_with_two_designs(candidate: Str = "A") -> State {
+  var db = State {}
+  listed = Design { kind: :candidate, target: "HER2", format: "Fab", notes: "" }
+  db.designs.put(candidate, listed)
+  db.designs.put("R1", Design { ..listed, kind: :reference })
+  db
+}
+
+// A change that Ann makes, this long after the epoch.
+pub fn anns_change(after: Duration = 0s) -> saved_state.Tx {
+  saved_state.fake_tx("ann", Moment.epoch() + after, Role.scientist.rank())
 }
