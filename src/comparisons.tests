@@ -1,11 +1,9 @@
 import test_tabs { css }
 import server/scenarios { TestClient, becomes_true, kill, start, wait }
-import /share/terms { Label }
-import ./catalog { Details }
 import ./main { play }
 import ./production
 import ./test_lab {
-  Lab, cancel_as, edit_design, lock_run, mark_as, new_lab, open_run, order, rows, tubes_in,
+  Lab, cancel_as, edit_design, lock_run, new_lab, open_run, order, rows, tubes_in,
 }
 
 with scenarios, test_tabs
@@ -70,32 +68,6 @@ test "a comparison's screen follows it from the waiting list until it's ready" {
     expect later.texts(css(".steps small"))
       == ["Mar 1, 2027", "Start date Mar 10, 2027", "Mar 2, 2027", "Mar 3, 2027"]
     expect not later.is_visible("Cancel comparison")
-  })
-}
-
-test "a shared tube takes one line in a window 1,280 pixels wide, and isn't pushed out of view" {
-  play(() => {
-    Lab { manager, ann, bo, .. } = new_lab()
-    _ = open_run(manager, 8, day: 10)
-    (target, format) =
-      (Label("HER2 extracellular domain IV, human"), Label("IgG1 with a knob-into-hole Fc"))
-    manager.send(Server.catalog.add(["KES-101"], Details { kind: :candidate, target, format }))
-    reference = Details { kind: :reference, target: "c-Myc", format: "IgG1" }
-    manager.send(Server.catalog.add(["9E10"], reference))
-    for scientist in [ann, bo] { _ = order(scientist, "KES-101 against 9E10") }
-    has_result_column = each(false, true)
-    if has_result_column {
-      lock_run(manager, 1)
-      mark_as(manager, [1])
-    }
-
-    tab = ann.open_tab("/comparisons/1")
-    tab.resize(1280, 800)
-    heights = tab.bounding_boxes(css("tbody .muted")).map(box => box.height)
-    expect heights.size == 2 and heights.all(height => height < 24.0)
-    room = tab.bounding_box(css(".samples"))
-    expect tab.bounding_boxes(css("tbody span"))
-      .all(box => box.x + box.width <= room.x + room.width)
   })
 }
 

@@ -1,10 +1,12 @@
-// An order has exactly the designs that its scientist typed, pasted or picked.
+// The order form, through the page. typing.tests has what it shares with the other long forms.
 import test_tabs { BrowserTab, css }
 import server/scenarios { TestClient, becomes_true, wait }
-import /share/terms { Kind }
-import ./catalog
+import /share/terms { CodeName, Kind }
+import ./catalog { Details }
 import ./main { play }
-import ./test_lab { Lab, lab_with_lookalikes, locked_lab, mark_as, open_run, order, tubes_in }
+import ./test_lab {
+  Lab, lab_with_lookalikes, lock_run, locked_lab, mark_as, new_lab, open_run, order, tubes_in,
+}
 
 with scenarios, test_tabs
 
@@ -12,6 +14,12 @@ fn titled_form(scientist: TestClient) -> BrowserTab {
   tab = scientist.open_tab("/order")
   tab.type("Title", "Binding")
   tab
+}
+
+fn fill_in(tab: BrowserTab, candidates: Str, references: Str) {
+  tab.type("Title", "Affinity")
+  tab.type("Designs to test", "{candidates},")
+  tab.type("References", "{references},")
 }
 
 fn enter(tab: BrowserTab, list: Str, typed: Str) {
@@ -25,6 +33,148 @@ fn suggestion(code: Str) -> Text { css("[role=option] .code", text: code) }
 fn ordered(scientist: TestClient) -> List<Text> {
   scientist.send(Server.comparisons.mine()).map(it => {
     "{it.candidates.join(" ")} against {it.references.join(" ")}"
+  })
+}
+
+// ## Where it would go
+
+test "the order form shows where a comparison would go and why, and it goes there" {
+  play(() => {
+    Lab { manager, ann, bo, .. } = new_lab()
+    (_, _, _) =
+      (open_run(manager, 4, day: 10), open_run(manager, 6, day: 20), open_run(manager, 9, day: 30))
+    (_, _) = (order(bo, "A B against R1"), order(bo, "C D against R1"))
+    tab = ann.open_tab("/")
+    tab.click("Order a comparison")
+    fill_in(tab, "c, D, E", "R1")
+    expect tab.has_text(css(".forecast"), "Run 2 · Start date Mar 20, 2027")
+    expect tab.texts(css(".forecast dd")) == ["1", "3"]
+    expect tab.texts(css(".already .code")) == ["C", "D", "R1"]
+    expect tab.texts(css(".too-full")) == ["Run 1 has 1 tube left, and this needs 3 there."]
+
+    tab.click("Place order")
+    expect tab.address() == "/comparisons/3" and tubes_in(ann, 2) == "C D R1 E - -"
+    tab.click("Order again")
+    expect tab.value("Title") == "Affinity"
+      and tab.texts(css(".chip .code")) == ["C", "D", "E", "R1"]
+    expect tab.texts(css(".forecast dd")) == ["0", "4"]
+  })
+}
+
+test "the order form warns of a wait, and of a design that's retired meanwhile" {
+  play(() => {
+    Lab { manager, ann, .. } = new_lab()
+    tab = ann.open_tab("/order")
+    fill_in(tab, "A", "R1")
+    expect tab.has_text(css(".forecast"), "No open run has room for all of it.")
+
+    manager.send(Server.catalog.set_retired("A", true))
+    tab.click("Place order")
+    expect tab.texts(css(".field-error")) == ["A has been retired."]
+    expect tab.count(css(".picker.candidate .field-error")) == 1
+    expect tab.value("Title") == "Affinity" and ann.send(Server.comparisons.mine()).is_empty()
+  })
+}
+
+test "a form's forecast follows the runs and the catalog, and comes back after an outage" {
+  play(() => {
+    lab = locked_lab()
+    mark_as(lab.manager, [4])
+    tab = lab.ann.open_tab(each("/order?like=1", "/comparisons/1/remake"))
+    expect tab.has_text(css("aside"), "No open run has room")
+    _ = open_run(lab.manager, 8, day: 20)
+    expect becomes_true(15s, () => tab.texts(css(".forecast dd")) == ["4", "0"])
+
+    tab.set_network(:lost_reply(1000), only: "order_form/forecast")
+    _ = order(lab.bo, "D against R1")
+    expect becomes_true(1m, () => tab.has_text(css("aside"), "The server can't be reached."))
+    tab.set_network(:ok)
+    expect becomes_true(15s, () => tab.texts(css(".forecast dd")) == ["3", "1"])
+
+    lab.manager.send(Server.catalog.set_retired("R1", true))
+    expect becomes_true(15s, () => tab.texts(css("aside .alert")) == ["R1 has been retired."])
+  })
+}
+
+// ## Sending it
+
+test "one click places an order whose last name is still in its field, or says why not" {
+  set_time_limit(3m)
+  play(() => {
+    ann = lab_with_lookalikes().ann
+    pause = each(0s, 5s)
+    for (references, list, left) in [
+      ("", "References", "r1"),
+      ("R1,", "Designs to test", "B"),
+      ("R1,", "Designs to test", "KES-2"),
+    ] {
+      tab = titled_form(ann)
+      enter(tab, "Designs to test", "A")
+      tab.type("References", references)
+      tab.type(list, left)
+      wait(pause)
+      tab.click("Place order")
+      expect tab.texts(css(".field-error, .form-error"))
+        == if left == "KES-2" { ["KES-2 has been retired."] } else { [] }
+      tab.close()
+    }
+
+    expect ordered(ann) == ["A B against R1", "A against R1"]
+  })
+}
+
+test "an order that's half filled in is still there after a look at the catalog" {
+  play(() => {
+    ann = new_lab().ann
+    tab = ann.open_tab("/order")
+    fill_in(tab, "A, B", "R1")
+    tab.click("Catalog")
+    tab.back()
+    expect tab.texts(css(".chip .code")) == ["A", "B", "R1"] and tab.value("Title") == "Affinity"
+  })
+}
+
+test "a comparison is ordered once, whatever the network does" {
+  play(() => {
+    ann = new_lab().ann
+    tab = ann.open_tab("/order")
+    fill_in(tab, "A", "R1")
+    tab.set_network(each(:lost_request(1), :lost_reply(1), :repeat(5s)))
+    tab.click("Place order")
+    wait(45s)
+    expect ann.send(Server.comparisons.mine()).size == 1 and tab.address() == "/comparisons/1"
+  })
+}
+
+// ## The two lists
+// An order has exactly the designs that its scientist typed, pasted or picked.
+
+test "the pickers offer what can be ordered, and say what's already in a run" {
+  play(() => {
+    Lab { manager, ann, bo, .. } = new_lab()
+    manager.send(Server.catalog.add(["R10", "AR3", "R3"], Details { kind: :reference }))
+    manager.send(Server.catalog.set_retired("R2", true))
+    (locked, _) = (open_run(manager, 4, day: 10), order(bo, "A against R1 R3"))
+    lock_run(manager, locked)
+    (_, _) = (open_run(manager, 4, day: 20), order(bo, "A against R1"))
+    tab = ann.open_tab("/order")
+    tab.type("References", "r")
+    expect tab.texts(css("[role=option] .code")) == ["AR3", "R1", "R3", "R10"]
+    expect tab.texts(css("[role=option] .badge")) == ["Already in run 2"]
+    tab.type("References", "r3")
+    tab.press("enter")
+    expect tab.texts(css(".chip .code")) == ["R3"]
+  })
+}
+
+test "a pasted code name is taken for the design that the catalog would take it for" {
+  play(() => {
+    Lab { manager, ann, .. } = new_lab()
+    listed: List<CodeName> = ["i2", "İ2", "Straße", "Müller"]
+    manager.send(Server.catalog.add(listed, Details { kind: :candidate }))
+    tab = ann.open_tab("/order")
+    fill_in(tab, "İ2, I2, STRASSE, Mu\u{308}ller", "r1")
+    expect tab.texts(css(".chip .code")) == ["İ2", "i2", "Straße", "Müller", "R1"]
   })
 }
 
@@ -68,51 +218,6 @@ test "a suggestion is chosen by the arrow keys and Enter, or by a click" {
     tab.click(suggestion("KES-30"))
     tab.click("Place order")
     expect ordered(ann) == ["KES-40 KES-30 against R1"]
-  })
-}
-
-test "one click places an order whose last name is still in its field, or says why not" {
-  set_time_limit(3m)
-  play(() => {
-    ann = lab_with_lookalikes().ann
-    pause = each(0s, 5s)
-    for (references, list, left) in [
-      ("", "References", "r1"),
-      ("R1,", "Designs to test", "B"),
-      ("R1,", "Designs to test", "KES-2"),
-    ] {
-      tab = titled_form(ann)
-      enter(tab, "Designs to test", "A")
-      tab.type("References", references)
-      tab.type(list, left)
-      wait(pause)
-      tab.click("Place order")
-      expect tab.texts(css(".field-error, .form-error"))
-        == if left == "KES-2" { ["KES-2 has been retired."] } else { [] }
-      tab.close()
-    }
-
-    expect ordered(ann) == ["A B against R1", "A against R1"]
-  })
-}
-
-test "a form's forecast follows the runs and the catalog, and comes back after an outage" {
-  play(() => {
-    lab = locked_lab()
-    mark_as(lab.manager, [4])
-    tab = lab.ann.open_tab(each("/order?like=1", "/comparisons/1/remake"))
-    expect tab.has_text(css("aside"), "No open run has room")
-    _ = open_run(lab.manager, 8, day: 20)
-    expect becomes_true(15s, () => tab.texts(css(".forecast dd")) == ["4", "0"])
-
-    tab.set_network(:lost_reply(1000), only: "order_form/forecast")
-    _ = order(lab.bo, "D against R1")
-    expect becomes_true(1m, () => tab.has_text(css("aside"), "The server can't be reached."))
-    tab.set_network(:ok)
-    expect becomes_true(15s, () => tab.texts(css(".forecast dd")) == ["3", "1"])
-
-    lab.manager.send(Server.catalog.set_retired("R1", true))
-    expect becomes_true(15s, () => tab.texts(css("aside .alert")) == ["R1 has been retired."])
   })
 }
 

@@ -1,13 +1,11 @@
-import test_tabs { BrowserTab, css }
-import server/scenarios { anonymous, wait }
-import /share/terms { CodeName }
-import ./catalog { Details }
+import server/scenarios { anonymous }
+import ./catalog
 import ./lab/design { Design }
 import ./main { play }
 import ./production
 import ./test_accounts { joined }
 import ./test_lab {
-  Lab, anns_change, cancel_as, lock_run, new_lab, new_order, open_run, order, standing,
+  Lab, anns_change, cancel_as, new_lab, new_order, open_run, order, standing,
   state_with_two_designs, tubes_in,
 }
 
@@ -150,104 +148,5 @@ test "a scientist can't read, cancel or describe another's comparison" {
     change = Edit.of(Description { title: "Binding" }, Description { title: "Mine" })
     expect each(bo, manager).send(Server.orders.describe(number, change)) fails e
       and e.kind is :forbidden
-  })
-}
-
-// ## Through the page
-
-fn fill_in(tab: BrowserTab, candidates: Str, references: Str) {
-  tab.type("Title", "Affinity")
-  tab.type("Designs to test", "{candidates},")
-  tab.type("References", "{references},")
-}
-
-test "the order form shows where a comparison would go and why, and it goes there" with test_tabs {
-  play(() => {
-    Lab { manager, ann, bo, .. } = new_lab()
-    (_, _, _) =
-      (open_run(manager, 4, day: 10), open_run(manager, 6, day: 20), open_run(manager, 9, day: 30))
-    (_, _) = (order(bo, "A B against R1"), order(bo, "C D against R1"))
-    tab = ann.open_tab("/")
-    tab.click("Order a comparison")
-    fill_in(tab, "c, D, E", "R1")
-    expect tab.has_text(css(".forecast"), "Run 2 · Start date Mar 20, 2027")
-    expect tab.texts(css(".forecast dd")) == ["1", "3"]
-    expect tab.texts(css(".already .code")) == ["C", "D", "R1"]
-    expect tab.texts(css(".too-full")) == ["Run 1 has 1 tube left, and this needs 3 there."]
-
-    tab.click("Place order")
-    expect tab.address() == "/comparisons/3" and tubes_in(ann, 2) == "C D R1 E - -"
-    tab.click("Order again")
-    expect tab.value("Title") == "Affinity"
-      and tab.texts(css(".chip .code")) == ["C", "D", "E", "R1"]
-    expect tab.texts(css(".forecast dd")) == ["0", "4"]
-  })
-}
-
-test "the pickers offer what can be ordered, and say what's already in a run" with test_tabs {
-  play(() => {
-    Lab { manager, ann, bo, .. } = new_lab()
-    manager.send(Server.catalog.add(["R10", "AR3", "R3"], Details { kind: :reference }))
-    manager.send(Server.catalog.set_retired("R2", true))
-    (locked, _) = (open_run(manager, 4, day: 10), order(bo, "A against R1 R3"))
-    lock_run(manager, locked)
-    (_, _) = (open_run(manager, 4, day: 20), order(bo, "A against R1"))
-    tab = ann.open_tab("/order")
-    tab.type("References", "r")
-    expect tab.texts(css("[role=option] .code")) == ["AR3", "R1", "R3", "R10"]
-    expect tab.texts(css("[role=option] .badge")) == ["Already in run 2"]
-    tab.type("References", "r3")
-    tab.press("enter")
-    expect tab.texts(css(".chip .code")) == ["R3"]
-  })
-}
-
-test "a pasted code name is taken for the design that the catalog would take it for"
-    with test_tabs {
-  play(() => {
-    Lab { manager, ann, .. } = new_lab()
-    listed: List<CodeName> = ["i2", "İ2", "Straße", "Müller"]
-    manager.send(Server.catalog.add(listed, Details { kind: :candidate }))
-    tab = ann.open_tab("/order")
-    fill_in(tab, "İ2, I2, STRASSE, Mu\u{308}ller", "r1")
-    expect tab.texts(css(".chip .code")) == ["İ2", "i2", "Straße", "Müller", "R1"]
-  })
-}
-
-test "the order form warns of a wait, and of a design that's retired meanwhile" with test_tabs {
-  play(() => {
-    Lab { manager, ann, .. } = new_lab()
-    tab = ann.open_tab("/order")
-    fill_in(tab, "A", "R1")
-    expect tab.has_text(css(".forecast"), "No open run has room for all of it.")
-
-    manager.send(Server.catalog.set_retired("A", true))
-    tab.click("Place order")
-    expect tab.texts(css(".field-error")) == ["A has been retired."]
-    expect tab.count(css(".picker.candidate .field-error")) == 1
-    expect tab.value("Title") == "Affinity" and ann.send(Server.comparisons.mine()).is_empty()
-  })
-}
-
-test "an order that's half filled in is still there after a look at the catalog" with test_tabs {
-  play(() => {
-    ann = new_lab().ann
-    tab = ann.open_tab("/order")
-    fill_in(tab, "A, B", "R1")
-    tab.click("Catalog")
-    tab.back()
-    expect tab.texts(css(".chip .code")) == ["A", "B", "R1"] and tab.value("Title") == "Affinity"
-  })
-}
-
-test "a comparison is ordered once, whatever the network does" with test_tabs {
-  play(() => {
-    ann = new_lab().ann
-    tab = ann.open_tab("/order")
-    fill_in(tab, "A", "R1")
-    tab.set_network(each(:lost_request(1), :lost_reply(1), :repeat(5s)))
-    tab.click("Place order")
-    wait(45s)
-    expect ann.send(Server.comparisons.mine()).size == 1 and tab.address() == "/comparisons/1"
   })
 }

@@ -336,7 +336,8 @@ test "a manager marks all of the largest run at once, and all of it is remade" w
   })
 }
 
-// ## The ticket's first six cases, which follow one another in one lab
+// ## One long story
+// Each step starts where the one before it left the lab. The test at the end takes them in order.
 
 fn marked_in_lists(lab: Lab) -> List<Int> {
   lists = [lab.ann, lab.bo, lab.cy].flat_map(it => it.send(Server.comparisons.mine()))

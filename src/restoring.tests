@@ -121,6 +121,24 @@ test "it's refused if a design is retired or has changed kind, and names it" {
   })
 }
 
+// It's Ann's count that matters, even if it's the manager who canceled and restores.
+test "it's refused while its scientist has 500 waiting" {
+  set_time_limit(2m)
+  play(() => {
+    Lab { manager, ann, .. } = new_lab()
+    for _ in 0..500 { _ = order(ann, "A against R1") }
+    for canceler in [ann, manager] {
+      cancel_as(canceler, 1)
+      newest = order(ann, "A against R1")
+      expect restore_as(canceler, 1) fails e
+        and e.message.starts_with("Ann has 500 comparisons waiting or scheduled.")
+      cancel_as(ann, newest)
+      restore_as(canceler, 1)
+      expect waiting_list(ann) == List.filled_by(500, i => i + 1)
+    }
+  })
+}
+
 // ## Remakes
 
 // A and B have failed, and Ann has canceled #4, which was to remake both.
@@ -237,7 +255,8 @@ test "a press restores it with no refusal, whatever the network does" with test_
   })
 }
 
-// ## The ticket's first seven cases, which follow one another in one lab
+// ## One long story
+// Each step starts where the one before it left the lab. The test at the end takes them in order.
 
 // What this person's screen for a comparison has in these elements.
 fn shown(member: TestClient, number: Int, target: Str) -> List<Text> {
@@ -357,23 +376,5 @@ test "comparisons are canceled and restored, while the lab goes on" with test_ta
     a_remake_is_restored(lab)
     others_keep_the_room_that_they_got(lab)
     the_catalog_and_the_clock_get_in_the_way(lab)
-  })
-}
-
-// This is the ticket's last case, and then the same with the manager canceling.
-test "it's refused while its scientist has 500 waiting" {
-  set_time_limit(2m)
-  play(() => {
-    Lab { manager, ann, .. } = new_lab()
-    for _ in 0..500 { _ = order(ann, "A against R1") }
-    for canceler in [ann, manager] {
-      cancel_as(canceler, 1)
-      newest = order(ann, "A against R1")
-      expect restore_as(canceler, 1) fails e
-        and e.message.starts_with("Ann has 500 comparisons waiting or scheduled.")
-      cancel_as(ann, newest)
-      restore_as(canceler, 1)
-      expect waiting_list(ann) == List.filled_by(500, i => i + 1)
-    }
   })
 }

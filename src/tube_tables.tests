@@ -63,6 +63,32 @@ test "long names don't push a failed tube's result out of sight, or off the pape
   })
 }
 
+test "a shared tube takes one line in a window 1,280 pixels wide, and isn't pushed out of view" {
+  play(() => {
+    Lab { manager, ann, bo, .. } = new_lab()
+    _ = open_run(manager, 8, day: 10)
+    target = Label("HER2 extracellular domain IV, human")
+    format = Label("IgG1 with a knob-into-hole Fc")
+    manager.send(Server.catalog.add(["KES-101"], Details { kind: :candidate, target, format }))
+    reference = Details { kind: :reference, target: "c-Myc", format: "IgG1" }
+    manager.send(Server.catalog.add(["9E10"], reference))
+    for scientist in [ann, bo] { _ = order(scientist, "KES-101 against 9E10") }
+    has_result_column = each(false, true)
+    if has_result_column {
+      lock_run(manager, 1)
+      mark_as(manager, [1])
+    }
+
+    tab = ann.open_tab("/comparisons/1")
+    tab.resize(1280, 800)
+    heights = tab.bounding_boxes(css("tbody .muted")).map(box => box.height)
+    expect heights.size == 2 and heights.all(height => height < 24.0)
+    room = tab.bounding_box(css(".samples"))
+    expect tab.bounding_boxes(css("tbody span"))
+      .all(box => box.x + box.width <= room.x + room.width)
+  })
+}
+
 // ## Any mix of short and long text
 
 // The ways that text can be as wide as it's allowed to be.
