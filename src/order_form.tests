@@ -76,6 +76,23 @@ test "the order form warns of a wait, and of a design that's retired meanwhile" 
   })
 }
 
+test "Order again strikes through a design that's been retired, and says so until it's removed" {
+  play(() => {
+    Lab { manager, ann, .. } = new_lab()
+    (_, _) = (open_run(manager, 4, day: 10), order(ann, "A B against R1"))
+    manager.send(Server.catalog.set_retired("B", true))
+    tab = ann.open_tab("/comparisons/1")
+    tab.click("Order again")
+    expect tab.value("Title") == "Binding" and tab.texts(css(".chip .code")) == ["A", "B", "R1"]
+    expect tab.texts(css(".chip .unknown")) == ["B"]
+    expect tab.texts(css("aside > :is(h2, p)")) == ["Where it would go", "B has been retired."]
+
+    tab.click("Remove: B")
+    expect tab.texts(css(".forecast strong")) == ["Run 1"]
+    expect tab.texts(css(".forecast dd")) == ["0", "2"] and tab.count(css("aside .alert")) == 0
+  })
+}
+
 test "a form's forecast follows the runs and the catalog, and comes back after an outage" {
   play(() => {
     lab = locked_lab()

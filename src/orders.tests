@@ -5,8 +5,8 @@ import ./main { play }
 import ./production
 import ./test_accounts { joined }
 import ./test_lab {
-  Lab, anns_change, cancel_as, new_lab, new_order, open_run, order, standing,
-  state_with_two_designs, tubes_in,
+  Lab, anns_change, cancel_as, lock_run, mark_as, new_lab, new_order, open_run, order, remake,
+  restore_as, standing, state_with_two_designs, tubes_in,
 }
 
 with scenarios
@@ -75,6 +75,30 @@ test "each mistake in an order is explained, and takes no tube" {
     expect order(joined("mal"), "A against R1") fails e and e.kind is :forbidden
     expect order(anonymous(), "A against R1") fails e and e.kind is :signed_out
     expect tubes_in(ann, run) == "- - - - - - - -"
+  })
+}
+
+test "at 500 comparisons, an order, a remake and a restoring are each refused, and say whose" {
+  set_time_limit(2m)
+  play(() => {
+    Lab { manager, ann, .. } = new_lab()
+    (_, _) = (open_run(manager, 4, day: 10), order(ann, "A against R1"))
+    lock_run(manager, 1)
+    mark_as(manager, [1])
+    for _ in 0..500 { _ = order(ann, "B against R1") }
+    cancel_as(ann, 2)
+    _ = order(ann, "B against R1")
+
+    rest = "500 comparisons waiting or scheduled. Cancel one, or wait for a run to be locked."
+    expect order(ann, "B against R1") fails e
+      and e.code == "too_many_orders"
+      and e.message == "You have {rest}"
+    expect remake(ann, 1, "A") fails e
+      and e.code == "too_many_orders"
+      and e.message == "You have {rest}"
+    expect restore_as(ann, 2) fails e
+      and e.code == "too_many_orders"
+      and e.message == "Ann has {rest}"
   })
 }
 

@@ -61,6 +61,17 @@ test "a run can't be set to a day that has passed, and is overdue once its own h
   })
 }
 
+test "an overdue run is still the first to take an order" with test_tabs {
+  play(() => {
+    Lab { manager, ann, .. } = new_lab()
+    (_, _) = (open_run(manager, 4, day: 10), open_run(manager, 4, day: 20))
+    wait(24h * 11)
+    expect ann.open_tab("/runs/1").texts(css("hgroup .badge")) == ["Open, overdue"]
+    expect standing(ann, order(ann, "A against R1")).run == 1
+    expect tubes_in(ann, 1) == "A R1 - -" and tubes_in(ann, 2) == "- - - -"
+  })
+}
+
 test "a run can be opened for a day that has ended in UTC, until it has ended everywhere" {
   play(() => {
     manager = signed_in("admin")

@@ -2,13 +2,13 @@ import tasks
 import test_tabs { css }
 import server/scenarios { TestClient, becomes_true, kill, start, wait }
 import ./catalog
-import ./comparisons { Standing }
+import ./comparisons { Description, Standing }
 import ./differences { Difference }
 import ./main { play }
 import ./orders
 import ./runs
 import ./people
-import ./test_accounts { invited, signed_in }
+import ./test_accounts { id_of, invited, signed_in }
 import ./test_lab {
   Lab, anns_change, cancel_as, differences_in, edit_design, lock_run, locked_lab, mark_as, new_lab,
   new_order, open_run, order, remake, restore_as, rows, standing, state_with_two_designs, tubes_in,
@@ -16,6 +16,14 @@ import ./test_lab {
 }
 
 with scenarios
+
+// What this person's screen for a comparison has in these elements.
+fn shown(member: TestClient, number: Int, target: Str) -> List<Text> {
+  tab = member.open_tab("/comparisons/{number}")
+  texts = tab.texts(target)
+  tab.close()
+  texts
+}
 
 const not_theirs = "Only the person who canceled it can restore it."
 
@@ -121,6 +129,42 @@ test "it's refused if a design is retired or has changed kind, and names it" {
   })
 }
 
+test "a disabled scientist's comparisons are still placed and restored, and a retired design made" {
+  play(() => {
+    Lab { manager, ann, bo, .. } = new_lab()
+    (_, _) = (open_run(manager, 4, day: 10), order(ann, "A B C against R1"))
+    lock_run(manager, 1)
+    expect (order(bo, "A against R1"), order(bo, "B against R1")) == (2, 3)
+    cancel_as(manager, 3)
+    manager.send(Server.people.set_disabled(id_of(manager, "Bo"), true))
+    manager.send(Server.catalog.set_retired("A", true))
+    expect tubes_in(ann, open_run(manager, 4, day: 20)) == "A R1 - -"
+    expect standing(manager, 2).run == 2
+
+    restore_as(manager, 3)
+    expect manager.send(Server.comparisons.one(3)).scientist == "Bo"
+    expect tubes_in(ann, 2) == "A R1 B -"
+    expect ann.send(Server.runs.one(2)).tubes.map(it => copy it.needed_by) == [[2], [2, 3], [3]]
+  })
+}
+
+test "while it's canceled, it can be renamed, and its designs can't be removed" {
+  play(() => {
+    Lab { manager, ann, .. } = new_lab()
+    (_, _) = (open_run(manager, 4, day: 10), cancel_as(ann, order(ann, "A against R1")))
+    renaming = calls.Edit.of(Description { title: "Binding" }, Description { title: "Affinity" })
+    _ = ann.send(Server.orders.describe(1, renaming))
+    seen = calls.Seen.of(copy manager.send(Server.catalog.list())[0])
+    expect manager.send(Server.catalog.remove(seen)) fails e
+      and e.message == "A has been ordered, so it stays on record. Retire it instead."
+
+    restore_as(ann, 1)
+    restored = ann.send(Server.comparisons.one(1))
+    expect restored.about.title == "Affinity" and restored.standing.status is :scheduled
+    expect tubes_in(ann, 1) == "A R1 - -"
+  })
+}
+
 // It's Ann's count that matters, even if it's the manager who canceled and restores.
 test "it's refused while its scientist has 500 waiting" {
   set_time_limit(2m)
@@ -167,6 +211,24 @@ test "a remake is restored even if its marks have been taken back" {
     unmark_as(manager, [1, 2])
     restore_as(ann, 4)
     expect waiting_list(ann) == [4]
+  })
+}
+
+test "a restored remake is compared with what its original ordered" with test_tabs {
+  play(() => {
+    Lab { manager, ann, .. } = new_lab()
+    (_, _) = (open_run(manager, 4, day: 10), order(ann, "A against R1"))
+    lock_run(manager, 1)
+    mark_as(manager, [1])
+    edit_design(manager, "A", it => { it.format = "Fab" })
+    expect remake(ann, 1, "A", told: ann.send(Server.remakes.offer(1)).differences) == 2
+    cancel_as(ann, 2)
+    edit_design(manager, "A", it => { it.format = "VHH" })
+
+    restore_as(ann, 2)
+    expect shown(ann, 2, css("#differences li"))
+      == ["A was ordered with format IgG1 and is being made with format VHH."]
+    expect shown(ann, 1, css("h1, #differences")) == ["Binding"]
   })
 }
 
@@ -257,14 +319,6 @@ test "a press restores it with no refusal, whatever the network does" with test_
 
 // ## One long story
 // Each step starts where the one before it left the lab. The test at the end takes them in order.
-
-// What this person's screen for a comparison has in these elements.
-fn shown(member: TestClient, number: Int, target: Str) -> List<Text> {
-  tab = member.open_tab("/comparisons/{number}")
-  texts = tab.texts(target)
-  tab.close()
-  texts
-}
 
 fn ann_and_bo_order(lab: Lab) {
   Lab { manager, ann, bo, .. } = lab

@@ -4,7 +4,7 @@ import /share/terms { CodeName }
 import ./catalog { Details }
 import ./main { play }
 import ./production
-import ./test_lab { Lab, cancel_as, lock_run, new_lab, open_run, order, rows }
+import ./test_lab { Lab, cancel_as, lock_run, new_lab, open_run, order, rows, waiting_list }
 
 with scenarios, test_tabs
 
@@ -106,5 +106,27 @@ test "a run is offered that fits the largest comparison, and its tube list is on
     tab.click("Open run")
     expect manager.open_tab("/runs/1").count(css("tbody tr")) == 384
     expect ann.open_tab("/comparisons/1").count(css("tbody tr")) == 384
+  })
+}
+
+test "if one run can't take all that's waiting, the largest is offered, and then one for the rest" {
+  set_time_limit(2m)
+  play(() => {
+    Lab { manager, ann, bo, .. } = new_lab()
+    _ = open_run(manager, 4, day: 10)
+    codes = List.filled_by(384, i => CodeName("X{i}"))
+    manager.send(Server.catalog.add(codes, Details { kind: :candidate }))
+    _ = order(ann, "{codes[..192].join(" ")} against R1")
+    _ = order(bo, "{codes[192..].join(" ")} against R1")
+    tab = manager.open_tab("/runs")
+    expect tab.is_visible("These have 385 different designs, so they need more than one new run.")
+
+    tab.click("Open a run")
+    expect tab.value("Number of tubes") == "384"
+    tab.type("Start date", "2027-03-20")
+    tab.click("Open run")
+    expect ann.send(Server.runs.one(2)).tubes.map(it => copy it.needed_by) == List.filled(193, [1])
+    expect waiting_list(bo) == [2]
+    expect tab.is_visible("A new run of 193 tubes would take all that's waiting.")
   })
 }
