@@ -55,13 +55,14 @@ pub fn protein_for(db: State, member: Member, comparison: Comparison, code: Str)
   }
 }
 
-// Returns none if the design's recipe hasn't been changed under this comparison.
-pub fn ordered_recipe(db: State, _: Member, comparison_number: Int, code: Str) -> Recipe? {
-  db.ordered_recipes.get((comparison_number, code))
+// ordered_recipes.stet says when there's a record, and what it means if there's none.
+pub fn recipe_if_recorded(db: State, _: Member, comparison_number: Int, code: Str) -> Recipe? {
+  db.recipe_if_recorded(comparison_number, code)
 }
 
-pub fn recipe_as_ordered(db: State, _: Member, comparison_number: Int, code: Str) -> Recipe {
-  db.recipe_as_ordered(comparison_number, code) else panic("it's in a run, and in the catalog")
+// A remake counts as ordered with what its original ordered, whether or not that has a record.
+pub fn recipe_for_remake(db: State, _: Member, original: Int, code: Str) -> Recipe {
+  db.recipe_as_ordered(original, code) else panic("it's in a run, and in the catalog")
 }
 
 pub fn has_all_on_record(db: State, _: Member, number: Int, comparison: Comparison) -> Bool {

@@ -5,7 +5,7 @@ import unicode
 import server/backend { Staff, User }
 import /share/terms { CodeName, Kind, Label, Notes }
 import ./access { Member }
-import ./lab/design { Design, Protein, Recipe, has_odd_dash, is_legible }
+import ./lab/design { Design, Protein, has_odd_dash, is_legible }
 import ./state { State }
 
 pub data Details { kind: Kind, target: Label = "", format: Label = "", notes: Notes = "" }
@@ -98,19 +98,11 @@ fn keep_for_locked_runs(edit db: State, code: Str, protein: Protein) {
   }
 }
 
-// Likewise, a comparison's first copy is the one that it ordered.
-fn keep_for_pending_orders(edit db: State, code: Str, recipe: Recipe) {
-  pending = db.pending_with(code)
-  for number in pending {
-    if not db.ordered_recipes.has((number, code)) { db.ordered_recipes.put((number, code), recipe) }
-  }
-}
-
 export mutation update(staff: Staff, edit db: State, code: Text, change: Edit<Details>) -> Details {
   saved = access.design(db, access.manager(staff), code)
   changed = design_of(change.over(details_of(saved)), saved.is_retired)
   keep_for_locked_runs(edit db, code, saved.protein())
-  if changed.recipe() != saved.recipe() { keep_for_pending_orders(edit db, code, saved.recipe()) }
+  if changed.recipe() != saved.recipe() { db.record_for_edit(code, saved.recipe()) }
   db.designs.put(code, changed)
   details_of(changed)
 }

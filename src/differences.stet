@@ -72,7 +72,7 @@ pub fn differences_of(
         == (comparison.designs[..done].has(it.code) and is_real(it, db, number, comparison))
     }
 
-    ordered = access.ordered_recipe(db, member, number, code) else continue
+    ordered = access.recipe_if_recorded(db, member, number, code) else continue
     add_differences(edit found, code, ordered, access.protein_for(db, member, comparison, code))
   }
 
@@ -106,7 +106,7 @@ pub fn differences_if_remade(
     }
 
     made = access.design(db, member, code).protein()
-    add_differences(edit found, code, access.recipe_as_ordered(db, member, original, code), made)
+    add_differences(edit found, code, access.recipe_for_remake(db, member, original, code), made)
   }
 
   found

@@ -180,26 +180,6 @@ spec fn leaves_others_tubes(before: State, after: State, canceled: Int) -> Bool 
   }
 }
 
-// An edit to the catalog passes over a canceled comparison, so what it ordered is put on record
-// now, in case it's restored. However many have been canceled, an edit then has no more to save.
-fn record_recipes(edit db: State, number: Int, codes: [Text]) {
-  claim identical(db, State { ..old db, ordered_recipes: db.ordered_recipes })
-  claim every code in codes { db.ordered_recipes.row((number, code)) is not none }
-  claim every other: Int, code: Text {
-    identical(db.ordered_recipes.row((other, code)), (old db).ordered_recipes.row((other, code)))
-      or (other == number
-        and (old db).ordered_recipes.row((other, code)) is none
-        and db.designs.row(code) is some(design)
-        and db.ordered_recipes.row((other, code)) == design.recipe())
-  }
-
-  for code in codes {
-    if db.ordered_recipes.has((number, code)) { continue }
-    design = db.designs.get(code) else panic("what was ordered is in the catalog")
-    db.ordered_recipes.put((number, code), design.recipe())
-  }
-}
-
 export mutation cancel(edit db: State, edit tx: Tx, seen: Seen<Standing>) {
   // Its scientist or a manager can always cancel until the run is locked, and nobody else can.
   claim succeeds
@@ -237,7 +217,7 @@ export mutation cancel(edit db: State, edit tx: Tx, seen: Seen<Standing>) {
   }
 
   seen.check_unchanged(standing)
-  record_recipes(edit db, number, comparison.designs)
+  db.record_for_cancellation(number, comparison.designs)
   if standing.run is some(run) { _ = db.runs.update(run, it => it.rack.release(number)) }
   db.comparisons.put(number, Comparison {
     ..comparison,

@@ -5,7 +5,6 @@ import /share/terms { max_pending }
 import ./access { Member }
 import ./differences { Difference, differences_if_remade, would_differ }
 import ./lab/comparison { Comparison }
-import ./lab/design { Recipe }
 import ./orders { Choice }
 import ./roles { Role }
 import ./schedule
@@ -106,18 +105,6 @@ fn check_told(
   }
 }
 
-fn record_recipes(edit db: State, remake: Int, codes: [Text], recipes: [Recipe]) {
-  proved require recipes.size == codes.size
-  claim identical(db, State { ..old db, ordered_recipes: db.ordered_recipes })
-  claim every i, code in codes { db.ordered_recipes.row((remake, code)) == recipes[i] }
-  claim every number: Int, code: Text {
-    identical(db.ordered_recipes.row((number, code)), (old db).ordered_recipes.row((number, code)))
-      or (number == remake and (old db).ordered_recipes.row((number, code)) is none)
-  }
-
-  for i, code in codes { db.ordered_recipes.insert((remake, code), recipes[i]) }
-}
-
 // Orders a remake of some of the candidates that comparison `number` has lost, and returns the
 // remake's own number. `told` has the differences from the catalog that its scientist was shown.
 export mutation order(
@@ -174,7 +161,7 @@ export mutation order(
   check_told(db, scientist, number, designs, told)
 
   prove designs.has(candidates[0]) and not choice.references.has(candidates[0])
-  recipes = designs.map(code => access.recipe_as_ordered(db, scientist, number, code))
+  recipes = designs.map(code => access.recipe_for_remake(db, scientist, number, code))
   remake = Comparison {
     scientist_id: scientist.id,
     designs,
@@ -184,6 +171,6 @@ export mutation order(
   }
 
   made = orders.enter(edit db, remake, access.own_sealed_purpose(db, scientist, number))
-  record_recipes(edit db, made, designs, recipes)
+  db.record_for_remake(made, designs, recipes)
   made
 }

@@ -216,22 +216,36 @@ fn restores_whats_on_record(before: State, after: State) -> Bool {
   })
 }
 
-// This is about edits before the lock. After it, `keeps_locked_proteins` holds what's made still.
+// No edit goes unrecorded, and no record is changed, removed or wrongly made.
 fn keeps_ordered_recipes(before: State, after: State) -> Bool {
+  edits_leave_records(before, after)
+    and after.ordered_recipes.all_changes(before.ordered_recipes, ((number, code), was, now) => {
+      (none, some(record)) = (was, now) else return false
+      may_record(before, after, number, code, record)
+    })
+}
+
+// After the lock, `keeps_locked_proteins` holds what's made still, so no record is needed.
+fn edits_leave_records(before: State, after: State) -> Bool {
   after.designs.all_changes(before.designs, (code, old_design, new_design) => {
     (some(was), some(now)) = (old_design, new_design) else return true
     (now.target == was.target and now.format == was.format)
       or before.pending_with(code).all(number => after.ordered_recipes.has((number, code)))
   })
-    and after.ordered_recipes.all_changes(before.ordered_recipes, ((number, code), was, now) => {
-      // `remakes_as_ordered` says what these rows have.
-      if was is none and not before.comparisons.has(number) and after.is_remake(number) {
-        return true
-      }
+}
 
-      (none, some(kept), some(design)) = (was, now, before.designs.get(code)) else return false
-      kept.target == design.target and kept.format == design.format and before.is_pending(number)
-    })
+// An edit or a cancellation records what the catalog had, for a comparison that was waiting or
+// scheduled. A new comparison only has records if it's a remake, and `remakes_as_ordered` says
+// what's in those.
+fn may_record(before: State, after: State, number: Int, code: Str, record: Recipe) -> Bool {
+  if before.comparisons.has(number) {
+    before.designs.get(code) is some(design)
+      and record.target == design.target
+      and record.format == design.format
+      and before.is_pending(number)
+  } else {
+    after.is_remake(number)
+  }
 }
 
 fn places_earliest(before: State, after: State) -> Bool {

@@ -1,5 +1,6 @@
 // What the server saves. Rows are held in memory, and each change is synced to a log on disk before
 // the reply is sent.
+part ordered_recipes
 part rules
 part valid
 
@@ -31,9 +32,7 @@ pub type State {
   // By run and code name. Editing a design leaves here what each locked run had of it.
   pub locked_proteins: store.Table<(Int, Text), Protein> = store.Table(),
 
-  // By comparison and code name. Changing a design's recipe leaves here what each waiting or
-  // scheduled comparison had ordered. Canceling one leaves all that it ordered, and a remake starts
-  // with its original's. Where there's no row, what's made is what was ordered.
+  // By comparison and code name. ordered_recipes.stet says when there's a row.
   pub ordered_recipes: store.Table<(Int, Text), Recipe> = store.Table(),
 
   // By run and code name.
@@ -127,21 +126,6 @@ pub fn State.locked_runs_with(self, code: Str) -> List<Int> {
 pub fn State.protein_in(self, run: Int, code: Str) -> Protein? {
   if @locked_proteins.get((run, code)) is some(protein) { return protein }
   @designs.get(code).map(design => design.protein())
-}
-
-// The target and format that a comparison which is in a run ordered for one of its designs.
-pub fn State.recipe_as_ordered(self, number: Int, code: Str) -> Recipe? {
-  if @ordered_recipes.get((number, code)) is some(recipe) { return recipe }
-  some(:in_run(run)) = @comparisons.read(number, it => copy it.place) else return none
-  @protein_in(run, code).map(protein => protein.recipe())
-}
-
-// Whether there's a record of the target and format that it ordered for each of its designs.
-pub fn State.has_all_on_record(self, number: Int, comparison: Comparison) -> Bool {
-  claim result
-    == every code in comparison.designs { @ordered_recipes.row((number, code)) is not none }
-
-  comparison.designs.all(code => @ordered_recipes.has((number, code)))
 }
 
 pub spec fn State.has_failed(self, comparison: Comparison, code: Str) -> Bool {
