@@ -9,7 +9,8 @@ import ./catalog { Details }
 import ./comparisons { Description }
 import ./differences { Difference }
 import ./main { play }
-import ./orders { Choice, NewOrder }
+import ./order_checks { Choice }
+import ./orders { NewOrder }
 import ./remakes
 import ./runs { Plan }
 import ./restoring

@@ -2,7 +2,7 @@
 import server/backend { User }
 import ./access { Member }
 import ./comparisons
-import ./orders { Choice }
+import ./order_checks { Choice, designs_of }
 import ./runs { Summary }
 import ./schedule
 import ./state { State }
@@ -49,7 +49,7 @@ pub data Forecast {
 
 export query forecast(user: User, db: State, choice: Choice) -> Forecast {
   member = access.member(user)
-  designs = orders.designs_of(db, member, choice)
+  designs = designs_of(db, member, choice)
   open_runs = access.runs(db, member, :open)
   chosen = schedule.earliest_with_room(open_runs, designs)
 

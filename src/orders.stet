@@ -2,99 +2,20 @@
 import calls { Edit, Seen }
 import server/backend { Tx }
 import server/private_rows { Private }
-import /share/terms { Kind, max_pending, max_tubes }
+import /share/terms { max_pending }
 import ./access { Member }
 import ./comparisons { Description, Standing }
 import ./lab/comparison { Comparison, Purpose }
-import ./lab/rack { Designs, holds, serves }
+import ./lab/rack { holds, serves }
+import ./order_checks { Choice, can_be_made, check_comparable, check_under_limit, designs_of }
 import ./roles { Role }
 import ./schedule
 import ./state { State }
 
-pub data Choice { candidates: List<Text> = [], references: List<Text> = [] }
 pub data NewOrder { about: Description, choice: Choice }
-
-pub spec fn are_on_offer(db: State, codes: [Text], kind: Kind) -> Bool {
-  every code in codes {
-    db.designs.row(code) is some(design) and design.kind == kind and not design.is_retired
-  }
-}
-
-pub fn check_on_offer(db: State, member: Member, codes: [Text], kind: Kind, field: Str? = none) {
-  claim succeeds == are_on_offer(db, codes, kind)
-
-  for code in codes {
-    design = access.design(db, member, code) catch missing {
-      fail calls.invalid(missing.message, field: field)
-    }
-
-    if design.is_retired { fail calls.invalid("{code} has been retired.", field: field) }
-    if design.kind != kind {
-      fail calls.invalid("{code} is listed as a {design.kind.name}.", field: field)
-    }
-  }
-}
-
-pub spec fn can_be_made(db: State, choice: Choice) -> Bool {
-  are_on_offer(db, choice.candidates, :candidate)
-    and are_on_offer(db, choice.references, :reference)
-    and choice.candidates.size + choice.references.size <= max_tubes
-    and (choice.candidates + choice.references).all_distinct(code => code)
-}
-
-// Returns all the designs that were chosen, or says why they can't be ordered.
-pub fn designs_of(db: State, member: Member, choice: Choice) -> Designs {
-  claim succeeds == can_be_made(db, choice)
-  claim if succeeds { result == choice.candidates + choice.references }
-
-  codes = choice.candidates + choice.references
-  if codes.size > max_tubes {
-    fail calls.invalid("No run has more than {max_tubes} tubes.", field: "choice.candidates")
-  }
-
-  check_on_offer(db, member, choice.candidates, :candidate, field: "choice.candidates")
-  check_on_offer(db, member, choice.references, :reference, field: "choice.references")
-  Designs.of(codes) else fail calls.invalid("A design is listed twice.")
-}
-
-pub fn check_comparable(choice: Choice) {
-  if choice.candidates.is_empty() {
-    fail calls.invalid("Choose at least one design to test.", field: "choice.candidates")
-  }
-
-  if choice.references.is_empty() {
-    fail calls.invalid(
-      "Choose at least one reference to measure against.",
-      field: "choice.references",
-    )
-  }
-}
-
-pub fn check_under_limit(db: State, scientist: Member) {
-  if db.pending_count(scientist.id) >= max_pending {
-    fail calls.invalid(
-      "You have {max_pending} comparisons waiting or scheduled. Cancel one, or wait for a run to be locked."
-    ).with_code("too_many_orders")
-  }
-}
 
 fn private_purpose(scientist: Member, about: Description) -> Private<Purpose> {
   Private(scientist.id, Purpose { title: about.title, notes: about.notes })
-}
-
-// Saves a new comparison, and places it if a run has room. Returns its number.
-pub fn enter(edit db: State, take comparison: Comparison, take purpose: Private<Purpose>) -> Int {
-  proved require comparison.place is :waiting and not comparison.designs.is_empty()
-
-  db.last_comparison += 1
-  number = db.last_comparison
-  db.comparisons.insert(number, comparison)
-  db.purposes.insert(number, purpose)
-  spec ordered = db
-  prove if (old db).has_right_tubes() { db.has_right_tubes() }
-  schedule.try_to_place(edit db, number)
-  proof schedule.placing_makes_no_room(ordered, db)
-  number
 }
 
 // Returns the new comparison's number.
@@ -125,7 +46,7 @@ export mutation place(edit db: State, edit tx: Tx, order: NewOrder) -> Int {
 
   NewOrder { about, choice } = order
   scientist = access.acting_member(tx)
-  check_under_limit(db, scientist)
+  check_under_limit(db, scientist.id)
   designs = designs_of(db, scientist, choice)
   check_comparable(choice)
   prove designs.has(choice.candidates[0]) and not choice.references.has(choice.candidates[0])
@@ -136,7 +57,7 @@ export mutation place(edit db: State, edit tx: Tx, order: NewOrder) -> Int {
     ordered_at: tx.now,
   }
 
-  enter(edit db, comparison, private_purpose(scientist, about))
+  schedule.admit_new(edit db, comparison, private_purpose(scientist, about))
 }
 
 export mutation describe(

@@ -4,8 +4,8 @@ import server/private_rows { Private }
 import ./catalog
 import ./comparisons
 import ./lab/comparison { Purpose }
+import ./order_checks { Choice }
 import ./order_form
-import ./orders { Choice }
 import ./remakes
 import ./restoring
 import ./roles { Role }

@@ -5,7 +5,7 @@ import /share/terms { max_pending }
 import ./access { Member }
 import ./differences { Difference, differences_if_remade, would_differ }
 import ./lab/comparison { Comparison }
-import ./orders { Choice }
+import ./order_checks { Choice, can_be_made, check_comparable, check_under_limit, designs_of }
 import ./roles { Role }
 import ./schedule
 import ./state { State }
@@ -50,7 +50,7 @@ export query offer(user: User, db: State, number: Int) -> Offer {
   candidates = original.candidates().map(code => {
     problem: Text? = {
       check_remakable(number, lost, remakes, code)
-      _ = orders.designs_of(db, scientist, Choice { candidates: [code] })
+      _ = designs_of(db, scientist, Choice { candidates: [code] })
       none
     } catch refusal {
       refusal.message
@@ -122,7 +122,7 @@ export mutation order(
       and (old db).pending_count(old tx.user_id) < max_pending
       and not candidates.is_empty()
       and not original.references.is_empty()
-      and orders.can_be_made(old db, Choice { candidates, references: original.references })
+      and can_be_made(old db, Choice { candidates, references: original.references })
       and every code in candidates {
         (old db).has_lost(original, code) and not is_being_remade(old db, number, code)
       }
@@ -153,11 +153,11 @@ export mutation order(
 
   scientist = access.acting_member(tx)
   original = access.comparison_to_remake(db, scientist, number)
-  orders.check_under_limit(db, scientist)
+  check_under_limit(db, scientist.id)
   choice = Choice { candidates, references: original.references }
-  designs = orders.designs_of(db, scientist, choice)
+  designs = designs_of(db, scientist, choice)
   check_all_remakable(db, scientist, number, original, candidates)
-  orders.check_comparable(choice)
+  check_comparable(choice)
   check_told(db, scientist, number, designs, told)
 
   prove designs.has(candidates[0]) and not choice.references.has(candidates[0])
@@ -170,7 +170,7 @@ export mutation order(
     remake_of: number,
   }
 
-  made = orders.enter(edit db, remake, access.own_sealed_purpose(db, scientist, number))
+  made = schedule.admit_new(edit db, remake, access.own_sealed_purpose(db, scientist, number))
   db.record_for_remake(made, designs, recipes)
   made
 }

@@ -11,6 +11,7 @@ import ./test_lab {
   Lab, cancel_as, differences_in, edit_design, lab_with_shared_run, lock_run, locked_lab, mark_as,
   new_lab, open_run, order, outcome, remake, rows, standing, tubes_in, unmark_as, waiting_list,
 }
+import ./orders
 
 with scenarios
 

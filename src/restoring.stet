@@ -3,9 +3,8 @@ import calls
 import server/backend { Now, Tx, User }
 import /share/terms { max_pending, time_to_restore }
 import ./access { Member }
-import ./account
 import ./lab/comparison { Comparison }
-import ./orders
+import ./order_checks { are_on_offer, check_on_offer, check_under_limit }
 import ./remakes
 import ./roles { Role }
 import ./schedule
@@ -79,23 +78,13 @@ fn check_not_remade_since(db: State, member: Member, comparison: Comparison) {
   for code in comparison.candidates() { remakes.check_in_none(others, code) }
 }
 
-// It's the scientist's count that matters, even if it's a manager who is restoring.
-fn check_under_limit(db: State, scientist_id: Str) {
-  if db.pending_count(scientist_id) >= max_pending {
-    name = account.name_of(db, scientist_id)
-    fail calls.invalid(
-      "{name} has {max_pending} comparisons waiting or scheduled. Cancel one, or wait for a run to be locked."
-    ).with_code("too_many_orders")
-  }
-}
-
 export mutation restore(edit db: State, edit tx: Tx, number: Int) {
   // Whoever canceled it can always restore it in time, unless one of these is in the way.
   claim succeeds
     == (is_theirs_to_undo(old db, number, old tx.user_id, old tx.role, old tx.now)
       and (old db).comparisons.row(number) is some(it)
-      and orders.are_on_offer(old db, it.candidates(), :candidate)
-      and orders.are_on_offer(old db, it.references, :reference)
+      and are_on_offer(old db, it.candidates(), :candidate)
+      and are_on_offer(old db, it.references, :reference)
       and not is_remade_since(old db, it)
       and (old db).pending_count(it.scientist_id) < max_pending)
 
@@ -118,15 +107,11 @@ export mutation restore(edit db: State, edit tx: Tx, number: Int) {
   member = access.acting_member(tx)
   comparison = access.comparison(db, member, number)
   _ = deadline_for(db, member, tx.now, number, comparison)
-  orders.check_on_offer(db, member, comparison.candidates(), :candidate)
-  orders.check_on_offer(db, member, comparison.references, :reference)
+  check_on_offer(db, member, comparison.candidates(), :candidate)
+  check_on_offer(db, member, comparison.references, :reference)
   check_not_remade_since(db, member, comparison)
-  check_under_limit(db, comparison.scientist_id)
 
-  // Nobody who is waiting would fit anywhere, so this jumps no queue.
-  db.comparisons.put(number, Comparison { ..comparison, place: :waiting })
-  spec waiting = db
-  prove if (old db).has_right_tubes() { db.has_right_tubes() }
-  schedule.try_to_place(edit db, number)
-  proof schedule.placing_makes_no_room(waiting, db)
+  // It's the scientist's count that matters, even if it's a manager who is restoring.
+  check_under_limit(db, comparison.scientist_id, by_name: true)
+  schedule.admit(edit db, number, comparison)
 }

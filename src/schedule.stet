@@ -1,7 +1,8 @@
 // Which run each comparison goes in.
 part turns
 
-import ./lab/comparison { Comparison }
+import server/private_rows { Private }
+import ./lab/comparison { Comparison, Purpose }
 import ./lab/rack {
   Designs, Tube, adding_makes_no_room, holds_other_than, keeps_tubes, room_is_what_others_leave,
   serves,
@@ -133,6 +134,36 @@ pub fn try_to_place(edit db: State, number: Int) {
   db.runs.put(run_number, run)
   db.comparisons.put(number, comparison)
   proof state.booking_keeps_right_tubes(old db, db, number, run_number)
+}
+
+// Saves a new or restored comparison, and places it if a run has room. Nobody who is waiting would
+// fit anywhere, so this jumps no queue.
+pub fn admit(edit db: State, number: Int, take comparison: Comparison) {
+  proved require db.comparisons.row(number)?.place is none | some(:canceled(_, _))
+  proved require if db.has_right_tubes() { not comparison.designs.is_empty() }
+  claim if (old db).is_valid() { db.is_valid() }
+
+  db.comparisons.put(number, Comparison { ..comparison, place: :waiting })
+  spec waiting = db
+  prove if (old db).has_right_tubes() { db.has_right_tubes() }
+  try_to_place(edit db, number)
+  proof placing_makes_no_room(waiting, db)
+}
+
+// Admits a comparison under the next number, which it returns.
+pub fn admit_new(
+  edit db: State,
+  take comparison: Comparison,
+  take purpose: Private<Purpose>,
+) -> Int {
+  proved require comparison.place is :waiting and not comparison.designs.is_empty()
+
+  db.last_comparison += 1
+  number = db.last_comparison
+  if db.comparisons.has(number) { panic("a number is never used again") }
+  db.purposes.insert(number, purpose)
+  admit(edit db, number, comparison)
+  number
 }
 
 // Every change that makes room ends with this, so that no new order can get there first.

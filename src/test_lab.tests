@@ -10,7 +10,8 @@ import ./comparisons { Description, Standing }
 import ./differences { Difference }
 import ./failures
 import ./lab/design { Design }
-import ./orders { Choice, NewOrder }
+import ./order_checks { Choice }
+import ./orders { NewOrder }
 import ./production
 import ./remakes
 import ./restoring

@@ -7,7 +7,8 @@ import ./account { UserName }
 import ./catalog { Details }
 import ./comparisons { Description }
 import ./main { play }
-import ./orders { Choice, NewOrder }
+import ./order_checks { Choice }
+import ./orders { NewOrder }
 import ./people
 import ./reset
 import ./runs { Plan }

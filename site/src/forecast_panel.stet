@@ -1,7 +1,7 @@
 // Says which run an order would go in just now, and why no earlier one.
 import ../../src/catalog { Entry }
+import ../../src/order_checks { Choice }
 import ../../src/order_form { Forecast }
-import ../../src/orders { Choice }
 import ../../src/runs { Summary }
 import ./parts { tubes }
 import ./rack_view { RackView }

@@ -5,8 +5,9 @@ import router
 import widgets/toasts
 import ../../share/terms { Title }
 import ../../src/catalog
+import ../../src/order_checks { Choice }
 import ../../src/order_form
-import ../../src/orders { Choice, NewOrder }
+import ../../src/orders { NewOrder }
 import ../../src/runs
 import ./design_picker { DesignPicker }
 import ./forecast_panel { ForecastPanel, forecasting }

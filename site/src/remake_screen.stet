@@ -6,7 +6,7 @@ import router
 import widgets/toasts
 import ../../src/catalog
 import ../../src/comparisons
-import ../../src/orders { Choice }
+import ../../src/order_checks { Choice }
 import ../../src/remakes { Candidate }
 import ../../src/runs
 import ./forecast_panel { ForecastPanel, forecasting }
