@@ -192,7 +192,7 @@ pub State is saved_state.Stored {
   staff_role = Role.manager.rank()  // The lowest rank for an export that takes `Staff`.
 
   // Every change has to pass these, or nothing is saved. They're also proved for every mutation,
-  // including any that's added later. rules.stet spells each one out.
+  // including any that's added later. rules.stet spells each one out, under the same heading.
   fn rules(before: State, after: State, edit tx: Tx) {
     // A new table won't compile until it's listed here, which is the time to give it its rules.
     State {
@@ -208,171 +208,197 @@ pub State is saved_state.Stored {
       last_comparison: _,
     } = after
 
-    kept_own_names =
+    // ## People
+
+    kept_sets_own_name =
       tx.keeps_rule("only a manager can set someone else's name", sets_own_name(before, after, tx))
-    proved require kept_own_names
+    proved require kept_sets_own_name
 
-    kept_catalog =
+    // ## The catalog
+
+    kept_may_change_catalog =
       tx.keeps_rule("only a manager changes the catalog", may_change_catalog(before, after, tx))
-    proved require kept_catalog
+    proved require kept_may_change_catalog
 
-    kept_codes =
+    kept_adds_legible_codes =
       tx.keeps_rule("a code name has no hidden characters", adds_legible_codes(before, after))
-    proved require kept_codes
+    proved require kept_adds_legible_codes
 
-    kept_hyphens = tx.keeps_rule(
+    kept_adds_plain_hyphens = tx.keeps_rule(
       "a code name has no dash but the plain hyphen",
       adds_plain_hyphens(before, after),
     )
-    proved require kept_hyphens
+    proved require kept_adds_plain_hyphens
 
-    kept_plans = tx.keeps_rule(
+    // ## Runs
+
+    kept_may_change_runs = tx.keeps_rule(
       "only a manager opens, plans, locks or deletes a run",
       may_change_runs(before, after, tx),
     )
-    proved require kept_plans
+    proved require kept_may_change_runs
 
-    kept_sizes = tx.keeps_rule("a run's number of tubes is fixed", keeps_run_sizes(before, after))
-    proved require kept_sizes
+    kept_run_sizes =
+      tx.keeps_rule("a run's number of tubes is fixed", keeps_run_sizes(before, after))
+    proved require kept_run_sizes
 
-    kept_stages =
+    kept_stages_advance =
       tx.keeps_rule("a run goes from open to locked to complete", stages_advance(before, after))
-    proved require kept_stages
+    proved require kept_stages_advance
 
-    kept_locks =
-      tx.keeps_rule("a locked run's tube list never changes", keeps_locked_runs(before, after))
-    proved require kept_locks
-
-    kept_proteins = tx.keeps_rule(
-      "a locked tube's kind, target and format never change",
-      keeps_locked_proteins(before, after),
-    )
-    proved require kept_proteins
-
-    kept_dates = tx.keeps_rule(
-      "a locked run's start date and label never change",
-      keeps_locked_plans(before, after),
-    )
-    proved require kept_dates
-
-    kept_times = tx.keeps_rule(
+    kept_records_times = tx.keeps_rule(
       "a run keeps the times when it was locked and completed",
       records_times(before, after, tx),
     )
-    proved require kept_times
+    proved require kept_records_times
 
-    kept_filled = tx.keeps_rule("an empty run isn't locked", locks_filled_runs(before, after))
-    proved require kept_filled
+    kept_locks_filled_runs =
+      tx.keeps_rule("an empty run isn't locked", locks_filled_runs(before, after))
+    proved require kept_locks_filled_runs
 
-    kept_places = tx.keeps_rule(
+    // ## Locked runs
+
+    kept_locked_runs =
+      tx.keeps_rule("a locked run's tube list never changes", keeps_locked_runs(before, after))
+    proved require kept_locked_runs
+
+    kept_locked_proteins = tx.keeps_rule(
+      "a locked tube's kind, target and format never change",
+      keeps_locked_proteins(before, after),
+    )
+    proved require kept_locked_proteins
+
+    kept_locked_plans = tx.keeps_rule(
+      "a locked run's start date and label never change",
+      keeps_locked_plans(before, after),
+    )
+    proved require kept_locked_plans
+
+    kept_locked_orders = tx.keeps_rule(
       "no comparison joins or leaves a locked run",
       keeps_locked_orders(before, after),
     )
-    proved require kept_places
+    proved require kept_locked_orders
 
-    kept_markers = tx.keeps_rule(
+    // ## Failed tubes
+
+    kept_may_mark = tx.keeps_rule(
       "only a manager marks a tube, in their own name, or takes a mark back",
       may_mark(before, after, tx),
     )
-    proved require kept_markers
+    proved require kept_may_mark
 
-    kept_marks = tx.keeps_rule(
+    kept_marks_locked_tubes = tx.keeps_rule(
       "only a filled tube of a locked or complete run is marked",
       marks_locked_tubes(before, after),
     )
-    proved require kept_marks
+    proved require kept_marks_locked_tubes
 
-    kept_names =
+    // ## Ordering
+
+    kept_orders_for_self =
       tx.keeps_rule("nobody orders in someone else's name", orders_for_self(before, after, tx))
-    proved require kept_names
+    proved require kept_orders_for_self
 
-    kept_cancels = tx.keeps_rule(
-      "only its scientist or a manager cancels a comparison",
-      may_cancel(before, after, tx),
-    )
-    proved require kept_cancels
-
-    kept_undoers = tx.keeps_rule(
-      "only whoever canceled a comparison restores it, within 7 days",
-      may_restore(before, after, tx),
-    )
-    proved require kept_undoers
-
-    kept_records = tx.keeps_rule(
-      "a comparison is only restored if all that it ordered is on record",
-      restores_whats_on_record(before, after),
-    )
-    proved require kept_records
-
-    kept_purposes =
+    kept_describes_own =
       tx.keeps_rule("only its scientist describes a comparison", describes_own(before, after, tx))
-    proved require kept_purposes
-
-    kept_tubes =
-      tx.keeps_rule("a tube that's still needed stays in place", keeps_needed_tubes(before, after))
-    proved require kept_tubes
+    proved require kept_describes_own
 
     kept_orders =
       tx.keeps_rule("an order never changes, or moves to another run", keeps_orders(before, after))
     proved require kept_orders
 
-    kept_recipes = tx.keeps_rule(
-      "the target and format that were ordered stay on record",
-      keeps_ordered_recipes(before, after),
-    )
-    proved require kept_recipes
-
-    kept_whole = tx.keeps_rule("a comparison is placed whole", places_whole(before, after))
-    proved require kept_whole
-
-    kept_earliest = tx.keeps_rule(
-      "a comparison goes in the earliest run with room",
-      places_earliest(before, after),
-    )
-    proved require kept_earliest
-
-    kept_offers = tx.keeps_rule(
+    kept_orders_whats_offered = tx.keeps_rule(
       "a design is only ordered as the kind that it is, and not once it's retired",
       orders_whats_offered(before, after),
     )
-    proved require kept_offers
+    proved require kept_orders_whats_offered
 
-    kept_remakers =
-      tx.keeps_rule("only its scientist remakes a comparison", remakes_own(before, after))
-    proved require kept_remakers
-
-    kept_losses = tx.keeps_rule(
-      "a remake has only lost candidates, and all of the original's references",
-      remakes_whats_lost(before, after),
-    )
-    proved require kept_losses
-
-    kept_apart = tx.keeps_rule(
-      "a candidate isn't in two of a comparison's remakes",
-      remakes_once(before, after),
-    )
-    proved require kept_apart
-
-    kept_heritage = tx.keeps_rule(
-      "a remake counts as ordered with its original's targets and formats",
-      remakes_as_ordered(before, after),
-    )
-    proved require kept_heritage
-
-    kept_limits = tx.keeps_rule(
-      "a run has 2 to 384 tubes, and no comparison needs more",
-      sizes_are_in_range(before, after),
-    )
-    proved require kept_limits
-
-    kept_shares = tx.keeps_rule(
+    kept_orders_within_limit = tx.keeps_rule(
       "nobody orders while they have 500 comparisons waiting or in open runs",
       orders_within_limit(before, after),
     )
-    proved require kept_shares
+    proved require kept_orders_within_limit
 
-    kept_numbers = tx.keeps_rule("a number is never used again", numbers_go_up(before, after))
-    proved require kept_numbers
+    // ## Canceling and restoring
+
+    kept_may_cancel = tx.keeps_rule(
+      "only its scientist or a manager cancels a comparison",
+      may_cancel(before, after, tx),
+    )
+    proved require kept_may_cancel
+
+    kept_may_restore = tx.keeps_rule(
+      "only whoever canceled a comparison restores it, within 7 days",
+      may_restore(before, after, tx),
+    )
+    proved require kept_may_restore
+
+    kept_restores_whats_on_record = tx.keeps_rule(
+      "a comparison is only restored if all that it ordered is on record",
+      restores_whats_on_record(before, after),
+    )
+    proved require kept_restores_whats_on_record
+
+    // ## Tubes and placing
+
+    kept_needed_tubes =
+      tx.keeps_rule("a tube that's still needed stays in place", keeps_needed_tubes(before, after))
+    proved require kept_needed_tubes
+
+    kept_places_whole = tx.keeps_rule("a comparison is placed whole", places_whole(before, after))
+    proved require kept_places_whole
+
+    kept_places_earliest = tx.keeps_rule(
+      "a comparison goes in the earliest run with room",
+      places_earliest(before, after),
+    )
+    proved require kept_places_earliest
+
+    // ## Remakes
+
+    kept_remakes_own =
+      tx.keeps_rule("only its scientist remakes a comparison", remakes_own(before, after))
+    proved require kept_remakes_own
+
+    kept_remakes_whats_lost = tx.keeps_rule(
+      "a remake has only lost candidates, and all of the original's references",
+      remakes_whats_lost(before, after),
+    )
+    proved require kept_remakes_whats_lost
+
+    kept_remakes_once = tx.keeps_rule(
+      "a candidate isn't in two of a comparison's remakes",
+      remakes_once(before, after),
+    )
+    proved require kept_remakes_once
+
+    // ## The record of what was ordered
+
+    kept_ordered_recipes = tx.keeps_rule(
+      "the target and format that were ordered stay on record",
+      keeps_ordered_recipes(before, after),
+    )
+    proved require kept_ordered_recipes
+
+    kept_remakes_as_ordered = tx.keeps_rule(
+      "a remake counts as ordered with its original's targets and formats",
+      remakes_as_ordered(before, after),
+    )
+    proved require kept_remakes_as_ordered
+
+    // ## Sizes and numbers
+
+    kept_sizes_are_in_range = tx.keeps_rule(
+      "a run has 2 to 384 tubes, and no comparison needs more",
+      sizes_are_in_range(before, after),
+    )
+    proved require kept_sizes_are_in_range
+
+    kept_numbers_go_up = tx.keeps_rule("a number is never used again", numbers_go_up(before, after))
+    proved require kept_numbers_go_up
+
+    // ## The rows stay valid
 
     // Each plain guard in `invariants` claims to pass a valid state, so none refuses a mutation.
     if not tx.skips_proof {
@@ -382,29 +408,35 @@ pub State is saved_state.Stored {
 
   // These hold of all the rows. They're tested after every change, and when a new release starts.
   fn invariants(before: State, after: State, edit checks: saved_state.Checks) {
+    // ## Tubes and places
+
     checks.guard_rule("a comparison is never split", comparisons_are_whole(before, after))
     checks.guard_rule("no tube is made that nobody needs", tubes_are_needed(before, after))
     checks.guard_rule("nobody waits while a run has room", nobody_waits_needlessly(before, after))
 
-    kept_ordered =
-      checks.keeps_rule("what was ordered is in the catalog", orders_are_in_catalog(before, after))
-    proved require kept_ordered
+    // ## Comparisons and their numbers
 
-    kept_shapes = checks.keeps_rule(
+    kept_orders_are_in_catalog =
+      checks.keeps_rule("what was ordered is in the catalog", orders_are_in_catalog(before, after))
+    proved require kept_orders_are_in_catalog
+
+    kept_orders_are_comparable = checks.keeps_rule(
       "a comparison has a candidate and a reference, and its references are among its designs",
       orders_are_comparable(before, after),
     )
-    proved require kept_shapes
+    proved require kept_orders_are_comparable
 
-    kept_owners = checks.keeps_rule(
+    kept_purposes_have_owners = checks.keeps_rule(
       "a comparison has a title, which is private to its scientist",
       purposes_have_owners(before, after),
     )
-    proved require kept_owners
+    proved require kept_purposes_have_owners
 
-    kept_counters =
+    kept_numbers_are_counted =
       checks.keeps_rule("every number has been counted", numbers_are_counted(before, after))
-    proved require kept_counters
+    proved require kept_numbers_are_counted
+
+    // ## The rows that a release starts on
 
     checks.guard_rule("the rows agree at the start", starts_valid(before, after))
     proved require if before.is_valid() and checks.have_passed() { after.is_valid() }
