@@ -5,12 +5,11 @@ The answer depends on the machine's fonts, so the gate doesn't run this. After `
 
     PROGRAM=tmp/main slow/blank_characters.py
 """
-import os, pathlib, sys, tempfile
+import pathlib, sys, tempfile
 
-os.environ["URL"] = f"http://127.0.0.1:{os.environ.setdefault('PORT', '8090')}"
 sys.path.insert(0, str(pathlib.Path(__file__).parent.parent / "test"))
+from built_server import Refused, call, serving
 from chromium import open_tab
-from largest_lab import Refused, call, serving
 
 # A plain space is allowed between words.
 FIND_BLANKS = r"""{

@@ -1,6 +1,6 @@
-"""Drives Chromium, for what a scene can't show. Its tab is signed in as largest_lab's calls are."""
+"""Drives Chromium, for what a scene can't show. Its tab is signed in as the admin."""
 import contextlib, itertools, json, os, pathlib, shutil, subprocess, tempfile, time
-from largest_lab import URL, cookies
+from built_server import URL, admin
 
 
 class Tab:
@@ -53,7 +53,7 @@ def open_tab():
         with subprocess.Popen(command, stdin=subprocess.PIPE, stdout=subprocess.PIPE) as browser:
             try:
                 tab = Tab(browser)
-                for cookie in cookies:
+                for cookie in admin.cookies:
                     tab.send("Network.setCookie", url=URL, name=cookie.name, value=cookie.value, secure=cookie.secure)
                 yield tab
             finally:

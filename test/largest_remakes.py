@@ -1,18 +1,10 @@
 #!/usr/bin/env python3
 """Fails the largest runs and remakes the largest comparisons, through the built server."""
-from largest_lab import Refused, call, cancel, codes, flood, open_run, order, play
+from built_server import Refused, call
+from lab_steps import cancel, codes, flood, lock, open_run, order, order_the_most_remakes, play, remake
 
 ALL_TUBES = list(range(1, 385))
 LONGEST_REASON = "🧪" * 200
-
-
-def lock(run):
-    call("production/lock", seen=call("runs/one", number=run)["stamp"])
-
-
-def remake(number, candidates):
-    told = call("remakes/offer", number=number)["differences"]
-    return call("remakes/order", number=number, told=told, candidates=candidates)
 
 
 def remake_a_whole_run():
@@ -47,16 +39,7 @@ def remake_a_whole_run():
 
 
 def remake_one_candidate_at_a_time():
-    """With half of its designs as references, a comparison's remakes have the most in all."""
-    references = [f"STANDARD-LOT-7-{i:05}" for i in range(192)]
-    call("catalog/add", codes=references, details={"kind": "reference"})
-    choice = {"candidates": codes[:192], "references": references}
-    run, first = open_run(), call("orders/place", order={"about": {"title": "Screen"}, "choice": choice})
-    lock(run)
-    call("failures/mark", number=run, tubes=[384], reason="")
-    for code in codes[:192]:
-        remake(first, [code])
-
+    first, _ = order_the_most_remakes()
     assert [it["candidates"] for it in call("comparisons/one", number=first)["remakes"]] == [[code] for code in codes[:192]]
     assert len(call("runs/orders_in", number=open_run())) == 192
 

@@ -1,6 +1,7 @@
 #!/usr/bin/env python3
 """Cancels and restores the largest comparisons, through the built server."""
-from largest_lab import Refused, call, cancel, codes, flood, open_run, order, play
+from built_server import Refused, call
+from lab_steps import cancel, codes, fill_ten_runs, flood, open_run, order, order_the_most_remakes, play
 
 
 def restore(number):
@@ -29,9 +30,7 @@ def restore_to_a_run_that_many_share():
 
 
 def restore_to_a_full_waiting_list():
-    for i in range(10):
-        open_run()
-        order(codes[i * 383 :][:383])
+    fill_ten_runs()
     flood(codes[3830 + i :][:383] for i in range(500))
     cancel(11)
     newest = order(codes[-383:])
@@ -47,13 +46,7 @@ def restore_to_a_full_waiting_list():
 
 
 def restore_one_of_the_most_remakes():
-    references = [f"STANDARD-LOT-7-{i:05}" for i in range(192)]
-    call("catalog/add", codes=references, details={"kind": "reference"})
-    choice = {"candidates": codes[:192], "references": references}
-    run, first = open_run(), call("orders/place", order={"about": {"title": "Screen"}, "choice": choice})
-    call("production/lock", seen=call("runs/one", number=run)["stamp"])
-    call("failures/mark", number=run, tubes=[384], reason="")
-    remakes = [call("remakes/order", number=first, told=[], candidates=[code]) for code in codes[:192]]
+    _, remakes = order_the_most_remakes()
     cancel(remakes[0])
     restore(remakes[0])
     assert [it["number"] for it in call("runs/waiting")] == remakes

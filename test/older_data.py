@@ -6,7 +6,8 @@ The build of commit 2594dbf saved it. Run 1 is complete, with A, B and REFERENCE
 is of A and B, and #2, which is of B. #3 is waiting. A's format was then changed from IgG1 to Fab.
 """
 import pathlib, tarfile
-from largest_lab import call, cancel, serving
+from built_server import call, serving
+from lab_steps import cancel
 
 
 def statuses():

@@ -1,8 +1,9 @@
 #!/usr/bin/env python3
 """Prints the largest run, with the longest text, and checks that each row is on one sheet."""
 import base64, re
+from built_server import call, serving
 from chromium import open_tab
-from largest_lab import call, open_run, order, serving
+from lab_steps import lock, open_run, order
 
 PAPERS = {"A4": (8.27, 11.69), "US Letter": (8.5, 11)}  # in inches
 
@@ -25,7 +26,7 @@ with serving("data"):
     call("catalog/add", codes=["REFERENCE"], details={"kind": "reference"})
     run = open_run()
     order(codes)
-    call("production/lock", seen=call("runs/one", number=run)["stamp"])
+    lock(run)
     call("failures/mark", number=run, tubes=list(range(1, 385, 7)), reason="W" * 200)
 
     with open_tab() as tab:
