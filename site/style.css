@@ -78,6 +78,8 @@ h1, hgroup > p { overflow-wrap: anywhere }
 .draft:has(> button) { padding: 0.75rem 1rem; border: 1px solid var(--border); border-radius: var(--radius) }
 .draft > button + button { margin-inline-start: 0.5rem }
 
+/* Enter takes a picker's first option, so `after_typed` in design_picker.stet puts what was typed there.
+   It's hidden because it isn't a suggestion. Without that option, Enter would pick another design. */
 [role=option]:has(> .as-typed) { display: none }
 .picker .chip .code { color: var(--kind) }
 .picker .chip .unknown { color: var(--destructive); text-decoration: line-through }

@@ -93,6 +93,28 @@ test "Order again strikes through a design that's been retired, and says so unti
   })
 }
 
+test "a form with nothing chosen says what to choose, in place of a forecast" {
+  play(() => {
+    lab = locked_lab()
+    mark_as(lab.manager, [4])
+    tab = lab.ann.open_tab("/order")
+    card = css("aside > *")
+    hint = "Choose some designs to see which run has room, and what you'd share."
+    expect tab.texts(card) == ["Where it would go", hint, "Place order"]
+
+    // A remake always has its references, so it has a forecast or a problem to leave out.
+    if each(false, true) { lab.manager.send(Server.catalog.set_retired("R1", true)) }
+    tab.visit("/comparisons/1/remake")
+    expect not tab.screen().contains("Choose some")
+    tab.click("Untick all")
+    expect tab.texts(card) == [
+      "Where it would go",
+      "Choose some lost candidates to see which run has room.",
+      "Order remake",
+    ]
+  })
+}
+
 test "a form's forecast follows the runs and the catalog, and comes back after an outage" {
   play(() => {
     lab = locked_lab()

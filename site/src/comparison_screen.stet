@@ -5,7 +5,7 @@ import ../../share/terms { max_tubes }
 import ../../src/comparisons { Detail }
 import ../../src/runs { Summary }
 import ./comparison_buttons { ComparisonButtons, RestoreButton }
-import ./losses { Losses, Remakes, remake_with }
+import ./losses { Losses, Remakes, has_failed_tube, remake_with }
 import ./layout { Shell }
 import ./parts { KindBadge, Name, StatusBadge }
 import ./rack_view { RackLegend, RackView }
@@ -30,7 +30,7 @@ view ComparisonScreen(number: Int) at "/comparisons/{number}" in Shell {
     </hgroup>
     <div class="row screen-only"><ComparisonButtons comparison={@comparison} run={@run}/></div>
   </header>
-  if not @comparison.lost.is_empty() { <Losses comparison={@comparison}/> }
+  if has_failed_tube(@comparison) { <Losses comparison={@comparison}/> }
   if not @comparison.differences.is_empty() {
     verb = if @comparison.standing.status.is_finished() { "was made" } else { "is being made" }
     <parts.Differences differences={@comparison.differences} verb={verb}/>
@@ -76,7 +76,7 @@ view Progress(comparison: Detail, run: Summary?) {
     }
     <Step label="In production" at={run?.locked_at}/>
     <Step
-      label={if comparison.lost.is_empty() { "Ready" } else { "Run complete" }}
+      label={if has_failed_tube(comparison) { "Run complete" } else { "Ready" }}
       at={run?.completed_at}
     />
   </ol>
@@ -102,7 +102,7 @@ view Samples(comparison: Detail, run: Summary?) {
     data_table.column(
       "result",
       "Result",
-      hidden: comparison.lost.is_empty(),
+      hidden: not has_failed_tube(comparison),
       cell_class: "wrap",
       has_data: false,
     ),

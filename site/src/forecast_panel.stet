@@ -6,10 +6,35 @@ import ../../src/runs { Summary }
 import ./parts { tubes }
 import ./rack_view { RackView }
 
+// The card beside the forms for an order and a remake. It has `hint` until there's a forecast or a
+// problem to show, and nothing but that if `has_only_hint`. The form's button goes in `children`.
+pub view ForecastCard(
+  choice: Choice,
+  entries: List<Entry>,
+  unfinished: List<Summary>,
+  hint: Text?,
+  has_only_hint: Bool = false,
+  children: view(),
+) {
+  live forecast = forecasting(choice, entries, unfinished)
+
+  <aside class="card stack">
+    <h2>"Where it would go"</h2>
+    if not has_only_hint and @forecast.problem is some(problem) {
+      <p class="alert danger">{problem}</p>
+    } else if not has_only_hint and @forecast.value is some(known) and known.design_count > 0 {
+      <ForecastPanel forecast={known}/>
+    } else if hint is some(text) {
+      <p class="muted">{text}</p>
+    }
+    children()
+  </aside>
+}
+
 // The last forecast that has come, or why there's none. It isn't a live query, because a form
 // can't be sent while one of those is loading. So it asks again whenever the catalog or a run
 // changes.
-pub helper forecasting(choice: Choice, entries: List<Entry>, unfinished: List<Summary>) {
+helper forecasting(choice: Choice, entries: List<Entry>, unfinished: List<Summary>) {
   pub var value: Forecast? = none
   pub var problem: Text? = none
 
@@ -30,7 +55,7 @@ pub helper forecasting(choice: Choice, entries: List<Entry>, unfinished: List<Su
   }
 }
 
-pub view ForecastPanel(forecast: Forecast) {
+view ForecastPanel(forecast: Forecast) {
   <div class="stack forecast" role="status">
     if forecast.run is some(run) {
       <p>

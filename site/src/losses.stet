@@ -3,6 +3,10 @@
 import ../../src/comparisons { Detail, Remake, Sample }
 import ./parts { StatusBadge, tubes }
 
+pub fn has_failed_tube(comparison: Detail) -> Bool {
+  comparison.samples.any(it => it.failure is not none)
+}
+
 pub view Losses(comparison: Detail) {
   live failed = comparison.samples.filter(it => it.failure is not none)
 

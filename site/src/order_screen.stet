@@ -10,7 +10,7 @@ import ../../src/order_form
 import ../../src/orders { NewOrder }
 import ../../src/runs
 import ./design_picker { DesignPicker }
-import ./forecast_panel { ForecastPanel, forecasting }
+import ./forecast_panel { ForecastCard }
 import ./layout { Field, Shell }
 
 // `like` is an earlier comparison to start from. `designs` has the code names that were ticked in
@@ -25,7 +25,6 @@ view OrderScreen(like: Int? = none, designs: Text = "") at "/order" in Shell {
   })
 
   live choice = @draft.choice.value() else Choice {}
-  live forecast = forecasting(@choice, @entries, @unfinished)
 
   <title>"Order a comparison"</title>
   <header>
@@ -76,16 +75,13 @@ view OrderScreen(like: Int? = none, designs: Text = "") at "/order" in Shell {
       <small class="muted">"Only you and the lab managers can read the title and notes."</small>
       <drafts.Autosave name="order"/>
     </div>
-    <aside class="card stack">
-      <h2>"Where it would go"</h2>
-      if @forecast.problem is some(problem) {
-        <p class="alert danger">{problem}</p>
-      } else if @forecast.value is some(known) and known.design_count > 0 {
-        <ForecastPanel forecast={known}/>
-      } else {
-        <p class="muted">"Choose some designs to see which run has room, and what you'd share."</p>
-      }
+    <ForecastCard
+      choice={@choice}
+      entries={@entries}
+      unfinished={@unfinished}
+      hint="Choose some designs to see which run has room, and what you'd share."
+    >
       <button class="primary">"Place order"</button>
-    </aside>
+    </ForecastCard>
   </form>
 }

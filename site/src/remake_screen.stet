@@ -9,15 +9,19 @@ import ../../src/comparisons
 import ../../src/order_checks { Choice }
 import ../../src/remakes { Candidate }
 import ../../src/runs
-import ./forecast_panel { ForecastPanel, forecasting }
+import ./forecast_panel { ForecastCard }
 import ./layout { Shell }
 import ./parts
 
 view RemakeScreen(number: Int) at "/comparisons/{number}/remake" in Shell {
   live original = await Server.comparisons.one(number)
   live offer = await Server.remakes.offer(number)
+
+  // Neither of these is shown. The forecast is asked for again whenever one of them changes, which
+  // is how it follows the rest of the lab.
   live entries = await Server.catalog.list()
   live unfinished = await Server.runs.unfinished()
+
   live remakable = @offer.candidates.filter(it => it.problem is none).map(it => copy it.code)
   var draft = Draft<List<Text>>.blank().preset((edit new) => new.set(@remakable))
 
@@ -26,7 +30,6 @@ view RemakeScreen(number: Int) at "/comparisons/{number}/remake" in Shell {
   live differences =
     @offer.differences.filter(it => @chosen.has(it.code) or @offer.references.has(it.code))
   live choice = Choice { candidates: @chosen, references: @offer.references }
-  live forecast = forecasting(@choice, @entries, @unfinished)
 
   <title>"Order a remake"</title>
   <header>
@@ -60,20 +63,24 @@ view RemakeScreen(number: Int) at "/comparisons/{number}/remake" in Shell {
       </small>
       <drafts.Autosave name="remake"/>
     </div>
-    <aside class="card stack">
-      <h2>"Where it would go"</h2>
-      if @chosen.is_empty() {
-        <p class="muted">"Choose some lost candidates to see which run has room."</p>
-      } else if @forecast.problem is some(problem) {
-        <p class="alert danger">{problem}</p>
-      } else if @forecast.value is some(known) {
-        <ForecastPanel forecast={known}/>
+    <ForecastCard
+      choice={@choice}
+      entries={@entries}
+      unfinished={@unfinished}
+      hint={
+        if @chosen.is_empty() {
+          "Choose some lost candidates to see which run has room."
+        } else {
+          none
+        }
       }
+      has_only_hint={@chosen.is_empty()}
+    >
       if not @differences.is_empty() {
         <parts.Differences differences={@differences} verb="would be made"/>
       }
       <button class="primary" disabled={@chosen.is_empty()}>"Order remake"</button>
-    </aside>
+    </ForecastCard>
   </form>
 }
 
