@@ -36,6 +36,7 @@ export mutation place(edit db: State, edit tx: Tx, order: NewOrder) -> Int {
       and saved.designs == order.choice.candidates + order.choice.references
       and saved.references == order.choice.references
       and saved.remake_of is none
+      and saved.designs.any(code => not saved.references.has(code))
   }
 
   // Nobody else's comparison is touched.
@@ -127,6 +128,7 @@ export mutation cancel(edit db: State, edit tx: Tx, seen: Seen<Standing>) {
   claim if seen.value.run is none { schedule.place_waiting never called }
 
   claim if succeeds { leaves_others_tubes(old db, db, seen.value.number) }
+  claim if succeeds { state.leaves_needed_tubes(old db, db) }
   claim if succeeds and (old db).is_valid() { db.is_valid() }
 
   (member, number) = (access.acting_member(tx), seen.value.number)

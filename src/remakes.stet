@@ -137,6 +137,7 @@ export mutation order(
       and saved.remake_of == number
       and saved.designs == candidates + original.references
       and saved.references == original.references
+      and saved.designs.any(code => not saved.references.has(code))
       and identical(db.purposes.row(result), (old db).purposes.row(number))
   }
 

@@ -98,6 +98,7 @@ export mutation restore(edit db: State, edit tx: Tx, number: Int) {
 
   // Nobody loses a tube or a place, and no title, notes or record of what was ordered changes.
   claim schedule.only_adds_tubes(old db, db)
+  claim state.leaves_needed_tubes(old db, db)
   claim db.comparisons.differs_only_at((old db).comparisons, number)
   claim identical(db, State { ..old db, comparisons: db.comparisons, runs: db.runs })
 

@@ -236,7 +236,22 @@ fn has_same_tubes(old_run: Run?, new_run: Run?) -> Bool {
   old_run is some(was) and new_run is some(now) and now.rack == was.rack
 }
 
+// The next rule, said of all the runs at once. `cancel` and `restore` claim this, since the prover
+// doesn't otherwise find that they keep the rule.
+pub spec fn leaves_needed_tubes(before: State, after: State) -> Bool {
+  opaque
+  every run: Int {
+    if before.runs.row(run) is some(was) {
+      after.runs.row(run) is some(now)
+        and now.rack.slots.size == was.rack.slots.size
+        and every i, slot in was.rack.slots { after.keeps_tube(slot, now.rack.slots[i]) }
+    }
+  }
+}
+
 fn keeps_needed_tubes(before: State, after: State) -> Bool {
+  claim if leaves_needed_tubes(before, after) { result }
+
   after.runs.all_changes(before.runs, (_, old_run, new_run) => {
     if has_same_tubes(old_run, new_run) { return true }
     was = old_run else return true
