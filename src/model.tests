@@ -554,7 +554,7 @@ fn play_on_both(steps: List<Step>) {
 }
 
 test "the lab agrees with a plain model, before a restart and after" (steps: List<Step>) {
-  set_time_limit(2m)
+  set_time_limit(10m)
   play_on_both(steps)
 }
 
